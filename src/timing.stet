@@ -39,3 +39,15 @@ pub spec fn allows(limits: Limits, retake_length: Int, original_length: Int) -> 
   retake_length * limits.shortest_percent <= original_length * 100
     and original_length * 100 <= retake_length * limits.longest_percent
 }
+
+// Whether every span runs forward and is one that the limits allow.
+pub spec fn keeps_limits(markers: [Marker], limits: Limits) -> Bool {
+  every i in 1..markers.size {
+    runs_forward(markers[i - 1], markers[i])
+      and allows(
+        limits,
+        markers[i].retake - markers[i - 1].retake,
+        markers[i].original - markers[i - 1].original,
+      )
+  }
+}

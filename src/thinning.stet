@@ -1,0 +1,112 @@
+// Turns a position for every window into a short list of markers.
+
+import ./conflicts { Window }
+import ./placing { can_follow, in_order }
+import ./timing { Limits, Marker, keeps_limits }
+
+// Keeps the first and last positions, and leaves out each run of others that one straight span can
+// stand in for. Such a span has to meet their windows, and pass within `slack` samples of them.
+pub fn thin(
+  windows: [Window],
+  positions: [Int],
+  slack: Size,
+  limits: ProofOnly<Limits>,
+) -> List<Marker> {
+  require positions.size == windows.size, windows.size >= 2
+  proved require in_order(windows)
+  proved require every i in 0..windows.size {
+    0 <= windows[i].earliest <= positions[i] <= windows[i].latest
+  }
+
+  proved require every i in 1..windows.size {
+    can_follow(windows[i - 1], positions[i - 1], windows[i], positions[i], limits)
+  }
+
+  claim result.size >= 2
+  claim result[0] == marker_at(windows, positions, 0)
+  claim result[result.size - 1] == marker_at(windows, positions, windows.size - 1)
+  claim keeps_limits(result, limits)
+  claim meets_all(result, windows)
+
+  var markers: List<Marker> = [marker_at(windows, positions, 0)]
+  var first = 0
+  while first < windows.size - 1 {
+    invariant 0 <= first < windows.size and markers.size >= if first == 0 { 1 } else { 2 }
+    invariant markers[0] == marker_at(windows, positions, 0)
+    invariant markers[markers.size - 1] == marker_at(windows, positions, first)
+    invariant keeps_limits(markers, limits)
+    invariant meets_all(markers, windows)
+
+    var last = first + 1
+    while last + 1 < windows.size and can_join(windows, positions, first, last + 1, slack) {
+      invariant first < last < windows.size
+      invariant can_follow(windows[first], positions[first], windows[last], positions[last], limits)
+      invariant every i in first + 1..last {
+        meets(marker_at(windows, positions, first), marker_at(windows, positions, last), windows[i])
+      }
+
+      last += 1
+    }
+
+    from = marker_at(windows, positions, first)
+    to = marker_at(windows, positions, last)
+    prove meets(from, to, windows[first]) and meets(from, to, windows[last])
+    prove every i in first..last + 1 { meets(from, to, windows[i]) }
+    prove every i in 0..windows.size {
+      if from.retake <= windows[i].retake <= to.retake { first <= i <= last }
+    }
+
+    markers.push(to)
+    first = last
+  }
+
+  markers
+}
+
+// Whether each span puts the moment of every window that it covers inside that window.
+pub spec fn meets_all(markers: [Marker], windows: [Window]) -> Bool {
+  every i in 1..markers.size {
+    every window in windows {
+      if markers[i - 1].retake <= window.retake <= markers[i].retake {
+        meets(markers[i - 1], markers[i], window)
+      }
+    }
+  }
+}
+
+// Whether stretching evenly from one marker to the other puts the window's moment inside it.
+pub spec fn meets(from: Marker, to: Marker, window: Window) -> Bool {
+  (window.earliest - from.original) * (to.retake - from.retake)
+    <= (window.retake - from.retake) * (to.original - from.original)
+    <= (window.latest - from.original) * (to.retake - from.retake)
+}
+
+fn marker_at(windows: [Window], positions: [Int], index: Int) -> Marker {
+  Marker { retake: windows[index].retake, original: positions[index] }
+}
+
+// Whether one span from `first` to `last` can stand in for the positions between them.
+fn can_join(windows: [Window], positions: [Int], first: Int, last: Int, slack: Size) -> Bool {
+  claim if result {
+    every i in first + 1..last {
+      meets(marker_at(windows, positions, first), marker_at(windows, positions, last), windows[i])
+    }
+  }
+
+  require 0 <= first < last < windows.size, windows[first].retake < windows[last].retake
+
+  from = marker_at(windows, positions, first)
+  to = marker_at(windows, positions, last)
+  for i in first + 1..last {
+    invariant every k in first + 1..i { meets(from, to, windows[k]) }
+
+    // These three are multiplied by the span's length in the retake, so that nothing is rounded.
+    length = to.retake - from.retake
+    earliest = (max(windows[i].earliest, positions[i] - slack) - from.original) * length
+    latest = (min(windows[i].latest, positions[i] + slack) - from.original) * length
+    heard = (windows[i].retake - from.retake) * (to.original - from.original)
+    if heard < earliest or heard > latest { return false }
+  }
+
+  true
+}
