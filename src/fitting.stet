@@ -1,0 +1,88 @@
+// Goes from the moments that match to markers within the limits, or to the worst spot.
+
+import ./conflicts { Window, no_excess_over, worst_conflict }
+import ./placing { in_order, place }
+import ./thinning { meets_all, thin }
+import ./timing { GridPosition, Limits, Marker, keeps_limits }
+
+// A moment where the same change of sound was found in both takes.
+pub data Landmark { retake: GridPosition, original: Size }
+
+// A part of the line, from one pair of moments to another.
+pub data Spot { start: Marker, end: Marker }
+
+// The part of the retake that misses the limits by the most, and in which direction.
+pub type Misfit = too_long(Spot) | too_short(Spot)
+
+// Distances in samples. A landmark may never be heard more than `sync` from where it belongs, and a
+// marker is left out only if that moves no landmark by more than `thinning`.
+pub data Tolerances { sync: Size, thinning: Size }
+
+// Returns markers that run from the first landmark to the last, and keep every one of them in sync.
+pub fn fit(
+  landmarks: [Landmark],
+  original_size: Size,
+  tolerances: Tolerances,
+  limits: Limits,
+) -> List<Marker> fails Misfit {
+  proved require landmarks.size >= 2 and are_usable(landmarks, original_size)
+
+  spec allowed = landmarks.map(landmark => window_around(landmark, tolerances.sync, original_size))
+  claim succeeds == no_excess_over(0, allowed, limits)
+  claim if succeeds {
+    result.size >= 2
+      and result[0].retake == landmarks[0].retake
+      and result[result.size - 1].retake == landmarks[landmarks.size - 1].retake
+      and result[result.size - 1].original <= original_size
+      and keeps_limits(result, limits)
+      and meets_all(result, allowed)
+  }
+
+  claim if fails :too_long(spot) {
+    (spot.end.original - spot.start.original) * 100
+      < (spot.end.retake - spot.start.retake) * limits.shortest_percent
+  }
+
+  claim if fails :too_short(spot) {
+    (spot.end.original - spot.start.original) * 100
+      > (spot.end.retake - spot.start.retake) * limits.longest_percent
+  }
+
+  windows = landmarks.map(landmark => window_around(landmark, tolerances.sync, original_size))
+  if worst_conflict(windows, limits) is some(worst) {
+    spot = Spot { start: landmarks[worst.first].marker(), end: landmarks[worst.last].marker() }
+    match worst.strain {
+      :too_long => fail :too_long(spot)
+      :too_short => fail :too_short(spot)
+    }
+  }
+
+  positions = place(windows, landmarks.map(landmark => Int(landmark.original)), limits)
+  thin(windows, positions, tolerances.thinning, proof_only(limits))
+}
+
+// Whether the landmarks run forward in the retake, and lie inside the original.
+pub spec fn are_usable(landmarks: [Landmark], original_size: Int) -> Bool {
+  every last in 0..landmarks.size {
+    landmarks[last].original <= original_size
+      and every first in 0..last { landmarks[first].retake < landmarks[last].retake }
+  }
+}
+
+// The part of the original that's within `reach` samples of a landmark.
+fn window_around(landmark: Landmark, reach: Size, original_size: Size) -> Window {
+  claim every at: Int {
+    (result.earliest <= at <= result.latest)
+      == (0 <= at <= original_size and (at - landmark.original).abs() <= reach)
+  }
+
+  claim result.retake == landmark.retake
+
+  Window {
+    retake: landmark.retake,
+    earliest: max(landmark.original - reach, 0),
+    latest: min(landmark.original + reach, original_size),
+  }
+}
+
+fn Landmark.marker(self) -> Marker { Marker { retake: @retake, original: @original } }
