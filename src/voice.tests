@@ -1,0 +1,168 @@
+// A small formant synthesizer, for speechlike takes whose true timing is known.
+
+import math { pi }
+import random
+
+// How a letter of a script sounds: the strength of the voice and its three formants, and the
+// strength and pitch of the hiss.
+data Sound { voice: F64, formants: [F64; 3], hiss: F64 = 0.0, hiss_hz: F64 = 2500.0 }
+
+// `S` is the "sh" of "ship", and a space is a pause.
+table sound_of(letter: u8) -> Sound {
+  'a'  => Sound { voice: 1.0, formants: [730.0, 1090.0, 2440.0] }
+  'e'  => Sound { voice: 0.9, formants: [530.0, 1840.0, 2480.0] }
+  'i'  => Sound { voice: 0.8, formants: [270.0, 2290.0, 3010.0] }
+  'o'  => Sound { voice: 0.9, formants: [570.0, 840.0, 2410.0] }
+  'u'  => Sound { voice: 0.8, formants: [300.0, 870.0, 2240.0] }
+  'l'  => Sound { voice: 0.5, formants: [360.0, 1300.0, 2800.0] }
+  'r'  => Sound { voice: 0.5, formants: [420.0, 1200.0, 1600.0] }
+  'm'  => Sound { voice: 0.3, formants: [250.0, 1000.0, 2200.0] }
+  'n'  => Sound { voice: 0.3, formants: [250.0, 1600.0, 2600.0] }
+  'b'  => Sound { voice: 0.05, formants: [200.0, 900.0, 2100.0] }
+  's'  => Sound { voice: 0.0, formants: [400.0, 1600.0, 2600.0], hiss: 0.3, hiss_hz: 5500.0 }
+  'S'  => Sound { voice: 0.0, formants: [400.0, 1900.0, 2600.0], hiss: 0.35, hiss_hz: 2800.0 }
+  'h'  => Sound { voice: 0.0, formants: [500.0, 1500.0, 2500.0], hiss: 0.05, hiss_hz: 1500.0 }
+  else => Sound { voice: 0.0, formants: [500.0, 1500.0, 2500.0] }
+}
+
+// One letter of a script, and how long it's held.
+pub data Phone { letter: u8, ms: Int }
+
+// Gives each letter of a script a natural length.
+pub fn read_script(script: Str) -> List<Phone> {
+  script.bytes.map(letter => Phone { letter, ms: if "aeiou".has(letter) { 140 } else { 90 } })
+}
+
+// Returns the phones with those in `from..to` held for `percent` of their length.
+pub fn paced(take phones: List<Phone>, from: Int, to: Int, percent: Int) -> List<Phone> {
+  for edit phone in phones[from..to] { phone.ms = phone.ms * percent / 100 }
+  phones
+}
+
+// Who speaks, and when. The seed varies the melody, the stress and the vowels of a performance.
+pub data Delivery {
+  seed: Int,
+  rate: Int = 16_000,
+  pitch_hz: F64 = 190.0,
+  lead_ms: Int = 300,
+  tail_ms: Int = 300,
+}
+
+// `boundaries` has the sample where each phone starts, and then the one where the last ends.
+pub data Recording { samples: List<F32>, rate: Int, boundaries: List<Int> }
+
+pub fn speak(phones: [Phone], delivery: Delivery) -> Recording {
+  rate = delivery.rate
+  var throat = Throat {
+    rate: F64(rate),
+    rng: random.new(delivery.seed),
+    pitch_hz: delivery.pitch_hz,
+  }
+
+  var samples = List.filled(delivery.lead_ms * rate / 1000, F32(0))
+  var boundaries: List<Int> = [samples.size]
+  for phone in phones {
+    throat.say(phone, edit samples)
+    boundaries.push(samples.size)
+  }
+
+  throat.say(Phone { letter: ' ', ms: delivery.tail_ms }, edit samples)
+  Recording { samples, rate, boundaries }
+}
+
+// A buzz that's shaped by three formants, and a hiss that's shaped by one.
+type Throat {
+  rate: F64,
+  rng: random.Rng,
+  pitch_hz: F64,
+  sound: Sound = sound_of(' '),
+  phase: F64 = 0.0,
+  formants: [Resonator; 3] = [Resonator {}; 3],
+  teeth: Resonator = Resonator {},
+}
+
+fn Throat.say(edit self, phone: Phone, edit samples: List<F32>) {
+  var goal = sound_of(phone.letter)
+  goal.voice *= @vary(0.3)
+  goal.hiss *= @vary(0.3)
+  for edit formant in goal.formants { formant *= @vary(0.05) }
+  pitch_hz = @pitch_hz * @vary(0.15)
+
+  for i in 0..phone.ms * (@rate.to_int() else panic("a rate is finite")) / 1000 {
+    if i % 16 == 0 { @glide_toward(goal, seconds: 16.0 / @rate) }
+
+    @phase = (@phase + pitch_hz / @rate).floor_mod(1.0)
+    var buzz = @sound.voice * (1.0 - 2.0 * @phase)
+    for edit formant in @formants { buzz = formant.ring(buzz) }
+    hiss = @teeth.ring(@sound.hiss * (@rng.float() - 0.5))
+    samples.push(F32(0.1 * (buzz + hiss)))
+  }
+}
+
+// Returns a random factor that's within `share` of 1.
+fn Throat.vary(edit self, share: F64) -> F64 { 1.0 + share * (2.0 * @rng.float() - 1.0) }
+
+// Moves part of the way to the next sound, since a mouth takes time to change its shape.
+fn Throat.glide_toward(edit self, goal: Sound, seconds: F64) {
+  @sound.voice += (goal.voice - @sound.voice) * seconds / 0.008
+  @sound.hiss += (goal.hiss - @sound.hiss) * seconds / 0.008
+  if goal.hiss > 0.0 { @teeth.tune(min(goal.hiss_hz, 0.45 * @rate), 1200.0, @rate) }
+  for i, hz in goal.formants {
+    @sound.formants[i] += (hz - @sound.formants[i]) * seconds / 0.02
+    @formants[i].tune(@sound.formants[i], 90.0 + 30.0 * F64(i), @rate)
+  }
+}
+
+// A filter with two poles, which rings at one pitch.
+type Resonator { feedback: (F64, F64) = (0.0, 0.0), last: (F64, F64) = (0.0, 0.0) }
+
+fn Resonator.tune(edit self, hz: F64, bandwidth_hz: F64, rate: F64) {
+  decay = (-pi * bandwidth_hz / rate).exp()
+  @feedback = (2.0 * decay * (2.0 * pi * hz / rate).cos(), -decay * decay)
+}
+
+fn Resonator.ring(edit self, input: F64) -> F64 {
+  (a, b) = @feedback
+  output = (1.0 - a - b) * input + a * @last.0 + b * @last.1
+  @last = (output, @last.0)
+  output
+}
+
+pub fn Recording.amplified(take self, gain: F32) -> Recording {
+  for edit sample in @samples { sample *= gain }
+  self
+}
+
+// Adds a steady hiss, `below_db` decibels under the mean power of the line.
+pub fn Recording.with_noise(take self, below_db: F64) -> Recording {
+  line = @samples[@boundaries[0]..@boundaries[@boundaries.size - 1]]
+  power = line.sum(sample => F64(sample) * F64(sample)) / F64(line.size)
+  level = (power / F64(10).pow(below_db / 10.0)).sqrt()
+  var rng = random.new(line.size)
+  for edit sample in @samples { sample += F32(level * rng.normal()) }
+  self
+}
+
+// Dulls the sound as a distant microphone would, and adds the echoes of a small room.
+pub fn Recording.in_a_room(take self) -> Recording {
+  smoothing = F32(1.0 - (-2.0 * pi * 1200.0 / F64(@rate)).exp())
+  for i in 1..@samples.size {
+    @samples[i] += (@samples[i - 1] - @samples[i]) * (1.0 - smoothing)
+  }
+
+  for delay_ms in [13, 23, 37] {
+    delay = delay_ms * @rate / 1000
+    for i in delay..@samples.size { @samples[i] += 0.3 * @samples[i - delay] }
+  }
+
+  self
+}
+
+test "a take has its sound between its boundaries" {
+  recording = speak(read_script("sa"), Delivery { seed: 1, lead_ms: 100, tail_ms: 200 })
+  expect recording.boundaries == [1600, 3040, 5280]
+  expect recording.samples[..1600].all(sample => sample == 0.0)
+  expect recording.samples[1600..3040].any(sample => sample > 0.01)
+  expect recording.samples[3040..5280].any(sample => sample > 0.1)
+  expect recording.samples[7000..].all(sample => sample.abs() < 0.0001)
+}
