@@ -1,0 +1,101 @@
+// Describes the sound of two takes in terms that don't depend on gain, microphone or room noise.
+
+import ./spectrum { Spectrum, band_count }
+
+// A number of decibels for each band.
+pub type Decibels = [F32; band_count]
+
+// How far each band stands above the floor at one moment, and how much it's changing there.
+pub data Frame { levels: Decibels, change: Decibels }
+
+// The power that each band reaches in a take's speech, and the power of its background.
+pub type Range { peak: Spectrum, background: Spectrum }
+
+// A band's peak is the power that this many frames reach, so that a click doesn't set it.
+const peak_frames = 6
+
+// A take has speech if some band peaks at this many times its background, which is 15 dB.
+const speech_contrast = 30.0
+
+// The floor is this many times the background, so that the background seldom rises above it.
+const background_margin = 5.0
+
+// The floor is never lower than this share of the peak, which is 35 dB down.
+const lowest_floor = 0.0003
+
+// A frame's change is measured from this many frames before it to this many after.
+const change_reach = 2
+
+// Returns none if nothing in the take stands out from its background.
+pub fn speech_range(spectra: [Spectrum]) -> Range? {
+  // Digital silence, such as an editor's padding, would hide the room's real noise. So it only
+  // counts as the background if nothing stands out without it.
+  recorded = spectra.filter(spectrum => spectrum.any(power => power > 0.0))
+  range_of(recorded) else range_of(spectra)
+}
+
+fn range_of(spectra: [Spectrum]) -> Range? {
+  if spectra.size < peak_frames { return none }
+
+  var range = Range { peak: [0.0; band_count], background: [0.0; band_count] }
+  var has_speech = false
+  for band in 0..band_count {
+    powers = spectra.map(spectrum => spectrum[band]).sorted_by(power => power)
+    range.peak[band] = powers[powers.size - peak_frames]
+    range.background[band] = powers[powers.size / 10]
+    if range.peak[band] > speech_contrast * range.background[band] { has_speech = true }
+  }
+
+  if has_speech { range } else { none }
+}
+
+// Returns a take's frames. Each band is measured against its own peak, which cancels the take's
+// gain and tone. Whatever the noise of the `other` take would hide is hidden in this one too.
+pub fn frames(spectra: [Spectrum], own: Range, other: Range) -> List<Frame> {
+  var floors = [0.0; band_count]
+  for band in 0..band_count {
+    floors[band] = own.peak[band] * max(own.floor_share(band), other.floor_share(band))
+  }
+
+  levels = spectra.map(spectrum => levels_above(floors, spectrum))
+  List.filled_by(levels.size, at => {
+    // A take is taken to have silence around it, so a line that's cut close still has edges.
+    before = levels.get(at - change_reach) else silence
+    after = levels.get(at + change_reach) else silence
+    var change = silence
+    for band in 0..band_count { change[band] = after[band] - before[band] }
+    Frame { levels: levels[at], change }
+  })
+}
+
+const silence: Decibels = [0.0; band_count]
+
+// The share of a band's peak that sound has to exceed to be told from the background.
+fn Range.floor_share(self, band: Int) -> F64 {
+  if @peak[band] == 0.0 { return 1.0 }
+  max(lowest_floor, background_margin * @background[band] / @peak[band])
+}
+
+fn levels_above(floors: Spectrum, spectrum: Spectrum) -> Decibels {
+  var levels = silence
+  for band, power in spectrum {
+    // A band that never has a peak has no floor either, and stays silent.
+    if power > floors[band] > 0.0 { levels[band] = F32(10.0 * (power / floors[band]).log10()) }
+  }
+
+  levels
+}
+
+// How unlike two frames sound, in decibels. It's 0 for frames that are the same.
+pub fn distance(a: Frame, b: Frame) -> F32 {
+  // Four sums are kept side by side, so that they fit one vector register.
+  var sums = [F32(0); 4]
+  for first in 0..band_count by 4 {
+    for k in 0..4 {
+      band = first + k
+      sums[k] += (a.levels[band] - b.levels[band]).abs() + (a.change[band] - b.change[band]).abs()
+    }
+  }
+
+  (sums[0] + sums[1] + sums[2] + sums[3]) / F32(band_count)
+}
