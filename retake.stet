@@ -2,11 +2,93 @@
 
 pub module
 
+import ./src/features { frames, speech_range }
+import ./src/fitting
+import ./src/matching
+import ./src/spectrum { hop_size, spectra }
 import ./src/timing
 
-pub type LongestPercent = timing.LongestPercent
-
-pub type ShortestPercent = timing.ShortestPercent
-
-pub type Marker = timing.Marker
+pub type SampleRate = spectrum.SampleRate
 pub type Limits = timing.Limits
+pub type ShortestPercent = timing.ShortestPercent
+pub type LongestPercent = timing.LongestPercent
+pub type Marker = timing.Marker
+pub type Spot = fitting.Spot
+
+pub type Take = original | retake
+
+// Why there are no markers.
+pub type Refusal =
+  // The retake would have to be squeezed past the limit, and this is where it's worst.
+  | too_long(Spot)
+  // The retake would have to be stretched past the limit, and this is where it's worst.
+  | too_short(Spot)
+  // Nothing in the take stands out from its background.
+  | no_speech(Take)
+  // The take's sample at this index is infinite or not a number.
+  | bad_sample(take: Take, index: Size)
+  | nothing_in_common
+
+// How far from the original any change of sound may be heard, in milliseconds. It's about one frame
+// of film.
+export const sync_tolerance_ms = 40
+
+// A marker is left out if that moves no change of sound by more than this many milliseconds.
+const thinning_tolerance_ms = 15
+
+// Returns the markers that line `retake` up with `original`. Both are mono, at `rate`, and at any
+// gain. The editor stretches the retake evenly between each marker and the next. The markers cover
+// the line itself, so what comes before the first and after the last is only moved along with them.
+export fn align(original: [F32], retake: [F32], rate: SampleRate, limits: Limits) -> List<Marker>
+    fails Refusal {
+  // Markers run forward, keep the limits, and lie inside both takes.
+  claim if succeeds { result.size >= 2 and timing.keeps_limits(result, limits) }
+  claim if succeeds {
+    every marker in result {
+      marker.retake <= retake.size and marker.original <= original.size
+    }
+  }
+
+  // A spot that's blamed on a limit really is past that limit.
+  claim if fails :too_long(spot) {
+    (spot.end.original - spot.start.original) * 100
+      < (spot.end.retake - spot.start.retake) * limits.shortest_percent
+  }
+
+  claim if fails :too_short(spot) {
+    (spot.end.original - spot.start.original) * 100
+      > (spot.end.retake - spot.start.retake) * limits.longest_percent
+  }
+
+  if original.find_where(sample => not sample.is_finite()) is some(index) {
+    fail :bad_sample(:original, index)
+  }
+
+  if retake.find_where(sample => not sample.is_finite()) is some(index) {
+    fail :bad_sample(:retake, index)
+  }
+
+  original_spectra = spectra(original, rate)
+  retake_spectra = spectra(retake, rate)
+  original_range = speech_range(original_spectra) else fail :no_speech(:original)
+  retake_range = speech_range(retake_spectra) else fail :no_speech(:retake)
+
+  landmarks = matching.landmarks(
+    frames(retake_spectra, retake_range, original_range),
+    frames(original_spectra, original_range, retake_range),
+    hop_size(rate),
+  )
+  if landmarks.size < 2 { fail :nothing_in_common }
+
+  tolerances = fitting.Tolerances {
+    sync: rate * sync_tolerance_ms / 1000,
+    thinning: rate * thinning_tolerance_ms / 1000,
+  }
+
+  fitting.fit(landmarks, original.size, tolerances, limits) catch misfit {
+    match misfit {
+      :too_long(spot) => fail :too_long(spot)
+      :too_short(spot) => fail :too_short(spot)
+    }
+  }
+}

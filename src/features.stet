@@ -1,5 +1,6 @@
 // Describes the sound of two takes in terms that don't depend on gain, microphone or room noise.
 
+import math
 import ./spectrum { Spectrum, band_count }
 
 // A number of decibels for each band.
@@ -52,6 +53,8 @@ fn range_of(spectra: [Spectrum]) -> Range? {
 // Returns a take's frames. Each band is measured against its own peak, which cancels the take's
 // gain and tone. Whatever the noise of the `other` take would hide is hidden in this one too.
 pub fn frames(spectra: [Spectrum], own: Range, other: Range) -> List<Frame> {
+  claim result.size == spectra.size
+
   var floors = [0.0; band_count]
   for band in 0..band_count {
     floors[band] = own.peak[band] * max(own.floor_share(band), other.floor_share(band))
@@ -69,6 +72,8 @@ pub fn frames(spectra: [Spectrum], own: Range, other: Range) -> List<Frame> {
 }
 
 const silence: Decibels = [0.0; band_count]
+
+pub const silent_frame = Frame { levels: silence, change: silence }
 
 // The share of a band's peak that sound has to exceed to be told from the background.
 fn Range.floor_share(self, band: Int) -> F64 {
@@ -98,4 +103,12 @@ pub fn distance(a: Frame, b: Frame) -> F32 {
   }
 
   (sums[0] + sums[1] + sums[2] + sums[3]) / F32(band_count)
+}
+
+// The frame's mean level above the floor, in decibels.
+pub fn Frame.loudness(self) -> F32 { math.sum(@levels) / F32(band_count) }
+
+// How much two frames change in the same way, in decibels. It's 0 if either is steady.
+pub fn shared_change(a: Frame, b: Frame) -> F32 {
+  max(math.dot(a.change, b.change) / F32(band_count), 0.0).sqrt()
 }

@@ -2,7 +2,7 @@
 
 import ./conflicts { Window, no_excess_over, worst_conflict }
 import ./placing { in_order, place }
-import ./thinning { meets_all, thin }
+import ./thinning { ends_with_latest, meets_all, thin }
 import ./timing { GridPosition, Limits, Marker, keeps_limits }
 
 // A moment where the same change of sound was found in both takes.
@@ -34,6 +34,7 @@ pub fn fit(
       and result[0].retake == landmarks[0].retake
       and result[result.size - 1].retake == landmarks[landmarks.size - 1].retake
       and result[result.size - 1].original <= original_size
+      and ends_with_latest(result)
       and keeps_limits(result, limits)
       and meets_all(result, allowed)
   }

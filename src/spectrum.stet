@@ -28,6 +28,8 @@ pub fn hop_size(rate: SampleRate) -> Int {
 
 // Returns the spectrum around sample 0, and around each hop after it up to the end of the take.
 pub fn spectra(samples: [F32], rate: SampleRate) -> List<Spectrum> {
+  claim result.size == samples.size / hop_size(rate) + 1
+
   hop = hop_size(rate)
   taper = hann_window(rate * frame_ms / 1000)
   var fourier = Fourier(taper.size)

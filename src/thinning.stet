@@ -26,6 +26,7 @@ pub fn thin(
   claim result[0] == marker_at(windows, positions, 0)
   claim result[result.size - 1] == marker_at(windows, positions, windows.size - 1)
   claim keeps_limits(result, limits)
+  claim ends_with_latest(result)
   claim meets_all(result, windows)
 
   var markers: List<Marker> = [marker_at(windows, positions, 0)]
@@ -35,6 +36,7 @@ pub fn thin(
     invariant markers[0] == marker_at(windows, positions, 0)
     invariant markers[markers.size - 1] == marker_at(windows, positions, first)
     invariant keeps_limits(markers, limits)
+    invariant ends_with_latest(markers)
     invariant meets_all(markers, windows)
 
     var last = first + 1
@@ -61,6 +63,14 @@ pub fn thin(
   }
 
   markers
+}
+
+// Whether no marker is later than the last one, in either take.
+pub spec fn ends_with_latest(markers: [Marker]) -> Bool {
+  every marker in markers {
+    marker.retake <= markers[markers.size - 1].retake
+      and marker.original <= markers[markers.size - 1].original
+  }
 }
 
 // Whether each span puts the moment of every window that it covers inside that window.

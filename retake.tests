@@ -1,0 +1,145 @@
+import random
+import ./src/voice { Delivery, Phone, Recording, paced, read_script, speak }
+
+const usual = Limits { shortest_percent: 75, longest_percent: 130 }
+
+// Its words are the phones 0..4, 5..9 and 10..15.
+const line = read_script("Sori mesa lunis")
+
+fn on_set(phones: [Phone]) -> Recording {
+  speak(phones, Delivery { seed: 1, lead_ms: 600 }).with_noise(below_db: 30.0)
+}
+
+// The actor starts half a second earlier than on the set, in a slightly higher voice.
+fn in_studio(phones: [Phone]) -> Recording {
+  speak(phones, Delivery { seed: 2, pitch_hz: 215.0, lead_ms: 100, tail_ms: 500 })
+}
+
+fn lingering() -> Recording { in_studio(paced(line, 10, 15, percent: 128)) }
+
+fn aligned(original: Recording, retake: Recording, limits: Limits = usual) -> List<Marker> {
+  align(original.samples, retake.samples, original.rate, limits)
+}
+
+// Where an editor that follows the markers would play the retake's sample `at`.
+fn heard_at(markers: [Marker], at: Int) -> Int {
+  next = markers.partition_point(marker => marker.retake <= at)
+  from = markers[max(next - 1, 0)]
+  if next == 0 or next == markers.size { return from.original + at - from.retake }
+
+  to = markers[next]
+  from.original + (at - from.retake) * (to.original - from.original) / (to.retake - from.retake)
+}
+
+// Aligns two takes, and returns the furthest that any phone then starts or ends from where it does
+// in the original, in milliseconds.
+fn worst_miss_ms(original: Recording, retake: Recording, limits: Limits = usual) -> Int {
+  markers = aligned(original, retake, limits)
+  var worst = 0
+  for i, boundary in retake.boundaries {
+    worst = max(worst, (heard_at(markers, boundary) - original.boundaries[i]).abs())
+  }
+
+  worst * 1000 / original.rate
+}
+
+test "a take that starts early and lingers on the last word is fitted with a few markers" {
+  expect worst_miss_ms(on_set(line), lingering()) <= 20
+  expect aligned(on_set(line), lingering()).size <= 5
+}
+
+test "a take matches itself with two markers, even if nothing may be stretched" {
+  markers =
+    aligned(on_set(line), on_set(line), Limits { shortest_percent: 100, longest_percent: 100 })
+  expect markers.size == 2
+  expect markers.all(marker => marker.retake == marker.original)
+}
+
+test "a quieter or louder take gets the same markers" {
+  gain: F32 = each(1e-12, 0.001, 0.3, 32_768.0)
+  markers = aligned(on_set(line), lingering())
+  expect aligned(on_set(line), lingering().amplified(gain)) == markers
+  expect aligned(on_set(line).amplified(gain), lingering()) == markers
+}
+
+test "a take that's 40 dB quieter still aligns after it's rounded to 16 bits" {
+  var quiet = lingering().amplified(0.01)
+  for edit sample in quiet.samples { sample = (sample * 32_768.0).round() / 32_768.0 }
+  expect worst_miss_ms(on_set(line), quiet) <= 20
+}
+
+test "a dull, echoing and noisy original is still followed" {
+  original = speak(line, Delivery { seed: 1 }).in_a_room().with_noise(below_db: 15.0)
+  expect worst_miss_ms(original, lingering()) <= sync_tolerance_ms
+}
+
+test "takes that are cut close to the line are fitted" {
+  close = speak(line, Delivery { seed: 3, lead_ms: 0, tail_ms: 0 })
+  expect worst_miss_ms(close, lingering()) <= 20
+  expect worst_miss_ms(on_set(line), close) <= 20
+}
+
+test "every common sample rate works" {
+  rate = each(8000, 22_050, 44_100, 48_000, 96_000)
+  original = speak(line, Delivery { seed: 1, rate, lead_ms: 600 }).with_noise(below_db: 30.0)
+  retake = speak(paced(line, 10, 15, percent: 128), Delivery { seed: 2, rate, lead_ms: 100 })
+  expect worst_miss_ms(original, retake) <= 20
+}
+
+test "varied performances within the limits are all fitted" {
+  set_time_limit(120s)
+  seed = each(0..20)
+  var rng = random.new(seed)
+  var phones = copy line
+  rng.shuffle(edit phones[1..14])
+  original = speak(phones, Delivery { seed, pitch_hz: 130.0 }).with_noise(below_db: 25.0)
+  for edit phone in phones { phone.ms = phone.ms * rng.between(82, 122) / 100 }
+  retake = speak(phones, Delivery { seed: seed + 100, lead_ms: rng.below(900) })
+  expect worst_miss_ms(original, retake) <= sync_tolerance_ms
+}
+
+test "a held vowel is squeezed as a whole, though no moment inside it can be matched" {
+  held = paced(line, 6, 7, percent: 700)
+  expect worst_miss_ms(on_set(held), in_studio(paced(held, 6, 7, percent: 130))) <= 20
+}
+
+// Whether a spot is the retake's phones `from..to`, to within `slack_ms` at each end.
+fn is_at(spot: Spot, retake: Recording, from: Int, to: Int, slack_ms: Int = 40) -> Bool {
+  slack = slack_ms * retake.rate / 1000
+  (spot.start.retake - retake.boundaries[from]).abs() <= slack
+    and (spot.end.retake - retake.boundaries[to]).abs() <= slack
+}
+
+fn refusal(original: Recording, retake: Recording) -> Refusal? {
+  _ = aligned(original, retake) catch why { return why }
+  none
+}
+
+test "the worse of two dragged words is pointed to, and wider limits fit both" {
+  retake = in_studio(paced(paced(line, 0, 2, percent: 200), 10, 15, percent: 200))
+  expect refusal(on_set(line), retake) is some(:too_long(spot)) and is_at(spot, retake, 10, 15)
+  expect worst_miss_ms(on_set(line), retake, Limits { ..usual, shortest_percent: 45 }) <= 30
+}
+
+test "a rushed word is pointed to" {
+  retake = in_studio(paced(line, 5, 9, percent: 50))
+  expect refusal(on_set(line), retake) is some(:too_short(spot)) and is_at(spot, retake, 5, 9)
+}
+
+test "the limits apply to a pause inside the line" {
+  retake = in_studio(paced(line, 4, 5, percent: 500))
+  expect refusal(on_set(line), retake) is some(:too_long(spot)) and is_at(spot, retake, 4, 5)
+}
+
+test "a take without speech is named" {
+  nothing = List.filled(each(0, 1, 16_000), F32(0))
+  expect align(nothing, lingering().samples, 16_000, usual) fails :no_speech(:original)
+  expect align(on_set(line).samples, nothing, 16_000, usual) fails :no_speech(:retake)
+}
+
+test "a sample that isn't a number is named" {
+  var broken = lingering()
+  broken.samples[77] = each(F32.nan(), F32.infinity())
+  expect aligned(broken, lingering()) fails :bad_sample(:original, 77)
+  expect aligned(lingering(), broken) fails :bad_sample(:retake, 77)
+}
