@@ -4,7 +4,7 @@ pub module
 
 import ./src/features { frames, speech_range }
 import ./src/fitting
-import ./src/matching
+import ./src/matching { Matching }
 import ./src/spectrum { hop_size, spectra }
 import ./src/timing
 
@@ -23,11 +23,12 @@ pub type Refusal =
   | too_long(Spot)
   // The retake would have to be stretched past the limit, and this is where it's worst.
   | too_short(Spot)
+  // No timing makes the takes sound alike, as when a word is missing, and this is where it's worst.
+  | sounds_different(Spot)
   // Nothing in the take stands out from its background.
   | no_speech(Take)
   // The take's sample at this index is infinite or not a number.
   | bad_sample(take: Take, index: Size)
-  | nothing_in_common
 
 // How far from the original any change of sound may be heard, in milliseconds. It's about one frame
 // of film.
@@ -35,6 +36,9 @@ export const sync_tolerance_ms = 40
 
 // A marker is left out if that moves no change of sound by more than this many milliseconds.
 const thinning_tolerance_ms = 15
+
+// If more than this share of a syllable is unmatched, the takes aren't saying the same thing.
+const greatest_mismatch: F32 = 0.6
 
 // Returns the markers that line `retake` up with `original`. Both are mono, at `rate`, and at any
 // gain. The editor stretches the retake evenly between each marker and the next. The markers cover
@@ -73,12 +77,16 @@ export fn align(original: [F32], retake: [F32], rate: SampleRate, limits: Limits
   original_range = speech_range(original_spectra) else fail :no_speech(:original)
   retake_range = speech_range(retake_spectra) else fail :no_speech(:retake)
 
-  landmarks = matching.landmarks(
+  matched = Matching(
     frames(retake_spectra, retake_range, original_range),
     frames(original_spectra, original_range, retake_range),
     hop_size(rate),
   )
-  if landmarks.size < 2 { fail :nothing_in_common }
+  landmarks = matched.landmarks()
+  mismatch = matched.worst_mismatch()
+  if mismatch.share > greatest_mismatch or landmarks.size < 2 {
+    fail :sounds_different(mismatch.spot)
+  }
 
   tolerances = fitting.Tolerances {
     sync: rate * sync_tolerance_ms / 1000,

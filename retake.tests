@@ -131,6 +131,67 @@ test "the limits apply to a pause inside the line" {
   expect refusal(on_set(line), retake) is some(:too_long(spot)) and is_at(spot, retake, 4, 5)
 }
 
+test "an extra word is pointed to" {
+  retake = in_studio(line + read_script(" mano"))
+  expect refusal(on_set(line), retake) is some(:sounds_different(spot))
+    and spot.start.retake >= retake.boundaries[15]
+    and spot.end.retake <= retake.boundaries[20]
+}
+
+test "a missing word is pointed to" {
+  original = on_set(line)
+
+  // The last hiss takes a frame to fade after its boundary.
+  word_end = original.boundaries[15] + hop_size(original.rate)
+  expect refusal(original, in_studio(copy line[..9])) is some(:sounds_different(spot))
+    and spot.start.original >= original.boundaries[9]
+    and spot.end.original <= word_end
+}
+
+test "another line with the same rhythm is refused" {
+  expect aligned(on_set(line), in_studio(read_script("masa Suli soSam"))) fails :sounds_different(_)
+}
+
+test "the echoes of a hall aren't taken for different words" {
+  original = speak(line, Delivery { seed: 1, tail_ms: 700 }).in_a_hall().with_noise(below_db: 45.0)
+  expect worst_miss_ms(original, lingering()) <= 2 * sync_tolerance_ms
+}
+
+test "a breath or a click before the line isn't taken for a word" {
+  var retake = in_studio(read_script("hhh  ") + line)
+  for edit sample in retake.samples[..retake.boundaries[5]] { sample *= 0.5 }
+  retake.boundaries.remove_range(0, 5)
+  retake.samples[500] = 1.0
+  expect worst_miss_ms(on_set(line), retake) <= 20
+}
+
+// A stretch of one sample value and its negative, which alternate at some pitch.
+data Buzz { level: F32, period: u8, length: u8 }
+
+fn buzzing(buzzes: [Buzz]) -> List<F32> {
+  buzzes.first_items(8).flat_map(buzz => List.filled_by(Int(buzz.length) * 8, i => {
+    if i / (Int(buzz.period) + 1) % 2 == 0 { buzz.level } else { -buzz.level }
+  }))
+}
+
+test "any sound at all gets markers or a spot inside the takes" (
+  a: [Buzz],
+  b: [Buzz],
+  limits: Limits,
+) {
+  (original, retake) = (buzzing(a), buzzing(b))
+  markers = align(original, retake, 8000, limits) catch why {
+    if why is :too_long(spot) | :too_short(spot) | :sounds_different(spot) {
+      expect spot.start.retake <= spot.end.retake <= retake.size
+      expect spot.start.original <= spot.end.original <= original.size
+    }
+
+    return
+  }
+
+  expect markers.size >= 2
+}
+
 test "a take without speech is named" {
   nothing = List.filled(each(0, 1, 16_000), F32(0))
   expect align(nothing, lingering().samples, 16_000, usual) fails :no_speech(:original)

@@ -21,11 +21,14 @@ const speech_contrast = 30.0
 // The floor is this many times the background, so that the background seldom rises above it.
 const background_margin = 5.0
 
-// The floor is never lower than this share of the peak, which is 35 dB down.
-const lowest_floor = 0.0003
+// The floor is never lower than this share of the peak, which is 30 dB down.
+const lowest_floor = 0.001
 
 // A frame's change is measured from this many frames before it to this many after.
 const change_reach = 2
+
+// How many decibels an echo fades by in each frame, in a room that rings for about half a second.
+const echo_fade: F32 = 1.2
 
 // Returns none if nothing in the take stands out from its background.
 pub fn speech_range(spectra: [Spectrum]) -> Range? {
@@ -111,4 +114,17 @@ pub fn Frame.loudness(self) -> F32 { math.sum(@levels) / F32(band_count) }
 // How much two frames change in the same way, in decibels. It's 0 if either is steady.
 pub fn shared_change(a: Frame, b: Frame) -> F32 {
   max(math.dot(a.change, b.change) / F32(band_count), 0.0).sqrt()
+}
+
+// The levels that a live room would still hold, after the frames that it has heard.
+pub data Echo { levels: Decibels = silence }
+
+pub fn Echo.hear(edit self, frame: Frame) {
+  for band, level in frame.levels { @levels[band] = max(level, @levels[band] - echo_fade) }
+}
+
+// How far a frame rises above the echo, as a mean over the bands.
+pub fn Echo.exceeded_by(self, frame: Frame) -> F32 {
+  math.sum_of_pairs(frame.levels, @levels, (level, echo) => max(level - echo, 0.0))
+    / F32(band_count)
 }

@@ -1,11 +1,14 @@
-// Reads the landmarks off the warping path.
+// Warps one take onto the other, and reads off where they agree and where they don't.
 
-import ./features { Frame, shared_change, silent_frame }
-import ./fitting { Landmark, are_usable }
-import ./warping { best_path }
+import math
+import ./features { Echo, Frame, shared_change, silent_frame }
+import ./fitting { Landmark, Spot, are_usable }
+import ./timing { Marker }
+import ./warping { Pair, best_path }
 
-// What a frame of the retake was matched with: the frame of the original that changes most like it.
-data Partner { original: Size, change: F32, is_audible: Bool }
+// The two takes and the path that pairs their frames. Each take has a silent frame added at both
+// ends, for the other's lead-in and tail to be paired with.
+pub type Matching { retake: List<Frame>, original: List<Frame>, path: List<Pair>, hop: Size }
 
 // A landmark's sound changes by at least this many decibels in both takes. Where the sound is
 // steadier, as in a held vowel or a pause, the path is only a guess, and nobody could see it's off.
@@ -14,61 +17,133 @@ const least_change: F32 = 4.0
 // A landmark is the strongest change within this many frames to each side.
 const landmark_spacing = 2
 
-// The line starts and ends where both takes are at least this many decibels above the floor.
+// A frame is audible if it's at least this many decibels above the floor.
 const least_loudness: F32 = 4.0
 
-// Returns the moments where the takes can be seen to agree: the start and the end of the line, and
-// each clear change of sound. Frames are `hop` samples apart.
-pub fn landmarks(retake: [Frame], original: [Frame], hop: Size) -> List<Landmark> {
-  require hop > 0, original.size > 0
-  claim are_usable(result, (original.size - 1) * hop)
-  claim every landmark in result { landmark.retake <= (retake.size - 1) * hop }
+// The takes are compared over this many steps of the path at a time, which is about a syllable.
+const syllable_steps = 20
 
-  partners = find_partners(retake, original)
+// Sound that's softer than this share of the line's usual loudness, such as a breath, counts for
+// less when it's unmatched.
+const softest_word: F32 = 0.7
+
+// Matches two takes whose frames are `hop` samples apart.
+pub fn Matching.new(retake: [Frame], original: [Frame], hop: Size) -> Matching {
+  claim result.hop == hop
+  claim result.retake.size == retake.size + 2 and result.original.size == original.size + 2
+
+  padded_retake = [silent_frame] + retake + [silent_frame]
+  padded_original = [silent_frame] + original + [silent_frame]
+  path = best_path(padded_retake, padded_original)
+  Matching { retake: padded_retake, original: padded_original, path, hop }
+}
+
+// Returns the moments where the takes can be seen to agree: the start and the end of the line, and
+// each clear change of sound.
+pub fn Matching.landmarks(self) -> List<Landmark> {
+  require @hop > 0, @retake.size > 2, @original.size > 2
+  claim are_usable(result, (@original.size - 3) * @hop)
+  claim every landmark in result { landmark.retake <= (@retake.size - 3) * @hop }
+
+  partners = @partners()
   start = partners.find_where(partner => partner.is_audible)
   end = partners.find_last_where(partner => partner.is_audible)
 
   var found = List<Landmark>()
   for at, partner in partners {
-    invariant are_usable(found, (original.size - 1) * hop)
-    invariant every landmark in found { landmark.retake <= (at - 1) * hop }
+    invariant are_usable(found, (@original.size - 3) * @hop)
+    invariant every landmark in found { landmark.retake <= (at - 1) * @hop }
 
     if at == start or at == end or is_clear_change(partners, at) {
-      found.push(Landmark { retake: at * hop, original: partner.original * hop })
+      found.push(Landmark { retake: at * @hop, original: partner.original * @hop })
     }
   }
 
   found
 }
 
-fn find_partners(retake: [Frame], original: [Frame]) -> List<Partner> {
-  require original.size > 0
-  claim result.size == retake.size
-  claim every partner in result { partner.original < original.size }
+// The frame of the original that changes most like a frame of the retake, among those it's paired
+// with. The index doesn't count the added silence.
+data Partner { original: Size, change: F32, is_audible: Bool }
 
-  var partners = List.filled(retake.size, Partner { original: 0, change: -1.0, is_audible: false })
-  for pair in best_path(between_silences(retake), between_silences(original)) {
-    invariant every partner in partners { partner.original < original.size }
+// Returns a partner for each of the retake's own frames.
+fn Matching.partners(self) -> List<Partner> {
+  require @retake.size > 2, @original.size > 2
+  claim result.size == @retake.size - 2
+  claim every partner in result { partner.original < @original.size - 2 }
 
-    (r, o) = (pair.retake - 1, pair.original - 1)
-    if not (0 <= r < retake.size and 0 <= o < original.size) { continue }
+  unpaired = Partner { original: 0, change: -1.0, is_audible: false }
+  var partners = List.filled(@retake.size - 2, unpaired)
+  for pair in @path {
+    invariant every partner in partners { partner.original < @original.size - 2 }
 
-    change = shared_change(retake[r], original[o])
-    if change > partners[r].change {
-      is_audible = min(retake[r].loudness(), original[o].loudness()) >= least_loudness
-      partners[r] = Partner { original: o, change, is_audible }
+    if not (0 < pair.retake < @retake.size - 1 and 0 < pair.original < @original.size - 1) {
+      continue
+    }
+
+    (retake, original) = (@retake[pair.retake], @original[pair.original])
+    change = shared_change(retake, original)
+    if change > partners[pair.retake - 1].change {
+      is_audible = min(retake.loudness(), original.loudness()) >= least_loudness
+      partners[pair.retake - 1] = Partner { original: pair.original - 1, change, is_audible }
     }
   }
 
   partners
 }
 
-// Adds a silent frame at each end, for the other take's lead-in and tail to be paired with.
-fn between_silences(frames: [Frame]) -> List<Frame> { [silent_frame] + frames + [silent_frame] }
-
 fn is_clear_change(partners: [Partner], at: Size) -> Bool {
   change = partners[at].change
   change >= least_change
     and partners[..at].last_items(landmark_spacing).all(other => other.change < change)
     and partners[at + 1..].first_items(landmark_spacing).all(other => other.change <= change)
+}
+
+// `share` is how much of the sound at the spot is in one take and not in the other. It's 0 where
+// they sound the same, and about 1 where one has a word and the other has silence.
+pub data Mismatch { spot: Spot, share: F32 }
+
+// Returns the syllable where the takes sound the least alike, even after they've been lined up.
+pub fn Matching.worst_mismatch(self) -> Mismatch {
+  shares = @unmatched_shares()
+  steps = min(syllable_steps, shares.size)
+  totals = List.filled_by(shares.size - steps + 1, at => math.sum(shares[at..at + steps]))
+  worst = totals.find_max_by(total => total) else panic("a path is never empty")
+
+  spot = Spot { start: @moments(@path[worst]), end: @moments(@path[worst + steps - 1]) }
+  Mismatch { spot, share: totals[worst] / F32(steps) }
+}
+
+// Returns how much of the sound is unmatched at each step of the path. No step counts for more than
+// 1, so that a loud click doesn't weigh as much as a word.
+fn Matching.unmatched_shares(self) -> List<F32> {
+  softest = softest_word * max(speech_level(@retake), speech_level(@original))
+
+  // One room may echo where the other doesn't, so sound is only unmatched if the other take's echo
+  // couldn't account for it.
+  var retake_echo = Echo {}, original_echo = Echo {}, shares = List<F32>()
+  for pair in @path {
+    (retake, original) = (@retake[pair.retake], @original[pair.original])
+    retake_echo.hear(retake)
+    original_echo.hear(original)
+    unmatched = original_echo.exceeded_by(retake) + retake_echo.exceeded_by(original)
+    heard = max(max(retake.loudness(), original.loudness()), softest)
+    shares.push(min(unmatched / heard, 1.0))
+  }
+
+  shares
+}
+
+// The mean loudness of a take's audible frames.
+fn speech_level(frames: [Frame]) -> F32 {
+  levels = frames.map(frame => frame.loudness()).filter(level => level >= least_loudness)
+  if levels.is_empty() { least_loudness } else { math.sum(levels) / F32(levels.size) }
+}
+
+// Where a pair's frames lie in the takes. An added silence lies at the frame beside it.
+fn Matching.moments(self, pair: Pair) -> Marker {
+  Marker {
+    retake: (pair.retake - 1).clamp(0, @retake.size - 3) * @hop,
+    original: (pair.original - 1).clamp(0, @original.size - 3) * @hop,
+  }
 }

@@ -158,6 +158,19 @@ pub fn Recording.in_a_room(take self) -> Recording {
   self
 }
 
+// Adds echoes that are about as strong as the voice, and take half a second to fade by 60 dB.
+pub fn Recording.in_a_hall(take self) -> Recording {
+  dry = copy @samples
+  var rng = random.new(dry.size)
+  for _ in 0..150 {
+    delay = rng.between(@rate / 100, @rate / 2)
+    gain = F32(0.22 * rng.normal() * F64(10).pow(-6.0 * F64(delay) / F64(@rate)))
+    for i in delay..dry.size { @samples[i] += gain * dry[i - delay] }
+  }
+
+  self
+}
+
 test "a take has its sound between its boundaries" {
   recording = speak(read_script("sa"), Delivery { seed: 1, lead_ms: 100, tail_ms: 200 })
   expect recording.boundaries == [1600, 3040, 5280]
