@@ -30,6 +30,23 @@ pub type Refusal =
   // The take's sample at this index is infinite or not a number.
   | bad_sample(take: Take, index: Size)
 
+Refusal is Shown {
+  fn text(self) -> Text {
+    match self {
+      :too_long(spot) => "the retake is too long at {describe(spot)}"
+      :too_short(spot) => "the retake is too short at {describe(spot)}"
+      :sounds_different(spot) => "the retake sounds different at {describe(spot)}"
+      :no_speech(which) => "there's no speech in the {which.name}"
+      :bad_sample(which, index) => "sample {index} of the {which.name} isn't a finite number"
+    }
+  }
+}
+
+fn describe(spot: Spot) -> Text {
+  "samples {spot.start.retake} to {spot.end.retake}"
+    + " ({spot.start.original} to {spot.end.original} in the original)"
+}
+
 // How far from the original any change of sound may be heard, in milliseconds. It's about one frame
 // of film.
 export const sync_tolerance_ms = 40

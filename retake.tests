@@ -204,3 +204,13 @@ test "a sample that isn't a number is named" {
   expect aligned(broken, lingering()) fails :bad_sample(:original, 77)
   expect aligned(lingering(), broken) fails :bad_sample(:retake, 77)
 }
+
+test "a refusal says what's wrong, and where" {
+  spot = Spot { start: Marker { retake: 1, original: 2 }, end: Marker { retake: 3, original: 4 } }
+  place = "at samples 1 to 3 (2 to 4 in the original)"
+  expect "{Refusal.too_long(spot)}" == "the retake is too long {place}"
+  expect "{Refusal.too_short(spot)}" == "the retake is too short {place}"
+  expect "{Refusal.sounds_different(spot)}" == "the retake sounds different {place}"
+  expect "{Refusal.no_speech(:original)}" == "there's no speech in the original"
+  expect "{Refusal.bad_sample(:retake, 7)}" == "sample 7 of the retake isn't a finite number"
+}
