@@ -24,6 +24,10 @@ const background_margin = 5.0
 // The floor is never lower than this share of the peak, which is 30 dB down.
 const lowest_floor = 0.001
 
+// Nor is it lower than this share of the loudest band's peak, which is 60 dB down. A band that a
+// take doesn't reach holds only leakage, whose flicker would pass for changes of sound.
+const faintest_sound = 0.000_001
+
 // A frame's change is measured from this many frames before it to this many after.
 const change_reach = 2
 
@@ -81,7 +85,10 @@ pub const silent_frame = Frame { levels: silence, change: silence }
 // The share of a band's peak that sound has to exceed to be told from the background.
 fn Range.floor_share(self, band: Int) -> F64 {
   if @peak[band] == 0.0 { return 1.0 }
-  max(lowest_floor, background_margin * @background[band] / @peak[band])
+
+  loudest = @peak.max() else panic("there's a band")
+  hidden = max(background_margin * @background[band], faintest_sound * loudest)
+  max(lowest_floor, hidden / @peak[band])
 }
 
 fn levels_above(floors: Spectrum, spectrum: Spectrum) -> Decibels {

@@ -51,3 +51,13 @@ test "a steady sound is speech if it has silence around it" {
   expect range_in(buzz) is none
   expect range_in(buzz + List.filled(8000, F32(0))) is not none
 }
+
+test "bands that a take doesn't reach stay silent" {
+  swelling_tone = List.filled_by(16_000, i => {
+    F32((F64(i) * math.pi / 16_000.0).sin().powi(4) * (F64(i) * 0.2).sin())
+  })
+
+  heard = frames_beside(swelling_tone, swelling_tone)
+  expect heard[40].levels[2] > 10.0
+  expect heard.all(frame => frame.levels[10..].all(level => level == 0.0))
+}

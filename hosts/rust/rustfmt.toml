@@ -1,0 +1,1 @@
+use_small_heuristics = "Max"

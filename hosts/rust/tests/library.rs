@@ -1,0 +1,86 @@
+//! Calls the library as an editor would.
+use fit::voice::{speak, LINE, LINGERING};
+use stet_retake::{align, stet, Limits, Marker, Refusal, Take};
+
+const RATE: u32 = 48_000;
+const LIMITS: Limits = Limits { shortest_percent: 65, longest_percent: 140 };
+
+fn original() -> Vec<f32> {
+    speak(&LINE, 0.6, 180.0, RATE).samples
+}
+
+fn retake() -> Vec<f32> {
+    speak(&LINGERING, 0.2, 205.0, RATE).samples
+}
+
+fn aligned(retake: &[f32], limits: &Limits) -> Result<Vec<Marker>, stet::Error<Refusal>> {
+    align(&original(), retake, RATE.into(), limits)
+}
+
+fn seconds(samples: usize) -> f64 {
+    samples as f64 / f64::from(RATE)
+}
+
+/// When the retake's moment `at` is heard, once it's stretched by the markers. Both are in seconds.
+fn heard_at(markers: &[Marker], at: f64) -> f64 {
+    let next = markers.partition_point(|marker| seconds(marker.retake) <= at);
+    let from = &markers[next.max(1) - 1];
+    let stretch = match markers.get(next) {
+        Some(to) if next > 0 => {
+            seconds(to.original - from.original) / seconds(to.retake - from.retake)
+        }
+        _ => 1.0,
+    };
+    seconds(from.original) + (at - seconds(from.retake)) * stretch
+}
+
+/// Checks that each syllable of the retake ends where the original's does.
+fn assert_in_sync(markers: &[Marker], original: &[f64], retake: &[f64]) {
+    let (mut wanted, mut at) = (0.6, 0.2);
+    for (original_length, retake_length) in original.iter().zip(retake) {
+        wanted += original_length;
+        at += retake_length;
+        let heard = heard_at(markers, at);
+        assert!((heard - wanted).abs() <= 0.04, "{at} s is heard at {heard} s, not {wanted} s");
+    }
+}
+
+#[test]
+fn an_early_and_lingering_retake_is_brought_into_sync() {
+    let markers = aligned(&retake(), &LIMITS).unwrap();
+    assert!(markers.len() <= 5, "{markers:?}");
+    assert_in_sync(&markers, &LINE, &LINGERING);
+}
+
+#[test]
+fn a_quiet_retake_gets_the_same_markers() {
+    let quiet: Vec<f32> = retake().iter().map(|sample| sample * 0.003).collect();
+    assert_eq!(aligned(&quiet, &LIMITS).unwrap(), aligned(&retake(), &LIMITS).unwrap());
+}
+
+#[test]
+fn tight_limits_point_to_the_last_word() {
+    let result = aligned(&retake(), &Limits { shortest_percent: 95, longest_percent: 105 });
+    let Err(stet::Error::Failed(Refusal::TooLong(spot))) = result else { panic!("{result:?}") };
+    assert!((seconds(spot.start.retake) - 1.36).abs() < 0.1, "{spot:?}");
+    assert!((seconds(spot.end.retake) - 2.06).abs() < 0.1, "{spot:?}");
+}
+
+#[test]
+fn an_empty_retake_has_no_speech() {
+    assert!(matches!(
+        aligned(&[], &LIMITS),
+        Err(stet::Error::Failed(Refusal::NoSpeech(Take::Retake)))
+    ));
+}
+
+#[test]
+fn impossible_limits_and_rates_are_rejected() {
+    for (shortest_percent, longest_percent) in [(0, 125), (101, 125), (80, 99), (80, 10_001)] {
+        let result = aligned(&retake(), &Limits { shortest_percent, longest_percent });
+        assert!(matches!(result, Err(stet::Error::Call(_))));
+    }
+    for rate in [0, 7999, 768_001] {
+        assert!(matches!(align(&original(), &retake(), rate, &LIMITS), Err(stet::Error::Call(_))));
+    }
+}
