@@ -2,6 +2,7 @@
 use stet_retake::{align, stet, Limits, Marker, Refusal, Spot};
 
 pub mod voice;
+pub mod wav;
 
 /// A mono recording.
 pub struct Take {

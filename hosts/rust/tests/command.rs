@@ -1,0 +1,81 @@
+//! Runs the caller on WAV files.
+use fit::voice::{speak, LINE, LINGERING};
+use fit::{wav, Take};
+use std::process::Command;
+
+/// A WAV file, with a chunk of odd length before the ones that matter.
+fn wav_file(encoding: u16, channels: u16, bits: u16, rate: u32, data: &[u8]) -> Vec<u8> {
+    let frame_size = channels * bits / 8;
+    [
+        &b"RIFF"[..],
+        &(46 + data.len() as u32).to_le_bytes(),
+        b"WAVEJUNK\x01\0\0\0x\0fmt \x10\0\0\0",
+        &encoding.to_le_bytes(),
+        &channels.to_le_bytes(),
+        &rate.to_le_bytes(),
+        &(rate * u32::from(frame_size)).to_le_bytes(),
+        &frame_size.to_le_bytes(),
+        &bits.to_le_bytes(),
+        b"data",
+        &(data.len() as u32).to_le_bytes(),
+        data,
+    ]
+    .concat()
+}
+
+fn saved(name: &str, take: &Take) -> String {
+    let path = format!("{}/{name}.wav", env!("CARGO_TARGET_TMPDIR"));
+    let data: Vec<u8> = take.samples.iter().flat_map(|sample| sample.to_le_bytes()).collect();
+    std::fs::write(&path, wav_file(3, 1, 32, take.rate, &data)).unwrap();
+    path
+}
+
+/// Returns what the caller printed, as an error if it didn't succeed.
+fn run(args: &[&str]) -> Result<String, String> {
+    let output = Command::new(env!("CARGO_BIN_EXE_fit")).args(args).output().unwrap();
+    if output.status.success() {
+        Ok(String::from_utf8(output.stdout).unwrap())
+    } else {
+        Err(String::from_utf8(output.stderr).unwrap())
+    }
+}
+
+#[test]
+fn files_get_the_same_answers_as_the_demo() {
+    let original = saved("original", &speak(&LINE, 0.6, 180.0, 48_000));
+    let retake = saved("retake", &speak(&LINGERING, 0.2, 205.0, 48_000));
+
+    let table = run(&["65", "140", &original, &retake]).unwrap();
+    assert!(table.starts_with("  retake  original  stretch\n"), "{table}");
+    assert_eq!(run(&["65", "140"]), Ok(table));
+
+    let advice = run(&["90", "110", &original, &retake]).unwrap_err();
+    assert!(advice.starts_with("The retake drags from 1.3"), "{advice}");
+    assert_eq!(run(&["90", "110"]), Err(advice));
+}
+
+#[test]
+fn takes_at_different_rates_are_refused() {
+    let original = saved("at_16000", &speak(&LINE, 0.6, 180.0, 16_000));
+    let retake = saved("at_8000", &speak(&LINE, 0.6, 180.0, 8000));
+    assert_eq!(
+        run(&["80", "125", &original, &retake]).unwrap_err(),
+        "The original is at 16000 Hz, but the retake is at 8000 Hz.\n"
+    );
+}
+
+#[test]
+fn integer_samples_are_read_from_the_first_channel() {
+    let samples = |channels, bits, data: &[u8]| {
+        wav::decode(&wav_file(1, channels, bits, 8000, data)).unwrap().samples
+    };
+    assert_eq!(samples(2, 16, &[1, 1, 9, 9, 0xfe, 0xff, 9, 9]), [257.0, -2.0]);
+    assert_eq!(samples(1, 24, &[1, 0, 1, 0xfe, 0xff, 0xff]), [65_537.0, -2.0]);
+    assert_eq!(samples(1, 32, &[0xfe, 0xff, 0xff, 0xff]), [-2.0]);
+}
+
+#[test]
+fn a_file_that_is_cut_short_is_refused() {
+    let file = wav_file(1, 1, 16, 8000, &[0; 8]);
+    assert!((0..file.len()).all(|length| wav::decode(&file[..length]).is_err()));
+}
