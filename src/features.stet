@@ -115,6 +115,19 @@ pub fn distance(a: Frame, b: Frame) -> F32 {
   (sums[0] + sums[1] + sums[2] + sums[3]) / F32(band_count)
 }
 
+// The mean of a run of frames.
+pub fn blend(run: [Frame]) -> Frame {
+  var mean = silent_frame
+  for frame in run {
+    for band in 0..band_count {
+      mean.levels[band] += frame.levels[band] / F32(run.size)
+      mean.change[band] += frame.change[band] / F32(run.size)
+    }
+  }
+
+  mean
+}
+
 // The frame's mean level above the floor, in decibels.
 pub fn Frame.loudness(self) -> F32 { math.sum(@levels) / F32(band_count) }
 

@@ -1,6 +1,6 @@
 // Dynamic time warping: pairs the frames of two takes, in order, so that they differ the least.
 
-import ./features { Frame, distance }
+import ./features { Frame, blend, distance }
 
 // A frame of each take, by its index.
 pub data Pair { retake: Size, original: Size }
@@ -12,31 +12,81 @@ type Move = both | retake_only | original_only
 // doesn't say otherwise.
 const waiting_cost = 0.5
 
+// Every pair is tried if there are at most this many, as there are for two takes of 40 seconds.
+const full_search_pairs = 16_000_000
+
+// How many frames a longer take's path may stray from the rough path that guides it.
+const corridor_radius = 100
+
 // Returns the cheapest path from the first frames to the last. The engineer's limits play no part
 // here, since the path has to show what the actor did, even where that can't be fitted.
-pub fn best_path(retake: [Frame], original: [Frame]) -> List<Pair> {
-  require retake.size > 0, original.size > 0
+//
+// Takes with more than `most_pairs` are first matched at half the detail, and then only near that
+// path, so that time and memory grow with their length and not with its square.
+pub fn best_path(
+  retake: [Frame],
+  original: [Frame],
+  most_pairs: Size = full_search_pairs,
+) -> List<Pair> {
+  require retake.size > 0, original.size > 0, most_pairs > 0
 
+  corridor = if retake.size <= most_pairs / original.size {
+    List.filled(retake.size, Reach { start: 0, end: original.size })
+  } else {
+    // allow(may-not-terminate): both takes are halved each time, and one pair is never too many.
+    rough_path = best_path(halved(retake), halved(original), most_pairs)
+    corridor_around(rough_path, retake.size, original.size)
+  }
+
+  best_path_within(corridor, retake, original)
+}
+
+// The frames of the original that one frame of the retake may be paired with.
+data Reach { start: Size, end: Size }
+
+// Each new frame overlaps its neighbors. Without that, the right path would cost as much as a wrong
+// one whenever the takes happen to be half a new frame apart.
+fn halved(frames: [Frame]) -> List<Frame> {
+  List.filled_by(frames.size.ceil_div(2), at => {
+    blend(frames[max(2 * at - 1, 0)..min(2 * at + 3, frames.size)])
+  })
+}
+
+// Returns a reach for each frame of the retake, around a path through the halved takes.
+fn corridor_around(rough_path: [Pair], retake_size: Size, original_size: Size) -> List<Reach> {
+  List.filled_by(retake_size, at => {
+    first = rough_path.partition_point(pair => 2 * pair.retake + 1 < at - corridor_radius)
+    last = rough_path.partition_point(pair => 2 * pair.retake <= at + corridor_radius) - 1
+    Reach {
+      start: max(2 * rough_path[first].original - corridor_radius, 0),
+      end: min(2 * rough_path[last].original + 2 + corridor_radius, original_size),
+    }
+  })
+}
+
+fn best_path_within(corridor: [Reach], retake: [Frame], original: [Frame]) -> List<Pair> {
   var moves = List<List<Move>>()
 
   // The cheapest cost of reaching each frame of the original, at the last frame of the retake and
-  // at this one. Both are shifted by one, so that index 0 is before the original's start.
+  // at this one. Both are shifted by one, so that index 0 is before the original's start. A reach
+  // never moves back, so what lies beyond it has never been set, and is still infinite.
   var above = List.filled(original.size + 1, F64.infinity())
   var costs = List.filled(original.size + 1, F64.infinity())
   above[0] = 0.0
-  for frame in retake {
-    var row = List.filled(original.size, Move.both)
-    costs[0] = F64.infinity()
-    for at, other in original {
-      (costs[at + 1], row[at]) =
-        cheapest_move(distance(frame, other), above[at], above[at + 1], costs[at])
+  for index, frame in retake {
+    reach = corridor[index]
+    var row = List.filled(reach.end - reach.start, Move.both)
+    costs[reach.start] = F64.infinity()
+    for at in reach.start..reach.end {
+      (costs[at + 1], row[at - reach.start]) =
+        cheapest_move(distance(frame, original[at]), above[at], above[at + 1], costs[at])
     }
 
     moves.push(row)
     swap(edit above, edit costs)
   }
 
-  trace_back(moves, Pair { retake: retake.size - 1, original: original.size - 1 })
+  trace_back(moves, corridor, Pair { retake: retake.size - 1, original: original.size - 1 })
 }
 
 // Returns the cheapest way to a pair whose frames are `apart`, given the cost of the pair that each
@@ -49,10 +99,10 @@ fn cheapest_move(apart: F64, both: F64, retake_only: F64, original_only: F64) ->
   (alone, if retake_only <= original_only { :retake_only } else { :original_only })
 }
 
-fn trace_back(moves: [List<Move>], end: Pair) -> List<Pair> {
+fn trace_back(moves: [List<Move>], corridor: [Reach], end: Pair) -> List<Pair> {
   var path: List<Pair> = [end], at = end
   while at.retake > 0 or at.original > 0 {
-    move = moves[at.retake][at.original]
+    move = moves[at.retake][at.original - corridor[at.retake].start]
     if move is not :original_only { at.retake -= 1 }
     if move is not :retake_only { at.original -= 1 }
     path.push(at)

@@ -1,3 +1,4 @@
+import random
 import ./spectrum { band_count }
 
 // Makes steady frames that have the same level in every band.
@@ -42,4 +43,24 @@ test "the path is unbroken, and no other is cheaper" (retake: FewLevels, origina
 
   expect last == (retake.size - 1, original.size - 1)
   expect cost == least_cost(retake, original)
+}
+
+test "long takes get the same path from a rough guide as from a full search" {
+  var rng = random.new(each(0..4))
+  var retake = List.filled(rng.below(400), u8(0)), original = List.filled(rng.below(400), u8(0))
+  for _ in 0..100 {
+    level = u8(rng.below(30))
+    retake.grow_by(rng.between(3, 12), level)
+    original.grow_by(rng.between(3, 20), level)
+  }
+
+  (a, b) = (flat(retake), flat(original))
+  expect best_path(a, b, most_pairs: 1000) == best_path(a, b)
+}
+
+test "a rough guide works for takes of very different lengths" {
+  (short, long) =
+    (flat(List.filled(each(1, 2, 3), u8(7))), flat(List.filled_by(999, i => u8(i % 9))))
+  expect best_path(short, long, most_pairs: 1) == best_path(short, long)
+  expect best_path(long, short, most_pairs: 1) == best_path(long, short)
 }

@@ -84,3 +84,37 @@ fn impossible_limits_and_rates_are_rejected() {
         assert!(matches!(align(&original(), &retake(), rate, &LIMITS), Err(stet::Error::Call(_))));
     }
 }
+
+#[test]
+fn a_ten_minute_speech_stays_in_sync_within_modest_memory() {
+    // Both the rhythm and the pace wander, without repeating.
+    let original: Vec<f64> = (0..2400).map(|i| 0.25 + 0.1 * f64::from(i * i).sin()).collect();
+    let pace = |i: i32| 1.0 + 0.2 * (f64::from(i) / 90.0).sin();
+    let retake: Vec<f64> = (0..).zip(&original).map(|(i, length)| length * pace(i)).collect();
+    let (on_set, in_studio) =
+        (speak(&original, 0.6, 280.0, RATE), speak(&retake, 0.2, 300.0, RATE));
+
+    // Trying every pair of frames would take over 3 GB.
+    let markers = stet::Limits::new()
+        .memory(200 << 20)
+        .run(|| align(&on_set.samples, &in_studio.samples, RATE.into(), &LIMITS))
+        .unwrap();
+    assert!(markers.len() < 200, "{} markers", markers.len());
+    assert_in_sync(&markers, &original, &retake);
+}
+
+/// The rough path once slipped by a whole repeat of the vowels here, when it was found on frames
+/// that hadn't been smoothed.
+#[test]
+fn a_long_speech_that_nearly_repeats_itself_is_matched_at_the_right_repeat() {
+    let scrambled = |i: u64| {
+        let mixed = i.wrapping_mul(0x9e37_79b9_7f4a_7c15);
+        ((mixed ^ mixed >> 31).wrapping_mul(0xbf58_476d_1ce4_e5b9) >> 40) as f64
+            / f64::from(1 << 24)
+    };
+    let lengths: Vec<f64> = (1..=1000).map(|i| 0.15 + 0.2 * scrambled(i)).collect();
+    let (on_set, in_studio) =
+        (speak(&lengths, 0.6, 280.0, RATE), speak(&lengths, 0.2, 300.0, RATE));
+    let markers = align(&on_set.samples, &in_studio.samples, RATE.into(), &LIMITS).unwrap();
+    assert_in_sync(&markers, &lengths, &lengths);
+}
