@@ -126,6 +126,16 @@ test "a rushed word is pointed to" {
   expect refusal(on_set(line), retake) is some(:too_short(spot)) and is_at(spot, retake, 5, 9)
 }
 
+test "each end of a word may miss by the sync tolerance, and no more" {
+  rigid = Limits { shortest_percent: 100, longest_percent: 100 }
+  var phones = copy line
+  phones[6].ms += 2 * sync_tolerance_ms - 20
+  expect worst_miss_ms(on_set(line), in_studio(phones), rigid) <= sync_tolerance_ms
+
+  phones[6].ms += 40
+  expect aligned(on_set(line), in_studio(phones), rigid) fails :too_long(_)
+}
+
 test "the limits apply to a pause inside the line" {
   retake = in_studio(paced(line, 4, 5, percent: 500))
   expect refusal(on_set(line), retake) is some(:too_long(spot)) and is_at(spot, retake, 4, 5)

@@ -1,6 +1,6 @@
 // Goes from the moments that match to markers within the limits, or to the worst spot.
 
-import ./conflicts { Window, no_excess_over, worst_conflict }
+import ./conflicts { Strain, Window, excess, no_excess_over, worst_conflict }
 import ./placing { in_order, place }
 import ./thinning { ends_with_latest, meets_all, thin }
 import ./timing { GridPosition, Limits, Marker, keeps_limits }
@@ -49,6 +49,9 @@ pub fn fit(
       > (spot.end.retake - spot.start.retake) * limits.longest_percent
   }
 
+  claim if fails :too_long(spot) { is_worst(spot, :too_long, landmarks, allowed, limits) }
+  claim if fails :too_short(spot) { is_worst(spot, :too_short, landmarks, allowed, limits) }
+
   windows = landmarks.map(landmark => window_around(landmark, tolerances.sync, original_size))
   if worst_conflict(windows, limits) is some(worst) {
     spot = Spot { start: landmarks[worst.first].marker(), end: landmarks[worst.last].marker() }
@@ -60,6 +63,25 @@ pub fn fit(
 
   positions = place(windows, landmarks.map(landmark => Int(landmark.original)), limits)
   thin(windows, positions, tolerances.thinning, proof_only(limits))
+}
+
+// Whether a spot runs between two landmarks whose windows are missed by as much as any two are.
+spec fn is_worst(
+  spot: Spot,
+  strain: Strain,
+  landmarks: [Landmark],
+  windows: [Window],
+  limits: Limits,
+) -> Bool {
+  landmarks.size == windows.size and any last in 0..landmarks.size {
+    any first in 0..last {
+      spot.start.retake == landmarks[first].retake
+        and spot.start.original == landmarks[first].original
+        and spot.end.retake == landmarks[last].retake
+        and spot.end.original == landmarks[last].original
+        and no_excess_over(excess(windows[first], windows[last], strain, limits), windows, limits)
+    }
+  }
 }
 
 // Whether the landmarks run forward in the retake, and lie inside the original.
