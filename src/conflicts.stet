@@ -73,6 +73,7 @@ pub fn worst_conflict(windows: [Window], limits: Limits) -> Conflict? {
   worst
 }
 
+// Whether a conflict's two windows are missed by just what it says.
 pub spec fn is_real(conflict: Conflict, windows: [Window], limits: Limits) -> Bool {
   conflict.first < conflict.last < windows.size
     and conflict.excess > 0

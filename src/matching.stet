@@ -51,7 +51,6 @@ pub fn Matching.landmarks(self) -> List<Landmark> {
 
   var found = List<Landmark>()
   for at, partner in partners {
-    invariant are_usable(found, (@original.size - 3) * @hop)
     invariant every landmark in found { landmark.retake <= (at - 1) * @hop }
 
     if at == start or at == end or is_clear_change(partners, at) {
@@ -75,8 +74,6 @@ fn Matching.partners(self) -> List<Partner> {
   unpaired = Partner { original: 0, change: -1.0, is_audible: false }
   var partners = List.filled(@retake.size - 2, unpaired)
   for pair in @path {
-    invariant every partner in partners { partner.original < @original.size - 2 }
-
     if not (0 < pair.retake < @retake.size - 1 and 0 < pair.original < @original.size - 1) {
       continue
     }

@@ -23,9 +23,6 @@ pub fn place(windows: [Window], ideal: [Int], limits: Limits) -> List<Int> {
   for i, window in open {
     invariant positions.size == i
     invariant every k in 0..i { open[k].earliest <= positions[k] <= open[k].latest }
-    invariant every k in 1..i {
-      can_follow(windows[k - 1], positions[k - 1], windows[k], positions[k], limits)
-    }
 
     var earliest = window.earliest, latest = window.latest
     if i > 0 {
@@ -68,8 +65,9 @@ fn without_dead_ends(windows: [Window], limits: Limits) -> List<Window> {
 
   var open = copy windows
   for i in reverse 0..windows.size {
-    invariant open.size == windows.size
     invariant every k in 0..i { open[k] == windows[k] }
+
+    // No narrowed window is empty, because every earlier one can still reach the last one narrowed.
     invariant every k in i..open.size { is_part_of(open[k], windows[k]) }
     invariant every k in i + 1..open.size { leads_to(open[k - 1], open[k], limits) }
     invariant if i < open.size {

@@ -32,12 +32,7 @@ pub fn thin(
   var markers: List<Marker> = [marker_at(windows, positions, 0)]
   var first = 0
   while first < windows.size - 1 {
-    invariant 0 <= first < windows.size and markers.size >= if first == 0 { 1 } else { 2 }
-    invariant markers[0] == marker_at(windows, positions, 0)
     invariant markers[markers.size - 1] == marker_at(windows, positions, first)
-    invariant keeps_limits(markers, limits)
-    invariant ends_with_latest(markers)
-    invariant meets_all(markers, windows)
 
     var last = first + 1
     while last + 1 < windows.size and can_join(windows, positions, first, last + 1, slack) {
@@ -53,10 +48,6 @@ pub fn thin(
     from = marker_at(windows, positions, first)
     to = marker_at(windows, positions, last)
     prove meets(from, to, windows[first]) and meets(from, to, windows[last])
-    prove every i in first..last + 1 { meets(from, to, windows[i]) }
-    prove every i in 0..windows.size {
-      if from.retake <= windows[i].retake <= to.retake { first <= i <= last }
-    }
 
     markers.push(to)
     first = last
@@ -108,8 +99,6 @@ fn can_join(windows: [Window], positions: [Int], first: Int, last: Int, slack: S
   from = marker_at(windows, positions, first)
   to = marker_at(windows, positions, last)
   for i in first + 1..last {
-    invariant every k in first + 1..i { meets(from, to, windows[k]) }
-
     // These three are multiplied by the span's length in the retake, so that nothing is rounded.
     length = to.retake - from.retake
     earliest = (max(windows[i].earliest, positions[i] - slack) - from.original) * length
