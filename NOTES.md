@@ -2,12 +2,23 @@
 
 ## Open questions
 - **Do the limits apply to pauses?** The spec limits how far *speech* is squeezed or stretched, but also says that *no span* breaks the limits. We keep the stricter reading, so a pause inside the line counts too. The silence before and after the line lies outside the markers, so starting early or late costs nothing.
-- **How close is "matched"?** The spec gives no figure. We use 40 ms, which is about one frame of film.
+- **How close is "matched"?** The spec gives no figure. We use 40 ms, which is about one frame of film. Each end of a word may miss by that much, so a word can be up to 80 ms past the limits and still be fitted.
+- **Should a retake with different words be refused?** The spec only speaks of takes that can't be matched within the limits. We refuse it, since its markers would mean nothing. The threshold (`greatest_mismatch`) leans toward accepting, and was set on synthesized voices, so it should be tried on real sessions.
 
 ## What must always hold
 1. Markers run forward in both takes, and lie inside both.
 2. No span between markers is squeezed or stretched past the engineer's limits.
-3. If I get markers, the retake follows the lips, to within 40 ms wherever the sound changes.
+3. If I get markers, the retake follows the lips, to within 40 ms wherever the sound clearly changes in both takes.
 4. A retake that can be fitted within my limits isn't refused.
 5. A refusal points to the worst spot.
 6. A quieter take aligns just as well as a loud one.
+
+## Other rules
+- If several refusals apply, a bad sample comes first, then no speech, then a different sound, and then the limits. The original is checked before the retake. So a long pause that only one take has may be reported as a different sound.
+- A retake that's too slow or too fast throughout has the whole line as its worst spot.
+- Where the limits keep a part from matching exactly, the miss is shared between its two ends.
+- A marker is left out if that moves no landmark by more than 15 ms, and takes none out of sync.
+- If the original is cut so close that the line can't be squeezed into it, the retake is too long, even by less than 40 ms.
+- A take has speech if some band stands 15 dB above its background for about 60 ms in all.
+- A click or a soft breath outside the line is ignored. A word or a long, loud noise there is a different sound.
+- The caller in hosts/rust reads a WAV file's first channel, and refuses two files whose rates differ.
