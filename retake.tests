@@ -73,6 +73,17 @@ test "a dull, echoing and noisy original is still followed" {
   expect worst_miss_ms(original, lingering()) <= sync_tolerance_ms
 }
 
+test "a noisy original with faint dither around it is fitted" {
+  bare = speak(line, Delivery { seed: 1, lead_ms: 600 }).with_noise(below_db: 20.0)
+  original = bare.padded(500, 500).with_noise(below_db: 70.0)
+  expect worst_miss_ms(original, lingering()) <= sync_tolerance_ms
+}
+
+test "a noisy original that fades in and out is fitted" {
+  bare = speak(line, Delivery { seed: 1, lead_ms: 1000, tail_ms: 1000 }).with_noise(below_db: 20.0)
+  expect worst_miss_ms(bare.faded(500, power: 2), lingering()) <= sync_tolerance_ms
+}
+
 test "takes that are cut close to the line are fitted" {
   close = speak(line, Delivery { seed: 3, lead_ms: 0, tail_ms: 0 })
   expect worst_miss_ms(close, lingering()) <= 20

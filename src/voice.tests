@@ -143,6 +143,26 @@ pub fn Recording.with_noise(take self, below_db: F64) -> Recording {
   self
 }
 
+// Puts digital silence before and after the take.
+pub fn Recording.padded(take self, before_ms: Int, after_ms: Int) -> Recording {
+  before = List.filled(before_ms * @rate / 1000, F32(0))
+  for edit boundary in @boundaries { boundary += before.size }
+  @samples = before + @samples + List.filled(after_ms * @rate / 1000, F32(0))
+  self
+}
+
+// Fades the take in and out, by a straight ramp that's raised to `power`.
+pub fn Recording.faded(take self, ms: Int, power: Int) -> Recording {
+  length = ms * @rate / 1000
+  for i in 0..length {
+    gain = F32((F64(i) / F64(length)).powi(power))
+    @samples[i] *= gain
+    @samples[@samples.size - 1 - i] *= gain
+  }
+
+  self
+}
+
 // Dulls the sound as a distant microphone would, and adds the echoes of a small room.
 pub fn Recording.in_a_room(take self) -> Recording {
   smoothing = F32(1.0 - (-2.0 * pi * 1200.0 / F64(@rate)).exp())
