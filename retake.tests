@@ -1,5 +1,5 @@
 import random
-import ./src/voice { Delivery, Phone, Recording, paced, read_script, speak }
+import ./src/voice { Delivery, Phone, Recording, drawn_line, paced, read_script, speak }
 
 const usual = Limits { shortest_percent: 75, longest_percent: 130 }
 
@@ -82,6 +82,43 @@ test "a noisy original with faint dither around it is fitted" {
 test "a noisy original that fades in and out is fitted" {
   bare = speak(line, Delivery { seed: 1, lead_ms: 1000, tail_ms: 1000 }).with_noise(below_db: 20.0)
   expect worst_miss_ms(bare.faded(500, power: 2), lingering()) <= sync_tolerance_ms
+}
+
+type Handles = dither | softer_noise | fades | fades_up_to_the_line | cut_close
+
+// Returns a noisy take of the phones, and the same take with quieter stretches around its line.
+fn with_and_without(
+  handles: Handles,
+  phones: [Phone],
+  edit rng: random.Rng,
+) -> (Recording, Recording) {
+  room_ms = if handles is :cut_close { 0 } else { rng.between(400, 900) }
+  noise_db = F64(rng.between(15, 30))
+  bare = speak(phones, Delivery { seed: rng.below(1000), lead_ms: room_ms, tail_ms: room_ms })
+    .with_noise(below_db: noise_db)
+
+  padded = bare.padded(rng.below(1500), rng.between(300, 1500))
+  handled = match handles {
+    :dither | :cut_close => padded.with_noise(below_db: F64(rng.between(60, 100)))
+    :softer_noise => padded.with_noise(below_db: noise_db + 15.0)
+    :fades => bare.faded(room_ms / 2, power: rng.between(1, 3))
+    :fades_up_to_the_line => bare.faded(room_ms, power: rng.between(1, 3))
+  }
+
+  (handled, bare)
+}
+
+test "quieter stretches around the line, in either take, leave the fit as close as it was" {
+  set_time_limit(120s)
+  handles = each(Handles.all)
+  var rng = random.new(100 * Int(handles) + each(0..10))
+  phones = drawn_line(edit rng)
+  (handled, bare) = with_and_without(handles, phones, edit rng)
+  other = in_studio(paced(phones, 0, phones.size, percent: rng.between(90, 110)))
+
+  // The two may differ by a frame.
+  expect worst_miss_ms(handled, other) <= min(worst_miss_ms(bare, other) + 13, sync_tolerance_ms)
+  expect worst_miss_ms(other, handled) <= min(worst_miss_ms(other, bare) + 13, sync_tolerance_ms)
 }
 
 test "takes that are cut close to the line are fitted" {

@@ -33,6 +33,26 @@ pub fn read_script(script: Str) -> List<Phone> {
   script.bytes.map(letter => Phone { letter, ms: if "aeiou".has(letter) { 140 } else { 90 } })
 }
 
+// Makes up a word, whose syllables are each a consonant and a vowel.
+pub fn drawn_word(edit rng: random.Rng, syllables: Int) -> List<Phone> {
+  var letters = List<u8>()
+  for _ in 0..syllables {
+    for choices in ["lrmnsS", "aeiou"] { letters.push(choices[rng.below(choices.size)]) }
+  }
+
+  read_script(letters.utf8_lossy())
+}
+
+// Makes up a line of three words.
+pub fn drawn_line(edit rng: random.Rng) -> List<Phone> {
+  words = List.filled_by(3, _ => {
+    syllables = rng.between(1, 3)
+    drawn_word(edit rng, syllables)
+  })
+
+  words.join(read_script(" "))
+}
+
 // Returns the phones with those in `from..to` held for `percent` of their length.
 pub fn paced(take phones: List<Phone>, from: Int, to: Int, percent: Int) -> List<Phone> {
   for edit phone in phones[from..to] { phone.ms = phone.ms * percent / 100 }
