@@ -12,6 +12,7 @@
 4. A retake that can be fitted within my limits isn't refused.
 5. A refusal points to the worst spot.
 6. A quieter take aligns just as well as a loud one.
+7. Fades or near silence around a line, in either take, never cost me a good retake.
 
 ## Other rules
 - If several refusals apply, a bad sample comes first, then no speech, then a different sound, and then the limits. The original is checked before the retake. So a long pause that only one take has may be reported as a different sound.
@@ -19,6 +20,6 @@
 - Where the limits keep a part from matching exactly, the miss is shared between its two ends.
 - A marker is left out if that moves no landmark by more than 15 ms, and takes none out of sync.
 - If the original is cut so close that the line can't be squeezed into it, the retake is too long, even by less than 40 ms.
-- A take has speech if some band stands 15 dB above its background for about 60 ms in all.
+- A take has speech if some band stands 15 dB above its background for about 60 ms in all. The background is the noise under the line, even if the take is quieter before or after it.
 - A click or a soft breath outside the line is ignored. A word or a long, loud noise there is a different sound.
 - The caller in hosts/rust reads a WAV file's first channel, and refuses two files whose rates differ.

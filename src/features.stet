@@ -1,6 +1,7 @@
 // Describes the sound of two takes in terms that don't depend on gain, microphone or room noise.
 
 import math
+import ./noise { peak_frames, steady_noise }
 import ./spectrum { Spectrum, band_count }
 
 // A number of decibels for each band.
@@ -12,8 +13,9 @@ pub data Frame { levels: Decibels, change: Decibels }
 // The power that each band reaches in a take's speech, and the power of its background.
 pub type Range { peak: Spectrum, background: Spectrum }
 
-// A band's peak is the power that this many frames reach, so that a click doesn't set it.
-const peak_frames = 6
+// The background is the power that a tenth of the frames stay under. But those may be a fade or
+// near silence around the line, so it's never less than this share of the noise under the line.
+const least_background = 0.5
 
 // A take has speech if some band peaks at this many times its background, which is 15 dB.
 const speech_contrast = 30.0
@@ -46,11 +48,12 @@ fn range_of(spectra: [Spectrum]) -> Range? {
   if spectra.size < peak_frames { return none }
 
   var range = Range { peak: [0.0; band_count], background: [0.0; band_count] }
+  noise = steady_noise(spectra)
   var has_speech = false
   for band in 0..band_count {
     powers = spectra.map(spectrum => spectrum[band]).sorted_by(power => power)
     range.peak[band] = powers[powers.size - peak_frames]
-    range.background[band] = powers[powers.size / 10]
+    range.background[band] = max(powers[powers.size / 10], least_background * noise[band])
     if range.peak[band] > speech_contrast * range.background[band] { has_speech = true }
   }
 

@@ -1,0 +1,69 @@
+// Finds the steady noise that lies under a line, whatever quieter stretches the take has around it.
+
+import math
+import ./spectrum { Spectrum, band_count }
+
+// A peak is the power that this many frames reach, so that a click doesn't set it.
+pub const peak_frames = 6
+
+// A frame is loud if it has this share of the take's peak power, which is 10 dB down.
+const loud_share = 0.1
+
+// A band with more than this share of the take's peak power, which is 23 dB down, is more likely to
+// hold a hummed consonant than noise.
+const loudest_noise = 0.005
+
+// Powers are averaged over this many frames, to calm the flicker of noise.
+const calming_frames = 4
+
+// Noise lasts for this many frames, which is longer than most sounds of speech, and varies by no
+// more than this factor, which a fade or an echo soon exceeds.
+const steady_frames = 14
+const steady_spread = 3.0
+
+// The line's quietest moments may be this many times quieter than the noise, by chance.
+const deepest_dip = 2.0
+
+// Returns the power of the noise in each band, or 0 where none shows. It's the highest level that
+// the band holds steadily, even without the voice, and that the line itself never falls below.
+pub fn steady_noise(spectra: [Spectrum]) -> Spectrum {
+  require spectra.size >= peak_frames
+
+  totals = spectra.map(spectrum => math.sum(spectrum))
+  peak_total = totals.sorted_by(total => total)[totals.size - peak_frames]
+  is_loud = totals.map(total => total >= loud_share * peak_total)
+  stays_loud = List.filled_by(spectra.size - peak_frames + 1, at => {
+    is_loud[at..at + peak_frames].all(loud => loud)
+  })
+
+  var noise = [0.0; band_count]
+  line_start = stays_loud.find(true) else return noise
+  line_end = (stays_loud.find_last_where(loud => loud) else line_start) + peak_frames
+  for band in 0..band_count {
+    powers = List.filled_by(spectra.size - calming_frames + 1, at => {
+      spectra[at..at + calming_frames].sum(spectrum => spectrum[band]) / F64(calming_frames)
+    })
+
+    in_line = powers[line_start..line_end - calming_frames + 1].sorted_by(power => power)
+    ceiling = min(deepest_dip * in_line[in_line.size / 50], loudest_noise * peak_total)
+    noise[band] = highest_steady_level(powers, is_loud, ceiling)
+  }
+
+  noise
+}
+
+// A run only counts if the voice drops somewhere in it, since a held vowel is steady too.
+fn highest_steady_level(powers: [F64], is_loud: [Bool], ceiling: F64) -> F64 {
+  var highest = 0.0
+  for at in 0..=powers.size - steady_frames {
+    run = powers[at..at + steady_frames]
+    level = run.min() else panic("a run isn't empty")
+    if highest < level <= ceiling
+        and run.all(power => power <= steady_spread * level)
+        and is_loud[at + calming_frames - 1..at + steady_frames].has(false) {
+      highest = level
+    }
+  }
+
+  highest
+}

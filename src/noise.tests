@@ -1,0 +1,22 @@
+import ./spectrum { spectra }
+import ./voice { Delivery, Recording, paced, read_script, speak }
+
+fn noise_in(recording: Recording) -> Spectrum { steady_noise(spectra(recording.samples, 16_000)) }
+
+test "the noise under a line is found, however much of the take is quieter" {
+  noisy = speak(read_script("sala miS"), Delivery { seed: 1 }).with_noise(below_db: 20.0)
+  lead_in = spectra(noisy.samples, 16_000)[2..22]
+  found = noise_in(noisy.padded(each(0, 10_000), 0).with_noise(below_db: 70.0))
+  for band in 0..band_count {
+    mean = lead_in.sum(spectrum => spectrum[band]) / F64(lead_in.size)
+    expect found[band] > mean / 2.0
+
+    // This line never leaves the low bands alone for long, so there its softest sound may count.
+    if band >= 10 { expect found[band] < 2.0 * mean }
+  }
+}
+
+test "a held vowel isn't noise" {
+  held = speak(paced(read_script("a"), 0, 1, percent: 700), Delivery { seed: 1 })
+  expect noise_in(held).all(power => power == 0.0)
+}
