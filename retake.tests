@@ -206,6 +206,31 @@ test "a missing word is pointed to" {
     and spot.end.original <= word_end
 }
 
+// Where a spot starts and ends in one take at 16 kHz, in milliseconds.
+fn ms_in(which: Take, spot: Spot) -> (Int, Int) {
+  match which {
+    :original => (spot.start.original / 16, spot.end.original / 16)
+    :retake => (spot.start.retake / 16, spot.end.retake / 16)
+  }
+}
+
+fn overlaps(spot: Spot, which: Take, from_ms: Int, to_ms: Int) -> Bool {
+  (start, end) = ms_in(which, spot)
+  start < to_ms and from_ms < end
+}
+
+test "a missing last word is refused, though it sounds much like the one before" {
+  original = on_set(read_script("Sori mesa lun lumina"))
+  expect refusal(original, in_studio(read_script("Sori mesa lun"))) is some(:sounds_different(spot))
+    and overlaps(spot, :original, 2110, 2800)
+}
+
+test "an extra last word is refused, though it sounds much like the one before" {
+  retake = in_studio(read_script("Sori mesa luni limona"))
+  expect refusal(on_set(read_script("Sori mesa luni")), retake) is some(:sounds_different(spot))
+    and overlaps(spot, :retake, 1750, 2440)
+}
+
 test "another line with the same rhythm is refused" {
   expect aligned(on_set(line), in_studio(read_script("masa Suli soSam"))) fails :sounds_different(_)
 }
