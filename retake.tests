@@ -1,7 +1,10 @@
 import random
-import ./src/voice { Delivery, Phone, Recording, drawn_line, paced, read_script, speak }
+import ./src/voice { Delivery, Phone, Recording, drawn_line, drawn_word, paced, read_script, speak }
 
 const usual = Limits { shortest_percent: 75, longest_percent: 130 }
+
+// These absorb nearly any timing, so that a refusal can't be owed to the limits.
+const loosest = Limits { shortest_percent: 1, longest_percent: 10_000 }
 
 // Its words are the phones 0..4, 5..9 and 10..15.
 const line = read_script("Sori mesa lunis")
@@ -158,8 +161,8 @@ fn is_at(spot: Spot, retake: Recording, from: Int, to: Int, slack_ms: Int = 40) 
     and (spot.end.retake - retake.boundaries[to]).abs() <= slack
 }
 
-fn refusal(original: Recording, retake: Recording) -> Refusal? {
-  _ = aligned(original, retake) catch why { return why }
+fn refusal(original: Recording, retake: Recording, limits: Limits = usual) -> Refusal? {
+  _ = aligned(original, retake, limits) catch why { return why }
   none
 }
 
@@ -229,6 +232,76 @@ test "an extra last word is refused, though it sounds much like the one before" 
   retake = in_studio(read_script("Sori mesa luni limona"))
   expect refusal(on_set(read_script("Sori mesa luni")), retake) is some(:sounds_different(spot))
     and overlaps(spot, :retake, 1750, 2440)
+}
+
+// Returns the original and the retake, where `which` has the `odd` phones and the other the
+// `plain`.
+fn takes_where(which: Take, odd: [Phone], plain: [Phone]) -> (Recording, Recording) {
+  match which {
+    :original => (on_set(odd), in_studio(plain))
+    :retake => (on_set(plain), in_studio(odd))
+  }
+}
+
+type LineEnd = start | end
+
+// Returns the phones with `added` at one end, after a pause, and the index where `added` starts.
+fn joined_at(end: LineEnd, phones: [Phone], added: [Phone], pause_ms: Int) -> (List<Phone>, Int) {
+  pause = [Phone { letter: ' ', ms: pause_ms }]
+  match end {
+    :start => (added + pause + phones, 0)
+    :end => (phones + pause + added, phones.size + 1)
+  }
+}
+
+test "a word that only one take has, at either end, is refused and pointed to under any limits" {
+  set_time_limit(120s)
+  (which, end) = (each(Take.all), each(LineEnd.all))
+  var rng = random.new(1000 * Int(which) + 100 * Int(end) + each(0..20))
+  phones = drawn_line(edit rng)
+  syllables = rng.between(1, 3)
+  var word = drawn_word(edit rng, syllables)
+  if syllables == 1 { word[1].ms = 300 - word[0].ms }
+
+  (longer, at) = joined_at(end, phones, word, pause_ms: [0, 90, 600][rng.below(3)])
+  (original, retake) = takes_where(which, longer, phones)
+  boundaries = if which is :original { original.boundaries } else { retake.boundaries }
+  expect refusal(original, retake, loosest) is some(:sounds_different(spot))
+    and overlaps(spot, which, boundaries[at] / 16, boundaries[at + word.size] / 16)
+}
+
+test "a lingering word or a held vowel at either end is only a matter of timing" {
+  set_time_limit(120s)
+  (which, end) = (each(Take.all), each(LineEnd.all))
+  var rng = random.new(1000 * Int(which) + 100 * Int(end) + each(0..10))
+  phones = drawn_line(edit rng)
+  word = drawn_word(edit rng, syllables: 2)
+  slow = if rng.below(2) == 0 {
+    paced(word, 0, 4, percent: 250)
+  } else {
+    paced(word, 3, 4, percent: 600)
+  }
+
+  (original, retake) =
+    takes_where(which, joined_at(end, phones, slow, 90).0, joined_at(end, phones, word, 90).0)
+  expect refusal(original, retake, loosest) is none
+  expect refusal(original, retake) is not some(:sounds_different(_))
+}
+
+test "a breath, a knock or an echo at either end is no word" {
+  set_time_limit(120s)
+  (which, end) = (each(Take.all), each(LineEnd.all))
+  var rng = random.new(1000 * Int(which) + 100 * Int(end) + each(0..10))
+  phones = drawn_line(edit rng)
+  noise = [Phone { letter: 'h', ms: 500 }, Phone { letter: 'a', ms: 20 }][rng.below(2)]
+  pause_ms = rng.between(100, 600)
+
+  (original, retake) = takes_where(which, joined_at(end, phones, [noise], pause_ms).0, phones)
+  expect refusal(original, retake) is none
+
+  in_a_hall =
+    speak(phones, Delivery { seed: 1, tail_ms: 700 }).in_a_hall().with_noise(below_db: 45.0)
+  expect refusal(in_a_hall, in_studio(phones), loosest) is none
 }
 
 test "another line with the same rhythm is refused" {
