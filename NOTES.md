@@ -13,6 +13,7 @@
 5. A refusal points to the worst spot.
 6. A quieter take aligns just as well as a loud one.
 7. Fades or near silence around a line, in either take, never cost me a good retake.
+8. I never get markers if only one take has a word at the start or end of the line, lasting 300 ms or more at about the line's usual loudness. The refusal's spot overlaps that word, in the take that has it.
 
 ## Other rules
 - If several refusals apply, a bad sample comes first, then no speech, then a different sound, and then the limits. The original is checked before the retake. So a long pause that only one take has may be reported as a different sound.
@@ -21,5 +22,5 @@
 - A marker is left out if that moves no landmark by more than 15 ms, and takes none out of sync.
 - If the original is cut so close that the line can't be squeezed into it, the retake is too long, even by less than 40 ms.
 - A take has speech if some band stands 15 dB above its background for about 60 ms in all. The background is the noise under the line, even if the take is quieter before or after it.
-- A click or a soft breath outside the line is ignored. A word or a long, loud noise there is a different sound.
+- A click, a soft breath or a room's echo outside the line is ignored. A word or a long, loud noise there is a different sound. A lingering word is a matter of timing.
 - The caller in hosts/rust reads a WAV file's first channel, and refuses two files whose rates differ.

@@ -99,11 +99,10 @@ export fn align(original: [F32], retake: [F32], rate: SampleRate, limits: Limits
     frames(original_spectra, original_range, retake_range),
     hop_size(rate),
   )
+  if different_words(matched) is some(spot) { fail :sounds_different(spot) }
+
   landmarks = matched.landmarks()
-  mismatch = matched.worst_mismatch()
-  if mismatch.share > greatest_mismatch or landmarks.size < 2 {
-    fail :sounds_different(mismatch.spot)
-  }
+  if landmarks.size < 2 { fail :sounds_different(matched.worst_mismatch().spot) }
 
   tolerances = fitting.Tolerances {
     sync: rate * sync_tolerance_ms / 1000,
@@ -116,4 +115,15 @@ export fn align(original: [F32], retake: [F32], rate: SampleRate, limits: Limits
       :too_short(spot) => fail :too_short(spot)
     }
   }
+}
+
+// Returns where the takes say different things, if they do.
+fn different_words(matched: Matching) -> Spot? {
+  (word, mismatch) = (matched.lone_word(), matched.worst_mismatch())
+  if mismatch.share <= greatest_mismatch { return word }
+
+  // The least alike syllable may only be one that the word pushed aside. But if the two disagree on
+  // which take says more, the takes differ by too much for their ends to be compared.
+  if word is some(spot) and spot.surplus().sign() == mismatch.spot.surplus().sign() { return spot }
+  mismatch.spot
 }

@@ -1,5 +1,6 @@
 // Describes the sound of two takes in terms that don't depend on gain, microphone or room noise.
 
+import arrays
 import math
 import ./noise { peak_frames, steady_noise }
 import ./spectrum { Spectrum, band_count }
@@ -7,8 +8,9 @@ import ./spectrum { Spectrum, band_count }
 // A number of decibels for each band.
 pub type Decibels = [F32; band_count]
 
-// How far each band stands above the floor at one moment, and how much it's changing there.
-pub data Frame { levels: Decibels, change: Decibels }
+// How far each band stands above the floor at one moment, and how much it's changing there. `power`
+// is the sum over the bands, as a share of their peaks' sum.
+pub data Frame { levels: Decibels, change: Decibels, power: F32 = 0.0 }
 
 // The power that each band reaches in a take's speech, and the power of its background.
 pub type Range { peak: Spectrum, background: Spectrum }
@@ -32,6 +34,18 @@ const faintest_sound = 0.000_001
 
 // A frame's change is measured from this many frames before it to this many after.
 const change_reach = 2
+
+// A frame is silent if it's less than this many decibels above the floor, as a mean over the bands.
+// A hummed consonant is only about one above it, since it reaches so few of them.
+const faintest_loudness: F32 = 0.5
+
+// It also has less power than this. In a take that's all speech, the floor can hide a whole vowel.
+const strongest_silence: F32 = 0.02
+
+// These many decibels are added to the loudness that a difference or a rise is measured against, so
+// that the flicker of a faint sound doesn't count for much.
+const difference_margin: F32 = 12.0
+const rise_margin: F32 = 2.0
 
 // How many decibels an echo fades by in each frame, in a room that rings for about half a second.
 const echo_fade: F32 = 1.2
@@ -77,7 +91,7 @@ pub fn frames(spectra: [Spectrum], own: Range, other: Range) -> List<Frame> {
     after = levels.get(at + change_reach) else silence
     var change = silence
     for band in 0..band_count { change[band] = after[band] - before[band] }
-    Frame { levels: levels[at], change }
+    Frame { levels: levels[at], change, power: F32(math.sum(spectra[at]) / math.sum(own.peak)) }
   })
 }
 
@@ -118,6 +132,13 @@ pub fn distance(a: Frame, b: Frame) -> F32 {
   (sums[0] + sums[1] + sums[2] + sums[3]) / F32(band_count)
 }
 
+// How unlike two frames sound for their loudness. A vowel such as "oo" reaches few bands, so its
+// `distance` from any other dark sound is small, even at full voice.
+pub fn difference(a: Frame, b: Frame) -> F32 {
+  (distance(a, b) + (a.motion() - b.motion()).abs())
+    / (a.loudness() + b.loudness() + difference_margin)
+}
+
 // The mean of a run of frames.
 pub fn blend(run: [Frame]) -> Frame {
   var mean = silent_frame
@@ -133,6 +154,25 @@ pub fn blend(run: [Frame]) -> Frame {
 
 // The frame's mean level above the floor, in decibels.
 pub fn Frame.loudness(self) -> F32 { math.sum(@levels) / F32(band_count) }
+
+pub fn Frame.is_silent(self) -> Bool {
+  @loudness() < faintest_loudness and @power < strongest_silence
+}
+
+// How much the bands are changing, in either direction, in decibels.
+fn Frame.motion(self) -> F32 {
+  math.sum(arrays.map(@change, change => change.abs())) / F32(band_count)
+}
+
+// How much the bands are rising, for the frame's loudness.
+pub fn Frame.rise(self) -> F32 {
+  @change.sum(change => max(change, 0.0)) / F32(band_count) / (@loudness() + rise_margin)
+}
+
+// The frame as it would be if the take were played backward.
+pub fn Frame.backward(self) -> Frame {
+  Frame { ..self, change: arrays.map(@change, change => -change) }
+}
 
 // How much two frames change in the same way, in decibels. It's 0 if either is steady.
 pub fn shared_change(a: Frame, b: Frame) -> F32 {

@@ -11,6 +11,11 @@ pub data Landmark { retake: GridPosition, original: Size }
 // A part of the line, from one pair of moments to another.
 pub data Spot { start: Marker, end: Marker }
 
+// How many samples longer the spot is in the retake than in the original.
+pub fn Spot.surplus(self) -> Int {
+  (@end.retake - @start.retake) - (@end.original - @start.original)
+}
+
 // The part of the retake that misses the limits by the most, and in which direction.
 pub type Misfit = too_long(Spot) | too_short(Spot)
 

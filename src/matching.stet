@@ -1,10 +1,11 @@
 // Warps one take onto the other, and reads off where they agree and where they don't.
 
 import math
-import ./features { Echo, Frame, shared_change, silent_frame }
+import ./features { Echo, Frame, difference, shared_change, silent_frame }
 import ./fitting { Landmark, Spot, are_usable }
 import ./timing { Marker }
 import ./warping { Pair, best_path }
+import ./words
 
 // The two takes and the path that pairs their frames. Each take has a silent frame added at both
 // ends, for the other's lead-in and tail to be paired with.
@@ -94,6 +95,27 @@ fn is_clear_change(partners: [Partner], at: Size) -> Bool {
   change >= least_change
     and partners[..at].last_items(landmark_spacing).all(other => other.change < change)
     and partners[at + 1..].first_items(landmark_spacing).all(other => other.change <= change)
+}
+
+// Returns a word near either end of the line that only one take has.
+pub fn Matching.lone_word(self) -> Spot? {
+  word = try words.lone_word(@retake, @original, @usual_difference())
+  Spot { start: @moments(word.first), end: @moments(word.last) }
+}
+
+// The median difference between sounds that the takes go through together, or 0 if there are none.
+fn Matching.usual_difference(self) -> F32 {
+  var differences = List<F32>()
+  for step in 1..@path.size {
+    (last, pair) = (@path[step - 1], @path[step])
+    (retake, original) = (@retake[pair.retake], @original[pair.original])
+    both_move = pair.retake > last.retake and pair.original > last.original
+    if both_move and not retake.is_silent() and not original.is_silent() {
+      differences.push(difference(retake, original))
+    }
+  }
+
+  differences.sorted_by(apart => apart).get(differences.size / 2) else 0.0
 }
 
 // `share` is how much of the sound at the spot is in one take and not in the other. It's 0 where

@@ -1,0 +1,190 @@
+// Looks at both ends of a line for a word that only one take has.
+//
+// The main path has to pair every frame, so it smears such a word over the sounds beside it. Here
+// the takes are warped again, and a run of frames is left out if that's cheaper than pairing it.
+
+import ./features { Frame, difference }
+import ./warping { Pair }
+
+// How many frames of sound are compared at each end, which is about three seconds of speech.
+const end_frames = 250
+
+// A sound is held once this many frames differ by less than `held_difference`. The rest of it isn't
+// compared, so that lingering doesn't look like saying more.
+const held_frames = 8
+const held_difference: F32 = 0.07
+
+// What it costs for one take to wait for the other. It's about as much as pairing two different
+// sounds, so that a word isn't spread over a shorter one.
+const waiting_cost: F32 = 0.3
+
+// Leaving a frame out costs this much more than the usual difference between frames that match.
+const leaving_cost: F32 = 0.21
+
+// What it costs to start a gap inside the line. Without such gaps, a word that's missing from the
+// middle would be blamed on the last word.
+const inner_gap_cost: F32 = 5.0
+
+// A word has a rise of at least this much, which an echo or a held sound doesn't have.
+const least_rise: F32 = 0.2
+
+// It has this many frames, which is about one vowel, with at least `loud_share` of the take's
+// usual power. A click is too short for that, and a breath is too soft. They have to be a little
+// above the floor too, since a fainter sound may be silent in the other take.
+const least_loud_frames = 8
+const loud_share: F32 = 0.08
+const least_loudness: F32 = 1.5
+
+// The first and last frames of a word in one take, each paired with where the other take lacks it.
+pub data Word { first: Pair, last: Pair }
+
+// Returns a word near either end of the line that only one take has. `usual_difference` is the
+// difference between frames that do match.
+pub fn lone_word(retake: [Frame], original: [Frame], usual_difference: F32) -> Word? {
+  frame_cost = leaving_cost + usual_difference
+  for end in [End.last, :first] {
+    (retake_sounds, original_sounds) = (sounds_toward(end, retake), sounds_toward(end, original))
+    if retake_sounds.is_empty() or original_sounds.is_empty() { return none }
+
+    found = gaps(retake_sounds, original_sounds, frame_cost)
+      .filter_map(gap => { (gap, try word_in(gap, retake_sounds, original_sounds)) })
+
+    whole = Pair { retake: retake_sounds.size, original: original_sounds.size }
+    for (gap, word) in found {
+      // The far side may be where the comparison was cut off. If it's the line's other end, then
+      // it's looked at from there.
+      is_far = gap.from == start
+
+      // Heard backward, an echo between two words rises like a word.
+      may_be_echo = end is :first and gap.to != whole
+
+      // If each take has a word there, they only match poorly, as they may in a hall.
+      has_counterpart = found.any(((other, _)) => other.to == gap.from or other.from == gap.to)
+      if not (is_far or may_be_echo or has_counterpart) { return word }
+    }
+  }
+
+  none
+}
+
+type End = first | last
+
+// A frame, and its index in the take.
+data Sound { at: Size, frame: Frame }
+
+// Returns the frames near one end of the line that aren't silent or held. They run toward that end,
+// so the start of the line is heard backward.
+fn sounds_toward(end: End, frames: [Frame]) -> List<Sound> {
+  var sounds = List<Sound>()
+  for step in 0..frames.size {
+    at = if end is :first { step } else { frames.size - 1 - step }
+    if frames[at].is_silent() or is_held(frames, at) { continue }
+
+    sounds.push(Sound { at, frame: if end is :first { frames[at].backward() } else { frames[at] } })
+    if sounds.size == end_frames { break }
+  }
+
+  sounds.reverse()
+  sounds
+}
+
+fn is_held(frames: [Frame], at: Size) -> Bool {
+  at >= held_frames
+    and frames[at - held_frames..at].all(frame => difference(frame, frames[at]) < held_difference)
+}
+
+// Returns the word that a gap leaves out, if it's enough of one.
+fn word_in(gap: Gap, retake: [Sound], original: [Sound]) -> Word? {
+  if gap.from.original == gap.to.original {
+    (first, last) = try word_frames(retake, gap.from.retake, gap.to.retake)
+    beside = original[max(gap.from.original - 1, 0)].at
+    Word {
+      first: Pair { retake: first, original: beside },
+      last: Pair { retake: last, original: beside },
+    }
+  } else {
+    (first, last) = try word_frames(original, gap.from.original, gap.to.original)
+    beside = retake[max(gap.from.retake - 1, 0)].at
+    Word {
+      first: Pair { retake: beside, original: first },
+      last: Pair { retake: beside, original: last },
+    }
+  }
+}
+
+// Returns the earliest and latest frames of the word in `sounds[from..to]`, if there is one.
+fn word_frames(sounds: [Sound], from: Size, to: Size) -> (Size, Size)? {
+  usual_power = sounds.sum(sound => sound.frame.power) / F32(sounds.size)
+  loud = sounds[from..to].filter(sound => {
+    sound.frame.power >= loud_share * usual_power and sound.frame.loudness() >= least_loudness
+  })
+
+  has_onset = loud.any(sound => sound.frame.rise() >= least_rise)
+  if loud.size < least_loud_frames or not has_onset { return none }
+
+  // The outermost frames only catch the word's edges.
+  (a, b) = (loud[1].at, loud[loud.size - 2].at)
+  (min(a, b), max(a, b))
+}
+
+const start = Pair { retake: 0, original: 0 }
+
+// A run of one take's sounds that's left out. Each pair counts the sounds that lie before it.
+data Gap { from: Pair, to: Pair }
+
+// The cheapest way to account for the sounds before some pair, and the pair that it last came from.
+data Route { cost: F32, from: Pair, is_gap: Bool = false }
+
+// Returns the gaps in the cheapest way to pair the sounds or leave them out, from the last on.
+fn gaps(retake: [Sound], original: [Sound], frame_cost: F32) -> List<Gap> {
+  unreached = Route { cost: F32.infinity(), from: start }
+  var routes = List.filled(retake.size + 1, List.filled(original.size + 1, unreached))
+  routes[0][0].cost = 0.0
+
+  // The cheapest routes that end in a gap, which may go on. A gap in the retake runs down a column,
+  // and one in the original runs along a row.
+  var retake_gaps = List.filled(original.size + 1, unreached)
+  for r in 0..=retake.size {
+    var original_gap = unreached
+    for o in 0..=original.size {
+      var best = cheaper(routes[r][o], cheaper(retake_gaps[o], original_gap))
+      if r > 0 and o > 0 {
+        apart = difference(retake[r - 1].frame, original[o - 1].frame)
+        best = cheaper(best, step_from(routes, r - 1, o - 1, 2.0 * apart))
+        best = cheaper(best, step_from(routes, r - 1, o, apart + waiting_cost))
+        best = cheaper(best, step_from(routes, r, o - 1, apart + waiting_cost))
+      }
+
+      routes[r][o] = best
+      opened = Route { cost: best.cost, from: Pair { retake: r, original: o }, is_gap: true }
+      retake_gaps[o] =
+        cheaper(retake_gaps[o], opened.plus(opening_cost(o, original.size))).plus(frame_cost)
+      original_gap =
+        cheaper(original_gap, opened.plus(opening_cost(r, retake.size))).plus(frame_cost)
+    }
+  }
+
+  var found = List<Gap>(), to = Pair { retake: retake.size, original: original.size }
+  while to != start {
+    route = routes[to.retake][to.original]
+    if route.is_gap { found.push(Gap { from: route.from, to }) }
+    to = route.from
+  }
+
+  found
+}
+
+fn step_from(routes: [List<Route>], retake: Size, original: Size, cost: F32) -> Route {
+  Route { cost: routes[retake][original].cost + cost, from: Pair { retake, original } }
+}
+
+// What it costs to start a gap when the other take is `at` this many of its sounds.
+fn opening_cost(at: Size, size: Size) -> F32 {
+  if 0 < at < size { inner_gap_cost } else { 0.0 }
+}
+
+fn Route.plus(self, cost: F32) -> Route { Route { ..self, cost: @cost + cost } }
+
+fn cheaper(a: Route, b: Route) -> Route {
+  if b.cost < a.cost { b } else { a }
+}
