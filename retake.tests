@@ -192,6 +192,52 @@ test "the limits apply to a pause inside the line" {
   expect refusal(on_set(line), retake) is some(:too_long(spot)) and is_at(spot, retake, 4, 5)
 }
 
+fn with_pause(take phones: List<Phone>, at: Int, ms: Int) -> List<Phone> {
+  phones.insert(at, Phone { letter: ' ', ms })
+  phones
+}
+
+// Whether a refusal blames the timing of a pause that only one take has. The spot has to hold the
+// pause, give or take 40 ms, and at most 250 ms more on each side.
+fn blames_pause(why: Refusal?, which: Take, from_ms: Int, to_ms: Int) -> Bool {
+  spot = match (which, why) {
+    (:retake, some(:too_long(spot))) | (:original, some(:too_short(spot))) => spot
+    else => return false
+  }
+
+  (start, end) = ms_in(which, spot)
+  from_ms - 250 <= start <= from_ms + 40 and to_ms - 40 <= end <= to_ms + 250
+}
+
+test "a long pause that only the retake has makes it too long" {
+  phones = read_script("mesalu Sori")
+  why = refusal(on_set(phones), in_studio(with_pause(phones, 4, ms: 1200)))
+  expect blames_pause(why, :retake, 560, 1760)
+}
+
+test "a short pause that only the retake has makes it too long" {
+  phones = read_script("mesaSori lunis")
+  why = refusal(on_set(phones), in_studio(with_pause(phones, 4, ms: 300)))
+  expect blames_pause(why, :retake, 560, 860)
+}
+
+test "a pause that only the original has makes the retake too short" {
+  phones = read_script("mesalu Sori")
+  why = refusal(on_set(with_pause(phones, 4, ms: 1200)), in_studio(phones))
+  expect blames_pause(why, :original, 1060, 2260)
+}
+
+test "a pause that the limits can absorb is squeezed out" {
+  phones = read_script("mesaSori lunis")
+
+  // Both ends of the pause belong at one moment of the original.
+  var original = on_set(phones)
+  original.boundaries.insert(4, original.boundaries[4])
+  retake = in_studio(with_pause(phones, 4, ms: 300))
+  expect worst_miss_ms(original, retake, Limits { ..usual, shortest_percent: 1 })
+    <= sync_tolerance_ms
+}
+
 test "an extra word is pointed to" {
   retake = in_studio(line + read_script(" mano"))
   expect refusal(on_set(line), retake) is some(:sounds_different(spot))
