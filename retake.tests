@@ -238,6 +238,43 @@ test "a pause that the limits can absorb is squeezed out" {
     <= sync_tolerance_ms
 }
 
+// Two takes of the same words, where one has a pause from `from_ms` to `to_ms`.
+data PausedTakes { original: Recording, retake: Recording, from_ms: Int, to_ms: Int }
+
+// Draws a line, and a pause before any syllable but the first, which only `which` take has.
+fn drawn_pause(which: Take, seed: Int) -> PausedTakes {
+  var rng = random.new(1000 * Int(which) + seed)
+  phones = drawn_line(edit rng)
+  vowels = List.filled_by(phones.size, i => Int(i)).filter(i => "aeiou".has(phones[i].letter))
+  at = vowels[rng.between(1, vowels.size - 1)] - 1
+  (original, retake) =
+    takes_where(which, with_pause(phones, at, ms: rng.between(200, 1500)), phones)
+  boundaries = if which is :original { original.boundaries } else { retake.boundaries }
+  PausedTakes { original, retake, from_ms: boundaries[at] / 16, to_ms: boundaries[at + 1] / 16 }
+}
+
+test "a pause that only one take has is blamed on the timing, and pointed to" {
+  set_time_limit(120s)
+  which = each(Take.all)
+  takes = drawn_pause(which, seed: each(0..40))
+  expect blames_pause(refusal(takes.original, takes.retake), which, takes.from_ms, takes.to_ms)
+}
+
+test "a pause that only one take has is fitted in sync, if the limits can absorb it" {
+  set_time_limit(120s)
+  which = each(Take.all)
+  takes = drawn_pause(which, seed: each(0..40))
+  markers = aligned(takes.original, takes.retake, loosest)
+
+  wanted = takes.original.middles_of_sounds()
+  for i, middle in takes.retake.middles_of_sounds() {
+    // Something has to be stretched across the original's pause, and that's a sound beside it.
+    if which is :original and takes.from_ms - 100 < wanted[i] / 16 < takes.to_ms + 100 { continue }
+
+    expect (heard_at(markers, middle) - wanted[i]).abs() / 16 <= sync_tolerance_ms
+  }
+}
+
 test "an extra word is pointed to" {
   retake = in_studio(line + read_script(" mano"))
   expect refusal(on_set(line), retake) is some(:sounds_different(spot))

@@ -69,7 +69,7 @@ pub data Delivery {
 }
 
 // `boundaries` has the sample where each phone starts, and then the one where the last ends.
-pub data Recording { samples: List<F32>, rate: Int, boundaries: List<Int> }
+pub data Recording { samples: List<F32>, rate: Int, phones: List<Phone>, boundaries: List<Int> }
 
 pub fn speak(phones: [Phone], delivery: Delivery) -> Recording {
   rate = delivery.rate
@@ -87,7 +87,7 @@ pub fn speak(phones: [Phone], delivery: Delivery) -> Recording {
   }
 
   throat.say(Phone { letter: ' ', ms: delivery.tail_ms }, edit samples)
-  Recording { samples, rate, boundaries }
+  Recording { samples, rate, phones: copy phones, boundaries }
 }
 
 // A buzz that's shaped by three formants, and a hiss that's shaped by one.
@@ -146,6 +146,16 @@ fn Resonator.ring(edit self, input: F64) -> F64 {
   output = (1.0 - a - b) * input + a * @last.0 + b * @last.1
   @last = (output, @last.0)
   output
+}
+
+// The sample in the middle of each phone that isn't a pause.
+pub fn Recording.middles_of_sounds(self) -> List<Int> {
+  var middles = List<Int>()
+  for i, phone in @phones {
+    if phone.letter != ' ' { middles.push((@boundaries[i] + @boundaries[i + 1]) / 2) }
+  }
+
+  middles
 }
 
 pub fn Recording.amplified(take self, gain: F32) -> Recording {
