@@ -14,10 +14,12 @@
 6. A quieter take aligns just as well as a loud one.
 7. Fades or near silence around a line, in either take, never cost me a good retake.
 8. I never get markers if only one take has a word at the start or end of the line, lasting 300 ms or more at about the line's usual loudness. The refusal's spot overlaps that word, in the take that has it.
+9. The same words with a pause in only one take are a matter of timing. If the limits can't absorb the pause, the retake is too long if it has the pause, and too short if the original has it. If that's the worst spot, the spot holds the pause, give or take 40 ms, and at most 250 ms more on each side.
 
 ## Other rules
-- If several refusals apply, a bad sample comes first, then no speech, then a different sound, and then the limits. The original is checked before the retake. So a long pause that only one take has may be reported as a different sound.
+- If several refusals apply, a bad sample comes first, then no speech, then a different sound, and then the limits. The original is checked before the retake.
 - A retake that's too slow or too fast throughout has the whole line as its worst spot.
+- If the limits can absorb a pause that only the original has, about 35 ms of the retake is stretched across it.
 - Where the limits keep a part from matching exactly, the miss is shared between its two ends.
 - A marker is left out if that moves no landmark by more than 15 ms, and takes none out of sync.
 - If the original is cut so close that the line can't be squeezed into it, the retake is too long, even by less than 40 ms.

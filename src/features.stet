@@ -10,7 +10,10 @@ pub type Decibels = [F32; band_count]
 
 // How far each band stands above the floor at one moment, and how much it's changing there. `power`
 // is the sum over the bands, as a share of their peaks' sum.
-pub data Frame { levels: Decibels, change: Decibels, power: F32 = 0.0 }
+pub data Frame { levels: Decibels, change: Decibels, power: F32 = 0.0, part: Part = :sound }
+
+// Where a frame lies. The edges of a pause are the frames whose change spans its start or its end.
+pub type Part = sound | pause_edge | pause
 
 // The power that each band reaches in a take's speech, and the power of its background.
 pub type Range { peak: Spectrum, background: Spectrum }
@@ -41,6 +44,14 @@ const faintest_loudness: F32 = 0.5
 
 // It also has less power than this. In a take that's all speech, the floor can hide a whole vowel.
 const strongest_silence: F32 = 0.02
+
+// Silence between two sounds is a pause if it lasts for this many frames. The gap between two
+// words that run on is shorter.
+const shortest_pause = 7
+
+// A pause has speech on both sides: sound that outlasts a click, with more power than a breath.
+const shortest_speech = 7
+const faintest_speech: F32 = 0.0005
 
 // These many decibels are added to the loudness that a difference or a rise is measured against, so
 // that the flicker of a faint sound doesn't count for much.
@@ -85,7 +96,7 @@ pub fn frames(spectra: [Spectrum], own: Range, other: Range) -> List<Frame> {
   }
 
   levels = spectra.map(spectrum => levels_above(floors, spectrum))
-  List.filled_by(levels.size, at => {
+  var heard = List.filled_by(levels.size, at => {
     // A take is taken to have silence around it, so a line that's cut close still has edges.
     before = levels.get(at - change_reach) else silence
     after = levels.get(at + change_reach) else silence
@@ -93,6 +104,31 @@ pub fn frames(spectra: [Spectrum], own: Range, other: Range) -> List<Frame> {
     for band in 0..band_count { change[band] = after[band] - before[band] }
     Frame { levels: levels[at], change, power: F32(math.sum(spectra[at]) / math.sum(own.peak)) }
   })
+
+  mark_pauses(edit heard)
+  heard
+}
+
+fn mark_pauses(edit frames: [Frame]) {
+  speech_starts = List.filled_by(max(frames.size - shortest_speech + 1, 0), at => {
+    frames[at..at + shortest_speech].all(
+      frame => not frame.is_silent() and frame.power >= faintest_speech
+    )
+  })
+
+  first = speech_starts.find(true) else return
+  last = speech_starts.find_last_where(starts => starts) else first
+  var start = first
+  for at in first..=last {
+    if frames[at].is_silent() { continue }
+
+    if at - start >= shortest_pause {
+      for edit frame in frames[start - change_reach..at + change_reach] { frame.part = :pause_edge }
+      for edit frame in frames[start + change_reach..at - change_reach] { frame.part = :pause }
+    }
+
+    start = at + 1
+  }
 }
 
 const silence: Decibels = [0.0; band_count]
@@ -139,9 +175,9 @@ pub fn difference(a: Frame, b: Frame) -> F32 {
     / (a.loudness() + b.loudness() + difference_margin)
 }
 
-// The mean of a run of frames.
+// The mean of a run of frames, which lies where the middle one does.
 pub fn blend(run: [Frame]) -> Frame {
-  var mean = silent_frame
+  var mean = Frame { ..silent_frame, part: run[run.size / 2].part }
   for frame in run {
     for band in 0..band_count {
       mean.levels[band] += frame.levels[band] / F32(run.size)

@@ -21,6 +21,13 @@ const landmark_spacing = 2
 // A frame is audible if it's at least this many decibels above the floor.
 const least_loudness: F32 = 4.0
 
+// A pause is uneven if one take waits for at least this many frames of it.
+const least_wait = 4
+
+// The ends of an uneven pause are at least this many frames apart in the retake, so that there's
+// something to stretch across a pause that only the original has.
+const least_pause_span = 3
+
 // The takes are compared over this many steps of the path at a time, which is about a syllable.
 const syllable_steps = 20
 
@@ -39,8 +46,8 @@ pub fn Matching.new(retake: [Frame], original: [Frame], hop: Size) -> Matching {
   Matching { retake: padded_retake, original: padded_original, path, hop }
 }
 
-// Returns the moments where the takes can be seen to agree: the start and the end of the line, and
-// each clear change of sound.
+// Returns the moments where the takes can be seen to agree: the start and the end of the line, each
+// clear change of sound, and both ends of each uneven pause.
 pub fn Matching.landmarks(self) -> List<Landmark> {
   require @hop > 0, @retake.size > 2, @original.size > 2
   claim are_usable(result, (@original.size - 3) * @hop)
@@ -54,7 +61,7 @@ pub fn Matching.landmarks(self) -> List<Landmark> {
   for at, partner in partners {
     invariant every landmark in found { landmark.retake <= (at - 1) * @hop }
 
-    if at == start or at == end or is_clear_change(partners, at) {
+    if at == start or at == end or partner.is_beside_pause or is_clear_change(partners, at) {
       found.push(Landmark { retake: at * @hop, original: partner.original * @hop })
     }
   }
@@ -64,7 +71,7 @@ pub fn Matching.landmarks(self) -> List<Landmark> {
 
 // The frame of the original that changes most like a frame of the retake, among those it's paired
 // with. The index doesn't count the added silence.
-data Partner { original: Size, change: F32, is_audible: Bool }
+data Partner { original: Size, change: F32, is_audible: Bool, is_beside_pause: Bool = false }
 
 // Returns a partner for each of the retake's own frames.
 fn Matching.partners(self) -> List<Partner> {
@@ -87,7 +94,64 @@ fn Matching.partners(self) -> List<Partner> {
     }
   }
 
+  // The path is only a guess inside such a pause, so its two ends stand for all of it.
+  for (before, after) in @uneven_pauses() {
+    (first, last) = (@unpadded(before), @unpadded(after))
+    for at in first.retake + 1..last.retake { partners[at] = unpaired }
+    for pair in [first, last] {
+      partners[pair.retake] = Partner {
+        ..partners[pair.retake],
+        original: pair.original,
+        is_beside_pause: true,
+      }
+    }
+  }
+
   partners
+}
+
+// Returns the two ends of each pause that only one take has, or that one holds for longer.
+fn Matching.uneven_pauses(self) -> List<(Pair, Pair)> {
+  var found = List<(Pair, Pair)>(), last_sound: Int? = none, waited = 0
+  for step, pair in @path {
+    if @retake[pair.retake].is_silent() or @original[pair.original].is_silent() {
+      if @waits_for_pause(step) { waited += 1 }
+      continue
+    }
+
+    if last_sound is some(last)
+        and waited >= least_wait
+        and @ends_of_pause(last, step) is some(ends) {
+      found.push(ends)
+    }
+
+    last_sound = step
+    waited = 0
+  }
+
+  found
+}
+
+// Returns the ends of a pause that lies between two steps of the path, or none if the retake has
+// nothing before it.
+fn Matching.ends_of_pause(self, last_sound: Size, next_sound: Size) -> (Pair, Pair)? {
+  // If the original has no pause here, it only crept on because a dark sound is much like silence.
+  stop = @path[last_sound]
+  var after = @path[next_sound]
+  if after.original - stop.original <= least_wait { after.original = stop.original }
+
+  // The last step with sound only has it dying away, so the pause starts before that.
+  before =
+    try @path[..last_sound].last_where(pair => pair.retake + least_pause_span <= after.retake)
+  (before, after)
+}
+
+// Whether one take waits at this step of the path, while the other goes through a pause.
+fn Matching.waits_for_pause(self, step: Size) -> Bool {
+  last = @path.get(step - 1) else return false
+  pair = @path[step]
+  (pair.original == last.original and @retake[pair.retake].part is not :sound)
+    or (pair.retake == last.retake and @original[pair.original].part is not :sound)
 }
 
 fn is_clear_change(partners: [Partner], at: Size) -> Bool {
@@ -134,20 +198,21 @@ pub fn Matching.worst_mismatch(self) -> Mismatch {
 }
 
 // Returns how much of the sound is unmatched at each step of the path. No step counts for more than
-// 1, so that a loud click doesn't weigh as much as a word.
+// 1, so that a loud click doesn't weigh as much as a word. Waiting for a pause is a matter of
+// timing, and doesn't count at all.
 fn Matching.unmatched_shares(self) -> List<F32> {
   softest = softest_word * max(speech_level(@retake), speech_level(@original))
 
   // One room may echo where the other doesn't, so sound is only unmatched if the other take's echo
   // couldn't account for it.
   var retake_echo = Echo {}, original_echo = Echo {}, shares = List<F32>()
-  for pair in @path {
+  for step, pair in @path {
     (retake, original) = (@retake[pair.retake], @original[pair.original])
     retake_echo.hear(retake)
     original_echo.hear(original)
     unmatched = original_echo.exceeded_by(retake) + retake_echo.exceeded_by(original)
     heard = max(max(retake.loudness(), original.loudness()), softest)
-    shares.push(min(unmatched / heard, 1.0))
+    shares.push(if @waits_for_pause(step) { 0.0 } else { min(unmatched / heard, 1.0) })
   }
 
   shares
@@ -159,10 +224,16 @@ fn speech_level(frames: [Frame]) -> F32 {
   if levels.is_empty() { least_loudness } else { math.sum(levels) / F32(levels.size) }
 }
 
-// Where a pair's frames lie in the takes. An added silence lies at the frame beside it.
+// Where a pair's frames lie in the takes.
 fn Matching.moments(self, pair: Pair) -> Marker {
-  Marker {
-    retake: (pair.retake - 1).clamp(0, @retake.size - 3) * @hop,
-    original: (pair.original - 1).clamp(0, @original.size - 3) * @hop,
+  own = @unpadded(pair)
+  Marker { retake: own.retake * @hop, original: own.original * @hop }
+}
+
+// A pair's indexes among the takes' own frames. An added silence lies at the frame beside it.
+fn Matching.unpadded(self, pair: Pair) -> Pair {
+  Pair {
+    retake: (pair.retake - 1).clamp(0, @retake.size - 3),
+    original: (pair.original - 1).clamp(0, @original.size - 3),
   }
 }

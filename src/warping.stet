@@ -1,6 +1,6 @@
 // Dynamic time warping: pairs the frames of two takes, in order, so that they differ the least.
 
-import ./features { Frame, blend, distance }
+import ./features { Frame, Part, blend, distance }
 
 // A frame of each take, by its index.
 pub data Pair { retake: Size, original: Size }
@@ -11,6 +11,15 @@ type Move = both | retake_only | original_only
 // What it costs for one take to wait for the other, so that an even pace wins where the sound
 // doesn't say otherwise.
 const waiting_cost = 0.5
+
+// The most that a frame's distance counts for while the other take waits. A pause is free, wherever
+// the other take is. Otherwise a long one would be dragged to the other's quietest moment, and the
+// words between would be mispaired. Its edges cost about as much as sounds that match.
+table most_cost_alone(part: Part) -> F32 {
+  :sound      => F32.infinity()
+  :pause_edge => 3.0
+  :pause      => 0.0
+}
 
 // Every pair is tried if there are at most this many, as there are for two takes of 40 seconds.
 const full_search_pairs = 16_000_000
@@ -79,7 +88,7 @@ fn best_path_within(corridor: [Reach], retake: [Frame], original: [Frame]) -> Li
     costs[reach.start] = F64.infinity()
     for at in reach.start..reach.end {
       (costs[at + 1], row[at - reach.start]) =
-        cheapest_move(distance(frame, original[at]), above[at], above[at + 1], costs[at])
+        cheapest_move(frame, original[at], above[at], above[at + 1], costs[at])
     }
 
     moves.push(row)
@@ -89,14 +98,22 @@ fn best_path_within(corridor: [Reach], retake: [Frame], original: [Frame]) -> Li
   trace_back(moves, corridor, Pair { retake: retake.size - 1, original: original.size - 1 })
 }
 
-// Returns the cheapest way to a pair whose frames are `apart`, given the cost of the pair that each
-// move would come from. Each take that moves pays for the distance, so no path gains by being
-// short.
-fn cheapest_move(apart: F64, both: F64, retake_only: F64, original_only: F64) -> (F64, Move) {
-  together = both + 2.0 * apart
-  alone = min(retake_only, original_only) + apart + waiting_cost
+// Returns the cheapest way to a pair of frames, given the cost of the pair that each move would
+// come from. Each take that moves pays for the distance, so no path gains by being short.
+fn cheapest_move(
+  retake: Frame,
+  original: Frame,
+  both: F64,
+  retake_only: F64,
+  original_only: F64,
+) -> (F64, Move) {
+  apart = distance(retake, original)
+  together = both + 2.0 * F64(apart)
+  retake_alone = retake_only + F64(min(apart, most_cost_alone(retake.part)))
+  original_alone = original_only + F64(min(apart, most_cost_alone(original.part)))
+  alone = min(retake_alone, original_alone) + waiting_cost
   if together <= alone { return (together, :both) }
-  (alone, if retake_only <= original_only { :retake_only } else { :original_only })
+  (alone, if retake_alone <= original_alone { :retake_only } else { :original_only })
 }
 
 fn trace_back(moves: [List<Move>], corridor: [Reach], end: Pair) -> List<Pair> {

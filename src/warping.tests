@@ -18,6 +18,13 @@ test "either take can wait for the other" {
   expect path_between([0, 9, 5, 5], [0, 0, 9, 5]) == [(0, 0), (0, 1), (1, 2), (2, 3), (3, 3)]
 }
 
+test "a pause is waited for where it falls, and not dragged to the other take's silence" {
+  var retake = flat([9, 9, 0, 0, 0, 0, 0, 0, 0, 0, 7, 7, 0])
+  for edit frame in retake[2..10] { frame.part = :pause }
+  path = best_path(retake, flat([9, 9, 7, 7, 0]))
+  expect path.last_items(3).map(pair => (pair.retake, pair.original)) == [(10, 2), (11, 3), (12, 4)]
+}
+
 // The least that any path costs from the starts of the two takes, found by trying every path.
 fn least_cost(retake: [u8], original: [u8]) -> F64 {
   if retake.is_empty() and original.is_empty() { return 0.0 }
