@@ -2,6 +2,7 @@ import random
 import ./src/voice { Delivery, Phone, Recording, drawn_line, drawn_word, paced, read_script, speak }
 
 const usual = Limits { shortest_percent: 75, longest_percent: 130 }
+const rigid = Limits { shortest_percent: 100, longest_percent: 100 }
 
 // These absorb nearly any timing, so that a refusal can't be owed to the limits.
 const loosest = Limits { shortest_percent: 1, longest_percent: 10_000 }
@@ -178,7 +179,6 @@ test "a rushed word is pointed to" {
 }
 
 test "each end of a word may miss by the sync tolerance, and no more" {
-  rigid = Limits { shortest_percent: 100, longest_percent: 100 }
   var phones = copy line
   phones[6].ms += 2 * sync_tolerance_ms - 20
   expect worst_miss_ms(on_set(line), in_studio(phones), rigid) <= sync_tolerance_ms
@@ -257,7 +257,15 @@ test "a pause that only one take has is blamed on the timing, and pointed to" {
   set_time_limit(120s)
   which = each(Take.all)
   takes = drawn_pause(which, seed: each(0..40))
-  expect blames_pause(refusal(takes.original, takes.retake), which, takes.from_ms, takes.to_ms)
+  limits = each(usual, Limits { shortest_percent: 95, longest_percent: 105 }, rigid)
+  why = refusal(takes.original, takes.retake, limits)
+  expect blames_pause(why, which, takes.from_ms, takes.to_ms)
+}
+
+test "a pause isn't blamed for a word that drags more" {
+  retake = in_studio(with_pause(paced(line, 10, 15, percent: 250), 2, ms: 300))
+  expect refusal(on_set(line), retake) is some(:too_long(spot))
+    and overlaps(spot, :retake, retake.boundaries[11] / 16, retake.boundaries[16] / 16)
 }
 
 test "a pause that only one take has is fitted in sync, if the limits can absorb it" {
