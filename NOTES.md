@@ -20,6 +20,7 @@
 - If several refusals apply, a bad sample comes first, then no speech, then a different sound, and then the limits. The original is checked before the retake.
 - A retake that's too slow or too fast throughout has the whole line as its worst spot.
 - If the limits can absorb a pause that only the original has, about 35 ms of the retake is stretched across it.
+- A pause is named in place of a wider span around it if it makes up most of that span's miss, and the rest is 80 ms or less, which could be fitted.
 - Where the limits keep a part from matching exactly, the miss is shared between its two ends.
 - A marker is left out if that moves no landmark by more than 15 ms, and takes none out of sync.
 - If the original is cut so close that the line can't be squeezed into it, the retake is too long, even by less than 40 ms.

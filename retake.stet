@@ -3,7 +3,7 @@
 pub module
 
 import ./src/features { frames, speech_range }
-import ./src/fitting
+import ./src/fitting { narrowed, surplus }
 import ./src/matching { Matching }
 import ./src/spectrum { hop_size, spectra }
 import ./src/timing
@@ -110,9 +110,11 @@ export fn align(original: [F32], retake: [F32], rate: SampleRate, limits: Limits
   }
 
   fitting.fit(landmarks, original.size, tolerances, limits) catch misfit {
+    // A span can be fitted if it misses by no more than the tolerance at each end.
+    (pauses, slack) = (matched.pause_spots(), 2 * tolerances.sync)
     match misfit {
-      :too_long(spot) => fail :too_long(spot)
-      :too_short(spot) => fail :too_short(spot)
+      :too_long(spot) => fail :too_long(narrowed(spot, pauses, :too_long, slack, limits))
+      :too_short(spot) => fail :too_short(narrowed(spot, pauses, :too_short, slack, limits))
     }
   }
 }
@@ -124,6 +126,6 @@ fn different_words(matched: Matching) -> Spot? {
 
   // The least alike syllable may only be one that the word pushed aside. But if the two disagree on
   // which take says more, the takes differ by too much for their ends to be compared.
-  if word is some(spot) and spot.surplus().sign() == mismatch.spot.surplus().sign() { return spot }
+  if word is some(spot) and surplus(spot).sign() == surplus(mismatch.spot).sign() { return spot }
   mismatch.spot
 }

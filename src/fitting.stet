@@ -12,8 +12,8 @@ pub data Landmark { retake: GridPosition, original: Size }
 pub data Spot { start: Marker, end: Marker }
 
 // How many samples longer the spot is in the retake than in the original.
-pub fn Spot.surplus(self) -> Int {
-  (@end.retake - @start.retake) - (@end.original - @start.original)
+pub fn surplus(spot: Spot) -> Int {
+  (spot.end.retake - spot.start.retake) - (spot.end.original - spot.start.original)
 }
 
 // The part of the retake that misses the limits by the most, and in which direction.
@@ -68,6 +68,34 @@ pub fn fit(
 
   positions = place(windows, landmarks.map(landmark => Int(landmark.original)), limits)
   thin(windows, positions, tolerances.thinning, proof_only(limits))
+}
+
+// Returns the pause in a spot that's to blame for its miss, or else the spot itself. Under tight
+// limits, every span around a pause misses by about as much as the pause does, and which of them is
+// the worst is down to chance. So a pause is blamed if the rest of the spot adds less than it does,
+// and no more than `slack` samples.
+pub fn narrowed(spot: Spot, pauses: [Spot], strain: Strain, slack: Size, limits: Limits) -> Spot {
+  claim if miss(spot, strain, limits) > 0 { miss(result, strain, limits) > 0 }
+  claim miss(result, strain, limits) >= miss(spot, strain, limits) - 100 * slack
+
+  for pause in pauses {
+    own = miss(pause, strain, limits)
+    rest = miss(spot, strain, limits) - own
+    overlaps = pause.start.retake <= spot.end.retake and spot.start.retake <= pause.end.retake
+    if overlaps and rest < own and rest <= 100 * slack { return pause }
+  }
+
+  spot
+}
+
+// By how much a spot is past the limit, going by its two ends, in hundredths of a sample.
+fn miss(spot: Spot, strain: Strain, limits: Limits) -> Int {
+  (retake, original) =
+    (spot.end.retake - spot.start.retake, spot.end.original - spot.start.original)
+  match strain {
+    :too_long => retake * limits.shortest_percent - original * 100
+    :too_short => original * 100 - retake * limits.longest_percent
+  }
 }
 
 // Whether a spot runs between two landmarks whose windows are missed by as much as any two are.

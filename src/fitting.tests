@@ -43,3 +43,23 @@ test "markers stay inside an original that's cut close to the line" {
   expect fitted([(0, 500), (1000, 1270)], usual, original_size: 1270) == [(0, 470), (1000, 1270)]
   expect fitted([(0, 0), (1000, 770)], usual, original_size: 799) fails :too_long(_)
 }
+
+fn spot_of(retake_from: Size, retake_to: Size, original_from: Size, original_to: Size) -> Spot {
+  Spot {
+    start: Marker { retake: retake_from, original: original_from },
+    end: Marker { retake: retake_to, original: original_to },
+  }
+}
+
+test "a pause is blamed only if it's in the spot, and the rest adds little" {
+  (pause, brief_pause) = (spot_of(1000, 1500, 1000, 1000), spot_of(1000, 1040, 1000, 1000))
+  expect narrowed(spot_of(0, 3000, 0, 2420), [pause], :too_long, 80, rigid) == pause
+
+  for (spot, other) in [
+    (spot_of(0, 3000, 0, 2419), pause),
+    (spot_of(0, 3000, 0, 2900), brief_pause),
+    (spot_of(2000, 3000, 1500, 1990), pause),
+  ] {
+    expect narrowed(spot, [other], :too_long, 80, rigid) == spot
+  }
+}

@@ -110,7 +110,12 @@ fn Matching.partners(self) -> List<Partner> {
   partners
 }
 
-// Returns the two ends of each pause that only one take has, or that one holds for longer.
+// Returns each pause that only one take has, or that one holds for longer.
+pub fn Matching.pause_spots(self) -> List<Spot> {
+  @uneven_pauses().map(((before, after)) => Spot { start: @moments(before), end: @moments(after) })
+}
+
+// Returns the two ends of each of those pauses.
 fn Matching.uneven_pauses(self) -> List<(Pair, Pair)> {
   var found = List<(Pair, Pair)>(), last_sound: Int? = none, waited = 0
   for step, pair in @path {
