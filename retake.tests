@@ -395,6 +395,17 @@ test "a breath, a knock or an echo at either end is no word" {
   expect refusal(in_a_hall, in_studio(phones), loosest) is none
 }
 
+test "a click in the echo after the line is no word" {
+  set_time_limit(120s)
+  var rng = random.new(each(0..30))
+  phones = drawn_line(edit rng)
+  var original =
+    speak(phones, Delivery { seed: 1, tail_ms: 700 }).in_a_hall().with_noise(below_db: 35.0)
+  at = original.boundaries[phones.size] + 16 * rng.between(150, 600)
+  for edit sample in original.samples[at..at + 320] { sample += F32(0.2 * rng.normal()) }
+  expect refusal(original, in_studio(phones), loosest) is none
+}
+
 test "another line with the same rhythm is refused" {
   expect aligned(on_set(line), in_studio(read_script("masa Suli soSam"))) fails :sounds_different(_)
 }
