@@ -47,7 +47,7 @@ pub fn lone_word(retake: [Frame], original: [Frame], usual_difference: F32) -> W
     if retake_sounds.is_empty() or original_sounds.is_empty() { return none }
 
     found = gaps(retake_sounds, original_sounds, frame_cost)
-      .filter_map(gap => { (gap, try word_in(gap, retake_sounds, original_sounds)) })
+      .filter_map(gap => { (gap, try word_in(gap, end, retake_sounds, original_sounds)) })
 
     whole = Pair { retake: retake_sounds.size, original: original_sounds.size }
     for (gap, word) in found {
@@ -94,16 +94,16 @@ fn is_held(frames: [Frame], at: Size) -> Bool {
 }
 
 // Returns the word that a gap leaves out, if it's enough of one.
-fn word_in(gap: Gap, retake: [Sound], original: [Sound]) -> Word? {
+fn word_in(gap: Gap, end: End, retake: [Sound], original: [Sound]) -> Word? {
   if gap.from.original == gap.to.original {
-    (first, last) = try word_frames(retake, gap.from.retake, gap.to.retake)
+    (first, last) = try word_frames(end, retake, gap.from.retake, gap.to.retake)
     beside = original[max(gap.from.original - 1, 0)].at
     Word {
       first: Pair { retake: first, original: beside },
       last: Pair { retake: last, original: beside },
     }
   } else {
-    (first, last) = try word_frames(original, gap.from.original, gap.to.original)
+    (first, last) = try word_frames(end, original, gap.from.original, gap.to.original)
     beside = retake[max(gap.from.retake - 1, 0)].at
     Word {
       first: Pair { retake: beside, original: first },
@@ -113,17 +113,19 @@ fn word_in(gap: Gap, retake: [Sound], original: [Sound]) -> Word? {
 }
 
 // Returns the earliest and latest frames of the word in `sounds[from..to]`, if there is one.
-fn word_frames(sounds: [Sound], from: Size, to: Size) -> (Size, Size)? {
+fn word_frames(end: End, sounds: [Sound], from: Size, to: Size) -> (Size, Size)? {
   usual_power = sounds.sum(sound => sound.frame.power) / F32(sounds.size)
   loud = sounds[from..to].filter(sound => {
     sound.frame.power >= loud_share * usual_power and sound.frame.loudness() >= least_loudness
   })
 
-  has_onset = loud.any(sound => sound.frame.rise() >= least_rise)
-  if loud.size < least_loud_frames or not has_onset { return none }
+  // At the end of the line, what comes before the first rise may be the echo of the word before.
+  onset = try loud.find_where(sound => sound.frame.rise() >= least_rise)
+  word = loud[if end is :last { onset } else { 0 }..]
+  if word.size < least_loud_frames { return none }
 
   // The outermost frames only catch the word's edges.
-  (a, b) = (loud[1].at, loud[loud.size - 2].at)
+  (a, b) = (word[1].at, word[word.size - 2].at)
   (min(a, b), max(a, b))
 }
 
