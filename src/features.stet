@@ -1,6 +1,5 @@
 // Describes the sound of two takes in terms that don't depend on gain, microphone or room noise.
 
-import arrays
 import math
 import ./noise { peak_frames, steady_noise }
 import ./spectrum { Spectrum, band_count }
@@ -196,9 +195,7 @@ pub fn Frame.is_silent(self) -> Bool {
 }
 
 // How much the bands are changing, in either direction, in decibels.
-fn Frame.motion(self) -> F32 {
-  math.sum(arrays.map(@change, change => change.abs())) / F32(band_count)
-}
+fn Frame.motion(self) -> F32 { @change.sum(change => change.abs()) / F32(band_count) }
 
 // How much the bands are rising, for the frame's loudness.
 pub fn Frame.rise(self) -> F32 {
@@ -207,7 +204,9 @@ pub fn Frame.rise(self) -> F32 {
 
 // The frame as it would be if the take were played backward.
 pub fn Frame.backward(self) -> Frame {
-  Frame { ..self, change: arrays.map(@change, change => -change) }
+  var reversed = self
+  for edit change in reversed.change { change = -change }
+  reversed
 }
 
 // How much two frames change in the same way, in decibels. It's 0 if either is steady.
