@@ -1,13 +1,11 @@
 # Notes
 
 ## Open questions
-- **Do the limits apply to pauses?** The spec limits how far *speech* is squeezed or stretched, but also says that *no span* breaks the limits. We keep the stricter reading, so a pause inside the line counts too. The silence before and after the line lies outside the markers, so starting early or late costs nothing.
-- **How close is "matched"?** The spec gives no figure. We use 40 ms, which is about one frame of film. Each end of a word may miss by that much, so a word can be up to 80 ms past the limits and still be fitted.
-- **Should a retake with different words be refused?** The spec only speaks of takes that can't be matched within the limits. We refuse it, since its markers would mean nothing. The threshold (`greatest_mismatch`) leans toward accepting, and was set on synthesized voices, so it should be tried on real sessions.
+None.
 
 ## What must always hold
 1. Markers run forward in both takes, and lie inside both.
-2. No span between markers is squeezed or stretched past the engineer's limits.
+2. No span between markers is squeezed or stretched past the engineer's limits, even in a pause inside the line.
 3. If I get markers, the retake follows the lips, to within 40 ms wherever the sound clearly changes in both takes.
 4. A retake that can be fitted within my limits isn't refused.
 5. A refusal points to the worst spot.
@@ -15,8 +13,11 @@
 7. Fades or near silence around a line, in either take, never cost me a good retake.
 8. I never get markers if only one take has a word at the start or end of the line, lasting 300 ms or more at about the line's usual loudness. The refusal's spot overlaps that word, in the take that has it.
 9. The same words with a pause in only one take are a matter of timing. If the limits can't absorb the pause, the retake is too long if it has the pause, and too short if the original has it. If that's the worst spot, the spot holds the pause, give or take 40 ms, and at most 250 ms more on each side.
+10. A retake with different words is refused.
 
 ## Other rules
+- The silence before and after the line lies outside the markers, so starting early or late costs nothing.
+- Each end of a word or a pause may miss by 40 ms, so it can be up to 80 ms past the limits and still be fitted.
 - If several refusals apply, a bad sample comes first, then no speech, then a different sound, and then the limits. The original is checked before the retake.
 - A retake that's too slow or too fast throughout has the whole line as its worst spot.
 - If the limits can absorb a pause that only the original has, about 35 ms of the retake is stretched across it.
