@@ -415,6 +415,19 @@ test "the echoes of a hall aren't taken for different words" {
   expect worst_miss_ms(original, lingering()) <= 2 * sync_tolerance_ms
 }
 
+test "a soft sound that a room's noise hides is no pause" {
+  phones = read_script("moSano mumina Serama")
+  close = speak(phones, Delivery { seed: 1, lead_ms: 0, tail_ms: 0 })
+  original = close.in_a_room().with_noise(below_db: 20.0)
+  expect worst_miss_ms(original, in_studio(phones)) <= sync_tolerance_ms
+}
+
+test "a first word that barely clears a loud hiss isn't missing from the retake" {
+  phones = read_script("me mu sumuma")
+  original = speak(phones, Delivery { seed: 1, lead_ms: 600 }).with_noise(below_db: 5.0)
+  expect worst_miss_ms(original, in_studio(phones)) <= sync_tolerance_ms
+}
+
 test "a breath or a click before the line isn't taken for a word" {
   var retake = in_studio(read_script("hhh  ") + line)
   for edit sample in retake.samples[..retake.boundaries[5]] { sample *= 0.5 }
