@@ -428,6 +428,61 @@ test "a first word that barely clears a loud hiss isn't missing from the retake"
   expect worst_miss_ms(original, in_studio(phones)) <= sync_tolerance_ms
 }
 
+// How many of 100 good retakes a location may cost, and how many of 20 bad ones it may hide. A loud
+// noise can bury a dark word altogether.
+table Location         | most_refused: Int | most_fitted: Int {
+  small_room           | 1                 | 0
+  noisy_room_cut_close | 1                 | 0
+  hall                 | 6                 | 0
+  loud_hiss            | 1                 | 3
+  voices               | 3                 | 0
+  rumble               | 1                 | 4
+}
+
+fn on_location(location: Location, phones: [Phone]) -> Recording {
+  room_ms = if location is :noisy_room_cut_close { 0 } else { 600 }
+  dry = speak(phones, Delivery { seed: 1, lead_ms: room_ms, tail_ms: room_ms })
+  match location {
+    :small_room => dry.in_a_room().with_noise(below_db: 30.0)
+    :noisy_room_cut_close => dry.in_a_room().with_noise(below_db: 20.0)
+    :hall => dry.in_a_hall().with_noise(below_db: 35.0)
+    :loud_hiss => dry.with_noise(below_db: 5.0)
+    :voices => dry.with_voices(below_db: 20.0)
+    :rumble => dry.with_rumble(below_db: 10.0)
+  }
+}
+
+test "a noisy or echoing original seldom costs a good retake" {
+  set_time_limit(120s)
+  location = each(Location.all)
+  var rng = random.new(Int(location)), refused = 0
+  for _ in 0..100 {
+    var phones = drawn_line(edit rng)
+    original = on_location(location, phones)
+    for edit phone in phones { phone.ms = phone.ms * rng.between(80, 125) / 100 }
+    if refusal(original, in_studio(phones)) is not none { refused += 1 }
+  }
+
+  expect refused <= location.most_refused
+}
+
+test "noise and echo seldom hide a long pause or a full word that only one take has" {
+  set_time_limit(120s)
+  (location, which) = (each(Location.all), each(Take.all))
+  var rng = random.new(10 * Int(location) + Int(which)), fitted = 0
+  for _ in 0..10 {
+    phones = drawn_line(edit rng)
+    paused = with_pause(phones, 2, ms: rng.between(400, 1500))
+    (longer, _) = joined_at(LineEnd.all[rng.below(2)], phones, drawn_word(edit rng, 2), 90)
+    for odd in [paused, longer] {
+      (on_the_set, retaken) = if which is :original { (odd, phones) } else { (phones, odd) }
+      if refusal(on_location(location, on_the_set), in_studio(retaken)) is none { fitted += 1 }
+    }
+  }
+
+  expect fitted <= location.most_fitted
+}
+
 test "a breath or a click before the line isn't taken for a word" {
   var retake = in_studio(read_script("hhh  ") + line)
   for edit sample in retake.samples[..retake.boundaries[5]] { sample *= 0.5 }

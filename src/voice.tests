@@ -163,14 +163,66 @@ pub fn Recording.amplified(take self, gain: F32) -> Recording {
   self
 }
 
+fn mean_power(samples: [F32]) -> F64 {
+  samples.sum(sample => F64(sample) * F64(sample)) / F64(samples.size)
+}
+
+fn Recording.line_samples(self) -> [F32] {
+  @samples[@boundaries[0]..@boundaries[@boundaries.size - 1]]
+}
+
+// The amplitude of a sound that's `below_db` decibels under the mean power of the line.
+fn Recording.level_below(self, below_db: F64) -> F64 {
+  (mean_power(@line_samples()) / F64(10).pow(below_db / 10.0)).sqrt()
+}
+
 // Adds a steady hiss, `below_db` decibels under the mean power of the line.
 pub fn Recording.with_noise(take self, below_db: F64) -> Recording {
-  line = @samples[@boundaries[0]..@boundaries[@boundaries.size - 1]]
-  power = line.sum(sample => F64(sample) * F64(sample)) / F64(line.size)
-  level = (power / F64(10).pow(below_db / 10.0)).sqrt()
-  var rng = random.new(line.size)
+  level = @level_below(below_db)
+  var rng = random.new(@line_samples().size)
   for edit sample in @samples { sample += F32(level * rng.normal()) }
   self
+}
+
+// Adds a sound from sample `at` on, `below_db` decibels under the mean power of the line.
+pub fn Recording.with_sound(take self, sound: [F32], at: Int, below_db: F64) -> Recording {
+  gain = F32(@level_below(below_db) / mean_power(sound).sqrt())
+  for i, sample in sound { @samples[at + i] += gain * sample }
+  self
+}
+
+// Adds a noise that falls off above 150 Hz, as traffic does.
+pub fn Recording.with_rumble(take self, below_db: F64) -> Recording {
+  var rumble = white_noise(@samples.size, seed: @samples.size)
+  dull(edit rumble, above_hz: 150.0, rate: @rate)
+  @with_sound(rumble, at: 0, below_db: below_db)
+}
+
+// Adds a crowd of people who all talk at once.
+pub fn Recording.with_voices(take self, below_db: F64) -> Recording {
+  var rng = random.new(@samples.size)
+  var crowd = List.filled(@samples.size, F32(0))
+  for _ in 0..10 {
+    pitch_hz = F64(rng.between(100, 240))
+    delivery = Delivery { seed: rng.below(1000), rate: @rate, pitch_hz, lead_ms: 0, tail_ms: 90 }
+    talk = speak(drawn_line(edit rng), delivery).samples
+    start = rng.below(talk.size)
+    for i, edit sample in crowd { sample += talk[(start + i) % talk.size] }
+  }
+
+  @with_sound(crowd, at: 0, below_db: below_db)
+}
+
+pub fn white_noise(size: Int, seed: Int) -> List<F32> {
+  var rng = random.new(seed)
+  List.filled_by(size, _ => F32(rng.normal()))
+}
+
+fn dull(edit samples: [F32], above_hz: F64, rate: Int) {
+  smoothing = F32(1.0 - (-2.0 * pi * above_hz / F64(rate)).exp())
+  for i in 1..samples.size {
+    samples[i] += (samples[i - 1] - samples[i]) * (1.0 - smoothing)
+  }
 }
 
 // Puts digital silence before and after the take.
@@ -195,11 +247,7 @@ pub fn Recording.faded(take self, ms: Int, power: Int) -> Recording {
 
 // Dulls the sound as a distant microphone would, and adds the echoes of a small room.
 pub fn Recording.in_a_room(take self) -> Recording {
-  smoothing = F32(1.0 - (-2.0 * pi * 1200.0 / F64(@rate)).exp())
-  for i in 1..@samples.size {
-    @samples[i] += (@samples[i - 1] - @samples[i]) * (1.0 - smoothing)
-  }
-
+  dull(edit @samples, above_hz: 1200.0, rate: @rate)
   for delay_ms in [13, 23, 37] {
     delay = delay_ms * @rate / 1000
     for i in delay..@samples.size { @samples[i] += 0.3 * @samples[i - delay] }
