@@ -18,6 +18,7 @@ None.
 ## Other rules
 - The silence before and after the line lies outside the markers, so starting early or late costs nothing.
 - Each end of a word or a pause may miss by 40 ms, so it can be up to 80 ms past the limits and still be fitted.
+- Where noise or echo leaves it in doubt whether one take has a brief pause, or a word of under 300 ms, I get markers. This outranks rules 9 and 10.
 - If several refusals apply, a bad sample comes first, then no speech, then a different sound, and then the limits. The original is checked before the retake.
 - A retake that's too slow or too fast throughout has the whole line as its worst spot.
 - If the limits can absorb a pause that only the original has, about 35 ms of the retake is stretched across it.

@@ -8,7 +8,7 @@ import ./spectrum { Spectrum, band_count }
 pub type Decibels = [F32; band_count]
 
 // How far each band stands above the floor at one moment, and how much it's changing there. `power`
-// is the sum over the bands, as a share of their peaks' sum.
+// is the sum over the bands, less the take's own noise, as a share of their peaks' sum.
 pub data Frame { levels: Decibels, change: Decibels, power: F32 = 0.0, part: Part = :sound }
 
 // Where a frame lies. The edges of a pause are the frames whose change spans its start or its end.
@@ -27,6 +27,9 @@ const speech_contrast = 30.0
 // The floor is this many times the background, so that the background seldom rises above it.
 const background_margin = 5.0
 
+// Noise has about this many times the background's power, since that's taken from its quiet frames.
+const noise_margin = 2.0
+
 // The floor is never lower than this share of the peak, which is 30 dB down.
 const lowest_floor = 0.001
 
@@ -44,7 +47,7 @@ const faintest_loudness: F32 = 0.5
 // It also has less power than this. In a take that's all speech, the floor can hide a whole vowel.
 const strongest_silence: F32 = 0.02
 
-// Silence between two sounds is a pause if it lasts for this many frames. The gap between two
+// Silence between two sounds is a pause if this many frames of it are empty. The gap between two
 // words that run on is shorter.
 const shortest_pause = 7
 
@@ -95,13 +98,15 @@ pub fn frames(spectra: [Spectrum], own: Range, other: Range) -> List<Frame> {
   }
 
   levels = spectra.map(spectrum => levels_above(floors, spectrum))
+  noise = noise_margin * math.sum(own.background)
   var heard = List.filled_by(levels.size, at => {
     // A take is taken to have silence around it, so a line that's cut close still has edges.
     before = levels.get(at - change_reach) else silence
     after = levels.get(at + change_reach) else silence
     var change = silence
     for band in 0..band_count { change[band] = after[band] - before[band] }
-    Frame { levels: levels[at], change, power: F32(math.sum(spectra[at]) / math.sum(own.peak)) }
+    power = F32(max(math.sum(spectra[at]) - noise, 0.0) / math.sum(own.peak))
+    Frame { levels: levels[at], change, power }
   })
 
   mark_pauses(edit heard)
@@ -110,9 +115,7 @@ pub fn frames(spectra: [Spectrum], own: Range, other: Range) -> List<Frame> {
 
 fn mark_pauses(edit frames: [Frame]) {
   speech_starts = List.filled_by(max(frames.size - shortest_speech + 1, 0), at => {
-    frames[at..at + shortest_speech].all(
-      frame => not frame.is_silent() and frame.power >= faintest_speech
-    )
+    frames[at..at + shortest_speech].all(frame => not frame.is_silent() and not frame.is_empty())
   })
 
   first = speech_starts.find(true) else return
@@ -121,7 +124,7 @@ fn mark_pauses(edit frames: [Frame]) {
   for at in first..=last {
     if frames[at].is_silent() { continue }
 
-    if at - start >= shortest_pause {
+    if frames[start..at].count(frame => frame.is_empty()) >= shortest_pause {
       for edit frame in frames[start - change_reach..at + change_reach] { frame.part = :pause_edge }
       for edit frame in frames[start + change_reach..at - change_reach] { frame.part = :pause }
     }
@@ -193,6 +196,10 @@ pub fn Frame.loudness(self) -> F32 { math.sum(@levels) / F32(band_count) }
 pub fn Frame.is_silent(self) -> Bool {
   @loudness() < faintest_loudness and @power < strongest_silence
 }
+
+// Whether the take really has no speech here. A frame that's merely silent may hold a soft sound,
+// which the floor hides.
+pub fn Frame.is_empty(self) -> Bool { @power < faintest_speech }
 
 // How much the bands are changing, in either direction, in decibels.
 fn Frame.motion(self) -> F32 { @change.sum(change => change.abs()) / F32(band_count) }

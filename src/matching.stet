@@ -24,6 +24,9 @@ const least_loudness: F32 = 4.0
 // A pause is uneven if one take waits for at least this many frames of it.
 const least_wait = 4
 
+// It also has to be this many frames longer in one take, since an echo can fill a shorter one.
+const least_surplus = 8
+
 // The ends of an uneven pause are at least this many frames apart in the retake, so that there's
 // something to stretch across a pause that only the original has.
 const least_pause_span = 3
@@ -126,6 +129,7 @@ fn Matching.uneven_pauses(self) -> List<(Pair, Pair)> {
 
     if last_sound is some(last)
         and waited >= least_wait
+        and @is_plainly_uneven(@path[last], pair)
         and @ends_of_pause(last, step) is some(ends) {
       found.push(ends)
     }
@@ -135,6 +139,16 @@ fn Matching.uneven_pauses(self) -> List<(Pair, Pair)> {
   }
 
   found
+}
+
+// Whether the takes need such different times from one sound to the next that noise and echo can't
+// be the cause. A soft sound between them may clear the floor in one take and not in the other, so
+// half of its length is in doubt.
+fn Matching.is_plainly_uneven(self, from: Pair, to: Pair) -> Bool {
+  (retake, original) = (@retake[from.retake..to.retake], @original[from.original..to.original])
+  sound =
+    max(retake.count(frame => not frame.is_empty()), original.count(frame => not frame.is_empty()))
+  (retake.size - original.size).abs() >= least_surplus + sound / 2
 }
 
 // Returns the ends of a pause that lies between two steps of the path, or none if the retake has
