@@ -1,5 +1,7 @@
 import random
-import ./src/voice { Delivery, Phone, Recording, drawn_line, drawn_word, paced, read_script, speak }
+import ./src/voice {
+  Delivery, Phone, Recording, drawn_line, drawn_word, paced, read_script, speak, tone, white_noise,
+}
 
 const usual = Limits { shortest_percent: 75, longest_percent: 130 }
 const rigid = Limits { shortest_percent: 100, longest_percent: 100 }
@@ -489,6 +491,60 @@ test "a breath or a click before the line isn't taken for a word" {
   retake.boundaries.remove_range(0, 5)
   retake.samples[500] = 1.0
   expect worst_miss_ms(on_set(line), retake) <= 20
+}
+
+// The phones in the studio, after three beeps at the line's level.
+fn cued(phones: [Phone]) -> Recording {
+  var retake = speak(phones, Delivery { seed: 2, pitch_hz: 215.0, lead_ms: 3500, tail_ms: 500 })
+  for ms in [500, 1500, 2500] {
+    retake = retake.with_sound(tone(16 * 80, hz: 1000.0), at: 16 * ms, below_db: 0.0)
+  }
+
+  retake
+}
+
+test "cue beeps before the retake are no part of the line" {
+  expect worst_miss_ms(on_set(line), cued(paced(line, 10, 15, percent: 128))) <= sync_tolerance_ms
+}
+
+test "footsteps after the original are no part of the line" {
+  var original = speak(line, Delivery { seed: 1, lead_ms: 600, tail_ms: 2500 })
+  for ms in [2700, 3200, 3700, 4200] {
+    original = original.with_sound(white_noise(16 * 40, seed: ms), at: 16 * ms, below_db: 0.0)
+  }
+
+  expect worst_miss_ms(original.with_noise(below_db: 30.0), lingering()) <= sync_tolerance_ms
+}
+
+test "a tap before the original is no part of the line" {
+  original = speak(line, Delivery { seed: 1, lead_ms: 600 })
+    .with_sound(white_noise(16 * 80, seed: each(0..5)), at: 16 * 100, below_db: 6.0)
+  expect worst_miss_ms(original.with_noise(below_db: 30.0), lingering()) <= sync_tolerance_ms
+}
+
+test "the wait after a breath isn't held to the limits" {
+  breath = [Phone { letter: 'h', ms: 400 }]
+  original = speak(joined_at(:start, line, breath, 100).0, Delivery { seed: 1, lead_ms: 600 })
+    .after_breathing(below_db: 24.0)
+  retake = in_studio(joined_at(:start, paced(line, 10, 15, percent: 128), breath, 500).0)
+    .after_breathing(below_db: 24.0)
+  expect worst_miss_ms(original.with_noise(below_db: 30.0), retake) <= sync_tolerance_ms
+}
+
+fn after_a_short_word(pause_ms: Int) -> List<Phone> {
+  joined_at(:start, read_script("mesa lunis"), [Phone { letter: 'o', ms: 100 }], pause_ms).0
+}
+
+test "a short word that both takes have is part of the line" {
+  original = on_set(after_a_short_word(400))
+  expect blames_pause(refusal(original, in_studio(after_a_short_word(900))), :retake, 200, 1100)
+  expect worst_miss_ms(original, in_studio(after_a_short_word(480))) <= sync_tolerance_ms
+}
+
+test "cue beeps aren't blamed for a missing word" {
+  expect refusal(on_set(line), cued(read_script("mesa lunis"))) is some(:sounds_different(spot))
+    and overlaps(spot, :original, 600, 1060)
+    and spot.start.retake >= 16 * 3250
 }
 
 // A stretch of one sample value and its negative, which alternate at some pitch.

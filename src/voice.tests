@@ -218,6 +218,21 @@ pub fn white_noise(size: Int, seed: Int) -> List<F32> {
   List.filled_by(size, _ => F32(rng.normal()))
 }
 
+pub fn tone(size: Int, hz: F64, rate: Int = 16_000) -> List<F32> {
+  List.filled_by(size, i => F32((2.0 * pi * hz * F64(i) / F64(rate)).sin()))
+}
+
+// Makes the first phone into a breath, `below_db` decibels under the mean power of the line. The
+// line then starts after the second phone, which is the wait.
+pub fn Recording.after_breathing(take self, below_db: F64) -> Recording {
+  power = mean_power(@samples[@boundaries[0]..@boundaries[1]])
+  @phones.remove_range(0, 2)
+  @boundaries.remove_range(0, 2)
+  gain = F32(@level_below(below_db) / power.sqrt())
+  for edit sample in @samples[..@boundaries[0]] { sample *= gain }
+  self
+}
+
 fn dull(edit samples: [F32], above_hz: F64, rate: Int) {
   smoothing = F32(1.0 - (-2.0 * pi * above_hz / F64(rate)).exp())
   for i in 1..samples.size {
