@@ -547,6 +547,140 @@ test "cue beeps aren't blamed for a missing word" {
     and spot.start.retake >= 16 * 3250
 }
 
+type Stray = beep | footstep | grunt | breath
+
+// Returns a sound of that kind, at 16 kHz.
+fn drawn_stray(kind: Stray, edit rng: random.Rng) -> List<F32> {
+  ms = if kind is :breath { rng.between(150, 700) } else { min(rng.between(10, 130), 100) }
+  bare = Delivery { seed: rng.below(1000), lead_ms: 0, tail_ms: 0 }
+  match kind {
+    :beep => tone(16 * ms, hz: F64(rng.between(440, 3000)))
+    :footstep => white_noise(16 * ms, bare.seed)
+    :grunt => speak([Phone { letter: "aeiou"[rng.below(5)], ms }], bare).samples
+    :breath => speak([Phone { letter: 'h', ms }], bare).samples
+  }
+}
+
+// Adds a breath, or as many short sounds as there's room for, beyond one end of the line. Many are
+// as loud, as long or as close as they may be.
+fn with_strays(
+  take recording: Recording,
+  kind: Stray,
+  end: LineEnd,
+  edit rng: random.Rng,
+) -> Recording {
+  least_db = if kind is :breath { 24 } else { 0 }
+  below_db = F64(least_db + max(rng.between(-10, 12), 0))
+  var edge = recording.boundaries[if end is :start { 0 } else { recording.phones.size }]
+  loop {
+    sound = drawn_stray(kind, edit rng)
+    quiet = 16 * max(rng.between(-200, 700), if kind is :breath { 0 } else { 200 })
+    at = if end is :start { edge - quiet - sound.size } else { edge + quiet }
+    if at < 0 or at + sound.size > recording.samples.size { return recording }
+
+    recording = recording.with_sound(sound, at, below_db)
+    if kind is :breath { return recording }
+    edge = if end is :start { at } else { at + sound.size }
+  }
+}
+
+// What the original and the retake have beside the line.
+const stray_pairs: List<(Stray?, Stray?)> = [
+  (none, :beep),
+  (:beep, none),
+  (none, :footstep),
+  (:footstep, none),
+  (none, :grunt),
+  (:grunt, none),
+  (:footstep, :beep),
+  (:beep, :beep),
+  (none, :breath),
+  (:breath, none),
+  (:breath, :breath),
+]
+
+// Returns an original and a retake, with room for stray sounds around them.
+fn roomy_takes(
+  original: [Phone],
+  retake: [Phone],
+  strays: (Stray?, Stray?),
+  end: LineEnd,
+  edit rng: random.Rng,
+) -> (Recording, Recording) {
+  var set = speak(original, Delivery { seed: 1, lead_ms: 1500, tail_ms: 1500 })
+  var studio = speak(retake, Delivery { seed: 2, pitch_hz: 215.0, lead_ms: 1600, tail_ms: 1500 })
+  if strays.0 is some(kind) { set = with_strays(set, kind, end, edit rng) }
+  if strays.1 is some(kind) { studio = with_strays(studio, kind, end, edit rng) }
+  (set.with_noise(below_db: 30.0), studio)
+}
+
+test "stray sounds outside the line leave the fit as close as it was" {
+  set_time_limit(120s)
+  (pair, end) = (each(0..stray_pairs.size), each(LineEnd.all))
+  var rng = random.new(1000 * pair + 100 * Int(end) + each(0..6))
+  phones = drawn_line(edit rng)
+  retaken = paced(phones, 0, phones.size, percent: rng.between(90, 110))
+  (bare_original, bare_retake) = roomy_takes(phones, retaken, (none, none), end, edit rng)
+  (original, retake) = roomy_takes(phones, retaken, stray_pairs[pair], end, edit rng)
+
+  // The two may differ by a frame.
+  expect worst_miss_ms(original, retake)
+    <= min(worst_miss_ms(bare_original, bare_retake) + 13, sync_tolerance_ms)
+}
+
+test "stray sounds outside the line neither hide a missing word nor get its blame" {
+  set_time_limit(120s)
+  (pair, end, which) = (each(0..stray_pairs.size), each(LineEnd.all), each(Take.all))
+  var rng = random.new(1000 * pair + 100 * Int(end) + 10 * Int(which) + each(0..2))
+  phones = drawn_line(edit rng)
+  word = drawn_word(edit rng, syllables: 2)
+  (longer, at) = joined_at(end, phones, word, pause_ms: 90)
+  (first, second) = if which is :original { (longer, phones) } else { (phones, longer) }
+  (original, retake) = roomy_takes(first, second, stray_pairs[pair], end, edit rng)
+  boundaries = if which is :original { original.boundaries } else { retake.boundaries }
+  expect refusal(original, retake) is some(:sounds_different(spot))
+    and overlaps(spot, which, boundaries[at] / 16, boundaries[at + word.size] / 16)
+    and is_in_line(spot, :original, original)
+    and is_in_line(spot, :retake, retake)
+}
+
+// Whether a spot lies inside a take's line, give or take 50 ms.
+fn is_in_line(spot: Spot, which: Take, recording: Recording) -> Bool {
+  (start, end) = ms_in(which, spot)
+  recording.boundaries[0] / 16 - 50 <= start
+    and end <= recording.boundaries[recording.phones.size] / 16 + 50
+}
+
+test "a short word that both takes have is lined up and held to the limits, among stray sounds" {
+  set_time_limit(120s)
+  (end, which) = (each(LineEnd.all), each(Take.all))
+  var rng = random.new(1000 * Int(which) + 100 * Int(end) + each(0..10))
+  phones = drawn_line(edit rng)
+  word = [Phone { letter: "aeiou"[rng.below(5)], ms: rng.between(70, 100) }]
+  strays: (Stray?, Stray?) = if rng.below(2) == 0 { (none, none) } else { (:footstep, :beep) }
+  pause_ms = rng.between(250, 400)
+
+  (plain, _) = joined_at(end, phones, word, pause_ms)
+  (slower, _) = joined_at(end, phones, paced(word, 0, 1, percent: 125), pause_ms * 120 / 100)
+  (original, retake) = roomy_takes(plain, slower, strays, end, edit rng)
+  expect worst_miss_ms(original, retake) <= sync_tolerance_ms
+
+  // The other take may pause too, or run straight on.
+  (other, _) = joined_at(end, phones, word, [0, pause_ms][rng.below(2)])
+  (paused, _) = joined_at(end, phones, word, 3 * pause_ms)
+  (first, second) = if which is :original { (paused, other) } else { (other, paused) }
+  (set, studio) = roomy_takes(first, second, strays, end, edit rng)
+  boundaries = if which is :original { set.boundaries } else { studio.boundaries }
+  at = if end is :start { 1 } else { phones.size }
+  expect blames_pause(refusal(set, studio), which, boundaries[at] / 16, boundaries[at + 1] / 16)
+}
+
+test "a retake with nothing but cue beeps has no speech" {
+  var retake = cued(line)
+  retake.samples.truncate(retake.boundaries[0])
+  expect aligned(on_set(line), retake) fails :no_speech(:retake)
+}
+
 // A stretch of one sample value and its negative, which alternate at some pitch.
 data Buzz { level: F32, period: u8, length: u8 }
 
