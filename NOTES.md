@@ -14,6 +14,10 @@ None.
 8. I never get markers if only one take has a word at the start or end of the line, lasting 300 ms or more at about the line's usual loudness. The refusal's spot overlaps that word, in the take that has it.
 9. The same words with a pause in only one take are a matter of timing. If the limits can't absorb the pause, the retake is too long if it has the pause, and too short if the original has it. If that's the worst spot, the spot holds the pause, give or take 40 ms, and at most 250 ms more on each side.
 10. A retake with different words is refused.
+11. A sound of 100 ms or less that only one take has before or after the line changes nothing, if 200 ms or more of quiet parts it from the line and from any other sound. That holds even if it's as loud as the line, and however many there are.
+12. A breath outside the line changes nothing if its mean power is 24 dB or more below the line's, whether one take has it or both.
+13. Such sounds and breaths never hide a missing word, and are never the worst spot.
+14. A word or a pause that both takes have is lined up and held to my limits, even if the word is short.
 
 ## Other rules
 - The silence before and after the line lies outside the markers, so starting early or late costs nothing.
@@ -27,5 +31,8 @@ None.
 - A marker is left out if that moves no landmark by more than 15 ms, and takes none out of sync.
 - If the original is cut so close that the line can't be squeezed into it, the retake is too long, even by less than 40 ms.
 - A take has speech if some band stands 15 dB above its background for about 60 ms in all. The background is the noise under the line, even if the take is quieter before or after it.
-- A click, a soft breath or a room's echo outside the line is ignored. A word or a long, loud noise there is a different sound. A lingering word is a matter of timing.
+- A room's echo outside the line is ignored. A word or a long, loud noise there is a different sound. A lingering word is a matter of timing.
+- Beeps, and clicks of under about 50 ms, are ignored outside the line even if both takes have them. Other short sounds that are alike in both, at the same end, are taken for a word.
+- Any sound outside the line that's more than about 21 dB below it is taken for a breath, even if it's a word.
+- A take that has nothing but beeps or clicks has no speech.
 - The caller in hosts/rust reads a WAV file's first channel, and refuses two files whose rates differ.

@@ -2,10 +2,11 @@
 
 pub module
 
-import ./src/features { frames, speech_range }
+import ./src/features { Range, frames, speech_range }
 import ./src/fitting { narrowed, surplus }
 import ./src/matching { Matching }
-import ./src/spectrum { hop_size, spectra }
+import ./src/spectrum { Spectrum, hop_size, spectra }
+import ./src/strays { Outline, short_words }
 import ./src/timing
 
 pub type SampleRate = spectrum.SampleRate
@@ -89,16 +90,7 @@ export fn align(original: [F32], retake: [F32], rate: SampleRate, limits: Limits
     fail :bad_sample(:retake, index)
   }
 
-  original_spectra = spectra(original, rate)
-  retake_spectra = spectra(retake, rate)
-  original_range = speech_range(original_spectra) else fail :no_speech(:original)
-  retake_range = speech_range(retake_spectra) else fail :no_speech(:retake)
-
-  matched = Matching(
-    frames(retake_spectra, retake_range, original_range),
-    frames(original_spectra, original_range, retake_range),
-    hop_size(rate),
-  )
+  matched = match_lines(spectra(original, rate), spectra(retake, rate), rate)
   if different_words(matched) is some(spot) { fail :sounds_different(spot) }
 
   landmarks = matched.landmarks()
@@ -117,6 +109,50 @@ export fn align(original: [F32], retake: [F32], rate: SampleRate, limits: Limits
       :too_short(spot) => fail :too_short(narrowed(spot, pauses, :too_short, slack, limits))
     }
   }
+}
+
+// Matches the takes, without the stray sounds around their lines.
+fn match_lines(
+  take original: List<Spectrum>,
+  take retake: List<Spectrum>,
+  rate: SampleRate,
+) -> Matching fails Refusal {
+  claim if succeeds { result.is_of(retake.size, original.size, hop_size(rate)) }
+
+  original_outline = Outline(original, range_in(:original, original), rate)
+  retake_outline = Outline(retake, range_in(:retake, retake), rate)
+  original_words = short_words(original_outline, retake_outline)
+  retake_words = short_words(retake_outline, original_outline)
+  original_outline.erase_strays(edit original, original_words.certain + original_words.doubtful)
+  retake_outline.erase_strays(edit retake, retake_words.certain + retake_words.doubtful)
+  matched = match_spectra(original, retake, rate)
+
+  doubtful = original_words.doubtful + retake_words.doubtful
+  if doubtful.is_empty() { return matched }
+
+  // If more is missing without the doubtful words than they could make up, they were strays too.
+  original_outline.erase_strays(edit original, original_words.certain)
+  retake_outline.erase_strays(edit retake, retake_words.certain)
+  bare = match_spectra(original, retake, rate) catch _ { return matched }
+  word = bare.lone_word() else return matched
+  if surplus(word).abs() * 1000 / rate > doubtful.sum(sound => sound.ms) { bare } else { matched }
+}
+
+// The takes are measured anew, since what was erased from them may have set a band's peak.
+fn match_spectra(original: [Spectrum], retake: [Spectrum], rate: SampleRate) -> Matching
+    fails Refusal {
+  claim if succeeds { result.is_of(retake.size, original.size, hop_size(rate)) }
+
+  (original_range, retake_range) = (range_in(:original, original), range_in(:retake, retake))
+  Matching(
+    frames(retake, retake_range, original_range),
+    frames(original, original_range, retake_range),
+    hop_size(rate),
+  )
+}
+
+fn range_in(which: Take, heard: [Spectrum]) -> Range fails Refusal {
+  speech_range(heard) else fail :no_speech(which)
 }
 
 // Returns where the takes say different things, if they do.

@@ -146,6 +146,16 @@ fn Range.floor_share(self, band: Int) -> F64 {
   max(lowest_floor, hidden / @peak[band])
 }
 
+// How far each band's power stands above the take's own noise.
+pub fn Range.above_noise(self, spectrum: Spectrum) -> Spectrum {
+  var excess = spectrum
+  for band, edit power in excess {
+    power = max(power - background_margin * @background[band], 0.0)
+  }
+
+  excess
+}
+
 fn levels_above(floors: Spectrum, spectrum: Spectrum) -> Decibels {
   var levels = silence
   for band, power in spectrum {

@@ -40,13 +40,17 @@ const softest_word: F32 = 0.7
 
 // Matches two takes whose frames are `hop` samples apart.
 pub fn Matching.new(retake: [Frame], original: [Frame], hop: Size) -> Matching {
-  claim result.hop == hop
-  claim result.retake.size == retake.size + 2 and result.original.size == original.size + 2
+  claim result.is_of(retake.size, original.size, hop)
 
   padded_retake = [silent_frame] + retake + [silent_frame]
   padded_original = [silent_frame] + original + [silent_frame]
   path = best_path(padded_retake, padded_original)
   Matching { retake: padded_retake, original: padded_original, path, hop }
+}
+
+// Whether the takes have these many frames of their own, `hop` samples apart.
+pub spec fn Matching.is_of(self, retake: Size, original: Size, hop: Size) -> Bool {
+  @hop == hop and @retake.size == retake + 2 and @original.size == original + 2
 }
 
 // Returns the moments where the takes can be seen to agree: the start and the end of the line, each

@@ -1,0 +1,123 @@
+// Cuts a take into separate sounds, and leaves out what's too soft to be speech.
+
+import math
+import ./features { Range }
+import ./spectrum { SampleRate, Spectrum, hop_size }
+
+// The lowest band counts this many times over, since it only catches part of a low voice.
+const bass_weight = 2.5
+
+// About how many frames a syllable lasts.
+const syllable_frames = 24
+
+// A frame is loud if it has this share of the power of the take's strongest syllable.
+const loud_share = 0.03
+
+// No frame counts for more than this many times that syllable, so that a clap doesn't set the
+// level.
+const loudest_share = 4.0
+
+// Speech has this share of the loud frames' mean power. That's about 21 dB below the line, which is
+// between the softest consonant and the loudest breath.
+const softest_share = 0.005
+
+// It also has this many times the take's median power away from loud frames, since a background
+// such as distant voices comes and goes.
+const murmur_margin = 6.0
+
+// A breath may swell to this many times the softest speech.
+const breath_swell = 6.0
+
+// Once a sound has fallen to this share of its last syllable's peak, the rest may be its echo.
+const echo_share = 0.1
+
+// Two sounds are separate if there's this long between them, not counting that echo. It's what is
+// left of 200 ms, once frames have overlapped its ends.
+const least_quiet_ms = 150
+
+// The frames `start..end`. `held_ms` is how long they last without their echo, and `full` lists
+// those that are strong enough to be speech.
+pub data Sound { start: Size, end: Size, ms: Int, held_ms: Int, full: List<Size> }
+
+// Returns a take's sounds, in order. `is_audible` says which frames stand above its noise.
+pub fn sounds_in(
+  spectra: [Spectrum],
+  is_audible: [Bool],
+  range: Range,
+  rate: SampleRate,
+) -> List<Sound> {
+  powers = spectra.map(spectrum => {
+    excess = range.above_noise(spectrum)
+    bass_weight * excess[0] + math.sum(excess[1..])
+  })
+
+  softest = softest_speech(powers)
+  var spans = List<(Size, Size)>(), run_end = 0
+  for run in is_audible.chunks_by(audible => audible) {
+    run_end += run.size
+    if not run[0] { continue }
+
+    (start, end) = speech_in(powers, run_end - run.size, run_end, softest) else continue
+    if edit spans.last() is some(last)
+        and in_ms(start - held_end(powers[..last.1], last.0), rate) < least_quiet_ms {
+      last.1 = end
+    } else {
+      spans.push((start, end))
+    }
+  }
+
+  spans.map(((start, end)) => Sound {
+    start,
+    end,
+    ms: in_ms(end - start, rate),
+    held_ms: in_ms(held_end(powers[..end], start) - start, rate),
+    full: List
+      .filled_by(end - start, i => Size(start + i))
+      .filter(at => is_audible[at] and powers[at] >= softest),
+  })
+}
+
+fn in_ms(frames: Int, rate: SampleRate) -> Int { frames * hop_size(rate) * 1000 / rate }
+
+// The least power that speech has in this take.
+fn softest_speech(powers: [F64]) -> F64 {
+  strongest = powers.chunks(syllable_frames).map(syllable => median(syllable)).max() else 0.0
+  least_loud = loud_share * strongest
+  loud = powers.filter(power => power >= least_loud)
+  usual = loud.sum(power => min(power, loudest_share * strongest)) / F64(loud.size)
+
+  lulls = powers.chunks(syllable_frames / 2).filter(part => part.all(power => power < least_loud))
+  murmur = median(lulls.flat_map(part => copy part))
+  max(softest_share * usual, min(murmur_margin * murmur, least_loud))
+}
+
+// It's 0 if there are no powers.
+fn median(powers: [F64]) -> F64 {
+  powers.sorted_by(power => power).get(powers.size / 2) else 0.0
+}
+
+// Returns the part of an audible run that exceeds `softest` by the most in all, or none if the run
+// is only a breath. So a breath is judged by its mean power, even if it runs into a word.
+fn speech_in(powers: [F64], start: Size, end: Size, softest: F64) -> (Size, Size)? {
+  run = powers[start..end]
+  if math.sum(run) <= softest * F64(run.size)
+      and run.all(power => power <= breath_swell * softest) {
+    return none
+  }
+
+  var best: (Size, Size)? = none, most = 0.0, from = start, total = 0.0
+  for at in start..end {
+    if total <= 0.0 { (from, total) = (at, 0.0) }
+    total += powers[at] - softest
+    if total > most { (best, most) = ((from, at + 1), total) }
+  }
+
+  best
+}
+
+// Where the echo begins, for a sound that runs from `start` to the end of `powers`.
+fn held_end(powers: [F64], start: Size) -> Size {
+  peak = powers[start..].last_items(syllable_frames).max() else panic("a sound isn't empty")
+  last = powers.find_last_where(power => power >= echo_share * peak) else panic("it has its peak")
+  last + 1
+}
