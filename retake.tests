@@ -675,8 +675,28 @@ test "a short word that both takes have is lined up and held to the limits, amon
   expect blames_pause(refusal(set, studio), which, boundaries[at] / 16, boundaries[at + 1] / 16)
 }
 
+test "beeps and a clap change nothing at any sample rate or gain" {
+  (rate, gain) = (each(8000, 44_100, 48_000), F32(each(1e-12, 32_768.0)))
+  original = speak(line, Delivery { seed: 1, rate, lead_ms: 600 })
+    .with_sound(white_noise(rate / 50, seed: 1), at: rate / 10, below_db: -20.0)
+    .with_noise(below_db: 30.0)
+  var retake = speak(paced(line, 10, 15, percent: 128), Delivery { seed: 2, rate, lead_ms: 9000 })
+  for i in 0..30 {
+    beep = tone(rate / 10, hz: 1000.0, rate: rate)
+    retake = retake.with_sound(beep, at: i * rate * 3 / 10, below_db: 0.0)
+  }
+
+  expect worst_miss_ms(original, retake.amplified(gain)) <= 20
+}
+
+test "a line that's just one short word is fitted, even after cue beeps" {
+  word = [Phone { letter: 'o', ms: 100 }]
+  expect worst_miss_ms(on_set(word), cued(paced(word, 0, 1, percent: each(100, 130))))
+    <= sync_tolerance_ms
+}
+
 test "a retake with nothing but cue beeps has no speech" {
-  var retake = cued(line)
+  var retake = cued(line).with_noise(below_db: each(30.0, 300.0))
   retake.samples.truncate(retake.boundaries[0])
   expect aligned(on_set(line), retake) fails :no_speech(:retake)
 }

@@ -140,6 +140,12 @@ fn count_in_line(own: Side, other_line: [Timbre]) -> Size {
 // Replaces all that's audible outside the line with digital silence, except for the `kept` sounds.
 // The noise is left, since the take's background is found from it.
 pub fn Outline.erase_strays(self, edit spectra: [Spectrum], kept: [Sound]) {
+  // With no line left, the noise would stand out from the erased frames, and pass for one.
+  if @start == @end and kept.is_empty() {
+    spectra.fill([0.0; band_count])
+    return
+  }
+
   // The frames beside a stray sound catch its edges.
   var is_stray =
     List.filled_by(spectra.size, at => @is_audible[max(at - 1, 0)..].first_items(3).has(true))
