@@ -695,6 +695,12 @@ test "a line that's just one short word is fitted, even after cue beeps" {
     <= sync_tolerance_ms
 }
 
+test "a take that's speech from its first sample to its last loses none of it" {
+  phones = read_script(each("roni", "mima", "lomimo", "miSomira", "rirulino", "lemamiSa"))
+  close = speak(phones, Delivery { seed: each(1..4), lead_ms: 0, tail_ms: 0 })
+  expect worst_miss_ms(close, in_studio(phones)) <= sync_tolerance_ms
+}
+
 test "a retake with nothing but cue beeps has no speech" {
   var retake = cued(line).with_noise(below_db: each(30.0, 300.0))
   retake.samples.truncate(retake.boundaries[0])

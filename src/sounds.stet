@@ -52,8 +52,9 @@ pub fn sounds_in(
   })
 
   softest = softest_speech(powers)
+  runs = is_audible.chunks_by(audible => audible)
   var spans = List<(Size, Size)>(), run_end = 0
-  for run in is_audible.chunks_by(audible => audible) {
+  for run in runs {
     run_end += run.size
     if not run[0] { continue }
 
@@ -64,6 +65,11 @@ pub fn sounds_in(
     } else {
       spans.push((start, end))
     }
+  }
+
+  // A take with no quiet has its own soft speech for a background, so it's all one sound.
+  if not runs.any(run => not run[0] and in_ms(run.size, rate) >= least_quiet_ms) {
+    spans = [(0, spectra.size)]
   }
 
   spans.map(((start, end)) => Sound {
