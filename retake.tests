@@ -430,6 +430,12 @@ test "a first word that barely clears a loud hiss isn't missing from the retake"
   expect worst_miss_ms(original, in_studio(phones)) <= sync_tolerance_ms
 }
 
+test "a vowel that a hall's echo masks isn't a missing word" {
+  phones = read_script(each("Sisu lusomo resu", "laSa SiraSe nerisu", "lu ri su"))
+  close = speak(phones, Delivery { seed: 1, lead_ms: 0, tail_ms: 0 })
+  expect refusal(close.in_a_hall().with_noise(below_db: 45.0), in_studio(phones)) is none
+}
+
 // How many of 100 good retakes a location may cost, and how many of 20 bad ones it may hide. A loud
 // noise can bury a dark word altogether.
 table Location         | most_refused: Int | most_fitted: Int {

@@ -35,6 +35,11 @@ const least_loud_frames = 8
 const loud_share: F32 = 0.08
 const least_loudness: F32 = 1.5
 
+// If frames that match usually differ by more than this, as in a hall, one vowel may only be
+// masked. Then a word needs more loud frames than that has.
+const doubtful_difference: F32 = 0.17
+const least_frames_in_doubt = 12
+
 // The first and last frames of a word in one take, each paired with where the other take lacks it.
 pub data Word { first: Pair, last: Pair }
 
@@ -42,12 +47,19 @@ pub data Word { first: Pair, last: Pair }
 // difference between frames that do match.
 pub fn lone_word(retake: [Frame], original: [Frame], usual_difference: F32) -> Word? {
   frame_cost = leaving_cost + usual_difference
+  least_frames = if usual_difference > doubtful_difference {
+    least_frames_in_doubt
+  } else {
+    least_loud_frames
+  }
+
   for end in [End.last, :first] {
     (retake_sounds, original_sounds) = (sounds_toward(end, retake), sounds_toward(end, original))
     if retake_sounds.is_empty() or original_sounds.is_empty() { return none }
 
-    found = gaps(retake_sounds, original_sounds, frame_cost)
-      .filter_map(gap => { (gap, try word_in(gap, end, retake_sounds, original_sounds)) })
+    found = gaps(retake_sounds, original_sounds, frame_cost).filter_map(gap => {
+      (gap, try word_in(gap, end, retake_sounds, original_sounds, least_frames))
+    })
 
     whole = Pair { retake: retake_sounds.size, original: original_sounds.size }
     for (gap, word) in found {
@@ -94,16 +106,16 @@ fn is_held(frames: [Frame], at: Size) -> Bool {
 }
 
 // Returns the word that a gap leaves out, if it's enough of one.
-fn word_in(gap: Gap, end: End, retake: [Sound], original: [Sound]) -> Word? {
+fn word_in(gap: Gap, end: End, retake: [Sound], original: [Sound], least_frames: Size) -> Word? {
   if gap.from.original == gap.to.original {
-    (first, last) = try word_frames(end, retake, gap.from.retake, gap.to.retake)
+    (first, last) = try word_frames(end, retake, gap.from.retake, gap.to.retake, least_frames)
     beside = original[max(gap.from.original - 1, 0)].at
     Word {
       first: Pair { retake: first, original: beside },
       last: Pair { retake: last, original: beside },
     }
   } else {
-    (first, last) = try word_frames(end, original, gap.from.original, gap.to.original)
+    (first, last) = try word_frames(end, original, gap.from.original, gap.to.original, least_frames)
     beside = retake[max(gap.from.retake - 1, 0)].at
     Word {
       first: Pair { retake: beside, original: first },
@@ -113,7 +125,13 @@ fn word_in(gap: Gap, end: End, retake: [Sound], original: [Sound]) -> Word? {
 }
 
 // Returns the earliest and latest frames of the word in `sounds[from..to]`, if there is one.
-fn word_frames(end: End, sounds: [Sound], from: Size, to: Size) -> (Size, Size)? {
+fn word_frames(
+  end: End,
+  sounds: [Sound],
+  from: Size,
+  to: Size,
+  least_frames: Size,
+) -> (Size, Size)? {
   usual_power = sounds.sum(sound => sound.frame.power) / F32(sounds.size)
   loud = sounds[from..to].filter(sound => {
     sound.frame.power >= loud_share * usual_power and sound.frame.loudness() >= least_loudness
@@ -122,7 +140,7 @@ fn word_frames(end: End, sounds: [Sound], from: Size, to: Size) -> (Size, Size)?
   // At the end of the line, what comes before the first rise may be the echo of the word before.
   onset = try loud.find_where(sound => sound.frame.rise() >= least_rise)
   word = loud[if end is :last { onset } else { 0 }..]
-  if word.size < least_loud_frames { return none }
+  if word.size < least_frames { return none }
 
   // The outermost frames only catch the word's edges.
   (a, b) = (word[1].at, word[word.size - 2].at)
