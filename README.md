@@ -49,18 +49,25 @@ fn show_fit(original: &[f32], retake: &[f32]) {
 |-|-|
 | `TooLong(spot)`, `TooShort(spot)` | The retake would have to be squeezed, or stretched, past the limit. The spot is the part that misses by the most time. A pause that only the retake has makes it too long, and one that only the original has makes it too short. |
 | `SoundsDifferent(spot)` | No timing makes the takes alike, as when a word is missing or added. The spot is that word, or else the least alike syllable. |
-| `NoSpeech(take)` | Nothing in that take stands out from its background. |
+| `NoSpeech(take)` | Nothing in that take stands out from its background, except for beeps or clicks. |
 | `BadSample { take, index }` | That sample is infinite or not a number. |
 
-If only one take has a word at the start or end of the line, lasting 300 ms or more at about the line's usual loudness, the retake sounds different. **A shorter or softer word can go unnoticed.** A click, a soft breath or a room's echo is no word, and fades or near silence around the line change nothing.
+If only one take has a word at the start or end of the line, lasting 300 ms or more at about the line's usual loudness, the retake sounds different. **A shorter or softer word can go unnoticed.** A room's echo is no word, and fades or near silence around the line change nothing. Where noise or echo leaves a brief pause or a short word in doubt, you get markers.
 
-A five-second line at 48 kHz takes about 40 ms. An hour takes about 25 s, and 400 MB beyond the takes themselves.
+These are ignored before and after the line:
+- Cue beeps, footsteps and other sounds of 100 ms or less that only one take has, however many there are, even if they're as loud as the line. Each needs 200 ms of quiet between it and the line or any other sound.
+- A breath whose mean power is 24 dB or more below the line's, in one take or both.
+
+**A louder breath, or a sound that's longer or closer than that, may be taken for part of the line.** A short word that both takes have is part of it.
+
+A five-second line at 48 kHz takes about 45 ms. An hour takes about 27 s, and 500 MB beyond the takes themselves.
 
 ## How it works
 1. Every 10 ms or so, each take is measured in 20 mel bands. Each band is taken against its own peak and the noisier take's background, so gain, tone and room noise drop out (src/spectrum.stet, src/features.stet). The background is the steady noise under the line, even if the take is quieter around it (src/noise.stet).
-2. Dynamic time warping pairs the frames, with no regard for the limits, and either take may wait for the other's pause (src/warping.stet). The line's two ends, the ends of such a pause, and the moments where both takes change in the same way, are the *landmarks* (src/matching.stet).
-3. Each end of the line is warped again, with leave to skip some sound, to find a word that only one take has (src/words.stet).
-4. Each landmark has to be heard within 40 ms of its place in the original. Either two landmarks make that impossible (src/conflicts.stet), or all of them are placed (src/placing.stet), and then thinned to markers (src/thinning.stet).
+2. Each take is cut into sounds (src/sounds.stet). Breaths and short sounds outside the line are erased, unless the other take has the same short word (src/strays.stet, src/timbre.stet), and the take is measured again.
+3. Dynamic time warping pairs the frames, with no regard for the limits, and either take may wait for the other's pause (src/warping.stet). The line's two ends, the ends of such a pause, and the moments where both takes change in the same way, are the *landmarks* (src/matching.stet).
+4. Each end of the line is warped again, with leave to skip some sound, to find a word that only one take has (src/words.stet).
+5. Each landmark has to be heard within 40 ms of its place in the original. Either two landmarks make that impossible (src/conflicts.stet), or all of them are placed (src/placing.stet), and then thinned to markers (src/thinning.stet).
 
 ## What's proved
 For any samples and limits, whenever a call returns:
@@ -73,13 +80,15 @@ And for whatever landmarks the fitting is given:
 - The fitting refuses only if two landmarks can't both be put within the tolerance, inside the original, by any span that keeps the limits. No two landmarks miss by more than the ends of its spot do.
 
 ## What's only tested
-Everything about hearing is only tested: that the landmarks are the right moments, that the tolerance passed to the fitting is 40 ms, that a quiet take gets the same markers, that fades and near silence change nothing, that a pause is found and blamed on the timing, and that a missing or added word, a different line, or a take without speech, is noticed. So are naming a pause in place of the fitting's spot, which may miss by up to 80 ms more, the shortness of the marker list, and the Rust caller. The rate and the limits are checked on each call. Indexes and sums are checked at run time, and a failed check comes back as an error.
+Everything about hearing is only tested: that the landmarks are the right moments, that the tolerance passed to the fitting is 40 ms, that a quiet take gets the same markers, that fades, near silence, short sounds and breaths around the line change nothing, that a pause is found and blamed on the timing, and that a missing or added word, a different line, or a take without speech, is noticed. So are naming a pause in place of the fitting's spot, which may miss by up to 80 ms more, the shortness of the marker list, and the Rust caller. The rate and the limits are checked on each call. Indexes and sums are checked at run time, and a failed check comes back as an error.
 
 **The tests use synthesized voices, and no real recording has been tried.** Every threshold was set on those voices, so try real sessions before relying on it. On those voices:
 - Every sound typically lands within 20 ms of its place, or 30 ms if the original is noisy or has a small room's echo.
-- In a hall that rings for half a second, the worst miss in a line is typically 45 ms, and up to one good retake in ten is refused.
+- In a hall that rings for half a second, the worst miss in a line is typically 45 ms, and about 1 good retake in 20 is refused. In a small room, or with hiss or rumble 5 to 10 dB below the line, it's under 1 in 100, and with voices 20 dB down, about 1.
 - A soft sound that's buried in the original's noise can't be lined up.
-- A full word that's missing or added at either end is noticed in over 99 lines of 100, and in about 98 if the original has echo, or 94 if that word is a single vowel in a hall. The rest are words that blend into the sounds beside them, and limits such as 75% and 130% nearly always refuse those for their timing. In about 1 line of 100, and more if the line is a single word, the spot is on another word.
-- A pause that cuts off just one soft consonant at the start or end of the line can go unnoticed. If the original has echo, the spot misses a pause's edge in up to 1 line of 10, and in a hall about 1 pause in 40 is still called a different sound.
+- A full word that's missing or added at either end is noticed in over 99 lines of 100, and in about 98 if the original has echo, or 94 if that word is a single vowel in a hall. Noise hides more: with rumble 10 dB below the line, about 1 such word in 6 goes unnoticed. The rest are words that blend into the sounds beside them, and limits such as 75% and 130% nearly always refuse those for their timing. In about 1 line of 100, and more if the line is a single word, the spot is on another word.
+- A pause that cuts off just one soft consonant at the start or end of the line can go unnoticed, and so can one of under 200 ms, mostly in noise or echo. If the original has echo, the spot misses a pause's edge in up to 1 line of 10, and in a hall about 1 pause in 40 is still called a different sound.
 - A word that's drawn out to several times its length is called a different sound in up to 1 line of 100.
-- Fades and near silence can still cost a good retake if the noise is within about 10 dB of the line. An original that's noisy, has echo, and is cut with no lead-in or tail gets about 1 good retake in 30 refused.
+- Fades and near silence can still cost a good retake if the noise is within about 10 dB of the line. An original that's noisy, has a small room's echo, and is cut with no lead-in or tail gets about 1 good retake in 100 refused.
+- On a quiet set, no drawn beep, footstep or breath has cost a good retake. In a small room or in loud noise, short sounds cost up to 3 in 100. They often cost one in a hall, where the echo makes them longer, or among background voices, where there's no quiet between them.
+- In noise or echo, a pause beside a word of 100 ms at the line's end is missed or misplaced more often, if the other take runs straight on there.
