@@ -86,9 +86,9 @@ Everything about hearing is only tested: that the landmarks are the right moment
 - Every sound typically lands within 20 ms of its place, or 30 ms if the original is noisy or has a small room's echo.
 - In a hall that rings for half a second, the worst miss in a line is typically 45 ms, and about 1 good retake in 20 is refused. In a small room, or with hiss or rumble 5 to 10 dB below the line, it's under 1 in 100, and with voices 20 dB down, about 1.
 - A soft sound that's buried in the original's noise can't be lined up.
-- A full word that's missing or added at either end is noticed in over 99 lines of 100, and in about 98 if the original has echo, or 94 if that word is a single vowel in a hall. Noise hides more: with rumble 10 dB below the line, about 1 such word in 6 goes unnoticed. The rest are words that blend into the sounds beside them, and limits such as 75% and 130% nearly always refuse those for their timing. In about 1 line of 100, and more if the line is a single word, the spot is on another word.
+- A full word that's missing or added at either end is noticed in over 99 lines of 100, and in about 98 if the original has echo, or 94 if that word is a single vowel in a hall. The rest are words that blend into the sounds beside them, and limits such as 75% and 130% nearly always refuse those for their timing. In about 1 line of 100, and more if the line is a single word, the spot is on another word. Noise hides more: with rumble 10 dB below the line, about 1 such word in 6 goes unnoticed.
 - A pause that cuts off just one soft consonant at the start or end of the line can go unnoticed, and so can one of under 200 ms, mostly in noise or echo. If the original has echo, the spot misses a pause's edge in up to 1 line of 10, and in a hall about 1 pause in 40 is still called a different sound.
 - A word that's drawn out to several times its length is called a different sound in up to 1 line of 100.
 - Fades and near silence can still cost a good retake if the noise is within about 10 dB of the line. An original that's noisy, has a small room's echo, and is cut with no lead-in or tail gets about 1 good retake in 100 refused.
-- On a quiet set, no drawn beep, footstep or breath has cost a good retake. In a small room or in loud noise, short sounds cost up to 3 in 100. They often cost one in a hall, where the echo makes them longer, or among background voices, where there's no quiet between them.
+- On a quiet set, beeps, footsteps or breaths alone cost no good retake in thousands of drawn lines, and all three together cost about 1 in 300 at most. In a small room or in loud noise, short sounds cost up to 3 in 100. They often cost one in a hall, where the echo makes them longer, or among background voices, where there's no quiet between them.
 - In noise or echo, a pause beside a word of 100 ms at the line's end is missed or misplaced more often, if the other take runs straight on there.
