@@ -11,6 +11,12 @@ pub data Landmark { retake: GridPosition, original: Size }
 // A part of the line, from one pair of moments to another.
 pub data Spot { start: Marker, end: Marker }
 
+// Whether a spot lies from one pair of moments to another, and runs backward in neither take.
+pub spec fn lies_between(spot: Spot, from: Marker, to: Marker) -> Bool {
+  from.retake <= spot.start.retake <= spot.end.retake <= to.retake
+    and from.original <= spot.start.original <= spot.end.original <= to.original
+}
+
 // How many samples longer the spot is in the retake than in the original.
 pub fn surplus(spot: Spot) -> Int {
   (spot.end.retake - spot.start.retake) - (spot.end.original - spot.start.original)
@@ -75,17 +81,22 @@ pub fn fit(
 // the worst is down to chance. So a pause is blamed if the rest of the spot adds less than it does,
 // and no more than `slack` samples.
 pub fn narrowed(spot: Spot, pauses: [Spot], strain: Strain, slack: Size, limits: Limits) -> Spot {
+  claim result == spot or (pauses.has(result) and lies_between(result, spot.start, spot.end))
   claim if miss(spot, strain, limits) > 0 { miss(result, strain, limits) > 0 }
   claim miss(result, strain, limits) >= miss(spot, strain, limits) - 100 * slack
 
   for pause in pauses {
     own = miss(pause, strain, limits)
     rest = miss(spot, strain, limits) - own
-    overlaps = pause.start.retake <= spot.end.retake and spot.start.retake <= pause.end.retake
-    if overlaps and rest < own and rest <= 100 * slack { return pause }
+    if spot.holds(pause) and rest < own and rest <= 100 * slack { return pause }
   }
 
   spot
+}
+
+fn Spot.holds(self, part: Spot) -> Bool {
+  @start.retake <= part.start.retake <= part.end.retake <= @end.retake
+    and @start.original <= part.start.original <= part.end.original <= @end.original
 }
 
 // By how much a spot is past the limit, going by its two ends, in hundredths of a sample.

@@ -63,3 +63,9 @@ test "a pause is blamed only if it's in the spot, and the rest adds little" {
     expect narrowed(spot, [other], :too_long, 80, rigid) == spot
   }
 }
+
+test "a pause that only touches the spot, or sticks out of it, isn't blamed" {
+  pause = spot_of(1000, 1500, 1000, 1000)
+  spot = each(spot_of(1500, 3000, 1000, 1990), spot_of(0, 1400, 110, 1000))
+  expect narrowed(spot, [pause], :too_long, 80, rigid) == spot
+}
