@@ -71,6 +71,12 @@ export fn align(original: [F32], retake: [F32], rate: SampleRate, limits: Limits
     }
   }
 
+  // A spot runs backward in neither take, and lies inside both.
+  claim if fails :too_long(spot) | :too_short(spot) | :sounds_different(spot) {
+    spot.start.retake <= spot.end.retake <= retake.size
+      and spot.start.original <= spot.end.original <= original.size
+  }
+
   // A spot that's blamed on a limit really is past that limit.
   claim if fails :too_long(spot) {
     (spot.end.original - spot.start.original) * 100

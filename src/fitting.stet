@@ -60,6 +60,11 @@ pub fn fit(
       > (spot.end.retake - spot.start.retake) * limits.longest_percent
   }
 
+  claim if fails :too_long(spot) | :too_short(spot) {
+    spot.start.retake < spot.end.retake <= landmarks[landmarks.size - 1].retake
+      and spot.start.original <= spot.end.original <= original_size
+  }
+
   claim if fails :too_long(spot) { is_worst(spot, :too_long, landmarks, allowed, limits) }
   claim if fails :too_short(spot) { is_worst(spot, :too_short, landmarks, allowed, limits) }
 
@@ -128,11 +133,13 @@ spec fn is_worst(
   }
 }
 
-// Whether the landmarks run forward in the retake, and lie inside the original.
+// Whether the landmarks run forward in the retake, and lie in order inside the original.
 pub spec fn are_usable(landmarks: [Landmark], original_size: Int) -> Bool {
   every last in 0..landmarks.size {
-    landmarks[last].original <= original_size
-      and every first in 0..last { landmarks[first].retake < landmarks[last].retake }
+    landmarks[last].original <= original_size and every first in 0..last {
+      landmarks[first].retake < landmarks[last].retake
+        and landmarks[first].original <= landmarks[last].original
+    }
   }
 }
 

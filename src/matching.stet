@@ -4,12 +4,13 @@ import math
 import ./features { Echo, Frame, difference, shared_change, silent_frame }
 import ./fitting { Landmark, Spot, are_usable }
 import ./timing { Marker }
-import ./warping { Pair, best_path }
+import ./warping { Pair, best_path, never_goes_back }
 import ./words
 
 // The two takes and the path that pairs their frames. Each take has a silent frame added at both
 // ends, for the other's lead-in and tail to be paired with.
 pub type Matching { retake: List<Frame>, original: List<Frame>, path: List<Pair>, hop: Size }
+  claim never_goes_back(@path)
 
 // A landmark's sound changes by at least this many decibels in both takes. Where the sound is
 // steadier, as in a held vowel or a pause, the path is only a guess, and nobody could see it's off.
@@ -53,6 +54,12 @@ pub spec fn Matching.is_of(self, retake: Size, original: Size, hop: Size) -> Boo
   @hop == hop and @retake.size == retake + 2 and @original.size == original + 2
 }
 
+// Whether a spot runs forward, and ends by the last frame of each take.
+pub spec fn Matching.holds(self, spot: Spot) -> Bool {
+  spot.start.retake <= spot.end.retake <= (@retake.size - 3) * @hop
+    and spot.start.original <= spot.end.original <= (@original.size - 3) * @hop
+}
+
 // Returns the moments where the takes can be seen to agree: the start and the end of the line, each
 // clear change of sound, and both ends of each uneven pause.
 pub fn Matching.landmarks(self) -> List<Landmark> {
@@ -67,6 +74,11 @@ pub fn Matching.landmarks(self) -> List<Landmark> {
   var found = List<Landmark>()
   for at, partner in partners {
     invariant every landmark in found { landmark.retake <= (at - 1) * @hop }
+    invariant every landmark in found {
+      every later in at..partners.size {
+        if partners[later].is_paired() { landmark.original <= partners[later].original * @hop }
+      }
+    }
 
     if at == start or at == end or partner.is_beside_pause or is_clear_change(partners, at) {
       found.push(Landmark { retake: at * @hop, original: partner.original * @hop })
@@ -80,15 +92,61 @@ pub fn Matching.landmarks(self) -> List<Landmark> {
 // with. The index doesn't count the added silence.
 data Partner { original: Size, change: F32, is_audible: Bool, is_beside_pause: Bool = false }
 
+// Whether the frame could be a landmark. One that has no partner never is.
+spec fn Partner.is_paired(self) -> Bool {
+  @is_audible or @is_beside_pause or @change >= least_change
+}
+
+// Whether the frames' partners come in the order of the frames.
+spec fn are_in_order(partners: [Partner]) -> Bool {
+  every last in 0..partners.size {
+    every first in 0..last {
+      if partners[first].is_paired() and partners[last].is_paired() {
+        partners[first].original <= partners[last].original
+      }
+    }
+  }
+}
+
+// Whether the frame at `at` has a partner that's no later than where the path goes after it.
+spec fn Matching.is_not_late(self, partner: Partner, at: Int) -> Bool {
+  not partner.is_paired() or every pair in @path {
+    @unpadded(pair).retake <= at or partner.original <= @unpadded(pair).original
+  }
+}
+
+// Whether that partner is no earlier than where the path has been before it.
+spec fn Matching.is_not_early(self, partner: Partner, at: Int) -> Bool {
+  not partner.is_paired() or every pair in @path {
+    @unpadded(pair).retake >= at or partner.original >= @unpadded(pair).original
+  }
+}
+
+// Whether a pause starts on a path and runs forward, to a frame of the retake that the path
+// reaches.
+spec fn is_pause_on(path: [Pair], before: Pair, after: Pair) -> Bool {
+  path.has(before)
+    and before.retake <= after.retake
+    and before.original <= after.original
+    and any pair in path {
+      pair.retake == after.retake and after.original <= pair.original
+    }
+}
+
 // Returns a partner for each of the retake's own frames.
 fn Matching.partners(self) -> List<Partner> {
   require @retake.size > 2, @original.size > 2
   claim result.size == @retake.size - 2
   claim every partner in result { partner.original < @original.size - 2 }
+  claim are_in_order(result)
 
   unpaired = Partner { original: 0, change: -1.0, is_audible: false }
   var partners = List.filled(@retake.size - 2, unpaired)
   for pair in @path {
+    invariant are_in_order(partners)
+    invariant every at in 0..partners.size { @is_not_late(partners[at], at) }
+    invariant every at in 0..partners.size { @is_not_early(partners[at], at) }
+
     if not (0 < pair.retake < @retake.size - 1 and 0 < pair.original < @original.size - 1) {
       continue
     }
@@ -102,9 +160,24 @@ fn Matching.partners(self) -> List<Partner> {
   }
 
   // The path is only a guess inside such a pause, so its two ends stand for all of it.
-  for (before, after) in @uneven_pauses() {
+  pauses = @uneven_pauses()
+  for done, (before, after) in pauses {
+    invariant are_in_order(partners)
+    invariant every at in 0..partners.size { @is_not_late(partners[at], at) }
+    invariant every at in 0..partners.size {
+      if done == 0 or at > @unpadded(pauses[done - 1].1).retake { @is_not_early(partners[at], at) }
+    }
+
     (first, last) = (@unpadded(before), @unpadded(after))
-    for at in first.retake + 1..last.retake { partners[at] = unpaired }
+    spec kept = partners
+    for at in first.retake + 1..last.retake {
+      invariant every i in 0..partners.size {
+        identical(partners[i], if first.retake < i < at { unpaired } else { kept[i] })
+      }
+
+      partners[at] = unpaired
+    }
+
     for pair in [first, last] {
       partners[pair.retake] = Partner {
         ..partners[pair.retake],
@@ -124,8 +197,16 @@ pub fn Matching.pause_spots(self) -> List<Spot> {
 
 // Returns the two ends of each of those pauses.
 fn Matching.uneven_pauses(self) -> List<(Pair, Pair)> {
+  claim every pause in result { is_pause_on(@path, pause.0, pause.1) }
+  claim every i in 1..result.size { result[i - 1].1.retake <= result[i].1.retake }
+
   var found = List<(Pair, Pair)>(), last_sound: Int? = none, waited = 0
   for step, pair in @path {
+    invariant if last_sound is some(last) { last < step }
+    invariant every pause in found { is_pause_on(@path, pause.0, pause.1) }
+    invariant every pause in found { step > 0 and pause.1.retake <= @path[step - 1].retake }
+    invariant every i in 1..found.size { found[i - 1].1.retake <= found[i].1.retake }
+
     if @retake[pair.retake].is_silent() or @original[pair.original].is_silent() {
       if @waits_for_pause(step) { waited += 1 }
       continue
@@ -158,6 +239,11 @@ fn Matching.is_plainly_uneven(self, from: Pair, to: Pair) -> Bool {
 // Returns the ends of a pause that lies between two steps of the path, or none if the retake has
 // nothing before it.
 fn Matching.ends_of_pause(self, last_sound: Size, next_sound: Size) -> (Pair, Pair)? {
+  require last_sound < next_sound
+  claim if result is some((before, after)) {
+    is_pause_on(@path, before, after) and after.retake == @path[next_sound].retake
+  }
+
   // If the original has no pause here, it only crept on because a dark sound is much like silence.
   stop = @path[last_sound]
   var after = @path[next_sound]
@@ -186,6 +272,8 @@ fn is_clear_change(partners: [Partner], at: Size) -> Bool {
 
 // Returns a word near either end of the line that only one take has.
 pub fn Matching.lone_word(self) -> Spot? {
+  claim if result is some(spot) { @holds(spot) }
+
   word = try words.lone_word(@retake, @original, @usual_difference())
   Spot { start: @moments(word.first), end: @moments(word.last) }
 }
@@ -211,6 +299,8 @@ pub data Mismatch { spot: Spot, share: F32 }
 
 // Returns the syllable where the takes sound the least alike, even after they've been lined up.
 pub fn Matching.worst_mismatch(self) -> Mismatch {
+  claim @holds(result.spot)
+
   shares = @unmatched_shares()
   steps = min(syllable_steps, shares.size)
   totals = List.filled_by(shares.size - steps + 1, at => math.sum(shares[at..at + steps]))

@@ -5,6 +5,15 @@ import ./features { Frame, Part, blend, distance }
 // A frame of each take, by its index.
 pub data Pair { retake: Size, original: Size }
 
+// Whether a path never goes back in either take.
+pub spec fn never_goes_back(path: [Pair]) -> Bool {
+  every last in 0..path.size {
+    every first in 0..last {
+      path[first].retake <= path[last].retake and path[first].original <= path[last].original
+    }
+  }
+}
+
 // Which takes moved on by a frame to reach a pair.
 type Move = both | retake_only | original_only
 
@@ -38,6 +47,7 @@ pub fn best_path(
   most_pairs: Size = full_search_pairs,
 ) -> List<Pair> {
   require retake.size > 0, original.size > 0, most_pairs > 0
+  claim never_goes_back(result)
 
   corridor = if retake.size <= most_pairs / original.size {
     List.filled(retake.size, Reach { start: 0, end: original.size })
@@ -74,6 +84,8 @@ fn corridor_around(rough_path: [Pair], retake_size: Size, original_size: Size) -
 }
 
 fn best_path_within(corridor: [Reach], retake: [Frame], original: [Frame]) -> List<Pair> {
+  claim never_goes_back(result)
+
   var moves = List<List<Move>>()
 
   // The cheapest cost of reaching each frame of the original, at the last frame of the retake and
@@ -117,8 +129,17 @@ fn cheapest_move(
 }
 
 fn trace_back(moves: [List<Move>], corridor: [Reach], end: Pair) -> List<Pair> {
+  claim never_goes_back(result)
+
   var path: List<Pair> = [end], at = end
   while at.retake > 0 or at.original > 0 {
+    invariant every pair in path { at.retake <= pair.retake and at.original <= pair.original }
+    invariant every last in 0..path.size {
+      every first in 0..last {
+        path[first].retake >= path[last].retake and path[first].original >= path[last].original
+      }
+    }
+
     move = moves[at.retake][at.original - corridor[at.retake].start]
     if move is not :original_only { at.retake -= 1 }
     if move is not :retake_only { at.original -= 1 }

@@ -43,9 +43,15 @@ const least_frames_in_doubt = 12
 // The first and last frames of a word in one take, each paired with where the other take lacks it.
 pub data Word { first: Pair, last: Pair }
 
+pub spec fn Word.runs_forward(self) -> Bool {
+  @first.retake <= @last.retake and @first.original <= @last.original
+}
+
 // Returns a word near either end of the line that only one take has. `usual_difference` is the
 // difference between frames that do match.
 pub fn lone_word(retake: [Frame], original: [Frame], usual_difference: F32) -> Word? {
+  claim if result is some(word) { word.runs_forward() }
+
   frame_cost = leaving_cost + usual_difference
   least_frames = if usual_difference > doubtful_difference {
     least_frames_in_doubt
@@ -107,6 +113,8 @@ fn is_held(frames: [Frame], at: Size) -> Bool {
 
 // Returns the word that a gap leaves out, if it's enough of one.
 fn word_in(gap: Gap, end: End, retake: [Sound], original: [Sound], least_frames: Size) -> Word? {
+  claim if result is some(word) { word.runs_forward() }
+
   if gap.from.original == gap.to.original {
     (first, last) = try word_frames(end, retake, gap.from.retake, gap.to.retake, least_frames)
     beside = original[max(gap.from.original - 1, 0)].at
