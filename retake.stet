@@ -3,7 +3,9 @@
 pub module
 
 import ./src/features { Range, frames, speech_range }
-import ./src/fitting { narrowed, surplus }
+import ./src/fitting {
+  Landmark, are_usable, can_be_fitted, is_to_blame, keeps_in_sync, narrowed, surplus,
+}
 import ./src/matching { Matching }
 import ./src/spectrum { Spectrum, hop_size, spectra }
 import ./src/strays { Outline, short_words }
@@ -71,10 +73,8 @@ export fn align(original: [F32], retake: [F32], rate: SampleRate, limits: Limits
     }
   }
 
-  // A spot runs backward in neither take, and lies inside both.
   claim if fails :too_long(spot) | :too_short(spot) | :sounds_different(spot) {
-    spot.start.retake <= spot.end.retake <= retake.size
-      and spot.start.original <= spot.end.original <= original.size
+    lies_inside(spot, original, retake)
   }
 
   // A spot that's blamed on a limit really is past that limit.
@@ -87,6 +87,64 @@ export fn align(original: [F32], retake: [F32], rate: SampleRate, limits: Limits
     (spot.end.original - spot.start.original) * 100
       > (spot.end.retake - spot.start.retake) * limits.longest_percent
   }
+
+  // Once the takes are heard to say the same, they're fitted unless two landmarks can't both be put
+  // within 40 ms of their places. The markers then put all of them there.
+  spec reach = rate * 40 / 1000
+  claim if hear(original, retake, rate) returns heard {
+    succeeds == can_be_fitted(heard.landmarks, reach, original.size, limits)
+  }
+
+  claim if succeeds and hear(original, retake, rate) returns heard {
+    keeps_in_sync(result, heard.landmarks, reach, original.size)
+  }
+
+  // A refusal over the limits names the worst spot, or a pause in it that misses by nearly as much.
+  claim if fails :too_long(spot) and hear(original, retake, rate) returns heard {
+    is_to_blame(spot, :too_long, heard.landmarks, heard.pauses, reach, original.size, limits)
+  }
+
+  claim if fails :too_short(spot) and hear(original, retake, rate) returns heard {
+    is_to_blame(spot, :too_short, heard.landmarks, heard.pauses, reach, original.size, limits)
+  }
+
+  // Any other refusal comes from hearing, so no limits can cause it or lift it.
+  claim if hear(original, retake, rate) fails why { fails why }
+  claim if hear(original, retake, rate) succeeds { succeeds or fails :too_long(_) | :too_short(_) }
+
+  Heard { landmarks, pauses } = hear(original, retake, rate)
+  tolerances = fitting.Tolerances {
+    sync: rate * sync_tolerance_ms / 1000,
+    thinning: rate * thinning_tolerance_ms / 1000,
+  }
+
+  fitting.fit(landmarks, original.size, tolerances, limits) catch misfit {
+    // A span can be fitted if it misses by no more than the tolerance at each end.
+    slack = 2 * tolerances.sync
+    match misfit {
+      :too_long(spot) => fail :too_long(narrowed(spot, pauses, :too_long, slack, limits))
+      :too_short(spot) => fail :too_short(narrowed(spot, pauses, :too_short, slack, limits))
+    }
+  }
+}
+
+// The moments where two takes of the same words agree, and the pauses that they don't agree on.
+data Heard { landmarks: List<Landmark>, pauses: List<Spot> }
+
+// Compares the takes by their sound alone, with no regard for the limits.
+fn hear(original: [F32], retake: [F32], rate: SampleRate) -> Heard fails Refusal {
+  claim if succeeds {
+    result.landmarks.size >= 2 and are_usable(result.landmarks, original.size)
+  }
+
+  claim if succeeds {
+    every landmark in result.landmarks { landmark.retake <= retake.size }
+  }
+
+  claim never (fails :too_long(_) | :too_short(_))
+  claim if fails :sounds_different(spot) { lies_inside(spot, original, retake) }
+  claim (fails :bad_sample(_, _))
+    == (original.any(x => not x.is_finite()) or retake.any(x => not x.is_finite()))
 
   if original.find_where(sample => not sample.is_finite()) is some(index) {
     fail :bad_sample(:original, index)
@@ -102,19 +160,13 @@ export fn align(original: [F32], retake: [F32], rate: SampleRate, limits: Limits
   landmarks = matched.landmarks()
   if landmarks.size < 2 { fail :sounds_different(matched.worst_mismatch().spot) }
 
-  tolerances = fitting.Tolerances {
-    sync: rate * sync_tolerance_ms / 1000,
-    thinning: rate * thinning_tolerance_ms / 1000,
-  }
+  Heard { landmarks, pauses: matched.pause_spots() }
+}
 
-  fitting.fit(landmarks, original.size, tolerances, limits) catch misfit {
-    // A span can be fitted if it misses by no more than the tolerance at each end.
-    (pauses, slack) = (matched.pause_spots(), 2 * tolerances.sync)
-    match misfit {
-      :too_long(spot) => fail :too_long(narrowed(spot, pauses, :too_long, slack, limits))
-      :too_short(spot) => fail :too_short(narrowed(spot, pauses, :too_short, slack, limits))
-    }
-  }
+// Whether a spot runs backward in neither take, and lies inside both.
+pub spec fn lies_inside(spot: Spot, original: [F32], retake: [F32]) -> Bool {
+  spot.start.retake <= spot.end.retake <= retake.size
+    and spot.start.original <= spot.end.original <= original.size
 }
 
 // Matches the takes, without the stray sounds around their lines.

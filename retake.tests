@@ -753,6 +753,17 @@ test "a sample that isn't a number is named" {
   expect aligned(lingering(), broken) fails :bad_sample(:retake, 77)
 }
 
+test "a bad sample comes first, then no speech, then a different sound, and then the limits" {
+  (nothing, broken) = (List.filled(16_000, F32(0)), [F32(0), F32.nan(), F32.nan()])
+  expect align(nothing, broken, 16_000, usual) fails :bad_sample(:retake, 1)
+  expect align(broken, broken, 16_000, usual) fails :bad_sample(:original, 1)
+  expect align(nothing, nothing, 16_000, usual) fails :no_speech(:original)
+
+  dragging = paced(line, 0, 4, percent: 200)
+  expect aligned(on_set(line), in_studio(dragging)) fails :too_long(_)
+  expect aligned(on_set(line), in_studio(dragging[..9])) fails :sounds_different(_)
+}
+
 test "a refusal says what's wrong, and where" {
   spot = Spot { start: Marker { retake: 1, original: 2 }, end: Marker { retake: 3, original: 4 } }
   place = "at samples 1 to 3 (2 to 4 in the original)"

@@ -38,16 +38,14 @@ pub fn fit(
 ) -> List<Marker> fails Misfit {
   proved require landmarks.size >= 2 and are_usable(landmarks, original_size)
 
-  spec allowed = landmarks.map(landmark => window_around(landmark, tolerances.sync, original_size))
-  claim succeeds == no_excess_over(0, allowed, limits)
+  spec allowed = windows_around(landmarks, tolerances.sync, original_size)
+  claim succeeds == can_be_fitted(landmarks, tolerances.sync, original_size, limits)
   claim if succeeds {
     result.size >= 2
-      and result[0].retake == landmarks[0].retake
-      and result[result.size - 1].retake == landmarks[landmarks.size - 1].retake
       and result[result.size - 1].original <= original_size
       and ends_with_latest(result)
       and keeps_limits(result, limits)
-      and meets_all(result, allowed)
+      and keeps_in_sync(result, landmarks, tolerances.sync, original_size)
   }
 
   claim if fails :too_long(spot) {
@@ -111,6 +109,52 @@ fn miss(spot: Spot, strain: Strain, limits: Limits) -> Int {
   match strain {
     :too_long => retake * limits.shortest_percent - original * 100
     :too_short => original * 100 - retake * limits.longest_percent
+  }
+}
+
+// Where each landmark may be heard: within `reach` samples of its place, and inside the original.
+spec fn windows_around(landmarks: [Landmark], reach: Size, original_size: Size) -> [Window] {
+  landmarks.map(landmark => window_around(landmark, reach, original_size))
+}
+
+// Whether the limits let every two landmarks be put within `reach` samples of their places.
+pub spec fn can_be_fitted(
+  landmarks: [Landmark],
+  reach: Size,
+  original_size: Size,
+  limits: Limits,
+) -> Bool {
+  no_excess_over(0, windows_around(landmarks, reach, original_size), limits)
+}
+
+// Whether the markers cover all the landmarks, and put each within `reach` samples of its place.
+pub spec fn keeps_in_sync(
+  markers: [Marker],
+  landmarks: [Landmark],
+  reach: Size,
+  original_size: Size,
+) -> Bool {
+  markers.size > 0
+    and landmarks.size > 0
+    and markers[0].retake == landmarks[0].retake
+    and markers[markers.size - 1].retake == landmarks[landmarks.size - 1].retake
+    and meets_all(markers, windows_around(landmarks, reach, original_size))
+}
+
+// Whether a spot is the worst one, or a pause inside it that misses by at most twice `reach` less.
+pub spec fn is_to_blame(
+  spot: Spot,
+  strain: Strain,
+  landmarks: [Landmark],
+  pauses: [Spot],
+  reach: Size,
+  original_size: Size,
+  limits: Limits,
+) -> Bool {
+  any worst: Spot {
+    is_worst(worst, strain, landmarks, windows_around(landmarks, reach, original_size), limits)
+      and (spot == worst or (pauses.has(spot) and lies_between(spot, worst.start, worst.end)))
+      and miss(spot, strain, limits) >= miss(worst, strain, limits) - 100 * 2 * reach
   }
 }
 
