@@ -1,5 +1,6 @@
 import random
-import ./src/voice {
+import ./bench/staging { LineEnd, Stray, heard_at, joined_at, with_pause, with_strays }
+import ./bench/voice {
   Delivery, Phone, Recording, drawn_line, drawn_word, paced, read_script, speak, tone, white_noise,
 }
 
@@ -25,16 +26,6 @@ fn lingering() -> Recording { in_studio(paced(line, 10, 15, percent: 128)) }
 
 fn aligned(original: Recording, retake: Recording, limits: Limits = usual) -> List<Marker> {
   align(original.samples, retake.samples, original.rate, limits)
-}
-
-// Where an editor that follows the markers would play the retake's sample `at`.
-fn heard_at(markers: [Marker], at: Int) -> Int {
-  next = markers.partition_point(marker => marker.retake <= at)
-  from = markers[max(next - 1, 0)]
-  if next == 0 or next == markers.size { return from.original + at - from.retake }
-
-  to = markers[next]
-  from.original + (at - from.retake) * (to.original - from.original) / (to.retake - from.retake)
 }
 
 // Aligns two takes, and returns the furthest that any phone then starts or ends from where it does
@@ -194,11 +185,6 @@ test "the limits apply to a pause inside the line" {
   expect refusal(on_set(line), retake) is some(:too_long(spot)) and is_at(spot, retake, 4, 5)
 }
 
-fn with_pause(take phones: List<Phone>, at: Int, ms: Int) -> List<Phone> {
-  phones.insert(at, Phone { letter: ' ', ms })
-  phones
-}
-
 // Whether a refusal blames the timing of a pause that only one take has. The spot has to hold the
 // pause, give or take 40 ms, and at most 250 ms more on each side.
 fn blames_pause(why: Refusal?, which: Take, from_ms: Int, to_ms: Int) -> Bool {
@@ -333,17 +319,6 @@ fn takes_where(which: Take, odd: [Phone], plain: [Phone]) -> (Recording, Recordi
   match which {
     :original => (on_set(odd), in_studio(plain))
     :retake => (on_set(plain), in_studio(odd))
-  }
-}
-
-type LineEnd = start | end
-
-// Returns the phones with `added` at one end, after a pause, and the index where `added` starts.
-fn joined_at(end: LineEnd, phones: [Phone], added: [Phone], pause_ms: Int) -> (List<Phone>, Int) {
-  pause = [Phone { letter: ' ', ms: pause_ms }]
-  match end {
-    :start => (added + pause + phones, 0)
-    :end => (phones + pause + added, phones.size + 1)
   }
 }
 
@@ -551,43 +526,6 @@ test "cue beeps aren't blamed for a missing word" {
   expect refusal(on_set(line), cued(read_script("mesa lunis"))) is some(:sounds_different(spot))
     and overlaps(spot, :original, 600, 1060)
     and spot.start.retake >= 16 * 3250
-}
-
-type Stray = beep | footstep | grunt | breath
-
-// Returns a sound of that kind, at 16 kHz.
-fn drawn_stray(kind: Stray, edit rng: random.Rng) -> List<F32> {
-  ms = if kind is :breath { rng.between(150, 700) } else { min(rng.between(10, 130), 100) }
-  bare = Delivery { seed: rng.below(1000), lead_ms: 0, tail_ms: 0 }
-  match kind {
-    :beep => tone(16 * ms, hz: F64(rng.between(440, 3000)))
-    :footstep => white_noise(16 * ms, bare.seed)
-    :grunt => speak([Phone { letter: "aeiou"[rng.below(5)], ms }], bare).samples
-    :breath => speak([Phone { letter: 'h', ms }], bare).samples
-  }
-}
-
-// Adds a breath, or as many short sounds as there's room for, beyond one end of the line. Many are
-// as loud, as long or as close as they may be.
-fn with_strays(
-  take recording: Recording,
-  kind: Stray,
-  end: LineEnd,
-  edit rng: random.Rng,
-) -> Recording {
-  least_db = if kind is :breath { 24 } else { 0 }
-  below_db = F64(least_db + max(rng.between(-10, 12), 0))
-  var edge = recording.boundaries[if end is :start { 0 } else { recording.phones.size }]
-  loop {
-    sound = drawn_stray(kind, edit rng)
-    quiet = 16 * max(rng.between(-200, 700), if kind is :breath { 0 } else { 200 })
-    at = if end is :start { edge - quiet - sound.size } else { edge + quiet }
-    if at < 0 or at + sound.size > recording.samples.size { return recording }
-
-    recording = recording.with_sound(sound, at, below_db)
-    if kind is :breath { return recording }
-    edge = if end is :start { at } else { at + sound.size }
-  }
 }
 
 // What the original and the retake have beside the line.

@@ -1,5 +1,5 @@
 import ./spectrum { spectra }
-import ./voice { Delivery, Recording, read_script, speak }
+import /bench/voice { Delivery, Recording, read_script, speak }
 
 fn line() -> Recording { speak(read_script("salamiS"), Delivery { seed: 1 }) }
 

@@ -1,5 +1,5 @@
 import ./spectrum { spectra }
-import ./voice { Delivery, Recording, paced, read_script, speak }
+import /bench/voice { Delivery, Recording, paced, read_script, speak }
 
 fn noise_in(recording: Recording) -> Spectrum { steady_noise(spectra(recording.samples, 16_000)) }
 

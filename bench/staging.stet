@@ -1,0 +1,73 @@
+// Stages takes for the tests and the sweeps: where a line is recorded, and what's heard around it.
+
+import random
+import /src/timing { Marker }
+import ./voice { Delivery, Phone, Recording, speak, tone, white_noise }
+
+// Where an editor that follows the markers would play the retake's sample `at`.
+pub fn heard_at(markers: [Marker], at: Int) -> Int {
+  next = markers.partition_point(marker => marker.retake <= at)
+  from = markers[max(next - 1, 0)]
+  if next == 0 or next == markers.size { return from.original + at - from.retake }
+
+  to = markers[next]
+  from.original + (at - from.retake) * (to.original - from.original) / (to.retake - from.retake)
+}
+
+pub fn with_pause(take phones: List<Phone>, at: Int, ms: Int) -> List<Phone> {
+  phones.insert(at, Phone { letter: ' ', ms })
+  phones
+}
+
+pub type LineEnd = start | end
+
+// Returns the phones with `added` at one end, after a pause, and the index where `added` starts.
+pub fn joined_at(
+  end: LineEnd,
+  phones: [Phone],
+  added: [Phone],
+  pause_ms: Int,
+) -> (List<Phone>, Int) {
+  pause = [Phone { letter: ' ', ms: pause_ms }]
+  match end {
+    :start => (added + pause + phones, 0)
+    :end => (phones + pause + added, phones.size + 1)
+  }
+}
+
+pub type Stray = beep | footstep | grunt | breath
+
+// Returns a sound of that kind, at 16 kHz.
+fn drawn_stray(kind: Stray, edit rng: random.Rng) -> List<F32> {
+  ms = if kind is :breath { rng.between(150, 700) } else { min(rng.between(10, 130), 100) }
+  bare = Delivery { seed: rng.below(1000), lead_ms: 0, tail_ms: 0 }
+  match kind {
+    :beep => tone(16 * ms, hz: F64(rng.between(440, 3000)))
+    :footstep => white_noise(16 * ms, bare.seed)
+    :grunt => speak([Phone { letter: "aeiou"[rng.below(5)], ms }], bare).samples
+    :breath => speak([Phone { letter: 'h', ms }], bare).samples
+  }
+}
+
+// Adds a breath, or as many short sounds as there's room for, beyond one end of the line. Many are
+// as loud, as long or as close as they may be.
+pub fn with_strays(
+  take recording: Recording,
+  kind: Stray,
+  end: LineEnd,
+  edit rng: random.Rng,
+) -> Recording {
+  least_db = if kind is :breath { 24 } else { 0 }
+  below_db = F64(least_db + max(rng.between(-10, 12), 0))
+  var edge = recording.boundaries[if end is :start { 0 } else { recording.phones.size }]
+  loop {
+    sound = drawn_stray(kind, edit rng)
+    quiet = 16 * max(rng.between(-200, 700), if kind is :breath { 0 } else { 200 })
+    at = if end is :start { edge - quiet - sound.size } else { edge + quiet }
+    if at < 0 or at + sound.size > recording.samples.size { return recording }
+
+    recording = recording.with_sound(sound, at, below_db)
+    if kind is :breath { return recording }
+    edge = if end is :start { at } else { at + sound.size }
+  }
+}
