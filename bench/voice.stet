@@ -4,8 +4,15 @@ import math { pi }
 import random
 
 // How a letter of a script sounds: the strength of the voice and its three formants, and the
-// strength and pitch of the hiss.
-data Sound { voice: F64, formants: [F64; 3], hiss: F64 = 0.0, hiss_hz: F64 = 2500.0 }
+// strength and pitch of the hiss. A stop has no hiss for the share of its length that it's
+// `closed`.
+data Sound {
+  voice: F64,
+  formants: [F64; 3],
+  hiss: F64 = 0.0,
+  hiss_hz: F64 = 2500.0,
+  closed: F64 = 0.0,
+}
 
 // `S` is the "sh" of "ship", and a space is a pause.
 table sound_of(letter: u8) -> Sound {
@@ -18,15 +25,28 @@ table sound_of(letter: u8) -> Sound {
   'r'  => Sound { voice: 0.5, formants: [420.0, 1200.0, 1600.0] }
   'm'  => Sound { voice: 0.3, formants: [250.0, 1000.0, 2200.0] }
   'n'  => Sound { voice: 0.3, formants: [250.0, 1600.0, 2600.0] }
-  'b'  => Sound { voice: 0.05, formants: [200.0, 900.0, 2100.0] }
+  'b'  => stop(voice: 0.05, formant_hz: 900.0, burst_hz: 800.0)
+  'd'  => stop(voice: 0.05, formant_hz: 1700.0, burst_hz: 4000.0)
+  'p'  => stop(voice: 0.0, formant_hz: 900.0, burst_hz: 800.0)
+  't'  => stop(voice: 0.0, formant_hz: 1700.0, burst_hz: 4000.0)
+  'k'  => stop(voice: 0.0, formant_hz: 2000.0, burst_hz: 2000.0)
+  'f'  => Sound { voice: 0.0, formants: [340.0, 1100.0, 2100.0], hiss: 0.03, hiss_hz: 6500.0 }
   's'  => Sound { voice: 0.0, formants: [400.0, 1600.0, 2600.0], hiss: 0.3, hiss_hz: 5500.0 }
   'S'  => Sound { voice: 0.0, formants: [400.0, 1900.0, 2600.0], hiss: 0.35, hiss_hz: 2800.0 }
   'h'  => Sound { voice: 0.0, formants: [500.0, 1500.0, 2500.0], hiss: 0.05, hiss_hz: 1500.0 }
   else => Sound { voice: 0.0, formants: [500.0, 1500.0, 2500.0] }
 }
 
-// One letter of a script, and how long it's held.
-pub data Phone { letter: u8, ms: Int }
+// A voiced stop has a briefer and softer burst.
+fn stop(voice: F64, formant_hz: F64, burst_hz: F64) -> Sound {
+  (hiss, closed) = if voice > 0.0 { (0.1, 0.85) } else { (0.25, 0.65) }
+  Sound { voice, formants: [200.0, formant_hz, 2400.0], hiss, hiss_hz: burst_hz, closed }
+}
+
+// One letter of a script, how long it's held, and how far below full voice it is.
+pub data Phone { letter: u8, ms: Int, below_db: F64 = 0.0 }
+
+pub fn Phone.is_vowel(self) -> Bool { "aeiou".has(@letter) }
 
 // Gives each letter of a script a natural length.
 pub fn read_script(script: Str) -> List<Phone> {
@@ -51,6 +71,42 @@ pub fn drawn_line(edit rng: random.Rng) -> List<Phone> {
   })
 
   words.join(read_script(" "))
+}
+
+// Makes up a word as it might really be spoken. It has stops and soft consonants, may start with a
+// vowel or end without one, and has an uneven rhythm.
+pub fn natural_word(edit rng: random.Rng, syllables: Int) -> List<Phone> {
+  var phones = List<Phone>()
+  for syllable in 0..syllables {
+    if syllable > 0 or rng.chance(0.85) {
+      phones.push(drawn_phone("lrmnsSptkbdfh", 60, 110, edit rng))
+    }
+
+    phones.push(drawn_phone("aeiou", 90, 180, edit rng))
+  }
+
+  if rng.chance(0.35) { phones.push(drawn_phone("lmnsptkdf", 60, 110, edit rng)) }
+  phones
+}
+
+fn drawn_phone(letters: Str, shortest_ms: Int, longest_ms: Int, edit rng: random.Rng) -> Phone {
+  Phone { letter: letters[rng.below(letters.size)], ms: rng.between(shortest_ms, longest_ms) }
+}
+
+// Makes up a line of such words, most of which run together.
+pub fn natural_line(edit rng: random.Rng, words: Int) -> List<Phone> {
+  var phones = List<Phone>()
+  for word in 0..words {
+    if word > 0 and rng.chance(0.3) { phones.push(drawn_phone(" ", 40, 150, edit rng)) }
+    syllables = rng.between(1, 3)
+    phones += natural_word(edit rng, syllables)
+  }
+
+  phones
+}
+
+pub fn softened(phones: [Phone], below_db: F64) -> List<Phone> {
+  phones.map(phone => Phone { ..phone, below_db })
 }
 
 // Returns the phones with those in `from..to` held for `percent` of their length.
@@ -103,12 +159,15 @@ type Throat {
 
 fn Throat.say(edit self, phone: Phone, edit samples: List<F32>) {
   var goal = sound_of(phone.letter)
-  goal.voice *= @vary(0.3)
-  goal.hiss *= @vary(0.3)
+  gain = F64(10).pow(-phone.below_db / 20.0)
+  goal.voice *= gain * @vary(0.3)
+  open_hiss = goal.hiss * gain * @vary(0.3)
   for edit formant in goal.formants { formant *= @vary(0.05) }
   pitch_hz = @pitch_hz * @vary(0.15)
 
-  for i in 0..phone.ms * (@rate.to_int() else panic("a rate is finite")) / 1000 {
+  length = phone.ms * (@rate.to_int() else panic("a rate is finite")) / 1000
+  for i in 0..length {
+    goal.hiss = if F64(i) < goal.closed * F64(length) { 0.0 } else { open_hiss }
     if i % 16 == 0 { @glide_toward(goal, seconds: 16.0 / @rate) }
 
     @phase = (@phase + pitch_hz / @rate).floor_mod(1.0)
