@@ -1,5 +1,7 @@
 import random
-import ./bench/staging { LineEnd, Stray, heard_at, joined_at, with_pause, with_strays }
+import ./bench/staging {
+  LineEnd, Location, Stray, heard_at, joined_at, on_location, with_pause, with_strays,
+}
 import ./bench/voice {
   Delivery, Phone, Recording, drawn_line, drawn_word, paced, read_script, speak, tone, white_noise,
 }
@@ -413,32 +415,20 @@ test "a vowel that a hall's echo masks isn't a missing word" {
 
 // How many of 100 good retakes a location may cost, and how many of 20 bad ones it may hide. A loud
 // noise can bury a dark word altogether.
-table Location         | most_refused: Int | most_fitted: Int {
-  small_room           | 1                 | 0
-  noisy_room_cut_close | 1                 | 0
-  hall                 | 6                 | 0
-  loud_hiss            | 1                 | 3
-  voices               | 3                 | 0
-  rumble               | 1                 | 4
-}
-
-fn on_location(location: Location, phones: [Phone]) -> Recording {
-  room_ms = if location is :noisy_room_cut_close { 0 } else { 600 }
-  dry = speak(phones, Delivery { seed: 1, lead_ms: room_ms, tail_ms: room_ms })
-  match location {
-    :small_room => dry.in_a_room().with_noise(below_db: 30.0)
-    :noisy_room_cut_close => dry.in_a_room().with_noise(below_db: 20.0)
-    :hall => dry.in_a_hall().with_noise(below_db: 35.0)
-    :loud_hiss => dry.with_noise(below_db: 5.0)
-    :voices => dry.with_voices(below_db: 20.0)
-    :rumble => dry.with_rumble(below_db: 10.0)
-  }
-}
+const allowances: List<(Location, Int, Int)> = [
+  (:small_room, 1, 0),
+  (:noisy_room_cut_close, 1, 0),
+  (:hall, 6, 0),
+  (:loud_hiss, 1, 3),
+  (:voices, 3, 0),
+  (:rumble, 1, 4),
+]
 
 test "a noisy or echoing original seldom costs a good retake" {
   set_time_limit(120s)
-  location = each(Location.all)
-  var rng = random.new(Int(location)), refused = 0
+  row = each(0..allowances.size)
+  (location, most_refused, _) = allowances[row]
+  var rng = random.new(row), refused = 0
   for _ in 0..100 {
     var phones = drawn_line(edit rng)
     original = on_location(location, phones)
@@ -446,13 +436,14 @@ test "a noisy or echoing original seldom costs a good retake" {
     if refusal(original, in_studio(phones)) is not none { refused += 1 }
   }
 
-  expect refused <= location.most_refused
+  expect refused <= most_refused
 }
 
 test "noise and echo seldom hide a long pause or a full word that only one take has" {
   set_time_limit(120s)
-  (location, which) = (each(Location.all), each(Take.all))
-  var rng = random.new(10 * Int(location) + Int(which)), fitted = 0
+  (row, which) = (each(0..allowances.size), each(Take.all))
+  (location, _, most_fitted) = allowances[row]
+  var rng = random.new(10 * row + Int(which)), fitted = 0
   for _ in 0..10 {
     phones = drawn_line(edit rng)
     paused = with_pause(phones, 2, ms: rng.between(400, 1500))
@@ -463,7 +454,7 @@ test "noise and echo seldom hide a long pause or a full word that only one take 
     }
   }
 
-  expect fitted <= location.most_fitted
+  expect fitted <= most_fitted
 }
 
 test "a breath or a click before the line isn't taken for a word" {

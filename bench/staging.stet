@@ -71,3 +71,34 @@ pub fn with_strays(
     edge = if end is :start { at } else { at + sound.size }
   }
 }
+
+// Where an original is recorded.
+pub type Location =
+  | quiet_set
+  | small_room
+  | noisy_room_cut_close
+  | hall
+  | loud_hiss
+  | voices
+  | rumble
+
+pub fn on_location(
+  location: Location,
+  phones: [Phone],
+  delivery: Delivery = Delivery { seed: 1 },
+) -> Recording {
+  room_ms = if location is :noisy_room_cut_close { 0 } else { 600 }
+  recorded_at(location, speak(phones, Delivery { ..delivery, lead_ms: room_ms, tail_ms: room_ms }))
+}
+
+pub fn recorded_at(location: Location, take dry: Recording) -> Recording {
+  match location {
+    :quiet_set => dry.with_noise(below_db: 30.0)
+    :small_room => dry.in_a_room().with_noise(below_db: 30.0)
+    :noisy_room_cut_close => dry.in_a_room().with_noise(below_db: 20.0)
+    :hall => dry.in_a_hall().with_noise(below_db: 35.0)
+    :loud_hiss => dry.with_noise(below_db: 5.0)
+    :voices => dry.with_voices(below_db: 20.0)
+    :rumble => dry.with_rumble(below_db: 10.0)
+  }
+}

@@ -1,0 +1,159 @@
+// Draws pairs of takes whose right answer is known, for each thing that an actor may do in a
+// retake.
+
+import random
+import /retake { Take }
+import ./judging { Stretch, Takes, Truth }
+import ./staging { LineEnd, Location, Stray, joined_at, recorded_at, with_pause, with_strays }
+import ./voice { Delivery, Phone, natural_line, natural_word, paced, softened, speak }
+
+pub type Trial =
+  // The same words, at a pace that wanders within the limits.
+  | good
+  // The same, with beeps, footsteps, grunts or a breath outside one take's line.
+  | strays
+  // One take holds its first or last word, or a vowel of it, for much longer.
+  | lingering
+  // One take pauses for 300 ms or more.
+  | pause
+  // One take has an extra word at either end, of 300 ms or more.
+  | full_end_word
+  // The same, with a word of under 300 ms.
+  | short_end_word
+  // One take has an extra word of 300 ms or more in the middle.
+  | middle_word
+  // The takes have different words in the middle, which last just as long.
+  | swapped_word
+  // The takes have different lines, which last just as long.
+  | other_line
+  // Both takes start or end on a word that's 18 dB down.
+  | soft_word
+  // The same, and it's 600 ms further from the rest in one of them.
+  | late_soft_word
+
+// Returns the same takes whenever it's given the same seed. The words don't depend on the location.
+pub fn drawn_takes(trial: Trial, location: Location, seed: Int) -> Takes {
+  var rng = random.new(seed)
+  (which, end) = (Take.all[seed % 2], LineEnd.all[seed / 2 % 2])
+  Script { odd, plain, truth } = drawn_script(trial, end, edit rng)
+  (first, second) = if which is :original { (odd, plain) } else { (plain, odd) }
+
+  pitch_hz = F64(rng.between(110, 230))
+  room_ms = if trial is :strays { 1500 } else { 600 }
+  set_ms = if location is :noisy_room_cut_close { 0 } else { room_ms }
+  var original =
+    speak(first, Delivery { seed: rng.below(1000), pitch_hz, lead_ms: set_ms, tail_ms: set_ms })
+  var retake = speak(wandering(second, edit rng), Delivery {
+    seed: 1000 + rng.below(1000),
+    pitch_hz: pitch_hz * F64(rng.between(88, 113)) / 100.0,
+    lead_ms: room_ms - rng.below(500),
+    tail_ms: room_ms,
+  })
+
+  if trial is :strays {
+    kind = Stray.all[seed / 4 % Stray.all.size]
+    match which {
+      :original => original = with_strays(original, kind, end, edit rng)
+      :retake => retake = with_strays(retake, kind, end, edit rng)
+    }
+  }
+
+  Takes { original: recorded_at(location, original), retake, which, truth }
+}
+
+// Gives each phone from 85% to 118% of its length, which the usual limits can make up for.
+pub fn wandering(phones: [Phone], edit rng: random.Rng) -> List<Phone> {
+  phones.map(phone => Phone { ..phone, ms: phone.ms * rng.between(85, 118) / 100 })
+}
+
+// What the two takes say. The truth is about the `odd` one.
+data Script { odd: List<Phone>, plain: List<Phone>, truth: Truth }
+
+fn drawn_script(trial: Trial, end: LineEnd, edit rng: random.Rng) -> Script {
+  (head_words, tail_words) = (rng.between(1, 3), rng.between(1, 3))
+  (head, tail) = (natural_line(edit rng, head_words), natural_line(edit rng, tail_words))
+  line = head + tail
+  gap_ms = [0, 0, 90, 300][rng.below(4)]
+  match trial {
+    :good | :strays => Script { odd: line, plain: line, truth: :fits }
+    :lingering => {
+      word = natural_word(edit rng, syllables: 2)
+      (odd, at) = joined_at(end, line, drawn_out(word, edit rng), gap_ms)
+      Script {
+        odd,
+        plain: joined_at(end, line, word, gap_ms).0,
+        truth: :drags(Stretch { from: at, to: at + word.size }),
+      }
+    }
+    :pause => Script {
+      odd: with_pause(line, head.size, ms: rng.between(300, 1500)),
+      plain: line,
+      truth: :drags(Stretch { from: head.size, to: head.size + 1 }),
+    }
+    :full_end_word | :short_end_word => {
+      word = if trial is :full_end_word { full_word(edit rng) } else { short_word(edit rng) }
+      (odd, at) = joined_at(end, line, word, gap_ms)
+      Script { odd, plain: line, truth: :differs(Stretch { from: at, to: at + word.size }) }
+    }
+    :middle_word | :swapped_word => {
+      word = full_word(edit rng)
+      other: List<Phone> = if trial is :swapped_word { reworded(word, edit rng) } else { [] }
+      Script {
+        odd: head + word + tail,
+        plain: head + other + tail,
+        truth: :differs(Stretch { from: head.size, to: head.size + word.size }),
+      }
+    }
+    :other_line => Script {
+      odd: line,
+      plain: reworded(line, edit rng),
+      truth: :differs(Stretch { from: 0, to: line.size }),
+    }
+    :soft_word | :late_soft_word => {
+      word = softened(full_word(edit rng), below_db: 18.0)
+      (plain, _) = joined_at(end, line, word, gap_ms)
+      if trial is :soft_word { return Script { odd: plain, plain, truth: :fits } }
+
+      at = if end is :start { word.size } else { line.size }
+      Script {
+        odd: joined_at(end, line, word, gap_ms + 600).0,
+        plain,
+        truth: :drags(Stretch { from: at, to: at + 1 }),
+      }
+    }
+  }
+}
+
+// A word that lasts 300 ms or more, however the pace wanders.
+fn full_word(edit rng: random.Rng) -> List<Phone> {
+  loop {
+    syllables = rng.between(1, 3)
+    word = natural_word(edit rng, syllables)
+    if word.sum(phone => phone.ms) >= 360 { return word }
+  }
+}
+
+fn short_word(edit rng: random.Rng) -> List<Phone> {
+  loop {
+    word = natural_word(edit rng, syllables: 1)
+    if word.sum(phone => phone.ms) < 300 { return word }
+  }
+}
+
+fn drawn_out(word: [Phone], edit rng: random.Rng) -> List<Phone> {
+  if rng.chance(0.5) { return paced(word, 0, word.size, percent: 250) }
+
+  vowel = word.find_last_where(phone => phone.is_vowel()) else panic("a word has a vowel")
+  paced(word, vowel, vowel + 1, percent: 600)
+}
+
+// Keeps the rhythm, and puts another vowel for each vowel and another consonant for each consonant.
+fn reworded(phones: [Phone], edit rng: random.Rng) -> List<Phone> {
+  phones.map(phone => {
+    if phone.letter == ' ' { return phone }
+
+    kind = if phone.is_vowel() { "aeiou" } else { "lrmnsSptkbdfh" }
+    others = kind.bytes.filter(letter => letter != phone.letter)
+    Phone { ..phone, letter: others[rng.below(others.size)] }
+  })
+}

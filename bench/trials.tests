@@ -1,0 +1,16 @@
+test "on a quiet set, a good retake is in sync, and a long word or pause is pointed to" {
+  set_time_limit(120s)
+  trial = each(Trial.good, :lingering, :pause)
+  expect drawn_takes(trial, :quiet_set, seed: each(0..40)).outcome() == :right
+}
+
+test "markers that are given in noise or echo are never far out of sync" {
+  set_time_limit(120s)
+  expect drawn_takes(:good, each(Location.all), seed: each(0..20)).outcome() != :far
+}
+
+test "on a quiet set, a full word that's dropped or added anywhere gets no markers" {
+  set_time_limit(120s)
+  trial = each(Trial.full_end_word, :middle_word)
+  expect drawn_takes(trial, :quiet_set, seed: each(0..40)).outcome() != :wrong
+}
