@@ -1,5 +1,6 @@
+import random
 import ./spectrum { spectra }
-import /bench/voice { Delivery, Recording, read_script, speak }
+import /bench/voice { Delivery, Recording, natural_line, read_script, speak }
 
 fn line() -> Recording { speak(read_script("salamiS"), Delivery { seed: 1 }) }
 
@@ -31,6 +32,14 @@ test "padding a noisy take with zeros doesn't make its noise count as sound" {
   plain = frames_beside(noisy, line().samples)
   padded = frames_beside(noisy + List.filled(16_000, F32(0)), line().samples)
   for at, frame in plain { expect distance(frame, padded[at]) < 0.5 }
+}
+
+test "the peaks of a long speech are about those of its first ten seconds" {
+  var rng = random.new(1)
+  speech = speak(natural_line(edit rng, words: 600), Delivery { seed: 1 }).samples
+  expect range_in(speech) is some(whole)
+    and range_in(speech[..160_000]) is some(start)
+    and 0.8 < math.sum(whole.peak) / math.sum(start.peak) < 1.25
 }
 
 test "the same vowel is nearer than another sound" {

@@ -6,6 +6,9 @@ import ./spectrum { Spectrum, band_count }
 // A peak is the power that this many frames reach, so that a click doesn't set it.
 pub const peak_frames = 6
 
+// In a long take, it's the power that one in this many of the loud frames reach.
+const loud_frames_per_peak = 50
+
 // A frame is loud if it has this share of the take's peak power, which is 10 dB down.
 const loud_share = 0.1
 
@@ -24,13 +27,23 @@ const steady_spread = 3.0
 // The line's quietest moments may be this many times quieter than the noise, by chance.
 const deepest_dip = 2.0
 
+// How many frames have to reach a band's peak. If that didn't grow with the speech, a long take's
+// peaks would be its rarest extremes, and its soft sounds would sink below the floor.
+pub fn peak_rank(spectra: [Spectrum]) -> Size {
+  totals = spectra.map(spectrum => math.sum(spectrum))
+  least_loud = loud_share * peak_of(totals)
+  max(peak_frames, totals.count(total => total > least_loud) / loud_frames_per_peak)
+}
+
+fn peak_of(powers: [F64]) -> F64 { powers.sorted_by(power => power)[powers.size - peak_frames] }
+
 // Returns the power of the noise in each band, or 0 where none shows. It's the highest level that
 // the band holds steadily, even without the voice, and that the line itself never falls below.
 pub fn steady_noise(spectra: [Spectrum]) -> Spectrum {
   require spectra.size >= peak_frames
 
   totals = spectra.map(spectrum => math.sum(spectrum))
-  peak_total = totals.sorted_by(total => total)[totals.size - peak_frames]
+  peak_total = peak_of(totals)
   is_loud = totals.map(total => total >= loud_share * peak_total)
   stays_loud = List.filled_by(spectra.size - peak_frames + 1, at => {
     is_loud[at..at + peak_frames].all(loud => loud)

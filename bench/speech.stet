@@ -1,0 +1,51 @@
+// Aligns a good retake of a long speech, and fails unless it's in sync throughout.
+//
+//     speech plain|natural MINUTES SEED
+
+import random
+import /retake { align }
+import ./judging { misses_ms, usual }
+import ./staging { recorded_at }
+import ./trials { wandering }
+import ./voice { Delivery, Phone, drawn_line, natural_line, speak }
+
+// Plain speech has few sounds and never pauses, so one part of it is much like another.
+type Manner = plain | natural
+
+fn main() -> u8 {
+  args = Env.args()
+  named = Manner.all.first_where(kind => args.any(arg => arg == kind.name))
+  (some(manner), [_, some(minutes), some(seed)]) = (named, args.map(arg => arg.to_int())) else {
+    Log.line("usage: speech plain|natural MINUTES SEED")
+    return 2
+  }
+
+  var rng = random.new(seed)
+  phones = drawn_speech(manner, minutes, edit rng)
+  original = recorded_at(:quiet_set, speak(phones, Delivery { seed, lead_ms: 600 }))
+  retake = speak(wandering(phones, edit rng), Delivery { seed: seed + 1, pitch_hz: 215.0 })
+  markers = align(original.samples, retake.samples, original.rate, usual)
+
+  misses = misses_ms(markers, original, retake)
+  worst = misses.max() else 0
+  Console.print(
+    "{markers.size} markers, {misses.size} changes of sound, {misses.count(miss => miss > 40)} over 40 ms, the worst {worst} ms"
+  )
+  if worst <= 40 { 0 } else { 1 }
+}
+
+fn drawn_speech(manner: Manner, minutes: Int, edit rng: random.Rng) -> List<Phone> {
+  var phones = List<Phone>(), ms = 0
+  while ms < minutes * 60_000 {
+    words = rng.between(3, 12)
+    sentence = match manner {
+      :plain => drawn_line(edit rng) + [Phone { letter: ' ', ms: 90 }]
+      :natural => natural_line(edit rng, words) + [Phone { letter: ' ', ms: rng.between(200, 900) }]
+    }
+
+    ms += sentence.sum(phone => phone.ms)
+    phones += sentence
+  }
+
+  phones
+}
