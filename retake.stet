@@ -188,11 +188,12 @@ fn match_lines(
   doubtful = original_words.doubtful + retake_words.doubtful
   if doubtful.is_empty() { return matched }
 
-  // If more is missing without the doubtful words than they could make up, they were strays too.
+  // The doubtful words were strays too if the takes only have the same words without them, or if
+  // more is then missing than they could make up.
   original_outline.erase_strays(edit original, original_words.certain)
   retake_outline.erase_strays(edit retake, retake_words.certain)
   bare = match_spectra(original, retake, rate) catch _ { return matched }
-  word = bare.lone_word() else return matched
+  word = bare.lone_word() else return if matched.lone_word() is none { matched } else { bare }
   if surplus(word).abs() * 1000 / rate > doubtful.sum(sound => sound.ms) { bare } else { matched }
 }
 

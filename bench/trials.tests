@@ -14,3 +14,7 @@ test "on a quiet set, a full word that's dropped or added anywhere gets no marke
   trial = each(Trial.full_end_word, :middle_word)
   expect drawn_takes(trial, :quiet_set, seed: each(0..40)).outcome() != :wrong
 }
+
+test "a grunt that sounds like the start of the line is no extra word" {
+  expect drawn_takes(:strays, :quiet_set, seed: each(9, 265)).outcome() == :right
+}
