@@ -18,3 +18,13 @@ test "on a quiet set, a full word that's dropped or added anywhere gets no marke
 test "a grunt that sounds like the start of the line is no extra word" {
   expect drawn_takes(:strays, :quiet_set, seed: each(9, 265)).outcome() == :right
 }
+
+test "a dark first word is lined up, though it barely clears the noise" {
+  expect drawn_takes(:good, each(Location.loud_hiss, :rumble), seed: 305).outcome() == :right
+}
+
+test "a word that lingers in loud noise gets no markers, since they'd be far out of sync" {
+  set_time_limit(120s)
+  location = each(Location.loud_hiss, :rumble)
+  expect drawn_takes(:lingering, location, seed: each(0..30)).outcome() != :wrong
+}

@@ -42,7 +42,7 @@ const change_reach = 2
 
 // A frame is silent if it's less than this many decibels above the floor, as a mean over the bands.
 // A hummed consonant is only about one above it, since it reaches so few of them.
-const faintest_loudness: F32 = 0.5
+pub const faintest_loudness: F32 = 0.5
 
 // It also has less power than this. In a take that's all speech, the floor can hide a whole vowel.
 const strongest_silence: F32 = 0.02

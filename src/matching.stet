@@ -1,7 +1,7 @@
 // Warps one take onto the other, and reads off where they agree and where they don't.
 
 import math
-import ./features { Echo, Frame, difference, shared_change, silent_frame }
+import ./features { Echo, Frame, difference, faintest_loudness, shared_change, silent_frame }
 import ./fitting { Landmark, Spot, are_usable }
 import ./timing { Marker }
 import ./warping { Pair, best_path, never_goes_back }
@@ -21,6 +21,10 @@ const landmark_spacing = 2
 
 // A frame is audible if it's at least this many decibels above the floor.
 const least_loudness: F32 = 4.0
+
+// It's also audible if it has this much power. A dark vowel clears a noisy take's floor in so few
+// bands that it would otherwise be left outside the line, where its timing isn't looked at.
+const least_power: F32 = 0.02
 
 // A pause is uneven if one take waits for at least this many frames of it.
 const least_wait = 4
@@ -154,7 +158,7 @@ fn Matching.partners(self) -> List<Partner> {
     (retake, original) = (@retake[pair.retake], @original[pair.original])
     change = shared_change(retake, original)
     if change > partners[pair.retake - 1].change {
-      is_audible = min(retake.loudness(), original.loudness()) >= least_loudness
+      is_audible = are_audible(retake, original)
       partners[pair.retake - 1] = Partner { original: pair.original - 1, change, is_audible }
     }
   }
@@ -188,6 +192,14 @@ fn Matching.partners(self) -> List<Partner> {
   }
 
   partners
+}
+
+fn are_audible(retake: Frame, original: Frame) -> Bool {
+  loudness = min(retake.loudness(), original.loudness())
+  power = min(retake.power, original.power)
+
+  // Where the floor hides a sound altogether, the path is only a guess, whatever its power.
+  loudness >= least_loudness or (loudness >= faintest_loudness and power >= least_power)
 }
 
 // Returns each pause that only one take has, or that one holds for longer.
