@@ -1,6 +1,8 @@
 | trial | location | right | near | far | misnamed | wrong |
 |-|-|-:|-:|-:|-:|-:|
 | good | quiet_set | 400 | 0 | 0 | 0 | 0 |
+| good | quiet_set_44k | 400 | 0 | 0 | 0 | 0 |
+| good | quiet_set_48k | 399 | 1 | 0 | 0 | 0 |
 | good | small_room | 394 | 3 | 0 | 0 | 3 |
 | good | noisy_room_cut_close | 391 | 6 | 0 | 0 | 3 |
 | good | hall | 251 | 126 | 0 | 0 | 23 |
@@ -8,6 +10,8 @@
 | good | voices | 386 | 1 | 0 | 0 | 13 |
 | good | rumble | 397 | 1 | 0 | 0 | 2 |
 | strays | quiet_set | 400 | 0 | 0 | 0 | 0 |
+| strays | quiet_set_44k | 400 | 0 | 0 | 0 | 0 |
+| strays | quiet_set_48k | 398 | 1 | 0 | 0 | 1 |
 | strays | small_room | 387 | 5 | 0 | 0 | 8 |
 | strays | noisy_room_cut_close | 391 | 6 | 0 | 0 | 3 |
 | strays | hall | 200 | 93 | 0 | 0 | 107 |
@@ -15,6 +19,8 @@
 | strays | voices | 328 | 0 | 0 | 0 | 72 |
 | strays | rumble | 396 | 1 | 0 | 0 | 3 |
 | lingering | quiet_set | 400 | 0 | 0 | 0 | 0 |
+| lingering | quiet_set_44k | 400 | 0 | 0 | 0 | 0 |
+| lingering | quiet_set_48k | 399 | 0 | 0 | 1 | 0 |
 | lingering | small_room | 395 | 0 | 0 | 5 | 0 |
 | lingering | noisy_room_cut_close | 389 | 0 | 0 | 5 | 6 |
 | lingering | hall | 380 | 0 | 0 | 18 | 2 |
@@ -22,6 +28,8 @@
 | lingering | voices | 348 | 0 | 0 | 51 | 1 |
 | lingering | rumble | 383 | 0 | 0 | 8 | 9 |
 | pause | quiet_set | 400 | 0 | 0 | 0 | 0 |
+| pause | quiet_set_44k | 398 | 0 | 0 | 2 | 0 |
+| pause | quiet_set_48k | 399 | 0 | 0 | 1 | 0 |
 | pause | small_room | 399 | 0 | 0 | 1 | 0 |
 | pause | noisy_room_cut_close | 395 | 0 | 0 | 3 | 2 |
 | pause | hall | 384 | 0 | 0 | 16 | 0 |
@@ -29,6 +37,8 @@
 | pause | voices | 324 | 0 | 0 | 72 | 4 |
 | pause | rumble | 398 | 0 | 0 | 1 | 1 |
 | full_end_word | quiet_set | 398 | 2 | 0 | 0 | 0 |
+| full_end_word | quiet_set_44k | 396 | 2 | 2 | 0 | 0 |
+| full_end_word | quiet_set_48k | 397 | 1 | 2 | 0 | 0 |
 | full_end_word | small_room | 395 | 0 | 2 | 3 | 0 |
 | full_end_word | noisy_room_cut_close | 383 | 0 | 3 | 5 | 9 |
 | full_end_word | hall | 383 | 0 | 8 | 7 | 2 |
@@ -36,6 +46,8 @@
 | full_end_word | voices | 394 | 1 | 4 | 0 | 1 |
 | full_end_word | rumble | 342 | 1 | 0 | 13 | 44 |
 | short_end_word | quiet_set | 329 | 0 | 1 | 11 | 59 |
+| short_end_word | quiet_set_44k | 346 | 1 | 0 | 4 | 49 |
+| short_end_word | quiet_set_48k | 341 | 1 | 0 | 6 | 52 |
 | short_end_word | small_room | 327 | 1 | 2 | 17 | 53 |
 | short_end_word | noisy_room_cut_close | 293 | 0 | 2 | 17 | 88 |
 | short_end_word | hall | 280 | 2 | 2 | 37 | 79 |
@@ -43,6 +55,8 @@
 | short_end_word | voices | 273 | 1 | 5 | 16 | 105 |
 | short_end_word | rumble | 193 | 1 | 2 | 22 | 182 |
 | middle_word | quiet_set | 391 | 2 | 2 | 4 | 1 |
+| middle_word | quiet_set_44k | 392 | 2 | 3 | 3 | 0 |
+| middle_word | quiet_set_48k | 392 | 1 | 3 | 4 | 0 |
 | middle_word | small_room | 375 | 6 | 6 | 13 | 0 |
 | middle_word | noisy_room_cut_close | 322 | 12 | 22 | 44 | 0 |
 | middle_word | hall | 357 | 4 | 8 | 30 | 1 |
@@ -50,6 +64,8 @@
 | middle_word | voices | 387 | 2 | 7 | 4 | 0 |
 | middle_word | rumble | 289 | 17 | 23 | 68 | 3 |
 | swapped_word | quiet_set | 196 | 58 | 9 | 74 | 63 |
+| swapped_word | quiet_set_44k | 246 | 54 | 8 | 56 | 36 |
+| swapped_word | quiet_set_48k | 216 | 53 | 12 | 70 | 49 |
 | swapped_word | small_room | 161 | 32 | 23 | 116 | 68 |
 | swapped_word | noisy_room_cut_close | 99 | 28 | 31 | 153 | 89 |
 | swapped_word | hall | 211 | 35 | 31 | 93 | 30 |
@@ -57,6 +73,8 @@
 | swapped_word | voices | 252 | 51 | 23 | 51 | 23 |
 | swapped_word | rumble | 148 | 33 | 19 | 122 | 78 |
 | other_line | quiet_set | 290 | 87 | 1 | 8 | 14 |
+| other_line | quiet_set_44k | 307 | 83 | 3 | 2 | 5 |
+| other_line | quiet_set_48k | 300 | 84 | 2 | 8 | 6 |
 | other_line | small_room | 261 | 100 | 6 | 19 | 14 |
 | other_line | noisy_room_cut_close | 299 | 32 | 2 | 48 | 19 |
 | other_line | hall | 282 | 68 | 36 | 11 | 3 |
@@ -64,6 +82,8 @@
 | other_line | voices | 305 | 71 | 15 | 6 | 3 |
 | other_line | rumble | 299 | 58 | 3 | 28 | 12 |
 | soft_word | quiet_set | 366 | 22 | 0 | 0 | 12 |
+| soft_word | quiet_set_44k | 358 | 27 | 3 | 0 | 12 |
+| soft_word | quiet_set_48k | 367 | 25 | 1 | 0 | 7 |
 | soft_word | small_room | 325 | 60 | 0 | 0 | 15 |
 | soft_word | noisy_room_cut_close | 297 | 82 | 2 | 0 | 19 |
 | soft_word | hall | 247 | 127 | 4 | 0 | 22 |
@@ -71,6 +91,8 @@
 | soft_word | voices | 321 | 54 | 2 | 0 | 23 |
 | soft_word | rumble | 308 | 88 | 1 | 0 | 3 |
 | late_soft_word | quiet_set | 375 | 0 | 0 | 1 | 24 |
+| late_soft_word | quiet_set_44k | 365 | 0 | 0 | 4 | 31 |
+| late_soft_word | quiet_set_48k | 374 | 0 | 0 | 3 | 23 |
 | late_soft_word | small_room | 338 | 0 | 0 | 1 | 61 |
 | late_soft_word | noisy_room_cut_close | 262 | 0 | 2 | 6 | 130 |
 | late_soft_word | hall | 326 | 0 | 1 | 11 | 62 |

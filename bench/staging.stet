@@ -37,13 +37,12 @@ pub fn joined_at(
 
 pub type Stray = beep | footstep | grunt | breath
 
-// Returns a sound of that kind, at 16 kHz.
-fn drawn_stray(kind: Stray, edit rng: random.Rng) -> List<F32> {
+fn drawn_stray(kind: Stray, rate: Int, edit rng: random.Rng) -> List<F32> {
   ms = if kind is :breath { rng.between(150, 700) } else { min(rng.between(10, 130), 100) }
-  bare = Delivery { seed: rng.below(1000), lead_ms: 0, tail_ms: 0 }
+  bare = Delivery { seed: rng.below(1000), rate, lead_ms: 0, tail_ms: 0 }
   match kind {
-    :beep => tone(16 * ms, hz: F64(rng.between(440, 3000)))
-    :footstep => white_noise(16 * ms, bare.seed)
+    :beep => tone(ms * rate / 1000, hz: F64(rng.between(440, 3000)), rate: rate)
+    :footstep => white_noise(ms * rate / 1000, bare.seed)
     :grunt => speak([Phone { letter: "aeiou"[rng.below(5)], ms }], bare).samples
     :breath => speak([Phone { letter: 'h', ms }], bare).samples
   }
@@ -61,8 +60,9 @@ pub fn with_strays(
   below_db = F64(least_db + max(rng.between(-10, 12), 0))
   var edge = recording.boundaries[if end is :start { 0 } else { recording.phones.size }]
   loop {
-    sound = drawn_stray(kind, edit rng)
-    quiet = 16 * max(rng.between(-200, 700), if kind is :breath { 0 } else { 200 })
+    sound = drawn_stray(kind, recording.rate, edit rng)
+    quiet_ms = max(rng.between(-200, 700), if kind is :breath { 0 } else { 200 })
+    quiet = quiet_ms * recording.rate / 1000
     at = if end is :start { edge - quiet - sound.size } else { edge + quiet }
     if at < 0 or at + sound.size > recording.samples.size { return recording }
 
@@ -72,28 +72,29 @@ pub fn with_strays(
   }
 }
 
-// Where an original is recorded.
-pub type Location =
-  | quiet_set
-  | small_room
-  | noisy_room_cut_close
-  | hall
-  | loud_hiss
-  | voices
-  | rumble
+// Where an original is recorded, and at what rate. Hearing counts in frames, whose length depends
+// on the rate, so the quiet set is tried at the rates that editors use too.
+pub table Location     | rate: Int {
+  quiet_set            | 16_000
+  quiet_set_44k        | 44_100
+  quiet_set_48k        | 48_000
+  small_room           | 16_000
+  noisy_room_cut_close | 16_000
+  hall                 | 16_000
+  loud_hiss            | 16_000
+  voices               | 16_000
+  rumble               | 16_000
+}
 
-pub fn on_location(
-  location: Location,
-  phones: [Phone],
-  delivery: Delivery = Delivery { seed: 1 },
-) -> Recording {
+pub fn on_location(location: Location, phones: [Phone]) -> Recording {
   room_ms = if location is :noisy_room_cut_close { 0 } else { 600 }
-  recorded_at(location, speak(phones, Delivery { ..delivery, lead_ms: room_ms, tail_ms: room_ms }))
+  delivery = Delivery { seed: 1, rate: location.rate, lead_ms: room_ms, tail_ms: room_ms }
+  recorded_at(location, speak(phones, delivery))
 }
 
 pub fn recorded_at(location: Location, take dry: Recording) -> Recording {
   match location {
-    :quiet_set => dry.with_noise(below_db: 30.0)
+    :quiet_set | :quiet_set_44k | :quiet_set_48k => dry.with_noise(below_db: 30.0)
     :small_room => dry.in_a_room().with_noise(below_db: 30.0)
     :noisy_room_cut_close => dry.in_a_room().with_noise(below_db: 20.0)
     :hall => dry.in_a_hall().with_noise(below_db: 35.0)

@@ -38,13 +38,20 @@ pub fn drawn_takes(trial: Trial, location: Location, seed: Int) -> Takes {
   Script { odd, plain, truth } = drawn_script(trial, end, edit rng)
   (first, second) = if which is :original { (odd, plain) } else { (plain, odd) }
 
-  pitch_hz = F64(rng.between(110, 230))
+  (rate, pitch_hz) = (location.rate, F64(rng.between(110, 230)))
   room_ms = if trial is :strays { 1500 } else { 600 }
   set_ms = if location is :noisy_room_cut_close { 0 } else { room_ms }
-  var original =
-    speak(first, Delivery { seed: rng.below(1000), pitch_hz, lead_ms: set_ms, tail_ms: set_ms })
+  var original = speak(first, Delivery {
+    seed: rng.below(1000),
+    rate,
+    pitch_hz,
+    lead_ms: set_ms,
+    tail_ms: set_ms,
+  })
+
   var retake = speak(wandering(second, edit rng), Delivery {
     seed: 1000 + rng.below(1000),
+    rate,
     pitch_hz: pitch_hz * F64(rng.between(88, 113)) / 100.0,
     lead_ms: room_ms - rng.below(500),
     tail_ms: room_ms,
