@@ -3,7 +3,8 @@ import ./bench/staging {
   LineEnd, Location, Stray, heard_at, joined_at, on_location, with_pause, with_strays,
 }
 import ./bench/voice {
-  Delivery, Phone, Recording, drawn_line, drawn_word, paced, read_script, speak, tone, white_noise,
+  Delivery, Phone, Recording, drawn_line, drawn_word, paced, read_script, softened, speak, tone,
+  white_noise,
 }
 
 const usual = Limits { shortest_percent: 75, longest_percent: 130 }
@@ -383,6 +384,58 @@ test "a click in the echo after the line is no word" {
   at = original.boundaries[phones.size] + 16 * rng.between(150, 600)
   for edit sample in original.samples[at..at + 320] { sample += F32(0.2 * rng.normal()) }
   expect refusal(original, in_studio(phones), loosest) is none
+}
+
+test "a word that only one take has in the middle of the line is refused under any limits" {
+  which = each(Take.all)
+  (original, retake) =
+    takes_where(which, read_script("Sori takeda lunis"), read_script("Sori lunis"))
+  boundaries = if which is :original { original.boundaries } else { retake.boundaries }
+  expect refusal(original, retake, loosest) is some(:sounds_different(spot))
+    and overlaps(spot, which, boundaries[5] / 16, boundaries[11] / 16)
+}
+
+test "another word in the middle of the line is refused under any limits" {
+  retake = in_studio(read_script("Sori {each("Sumi", "kotu", "safi")} lunis"))
+
+  // Each take has a word that the other lacks, so the spot may be on either.
+  expect refusal(on_set(line), retake, loosest) is some(:sounds_different(spot))
+    and (overlaps(spot, :original, 1150, 1610) or overlaps(spot, :retake, 650, 1110))
+}
+
+test "words that change places are refused under any limits" {
+  retake = in_studio(read_script(each("mesa Sori lunis", "Sori lunis mesa")))
+  expect aligned(on_set(line), retake, loosest) fails :sounds_different(_)
+}
+
+test "on a quiet set, an end word of 230 ms that only one take has is refused under any limits" {
+  set_time_limit(120s)
+  (which, end) = (each(Take.all), each(LineEnd.all))
+  word = read_script(each("no", "ta", "Se", "la", "so"))
+  (longer, at) = joined_at(end, line, word, pause_ms: each(0, 90, 400))
+  (original, retake) = takes_where(which, longer, line)
+  boundaries = if which is :original { original.boundaries } else { retake.boundaries }
+  expect refusal(original, retake, loosest) is some(:sounds_different(spot))
+    and overlaps(spot, which, boundaries[at] / 16, boundaries[at + word.size] / 16)
+}
+
+test "an end word that both takes say up to 18 dB softer is lined up and held to the limits" {
+  set_time_limit(120s)
+  (which, end) = (each(Take.all), each(LineEnd.all))
+  word = softened(read_script(each("mano", "tade", "sole")), below_db: each(12.0, 18.0))
+  (plain, _) = joined_at(end, line, word, pause_ms: 300)
+  expect worst_miss_ms(on_set(plain), in_studio(joined_at(end, line, word, 380).0))
+    <= sync_tolerance_ms
+
+  (original, retake) = takes_where(which, joined_at(end, line, word, 900).0, plain)
+  boundaries = if which is :original { original.boundaries } else { retake.boundaries }
+  at = if end is :start { word.size } else { line.size }
+  expect blames_pause(
+    refusal(original, retake),
+    which,
+    boundaries[at] / 16,
+    boundaries[at + 1] / 16,
+  )
 }
 
 test "another line with the same rhythm is refused" {
