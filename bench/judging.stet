@@ -9,8 +9,9 @@ pub const usual = Limits { shortest_percent: 75, longest_percent: 130 }
 // The truth's phones are those of the take that `which` names.
 pub data Takes { original: Recording, retake: Recording, which: Take, truth: Truth }
 
-// The takes can be fitted, or else some phones last too long, or aren't what the other take says.
-pub type Truth = fits | drags(Stretch) | differs(Stretch)
+// The takes can be fitted, or else some phones last too long, or the other take lacks them, or it
+// says something else in their place.
+pub type Truth = fits | drags(Stretch) | extra(Stretch) | differs(Stretch)
 
 // The phones `from..to`.
 pub data Stretch { from: Int, to: Int }
@@ -34,7 +35,10 @@ pub fn Takes.outcome(self) -> Outcome {
       (:fits, _, _) => :wrong
       (:drags(fault), :retake, :too_long(spot))
         | (:drags(fault), :original, :too_short(spot))
-        | (:differs(fault), _, :sounds_different(spot)) => graded(@gap_ms(spot, fault), most_ms: 0)
+        | (:extra(fault), _, :sounds_different(spot)) =>
+          graded(@gap_ms(@which, spot, fault), most_ms: 0)
+      (:differs(fault), _, :sounds_different(spot)) =>
+        graded(min(@gap_ms(:original, spot, fault), @gap_ms(:retake, spot, fault)), most_ms: 0)
       else => :misnamed
     }
   }
@@ -50,9 +54,9 @@ fn graded(miss_ms: Int, most_ms: Int) -> Outcome {
   if miss_ms <= most_ms { :right } else if miss_ms <= 100 { :near } else { :far }
 }
 
-// How far a spot is from the fault. It's negative if they overlap.
-fn Takes.gap_ms(self, spot: Spot, fault: Stretch) -> Int {
-  (start, end, boundaries) = match @which {
+// How far a spot is from the fault, in one take. It's negative if they overlap.
+fn Takes.gap_ms(self, which: Take, spot: Spot, fault: Stretch) -> Int {
+  (start, end, boundaries) = match which {
     :original => (spot.start.original, spot.end.original, @original.boundaries)
     :retake => (spot.start.retake, spot.end.retake, @retake.boundaries)
   }

@@ -63,24 +63,24 @@
 | middle_word | loud_hiss | 250 | 22 | 33 | 94 | 1 |
 | middle_word | voices | 387 | 2 | 7 | 4 | 0 |
 | middle_word | rumble | 289 | 17 | 23 | 68 | 3 |
-| swapped_word | quiet_set | 196 | 58 | 9 | 74 | 63 |
-| swapped_word | quiet_set_44k | 246 | 54 | 8 | 56 | 36 |
-| swapped_word | quiet_set_48k | 216 | 53 | 12 | 70 | 49 |
-| swapped_word | small_room | 161 | 32 | 23 | 116 | 68 |
-| swapped_word | noisy_room_cut_close | 99 | 28 | 31 | 153 | 89 |
-| swapped_word | hall | 211 | 35 | 31 | 93 | 30 |
-| swapped_word | loud_hiss | 42 | 7 | 15 | 220 | 116 |
-| swapped_word | voices | 252 | 51 | 23 | 51 | 23 |
-| swapped_word | rumble | 148 | 33 | 19 | 122 | 78 |
-| other_line | quiet_set | 290 | 87 | 1 | 8 | 14 |
-| other_line | quiet_set_44k | 307 | 83 | 3 | 2 | 5 |
-| other_line | quiet_set_48k | 300 | 84 | 2 | 8 | 6 |
-| other_line | small_room | 261 | 100 | 6 | 19 | 14 |
-| other_line | noisy_room_cut_close | 299 | 32 | 2 | 48 | 19 |
-| other_line | hall | 282 | 68 | 36 | 11 | 3 |
-| other_line | loud_hiss | 251 | 58 | 0 | 66 | 25 |
-| other_line | voices | 305 | 71 | 15 | 6 | 3 |
-| other_line | rumble | 299 | 58 | 3 | 28 | 12 |
+| swapped_word | quiet_set | 259 | 2 | 2 | 74 | 63 |
+| swapped_word | quiet_set_44k | 303 | 2 | 3 | 56 | 36 |
+| swapped_word | quiet_set_48k | 278 | 1 | 2 | 70 | 49 |
+| swapped_word | small_room | 198 | 10 | 8 | 116 | 68 |
+| swapped_word | noisy_room_cut_close | 124 | 17 | 17 | 153 | 89 |
+| swapped_word | hall | 265 | 4 | 8 | 93 | 30 |
+| swapped_word | loud_hiss | 48 | 7 | 9 | 220 | 116 |
+| swapped_word | voices | 320 | 3 | 3 | 51 | 23 |
+| swapped_word | rumble | 185 | 8 | 7 | 122 | 78 |
+| other_line | quiet_set | 378 | 0 | 0 | 8 | 14 |
+| other_line | quiet_set_44k | 393 | 0 | 0 | 2 | 5 |
+| other_line | quiet_set_48k | 386 | 0 | 0 | 8 | 6 |
+| other_line | small_room | 367 | 0 | 0 | 19 | 14 |
+| other_line | noisy_room_cut_close | 333 | 0 | 0 | 48 | 19 |
+| other_line | hall | 386 | 0 | 0 | 11 | 3 |
+| other_line | loud_hiss | 309 | 0 | 0 | 66 | 25 |
+| other_line | voices | 391 | 0 | 0 | 6 | 3 |
+| other_line | rumble | 360 | 0 | 0 | 28 | 12 |
 | soft_word | quiet_set | 366 | 22 | 0 | 0 | 12 |
 | soft_word | quiet_set_44k | 358 | 27 | 3 | 0 | 12 |
 | soft_word | quiet_set_48k | 367 | 25 | 1 | 0 | 7 |

@@ -100,16 +100,14 @@ fn drawn_script(trial: Trial, end: LineEnd, edit rng: random.Rng) -> Script {
     :full_end_word | :short_end_word => {
       word = if trial is :full_end_word { full_word(edit rng) } else { short_word(edit rng) }
       (odd, at) = joined_at(end, line, word, gap_ms)
-      Script { odd, plain: line, truth: :differs(Stretch { from: at, to: at + word.size }) }
+      Script { odd, plain: line, truth: :extra(Stretch { from: at, to: at + word.size }) }
     }
     :middle_word | :swapped_word => {
       word = full_word(edit rng)
-      other: List<Phone> = if trial is :swapped_word { reworded(word, edit rng) } else { [] }
-      Script {
-        odd: head + word + tail,
-        plain: head + other + tail,
-        truth: :differs(Stretch { from: head.size, to: head.size + word.size }),
-      }
+      (odd, fault) = (head + word + tail, Stretch { from: head.size, to: head.size + word.size })
+      if trial is :middle_word { return Script { odd, plain: line, truth: :extra(fault) } }
+
+      Script { odd, plain: head + reworded(word, edit rng) + tail, truth: :differs(fault) }
     }
     :other_line => Script {
       odd: line,
