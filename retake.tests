@@ -2,6 +2,7 @@ import random
 import ./bench/staging {
   LineEnd, Location, Stray, heard_at, joined_at, on_location, with_pause, with_strays,
 }
+import ./bench/trials { Trial, drawn_takes }
 import ./bench/voice {
   Delivery, Phone, Recording, drawn_line, drawn_word, paced, read_script, softened, speak, tone,
   white_noise,
@@ -60,6 +61,20 @@ test "a quieter or louder take gets the same markers" {
   markers = aligned(on_set(line), lingering())
   expect aligned(on_set(line), lingering().amplified(gain)) == markers
   expect aligned(on_set(line).amplified(gain), lingering()) == markers
+}
+
+test "gain changes neither the markers nor the refusal, whatever is said and wherever" {
+  set_time_limit(120s)
+  (trial, location) = (each(Trial.all), each(Location.all))
+  takes = drawn_takes(trial, location, seed: 10 * Int(trial) + Int(location))
+
+  // These are powers of two, so that no sample is rounded.
+  (louder, quieter) = (takes.original.amplified(1024.0), takes.retake.amplified(1.0 / 4096.0))
+  why = refusal(takes.original, takes.retake)
+  expect refusal(louder, quieter) == why
+  if why is none {
+    expect aligned(louder, quieter) == aligned(takes.original, takes.retake)
+  }
 }
 
 test "a take that's 40 dB quieter still aligns after it's rounded to 16 bits" {
@@ -172,6 +187,13 @@ test "the worse of two dragged words is pointed to, and wider limits fit both" {
 test "a rushed word is pointed to" {
   retake = in_studio(paced(line, 5, 9, percent: 50))
   expect refusal(on_set(line), retake) is some(:too_short(spot)) and is_at(spot, retake, 5, 9)
+}
+
+test "a retake that's too slow or too fast throughout has the whole line as its worst spot" {
+  (slow, fast) =
+    (in_studio(paced(line, 0, 15, percent: 170)), in_studio(paced(line, 0, 15, percent: 60)))
+  expect refusal(on_set(line), slow) is some(:too_long(spot)) and is_at(spot, slow, 0, 15)
+  expect refusal(on_set(line), fast) is some(:too_short(spot)) and is_at(spot, fast, 0, 15)
 }
 
 test "each end of a word may miss by the sync tolerance, and no more" {
