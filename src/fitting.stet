@@ -85,8 +85,8 @@ pub fn fit(
 // and no more than `slack` samples.
 pub fn narrowed(spot: Spot, pauses: [Spot], strain: Strain, slack: Size, limits: Limits) -> Spot {
   claim result == spot or (pauses.has(result) and lies_between(result, spot.start, spot.end))
-  claim if miss(spot, strain, limits) > 0 { miss(result, strain, limits) > 0 }
-  claim miss(result, strain, limits) >= miss(spot, strain, limits) - 100 * slack
+  claim if past_limit(spot, strain, limits) > 0 { past_limit(result, strain, limits) > 0 }
+  claim past_limit(result, strain, limits) >= past_limit(spot, strain, limits) - 100 * slack
 
   for pause in pauses {
     own = miss(pause, strain, limits)
@@ -109,6 +109,17 @@ fn miss(spot: Spot, strain: Strain, limits: Limits) -> Int {
   match strain {
     :too_long => retake * limits.shortest_percent - original * 100
     :too_short => original * 100 - retake * limits.longest_percent
+  }
+}
+
+// The claims' own measure of that, so that a slip in `miss` can't change them too.
+spec fn past_limit(spot: Spot, strain: Strain, limits: Limits) -> Int {
+  length = spot.end.retake - spot.start.retake
+  wanted = 100 * (spot.end.original - spot.start.original)
+  if strain is :too_long {
+    length * limits.shortest_percent - wanted
+  } else {
+    wanted - length * limits.longest_percent
   }
 }
 
@@ -154,7 +165,7 @@ pub spec fn is_to_blame(
   any worst: Spot {
     is_worst(worst, strain, landmarks, windows_around(landmarks, reach, original_size), limits)
       and (spot == worst or (pauses.has(spot) and lies_between(spot, worst.start, worst.end)))
-      and miss(spot, strain, limits) >= miss(worst, strain, limits) - 100 * 2 * reach
+      and past_limit(spot, strain, limits) >= past_limit(worst, strain, limits) - 100 * 2 * reach
   }
 }
 
