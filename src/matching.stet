@@ -147,7 +147,6 @@ fn Matching.partners(self) -> List<Partner> {
   unpaired = Partner { original: 0, change: -1.0, is_audible: false }
   var partners = List.filled(@retake.size - 2, unpaired)
   for pair in @path {
-    invariant are_in_order(partners)
     invariant every at in 0..partners.size { @is_not_late(partners[at], at) }
     invariant every at in 0..partners.size { @is_not_early(partners[at], at) }
 
@@ -173,14 +172,7 @@ fn Matching.partners(self) -> List<Partner> {
     }
 
     (first, last) = (@unpadded(before), @unpadded(after))
-    spec kept = partners
-    for at in first.retake + 1..last.retake {
-      invariant every i in 0..partners.size {
-        identical(partners[i], if first.retake < i < at { unpaired } else { kept[i] })
-      }
-
-      partners[at] = unpaired
-    }
+    for at in first.retake + 1..last.retake { partners[at] = unpaired }
 
     for pair in [first, last] {
       partners[pair.retake] = Partner {

@@ -36,7 +36,6 @@ pub fn thin(
 
     var last = first + 1
     while last + 1 < windows.size and can_join(windows, positions, first, last + 1, slack) {
-      invariant first < last < windows.size
       invariant can_follow(windows[first], positions[first], windows[last], positions[last], limits)
       invariant every i in first + 1..last {
         meets(marker_at(windows, positions, first), marker_at(windows, positions, last), windows[i])

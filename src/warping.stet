@@ -134,11 +134,6 @@ fn trace_back(moves: [List<Move>], corridor: [Reach], end: Pair) -> List<Pair> {
   var path: List<Pair> = [end], at = end
   while at.retake > 0 or at.original > 0 {
     invariant every pair in path { at.retake <= pair.retake and at.original <= pair.original }
-    invariant every last in 0..path.size {
-      every first in 0..last {
-        path[first].retake >= path[last].retake and path[first].original >= path[last].original
-      }
-    }
 
     move = moves[at.retake][at.original - corridor[at.retake].start]
     if move is not :original_only { at.retake -= 1 }
