@@ -1,7 +1,10 @@
 # Notes
 
 ## Open questions
-None.
+Hearing misses every rule about it now and then, and README.md says how often. In three places it misses often even on a quiet set, because two rules pull against each other. Which should win?
+- Rule 10 against rule 4: one word said for another, with the same rhythm, gets markers in up to 1 line of 6. Comparing more strictly refuses good retakes, first among background voices. For now rule 4 wins.
+- Rule 10 against rule 11: an end word of under 300 ms that only one take has gets markers in up to 1 line of 7, mostly because it's taken for a stray sound. Keeping more such words lets stray sounds in a small room cost good retakes. For now rule 11 wins.
+- Rule 14 against rule 12: an end word that's said 18 dB softer isn't held to the limits in about 1 line of 16, mostly because dark vowels put it low enough to be taken for a breath. For now rule 12 wins.
 
 ## What must always hold
 1. Markers run forward in both takes, and lie inside both.
@@ -26,7 +29,7 @@ None.
 - If several refusals apply, a bad sample comes first, then no speech, then a different sound, and then the limits. The original is checked before the retake.
 - A retake that's too slow or too fast throughout has the whole line as its worst spot.
 - If the limits can absorb a pause that only the original has, about 35 ms of the retake is stretched across it.
-- A pause is named in place of a wider span around it if it makes up most of that span's miss, and the rest is 80 ms or less, which could be fitted.
+- A pause is named in place of a wider span that holds all of it, if it makes up most of that span's miss, and the rest is 80 ms or less, which could be fitted.
 - Where the limits keep a part from matching exactly, the miss is shared between its two ends.
 - A marker is left out if that moves no landmark by more than 15 ms, and takes none out of sync.
 - If the original is cut so close that the line can't be squeezed into it, the retake is too long, even by less than 40 ms.

@@ -10,8 +10,8 @@ That fits two synthesized takes, letting each span end up from 65% to 140% of it
 
       retake  original  stretch
      0.219 s   0.615 s      99%
-     1.417 s   1.802 s      70%
-     1.979 s   2.198 s
+     1.417 s   1.802 s      71%
+     1.990 s   2.208 s
 
 With `90 110` there's no fit:
 
@@ -52,7 +52,7 @@ fn show_fit(original: &[f32], retake: &[f32]) {
 | `NoSpeech(take)` | Nothing in that take stands out from its background, except for beeps or clicks. |
 | `BadSample { take, index }` | That sample is infinite or not a number. |
 
-If only one take has a word at the start or end of the line, lasting 300 ms or more at about the line's usual loudness, the retake sounds different. **A shorter or softer word can go unnoticed.** A room's echo is no word, and fades or near silence around the line change nothing. Where noise or echo leaves a brief pause or a short word in doubt, you get markers.
+If only one take has a word at the start or end of the line, lasting 300 ms or more at about the line's usual loudness, the retake sounds different. **A shorter or softer word can go unnoticed, and so can one word said for another.** A room's echo is no word, and fades or near silence around the line change nothing. Where noise or echo leaves a brief pause or a short word in doubt, you get markers.
 
 These are ignored before and after the line:
 - Cue beeps, footsteps and other sounds of 100 ms or less that only one take has, however many there are, even if they're as loud as the line. Each needs 200 ms of quiet between it and the line or any other sound.
@@ -60,7 +60,7 @@ These are ignored before and after the line:
 
 **A louder breath, or a sound that's longer or closer than that, may be taken for part of the line.** A short word that both takes have is part of it.
 
-A five-second line at 48 kHz takes about 45 ms. An hour takes about 27 s, and 500 MB beyond the takes themselves.
+Timed by hand, a five-second line at 48 kHz takes about 45 ms. An hour takes about 27 s, and 500 MB beyond the takes themselves.
 
 ## How it works
 1. Every 10 ms or so, each take is measured in 20 mel bands. Each band is taken against its own peak and the noisier take's background, so gain, tone and room noise drop out (src/spectrum.stet, src/features.stet). The background is the steady noise under the line, even if the take is quieter around it (src/noise.stet).
@@ -70,25 +70,59 @@ A five-second line at 48 kHz takes about 45 ms. An hour takes about 27 s, and 50
 5. Each landmark has to be heard within 40 ms of its place in the original. Either two landmarks make that impossible (src/conflicts.stet), or all of them are placed (src/placing.stet), and then thinned to markers (src/thinning.stet).
 
 ## What's proved
-For any samples and limits, whenever a call returns:
+For any samples and limits, whenever a call of `align` returns:
 - There are at least two markers. They run strictly forward in both takes, and none is past the end of either.
 - No span between markers breaks the limits, even by a sample.
+- Every spot lies inside both takes, and runs backward in neither. It may have no length, as in the take that lacks a word.
 - A spot that's called too long or too short really is past that limit, going by its two ends.
+- You get `BadSample` if some sample isn't finite, and only then.
 
-And for whatever landmarks the fitting is given:
-- The markers run from the first landmark to the last, and put every one within the tolerance of its place.
-- The fitting refuses only if two landmarks can't both be put within the tolerance, inside the original, by any span that keeps the limits. No two landmarks miss by more than the ends of its spot do.
+The rest starts from what's *heard* in steps 1 to 4: the landmarks and pauses, or that the takes differ or have no speech.
+- The limits can neither cause nor lift any refusal but `TooLong` and `TooShort`.
+- The markers run from the first landmark to the last, and put every one within 40 ms of its place.
+- Takes that are heard to say the same are refused only if two landmarks can't both be put within 40 ms, inside the original, by any span that keeps the limits.
+- The spot then runs between two landmarks that miss by as much as any two do. Or it's a pause inside that span, which misses by at most 80 ms less.
+
+**The proofs don't say that anything is heard rightly.** They would still hold if the landmarks were the wrong moments, or if every retake sounded different.
+
+The rate and the limits are checked on each call. Indexes and sums are checked at run time, and a failed check comes back as an error.
 
 ## What's only tested
-Everything about hearing is only tested: that the landmarks are the right moments, that the tolerance passed to the fitting is 40 ms, that a quiet take gets the same markers, that fades, near silence, short sounds and breaths around the line change nothing, that a pause is found and blamed on the timing, and that a missing or added word, a different line, or a take without speech, is noticed. So are naming a pause in place of the fitting's spot, which may miss by up to 80 ms more, the shortness of the marker list, and the Rust caller. The rate and the limits are checked on each call. Indexes and sums are checked at run time, and a failed check comes back as an error.
+Everything about hearing is only tested: that the landmarks are the right moments, that a quiet take gets the same answer, that fades, near silence, short sounds and breaths around the line change nothing, that a pause is found and named in place of a wider spot, and that a missing, added or changed word, a different line, or a take without speech, is noticed. So are which sample `BadSample` names, the shortness of the marker list, and the Rust caller.
 
-**The tests use synthesized voices, and no real recording has been tried.** Every threshold was set on those voices, so try real sessions before relying on it. On those voices:
-- Every sound typically lands within 20 ms of its place, or 30 ms if the original is noisy or has a small room's echo.
-- In a hall that rings for half a second, the worst miss in a line is typically 45 ms, and about 1 good retake in 20 is refused. In a small room, or with hiss or rumble 5 to 10 dB below the line, it's under 1 in 100, and with voices 20 dB down, about 1.
-- A soft sound that's buried in the original's noise can't be lined up.
-- A full word that's missing or added at either end is noticed in over 99 lines of 100, and in about 98 if the original has echo, or 94 if that word is a single vowel in a hall. The rest are words that blend into the sounds beside them, and limits such as 75% and 130% nearly always refuse those for their timing. In about 1 line of 100, and more if the line is a single word, the spot is on another word. Noise hides more: with rumble 10 dB below the line, about 1 such word in 6 goes unnoticed.
-- A pause that cuts off just one soft consonant at the start or end of the line can go unnoticed, and so can one of under 200 ms, mostly in noise or echo. If the original has echo, the spot misses a pause's edge in up to 1 line of 10, and in a hall about 1 pause in 40 is still called a different sound.
-- A word that's drawn out to several times its length is called a different sound in up to 1 line of 100.
-- Fades and near silence can still cost a good retake if the noise is within about 10 dB of the line. An original that's noisy, has a small room's echo, and is cut with no lead-in or tail gets about 1 good retake in 100 refused.
-- On a quiet set, beeps, footsteps or breaths alone cost no good retake in thousands of drawn lines, and all three together cost about 1 in 300 at most. In a small room or in loud noise, short sounds cost up to 3 in 100. They often cost one in a hall, where the echo makes them longer, or among background voices, where there's no quiet between them.
-- In noise or echo, a pause beside a word of 100 ms at the line's end is missed or misplaced more often, if the other take runs straight on there.
+**The tests use synthesized voices, and no real recording has been tried.** Every threshold was set on those voices, so try real sessions before relying on it.
+
+### How often hearing goes wrong
+A sweep draws 400 lines for each kind of retake (bench/trials.stet) and each location of the original (bench/staging.stet), with limits of 75% and 130%. The lines have stops, soft onsets and words that run together. These are the wrong answers of 400, where a good retake is refused or a bad one gets markers:
+
+| Retake | Quiet set | Quiet, 48 kHz | Small room | Hall | Voices | Hiss | Rumble |
+|-|-:|-:|-:|-:|-:|-:|-:|
+| Good | 0 | 0 | 3 | 23 | 13 | 0 | 2 |
+| Good, with stray sounds | 0 | 1 | 8 | 107 | 72 | 0 | 3 |
+| Good, with an end word 18 dB softer | 12 | 7 | 15 | 22 | 23 | 4 | 3 |
+| That soft word is 600 ms out | 24 | 23 | 61 | 62 | 113 | 380 | 311 |
+| An end word lingers | 0 | 0 | 0 | 2 | 1 | 2 | 9 |
+| A pause of 300 ms or more | 0 | 0 | 0 | 0 | 4 | 2 | 1 |
+| A full end word is dropped or added | 0 | 0 | 0 | 2 | 1 | 36 | 44 |
+| The same, under 300 ms | 59 | 52 | 53 | 79 | 105 | 167 | 182 |
+| A full middle word is dropped or added | 1 | 0 | 0 | 1 | 0 | 1 | 3 |
+| Another middle word, with the same rhythm | 63 | 49 | 68 | 30 | 23 | 116 | 78 |
+| Another line, with the same rhythm | 14 | 6 | 14 | 3 | 3 | 25 | 12 |
+
+Background voices are 20 dB below the line, hiss 5 and rumble 10, and the hall rings for half a second. All but one column is at 16 kHz.
+
+[bench/rates.md](bench/rates.md) has all the counts. An answer is `right` if the markers put every clear edge of a vowel within 40 ms, or the refusal has the right reason and its spot reaches the fault. It's `near` if they miss by up to 100 ms, and `far` beyond that. A `misnamed` refusal has the wrong reason.
+- No good retake at full voice is `far` out of sync, at any location. In a hall about 1 in 3 is `near`, and elsewhere at most 6 of 400.
+- A 0 doesn't mean never. Of 3,000 lines on the quiet set, 1 good retake is refused, 2 with stray sounds are, and 3 with a full end word in only one take get markers.
+- Of twelve good retakes of an hour of natural speech, all are in sync throughout. With only six consonants and no pauses, one of twelve is refused, since one misheard syllable is enough.
+
+An earlier sweep, which wasn't kept, also found that fades can cost a good retake if the noise is within about 10 dB of the line. It found that a pause can go unnoticed if it's under 200 ms, or cuts off just a soft consonant or a word of 100 ms, mostly in noise or echo.
+
+### Checking those figures
+`stet test --scripts` fails if any count moves for the quiet set at 16 kHz or for a good retake, and it aligns two speeches of about an hour. slow/rates.sh writes all of bench/rates.md anew, so run it after any change to hearing, and bring the table above up to date. The other figures come from these, where a speech's seed is from 1 to 12:
+
+    stet build bench/rates.stet -o tmp/rates
+    tmp/rates 3000 quiet_set good strays full_end_word
+    stet build bench/speech.stet -o tmp/speech
+    tmp/speech natural 60 1
+    tmp/speech plain 60 6
