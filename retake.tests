@@ -136,6 +136,13 @@ test "quieter stretches around the line, in either take, leave the fit as close 
   expect worst_miss_ms(other, handled) <= min(worst_miss_ms(other, bare) + 13, sync_tolerance_ms)
 }
 
+test "a word that's early in one take and late in the other is fitted" {
+  word = read_script("no")
+  original = speak(word, Delivery { seed: 1, tail_ms: 8000 }).with_noise(below_db: 30.0)
+  retake = speak(word, Delivery { seed: 2, pitch_hz: 215.0, lead_ms: 8000 })
+  expect worst_miss_ms(original, retake) <= sync_tolerance_ms
+}
+
 test "takes that are cut close to the line are fitted" {
   close = speak(line, Delivery { seed: 3, lead_ms: 0, tail_ms: 0 })
   expect worst_miss_ms(close, lingering()) <= 20
