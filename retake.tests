@@ -1,4 +1,5 @@
 import random
+import ./bench/judging { misses_ms }
 import ./bench/staging {
   LineEnd, Location, Stray, heard_at, joined_at, on_location, with_pause, with_strays,
 }
@@ -141,6 +142,28 @@ test "a word that's early in one take and late in the other is fitted" {
   original = speak(word, Delivery { seed: 1, tail_ms: 8000 }).with_noise(below_db: 30.0)
   retake = speak(word, Delivery { seed: 2, pitch_hz: 215.0, lead_ms: 8000 })
   expect worst_miss_ms(original, retake) <= sync_tolerance_ms
+}
+
+test "a good retake is fitted wherever the quiet lies, around its words or between them" {
+  set_time_limit(120s)
+
+  // The longest takes are matched roughly at first.
+  quiet_ms = each(3000, 12_000, 50_000)
+  var rng = random.new(quiet_ms + each(0..6))
+  (word_count, shift_ms) = (rng.between(1, 3), quiet_ms * [-1, 1][rng.below(2)] / 3)
+  var first = List<Phone>(), second = List<Phone>()
+  for i in 0..=word_count {
+    // What one quiet stretch of the retake gains, the next loses.
+    first.push(Phone { letter: ' ', ms: quiet_ms / 2 })
+    second.push(Phone { letter: ' ', ms: quiet_ms / 2 + shift_ms * [1, -1][i % 2] })
+    word = if i < word_count { drawn_word(edit rng, syllables: 1) } else { [] }
+    first += word
+    second += word
+  }
+
+  (original, retake) = (on_set(first), in_studio(second))
+  markers = aligned(original, retake, Limits { shortest_percent: 50, longest_percent: 400 })
+  expect misses_ms(markers, original, retake).all(miss => miss <= sync_tolerance_ms)
 }
 
 test "takes that are cut close to the line are fitted" {
