@@ -98,9 +98,9 @@ A sweep draws 400 lines for each kind of retake (bench/trials.stet) and each loc
 | Retake | Quiet set | Quiet, 48 kHz | Small room | Hall | Voices | Hiss | Rumble |
 |-|-:|-:|-:|-:|-:|-:|-:|
 | Good | 0 | 0 | 3 | 23 | 13 | 0 | 2 |
-| Good, with stray sounds | 0 | 1 | 8 | 107 | 72 | 0 | 3 |
+| Good, with stray sounds | 0 | 1 | 8 | 108 | 72 | 0 | 3 |
 | Good, with an end word 18 dB softer | 12 | 7 | 15 | 22 | 23 | 4 | 3 |
-| That soft word is 600 ms out | 24 | 23 | 61 | 62 | 113 | 380 | 311 |
+| That soft word is 600 ms out | 24 | 21 | 60 | 62 | 113 | 380 | 313 |
 | An end word lingers | 0 | 0 | 0 | 2 | 1 | 2 | 9 |
 | A pause of 300 ms or more | 0 | 0 | 0 | 0 | 4 | 2 | 1 |
 | A full end word is dropped or added | 0 | 0 | 0 | 2 | 1 | 36 | 44 |

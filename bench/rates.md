@@ -14,10 +14,10 @@
 | strays | quiet_set_48k | 398 | 1 | 0 | 0 | 1 |
 | strays | small_room | 387 | 5 | 0 | 0 | 8 |
 | strays | noisy_room_cut_close | 391 | 6 | 0 | 0 | 3 |
-| strays | hall | 200 | 93 | 0 | 0 | 107 |
+| strays | hall | 200 | 92 | 0 | 0 | 108 |
 | strays | loud_hiss | 400 | 0 | 0 | 0 | 0 |
 | strays | voices | 328 | 0 | 0 | 0 | 72 |
-| strays | rumble | 396 | 1 | 0 | 0 | 3 |
+| strays | rumble | 395 | 1 | 1 | 0 | 3 |
 | lingering | quiet_set | 400 | 0 | 0 | 0 | 0 |
 | lingering | quiet_set_44k | 400 | 0 | 0 | 0 | 0 |
 | lingering | quiet_set_48k | 399 | 0 | 0 | 1 | 0 |
@@ -82,20 +82,20 @@
 | other_line | voices | 391 | 0 | 0 | 6 | 3 |
 | other_line | rumble | 360 | 0 | 0 | 28 | 12 |
 | soft_word | quiet_set | 366 | 22 | 0 | 0 | 12 |
-| soft_word | quiet_set_44k | 358 | 27 | 3 | 0 | 12 |
+| soft_word | quiet_set_44k | 357 | 27 | 3 | 0 | 13 |
 | soft_word | quiet_set_48k | 367 | 25 | 1 | 0 | 7 |
-| soft_word | small_room | 325 | 60 | 0 | 0 | 15 |
+| soft_word | small_room | 324 | 61 | 0 | 0 | 15 |
 | soft_word | noisy_room_cut_close | 297 | 82 | 2 | 0 | 19 |
 | soft_word | hall | 247 | 127 | 4 | 0 | 22 |
-| soft_word | loud_hiss | 301 | 94 | 1 | 0 | 4 |
+| soft_word | loud_hiss | 300 | 95 | 1 | 0 | 4 |
 | soft_word | voices | 321 | 54 | 2 | 0 | 23 |
 | soft_word | rumble | 308 | 88 | 1 | 0 | 3 |
 | late_soft_word | quiet_set | 375 | 0 | 0 | 1 | 24 |
-| late_soft_word | quiet_set_44k | 365 | 0 | 0 | 4 | 31 |
-| late_soft_word | quiet_set_48k | 374 | 0 | 0 | 3 | 23 |
-| late_soft_word | small_room | 338 | 0 | 0 | 1 | 61 |
+| late_soft_word | quiet_set_44k | 366 | 0 | 0 | 4 | 30 |
+| late_soft_word | quiet_set_48k | 376 | 0 | 0 | 3 | 21 |
+| late_soft_word | small_room | 339 | 0 | 0 | 1 | 60 |
 | late_soft_word | noisy_room_cut_close | 262 | 0 | 2 | 6 | 130 |
 | late_soft_word | hall | 326 | 0 | 1 | 11 | 62 |
 | late_soft_word | loud_hiss | 17 | 0 | 0 | 3 | 380 |
 | late_soft_word | voices | 281 | 0 | 0 | 6 | 113 |
-| late_soft_word | rumble | 84 | 0 | 0 | 5 | 311 |
+| late_soft_word | rumble | 82 | 0 | 0 | 5 | 313 |

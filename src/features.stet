@@ -9,7 +9,14 @@ pub type Decibels = [F32; band_count]
 
 // How far each band stands above the floor at one moment, and how much it's changing there. `power`
 // is the sum over the bands, less the take's own noise, as a share of their peaks' sum.
-pub data Frame { levels: Decibels, change: Decibels, power: F32 = 0.0, part: Part = :sound }
+pub data Frame {
+  levels: Decibels,
+  change: Decibels,
+  power: F32 = 0.0,
+  part: Part = :sound,
+  // Whether it's deep in a long silence, inside the line or outside it.
+  is_idle: Bool = false,
+}
 
 // Where a frame lies. The edges of a pause are the frames whose change spans its start or its end.
 pub type Part = sound | pause_edge | pause
@@ -54,6 +61,10 @@ const shortest_pause = 7
 // A pause has speech on both sides: sound that outlasts a click, with more power than a breath.
 const shortest_speech = 7
 const faintest_speech: F32 = 0.0005
+
+// A frame is idle if there's no sound within this many frames. Nearer than that, the floor may be
+// hiding a soft part of the line.
+const idle_reach = 75
 
 // These many decibels are added to the loudness that a difference or a rise is measured against, so
 // that the flicker of a faint sound doesn't count for much.
@@ -111,7 +122,16 @@ pub fn frames(spectra: [Spectrum], own: Range, other: Range) -> List<Frame> {
   })
 
   mark_pauses(edit heard)
+  mark_idle(edit heard)
   heard
+}
+
+fn mark_idle(edit frames: [Frame]) {
+  is_silent = frames.map(frame => frame.is_silent())
+  for at, edit frame in frames {
+    frame.is_idle =
+      not is_silent[max(at - idle_reach, 0)..min(at + idle_reach + 1, is_silent.size)].has(false)
+  }
 }
 
 fn mark_pauses(edit frames: [Frame]) {
@@ -190,7 +210,8 @@ pub fn difference(a: Frame, b: Frame) -> F32 {
 
 // The mean of a run of frames, which lies where the middle one does.
 pub fn blend(run: [Frame]) -> Frame {
-  var mean = Frame { ..silent_frame, part: run[run.size / 2].part }
+  middle = run[run.size / 2]
+  var mean = Frame { ..silent_frame, part: middle.part, is_idle: middle.is_idle }
   for frame in run {
     for band in 0..band_count {
       mean.levels[band] += frame.levels[band] / F32(run.size)

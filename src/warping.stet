@@ -30,6 +30,13 @@ table most_cost_alone(part: Part) -> F32 {
   :pause      => 0.0
 }
 
+// What it costs for a frame to go by while the other take waits, at a frame that's `apart` from it.
+// The wait itself is free if it's idle. Otherwise a line that's early in one take and late in the
+// other would be cheaper to pair with silence than to wait for.
+fn cost_alone(frame: Frame, apart: F32) -> F64 {
+  F64(min(apart, most_cost_alone(frame.part))) + if frame.is_idle { 0.0 } else { waiting_cost }
+}
+
 // Every pair is tried if there are at most this many, as there are for two takes of 40 seconds.
 const full_search_pairs = 16_000_000
 
@@ -121,9 +128,9 @@ fn cheapest_move(
 ) -> (F64, Move) {
   apart = distance(retake, original)
   together = both + 2.0 * F64(apart)
-  retake_alone = retake_only + F64(min(apart, most_cost_alone(retake.part)))
-  original_alone = original_only + F64(min(apart, most_cost_alone(original.part)))
-  alone = min(retake_alone, original_alone) + waiting_cost
+  retake_alone = retake_only + cost_alone(retake, apart)
+  original_alone = original_only + cost_alone(original, apart)
+  alone = min(retake_alone, original_alone)
   if together <= alone { return (together, :both) }
   (alone, if retake_alone <= original_alone { :retake_only } else { :original_only })
 }
