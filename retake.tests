@@ -618,6 +618,19 @@ test "a short word that both takes have is part of the line" {
   expect worst_miss_ms(original, in_studio(after_a_short_word(480))) <= sync_tolerance_ms
 }
 
+// Vowels of these lengths, with 350 ms between them.
+fn staccato(vowels: Str, lengths: [Int]) -> List<Phone> {
+  List
+    .filled_by(vowels.size, i => List.filled(1, Phone { letter: vowels[i], ms: lengths[i] }))
+    .join([Phone { letter: ' ', ms: 350 }])
+}
+
+test "a line of short words is fitted, though one of them lasts a little longer in the retake" {
+  lengths = each([135, 105, 105, 105], [105, 135, 105, 105])
+  (original, retake) = (staccato("uieu", [105; 4]), staccato("uieu", lengths))
+  expect worst_miss_ms(on_set(original), in_studio(retake)) <= sync_tolerance_ms
+}
+
 test "cue beeps aren't blamed for a missing word" {
   expect refusal(on_set(line), cued(read_script("mesa lunis"))) is some(:sounds_different(spot))
     and overlaps(spot, :original, 600, 1060)
