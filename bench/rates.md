@@ -99,3 +99,12 @@
 | late_soft_word | loud_hiss | 17 | 0 | 0 | 3 | 380 |
 | late_soft_word | voices | 281 | 0 | 0 | 6 | 113 |
 | late_soft_word | rumble | 82 | 0 | 0 | 5 | 313 |
+| short_words | quiet_set | 335 | 3 | 5 | 0 | 57 |
+| short_words | quiet_set_44k | 330 | 2 | 6 | 0 | 62 |
+| short_words | quiet_set_48k | 315 | 2 | 9 | 0 | 74 |
+| short_words | small_room | 285 | 14 | 4 | 0 | 97 |
+| short_words | noisy_room_cut_close | 253 | 17 | 8 | 0 | 122 |
+| short_words | hall | 104 | 118 | 1 | 0 | 177 |
+| short_words | loud_hiss | 283 | 19 | 12 | 0 | 86 |
+| short_words | voices | 297 | 11 | 1 | 0 | 91 |
+| short_words | rumble | 286 | 25 | 10 | 0 | 79 |

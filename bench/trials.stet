@@ -30,6 +30,8 @@ pub type Trial =
   | soft_word
   // The same, and it's 600 ms further from the rest in one of them.
   | late_soft_word
+  // Both takes have up to five short words that stand alone, and maybe a line beside them.
+  | short_words
 
 // Returns the same takes whenever it's given the same seed. The words don't depend on the location.
 pub fn drawn_takes(trial: Trial, location: Location, seed: Int) -> Takes {
@@ -126,6 +128,15 @@ fn drawn_script(trial: Trial, end: LineEnd, edit rng: random.Rng) -> Script {
         truth: :drags(Stretch { from: at, to: at + 1 }),
       }
     }
+    :short_words => {
+      var said = if rng.chance(0.5) { line } else { clipped_word(edit rng) }
+      for _ in 0..rng.between(1, 4) {
+        word = clipped_word(edit rng)
+        said = joined_at(end, said, word, pause_ms: rng.between(250, 500)).0
+      }
+
+      Script { odd: said, plain: said, truth: :fits }
+    }
   }
 }
 
@@ -143,6 +154,14 @@ fn short_word(edit rng: random.Rng) -> List<Phone> {
     word = natural_word(edit rng, syllables: 1)
     if word.sum(phone => phone.ms) < 300 { return word }
   }
+}
+
+// A word that lasts about as long as a stray sound may, or a little longer.
+fn clipped_word(edit rng: random.Rng) -> List<Phone> {
+  vowel = Phone { letter: "aeiou"[rng.below(5)], ms: rng.between(75, 150) }
+  if rng.chance(0.5) { return [vowel] }
+
+  [Phone { letter: "ptkbdh"[rng.below(6)], ms: 70 }, vowel]
 }
 
 fn drawn_out(word: [Phone], edit rng: random.Rng) -> List<Phone> {

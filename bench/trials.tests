@@ -4,6 +4,11 @@ test "on a quiet set, a good retake is in sync, and a long word or pause is poin
   expect drawn_takes(trial, :quiet_set, seed: each(0..40)).outcome() == :right
 }
 
+test "on a quiet set, short words that stand alone are all lined up, however many there are" {
+  set_time_limit(120s)
+  expect drawn_takes(:short_words, :quiet_set, seed: each(0..40)).outcome() == :right
+}
+
 test "markers that are given in noise or echo are never far out of sync" {
   set_time_limit(120s)
   expect drawn_takes(:good, each(Location.all), seed: each(0..20)).outcome() != :far
