@@ -179,8 +179,7 @@ fn match_lines(
 
   original_outline = Outline(original, range_in(:original, original), rate)
   retake_outline = Outline(retake, range_in(:retake, retake), rate)
-  original_words = short_words(original_outline, retake_outline)
-  retake_words = short_words(retake_outline, original_outline)
+  (original_words, retake_words) = short_words(original_outline, retake_outline)
   original_outline.erase_strays(edit original, original_words.certain + original_words.doubtful)
   retake_outline.erase_strays(edit retake, retake_words.certain + retake_words.doubtful)
   matched = match_spectra(original, retake, rate)

@@ -5,7 +5,7 @@
 | good | quiet_set_48k | 399 | 1 | 0 | 0 | 0 |
 | good | small_room | 394 | 3 | 0 | 0 | 3 |
 | good | noisy_room_cut_close | 391 | 6 | 0 | 0 | 3 |
-| good | hall | 251 | 126 | 0 | 0 | 23 |
+| good | hall | 252 | 126 | 0 | 0 | 22 |
 | good | loud_hiss | 398 | 2 | 0 | 0 | 0 |
 | good | voices | 386 | 1 | 0 | 0 | 13 |
 | good | rumble | 397 | 1 | 0 | 0 | 2 |
@@ -13,7 +13,7 @@
 | strays | quiet_set_44k | 400 | 0 | 0 | 0 | 0 |
 | strays | quiet_set_48k | 398 | 1 | 0 | 0 | 1 |
 | strays | small_room | 387 | 5 | 0 | 0 | 8 |
-| strays | noisy_room_cut_close | 391 | 6 | 0 | 0 | 3 |
+| strays | noisy_room_cut_close | 390 | 6 | 0 | 0 | 4 |
 | strays | hall | 200 | 92 | 0 | 0 | 108 |
 | strays | loud_hiss | 400 | 0 | 0 | 0 | 0 |
 | strays | voices | 328 | 0 | 0 | 0 | 72 |
@@ -32,16 +32,16 @@
 | pause | quiet_set_48k | 399 | 0 | 0 | 1 | 0 |
 | pause | small_room | 399 | 0 | 0 | 1 | 0 |
 | pause | noisy_room_cut_close | 395 | 0 | 0 | 3 | 2 |
-| pause | hall | 384 | 0 | 0 | 16 | 0 |
+| pause | hall | 385 | 0 | 0 | 15 | 0 |
 | pause | loud_hiss | 396 | 0 | 0 | 2 | 2 |
 | pause | voices | 324 | 0 | 0 | 72 | 4 |
 | pause | rumble | 398 | 0 | 0 | 1 | 1 |
 | full_end_word | quiet_set | 398 | 2 | 0 | 0 | 0 |
 | full_end_word | quiet_set_44k | 396 | 2 | 2 | 0 | 0 |
 | full_end_word | quiet_set_48k | 397 | 1 | 2 | 0 | 0 |
-| full_end_word | small_room | 395 | 0 | 2 | 3 | 0 |
+| full_end_word | small_room | 396 | 0 | 1 | 3 | 0 |
 | full_end_word | noisy_room_cut_close | 383 | 0 | 3 | 5 | 9 |
-| full_end_word | hall | 383 | 0 | 8 | 7 | 2 |
+| full_end_word | hall | 385 | 0 | 6 | 7 | 2 |
 | full_end_word | loud_hiss | 349 | 1 | 1 | 13 | 36 |
 | full_end_word | voices | 394 | 1 | 4 | 0 | 1 |
 | full_end_word | rumble | 342 | 1 | 0 | 13 | 44 |
@@ -51,60 +51,60 @@
 | short_end_word | small_room | 327 | 1 | 2 | 17 | 53 |
 | short_end_word | noisy_room_cut_close | 293 | 0 | 2 | 17 | 88 |
 | short_end_word | hall | 280 | 2 | 2 | 37 | 79 |
-| short_end_word | loud_hiss | 201 | 1 | 1 | 30 | 167 |
+| short_end_word | loud_hiss | 201 | 1 | 1 | 29 | 168 |
 | short_end_word | voices | 273 | 1 | 5 | 16 | 105 |
 | short_end_word | rumble | 193 | 1 | 2 | 22 | 182 |
-| middle_word | quiet_set | 391 | 2 | 2 | 4 | 1 |
+| middle_word | quiet_set | 392 | 2 | 1 | 4 | 1 |
 | middle_word | quiet_set_44k | 392 | 2 | 3 | 3 | 0 |
 | middle_word | quiet_set_48k | 392 | 1 | 3 | 4 | 0 |
 | middle_word | small_room | 375 | 6 | 6 | 13 | 0 |
 | middle_word | noisy_room_cut_close | 322 | 12 | 22 | 44 | 0 |
 | middle_word | hall | 357 | 4 | 8 | 30 | 1 |
-| middle_word | loud_hiss | 250 | 22 | 33 | 94 | 1 |
+| middle_word | loud_hiss | 250 | 22 | 31 | 96 | 1 |
 | middle_word | voices | 387 | 2 | 7 | 4 | 0 |
-| middle_word | rumble | 289 | 17 | 23 | 68 | 3 |
+| middle_word | rumble | 289 | 17 | 21 | 70 | 3 |
 | swapped_word | quiet_set | 259 | 2 | 2 | 74 | 63 |
-| swapped_word | quiet_set_44k | 303 | 2 | 3 | 56 | 36 |
+| swapped_word | quiet_set_44k | 304 | 2 | 2 | 56 | 36 |
 | swapped_word | quiet_set_48k | 278 | 1 | 2 | 70 | 49 |
 | swapped_word | small_room | 198 | 10 | 8 | 116 | 68 |
 | swapped_word | noisy_room_cut_close | 124 | 17 | 17 | 153 | 89 |
-| swapped_word | hall | 265 | 4 | 8 | 93 | 30 |
+| swapped_word | hall | 266 | 4 | 7 | 93 | 30 |
 | swapped_word | loud_hiss | 48 | 7 | 9 | 220 | 116 |
 | swapped_word | voices | 320 | 3 | 3 | 51 | 23 |
 | swapped_word | rumble | 185 | 8 | 7 | 122 | 78 |
-| other_line | quiet_set | 378 | 0 | 0 | 8 | 14 |
+| other_line | quiet_set | 379 | 0 | 0 | 7 | 14 |
 | other_line | quiet_set_44k | 393 | 0 | 0 | 2 | 5 |
 | other_line | quiet_set_48k | 386 | 0 | 0 | 8 | 6 |
 | other_line | small_room | 367 | 0 | 0 | 19 | 14 |
 | other_line | noisy_room_cut_close | 333 | 0 | 0 | 48 | 19 |
 | other_line | hall | 386 | 0 | 0 | 11 | 3 |
-| other_line | loud_hiss | 309 | 0 | 0 | 66 | 25 |
+| other_line | loud_hiss | 310 | 0 | 0 | 65 | 25 |
 | other_line | voices | 391 | 0 | 0 | 6 | 3 |
 | other_line | rumble | 360 | 0 | 0 | 28 | 12 |
 | soft_word | quiet_set | 366 | 22 | 0 | 0 | 12 |
-| soft_word | quiet_set_44k | 357 | 27 | 3 | 0 | 13 |
+| soft_word | quiet_set_44k | 358 | 26 | 3 | 0 | 13 |
 | soft_word | quiet_set_48k | 367 | 25 | 1 | 0 | 7 |
 | soft_word | small_room | 324 | 61 | 0 | 0 | 15 |
 | soft_word | noisy_room_cut_close | 297 | 82 | 2 | 0 | 19 |
 | soft_word | hall | 247 | 127 | 4 | 0 | 22 |
-| soft_word | loud_hiss | 300 | 95 | 1 | 0 | 4 |
-| soft_word | voices | 321 | 54 | 2 | 0 | 23 |
+| soft_word | loud_hiss | 302 | 94 | 1 | 0 | 3 |
+| soft_word | voices | 322 | 53 | 2 | 0 | 23 |
 | soft_word | rumble | 308 | 88 | 1 | 0 | 3 |
 | late_soft_word | quiet_set | 375 | 0 | 0 | 1 | 24 |
 | late_soft_word | quiet_set_44k | 366 | 0 | 0 | 4 | 30 |
 | late_soft_word | quiet_set_48k | 376 | 0 | 0 | 3 | 21 |
-| late_soft_word | small_room | 339 | 0 | 0 | 1 | 60 |
-| late_soft_word | noisy_room_cut_close | 262 | 0 | 2 | 6 | 130 |
-| late_soft_word | hall | 326 | 0 | 1 | 11 | 62 |
+| late_soft_word | small_room | 340 | 0 | 0 | 1 | 59 |
+| late_soft_word | noisy_room_cut_close | 263 | 0 | 2 | 6 | 129 |
+| late_soft_word | hall | 327 | 0 | 1 | 10 | 62 |
 | late_soft_word | loud_hiss | 17 | 0 | 0 | 3 | 380 |
-| late_soft_word | voices | 281 | 0 | 0 | 6 | 113 |
-| late_soft_word | rumble | 82 | 0 | 0 | 5 | 313 |
-| short_words | quiet_set | 335 | 3 | 5 | 0 | 57 |
-| short_words | quiet_set_44k | 330 | 2 | 6 | 0 | 62 |
-| short_words | quiet_set_48k | 315 | 2 | 9 | 0 | 74 |
-| short_words | small_room | 285 | 14 | 4 | 0 | 97 |
-| short_words | noisy_room_cut_close | 253 | 17 | 8 | 0 | 122 |
-| short_words | hall | 104 | 118 | 1 | 0 | 177 |
-| short_words | loud_hiss | 283 | 19 | 12 | 0 | 86 |
-| short_words | voices | 297 | 11 | 1 | 0 | 91 |
-| short_words | rumble | 286 | 25 | 10 | 0 | 79 |
+| late_soft_word | voices | 284 | 0 | 0 | 6 | 110 |
+| late_soft_word | rumble | 83 | 0 | 0 | 5 | 312 |
+| short_words | quiet_set | 399 | 0 | 0 | 0 | 1 |
+| short_words | quiet_set_44k | 400 | 0 | 0 | 0 | 0 |
+| short_words | quiet_set_48k | 399 | 0 | 0 | 0 | 1 |
+| short_words | small_room | 350 | 12 | 1 | 0 | 37 |
+| short_words | noisy_room_cut_close | 324 | 19 | 1 | 0 | 56 |
+| short_words | hall | 136 | 164 | 0 | 0 | 100 |
+| short_words | loud_hiss | 360 | 21 | 1 | 0 | 18 |
+| short_words | voices | 328 | 6 | 1 | 0 | 65 |
+| short_words | rumble | 370 | 22 | 0 | 0 | 8 |

@@ -4,6 +4,7 @@ import ./features { Range, frames }
 import ./sounds { Sound, sounds_in }
 import ./spectrum { SampleRate, Spectrum, band_count }
 import ./timbre { Timbre, mismatch }
+import ./twins { Candidate, twins }
 
 // A sound may seem to last this long and still be short, since frames and a room add to its 100 ms.
 // Even with its echo, it's shorter than a full word.
@@ -16,11 +17,11 @@ const shortest_word_ms = 60
 // The ends of two lines are compared over this many frames, which is about four syllables.
 const compared_frames = 80
 
-// A short word is looked for among this many of the short sounds that come next.
-const search_reach = 4
+// This many sounds at each end of a line are enough to fill those frames.
+const compared_sounds = 16
 
-// Two short sounds are the same word if their `mismatch` is less than this.
-const same_word = 1.5
+// This many of the short sounds that come next may be part of the other take's line.
+const search_reach = 4
 
 // A short sound that lasts longer than this is often a syllable whose consonants the noise hides.
 // So it may make the lines match this many times worse, and still be kept.
@@ -30,38 +31,36 @@ const syllable_leeway = 1.2
 // The edges of a sound that's kept reach this many frames beyond it.
 const edge_frames = 2
 
-// A take's line, which runs from the `start` of its first long sound to the `end` of its last, and
-// what lies on each side. `is_audible` says which frames stand above the take's noise.
-pub type Outline { start: Size, end: Size, before: Side, after: Side, is_audible: List<Bool> }
-
-// One end of the line, and the short sounds beyond it that could be words, the nearest first.
-// Frames are listed toward the line's middle, so those at its end run backward.
-data Side { line: List<Timbre>, candidates: List<Candidate> }
-data Candidate { sound: Sound, timbres: List<Timbre> }
+// A take's line, which runs from the `start` of its first long sound to the `end` of its last.
+// `candidates` has the sounds near its ends and beyond them that could be words, and `is_audible`
+// says which frames stand above the take's noise.
+pub type Outline { start: Size, end: Size, candidates: List<Candidate>, is_audible: List<Bool> }
 
 pub fn Outline.new(spectra: [Spectrum], range: Range, rate: SampleRate) -> Outline {
   is_audible = frames(spectra, range, range).map(frame => not frame.is_silent())
   sounds = sounds_in(spectra, is_audible, range, rate)
+    .filter(sound => is_long(sound, spectra, range) or could_be_word(sound, spectra, range))
   from = sounds.find_where(sound => is_long(sound, spectra, range)) else sounds.size
   to = (sounds.find_last_where(sound => is_long(sound, spectra, range)) else from - 1) + 1
 
-  // A take may have nothing but short sounds, and then they all count as coming before the line.
   line = sounds[from..to]
-  full = line.flat_map(sound => sound.full)
-  before = sounds[..from].reversed().filter(sound => could_be_word(sound, spectra, range))
-  after = sounds[to..].filter(sound => could_be_word(sound, spectra, range))
+  compared = sounds[..from] + both_ends(line, compared_sounds) + sounds[to..]
   Outline {
     start: line.first()?.start else 0,
     end: line.last()?.end else 0,
-    before: Side(full, before, spectra, range),
-    after: Side(
-      full.reversed(),
-      after.map(sound => Sound { ..sound, full: sound.full.reversed() }),
-      spectra,
-      range,
-    ),
+    candidates: compared.map(sound => Candidate {
+      sound,
+      is_long: is_long(sound, spectra, range),
+      timbres: both_ends(sound.full, compared_frames).map(at => Timbre(spectra[at..at + 1], range)),
+    }),
     is_audible,
   }
+}
+
+// The first `count` items and the last, or all of them if there are no others.
+fn both_ends<T: Copy>(items: [T], count: Size) -> List<T> {
+  head = items.first_items(count)
+  head + items[head.size..].last_items(count)
 }
 
 // A room rings on at a beep's pitch, so a beep may seem longer than other short sounds.
@@ -78,48 +77,75 @@ fn could_be_word(sound: Sound, spectra: [Spectrum], range: Range) -> Bool {
   sound.held_ms >= shortest_word_ms and not is_beep(sound, spectra, range)
 }
 
-fn Side.new(line: [Size], sounds: [Sound], spectra: [Spectrum], range: Range) -> Side {
-  Side {
-    line: timbres_at(line.first_items(compared_frames), spectra, range),
-    candidates: sounds.map(sound => Candidate {
-      sound,
-      timbres: timbres_at(sound.full, spectra, range),
-    }),
+// The short sounds outside a take's line that the other take has too. The `doubtful` ones have no
+// twin. They only lie between words, or sound like the edge of the other's line, as a stray sound
+// may if that line has an extra word.
+pub data ShortWords { certain: List<Sound> = [], doubtful: List<Sound> = [] }
+
+// Returns the original's short words, and then the retake's.
+pub fn short_words(original: Outline, retake: Outline) -> (ShortWords, ShortWords) {
+  pairs = twins(retake.candidates, original.candidates)
+  original_spoken = Spoken(original, pairs.map(pair => pair.original))
+  retake_spoken = Spoken(retake, pairs.map(pair => pair.retake))
+  (original_spoken.short_words(retake_spoken), retake_spoken.short_words(original_spoken))
+}
+
+// A take's sounds from the first that's long or has a twin to the last, and what's on each side.
+data Spoken { inside: ShortWords, before: Side, after: Side }
+
+// One end of those sounds, and the short ones beyond it, the nearest first. Frames are listed
+// toward the line's middle, so those at its end run backward.
+data Side { line: List<Timbre>, candidates: List<Candidate> }
+
+// `twinned` has the indexes of the outline's candidates that have a twin.
+fn Spoken.new(outline: Outline, twinned: [Size]) -> Spoken {
+  all = outline.candidates
+  is_word = List.filled_by(all.size, i => all[i].is_long or twinned.has(i))
+
+  // If none is known to be a word, they all count as coming before the line.
+  from = is_word.find(true) else all.size
+  to = (is_word.find_last_where(known => known) else from - 1) + 1
+
+  var inside = ShortWords {}
+  for i in from..to {
+    sound = all[i].sound
+    if outline.start <= sound.start < outline.end { continue }
+
+    if is_word[i] { inside.certain.push(sound) } else { inside.doubtful.push(sound) }
+  }
+
+  line = all[from..to].flat_map(candidate => candidate.timbres)
+  Spoken {
+    inside,
+    before: Side {
+      line: copy line.first_items(compared_frames),
+      candidates: all[..from].reversed(),
+    },
+    after: Side {
+      line: line.last_items(compared_frames).reversed(),
+      candidates: all[to..].map(next => Candidate { ..next, timbres: next.timbres.reversed() }),
+    },
   }
 }
 
-fn timbres_at(indexes: [Size], spectra: [Spectrum], range: Range) -> List<Timbre> {
-  indexes.map(at => Timbre(spectra[at..at + 1], range))
-}
-
-// The short sounds outside a take's line that the other take has too. The `doubtful` ones only
-// sound like the edge of the other's line, as a stray sound may if that line has an extra word.
-pub data ShortWords { certain: List<Sound> = [], doubtful: List<Sound> = [] }
-
-pub fn short_words(own: Outline, other: Outline) -> ShortWords {
-  var words = ShortWords {}
-  words.add_side(own.before, other.before)
-  words.add_side(own.after, other.after)
+fn Spoken.short_words(self, other: Spoken) -> ShortWords {
+  var words = copy @inside
+  words.add_side(@before, other.before)
+  words.add_side(@after, other.after)
   words
 }
 
 fn ShortWords.add_side(edit self, own: Side, other: Side) {
-  in_line = count_in_line(own, other.line)
-  var next = 0
-  for i, candidate in own.candidates {
-    twin = other.candidates[next..].first_items(search_reach)
-      .find_where(theirs => mismatch(candidate.timbres, theirs.timbres) < same_word)
-    if twin is some(skipped) { next += skipped + 1 }
-
-    if twin is not none or (i < in_line and candidate.is_syllable()) {
+  for candidate in own.candidates[..count_in_line(own, other.line)] {
+    if is_syllable(candidate.sound) {
       @certain.push(candidate.sound)
-    } else if i < in_line {
+    } else {
       @doubtful.push(candidate.sound)
     }
   }
 }
 
-fn Candidate.is_syllable(self) -> Bool { @sound.held_ms > syllable_ms }
+fn is_syllable(sound: Sound) -> Bool { sound.held_ms > syllable_ms }
 
 // How many of the nearest short sounds are part of the other take's line, where they may be longer,
 // or have no pause beside them. They are if the lines match better with them than without.
@@ -130,7 +156,7 @@ fn count_in_line(own: Side, other_line: [Timbre]) -> Size {
     without = mismatch(line, other_line)
     line = candidate.timbres + line
     line.truncate(compared_frames)
-    leeway = if candidate.is_syllable() { syllable_leeway } else { 1.0 }
+    leeway = if is_syllable(candidate.sound) { syllable_leeway } else { 1.0 }
     if mismatch(line, other_line) >= leeway * without { return count }
   }
 
