@@ -447,6 +447,14 @@ test "a word that only one take has in the middle of the line is refused under a
     and overlaps(spot, which, boundaries[5] / 16, boundaries[11] / 16)
 }
 
+test "a word that's missing from the middle of a long line is refused under any limits" {
+  (head, tail) =
+    (read_script("Sori mesa lunis tade kosifa"), read_script("molane safi rotunas Seli mudara"))
+  original = on_set(head + read_script("lumo") + tail)
+  expect refusal(original, in_studio(head + tail), loosest) is some(:sounds_different(spot))
+    and overlaps(spot, :original, original.boundaries[27] / 16, original.boundaries[31] / 16)
+}
+
 test "another word in the middle of the line is refused under any limits" {
   retake = in_studio(read_script("Sori {each("Sumi", "kotu", "safi")} lunis"))
 
