@@ -108,3 +108,21 @@
 | short_words | loud_hiss | 360 | 21 | 1 | 0 | 18 |
 | short_words | voices | 328 | 6 | 1 | 0 | 65 |
 | short_words | rumble | 370 | 22 | 0 | 0 | 8 |
+| word_in_long_line | quiet_set | 255 | 5 | 1 | 139 | 0 |
+| word_in_long_line | quiet_set_44k | 288 | 7 | 1 | 104 | 0 |
+| word_in_long_line | quiet_set_48k | 277 | 5 | 0 | 118 | 0 |
+| word_in_long_line | small_room | 204 | 5 | 2 | 189 | 0 |
+| word_in_long_line | noisy_room_cut_close | 176 | 3 | 6 | 215 | 0 |
+| word_in_long_line | hall | 280 | 7 | 8 | 105 | 0 |
+| word_in_long_line | loud_hiss | 117 | 9 | 4 | 266 | 4 |
+| word_in_long_line | voices | 330 | 0 | 0 | 70 | 0 |
+| word_in_long_line | rumble | 221 | 6 | 1 | 169 | 3 |
+| slow_long_line | quiet_set | 400 | 0 | 0 | 0 | 0 |
+| slow_long_line | quiet_set_44k | 398 | 0 | 0 | 0 | 2 |
+| slow_long_line | quiet_set_48k | 398 | 0 | 0 | 0 | 2 |
+| slow_long_line | small_room | 385 | 10 | 0 | 0 | 5 |
+| slow_long_line | noisy_room_cut_close | 356 | 30 | 1 | 0 | 13 |
+| slow_long_line | hall | 206 | 111 | 0 | 0 | 83 |
+| slow_long_line | loud_hiss | 311 | 81 | 3 | 0 | 5 |
+| slow_long_line | voices | 391 | 3 | 0 | 0 | 6 |
+| slow_long_line | rumble | 310 | 69 | 3 | 0 | 18 |

@@ -32,6 +32,10 @@ pub type Trial =
   | late_soft_word
   // Both takes have up to five short words that stand alone, and maybe a line beside them.
   | short_words
+  // One take has an extra word of 300 ms or more, anywhere inside a line of twenty.
+  | word_in_long_line
+  // A line of twenty words is said at a pace that's near the limit throughout.
+  | slow_long_line
 
 // Returns the same takes whenever it's given the same seed. The words don't depend on the location.
 pub fn drawn_takes(trial: Trial, location: Location, seed: Int) -> Takes {
@@ -136,6 +140,20 @@ fn drawn_script(trial: Trial, end: LineEnd, edit rng: random.Rng) -> Script {
       }
 
       Script { odd: said, plain: said, truth: :fits }
+    }
+    :word_in_long_line => {
+      count = rng.between(1, 19)
+      (before, after) = (natural_line(edit rng, count), natural_line(edit rng, 20 - count))
+      word = full_word(edit rng)
+      Script {
+        odd: before + word + after,
+        plain: before + after,
+        truth: :extra(Stretch { from: before.size, to: before.size + word.size }),
+      }
+    }
+    :slow_long_line => {
+      long = natural_line(edit rng, words: 20)
+      Script { odd: paced(long, 0, long.size, percent: 120), plain: long, truth: :fits }
     }
   }
 }

@@ -20,6 +20,11 @@ test "on a quiet set, a full word that's dropped or added anywhere gets no marke
   expect drawn_takes(trial, :quiet_set, seed: each(0..40)).outcome() != :wrong
 }
 
+test "on a quiet set, a full word that's dropped or added anywhere in a long line is pointed to" {
+  set_time_limit(120s)
+  expect drawn_takes(:word_in_long_line, :quiet_set, seed: each(0..24)).outcome() == :right
+}
+
 test "a grunt that sounds like the start of the line is no extra word" {
   expect drawn_takes(:strays, :quiet_set, seed: each(9, 265)).outcome() == :right
 }
