@@ -66,7 +66,7 @@ Timed by hand, a five-second line at 48 kHz takes about 45 ms. An hour takes abo
 1. Every 10 ms or so, each take is measured in 20 mel bands. Each band is taken against its own peak and the noisier take's background, so gain, tone and room noise drop out (src/spectrum.stet, src/features.stet). The background is the steady noise under the line, even if the take is quieter around it (src/noise.stet).
 2. Each take is cut into sounds (src/sounds.stet). Breaths and short sounds outside the line are erased, unless the other take has the same short word (src/strays.stet, src/twins.stet), and the take is measured again.
 3. Dynamic time warping pairs the frames, with no regard for the limits, and either take may wait for the other's pause (src/warping.stet). The line's two ends, the ends of such a pause, and the moments where both takes change in the same way, are the *landmarks* (src/matching.stet).
-4. Each end of the line is warped again, with leave to skip some sound, to find a word that only one take has (src/words.stet).
+4. Each end of the line, and each part where one take says more, is warped again with leave to skip some sound, to find a word that only one take has (src/words.stet).
 5. Each landmark has to be heard within 40 ms of its place in the original. Either two landmarks make that impossible (src/conflicts.stet), or all of them are placed (src/placing.stet), and then thinned to markers (src/thinning.stet).
 
 ## What's proved
@@ -93,21 +93,23 @@ Everything about hearing is only tested: that the landmarks are the right moment
 **The tests use synthesized voices, and no real recording has been tried.** Every threshold was set on those voices, so try real sessions before relying on it.
 
 ### How often hearing goes wrong
-A sweep draws 400 lines for each kind of retake (bench/trials.stet) and each location of the original (bench/staging.stet), with limits of 75% and 130%. The lines have stops, soft onsets and words that run together. These are the wrong answers of 400, where a good retake is refused or a bad one gets markers:
+A sweep draws 400 lines for each kind of retake (bench/trials.stet) and each location of the original (bench/staging.stet), with limits of 75% and 130%. The lines have stops, soft onsets and words that run together, and most have two to seven words. These are the wrong answers of 400, where a good retake is refused or a bad one gets markers:
 
 | Retake | Quiet set | Quiet, 48 kHz | Small room | Hall | Voices | Hiss | Rumble |
 |-|-:|-:|-:|-:|-:|-:|-:|
 | Good | 0 | 0 | 3 | 22 | 13 | 0 | 2 |
 | Good, with stray sounds | 0 | 1 | 8 | 108 | 72 | 0 | 3 |
-| Good, with short words that stand alone | 1 | 1 | 37 | 100 | 65 | 18 | 8 |
-| Good, with an end word 18 dB softer | 12 | 7 | 15 | 22 | 23 | 3 | 3 |
+| Good, with short words that stand alone | 1 | 1 | 37 | 101 | 67 | 18 | 8 |
+| Good, of twenty words at a strained pace | 0 | 2 | 5 | 83 | 6 | 5 | 18 |
+| Good, with an end word 18 dB softer | 12 | 7 | 15 | 23 | 24 | 3 | 3 |
 | That soft word is 600 ms out | 24 | 21 | 59 | 62 | 110 | 380 | 312 |
 | An end word lingers | 0 | 0 | 0 | 2 | 1 | 2 | 9 |
 | A pause of 300 ms or more | 0 | 0 | 0 | 0 | 4 | 2 | 1 |
 | A full end word is dropped or added | 0 | 0 | 0 | 2 | 1 | 36 | 44 |
 | The same, under 300 ms | 59 | 52 | 53 | 79 | 105 | 168 | 182 |
 | A full middle word is dropped or added | 1 | 0 | 0 | 1 | 0 | 1 | 3 |
-| Another middle word, with the same rhythm | 63 | 49 | 68 | 30 | 23 | 116 | 78 |
+| The same, in a line of twenty words | 0 | 0 | 0 | 0 | 0 | 3 | 2 |
+| Another middle word, with the same rhythm | 62 | 49 | 68 | 30 | 23 | 116 | 77 |
 | Another line, with the same rhythm | 14 | 6 | 14 | 3 | 3 | 25 | 12 |
 
 Background voices are 20 dB below the line, hiss 5 and rumble 10, and the hall rings for half a second. All but one column is at 16 kHz.

@@ -274,11 +274,11 @@ fn is_clear_change(partners: [Partner], at: Size) -> Bool {
     and partners[at + 1..].first_items(landmark_spacing).all(other => other.change <= change)
 }
 
-// Returns a word near either end of the line that only one take has.
+// Returns a word that only one take has.
 pub fn Matching.lone_word(self) -> Spot? {
   claim if result is some(spot) { @holds(spot) }
 
-  word = try words.lone_word(@retake, @original, @usual_difference())
+  word = try words.lone_word(@retake, @original, @path, @usual_difference())
   Spot { start: @moments(word.first), end: @moments(word.last) }
 }
 

@@ -1,4 +1,4 @@
-// Looks at both ends of a line for a word that only one take has.
+// Looks for a word that only one take has, at both ends of a line and wherever one take says more.
 //
 // The main path has to pair every frame, so it smears such a word over the sounds beside it. Here
 // the takes are warped again, and a run of frames is left out if that's cheaper than pairing it.
@@ -8,6 +8,12 @@ import ./warping { Pair }
 
 // How many frames of sound are compared at each end, which is about three seconds of speech.
 const end_frames = 250
+
+// Inside the line, a word is looked for where one take goes through this many more frames of sound
+// than the other, within this many steps of the main path. As many steps again are compared on each
+// side.
+const least_surplus = 15
+const surplus_steps = 60
 
 // A sound is held once this many frames differ by less than `held_difference`. The rest of it isn't
 // compared, so that lingering doesn't look like saying more.
@@ -47,42 +53,98 @@ pub spec fn Word.runs_forward(self) -> Bool {
   @first.retake <= @last.retake and @first.original <= @last.original
 }
 
-// Returns a word near either end of the line that only one take has. `usual_difference` is the
+// Returns a word that only one take has. `path` is the main path, and `usual_difference` is the
 // difference between frames that do match.
-pub fn lone_word(retake: [Frame], original: [Frame], usual_difference: F32) -> Word? {
+pub fn lone_word(retake: [Frame], original: [Frame], path: [Pair], usual_difference: F32) -> Word? {
   claim if result is some(word) { word.runs_forward() }
 
-  frame_cost = leaving_cost + usual_difference
-  least_frames = if usual_difference > doubtful_difference {
-    least_frames_in_doubt
-  } else {
-    least_loud_frames
-  }
-
+  var guess: Word? = none
   for end in [End.last, :first] {
     (retake_sounds, original_sounds) = (sounds_toward(end, retake), sounds_toward(end, original))
-    if retake_sounds.is_empty() or original_sounds.is_empty() { return none }
-
-    found = gaps(retake_sounds, original_sounds, frame_cost).filter_map(gap => {
-      (gap, try word_in(gap, end, retake_sounds, original_sounds, least_frames))
-    })
-
     whole = Pair { retake: retake_sounds.size, original: original_sounds.size }
-    for (gap, word) in found {
+    for (gap, word) in words_left_out(end, retake_sounds, original_sounds, usual_difference) {
       // The far side may be where the comparison was cut off. If it's the line's other end, then
       // it's looked at from there.
       is_far = gap.from == start
 
       // Heard backward, an echo between two words rises like a word.
       may_be_echo = end is :first and gap.to != whole
+      if is_far or may_be_echo { continue }
 
-      // If each take has a word there, they only match poorly, as they may in a hall.
-      has_counterpart = found.any(((other, _)) => other.to == gap.from or other.from == gap.to)
-      if not (is_far or may_be_echo or has_counterpart) { return word }
+      // Where it was cut off in a word that only one take has, the gap may fall on the word before.
+      is_cut_off = max(whole.retake, whole.original) == end_frames
+      if gap.to == whole or not is_cut_off { return word }
+
+      guess = guess else word
+    }
+  }
+
+  inner_word(retake, original, path, usual_difference) else guess
+}
+
+fn inner_word(retake: [Frame], original: [Frame], path: [Pair], usual_difference: F32) -> Word? {
+  claim if result is some(word) { word.runs_forward() }
+
+  for step in uneven_steps(retake, original, path) {
+    from = path[max(step - surplus_steps, 0)]
+    to = path[min(step + 2 * surplus_steps, path.size - 1)]
+    retake_sounds = sounds_between(from.retake, to.retake, retake)
+    original_sounds = sounds_between(from.original, to.original, original)
+    whole = Pair { retake: retake_sounds.size, original: original_sounds.size }
+    for (gap, word) in words_left_out(:last, retake_sounds, original_sounds, usual_difference) {
+      // The comparison is cut off on both sides.
+      if gap.from != start and gap.to != whole { return word }
     }
   }
 
   none
+}
+
+// Returns the first step of each run of the path in which one take has a surplus of sound. Runs
+// overlap by half, so that a word lies inside one of them.
+fn uneven_steps(retake: [Frame], original: [Frame], path: [Pair]) -> List<Int> {
+  // A take that's slow throughout says no more for that, so both are brought to their mean pace.
+  (retake_total, original_total) = (sound_count(retake), sound_count(original))
+  least = least_surplus * (retake_total + original_total) / 2
+
+  var steps = List<Int>()
+  for step in 0..path.size by surplus_steps / 2 {
+    (from, to) = (path[step], path[min(step + surplus_steps, path.size - 1)])
+    surplus = sound_count(retake[from.retake..to.retake]) * original_total
+      - sound_count(original[from.original..to.original]) * retake_total
+    if surplus.abs() > least { steps.push(step) }
+  }
+
+  steps
+}
+
+fn sound_count(frames: [Frame]) -> Int { frames.count(frame => not frame.is_silent()) }
+
+// Warps two runs of sounds onto each other, and returns each word that's left out, from the last
+// on.
+fn words_left_out(
+  end: End,
+  retake: [Sound],
+  original: [Sound],
+  usual_difference: F32,
+) -> List<(Gap, Word)> {
+  claim every found in result { found.1.runs_forward() }
+
+  if retake.is_empty() or original.is_empty() { return [] }
+
+  least_frames = if usual_difference > doubtful_difference {
+    least_frames_in_doubt
+  } else {
+    least_loud_frames
+  }
+
+  found = gaps(retake, original, leaving_cost + usual_difference)
+    .filter_map(gap => { (gap, try word_in(gap, end, retake, original, least_frames)) })
+
+  // If each take has a word there, they only match poorly, as they may in a hall.
+  found.filter(((gap, _)) => {
+    not found.any(((other, _)) => other.to == gap.from or other.from == gap.to)
+  })
 }
 
 type End = first | last
@@ -96,7 +158,7 @@ fn sounds_toward(end: End, frames: [Frame]) -> List<Sound> {
   var sounds = List<Sound>()
   for step in 0..frames.size {
     at = if end is :first { step } else { frames.size - 1 - step }
-    if frames[at].is_silent() or is_held(frames, at) { continue }
+    if not is_compared(frames, at) { continue }
 
     sounds.push(Sound { at, frame: if end is :first { frames[at].backward() } else { frames[at] } })
     if sounds.size == end_frames { break }
@@ -104,6 +166,19 @@ fn sounds_toward(end: End, frames: [Frame]) -> List<Sound> {
 
   sounds.reverse()
   sounds
+}
+
+fn sounds_between(from: Size, to: Size, frames: [Frame]) -> List<Sound> {
+  var sounds = List<Sound>()
+  for at in from..to {
+    if is_compared(frames, at) { sounds.push(Sound { at, frame: frames[at] }) }
+  }
+
+  sounds
+}
+
+fn is_compared(frames: [Frame], at: Size) -> Bool {
+  not frames[at].is_silent() and not is_held(frames, at)
 }
 
 fn is_held(frames: [Frame], at: Size) -> Bool {
