@@ -55,6 +55,17 @@ fn files_get_the_same_answers_as_the_demo() {
 }
 
 #[test]
+fn a_retake_that_just_misses_a_limit_is_not_said_to_need_that_limit() {
+    let pace = |length| speak(&[length; 120], 0.3, 180.0, 8000);
+    let (brisk, slow) = (saved("brisk", &pace(0.25)), saved("slow", &pace(0.251)));
+
+    let advice = run(&["100", "100", &brisk, &slow]).unwrap_err();
+    assert!(advice.ends_with("It would need 99%.\n"), "{advice}");
+    let advice = run(&["100", "100", &slow, &brisk]).unwrap_err();
+    assert!(advice.ends_with("It would need 101%.\n"), "{advice}");
+}
+
+#[test]
 fn takes_at_different_rates_are_refused() {
     let original = saved("at_16000", &speak(&LINE, 0.6, 180.0, 16_000));
     let retake = saved("at_8000", &speak(&LINE, 0.6, 180.0, 8000));
