@@ -50,11 +50,18 @@ fn advice(refusal: &Refusal, rate: u32) -> String {
             seconds(spot.end.original, rate),
         )
     };
-    let needs = |spot: &Spot| format!("It would need {:.0}%.", percent(&spot.start, &spot.end));
+    // The percentage is rounded away from the limit, to one that would really hold the spot.
+    let needs = |spot: &Spot, round: fn(f64) -> f64| {
+        format!("It would need {}%.", round(percent(&spot.start, &spot.end)))
+    };
 
     match refusal {
-        Refusal::TooLong(spot) => format!("The retake drags {}. {}", place(spot), needs(spot)),
-        Refusal::TooShort(spot) => format!("The retake rushes {}. {}", place(spot), needs(spot)),
+        Refusal::TooLong(spot) => {
+            format!("The retake drags {}. {}", place(spot), needs(spot, f64::floor))
+        }
+        Refusal::TooShort(spot) => {
+            format!("The retake rushes {}. {}", place(spot), needs(spot, f64::ceil))
+        }
         Refusal::SoundsDifferent(spot) => format!("The retake sounds different {}.", place(spot)),
         Refusal::NoSpeech(_) | Refusal::BadSample { .. } => {
             format!("Check the recording: {refusal}.")
