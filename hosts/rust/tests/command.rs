@@ -75,6 +75,20 @@ fn takes_at_different_rates_are_refused() {
     );
 }
 
+#[cfg(unix)]
+#[test]
+fn a_file_whose_name_is_not_utf8_is_read() {
+    use std::{ffi::OsStr, os::unix::ffi::OsStrExt, path::Path};
+
+    let plain = saved("cafe", &speak(&LINE, 0.6, 180.0, 8000));
+    let latin1 = Path::new(&plain).with_file_name(OsStr::from_bytes(b"caf\xe9.wav"));
+    std::fs::copy(&plain, &latin1).unwrap();
+
+    let mut command = Command::new(env!("CARGO_BIN_EXE_fit"));
+    let output = command.args(["80", "125", &plain]).arg(latin1).output().unwrap();
+    assert!(output.status.success(), "{output:?}");
+}
+
 #[test]
 fn integer_samples_are_read_from_the_first_channel() {
     let samples = |channels, bits, data: &[u8]| {
