@@ -29,6 +29,10 @@ test "a grunt that sounds like the start of the line is no extra word" {
   expect drawn_takes(:strays, :quiet_set, seed: each(9, 265)).outcome() == :right
 }
 
+test "a grunt that sounds like a last syllable that stands apart is no extra word" {
+  expect drawn_takes(:strays, :quiet_set, seed: each(858, 2379)).outcome() == :right
+}
+
 test "a dark first word is lined up, though it barely clears the noise" {
   expect drawn_takes(:good, each(Location.loud_hiss, :rumble), seed: 305).outcome() == :right
 }
