@@ -99,7 +99,7 @@ A sweep draws 400 lines for each kind of retake (bench/trials.stet) and each loc
 |-|-:|-:|-:|-:|-:|-:|-:|
 | Good | 0 | 0 | 3 | 22 | 13 | 0 | 2 |
 | Good, with stray sounds | 0 | 1 | 8 | 108 | 72 | 0 | 3 |
-| Good, with short words that stand alone | 1 | 1 | 37 | 101 | 67 | 18 | 8 |
+| Good, with short words that stand alone | 1 | 0 | 34 | 94 | 66 | 17 | 8 |
 | Good, of twenty words at a strained pace | 0 | 2 | 5 | 83 | 6 | 5 | 18 |
 | Good, with an end word 18 dB softer | 12 | 7 | 15 | 23 | 24 | 3 | 3 |
 | That soft word is 600 ms out | 24 | 21 | 59 | 62 | 110 | 380 | 312 |
@@ -115,7 +115,7 @@ A sweep draws 400 lines for each kind of retake (bench/trials.stet) and each loc
 Background voices are 20 dB below the line, hiss 5 and rumble 10, and the hall rings for half a second. All but one column is at 16 kHz.
 
 [bench/rates.md](bench/rates.md) has all the counts. An answer is `right` if the markers put every clear edge of a vowel within 40 ms, or the refusal has the right reason and its spot reaches the fault. It's `near` if they miss by up to 100 ms, and `far` beyond that. A `misnamed` refusal has the wrong reason.
-- No retake in the first row is `far` out of sync. In a hall about 1 in 3 is `near`, and elsewhere at most 6 of 400. With stray sounds or short words, at most 1 of 400 is `far`.
+- No retake in the first row is `far` out of sync. In a hall about 1 in 3 is `near`, and elsewhere at most 6 of 400. In the next three rows, at most 4 of 400 are `far`.
 - A 0 doesn't mean never. Of 3,000 lines on the quiet set, 1 good retake is refused, 2 with stray sounds are, and 3 with a full end word in only one take get markers.
 - Of twelve good retakes of an hour of natural speech, all are in sync throughout. With only six consonants and no pauses, one of twelve is refused, since one misheard syllable is enough.
 

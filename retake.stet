@@ -180,20 +180,22 @@ fn match_lines(
   original_outline = Outline(original, range_in(:original, original), rate)
   retake_outline = Outline(retake, range_in(:retake, retake), rate)
   (original_words, retake_words) = short_words(original_outline, retake_outline)
-  original_outline.erase_strays(edit original, original_words.certain + original_words.doubtful)
-  retake_outline.erase_strays(edit retake, retake_words.certain + retake_words.doubtful)
+  original_outline.erase_strays(edit original, original_words.certain + original_words.uncertain())
+  retake_outline.erase_strays(edit retake, retake_words.certain + retake_words.uncertain())
   matched = match_spectra(original, retake, rate)
 
+  likely = original_words.likely + retake_words.likely
   doubtful = original_words.doubtful + retake_words.doubtful
-  if doubtful.is_empty() { return matched }
+  if likely.is_empty() and doubtful.is_empty() { return matched }
 
-  // The doubtful words were strays too if the takes only have the same words without them, or if
-  // more is then missing than they could make up.
+  // The uncertain words were strays too if the takes only have the same words without them. If all
+  // are doubtful, they also were if more is then missing than they could make up.
   original_outline.erase_strays(edit original, original_words.certain)
   retake_outline.erase_strays(edit retake, retake_words.certain)
   bare = match_spectra(original, retake, rate) catch _ { return matched }
   word = bare.lone_word() else return if matched.lone_word() is none { matched } else { bare }
-  if surplus(word).abs() * 1000 / rate > doubtful.sum(sound => sound.ms) { bare } else { matched }
+  is_more_missing = surplus(word).abs() * 1000 / rate > doubtful.sum(sound => sound.ms)
+  if likely.is_empty() and is_more_missing { bare } else { matched }
 }
 
 // The takes are measured anew, since what was erased from them may have set a band's peak.

@@ -13,7 +13,7 @@
 | strays | quiet_set_44k | 400 | 0 | 0 | 0 | 0 |
 | strays | quiet_set_48k | 398 | 1 | 0 | 0 | 1 |
 | strays | small_room | 387 | 5 | 0 | 0 | 8 |
-| strays | noisy_room_cut_close | 390 | 6 | 0 | 0 | 4 |
+| strays | noisy_room_cut_close | 391 | 6 | 0 | 0 | 3 |
 | strays | hall | 200 | 92 | 0 | 0 | 108 |
 | strays | loud_hiss | 400 | 0 | 0 | 0 | 0 |
 | strays | voices | 328 | 0 | 0 | 0 | 72 |
@@ -101,12 +101,12 @@
 | late_soft_word | rumble | 83 | 0 | 0 | 5 | 312 |
 | short_words | quiet_set | 399 | 0 | 0 | 0 | 1 |
 | short_words | quiet_set_44k | 400 | 0 | 0 | 0 | 0 |
-| short_words | quiet_set_48k | 399 | 0 | 0 | 0 | 1 |
-| short_words | small_room | 350 | 12 | 1 | 0 | 37 |
-| short_words | noisy_room_cut_close | 324 | 19 | 1 | 0 | 56 |
-| short_words | hall | 135 | 164 | 0 | 0 | 101 |
-| short_words | loud_hiss | 360 | 21 | 1 | 0 | 18 |
-| short_words | voices | 326 | 6 | 1 | 0 | 67 |
+| short_words | quiet_set_48k | 399 | 0 | 1 | 0 | 0 |
+| short_words | small_room | 351 | 13 | 2 | 0 | 34 |
+| short_words | noisy_room_cut_close | 324 | 20 | 4 | 0 | 52 |
+| short_words | hall | 136 | 169 | 1 | 0 | 94 |
+| short_words | loud_hiss | 361 | 21 | 1 | 0 | 17 |
+| short_words | voices | 327 | 6 | 1 | 0 | 66 |
 | short_words | rumble | 370 | 22 | 0 | 0 | 8 |
 | word_in_long_line | quiet_set | 399 | 0 | 0 | 1 | 0 |
 | word_in_long_line | quiet_set_44k | 397 | 0 | 1 | 2 | 0 |
@@ -121,7 +121,7 @@
 | slow_long_line | quiet_set_44k | 398 | 0 | 0 | 0 | 2 |
 | slow_long_line | quiet_set_48k | 398 | 0 | 0 | 0 | 2 |
 | slow_long_line | small_room | 385 | 10 | 0 | 0 | 5 |
-| slow_long_line | noisy_room_cut_close | 356 | 30 | 1 | 0 | 13 |
+| slow_long_line | noisy_room_cut_close | 357 | 30 | 1 | 0 | 12 |
 | slow_long_line | hall | 206 | 111 | 0 | 0 | 83 |
 | slow_long_line | loud_hiss | 311 | 81 | 3 | 0 | 5 |
 | slow_long_line | voices | 391 | 3 | 0 | 0 | 6 |

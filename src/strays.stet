@@ -77,17 +77,28 @@ fn could_be_word(sound: Sound, spectra: [Spectrum], range: Range) -> Bool {
   sound.held_ms >= shortest_word_ms and not is_beep(sound, spectra, range)
 }
 
-// The short sounds outside a take's line that the other take has too. The `doubtful` ones have no
-// twin. They only lie between words, or sound like the edge of the other's line, as a stray sound
-// may if that line has an extra word.
-pub data ShortWords { certain: List<Sound> = [], doubtful: List<Sound> = [] }
+// The short sounds outside a take's line that the other take has too. A `likely` one has its twin
+// inside the other's line, as a stray sound may if that line's last syllable stands apart. The
+// `doubtful` ones have no twin. They only lie between words, or sound like the edge of the other's
+// line, as a stray sound may if that line has an extra word.
+pub data ShortWords {
+  certain: List<Sound> = [],
+  likely: List<Sound> = [],
+  doubtful: List<Sound> = [],
+}
+
+pub fn ShortWords.uncertain(self) -> List<Sound> { @likely + @doubtful }
 
 // Returns the original's short words, and then the retake's.
 pub fn short_words(original: Outline, retake: Outline) -> (ShortWords, ShortWords) {
   pairs = twins(retake.candidates, original.candidates)
-  original_spoken = Spoken(original, pairs.map(pair => pair.original))
-  retake_spoken = Spoken(retake, pairs.map(pair => pair.retake))
+  original_spoken = Spoken(original, retake, Map.of(pairs, pair => (pair.original, pair.retake)))
+  retake_spoken = Spoken(retake, original, Map.of(pairs, pair => (pair.retake, pair.original)))
   (original_spoken.short_words(retake_spoken), retake_spoken.short_words(original_spoken))
+}
+
+fn Outline.has_in_line(self, index: Size) -> Bool {
+  @start <= @candidates[index].sound.start < @end
 }
 
 // A take's sounds from the first that's long or has a twin to the last, and what's on each side.
@@ -97,10 +108,10 @@ data Spoken { inside: ShortWords, before: Side, after: Side }
 // toward the line's middle, so those at its end run backward.
 data Side { line: List<Timbre>, candidates: List<Candidate> }
 
-// `twinned` has the indexes of the outline's candidates that have a twin.
-fn Spoken.new(outline: Outline, twinned: [Size]) -> Spoken {
+// `twin_of` goes from the indexes of the outline's candidates to those of the other's.
+fn Spoken.new(outline: Outline, other: Outline, twin_of: Map<Size, Size>) -> Spoken {
   all = outline.candidates
-  is_word = List.filled_by(all.size, i => all[i].is_long or twinned.has(i))
+  is_word = List.filled_by(all.size, i => all[i].is_long or twin_of.has(i))
 
   // If none is known to be a word, they all count as coming before the line.
   from = is_word.find(true) else all.size
@@ -108,10 +119,14 @@ fn Spoken.new(outline: Outline, twinned: [Size]) -> Spoken {
 
   var inside = ShortWords {}
   for i in from..to {
-    sound = all[i].sound
-    if outline.start <= sound.start < outline.end { continue }
+    if outline.has_in_line(i) { continue }
 
-    if is_word[i] { inside.certain.push(sound) } else { inside.doubtful.push(sound) }
+    sound = all[i].sound
+    match twin_of.get(i) {
+      some(twin) if other.has_in_line(twin) => inside.likely.push(sound)
+      some(_) => inside.certain.push(sound)
+      none => inside.doubtful.push(sound)
+    }
   }
 
   line = all[from..to].flat_map(candidate => candidate.timbres)
