@@ -126,3 +126,12 @@
 | slow_long_line | loud_hiss | 311 | 81 | 3 | 0 | 5 |
 | slow_long_line | voices | 391 | 3 | 0 | 0 | 6 |
 | slow_long_line | rumble | 310 | 69 | 3 | 0 | 18 |
+| held_consonant | quiet_set | 369 | 0 | 0 | 5 | 26 |
+| held_consonant | quiet_set_44k | 301 | 0 | 0 | 18 | 81 |
+| held_consonant | quiet_set_48k | 297 | 0 | 0 | 19 | 84 |
+| held_consonant | small_room | 250 | 0 | 0 | 26 | 124 |
+| held_consonant | noisy_room_cut_close | 48 | 0 | 2 | 6 | 344 |
+| held_consonant | hall | 290 | 0 | 1 | 24 | 85 |
+| held_consonant | loud_hiss | 57 | 0 | 0 | 2 | 341 |
+| held_consonant | voices | 187 | 0 | 0 | 85 | 128 |
+| held_consonant | rumble | 139 | 0 | 0 | 3 | 258 |

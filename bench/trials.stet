@@ -36,6 +36,8 @@ pub type Trial =
   | word_in_long_line
   // A line of twenty words is said at a pace that's near the limit throughout.
   | slow_long_line
+  // One take holds a consonant at either end of the line for 800 ms longer.
+  | held_consonant
 
 // Returns the same takes whenever it's given the same seed. The words don't depend on the location.
 pub fn drawn_takes(trial: Trial, location: Location, seed: Int) -> Takes {
@@ -154,6 +156,15 @@ fn drawn_script(trial: Trial, end: LineEnd, edit rng: random.Rng) -> Script {
     :slow_long_line => {
       long = natural_line(edit rng, words: 20)
       Script { odd: paced(long, 0, long.size, percent: 120), plain: long, truth: :fits }
+    }
+    :held_consonant => {
+      letter = "lmnsS"[rng.below(5)]
+      (odd, at) = joined_at(end, line, [Phone { letter, ms: 900 }], pause_ms: 0)
+      Script {
+        odd,
+        plain: joined_at(end, line, [Phone { letter, ms: 100 }], pause_ms: 0).0,
+        truth: :drags(Stretch { from: at, to: at + 1 }),
+      }
     }
   }
 }

@@ -33,6 +33,10 @@ test "a grunt that sounds like a last syllable that stands apart is no extra wor
   expect drawn_takes(:strays, :quiet_set, seed: each(858, 2379)).outcome() == :right
 }
 
+test "a last hum that's held gets no markers, though it outlasts the quiet around the line" {
+  expect drawn_takes(:held_consonant, :quiet_set, seed: 79).outcome() == :right
+}
+
 test "a dark first word is lined up, though it barely clears the noise" {
   expect drawn_takes(:good, each(Location.loud_hiss, :rumble), seed: 305).outcome() == :right
 }
