@@ -98,12 +98,13 @@ A sweep draws 400 lines for each kind of retake (bench/trials.stet) and each loc
 | Retake | Quiet set | Quiet, 48 kHz | Small room | Hall | Voices | Hiss | Rumble |
 |-|-:|-:|-:|-:|-:|-:|-:|
 | Good | 0 | 0 | 3 | 22 | 13 | 0 | 2 |
-| Good, with stray sounds | 0 | 1 | 8 | 108 | 72 | 0 | 3 |
-| Good, with short words that stand alone | 1 | 0 | 34 | 94 | 66 | 17 | 8 |
+| Good, with stray sounds | 0 | 1 | 8 | 108 | 73 | 0 | 3 |
+| Good, with short words that stand alone | 1 | 0 | 34 | 94 | 65 | 17 | 8 |
 | Good, of twenty words at a strained pace | 0 | 2 | 5 | 83 | 6 | 5 | 18 |
 | Good, with an end word 18 dB softer | 12 | 7 | 15 | 23 | 24 | 3 | 3 |
 | That soft word is 600 ms out | 24 | 21 | 59 | 62 | 110 | 380 | 312 |
 | An end word lingers | 0 | 0 | 0 | 2 | 1 | 2 | 9 |
+| An end consonant is held | 11 | 70 | 117 | 72 | 112 | 341 | 258 |
 | A pause of 300 ms or more | 0 | 0 | 0 | 0 | 4 | 2 | 1 |
 | A full end word is dropped or added | 0 | 0 | 0 | 2 | 1 | 36 | 44 |
 | The same, under 300 ms | 59 | 52 | 53 | 79 | 105 | 168 | 182 |

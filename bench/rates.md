@@ -16,7 +16,7 @@
 | strays | noisy_room_cut_close | 391 | 6 | 0 | 0 | 3 |
 | strays | hall | 200 | 92 | 0 | 0 | 108 |
 | strays | loud_hiss | 400 | 0 | 0 | 0 | 0 |
-| strays | voices | 328 | 0 | 0 | 0 | 72 |
+| strays | voices | 327 | 0 | 0 | 0 | 73 |
 | strays | rumble | 395 | 1 | 1 | 0 | 3 |
 | lingering | quiet_set | 400 | 0 | 0 | 0 | 0 |
 | lingering | quiet_set_44k | 400 | 0 | 0 | 0 | 0 |
@@ -85,7 +85,7 @@
 | soft_word | quiet_set_44k | 358 | 26 | 3 | 0 | 13 |
 | soft_word | quiet_set_48k | 367 | 25 | 1 | 0 | 7 |
 | soft_word | small_room | 324 | 61 | 0 | 0 | 15 |
-| soft_word | noisy_room_cut_close | 297 | 82 | 2 | 0 | 19 |
+| soft_word | noisy_room_cut_close | 298 | 83 | 2 | 0 | 17 |
 | soft_word | hall | 247 | 126 | 4 | 0 | 23 |
 | soft_word | loud_hiss | 302 | 94 | 1 | 0 | 3 |
 | soft_word | voices | 321 | 53 | 2 | 0 | 24 |
@@ -94,10 +94,10 @@
 | late_soft_word | quiet_set_44k | 366 | 0 | 0 | 4 | 30 |
 | late_soft_word | quiet_set_48k | 376 | 0 | 0 | 3 | 21 |
 | late_soft_word | small_room | 340 | 0 | 0 | 1 | 59 |
-| late_soft_word | noisy_room_cut_close | 263 | 0 | 2 | 6 | 129 |
+| late_soft_word | noisy_room_cut_close | 265 | 0 | 2 | 5 | 128 |
 | late_soft_word | hall | 326 | 0 | 1 | 11 | 62 |
 | late_soft_word | loud_hiss | 17 | 0 | 0 | 3 | 380 |
-| late_soft_word | voices | 282 | 0 | 0 | 8 | 110 |
+| late_soft_word | voices | 281 | 0 | 0 | 9 | 110 |
 | late_soft_word | rumble | 83 | 0 | 0 | 5 | 312 |
 | short_words | quiet_set | 399 | 0 | 0 | 0 | 1 |
 | short_words | quiet_set_44k | 400 | 0 | 0 | 0 | 0 |
@@ -106,7 +106,7 @@
 | short_words | noisy_room_cut_close | 324 | 20 | 4 | 0 | 52 |
 | short_words | hall | 136 | 169 | 1 | 0 | 94 |
 | short_words | loud_hiss | 361 | 21 | 1 | 0 | 17 |
-| short_words | voices | 327 | 6 | 1 | 0 | 66 |
+| short_words | voices | 328 | 6 | 1 | 0 | 65 |
 | short_words | rumble | 370 | 22 | 0 | 0 | 8 |
 | word_in_long_line | quiet_set | 399 | 0 | 0 | 1 | 0 |
 | word_in_long_line | quiet_set_44k | 397 | 0 | 1 | 2 | 0 |
@@ -126,12 +126,12 @@
 | slow_long_line | loud_hiss | 311 | 81 | 3 | 0 | 5 |
 | slow_long_line | voices | 391 | 3 | 0 | 0 | 6 |
 | slow_long_line | rumble | 310 | 69 | 3 | 0 | 18 |
-| held_consonant | quiet_set | 369 | 0 | 0 | 5 | 26 |
-| held_consonant | quiet_set_44k | 301 | 0 | 0 | 18 | 81 |
-| held_consonant | quiet_set_48k | 297 | 0 | 0 | 19 | 84 |
-| held_consonant | small_room | 250 | 0 | 0 | 26 | 124 |
-| held_consonant | noisy_room_cut_close | 48 | 0 | 2 | 6 | 344 |
-| held_consonant | hall | 290 | 0 | 1 | 24 | 85 |
+| held_consonant | quiet_set | 385 | 0 | 0 | 4 | 11 |
+| held_consonant | quiet_set_44k | 322 | 0 | 0 | 16 | 62 |
+| held_consonant | quiet_set_48k | 314 | 0 | 0 | 16 | 70 |
+| held_consonant | small_room | 257 | 0 | 0 | 26 | 117 |
+| held_consonant | noisy_room_cut_close | 49 | 0 | 2 | 5 | 344 |
+| held_consonant | hall | 304 | 0 | 1 | 23 | 72 |
 | held_consonant | loud_hiss | 57 | 0 | 0 | 2 | 341 |
-| held_consonant | voices | 187 | 0 | 0 | 85 | 128 |
+| held_consonant | voices | 204 | 0 | 0 | 84 | 112 |
 | held_consonant | rumble | 139 | 0 | 0 | 3 | 258 |

@@ -25,6 +25,9 @@ const softest_share = 0.005
 // such as distant voices comes and goes.
 const murmur_margin = 6.0
 
+// The power of a held sound varies by no more than this factor.
+const held_spread = 3.0
+
 // A breath may swell to this many times the softest speech.
 const breath_swell = 6.0
 
@@ -92,9 +95,16 @@ fn softest_speech(powers: [F64]) -> F64 {
   loud = powers.filter(power => power >= least_loud)
   usual = loud.sum(power => min(power, loudest_share * strongest)) / F64(loud.size)
 
-  lulls = powers.chunks(syllable_frames / 2).filter(part => part.all(power => power < least_loud))
+  // A murmur comes and goes, so a level that's held is a soft sound of the line, such as a hum.
+  lulls = powers.chunks(syllable_frames / 2)
+    .filter(part => part.all(power => power < least_loud) and not is_held(part))
   murmur = median(lulls.flat_map(part => copy part))
   max(softest_share * usual, min(murmur_margin * murmur, least_loud))
+}
+
+fn is_held(powers: [F64]) -> Bool {
+  level = powers.min() else 0.0
+  level > 0.0 and powers.all(power => power <= held_spread * level)
 }
 
 // It's 0 if there are no powers.
