@@ -1,10 +1,24 @@
 # Notes
 
 ## Open questions
-Hearing misses every rule about it now and then, and README.md says how often. In three places it misses often even on a quiet set, because two rules pull against each other. Which should win?
+Hearing misses every rule about it now and then, and README.md says how often. In four places it misses often even on a quiet set, because two rules pull against each other. Which should win?
 - Rule 10 against rule 4: one word said for another, with the same rhythm, gets markers in up to 1 line of 6. Comparing more strictly refuses good retakes, first among background voices. For now rule 4 wins.
 - Rule 10 against rule 11: an end word of under 300 ms that only one take has gets markers in up to 1 line of 7, mostly because it's taken for a stray sound. Keeping more such words lets stray sounds in a small room cost good retakes. For now rule 11 wins.
 - Rule 14 against rule 12: an end word that's said 18 dB softer isn't held to the limits in about 1 line of 16, mostly because dark vowels put it low enough to be taken for a breath. For now rule 12 wins.
+- Rule 3 against rule 12: a retake that holds its first or last consonant for 800 ms too long gets markers in up to 1 line of 6, mostly where an "s" or a "sh" is as soft as a breath. In noise that hides the consonant, most do. For now rule 12 wins.
+
+No rule says what these should get, and each is often refused for now. Should they be fitted? The counts are refusals of 200 good retakes on a quiet set.
+- One word is 12 dB softer in just one take: 50, or 78 at an end of the line.
+- One take has a sound in a pause inside the line. A footstep of 100 ms costs 159, and a breath that's 18 dB down costs 98.
+- A clap of 80 ms before the line is far louder than it. At 15 dB louder it costs 1, and at 20 dB 73. At 30 dB it costs 102, and 4 more get markers that are far out of sync.
+- One take is clipped at a fifth of its peak: 10, or 133 at a twentieth.
+
+These are refused though rule 4, 6 or 7 says otherwise. Is that acceptable?
+- The original is cut so close that the line can't be squeezed into it, even by less than 40 ms. Fitting it would take a marker outside the original, against rule 1.
+- A take is one syllable with no quiet around it: 20 of 200. A bare vowel has no background to stand out from.
+- The original peaks at just 30 steps of its integer samples, which is 61 dB below full scale in 16 bits: 26 of 200. At 100 steps, none is.
+- The voice is as high as 400 Hz: 23 of 200.
+- A take fades in and out, and its noise is only 5 dB below the line: 6 of 200, or 3 without the fades.
 
 ## What must always hold
 1. Markers run forward in both takes, and lie inside both.
@@ -38,4 +52,4 @@ Hearing misses every rule about it now and then, and README.md says how often. I
 - Beeps, and clicks of under about 50 ms, are ignored outside the line even if both takes have them. Other short sounds that are alike in both, at the same end, are taken for a word.
 - Any sound outside the line that's more than about 21 dB below it is taken for a breath, even if it's a word.
 - A take that has nothing but beeps or clicks has no speech.
-- The caller in hosts/rust reads a WAV file's first channel, and refuses two files whose rates differ.
+- The caller in hosts/rust reads a WAV file's first channel, and refuses two files whose rates differ. It rounds the percentage that a spot would need away from the limit.

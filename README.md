@@ -52,13 +52,13 @@ fn show_fit(original: &[f32], retake: &[f32]) {
 | `NoSpeech(take)` | Nothing in that take stands out from its background, except for beeps or clicks. |
 | `BadSample { take, index }` | That sample is infinite or not a number. |
 
-If only one take has a word at the start or end of the line, lasting 300 ms or more at about the line's usual loudness, the retake sounds different. **A shorter or softer word can go unnoticed, and so can one word said for another.** A room's echo is no word, and fades or near silence around the line change nothing. Where noise or echo leaves a brief pause or a short word in doubt, you get markers.
+If only one take has a word at the start or end of the line, lasting 300 ms or more at about the line's usual loudness, the retake sounds different. **A shorter or softer word can go unnoticed, and so can one word said for another, or a soft consonant that's held at either end.** A room's echo is no word, and fades or near silence around the line change nothing. Where noise or echo leaves a brief pause or a short word in doubt, you get markers.
 
 These are ignored before and after the line:
 - Cue beeps, footsteps and other sounds of 100 ms or less that only one take has, however many there are, even if they're as loud as the line. Each needs 200 ms of quiet between it and the line or any other sound.
 - A breath whose mean power is 24 dB or more below the line's, in one take or both.
 
-**A louder breath, or a sound that's longer or closer than that, may be taken for part of the line.** A short word that both takes have is part of it.
+**A louder breath, or a sound that's longer or closer than that, may be taken for part of the line.** Trim off a clapperboard, since a sound that's 20 dB louder than the line can cost a good retake. A short word that both takes have is part of it.
 
 Timed by hand, a five-second line at 48 kHz takes about 45 ms. An hour takes about 27 s, and 500 MB beyond the takes themselves.
 
@@ -120,7 +120,7 @@ Background voices are 20 dB below the line, hiss 5 and rumble 10, and the hall r
 - A 0 doesn't mean never. Of 3,000 lines on the quiet set, 1 good retake is refused, 2 with stray sounds are, and 3 with a full end word in only one take get markers.
 - Of twelve good retakes of an hour of natural speech, all are in sync throughout. With only six consonants and no pauses, one of twelve is refused, since one misheard syllable is enough.
 
-An earlier sweep, which wasn't kept, also found that fades can cost a good retake if the noise is within about 10 dB of the line. It found that a pause can go unnoticed if it's under 200 ms, or cuts off just a soft consonant or a word of 100 ms, mostly in noise or echo.
+An earlier sweep, which wasn't kept, also found that fades can cost a good retake if the noise is within about 10 dB of the line. It found that a pause can go unnoticed if it's under 200 ms, or cuts off just a soft consonant or a word of 100 ms, mostly in noise or echo. NOTES.md starts with other cases that cost good retakes, whose counts come from a sweep that wasn't kept either.
 
 ### Checking those figures
 `stet test --scripts` fails if any count moves for the quiet set at 16 kHz or for a good retake, and it aligns two speeches of about an hour. slow/rates.sh writes all of bench/rates.md anew, so run it after any change to hearing, and bring the table above up to date. The other figures come from these, where a speech's seed is from 1 to 12:
