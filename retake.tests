@@ -750,6 +750,19 @@ test "beeps and a clap change nothing at any sample rate or gain" {
   expect worst_miss_ms(original, retake.amplified(gain)) <= 20
 }
 
+// The phones on set, after 80 ms of noise that's `above_db` louder than they are.
+fn after_a_clap(phones: [Phone], above_db: F64) -> Recording {
+  speak(phones, Delivery { seed: 1, lead_ms: 1500 })
+    .with_sound(white_noise(16 * 80, seed: 3), at: 16 * 500, below_db: -above_db)
+    .with_noise(below_db: 30.0)
+}
+
+test "a clapperboard is no part of the line" {
+  word = read_script("tumanu")
+  expect worst_miss_ms(after_a_clap(word, above_db: 30.0), in_studio(word)) <= sync_tolerance_ms
+  expect worst_miss_ms(after_a_clap(line, above_db: 20.0), in_studio(line)) <= sync_tolerance_ms
+}
+
 test "a line that's just one short word is fitted, even after cue beeps" {
   word = [Phone { letter: 'o', ms: 100 }]
   expect worst_miss_ms(on_set(word), cued(paced(word, 0, 1, percent: each(100, 130))))
