@@ -763,6 +763,37 @@ test "a clapperboard is no part of the line" {
   expect worst_miss_ms(after_a_clap(line, above_db: 20.0), in_studio(line)) <= sync_tolerance_ms
 }
 
+test "claps in either take or both change neither the fit nor the refusal, however short the line" {
+  set_time_limit(120s)
+  (has_set, has_studio) = each((true, false), (false, true), (true, true))
+  var rng = random.new(each(0..12))
+  words = [drawn_line(edit rng), staccato("oia", [100; 3]), staccato("e", [100])][rng.below(3)]
+  (end, above_db) = (LineEnd.all[rng.below(2)], F64(rng.between(20, 40)))
+  (longer, at) = joined_at(end, words, drawn_word(edit rng, syllables: 2), pause_ms: 300)
+  for retaken in [words, longer] {
+    var (original, retake) = roomy_takes(words, retaken, (none, none), end, edit rng)
+    if has_set { original = clapped(original, end, above_db, edit rng) }
+    if has_studio { retake = clapped(retake, end, above_db, edit rng) }
+    if retaken == words {
+      expect worst_miss_ms(original, retake) <= sync_tolerance_ms
+    } else {
+      expect refusal(original, retake) is some(:sounds_different(spot))
+        and overlaps(spot, :retake, retake.boundaries[at] / 16, retake.boundaries[at + 4] / 16)
+    }
+  }
+}
+
+fn clapped(recording: Recording, end: LineEnd, above_db: F64, edit rng: random.Rng) -> Recording {
+  clap = white_noise(16 * rng.between(60, 100), seed: rng.below(1000))
+  quiet = 16 * rng.between(200, 1200)
+  at = match end {
+    :start => recording.boundaries[0] - quiet - clap.size
+    :end => recording.boundaries[recording.phones.size] + quiet
+  }
+
+  recording.with_sound(clap, at, below_db: -above_db)
+}
+
 test "a line that's just one short word is fitted, even after cue beeps" {
   word = [Phone { letter: 'o', ms: 100 }]
   expect worst_miss_ms(on_set(word), cued(paced(word, 0, 1, percent: each(100, 130))))

@@ -56,8 +56,30 @@ pub fn with_strays(
   end: LineEnd,
   edit rng: random.Rng,
 ) -> Recording {
+  below_db = drawn_level(kind, edit rng)
+  with_strays_at(below_db, recording, kind, end, edit rng)
+}
+
+// How many decibels a stray sound is below the line.
+fn drawn_level(kind: Stray, edit rng: random.Rng) -> F64 {
   least_db = if kind is :breath { 24 } else { 0 }
-  below_db = F64(least_db + max(rng.between(-10, 12), 0))
+  F64(least_db + max(rng.between(-10, 12), 0))
+}
+
+// Adds short sounds of one kind that are up to 40 dB louder than the line.
+pub fn with_claps(take recording: Recording, end: LineEnd, edit rng: random.Rng) -> Recording {
+  kind = [Stray.footstep, :footstep, :beep, :grunt][rng.below(4)]
+  above_db = F64(min(rng.between(5, 50), 40))
+  with_strays_at(-above_db, recording, kind, end, edit rng)
+}
+
+fn with_strays_at(
+  below_db: F64,
+  take recording: Recording,
+  kind: Stray,
+  end: LineEnd,
+  edit rng: random.Rng,
+) -> Recording {
   var edge = recording.boundaries[if end is :start { 0 } else { recording.phones.size }]
   loop {
     sound = drawn_stray(kind, recording.rate, edit rng)

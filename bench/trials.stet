@@ -4,7 +4,9 @@
 import random
 import /retake { Take }
 import ./judging { Stretch, Takes, Truth }
-import ./staging { LineEnd, Location, Stray, joined_at, recorded_at, with_pause, with_strays }
+import ./staging {
+  LineEnd, Location, Stray, joined_at, recorded_at, with_claps, with_pause, with_strays,
+}
 import ./voice { Delivery, Phone, natural_line, natural_word, paced, softened, speak }
 
 pub type Trial =
@@ -38,6 +40,8 @@ pub type Trial =
   | slow_long_line
   // One take holds a consonant at either end of the line for 800 ms longer.
   | held_consonant
+  // A good retake, with short sounds outside one take's line that are up to 40 dB louder than it.
+  | claps
 
 // Returns the same takes whenever it's given the same seed. The words don't depend on the location.
 pub fn drawn_takes(trial: Trial, location: Location, seed: Int) -> Takes {
@@ -47,7 +51,7 @@ pub fn drawn_takes(trial: Trial, location: Location, seed: Int) -> Takes {
   (first, second) = if which is :original { (odd, plain) } else { (plain, odd) }
 
   (rate, pitch_hz) = (location.rate, F64(rng.between(110, 230)))
-  room_ms = if trial is :strays { 1500 } else { 600 }
+  room_ms = if trial is :strays | :claps { 1500 } else { 600 }
   set_ms = if location is :noisy_room_cut_close { 0 } else { room_ms }
   var original = speak(first, Delivery {
     seed: rng.below(1000),
@@ -65,12 +69,13 @@ pub fn drawn_takes(trial: Trial, location: Location, seed: Int) -> Takes {
     tail_ms: room_ms,
   })
 
-  if trial is :strays {
-    kind = Stray.all[seed / 4 % Stray.all.size]
-    match which {
-      :original => original = with_strays(original, kind, end, edit rng)
-      :retake => retake = with_strays(retake, kind, end, edit rng)
-    }
+  kind = Stray.all[seed / 4 % Stray.all.size]
+  match (trial, which) {
+    (:strays, :original) => original = with_strays(original, kind, end, edit rng)
+    (:strays, :retake) => retake = with_strays(retake, kind, end, edit rng)
+    (:claps, :original) => original = with_claps(original, end, edit rng)
+    (:claps, :retake) => retake = with_claps(retake, end, edit rng)
+    else => {}
   }
 
   Takes { original: recorded_at(location, original), retake, which, truth }
@@ -90,7 +95,7 @@ fn drawn_script(trial: Trial, end: LineEnd, edit rng: random.Rng) -> Script {
   line = head + tail
   gap_ms = [0, 0, 90, 300][rng.below(4)]
   match trial {
-    :good | :strays => Script { odd: line, plain: line, truth: :fits }
+    :good | :strays | :claps => Script { odd: line, plain: line, truth: :fits }
     :lingering => {
       word = natural_word(edit rng, syllables: 2)
       (odd, at) = joined_at(end, line, drawn_out(word, edit rng), gap_ms)

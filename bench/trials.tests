@@ -9,6 +9,11 @@ test "on a quiet set, short words that stand alone are all lined up, however man
   expect drawn_takes(:short_words, :quiet_set, seed: each(0..40)).outcome() == :right
 }
 
+test "on a quiet set, short sounds that are up to 40 dB louder than the line change nothing" {
+  set_time_limit(120s)
+  expect drawn_takes(:claps, :quiet_set, seed: each(0..40)).outcome() == :right
+}
+
 test "markers that are given in noise or echo are never far out of sync" {
   set_time_limit(120s)
   expect drawn_takes(:good, each(Location.all), seed: each(0..20)).outcome() != :far
