@@ -10,7 +10,6 @@ Hearing misses every rule about it now and then, and README.md says how often. I
 No rule says what these should get, and each is often refused for now. Should they be fitted? The counts are refusals of 200 good retakes on a quiet set.
 - One word is 12 dB softer in just one take: 50, or 78 at an end of the line.
 - One take has a sound in a pause inside the line. A footstep of 100 ms costs 159, and a breath that's 18 dB down costs 98.
-- A clap of 80 ms before the line is far louder than it. At 15 dB louder it costs 1, and at 20 dB 73. At 30 dB it costs 102, and 4 more get markers that are far out of sync.
 - One take is clipped at a fifth of its peak: 10, or 133 at a twentieth.
 
 These are refused though rule 4, 6 or 7 says otherwise. Is that acceptable?
@@ -31,7 +30,7 @@ These are refused though rule 4, 6 or 7 says otherwise. Is that acceptable?
 8. I never get markers if only one take has a word at the start or end of the line, lasting 300 ms or more at about the line's usual loudness. The refusal's spot overlaps that word, in the take that has it.
 9. The same words with a pause in only one take are a matter of timing. If the limits can't absorb the pause, the retake is too long if it has the pause, and too short if the original has it. If that's the worst spot, the spot holds the pause, give or take 40 ms, and at most 250 ms more on each side.
 10. A retake with different words is refused.
-11. A sound of 100 ms or less that only one take has before or after the line changes nothing, if 200 ms or more of quiet parts it from the line and from any other sound. That holds even if it's as loud as the line, and however many there are.
+11. A sound of 100 ms or less that only one take has before or after the line changes nothing, if 200 ms or more of quiet parts it from the line and from any other sound. That holds even if it's up to 40 dB louder than the line, and however many there are.
 12. A breath outside the line changes nothing if its mean power is 24 dB or more below the line's, whether one take has it or both.
 13. Such sounds and breaths never hide a missing word, and are never the worst spot.
 14. A word or a pause that both takes have is lined up and held to my limits, even if the word is short.

@@ -55,10 +55,10 @@ fn show_fit(original: &[f32], retake: &[f32]) {
 If only one take has a word at the start or end of the line, lasting 300 ms or more at about the line's usual loudness, the retake sounds different. **A shorter or softer word can go unnoticed, and so can one word said for another, or a soft consonant that's held at either end.** A room's echo is no word, and fades or near silence around the line change nothing. Where noise or echo leaves a brief pause or a short word in doubt, you get markers.
 
 These are ignored before and after the line:
-- Cue beeps, footsteps and other sounds of 100 ms or less that only one take has, however many there are, even if they're as loud as the line. Each needs 200 ms of quiet between it and the line or any other sound.
+- Cue beeps, footsteps and other sounds of 100 ms or less that only one take has, however many there are, even if they're up to 40 dB louder than the line, as a clapperboard may be. Each needs 200 ms of quiet between it and the line or any other sound.
 - A breath whose mean power is 24 dB or more below the line's, in one take or both.
 
-**A louder breath, or a sound that's longer or closer than that, may be taken for part of the line.** Trim off a clapperboard, since a sound that's 20 dB louder than the line can cost a good retake. A short word that both takes have is part of it.
+**A louder breath, or a sound that's longer or closer than that, may be taken for part of the line.** A short word that both takes have is part of it.
 
 Timed by hand, a five-second line at 48 kHz takes about 45 ms. An hour takes about 27 s, and 500 MB beyond the takes themselves.
 

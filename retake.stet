@@ -2,6 +2,7 @@
 
 pub module
 
+import ./src/claps { claps_in, mute }
 import ./src/features { Range, frames, speech_range }
 import ./src/fitting {
   Landmark, are_usable, can_be_fitted, is_to_blame, keeps_in_sync, narrowed, surplus,
@@ -177,8 +178,8 @@ fn match_lines(
 ) -> Matching fails Refusal {
   claim if succeeds { result.is_of(retake.size, original.size, hop_size(rate)) }
 
-  original_outline = Outline(original, range_in(:original, original), rate)
-  retake_outline = Outline(retake, range_in(:retake, retake), rate)
+  original_outline = outline_of(:original, edit original, rate)
+  retake_outline = outline_of(:retake, edit retake, rate)
   (original_words, retake_words) = short_words(original_outline, retake_outline)
   original_outline.erase_strays(edit original, original_words.certain + original_words.uncertain())
   retake_outline.erase_strays(edit retake, retake_words.certain + retake_words.uncertain())
@@ -196,6 +197,15 @@ fn match_lines(
   word = bare.lone_word() else return if matched.lone_word() is none { matched } else { bare }
   is_more_missing = surplus(word).abs() * 1000 / rate > doubtful.sum(sound => sound.ms)
   if likely.is_empty() and is_more_missing { bare } else { matched }
+}
+
+// Outlines a take as if it had no claps, and erases those that can't be words.
+fn outline_of(which: Take, edit heard: [Spectrum], rate: SampleRate) -> Outline fails Refusal {
+  claps = claps_in(heard, rate)
+  mute(edit heard, claps.filter(clap => not clap.is_voiced))
+  var calm = copy heard
+  mute(edit calm, claps)
+  Outline(heard, calm, range_in(which, calm), rate)
 }
 
 // The takes are measured anew, since what was erased from them may have set a band's peak.

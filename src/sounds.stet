@@ -32,29 +32,30 @@ const held_spread = 3.0
 const breath_swell = 6.0
 
 // Once a sound has fallen to this share of its last syllable's peak, the rest may be its echo.
-const echo_share = 0.1
+pub const echo_share = 0.1
 
 // Two sounds are separate if there's this long between them, not counting that echo. It's what is
 // left of 200 ms, once frames have overlapped its ends.
-const least_quiet_ms = 150
+pub const least_quiet_ms = 150
+
+// A sound may seem to last this long and still be short, since frames and a room add to its 100 ms.
+pub const longest_short_ms = 140
 
 // The frames `start..end`. `held_ms` is how long they last without their echo, and `full` lists
 // those that are strong enough to be speech.
 pub data Sound { start: Size, end: Size, ms: Int, held_ms: Int, full: List<Size> }
 
-// Returns a take's sounds, in order. `is_audible` says which frames stand above its noise.
+// Returns a take's sounds, in order. `calm` is the take without its claps, and `is_audible` says
+// which frames stand above its noise.
 pub fn sounds_in(
   spectra: [Spectrum],
+  calm: [Spectrum],
   is_audible: [Bool],
   range: Range,
   rate: SampleRate,
 ) -> List<Sound> {
-  powers = spectra.map(spectrum => {
-    excess = range.above_noise(spectrum)
-    bass_weight * excess[0] + math.sum(excess[1..])
-  })
-
-  softest = softest_speech(powers)
+  powers = spectra.map(spectrum => power_of(spectrum, range))
+  softest = softest_speech(calm.map(spectrum => power_of(spectrum, range)))
   runs = is_audible.chunks_by(audible => audible)
   var spans = List<(Size, Size)>(), run_end = 0
   for run in runs {
@@ -86,7 +87,14 @@ pub fn sounds_in(
   })
 }
 
+fn power_of(spectrum: Spectrum, range: Range) -> F64 {
+  excess = range.above_noise(spectrum)
+  bass_weight * excess[0] + math.sum(excess[1..])
+}
+
 fn in_ms(frames: Int, rate: SampleRate) -> Int { frames * hop_size(rate) * 1000 / rate }
+
+pub fn in_frames(ms: Int, rate: SampleRate) -> Int { ms * rate / 1000 / hop_size(rate) }
 
 // The least power that speech has in this take.
 fn softest_speech(powers: [F64]) -> F64 {

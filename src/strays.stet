@@ -1,14 +1,12 @@
 // Erases the sounds around a line that are no part of it, such as cue beeps, footsteps and breaths.
 
 import ./features { Range, frames }
-import ./sounds { Sound, sounds_in }
+import ./sounds { Sound, longest_short_ms, sounds_in }
 import ./spectrum { SampleRate, Spectrum, band_count }
 import ./timbre { Timbre, mismatch }
 import ./twins { Candidate, twins }
 
-// A sound may seem to last this long and still be short, since frames and a room add to its 100 ms.
-// Even with its echo, it's shorter than a full word.
-const longest_short_ms = 140
+// Even with its echo, a short sound is shorter than a full word.
 const full_word_ms = 300
 
 // A briefer sound than this is a click, even if both takes have one.
@@ -36,9 +34,15 @@ const edge_frames = 2
 // says which frames stand above the take's noise.
 pub type Outline { start: Size, end: Size, candidates: List<Candidate>, is_audible: List<Bool> }
 
-pub fn Outline.new(spectra: [Spectrum], range: Range, rate: SampleRate) -> Outline {
+// `calm` is the take without its claps, and `range` is measured on that.
+pub fn Outline.new(
+  spectra: [Spectrum],
+  calm: [Spectrum],
+  range: Range,
+  rate: SampleRate,
+) -> Outline {
   is_audible = frames(spectra, range, range).map(frame => not frame.is_silent())
-  sounds = sounds_in(spectra, is_audible, range, rate)
+  sounds = sounds_in(spectra, calm, is_audible, range, rate)
     .filter(sound => is_long(sound, spectra, range) or could_be_word(sound, spectra, range))
   from = sounds.find_where(sound => is_long(sound, spectra, range)) else sounds.size
   to = (sounds.find_last_where(sound => is_long(sound, spectra, range)) else from - 1) + 1

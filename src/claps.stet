@@ -1,0 +1,87 @@
+// Finds the short sounds that are far louder than a take's line, such as a clapperboard. This goes
+// by raw power, since every later step measures a take against its peaks, which a clap would set.
+
+import math
+import ./sounds { echo_share, in_frames, least_quiet_ms, longest_short_ms }
+import ./spectrum { SampleRate, Spectrum, band_count }
+
+// A clap has this many times the power of the line's loudest moment. A voiced one needs more, since
+// one vowel may be much stronger than another.
+const unvoiced_margin = 2.0
+const voiced_margin = 20.0
+
+// A short sound stands alone if the take falls to this share of its power on both sides.
+const quiet_share = 0.01
+
+// A voice has this share of its power in these many of the lowest bands, which reach about 1 kHz.
+// A breath or a clapperboard has less.
+const voice_share = 0.6
+const voice_bands = 6
+
+// A voice also has this many times the power that a tenth of the frames stay under, which is 20 dB.
+const voice_contrast = 100.0
+
+// The frames `start..end`, and the power of the loudest.
+pub data Swell { start: Size, end: Size, power: F64, is_short: Bool, is_voiced: Bool }
+
+// Returns a take's claps, in order. One that `is_voiced` may yet be a word, if the rest is soft.
+pub fn claps_in(spectra: [Spectrum], rate: SampleRate) -> List<Swell> {
+  swells = swells_in(spectra, rate)
+  voiced = swells.filter(swell => swell.is_voiced)
+
+  // If the line has only short words, any but the softest could be a clap.
+  level = voiced.filter(swell => not swell.is_short).map(swell => swell.power).max()
+    else voiced.map(swell => swell.power).min()
+    else return []
+  swells.filter(swell => {
+    margin = if swell.is_voiced { voiced_margin } else { unvoiced_margin }
+    swell.is_short and swell.power > margin * level
+  })
+}
+
+// Replaces the claps with digital silence.
+pub fn mute(edit spectra: [Spectrum], claps: [Swell]) {
+  for clap in claps { spectra[clap.start..clap.end].fill([0.0; band_count]) }
+}
+
+// Returns a swell for each frame that's louder than all those near it.
+fn swells_in(spectra: [Spectrum], rate: SampleRate) -> List<Swell> {
+  powers = spectra.map(spectrum => math.sum(spectrum))
+  recorded = powers.filter(power => power > 0.0).sorted_by(power => power)
+  background = recorded.get(recorded.size / 10) else return []
+  (longest, reach) = (in_frames(longest_short_ms, rate), in_frames(least_quiet_ms, rate))
+
+  var swells = List<Swell>()
+  for at, power in powers {
+    (before, after) = (powers[..at].last_items(reach), powers[at + 1..].first_items(reach))
+    if power <= voice_contrast * background
+        or before.any(other => other >= power)
+        or after.any(other => other > power) {
+      continue
+    }
+
+    held = echo_share * power
+    from = at - before.size + (before.find_where(other => other >= held) else before.size)
+    to = at + 2 + (after.find_last_where(other => other >= held) else -1)
+    is_short = to - from <= longest
+      and is_quiet(powers[..from].last_items(reach), power)
+      and is_quiet(powers[to..].first_items(reach), power)
+
+    // Its edges and its echo belong to it, for as long as they fall away.
+    var start = from, end = to
+    while start > max(from - reach, 0) and powers[start - 1] < powers[start] { start -= 1 }
+    while end < min(to + reach, powers.size) and powers[end] < powers[end - 1] { end += 1 }
+
+    voice = spectra[from..to].sum(spectrum => math.sum(spectrum[..voice_bands]))
+    is_voiced = voice >= voice_share * math.sum(powers[from..to])
+    swells.push(Swell { start, end, power, is_short, is_voiced })
+  }
+
+  swells
+}
+
+// Whether the frames beside a sound of this `power` hold no more than its edge or its echo.
+fn is_quiet(beside: [F64], power: F64) -> Bool {
+  beside.all(other => other < echo_share * power)
+    and 2 * beside.count(other => other > quiet_share * power) <= beside.size + 1
+}
