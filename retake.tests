@@ -736,6 +736,53 @@ test "a short word that both takes have is lined up and held to the limits, amon
   expect blames_pause(refusal(set, studio), which, boundaries[at] / 16, boundaries[at + 1] / 16)
 }
 
+// Two sentences, with the phones of a `pause` between them.
+fn paused_line(pause: [Phone]) -> List<Phone> {
+  read_script("Sori mesa") + pause + read_script("lunis mora")
+}
+
+fn quiet_for(ms: Int) -> List<Phone> { [Phone { letter: ' ', ms }] }
+
+fn with_breath(recording: Recording, at_ms: Int) -> Recording {
+  breath = speak([Phone { letter: 'h', ms: 350 }], Delivery { seed: 3, lead_ms: 0, tail_ms: 0 })
+  recording.with_sound(breath.samples, at: 16 * at_ms, below_db: 24.0)
+}
+
+// The paused line on set, before its hiss is added. The pause runs from 1.610 to 2.610 s.
+fn dry_paused_line() -> Recording {
+  speak(paused_line(quiet_for(1000)), Delivery { seed: 1, lead_ms: 600 })
+}
+
+test "a breath in both takes' pause costs no good retake" {
+  original = with_breath(dry_paused_line(), at_ms: 1710).with_noise(below_db: 30.0)
+  retake = with_breath(in_studio(paused_line(quiet_for(1000))), at_ms: 1610)
+  expect worst_miss_ms(original, retake) <= sync_tolerance_ms
+}
+
+test "a footstep in a pause is no word" {
+  original = dry_paused_line()
+    .with_sound(white_noise(16 * 100, seed: 3), at: 16 * 2010, below_db: 0.0)
+    .with_noise(below_db: 30.0)
+  expect worst_miss_ms(original, in_studio(paused_line(quiet_for(1000)))) <= sync_tolerance_ms
+}
+
+test "a pause with a breath in it is held to the limits as a whole" {
+  original = with_breath(dry_paused_line(), at_ms: 1710).with_noise(below_db: 30.0)
+  retake = with_breath(in_studio(paused_line(quiet_for(2000))), at_ms: 1210)
+  expect blames_pause(refusal(original, retake), :retake, 1110, 3110)
+}
+
+// The paused line, with a short word that comes `ms` into its pause.
+fn with_word_in_pause(ms: Int) -> List<Phone> {
+  paused_line(quiet_for(ms) + [Phone { letter: 'o', ms: 100 }] + quiet_for(900 - ms))
+}
+
+test "a short word that both takes have in a pause is still a word" {
+  original = on_set(with_word_in_pause(250))
+  expect aligned(original, in_studio(with_word_in_pause(650))) fails :too_long(_) | :too_short(_)
+  expect worst_miss_ms(original, in_studio(with_word_in_pause(250))) <= sync_tolerance_ms
+}
+
 test "beeps and a clap change nothing at any sample rate or gain" {
   (rate, gain) = (each(8000, 44_100, 48_000), F32(each(1e-12, 32_768.0)))
   original = speak(line, Delivery { seed: 1, rate, lead_ms: 600 })
