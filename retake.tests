@@ -2,6 +2,7 @@ import random
 import ./bench/judging { misses_ms }
 import ./bench/staging {
   LineEnd, Location, Stray, heard_at, joined_at, on_location, with_pause, with_strays,
+  with_strays_in_pause,
 }
 import ./bench/trials { Trial, drawn_takes }
 import ./bench/voice {
@@ -781,6 +782,47 @@ test "a short word that both takes have in a pause is still a word" {
   original = on_set(with_word_in_pause(250))
   expect aligned(original, in_studio(with_word_in_pause(650))) fails :too_long(_) | :too_short(_)
   expect worst_miss_ms(original, in_studio(with_word_in_pause(250))) <= sync_tolerance_ms
+}
+
+test "stray sounds in a pause change neither the fit nor the worst spot" {
+  set_time_limit(120s)
+  pair = each(0..stray_pairs.size)
+  var rng = random.new(100 * pair + each(0..3))
+  (head, tail) = (drawn_line(edit rng), drawn_word(edit rng, syllables: 2))
+  (word, ms) = (drawn_word(edit rng, syllables: 2), rng.between(600, 1200))
+  for (pause_ms, added) in [(ms, List<Phone>()), (2 * ms, List<Phone>()), (ms, word)] {
+    var original = on_set(head + quiet_for(ms) + tail)
+    var retake = in_studio(head + quiet_for(pause_ms) + added + tail)
+    if stray_pairs[pair].0 is some(kind) {
+      original = with_strays_in_pause(original, kind, head.size, edit rng)
+    }
+
+    if stray_pairs[pair].1 is some(kind) {
+      retake = with_strays_in_pause(retake, kind, head.size, edit rng)
+    }
+
+    (from_ms, to_ms) = (retake.boundaries[head.size] / 16, retake.boundaries[head.size + 1] / 16)
+    if not added.is_empty() {
+      // The tail may be taken for the added word, if they sound alike.
+      expect refusal(original, retake) is some(:sounds_different(spot))
+        and ms_in(:retake, spot).0 >= to_ms - 50
+    } else if pause_ms == ms {
+      expect worst_miss_ms(original, retake) <= sync_tolerance_ms
+    } else {
+      expect blames_pause(refusal(original, retake), :retake, from_ms, to_ms)
+    }
+  }
+}
+
+test "a sound in a pause changes nothing, though it's 40 dB louder than the line" {
+  grunt = speak([Phone { letter: 'e', ms: 90 }], Delivery { seed: 3, lead_ms: 0, tail_ms: 0 })
+  sound = each(white_noise(16 * 80, seed: 3), tone(16 * 80, hz: 1000.0), grunt.samples)
+  phones = paused_line(quiet_for(1000))
+  (original, retake) = (on_set(phones), in_studio(phones))
+  expect worst_miss_ms(original.with_sound(sound, at: 16 * 2000, below_db: -40.0), retake)
+    <= sync_tolerance_ms
+  expect worst_miss_ms(original, retake.with_sound(sound, at: 16 * 1500, below_db: -40.0))
+    <= sync_tolerance_ms
 }
 
 test "beeps and a clap change nothing at any sample rate or gain" {

@@ -9,9 +9,9 @@ pub const usual = Limits { shortest_percent: 75, longest_percent: 130 }
 // The truth's phones are those of the take that `which` names.
 pub data Takes { original: Recording, retake: Recording, which: Take, truth: Truth }
 
-// The takes can be fitted, or else some phones last too long, or the other take lacks them, or it
-// says something else in their place.
-pub type Truth = fits | drags(Stretch) | extra(Stretch) | differs(Stretch)
+// The takes can be fitted, or else some phones last too long, or some of them are too long and the
+// others too short, or the other take lacks them, or it says something else in their place.
+pub type Truth = fits | drags(Stretch) | shifts(Stretch) | extra(Stretch) | differs(Stretch)
 
 // The phones `from..to`.
 pub data Stretch { from: Int, to: Int }
@@ -35,6 +35,7 @@ pub fn Takes.outcome(self) -> Outcome {
       (:fits, _, _) => :wrong
       (:drags(fault), :retake, :too_long(spot))
         | (:drags(fault), :original, :too_short(spot))
+        | (:shifts(fault), _, :too_long(spot) | :too_short(spot))
         | (:extra(fault), _, :sounds_different(spot)) =>
           graded(@gap_ms(@which, spot, fault), most_ms: 0)
       (:differs(fault), _, :sounds_different(spot)) =>

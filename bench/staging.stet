@@ -94,6 +94,34 @@ fn with_strays_at(
   }
 }
 
+// Adds a breath, or as many short sounds as there's room for, inside the pause that's phone
+// `pause`.
+pub fn with_strays_in_pause(
+  take recording: Recording,
+  kind: Stray,
+  pause: Int,
+  edit rng: random.Rng,
+) -> Recording {
+  below_db = drawn_level(kind, edit rng)
+  least_quiet = if kind is :breath { 0 } else { 200 * recording.rate / 1000 }
+  var from = recording.boundaries[pause] + least_quiet
+  to = recording.boundaries[pause + 1] - least_quiet
+  while from < to {
+    sound = drawn_stray(kind, recording.rate, edit rng)
+    if kind is :breath and sound.size > to - from { continue }
+    if sound.size > to - from { break }
+
+    // Many are as close to a word as they may be.
+    room = to - from - sound.size
+    at = from + rng.between(-room / 4, room + room / 4).clamp(0, room)
+    recording = recording.with_sound(sound, at, below_db)
+    if kind is :breath { break }
+    from = at + sound.size + least_quiet
+  }
+
+  recording
+}
+
 // Where an original is recorded, and at what rate. Hearing counts in frames, whose length depends
 // on the rate, so the quiet set is tried at the rates that editors use too.
 pub table Location     | rate: Int {

@@ -6,6 +6,7 @@ import /retake { Take }
 import ./judging { Stretch, Takes, Truth }
 import ./staging {
   LineEnd, Location, Stray, joined_at, recorded_at, with_claps, with_pause, with_strays,
+  with_strays_in_pause,
 }
 import ./voice { Delivery, Phone, natural_line, natural_word, paced, softened, speak }
 
@@ -42,6 +43,14 @@ pub type Trial =
   | held_consonant
   // A good retake, with short sounds outside one take's line that are up to 40 dB louder than it.
   | claps
+  // Both takes pause. One has short sounds or a breath there, and the other may have a breath.
+  | strays_in_pause
+  // The same, and one take's pause is at least twice as long.
+  | strays_in_long_pause
+  // Both takes have a short word that stands alone in a pause.
+  | word_in_pause
+  // The same, and it comes 400 ms later in one of them, though the pause lasts as long.
+  | late_word_in_pause
 
 // Returns the same takes whenever it's given the same seed. The words don't depend on the location.
 pub fn drawn_takes(trial: Trial, location: Location, seed: Int) -> Takes {
@@ -75,6 +84,23 @@ pub fn drawn_takes(trial: Trial, location: Location, seed: Int) -> Takes {
     (:strays, :retake) => retake = with_strays(retake, kind, end, edit rng)
     (:claps, :original) => original = with_claps(original, end, edit rng)
     (:claps, :retake) => retake = with_claps(retake, end, edit rng)
+    (:strays_in_pause | :strays_in_long_pause, _) => {
+      pause = first.find_max_by(phone => phone.ms) else panic("the line has a pause")
+      (set_kind, studio_kind) = if which is :original {
+        (kind, Stray.breath)
+      } else {
+        (Stray.breath, kind)
+      }
+
+      has_both = rng.chance(0.5)
+      if which is :original or has_both {
+        original = with_strays_in_pause(original, set_kind, pause, edit rng)
+      }
+
+      if which is :retake or has_both {
+        retake = with_strays_in_pause(retake, studio_kind, pause, edit rng)
+      }
+    }
     else => {}
   }
 
@@ -169,6 +195,31 @@ fn drawn_script(trial: Trial, end: LineEnd, edit rng: random.Rng) -> Script {
         odd,
         plain: joined_at(end, line, [Phone { letter, ms: 100 }], pause_ms: 0).0,
         truth: :drags(Stretch { from: at, to: at + 1 }),
+      }
+    }
+    :strays_in_pause | :strays_in_long_pause => {
+      ms = rng.between(if trial is :strays_in_pause { 300 } else { 500 }, 1500)
+      plain = with_pause(line, head.size, ms)
+      if trial is :strays_in_pause { return Script { odd: plain, plain, truth: :fits } }
+
+      Script {
+        odd: with_pause(line, head.size, ms: 2 * ms + rng.below(500)),
+        plain,
+        truth: :drags(Stretch { from: head.size, to: head.size + 1 }),
+      }
+    }
+    :word_in_pause | :late_word_in_pause => {
+      (word, soon_ms, rest_ms) =
+        (clipped_word(edit rng), rng.between(200, 400), rng.between(650, 900))
+      plain = with_pause(head, head.size, soon_ms) + with_pause(word, word.size, rest_ms) + tail
+      if trial is :word_in_pause { return Script { odd: plain, plain, truth: :fits } }
+
+      Script {
+        odd: with_pause(head, head.size, soon_ms + 400)
+          + with_pause(word, word.size, rest_ms - 400)
+          + tail,
+        plain,
+        truth: :shifts(Stretch { from: head.size, to: head.size + word.size + 2 }),
       }
     }
   }

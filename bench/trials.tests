@@ -14,6 +14,12 @@ test "on a quiet set, short sounds that are up to 40 dB louder than the line cha
   expect drawn_takes(:claps, :quiet_set, seed: each(0..40)).outcome() == :right
 }
 
+test "on a quiet set, a stray sound in a pause changes nothing, and a short word there is a word" {
+  set_time_limit(120s)
+  trial = each(Trial.strays_in_pause, :strays_in_long_pause, :word_in_pause, :late_word_in_pause)
+  expect drawn_takes(trial, :quiet_set, seed: each(0..40)).outcome() == :right
+}
+
 test "markers that are given in noise or echo are never far out of sync" {
   set_time_limit(120s)
   expect drawn_takes(:good, each(Location.all), seed: each(0..20)).outcome() != :far
