@@ -9,7 +9,7 @@ Hearing misses every rule about it now and then, and README.md says how often. I
 
 No rule says what these should get, and each is often refused for now. Should they be fitted? The counts are refusals of 200 good retakes on a quiet set.
 - One word is 12 dB softer in just one take: 50, or 78 at an end of the line.
-- One take has a sound in a pause inside the line. A footstep of 100 ms costs 159, and a breath that's 18 dB down costs 98.
+- One take has a breath that's only 18 dB down in a pause inside the line: 98.
 - One take is clipped at a fifth of its peak: 10, or 133 at a twentieth.
 
 These are refused though rule 4, 6 or 7 says otherwise. Is that acceptable?
@@ -30,9 +30,9 @@ These are refused though rule 4, 6 or 7 says otherwise. Is that acceptable?
 8. I never get markers if only one take has a word at the start or end of the line, lasting 300 ms or more at about the line's usual loudness. The refusal's spot overlaps that word, in the take that has it.
 9. The same words with a pause in only one take are a matter of timing. If the limits can't absorb the pause, the retake is too long if it has the pause, and too short if the original has it. If that's the worst spot, the spot holds the pause, give or take 40 ms, and at most 250 ms more on each side.
 10. A retake with different words is refused.
-11. A sound of 100 ms or less that only one take has before or after the line changes nothing, if 200 ms or more of quiet parts it from the line and from any other sound. That holds even if it's up to 40 dB louder than the line, and however many there are.
-12. A breath outside the line changes nothing if its mean power is 24 dB or more below the line's, whether one take has it or both.
-13. Such sounds and breaths never hide a missing word, and are never the worst spot.
+11. A sound of 100 ms or less that only one take has, around the line or in a pause, changes nothing if 200 ms or more of quiet parts it from the words and from any other sound. That holds even if it's up to 40 dB louder than the line, and however many there are.
+12. A breath around the line or in a pause changes nothing if its mean power is 24 dB or more below the line's, whether one take has it or both.
+13. Such sounds and breaths never hide a missing word, and are never the worst spot. A pause that has them is one pause, from word to word, and is held to my limits as a whole.
 14. A word or a pause that both takes have is lined up and held to my limits, even if the word is short.
 
 ## Other rules
@@ -48,7 +48,7 @@ These are refused though rule 4, 6 or 7 says otherwise. Is that acceptable?
 - If the original is cut so close that the line can't be squeezed into it, the retake is too long, even by less than 40 ms.
 - A take has speech if some band stands 15 dB above its background for about 60 ms in all. The background is the noise under the line, even if the take is quieter before or after it.
 - A room's echo outside the line is ignored. A word or a long, loud noise there is a different sound. A lingering word is a matter of timing.
-- Beeps, and clicks of under about 50 ms, are ignored outside the line even if both takes have them. Other short sounds that are alike in both, at the same end, are taken for a word.
+- Beeps, and clicks of under about 50 ms, are ignored around the line and in its pauses, even if both takes have them. So are claps, which have no voice and are well above the line's loudest vowel. Other short sounds that are alike in both, at the same end or in the same pause, are taken for a word.
 - Any sound outside the line that's more than about 21 dB below it is taken for a breath, even if it's a word.
 - A take that has nothing but beeps or clicks has no speech.
 - The caller in hosts/rust reads a WAV file's first channel, and refuses two files whose rates differ. It rounds the percentage that a spot would need away from the limit.

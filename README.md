@@ -54,17 +54,17 @@ fn show_fit(original: &[f32], retake: &[f32]) {
 
 If only one take has a word at the start or end of the line, lasting 300 ms or more at about the line's usual loudness, the retake sounds different. **A shorter or softer word can go unnoticed, and so can one word said for another, or a soft consonant that's held at either end.** A room's echo is no word, and fades or near silence around the line change nothing. Where noise or echo leaves a brief pause or a short word in doubt, you get markers.
 
-These are ignored before and after the line:
-- Cue beeps, footsteps and other sounds of 100 ms or less that only one take has, however many there are, even if they're up to 40 dB louder than the line, as a clapperboard may be. Each needs 200 ms of quiet between it and the line or any other sound.
+These are ignored before and after the line, and in its pauses:
+- Cue beeps, footsteps and other sounds of 100 ms or less that only one take has, however many there are, even if they're up to 40 dB louder than the line, as a clapperboard may be. Each needs 200 ms of quiet between it and any word or other sound.
 - A breath whose mean power is 24 dB or more below the line's, in one take or both.
 
-**A louder breath, or a sound that's longer or closer than that, may be taken for part of the line.** A short word that both takes have is part of it.
+**A louder breath, or a sound that's longer or closer than that, may be taken for part of the line.** A short word that both takes have is part of it. A pause is held to the limits from word to word, whatever is ignored in it.
 
 Timed by hand, a five-second line at 48 kHz takes about 45 ms. An hour takes about 27 s, and 500 MB beyond the takes themselves.
 
 ## How it works
 1. Every 10 ms or so, each take is measured in 20 mel bands. Each band is taken against its own peak and the noisier take's background, so gain, tone and room noise drop out (src/spectrum.stet, src/features.stet). The background is the steady noise under the line, even if the take is quieter around it (src/noise.stet).
-2. Each take is cut into sounds (src/sounds.stet). Breaths and short sounds outside the line are erased, unless the other take has the same short word (src/strays.stet, src/twins.stet), and the take is measured again.
+2. Each take is cut into sounds (src/sounds.stet). Claps are set aside first (src/claps.stet). Breaths and short sounds outside the line or in its pauses are erased, unless the other take has the same short word (src/strays.stet, src/twins.stet, src/pauses.stet), and the take is measured again.
 3. Dynamic time warping pairs the frames, with no regard for the limits, and either take may wait for the other's pause (src/warping.stet). The line's two ends, the ends of such a pause, and the moments where both takes change in the same way, are the *landmarks* (src/matching.stet).
 4. Each end of the line, and each part where one take says more, is warped again with leave to skip some sound, to find a word that only one take has (src/words.stet).
 5. Each landmark has to be heard within 40 ms of its place in the original. Either two landmarks make that impossible (src/conflicts.stet), or all of them are placed (src/placing.stet), and then thinned to markers (src/thinning.stet).

@@ -8,6 +8,7 @@ import ./src/fitting {
   Landmark, are_usable, can_be_fitted, is_to_blame, keeps_in_sync, narrowed, surplus,
 }
 import ./src/matching { Matching }
+import ./src/pauses { Pause, PausedTake, hush, hushed, strays_in_pauses }
 import ./src/spectrum { Spectrum, hop_size, spectra }
 import ./src/strays { Outline, short_words }
 import ./src/timing
@@ -181,12 +182,17 @@ fn match_lines(
   original_outline = outline_of(:original, edit original, rate)
   retake_outline = outline_of(:retake, edit retake, rate)
   (original_words, retake_words) = short_words(original_outline, retake_outline)
-  original_outline.erase_strays(edit original, original_words.certain + original_words.uncertain())
-  retake_outline.erase_strays(edit retake, retake_words.certain + retake_words.uncertain())
+  original_outline.erase_strays(edit original, original_words.spoken() + original_words.between)
+  retake_outline.erase_strays(edit retake, retake_words.spoken() + retake_words.between)
+
+  original_pauses = original_outline.pauses(original, original_words.spoken(), rate)
+  retake_pauses = retake_outline.pauses(retake, retake_words.spoken(), rate)
+  clear_pauses(edit original, original_pauses, edit retake, retake_pauses)
   matched = match_spectra(original, retake, rate)
 
   likely = original_words.likely + retake_words.likely
-  doubtful = original_words.doubtful + retake_words.doubtful
+  doubtful =
+    original_words.doubtful + original_words.between + retake_words.doubtful + retake_words.between
   if likely.is_empty() and doubtful.is_empty() { return matched }
 
   // The uncertain words were strays too if the takes only have the same words without them. If all
@@ -206,6 +212,26 @@ fn outline_of(which: Take, edit heard: [Spectrum], rate: SampleRate) -> Outline 
   var calm = copy heard
   mute(edit calm, claps)
   Outline(heard, calm, range_in(which, calm), rate)
+}
+
+// Erases the stray sounds from the pauses of both takes.
+fn clear_pauses(
+  edit original: [Spectrum],
+  original_pauses: [Pause],
+  edit retake: [Spectrum],
+  retake_pauses: [Pause],
+) fails Refusal {
+  if original_pauses.is_empty() and retake_pauses.is_empty() { return }
+
+  original_range = range_in(:original, hushed(copy original, original_pauses))
+  retake_range = range_in(:retake, hushed(copy retake, retake_pauses))
+  (original_strays, retake_strays) = strays_in_pauses(
+    PausedTake(original, original_pauses, original_range, retake_range),
+    PausedTake(retake, retake_pauses, retake_range, original_range),
+  )
+
+  hush(edit original, original_strays)
+  hush(edit retake, retake_strays)
 }
 
 // The takes are measured anew, since what was erased from them may have set a band's peak.

@@ -3,7 +3,8 @@
 
 import math
 import ./sounds { echo_share, in_frames, least_quiet_ms, longest_short_ms }
-import ./spectrum { SampleRate, Spectrum, band_count }
+import ./spectrum { SampleRate, Spectrum, erase }
+import ./timbre { is_voiced }
 
 // A clap has this many times the power of the line's loudest moment. A voiced one needs more, since
 // one vowel may be much stronger than another.
@@ -13,13 +14,8 @@ const voiced_margin = 20.0
 // A short sound stands alone if the take falls to this share of its power on both sides.
 const quiet_share = 0.01
 
-// A voice has this share of its power in these many of the lowest bands, which reach about 1 kHz.
-// A breath or a clapperboard has less.
-const voice_share = 0.6
-const voice_bands = 6
-
-// A voice also has this many times the power that a tenth of the frames stay under, which is 20 dB.
-const voice_contrast = 100.0
+// A swell has this many times the power that a tenth of the frames stay under, which is 20 dB.
+const least_contrast = 100.0
 
 // The frames `start..end`, and the power of the loudest.
 pub data Swell { start: Size, end: Size, power: F64, is_short: Bool, is_voiced: Bool }
@@ -41,7 +37,7 @@ pub fn claps_in(spectra: [Spectrum], rate: SampleRate) -> List<Swell> {
 
 // Replaces the claps with digital silence.
 pub fn mute(edit spectra: [Spectrum], claps: [Swell]) {
-  for clap in claps { spectra[clap.start..clap.end].fill([0.0; band_count]) }
+  for clap in claps { erase(edit spectra[clap.start..clap.end]) }
 }
 
 // Returns a swell for each frame that's louder than all those near it.
@@ -54,7 +50,7 @@ fn swells_in(spectra: [Spectrum], rate: SampleRate) -> List<Swell> {
   var swells = List<Swell>()
   for at, power in powers {
     (before, after) = (powers[..at].last_items(reach), powers[at + 1..].first_items(reach))
-    if power <= voice_contrast * background
+    if power <= least_contrast * background
         or before.any(other => other >= power)
         or after.any(other => other > power) {
       continue
@@ -72,9 +68,7 @@ fn swells_in(spectra: [Spectrum], rate: SampleRate) -> List<Swell> {
     while start > max(from - reach, 0) and powers[start - 1] < powers[start] { start -= 1 }
     while end < min(to + reach, powers.size) and powers[end] < powers[end - 1] { end += 1 }
 
-    voice = spectra[from..to].sum(spectrum => math.sum(spectrum[..voice_bands]))
-    is_voiced = voice >= voice_share * math.sum(powers[from..to])
-    swells.push(Swell { start, end, power, is_short, is_voiced })
+    swells.push(Swell { start, end, power, is_short, is_voiced: is_voiced(spectra[from..to]) })
   }
 
   swells

@@ -34,6 +34,9 @@ const breath_swell = 6.0
 // Once a sound has fallen to this share of its last syllable's peak, the rest may be its echo.
 pub const echo_share = 0.1
 
+// A frame only catches the edge of a sound if it has less than this share of the sound's peak.
+const edge_share = 0.01
+
 // Two sounds are separate if there's this long between them, not counting that echo. It's what is
 // left of 200 ms, once frames have overlapped its ends.
 pub const least_quiet_ms = 150
@@ -45,24 +48,23 @@ pub const longest_short_ms = 140
 // those that are strong enough to be speech.
 pub data Sound { start: Size, end: Size, ms: Int, held_ms: Int, full: List<Size> }
 
-// Returns a take's sounds, in order. `calm` is the take without its claps, and `is_audible` says
-// which frames stand above its noise.
-pub fn sounds_in(
-  spectra: [Spectrum],
-  calm: [Spectrum],
-  is_audible: [Bool],
-  range: Range,
-  rate: SampleRate,
-) -> List<Sound> {
-  powers = spectra.map(spectrum => power_of(spectrum, range))
-  softest = softest_speech(calm.map(spectrum => power_of(spectrum, range)))
-  runs = is_audible.chunks_by(audible => audible)
-  var spans = List<(Size, Size)>(), run_end = 0
-  for run in runs {
-    run_end += run.size
-    if not run[0] { continue }
+// How far each frame stands above a take's noise, and the least power that its speech has.
+pub data Envelope { powers: List<F64>, softest: F64 }
 
-    (start, end) = speech_in(powers, run_end - run.size, run_end, softest) else continue
+// `calm` is the take without its claps.
+pub fn Envelope.new(spectra: [Spectrum], calm: [Spectrum], range: Range) -> Envelope {
+  Envelope {
+    powers: spectra.map(spectrum => power_of(spectrum, range)),
+    softest: softest_speech(calm.map(spectrum => power_of(spectrum, range))),
+  }
+}
+
+// Returns a take's sounds, in order. `is_audible` says which frames stand above its noise.
+pub fn sounds_in(envelope: Envelope, is_audible: [Bool], rate: SampleRate) -> List<Sound> {
+  Envelope { powers, softest } = envelope
+  var spans = List<(Size, Size)>()
+  for (run_start, run_end) in runs_of(is_audible) {
+    (start, end) = speech_in(powers, run_start, run_end, softest) else continue
     if edit spans.last() is some(last)
         and in_ms(start - held_end(powers[..last.1], last.0), rate) < least_quiet_ms {
       last.1 = end
@@ -72,8 +74,9 @@ pub fn sounds_in(
   }
 
   // A take with no quiet has its own soft speech for a background, so it's all one sound.
+  runs = is_audible.chunks_by(audible => audible)
   if not runs.any(run => not run[0] and in_ms(run.size, rate) >= least_quiet_ms) {
-    spans = [(0, spectra.size)]
+    spans = [(0, powers.size)]
   }
 
   spans.map(((start, end)) => Sound {
@@ -85,6 +88,47 @@ pub fn sounds_in(
       .filled_by(end - start, i => Size(start + i))
       .filter(at => is_audible[at] and powers[at] >= softest),
   })
+}
+
+// Returns where each run of true flags starts and ends.
+pub fn runs_of(flags: [Bool]) -> List<(Size, Size)> {
+  var runs = List<(Size, Size)>(), end = 0
+  for run in flags.chunks_by(flag => flag) {
+    end += run.size
+    if run[0] { runs.push((end - run.size, end)) }
+  }
+
+  runs
+}
+
+// Returns the stretches of a sound that are as soft as a breath, and as long as a pause. A breath
+// that runs from one word to the next makes one sound of them.
+pub fn Envelope.lulls_in(self, sound: Sound, rate: SampleRate) -> List<(Size, Size)> {
+  powers = @powers[sound.start..sound.end]
+  runs_of(powers.map(power => power <= breath_swell * @softest)).filter_map(((from, to)) => {
+    (start, end) = try greatest_run(powers[from..to].map(power => @softest - power))
+    if in_ms(end - start, rate) < least_quiet_ms { return none }
+    (Size(sound.start + from + start), Size(sound.start + from + end))
+  })
+}
+
+pub fn Envelope.is_breath(self, start: Size, end: Size) -> Bool {
+  speech_in(@powers, start, end, @softest) is none
+}
+
+// The frames `start..end` as a sound, without the edges that are far softer than the rest.
+pub fn Envelope.sound_at(self, start: Size, end: Size, rate: SampleRate) -> Sound {
+  peak = @powers[start..end].max() else panic("a sound isn't empty")
+  full =
+    List.filled_by(end - start, i => Size(start + i)).filter(at => @powers[at] >= edge_share * peak)
+  (first, past) = (full[0], full[full.size - 1] + 1)
+  Sound {
+    start: first,
+    end: past,
+    ms: in_ms(past - first, rate),
+    held_ms: in_ms(held_end(@powers[..past], first) - first, rate),
+    full,
+  }
 }
 
 fn power_of(spectrum: Spectrum, range: Range) -> F64 {
@@ -129,10 +173,16 @@ fn speech_in(powers: [F64], start: Size, end: Size, softest: F64) -> (Size, Size
     return none
   }
 
-  var best: (Size, Size)? = none, most = 0.0, from = start, total = 0.0
-  for at in start..end {
+  (from, to) = try greatest_run(run.map(power => power - softest))
+  (start + from, start + to)
+}
+
+// Returns the run of values that has the greatest sum, or none if no value is positive.
+fn greatest_run(values: [F64]) -> (Size, Size)? {
+  var best: (Size, Size)? = none, most = 0.0, from = 0, total = 0.0
+  for at, value in values {
     if total <= 0.0 { (from, total) = (at, 0.0) }
-    total += powers[at] - softest
+    total += value
     if total > most { (best, most) = ((from, at + 1), total) }
   }
 

@@ -12,6 +12,9 @@ pub const band_count = 20
 // The power in each band, from the lowest to the highest.
 pub type Spectrum = [F64; band_count]
 
+// Replaces frames with digital silence.
+pub fn erase(edit spectra: [Spectrum]) { spectra.fill([0.0; band_count]) }
+
 // The bands cover the range that tells speech sounds apart, and leave out rumble and hum.
 const lowest_hz = 150.0
 const highest_hz = 7600.0

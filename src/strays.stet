@@ -1,9 +1,10 @@
 // Erases the sounds around a line that are no part of it, such as cue beeps, footsteps and breaths.
 
 import ./features { Range, frames }
-import ./sounds { Sound, longest_short_ms, sounds_in }
-import ./spectrum { SampleRate, Spectrum, band_count }
-import ./timbre { Timbre, mismatch }
+import ./pauses { Aside, Pause }
+import ./sounds { Envelope, Sound, in_frames, least_quiet_ms, longest_short_ms, runs_of, sounds_in }
+import ./spectrum { SampleRate, Spectrum, erase }
+import ./timbre { Timbre, is_voiced, mismatch }
 import ./twins { Candidate, twins }
 
 // Even with its echo, a short sound is shorter than a full word.
@@ -32,7 +33,15 @@ const edge_frames = 2
 // A take's line, which runs from the `start` of its first long sound to the `end` of its last.
 // `candidates` has the sounds near its ends and beyond them that could be words, and `is_audible`
 // says which frames stand above the take's noise.
-pub type Outline { start: Size, end: Size, candidates: List<Candidate>, is_audible: List<Bool> }
+pub type Outline {
+  start: Size,
+  end: Size,
+  long: List<Sound>,
+  candidates: List<Candidate>,
+  is_audible: List<Bool>,
+  envelope: Envelope,
+  range: Range,
+}
 
 // `calm` is the take without its claps, and `range` is measured on that.
 pub fn Outline.new(
@@ -42,7 +51,8 @@ pub fn Outline.new(
   rate: SampleRate,
 ) -> Outline {
   is_audible = frames(spectra, range, range).map(frame => not frame.is_silent())
-  sounds = sounds_in(spectra, calm, is_audible, range, rate)
+  envelope = Envelope(spectra, calm, range)
+  sounds = sounds_in(envelope, is_audible, rate)
     .filter(sound => is_long(sound, spectra, range) or could_be_word(sound, spectra, range))
   from = sounds.find_where(sound => is_long(sound, spectra, range)) else sounds.size
   to = (sounds.find_last_where(sound => is_long(sound, spectra, range)) else from - 1) + 1
@@ -52,12 +62,19 @@ pub fn Outline.new(
   Outline {
     start: line.first()?.start else 0,
     end: line.last()?.end else 0,
-    candidates: compared.map(sound => Candidate {
-      sound,
-      is_long: is_long(sound, spectra, range),
-      timbres: both_ends(sound.full, compared_frames).map(at => Timbre(spectra[at..at + 1], range)),
-    }),
+    long: line.filter(sound => is_long(sound, spectra, range)),
+    candidates: compared.map(sound => candidate(sound, spectra, range)),
     is_audible,
+    envelope,
+    range,
+  }
+}
+
+fn candidate(sound: Sound, spectra: [Spectrum], range: Range) -> Candidate {
+  Candidate {
+    sound,
+    is_long: is_long(sound, spectra, range),
+    timbres: both_ends(sound.full, compared_frames).map(at => Timbre(spectra[at..at + 1], range)),
   }
 }
 
@@ -81,17 +98,20 @@ fn could_be_word(sound: Sound, spectra: [Spectrum], range: Range) -> Bool {
   sound.held_ms >= shortest_word_ms and not is_beep(sound, spectra, range)
 }
 
-// The short sounds outside a take's line that the other take has too. A `likely` one has its twin
-// inside the other's line, as a stray sound may if that line's last syllable stands apart. The
-// `doubtful` ones have no twin. They only lie between words, or sound like the edge of the other's
-// line, as a stray sound may if that line has an extra word.
+// A take's short sounds that the other take has too. A `likely` one lies outside the line and has
+// its twin inside the other's, as a stray sound may if that line's last syllable stands apart. The
+// rest lie outside the line, and have no twin. The `doubtful` ones sound like the edge of the
+// other's line, as a stray sound may if that line has an extra word. The others only lie `between`
+// words.
 pub data ShortWords {
   certain: List<Sound> = [],
   likely: List<Sound> = [],
   doubtful: List<Sound> = [],
+  between: List<Sound> = [],
 }
 
-pub fn ShortWords.uncertain(self) -> List<Sound> { @likely + @doubtful }
+// The words that bound the line's pauses.
+pub fn ShortWords.spoken(self) -> List<Sound> { @certain + @likely + @doubtful }
 
 // Returns the original's short words, and then the retake's.
 pub fn short_words(original: Outline, retake: Outline) -> (ShortWords, ShortWords) {
@@ -123,13 +143,14 @@ fn Spoken.new(outline: Outline, other: Outline, twin_of: Map<Size, Size>) -> Spo
 
   var inside = ShortWords {}
   for i in from..to {
-    if outline.has_in_line(i) { continue }
+    if all[i].is_long { continue }
 
     sound = all[i].sound
     match twin_of.get(i) {
-      some(twin) if other.has_in_line(twin) => inside.likely.push(sound)
+      some(twin) if other.has_in_line(twin) and not outline.has_in_line(i) =>
+        inside.likely.push(sound)
       some(_) => inside.certain.push(sound)
-      none => inside.doubtful.push(sound)
+      none => if not outline.has_in_line(i) { inside.between.push(sound) }
     }
   }
 
@@ -187,18 +208,74 @@ fn count_in_line(own: Side, other_line: [Timbre]) -> Size {
 pub fn Outline.erase_strays(self, edit spectra: [Spectrum], kept: [Sound]) {
   // With no line left, the noise would stand out from the erased frames, and pass for one.
   if @start == @end and kept.is_empty() {
-    spectra.fill([0.0; band_count])
+    erase(edit spectra)
     return
   }
 
-  // The frames beside a stray sound catch its edges.
-  var is_stray =
-    List.filled_by(spectra.size, at => @is_audible[max(at - 1, 0)..].first_items(3).has(true))
+  var is_stray = with_edges(@is_audible)
   for (start, end) in kept.map(sound => (sound.start, sound.end)) + [(@start, @end)] {
     is_stray[max(start - edge_frames, 0)..min(end + edge_frames, spectra.size)].fill(false)
   }
 
-  for at, edit spectrum in spectra {
-    if is_stray[at] { spectrum = [0.0; band_count] }
+  for (start, end) in runs_of(is_stray) { erase(edit spectra[start..end]) }
+}
+
+// Returns the pauses that have something in them, between the line's long sounds and its short
+// `words`. What lies outside the line has to have been erased from `spectra`.
+pub fn Outline.pauses(self, spectra: [Spectrum], words: [Sound], rate: SampleRate) -> List<Pause> {
+  spoken = (@long + words).sorted_by(sound => sound.start)
+  var gaps = List<(Size, Size)>()
+  for i, sound in spoken {
+    if i > 0 { gaps.push((spoken[i - 1].end, sound.start)) }
+    gaps += @envelope.lulls_in(sound, rate)
   }
+
+  var is_heard = with_edges(@is_audible)
+  for at, spectrum in spectra {
+    if spectrum.all(power => power == 0.0) { is_heard[at] = false }
+  }
+
+  gaps.filter_map(((start, end)) => {
+    (from, to) = (start + edge_frames, end - edge_frames)
+    if from >= to { return none }
+
+    asides = runs_of(is_heard[from..to])
+      .filter_map(((first, past)) => @aside(from + first, from + past, (start, end), spectra, rate))
+    if asides.is_empty() { none } else { Pause { start, end, asides } }
+  })
+}
+
+// Returns none if the frames `start..end` of a pause are surely part of the line.
+fn Outline.aside(
+  self,
+  start: Size,
+  end: Size,
+  pause: (Size, Size),
+  spectra: [Spectrum],
+  rate: SampleRate,
+) -> Aside? {
+  // What stays this near a word may be its first or last consonant.
+  reach = in_frames(least_quiet_ms, rate)
+  if end <= pause.0 + reach or start >= pause.1 - reach { return none }
+
+  sound = @envelope.sound_at(start, end, rate)
+  has_voice = is_voiced(spectra[sound.start..sound.end])
+  if not has_voice and @envelope.is_breath(start, end) { return Aside { start, end } }
+
+  held_end = sound.start + in_frames(sound.held_ms, rate)
+  is_apart = min(sound.start - pause.0, pause.1 - held_end) >= reach
+  if is_long(sound, spectra, @range) or not is_apart { return none }
+
+  word = if could_be_word(sound, spectra, @range) {
+    candidate(sound, spectra, @range)
+  } else {
+    none
+  }
+
+  Aside { start, end, word }
+}
+
+// The frames beside a sound catch its edges.
+fn with_edges(is_audible: [Bool]) -> List<Bool> {
+  List.filled_by(is_audible.size, at => is_audible[max(at - 1, 0)..].first_items(3).has(true))
 }

@@ -13,6 +13,11 @@ pub type Timbre { shares: [F64; band_count] }
 const tone_share = 0.9
 const tone_bass = 0.005
 
+// A voice has this share of its power in these many of the lowest bands, which reach a little past
+// 1 kHz. A breath or a clapperboard has less.
+const voice_share = 0.6
+const voice_bands = 7
+
 // What it costs for one run of frames to wait for the other.
 const waiting_cost = 1.0
 
@@ -49,6 +54,11 @@ pub fn Timbre.is_tone(self) -> Bool {
   total = math.sum(powers)
   powers[0] <= tone_bass * total
     and any band in 1..band_count { powers[band - 1] + powers[band] >= tone_share * total }
+}
+
+pub fn is_voiced(spectra: [Spectrum]) -> Bool {
+  spectra.sum(spectrum => math.sum(spectrum[..voice_bands]))
+    >= voice_share * spectra.sum(spectrum => math.sum(spectrum))
 }
 
 // The mean distance between two runs of frames that start together, when they're warped onto each
