@@ -480,6 +480,19 @@ test "on a quiet set, an end word of 230 ms that only one take has is refused un
     and overlaps(spot, which, boundaries[at] / 16, boundaries[at + word.size] / 16)
 }
 
+test "a last hum that's held for too long is pointed to" {
+  (word, hum) = (read_script("ritiba"), Phone { letter: 'm', ms: 100 })
+  why = refusal(on_set(word + [hum]), in_studio(word + [Phone { ..hum, ms: 900 }]))
+  expect why is some(:too_long(spot)) and overlaps(spot, :retake, 790, 1690)
+}
+
+test "a short, dark last word that only one take has is pointed to" {
+  (which, from_ms) = each((Take.original, 1610), (Take.retake, 1110))
+  (original, retake) = takes_where(which, read_script("kikufane mi"), read_script("kikufane"))
+  expect refusal(original, retake) is some(:sounds_different(spot))
+    and overlaps(spot, which, from_ms, from_ms + 230)
+}
+
 test "an end word that both takes say up to 18 dB softer is lined up and held to the limits" {
   set_time_limit(120s)
   (which, end) = (each(Take.all), each(LineEnd.all))
