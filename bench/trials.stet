@@ -51,6 +51,11 @@ pub type Trial =
   | word_in_pause
   // The same, and it comes 400 ms later in one of them, though the pause lasts as long.
   | late_word_in_pause
+  // One take holds an "m" or an "n" at either end for 800 ms longer, within 15 dB of the line.
+  | held_hum
+  // One take has an extra syllable of 230 ms at either end, within 15 dB of the line. Half of them
+  // have a dark vowel.
+  | end_syllable
 
 // Returns the same takes whenever it's given the same seed. The words don't depend on the location.
 pub fn drawn_takes(trial: Trial, location: Location, seed: Int) -> Takes {
@@ -77,6 +82,14 @@ pub fn drawn_takes(trial: Trial, location: Location, seed: Int) -> Takes {
     lead_ms: room_ms - rng.below(500),
     tail_ms: room_ms,
   })
+
+  if trial is :held_hum | :end_syllable and truth is :drags(fault) | :extra(fault) {
+    odd_take = if which is :original { original } else { retake }
+    if odd_take.below_line_db(fault.from, fault.to) > 15.0 {
+      // allow(may-not-terminate): most draws are loud enough.
+      return drawn_takes(trial, location, seed + 1_000_000)
+    }
+  }
 
   kind = Stray.all[seed / 4 % Stray.all.size]
   match (trial, which) {
@@ -136,8 +149,13 @@ fn drawn_script(trial: Trial, end: LineEnd, edit rng: random.Rng) -> Script {
       plain: line,
       truth: :drags(Stretch { from: head.size, to: head.size + 1 }),
     }
-    :full_end_word | :short_end_word => {
-      word = if trial is :full_end_word { full_word(edit rng) } else { short_word(edit rng) }
+    :full_end_word | :short_end_word | :end_syllable => {
+      word = match trial {
+        :full_end_word => full_word(edit rng)
+        :short_end_word => short_word(edit rng)
+        else => syllable(edit rng)
+      }
+
       (odd, at) = joined_at(end, line, word, gap_ms)
       Script { odd, plain: line, truth: :extra(Stretch { from: at, to: at + word.size }) }
     }
@@ -188,8 +206,8 @@ fn drawn_script(trial: Trial, end: LineEnd, edit rng: random.Rng) -> Script {
       long = natural_line(edit rng, words: 20)
       Script { odd: paced(long, 0, long.size, percent: 120), plain: long, truth: :fits }
     }
-    :held_consonant => {
-      letter = "lmnsS"[rng.below(5)]
+    :held_consonant | :held_hum => {
+      letter = if trial is :held_hum { "mn"[rng.below(2)] } else { "lmnsS"[rng.below(5)] }
       (odd, at) = joined_at(end, line, [Phone { letter, ms: 900 }], pause_ms: 0)
       Script {
         odd,
@@ -239,6 +257,13 @@ fn short_word(edit rng: random.Rng) -> List<Phone> {
     word = natural_word(edit rng, syllables: 1)
     if word.sum(phone => phone.ms) < 300 { return word }
   }
+}
+
+fn syllable(edit rng: random.Rng) -> List<Phone> {
+  [
+    Phone { letter: "lrmnsSptkbdfh"[rng.below(13)], ms: 90 },
+    Phone { letter: "aeoiui"[rng.below(6)], ms: 140 },
+  ]
 }
 
 // A word that lasts about as long as a stray sound may, or a little longer.

@@ -20,6 +20,12 @@ test "on a quiet set, a stray sound in a pause changes nothing, and a short word
   expect drawn_takes(trial, :quiet_set, seed: each(0..40)).outcome() == :right
 }
 
+test "on a quiet set, a hum or a syllable at either end is part of the line, if it's within 15 dB" {
+  set_time_limit(120s)
+  trial = each(Trial.held_hum, :end_syllable)
+  expect drawn_takes(trial, :quiet_set, seed: each(0..40)).outcome() != :wrong
+}
+
 test "markers that are given in noise or echo are never far out of sync" {
   set_time_limit(120s)
   expect drawn_takes(:good, each(Location.all), seed: each(0..20)).outcome() != :far

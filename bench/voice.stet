@@ -235,6 +235,12 @@ fn Recording.level_below(self, below_db: F64) -> F64 {
   (mean_power(@line_samples()) / F64(10).pow(below_db / 10.0)).sqrt()
 }
 
+// How many decibels the phones `from..to` are under the mean power of the line.
+pub fn Recording.below_line_db(self, from: Int, to: Int) -> F64 {
+  power = mean_power(@samples[@boundaries[from]..@boundaries[to]])
+  10.0 * (mean_power(@line_samples()) / power).log10()
+}
+
 // Adds a steady hiss, `below_db` decibels under the mean power of the line.
 pub fn Recording.with_noise(take self, below_db: F64) -> Recording {
   level = @level_below(below_db)
