@@ -34,6 +34,7 @@ These are refused though rule 4, 6 or 7 says otherwise. Is that acceptable?
 12. A breath around the line or in a pause changes nothing if its mean power is 24 dB or more below the line's, whether one take has it or both.
 13. Such sounds and breaths never hide a missing word, and are never the worst spot. A pause that has them is one pause, from word to word, and is held to my limits as a whole.
 14. A word or a pause that both takes have is lined up and held to my limits, even if the word is short.
+15. On a quiet set, a word or a held consonant at either end is part of the line if it lasts over 100 ms, within 15 dB of the line's mean power.
 
 ## Other rules
 - The silence before and after the line lies outside the markers, so starting early or late costs nothing.

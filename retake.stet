@@ -188,7 +188,8 @@ fn match_lines(
   original_pauses = original_outline.pauses(original, original_words.spoken(), rate)
   retake_pauses = retake_outline.pauses(retake, retake_words.spoken(), rate)
   clear_pauses(edit original, original_pauses, edit retake, retake_pauses)
-  matched = match_spectra(original, retake, rate)
+  are_clear = original_outline.is_clear() and retake_outline.is_clear()
+  matched = match_spectra(original, retake, are_clear, rate)
 
   likely = original_words.likely + retake_words.likely
   doubtful =
@@ -199,7 +200,7 @@ fn match_lines(
   // are doubtful, they also were if more is then missing than they could make up.
   original_outline.erase_strays(edit original, original_words.certain)
   retake_outline.erase_strays(edit retake, retake_words.certain)
-  bare = match_spectra(original, retake, rate) catch _ { return matched }
+  bare = match_spectra(original, retake, are_clear, rate) catch _ { return matched }
   word = bare.lone_word() else return if matched.lone_word() is none { matched } else { bare }
   is_more_missing = surplus(word).abs() * 1000 / rate > doubtful.sum(sound => sound.ms)
   if likely.is_empty() and is_more_missing { bare } else { matched }
@@ -235,14 +236,18 @@ fn clear_pauses(
 }
 
 // The takes are measured anew, since what was erased from them may have set a band's peak.
-fn match_spectra(original: [Spectrum], retake: [Spectrum], rate: SampleRate) -> Matching
-    fails Refusal {
+fn match_spectra(
+  original: [Spectrum],
+  retake: [Spectrum],
+  are_clear: Bool,
+  rate: SampleRate,
+) -> Matching fails Refusal {
   claim if succeeds { result.is_of(retake.size, original.size, hop_size(rate)) }
 
   (original_range, retake_range) = (range_in(:original, original), range_in(:retake, retake))
   Matching(
-    frames(retake, retake_range, original_range),
-    frames(original, original_range, retake_range),
+    frames(retake, retake_range, original_range, are_clear),
+    frames(original, original_range, retake_range, are_clear),
     hop_size(rate),
   )
 }

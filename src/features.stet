@@ -16,6 +16,8 @@ pub data Frame {
   part: Part = :sound,
   // Whether it's deep in a long silence, inside the line or outside it.
   is_idle: Bool = false,
+  // How surely it's speech, from 0 to 1, however few bands it reaches. Only clear takes show that.
+  presence: F32 = 0.0,
 }
 
 // Where a frame lies. The edges of a pause are the frames whose change spans its start or its end.
@@ -53,6 +55,17 @@ pub const faintest_loudness: F32 = 0.5
 
 // It also has less power than this. In a take that's all speech, the floor can hide a whole vowel.
 const strongest_silence: F32 = 0.02
+
+// The bands miss much of a hum's power, so in a clear take it counts this many more times.
+const hum_weight = 4.0
+
+// A frame's presence grows over the 10 dB above this power. From `plain_presence` on, it's speech.
+const least_present = 0.001
+const plain_presence: F32 = 0.6
+
+// Speech and silence are at least this many decibels apart. A hum clears the floor in so few bands
+// that it would otherwise be as much like silence as like another hum.
+const presence_distance: F32 = 2.0
 
 // Silence between two sounds is a pause if this many frames of it are empty. The gap between two
 // words that run on is shorter.
@@ -101,7 +114,12 @@ fn range_of(spectra: [Spectrum]) -> Range? {
 
 // Returns a take's frames. Each band is measured against its own peak, which cancels the take's
 // gain and tone. Whatever the noise of the `other` take would hide is hidden in this one too.
-pub fn frames(spectra: [Spectrum], own: Range, other: Range) -> List<Frame> {
+pub fn frames(
+  spectra: [Spectrum],
+  own: Range,
+  other: Range,
+  are_clear: Bool = false,
+) -> List<Frame> {
   claim result.size == spectra.size
 
   var floors = [0.0; band_count]
@@ -110,21 +128,29 @@ pub fn frames(spectra: [Spectrum], own: Range, other: Range) -> List<Frame> {
   }
 
   levels = spectra.map(spectrum => levels_above(floors, spectrum))
-  noise = noise_margin * math.sum(own.background)
+  (noise, peak) = (own.noise(), math.sum(own.peak))
   var heard = List.filled_by(levels.size, at => {
     // A take is taken to have silence around it, so a line that's cut close still has edges.
     before = levels.get(at - change_reach) else silence
     after = levels.get(at + change_reach) else silence
     var change = silence
     for band in 0..band_count { change[band] = after[band] - before[band] }
-    power = F32(max(math.sum(spectra[at]) - noise, 0.0) / math.sum(own.peak))
-    Frame { levels: levels[at], change, power }
+    excess = max(math.sum(spectra[at]) - noise, 0.0)
+    presence = if are_clear {
+      presence_of((excess + own.unheard_hum(spectra[at])) / peak)
+    } else {
+      0.0
+    }
+
+    Frame { levels: levels[at], change, power: F32(excess / peak), presence }
   })
 
   mark_pauses(edit heard)
   mark_idle(edit heard)
   heard
 }
+
+fn presence_of(power: F64) -> F32 { F32((power / least_present).clamp(1.0, 10.0).log10()) }
 
 fn mark_idle(edit frames: [Frame]) {
   is_silent = frames.map(frame => frame.is_silent())
@@ -167,6 +193,16 @@ fn Range.floor_share(self, band: Int) -> F64 {
   max(lowest_floor, hidden / @peak[band])
 }
 
+// The power of the take's noise, over all the bands.
+pub fn Range.noise(self) -> F64 { noise_margin * math.sum(@background) }
+
+// What to add to a frame's power if it's a hum or a dark vowel. It's 0 unless the two lowest bands
+// outweigh all the others, as they never do in a breath.
+pub fn Range.unheard_hum(self, spectrum: Spectrum) -> F64 {
+  excess = @above_noise(spectrum)
+  hum_weight * max(math.sum(excess[..2]) - math.sum(excess[2..]), 0.0)
+}
+
 // How far each band's power stands above the take's own noise.
 pub fn Range.above_noise(self, spectrum: Spectrum) -> Spectrum {
   var excess = spectrum
@@ -199,6 +235,7 @@ pub fn distance(a: Frame, b: Frame) -> F32 {
   }
 
   (sums[0] + sums[1] + sums[2] + sums[3]) / F32(band_count)
+    + presence_distance * (a.presence - b.presence).abs()
 }
 
 // How unlike two frames sound for their loudness. A vowel such as "oo" reaches few bands, so its
@@ -213,6 +250,7 @@ pub fn blend(run: [Frame]) -> Frame {
   middle = run[run.size / 2]
   var mean = Frame { ..silent_frame, part: middle.part, is_idle: middle.is_idle }
   for frame in run {
+    mean.presence += frame.presence / F32(run.size)
     for band in 0..band_count {
       mean.levels[band] += frame.levels[band] / F32(run.size)
       mean.change[band] += frame.change[band] / F32(run.size)
@@ -225,8 +263,10 @@ pub fn blend(run: [Frame]) -> Frame {
 // The frame's mean level above the floor, in decibels.
 pub fn Frame.loudness(self) -> F32 { math.sum(@levels) / F32(band_count) }
 
+pub fn Frame.is_plain(self) -> Bool { @presence >= plain_presence }
+
 pub fn Frame.is_silent(self) -> Bool {
-  @loudness() < faintest_loudness and @power < strongest_silence
+  @loudness() < faintest_loudness and @power < strongest_silence and not @is_plain()
 }
 
 // Whether the take really has no speech here. A frame that's merely silent may hold a soft sound,
@@ -240,6 +280,9 @@ fn Frame.motion(self) -> F32 { @change.sum(change => change.abs()) / F32(band_co
 pub fn Frame.rise(self) -> F32 {
   @change.sum(change => max(change, 0.0)) / F32(band_count) / (@loudness() + rise_margin)
 }
+
+// The frame as it would be in the middle of a held sound.
+pub fn Frame.held(self) -> Frame { Frame { ..self, change: silence } }
 
 // The frame as it would be if the take were played backward.
 pub fn Frame.backward(self) -> Frame {

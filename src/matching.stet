@@ -191,7 +191,9 @@ fn are_audible(retake: Frame, original: Frame) -> Bool {
   power = min(retake.power, original.power)
 
   // Where the floor hides a sound altogether, the path is only a guess, whatever its power.
-  loudness >= least_loudness or (loudness >= faintest_loudness and power >= least_power)
+  loudness >= least_loudness
+    or (retake.is_plain() and original.is_plain())
+    or (loudness >= faintest_loudness and power >= least_power)
 }
 
 // Returns each pause that only one take has, or that one holds for longer.

@@ -27,6 +27,14 @@ const steady_spread = 3.0
 // The line's quietest moments may be this many times quieter than the noise, by chance.
 const deepest_dip = 2.0
 
+// A hum, or a vowel as dark as "ee", has this share of its power in these many of the lowest bands.
+// Even the rumble of traffic has less.
+const hum_share = 0.85
+const hum_bands = 3
+
+// A room's own hum goes on for this many frames on both sides of the line.
+const hum_reach = 24
+
 // How many frames have to reach a band's peak. If that didn't grow with the speech, a long take's
 // peaks would be its rarest extremes, and its soft sounds would sink below the floor.
 pub fn peak_rank(spectra: [Spectrum]) -> Size {
@@ -49,6 +57,11 @@ pub fn steady_noise(spectra: [Spectrum]) -> Spectrum {
     is_loud[at..at + peak_frames].all(loud => loud)
   })
 
+  // The frames beside a hum only glide into it.
+  is_humming = List.filled_by(spectra.size, at => {
+    spectra[max(at - 2, 0)..].first_items(5).any(spectrum => is_hum(spectrum))
+  })
+
   var noise = [0.0; band_count]
   line_start = stays_loud.find(true) else return noise
   line_end = (stays_loud.find_last_where(loud => loud) else line_start) + peak_frames
@@ -59,24 +72,36 @@ pub fn steady_noise(spectra: [Spectrum]) -> Spectrum {
 
     in_line = powers[line_start..line_end - calming_frames + 1].sorted_by(power => power)
     ceiling = min(deepest_dip * in_line[in_line.size / 50], loudest_noise * peak_total)
-    noise[band] = highest_steady_level(powers, is_loud, ceiling)
+    around = powers[max(line_start - hum_reach, 0)..min(line_end + hum_reach, powers.size)]
+    hum_ceiling = min(deepest_dip * (around.min() else panic("it has the line")), ceiling)
+
+    // Above that, a hum is the actor's.
+    is_voice = List.filled_by(spectra.size, at => {
+      is_loud[at] or (is_humming[at] and spectra[at][band] > hum_ceiling)
+    })
+
+    noise[band] = highest_steady_level(powers, is_voice, ceiling)
   }
 
   noise
 }
 
 // A run only counts if the voice drops somewhere in it, since a held vowel is steady too.
-fn highest_steady_level(powers: [F64], is_loud: [Bool], ceiling: F64) -> F64 {
+fn highest_steady_level(powers: [F64], is_voice: [Bool], ceiling: F64) -> F64 {
   var highest = 0.0
   for at in 0..=powers.size - steady_frames {
     run = powers[at..at + steady_frames]
     level = run.min() else panic("a run isn't empty")
     if highest < level <= ceiling
         and run.all(power => power <= steady_spread * level)
-        and is_loud[at + calming_frames - 1..at + steady_frames].has(false) {
+        and is_voice[at + calming_frames - 1..at + steady_frames].has(false) {
       highest = level
     }
   }
 
   highest
+}
+
+fn is_hum(spectrum: Spectrum) -> Bool {
+  math.sum(spectrum[..hum_bands]) > hum_share * math.sum(spectrum)
 }

@@ -44,29 +44,78 @@ pub const least_quiet_ms = 150
 // A sound may seem to last this long and still be short, since frames and a room add to its 100 ms.
 pub const longest_short_ms = 140
 
-// The frames `start..end`. `held_ms` is how long they last without their echo, and `full` lists
-// those that are strong enough to be speech.
-pub data Sound { start: Size, end: Size, ms: Int, held_ms: Int, full: List<Size> }
+// A take is clear if its noise and murmur have less than this share of the loud frames' mean power,
+// and some loud sound has fallen to `dry_share` of its power after `dry_ms`.
+const clear_share = 0.002
+const dry_share = 0.002
+const dry_ms = 55
 
-// How far each frame stands above a take's noise, and the least power that its speech has.
-pub data Envelope { powers: List<F64>, softest: F64 }
+// Its sounds die away within this many frames, so a soft one that lasts longer isn't an echo.
+const dry_frames = 5
+
+// There a sound of 100 ms stays within `echo_share` of its peak for less than the first of these
+// times, and within `faint_share` for less than the second.
+const longest_clear_ms = 123.0
+const longest_faint_ms = 172.0
+const faint_share = 0.0001
+
+// Noise seldom stands above its own floor by this share of its power.
+const flicker_share = 0.2
+
+// The frames `start..end`. `held_ms` is how long they last without their echo, and `full` lists
+// those that are strong enough to be speech. It `outlasts_stray` if it surely lasts over 100 ms.
+pub data Sound {
+  start: Size,
+  end: Size,
+  ms: Int,
+  held_ms: Int,
+  outlasts_stray: Bool,
+  full: List<Size>,
+}
+
+// How far each frame stands above a take's noise, the least power that its speech has, and the most
+// that its noise leaves. A take `is_clear` if it has neither noise nor echo to speak of, so that
+// its sounds can be measured closely.
+pub data Envelope { powers: List<F64>, softest: F64, flicker: F64, is_clear: Bool }
 
 // `calm` is the take without its claps.
-pub fn Envelope.new(spectra: [Spectrum], calm: [Spectrum], range: Range) -> Envelope {
+pub fn Envelope.new(
+  spectra: [Spectrum],
+  calm: [Spectrum],
+  range: Range,
+  rate: SampleRate,
+) -> Envelope {
+  calm_powers = calm.map(spectrum => power_of(spectrum, range))
+  Levels { least_loud, usual, murmur } = levels_of(calm_powers)
+  is_clear = murmur + range.noise() <= clear_share * usual and is_dry(calm_powers, least_loud, rate)
   Envelope {
-    powers: spectra.map(spectrum => power_of(spectrum, range)),
-    softest: softest_speech(calm.map(spectrum => power_of(spectrum, range))),
+    powers: spectra.map(spectrum => {
+      power_of(spectrum, range) + if is_clear { range.unheard_hum(spectrum) } else { 0.0 }
+    }),
+    softest: max(softest_share * usual, min(murmur_margin * murmur, least_loud)),
+    flicker: flicker_share * range.noise(),
+    is_clear,
+  }
+}
+
+// Whether the voice ever stops dead, which it can't in a room that echoes.
+fn is_dry(powers: [F64], least_loud: F64, rate: SampleRate) -> Bool {
+  fall = in_frames(dry_ms, rate)
+  any at in dry_frames..max(powers.size - fall, dry_frames) {
+    powers[at - dry_frames..=at].all(
+      power => power >= least_loud and dry_share * power >= powers[at + fall]
+    )
   }
 }
 
 // Returns a take's sounds, in order. `is_audible` says which frames stand above its noise.
 pub fn sounds_in(envelope: Envelope, is_audible: [Bool], rate: SampleRate) -> List<Sound> {
-  Envelope { powers, softest } = envelope
+  Envelope { powers, softest, .. } = envelope
   var spans = List<(Size, Size)>()
   for (run_start, run_end) in runs_of(is_audible) {
     (start, end) = speech_in(powers, run_start, run_end, softest) else continue
     if edit spans.last() is some(last)
-        and in_ms(start - held_end(powers[..last.1], last.0), rate) < least_quiet_ms {
+        and in_ms(start - envelope.held_end(last.0, last.1), rate) < least_quiet_ms {
       last.1 = end
     } else {
       spans.push((start, end))
@@ -83,7 +132,8 @@ pub fn sounds_in(envelope: Envelope, is_audible: [Bool], rate: SampleRate) -> Li
     start,
     end,
     ms: in_ms(end - start, rate),
-    held_ms: in_ms(held_end(powers[..end], start) - start, rate),
+    held_ms: in_ms(envelope.held_end(start, end) - start, rate),
+    outlasts_stray: envelope.outlasts_stray(start, end, rate),
     full: List
       .filled_by(end - start, i => Size(start + i))
       .filter(at => is_audible[at] and powers[at] >= softest),
@@ -126,7 +176,8 @@ pub fn Envelope.sound_at(self, start: Size, end: Size, rate: SampleRate) -> Soun
     start: first,
     end: past,
     ms: in_ms(past - first, rate),
-    held_ms: in_ms(held_end(@powers[..past], first) - first, rate),
+    held_ms: in_ms(@held_end(first, past) - first, rate),
+    outlasts_stray: @outlasts_stray(first, past, rate),
     full,
   }
 }
@@ -140,8 +191,10 @@ fn in_ms(frames: Int, rate: SampleRate) -> Int { frames * hop_size(rate) * 1000 
 
 pub fn in_frames(ms: Int, rate: SampleRate) -> Int { ms * rate / 1000 / hop_size(rate) }
 
-// The least power that speech has in this take.
-fn softest_speech(powers: [F64]) -> F64 {
+// The least power of a take's loud frames, their mean power, and the median of the others.
+data Levels { least_loud: F64, usual: F64, murmur: F64 }
+
+fn levels_of(powers: [F64]) -> Levels {
   strongest = powers.chunks(syllable_frames).map(syllable => median(syllable)).max() else 0.0
   least_loud = loud_share * strongest
   loud = powers.filter(power => power >= least_loud)
@@ -150,8 +203,7 @@ fn softest_speech(powers: [F64]) -> F64 {
   // A murmur comes and goes, so a level that's held is a soft sound of the line, such as a hum.
   lulls = powers.chunks(syllable_frames / 2)
     .filter(part => part.all(power => power < least_loud) and not is_held(part))
-  murmur = median(lulls.flat_map(part => copy part))
-  max(softest_share * usual, min(murmur_margin * murmur, least_loud))
+  Levels { least_loud, usual, murmur: median(lulls.flat_map(part => copy part)) }
 }
 
 fn is_held(powers: [F64]) -> Bool {
@@ -189,9 +241,39 @@ fn greatest_run(values: [F64]) -> (Size, Size)? {
   best
 }
 
-// Where the echo begins, for a sound that runs from `start` to the end of `powers`.
-fn held_end(powers: [F64], start: Size) -> Size {
-  peak = powers[start..].last_items(syllable_frames).max() else panic("a sound isn't empty")
-  last = powers.find_last_where(power => power >= echo_share * peak) else panic("it has its peak")
-  last + 1
+// Where the echo begins, for the sound in the frames `start..end`.
+fn Envelope.held_end(self, start: Size, end: Size) -> Size {
+  ending = @powers[start..end].last_items(if @is_clear { dry_frames } else { syllable_frames })
+  peak = ending.max() else panic("a sound isn't empty")
+  last = ending.find_last_where(power => power >= echo_share * peak) else panic("it has its peak")
+  end - ending.size + last + 1
+}
+
+// Whether a sound lasts over 100 ms, counting any soft consonant that runs into it. Only a clear
+// take shows that, since noise or echo adds to a sound.
+fn Envelope.outlasts_stray(self, start: Size, end: Size, rate: SampleRate) -> Bool {
+  peak = @powers[start..end].max() else panic("a sound isn't empty")
+  if not @is_clear or peak <= breath_swell * @softest { return false }
+
+  faint = max(faint_share * peak, @flicker)
+  from = @powers[..start].find_last_where(power => power < faint) else 0
+  to = end + 1 + (@powers[end..].find_where(power => power < faint) else @powers.size - end - 1)
+  frame_ms = 1000.0 * F64(hop_size(rate)) / F64(rate)
+  frame_ms * width(@powers[from..to], echo_share * peak) > longest_clear_ms
+    or frame_ms * width(@powers[from..to], faint) > longest_faint_ms
+}
+
+// How many frames it is from where the powers first reach a level to where they last do, counting
+// the part of a frame that each of those takes.
+fn width(powers: [F64], level: F64) -> F64 {
+  first = powers.find_where(power => power >= level) else return 0.0
+  last = powers.find_last_where(power => power >= level) else first
+  F64(last - first)
+    + overhang(powers[first], powers.get(first - 1), level)
+    + overhang(powers[last], powers.get(last + 1), level)
+}
+
+// How far toward the frame that's `beyond` it a frame's amplitude stays above a level.
+fn overhang(power: F64, beyond: F64?, level: F64) -> F64 {
+  (power.sqrt() - level.sqrt()) / (power.sqrt() - (beyond else return 0.0).sqrt())
 }

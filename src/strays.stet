@@ -50,8 +50,9 @@ pub fn Outline.new(
   range: Range,
   rate: SampleRate,
 ) -> Outline {
-  is_audible = frames(spectra, range, range).map(frame => not frame.is_silent())
-  envelope = Envelope(spectra, calm, range)
+  envelope = Envelope(spectra, calm, range, rate)
+  is_audible = frames(spectra, range, range, envelope.is_clear)
+    .map(frame => not frame.is_silent() or frame.presence > 0.0)
   sounds = sounds_in(envelope, is_audible, rate)
     .filter(sound => is_long(sound, spectra, range) or could_be_word(sound, spectra, range))
   from = sounds.find_where(sound => is_long(sound, spectra, range)) else sounds.size
@@ -70,6 +71,8 @@ pub fn Outline.new(
   }
 }
 
+pub fn Outline.is_clear(self) -> Bool { @envelope.is_clear }
+
 fn candidate(sound: Sound, spectra: [Spectrum], range: Range) -> Candidate {
   Candidate {
     sound,
@@ -87,7 +90,8 @@ fn both_ends<T: Copy>(items: [T], count: Size) -> List<T> {
 // A room rings on at a beep's pitch, so a beep may seem longer than other short sounds.
 fn is_long(sound: Sound, spectra: [Spectrum], range: Range) -> Bool {
   sound.ms >= full_word_ms
-    or (sound.held_ms > longest_short_ms and not is_beep(sound, spectra, range))
+    or ((sound.held_ms > longest_short_ms or sound.outlasts_stray)
+      and not is_beep(sound, spectra, range))
 }
 
 fn is_beep(sound: Sound, spectra: [Spectrum], range: Range) -> Bool {

@@ -41,6 +41,18 @@ const least_loud_frames = 8
 const loud_share: F32 = 0.08
 const least_loudness: F32 = 1.5
 
+// Between clear takes, there's no noise or echo to mistake for a word. So a frame with this much
+// presence counts, and a word needs no rise if this many such frames differ this much from all that
+// the other take says there.
+const word_presence: F32 = 1.0
+const least_new_frames = 6
+const new_difference: F32 = 0.08
+
+// A word of up to this many frames may be run on from the vowel before it, whose frames differ by
+// less than `same_vowel`.
+const longest_run_on = 12
+const same_vowel: F32 = 0.12
+
 // If frames that match usually differ by more than this, as in a hall, one vowel may only be
 // masked. Then a word needs more loud frames than that has.
 const doubtful_difference: F32 = 0.17
@@ -177,8 +189,10 @@ fn sounds_between(from: Size, to: Size, frames: [Frame]) -> List<Sound> {
   sounds
 }
 
+// One frame between silences is only the flicker of something faint.
 fn is_compared(frames: [Frame], at: Size) -> Bool {
-  not frames[at].is_silent() and not is_held(frames, at)
+  is_lone = frames[max(at - 1, 0)..].first_items(3).count(frame => not frame.is_silent()) == 1
+  not frames[at].is_silent() and not is_lone and not is_held(frames, at)
 }
 
 fn is_held(frames: [Frame], at: Size) -> Bool {
@@ -190,16 +204,19 @@ fn is_held(frames: [Frame], at: Size) -> Bool {
 fn word_in(gap: Gap, end: End, retake: [Sound], original: [Sound], least_frames: Size) -> Word? {
   claim if result is some(word) { word.runs_forward() }
 
-  if gap.from.original == gap.to.original {
-    (first, last) = try word_frames(end, retake, gap.from.retake, gap.to.retake, least_frames)
-    beside = original[max(gap.from.original - 1, 0)].at
+  (from, to) = (gap.from, gap.to)
+  if from.original == to.original {
+    left_out = LeftOut { sounds: retake, from: from.retake, to: to.retake }
+    (first, last) = try left_out.word_frames(end, original, from.original, least_frames)
+    beside = original[max(from.original - 1, 0)].at
     Word {
       first: Pair { retake: first, original: beside },
       last: Pair { retake: last, original: beside },
     }
   } else {
-    (first, last) = try word_frames(end, original, gap.from.original, gap.to.original, least_frames)
-    beside = retake[max(gap.from.retake - 1, 0)].at
+    left_out = LeftOut { sounds: original, from: from.original, to: to.original }
+    (first, last) = try left_out.word_frames(end, retake, from.retake, least_frames)
+    beside = retake[max(from.retake - 1, 0)].at
     Word {
       first: Pair { retake: beside, original: first },
       last: Pair { retake: beside, original: last },
@@ -207,27 +224,61 @@ fn word_in(gap: Gap, end: End, retake: [Sound], original: [Sound], least_frames:
   }
 }
 
-// Returns the earliest and latest frames of the word in `sounds[from..to]`, if there is one.
-fn word_frames(
+// The run `from..to` of one take's sounds.
+data LeftOut { sounds: [Sound], from: Size, to: Size }
+
+// Returns the earliest and latest frames of the word in the run, if there is one. The `other` take
+// lacks it after `at` of its own sounds.
+fn LeftOut.word_frames(
+  self,
   end: End,
-  sounds: [Sound],
-  from: Size,
-  to: Size,
+  other: [Sound],
+  at: Size,
   least_frames: Size,
 ) -> (Size, Size)? {
-  usual_power = sounds.sum(sound => sound.frame.power) / F32(sounds.size)
-  loud = sounds[from..to].filter(sound => {
-    sound.frame.power >= loud_share * usual_power and sound.frame.loudness() >= least_loudness
-  })
+  claim if result is some((first, last)) { first <= last }
 
-  // At the end of the line, what comes before the first rise may be the echo of the word before.
-  onset = try loud.find_where(sound => sound.frame.rise() >= least_rise)
-  word = loud[if end is :last { onset } else { 0 }..]
+  run = @sounds[@from..@to]
+  plain = run.filter(sound => sound.frame.presence >= word_presence)
+  near = other[max(at - held_frames, 0)..min(at + held_frames, other.size)]
+  new_frames = plain.count(sound => near.all(beside => is_apart(sound, beside, new_difference)))
+
+  // The other take may run the word on from one that ends with the same vowel.
+  run_on = last_sound_frames(other[..at]) - last_sound_frames(@sounds[..@from])
+  if 3 * new_frames < plain.size and plain.size <= longest_run_on and 3 * run_on >= 2 * plain.size {
+    return none
+  }
+
+  word = if new_frames >= least_new_frames { plain } else { try @rising_word(end) }
   if word.size < least_frames { return none }
 
   // The outermost frames only catch the word's edges.
   (a, b) = (word[1].at, word[word.size - 2].at)
   (min(a, b), max(a, b))
+}
+
+// Returns the run's loud frames, if they have a rise.
+fn LeftOut.rising_word(self, end: End) -> List<Sound>? {
+  usual_power = @sounds.sum(sound => sound.frame.power) / F32(@sounds.size)
+  loud = @sounds[@from..@to].filter(sound => {
+    sound.frame.power >= loud_share * usual_power and sound.frame.loudness() >= least_loudness
+  })
+
+  // At the end of the line, what comes before the first rise may be the echo of the word before.
+  onset = try loud.find_where(sound => sound.frame.rise() >= least_rise)
+  copy loud[if end is :last { onset } else { 0 }..]
+}
+
+// How many frames the last of these sounds lasts, not counting the few in which it dies away.
+fn last_sound_frames(sounds: [Sound]) -> Int {
+  last = sounds.get(sounds.size - 4) else return 0
+  before = sounds[..sounds.size - 4].find_last_where(sound => is_apart(sound, last, same_vowel))
+  (last.at - sounds[(before else -1) + 1].at).abs()
+}
+
+// Whether two frames would differ by more than `most`, if both were held.
+fn is_apart(a: Sound, b: Sound, most: F32) -> Bool {
+  difference(a.frame.held(), b.frame.held()) > most
 }
 
 const start = Pair { retake: 0, original: 0 }
