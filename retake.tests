@@ -512,6 +512,16 @@ test "an end word that both takes say up to 18 dB softer is lined up and held to
   )
 }
 
+// The line, with the phones `from..to` said 12 dB softer.
+fn with_softer(from: Int, to: Int) -> List<Phone> {
+  line[..from] + softened(line[from..to], below_db: 12.0) + line[to..]
+}
+
+test "a word that's 12 dB softer in one take is the same word" {
+  expect worst_miss_ms(on_set(line), in_studio(with_softer(0, 4))) <= sync_tolerance_ms
+  expect worst_miss_ms(on_set(with_softer(5, 9)), in_studio(line)) <= sync_tolerance_ms
+}
+
 test "another line with the same rhythm is refused" {
   expect aligned(on_set(line), in_studio(read_script("masa Suli soSam"))) fails :sounds_different(_)
 }
