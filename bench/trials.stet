@@ -56,6 +56,10 @@ pub type Trial =
   // One take has an extra syllable of 230 ms at either end, within 15 dB of the line. Half of them
   // have a dark vowel.
   | end_syllable
+  // A good retake, where one take says a word up to 12 dB softer, anywhere in the line.
+  | softer_word
+  // The same, and the other take lingers on that word.
+  | lingering_louder
 
 // Returns the same takes whenever it's given the same seed. The words don't depend on the location.
 pub fn drawn_takes(trial: Trial, location: Location, seed: Int) -> Takes {
@@ -224,6 +228,23 @@ fn drawn_script(trial: Trial, end: LineEnd, edit rng: random.Rng) -> Script {
         odd: with_pause(line, head.size, ms: 2 * ms + rng.below(500)),
         plain,
         truth: :drags(Stretch { from: head.size, to: head.size + 1 }),
+      }
+    }
+    :softer_word | :lingering_louder => {
+      syllables = if trial is :softer_word { rng.between(1, 3) } else { 2 }
+      word = natural_word(edit rng, syllables)
+      soft = softened(word, below_db: F64(min(rng.between(6, 24), 12)))
+      gap = [Phone { letter: ' ', ms: gap_ms }]
+      at = [0, head.size, line.size][rng.below(3)]
+      (before, after) = (line[..at] + gap, gap + line[at..])
+      if trial is :softer_word {
+        return Script { odd: before + soft + after, plain: before + word + after, truth: :fits }
+      }
+
+      Script {
+        odd: before + drawn_out(word, edit rng) + after,
+        plain: before + soft + after,
+        truth: :drags(Stretch { from: before.size, to: before.size + word.size }),
       }
     }
     :word_in_pause | :late_word_in_pause => {

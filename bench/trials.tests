@@ -33,6 +33,12 @@ test "on a quiet set, a syllable at either end is part of the line, if it's with
   expect (drawn_takes(:end_syllable, :quiet_set, seed).outcome() == :wrong) == (seed == 19)
 }
 
+test "on a quiet set, a word that's softer in one take is lined up and held to the limits" {
+  set_time_limit(120s)
+  trial = each(Trial.softer_word, :lingering_louder)
+  expect drawn_takes(trial, :quiet_set, seed: each(0..40)).outcome() == :right
+}
+
 test "markers that are given in noise or echo are never far out of sync" {
   set_time_limit(120s)
   expect drawn_takes(:good, each(Location.all), seed: each(0..20)).outcome() != :far
