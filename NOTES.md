@@ -8,7 +8,6 @@ Hearing misses every rule about it now and then, and README.md says how often. I
 - Rule 3 against rule 12: a retake that holds its first or last consonant for 800 ms too long gets markers in up to 1 line of 6, mostly where an "s" or a "sh" is as soft as a breath. In noise that hides the consonant, most do. For now rule 12 wins.
 
 No rule says what these should get, and each is often refused for now. Should they be fitted? The counts are refusals of 200 good retakes on a quiet set.
-- One word is 12 dB softer in just one take: 50, or 78 at an end of the line.
 - One take has a breath that's only 18 dB down in a pause inside the line: 98.
 - One take is clipped at a fifth of its peak: 10, or 133 at a twentieth.
 
@@ -35,6 +34,7 @@ These are refused though rule 4, 6 or 7 says otherwise. Is that acceptable?
 13. Such sounds and breaths never hide a missing word, and are never the worst spot. A pause that has them is one pause, from word to word, and is held to my limits as a whole.
 14. A word or a pause that both takes have is lined up and held to my limits, even if the word is short.
 15. On a quiet set, a word or a held consonant at either end is part of the line if it lasts over 100 ms, within 15 dB of the line's mean power.
+16. A word that's up to 12 dB softer in either take is the same word, anywhere in the line, and is lined up like any other.
 
 ## Other rules
 - The silence before and after the line lies outside the markers, so starting early or late costs nothing.

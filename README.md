@@ -65,9 +65,10 @@ Timed by hand, a five-second line at 48 kHz takes about 45 ms. An hour takes abo
 ## How it works
 1. Every 10 ms or so, each take is measured in 20 mel bands. Each band is taken against its own peak and the noisier take's background, so gain, tone and room noise drop out (src/spectrum.stet, src/features.stet). The background is the steady noise under the line, even if the take is quieter around it (src/noise.stet).
 2. Each take is cut into sounds (src/sounds.stet). Claps are set aside first (src/claps.stet). Breaths and short sounds outside the line or in its pauses are erased, unless the other take has the same short word (src/strays.stet, src/twins.stet, src/pauses.stet), and the take is measured again.
-3. Dynamic time warping pairs the frames, with no regard for the limits, and either take may wait for the other's pause (src/warping.stet). The line's two ends, the ends of such a pause, and the moments where both takes change in the same way, are the *landmarks* (src/matching.stet).
-4. Each end of the line, and each part where one take says more, is warped again with leave to skip some sound, to find a word that only one take has (src/words.stet).
-5. Each landmark has to be heard within 40 ms of its place in the original. Either two landmarks make that impossible (src/conflicts.stet), or all of them are placed (src/placing.stet), and then thinned to markers (src/thinning.stet).
+3. If neither take has noise or echo, a word that's softer in one is brought up to the other's level (src/levelling.stet).
+4. Dynamic time warping pairs the frames, with no regard for the limits, and either take may wait for the other's pause (src/warping.stet). The line's two ends, the ends of such a pause, and the moments where both takes change in the same way, are the *landmarks* (src/matching.stet).
+5. Each end of the line, and each part where one take says more, is warped again with leave to skip some sound, to find a word that only one take has (src/words.stet).
+6. Each landmark has to be heard within 40 ms of its place in the original. Either two landmarks make that impossible (src/conflicts.stet), or all of them are placed (src/placing.stet), and then thinned to markers (src/thinning.stet).
 
 ## What's proved
 For any samples and limits, whenever a call of `align` returns:
@@ -77,7 +78,7 @@ For any samples and limits, whenever a call of `align` returns:
 - A spot that's called too long or too short really is past that limit, going by its two ends.
 - You get `BadSample` if some sample isn't finite, and only then.
 
-The rest starts from what's *heard* in steps 1 to 4: the landmarks and pauses, or that the takes differ or have no speech.
+The rest starts from what's *heard* in steps 1 to 5: the landmarks and pauses, or that the takes differ or have no speech.
 - The limits can neither cause nor lift any refusal but `TooLong` and `TooShort`.
 - The markers run from the first landmark to the last, and put every one within 40 ms of its place.
 - Takes that are heard to say the same are refused only if two landmarks can't both be put within 40 ms, inside the original, by any span that keeps the limits.

@@ -3,15 +3,17 @@
 pub module
 
 import ./src/claps { claps_in, mute }
-import ./src/features { Range, frames, speech_range }
+import ./src/features { Frame, Range, frames, speech_range }
 import ./src/fitting {
   Landmark, are_usable, can_be_fitted, is_to_blame, keeps_in_sync, narrowed, surplus,
 }
+import ./src/levelling { flattened, level }
 import ./src/matching { Matching }
 import ./src/pauses { Pause, PausedTake, hush, hushed, strays_in_pauses }
 import ./src/spectrum { Spectrum, hop_size, spectra }
 import ./src/strays { Outline, short_words }
 import ./src/timing
+import ./src/warping { best_path }
 
 pub type SampleRate = spectrum.SampleRate
 pub type Limits = timing.Limits
@@ -189,6 +191,7 @@ fn match_lines(
   retake_pauses = retake_outline.pauses(retake, retake_words.spoken(), rate)
   clear_pauses(edit original, original_pauses, edit retake, retake_pauses)
   are_clear = original_outline.is_clear() and retake_outline.is_clear()
+  if are_clear { level_words(edit original, edit retake) }
   matched = match_spectra(original, retake, are_clear, rate)
 
   likely = original_words.likely + retake_words.likely
@@ -235,6 +238,17 @@ fn clear_pauses(
   hush(edit retake, retake_strays)
 }
 
+// Brings up the words that either take says more softly than the other. Both have to be clear,
+// since an echo would pass for a word that's louder.
+fn level_words(edit original: [Spectrum], edit retake: [Spectrum]) fails Refusal {
+  (original_range, retake_range) = (range_in(:original, original), range_in(:retake, retake))
+  (flat_original, flat_retake) =
+    (flattened(original, original_range), flattened(retake, retake_range))
+  (retake_frames, original_frames) = frames_of(flat_original, flat_retake, are_clear: true)
+  path = best_path(retake_frames, original_frames)
+  level(edit retake, retake_range, edit original, original_range, path)
+}
+
 // The takes are measured anew, since what was erased from them may have set a band's peak.
 fn match_spectra(
   original: [Spectrum],
@@ -244,11 +258,24 @@ fn match_spectra(
 ) -> Matching fails Refusal {
   claim if succeeds { result.is_of(retake.size, original.size, hop_size(rate)) }
 
+  (retake_frames, original_frames) = frames_of(original, retake, are_clear)
+  Matching(retake_frames, original_frames, hop_size(rate))
+}
+
+// Returns the retake's frames, and then the original's.
+fn frames_of(
+  original: [Spectrum],
+  retake: [Spectrum],
+  are_clear: Bool,
+) -> (List<Frame>, List<Frame>) fails Refusal {
+  claim if succeeds {
+    result.0.size == retake.size and result.1.size == original.size
+  }
+
   (original_range, retake_range) = (range_in(:original, original), range_in(:retake, retake))
-  Matching(
+  (
     frames(retake, retake_range, original_range, are_clear),
     frames(original, original_range, retake_range, are_clear),
-    hop_size(rate),
   )
 }
 

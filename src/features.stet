@@ -128,7 +128,7 @@ pub fn frames(
   }
 
   levels = spectra.map(spectrum => levels_above(floors, spectrum))
-  (noise, peak) = (own.noise(), math.sum(own.peak))
+  (noise, peak) = (own.noise(), own.peak_power())
   var heard = List.filled_by(levels.size, at => {
     // A take is taken to have silence around it, so a line that's cut close still has edges.
     before = levels.get(at - change_reach) else silence
@@ -189,9 +189,12 @@ fn Range.floor_share(self, band: Int) -> F64 {
   if @peak[band] == 0.0 { return 1.0 }
 
   loudest = @peak.max() else panic("there's a band")
-  hidden = max(background_margin * @background[band], faintest_sound * loudest)
+  hidden = max(@noise_floor(band), faintest_sound * loudest)
   max(lowest_floor, hidden / @peak[band])
 }
+
+// The sum of the bands' peaks.
+pub fn Range.peak_power(self) -> F64 { math.sum(@peak) }
 
 // The power of the take's noise, over all the bands.
 pub fn Range.noise(self) -> F64 { noise_margin * math.sum(@background) }
@@ -203,12 +206,13 @@ pub fn Range.unheard_hum(self, spectrum: Spectrum) -> F64 {
   hum_weight * max(math.sum(excess[..2]) - math.sum(excess[2..]), 0.0)
 }
 
+// The power that a band's noise seldom rises above.
+pub fn Range.noise_floor(self, band: Int) -> F64 { background_margin * @background[band] }
+
 // How far each band's power stands above the take's own noise.
 pub fn Range.above_noise(self, spectrum: Spectrum) -> Spectrum {
   var excess = spectrum
-  for band, edit power in excess {
-    power = max(power - background_margin * @background[band], 0.0)
-  }
+  for band, edit power in excess { power = max(power - @noise_floor(band), 0.0) }
 
   excess
 }

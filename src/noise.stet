@@ -12,6 +12,10 @@ const loud_frames_per_peak = 50
 // A frame is loud if it has this share of the take's peak power, which is 10 dB down.
 const loud_share = 0.1
 
+// The line runs from the first sound that stays above this share to the last. It's lower, since one
+// bright vowel may be 10 dB above all the rest.
+const line_share = 0.02
+
 // A band with more than this share of the take's peak power, which is 23 dB down, is more likely to
 // hold a hummed consonant than noise.
 const loudest_noise = 0.005
@@ -54,7 +58,7 @@ pub fn steady_noise(spectra: [Spectrum]) -> Spectrum {
   peak_total = peak_of(totals)
   is_loud = totals.map(total => total >= loud_share * peak_total)
   stays_loud = List.filled_by(spectra.size - peak_frames + 1, at => {
-    is_loud[at..at + peak_frames].all(loud => loud)
+    totals[at..at + peak_frames].all(total => total >= line_share * peak_total)
   })
 
   // The frames beside a hum only glide into it.

@@ -211,9 +211,9 @@ fn is_held(powers: [F64]) -> Bool {
   level > 0.0 and powers.all(power => power <= held_spread * level)
 }
 
-// It's 0 if there are no powers.
-fn median(powers: [F64]) -> F64 {
-  powers.sorted_by(power => power).get(powers.size / 2) else 0.0
+// It's 0 if there are no values.
+pub fn median(values: [F64]) -> F64 {
+  values.sorted_by(value => value).get(values.size / 2) else 0.0
 }
 
 // Returns the part of an audible run that exceeds `softest` by the most in all, or none if the run
