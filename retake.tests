@@ -837,6 +837,16 @@ test "stray sounds in a pause change neither the fit nor the worst spot" {
   }
 }
 
+test "a breath in a pause of a line of short words changes nothing" {
+  set_time_limit(120s)
+  var rng = random.new(each(0..16))
+  words = List.filled_by(2, _ => Phone { letter: "aeiou"[rng.below(5)], ms: 100 })
+  phones = with_pause(words, 1, ms: rng.between(800, 1500))
+  original = with_strays_in_pause(on_set(phones), :breath, 1, edit rng)
+  expect worst_miss_ms(original, with_strays_in_pause(in_studio(phones), :breath, 1, edit rng))
+    <= sync_tolerance_ms
+}
+
 test "a sound in a pause changes nothing, though it's 40 dB louder than the line" {
   grunt = speak([Phone { letter: 'e', ms: 90 }], Delivery { seed: 3, lead_ms: 0, tail_ms: 0 })
   sound = each(white_noise(16 * 80, seed: 3), tone(16 * 80, hz: 1000.0), grunt.samples)
