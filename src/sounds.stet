@@ -10,6 +10,11 @@ const bass_weight = 2.5
 // About how many frames a syllable lasts.
 const syllable_frames = 24
 
+// A line of clipped words has no such syllable, so this share of one that lasts these many stands
+// in.
+const clipped_share = 0.1
+const clipped_frames = 8
+
 // A frame is loud if it has this share of the power of the take's strongest syllable.
 const loud_share = 0.03
 
@@ -195,7 +200,11 @@ pub fn in_frames(ms: Int, rate: SampleRate) -> Int { ms * rate / 1000 / hop_size
 data Levels { least_loud: F64, usual: F64, murmur: F64 }
 
 fn levels_of(powers: [F64]) -> Levels {
-  strongest = powers.chunks(syllable_frames).map(syllable => median(syllable)).max() else 0.0
+  strongest = max(
+    strongest_held(powers, syllable_frames),
+    clipped_share * strongest_held(powers, clipped_frames),
+  )
+
   least_loud = loud_share * strongest
   loud = powers.filter(power => power >= least_loud)
   usual = loud.sum(power => min(power, loudest_share * strongest)) / F64(loud.size)
@@ -204,6 +213,11 @@ fn levels_of(powers: [F64]) -> Levels {
   lulls = powers.chunks(syllable_frames / 2)
     .filter(part => part.all(power => power < least_loud) and not is_held(part))
   Levels { least_loud, usual, murmur: median(lulls.flat_map(part => copy part)) }
+}
+
+// The greatest power that half of some run of this many frames reaches.
+fn strongest_held(powers: [F64], frames: Size) -> F64 {
+  powers.chunks(frames).map(run => median(run)).max() else 0.0
 }
 
 fn is_held(powers: [F64]) -> Bool {
