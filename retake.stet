@@ -13,7 +13,7 @@ import ./src/pauses { Pause, PausedTake, hush, hushed, strays_in_pauses }
 import ./src/spectrum { Spectrum, hop_size, spectra }
 import ./src/strays { Outline, short_words }
 import ./src/timing
-import ./src/warping { best_path }
+import ./src/warping { best_path, narrow_radius }
 
 pub type SampleRate = spectrum.SampleRate
 pub type Limits = timing.Limits
@@ -245,7 +245,7 @@ fn level_words(edit original: [Spectrum], edit retake: [Spectrum]) fails Refusal
   (flat_original, flat_retake) =
     (flattened(original, original_range), flattened(retake, retake_range))
   (retake_frames, original_frames) = frames_of(flat_original, flat_retake, are_clear: true)
-  path = best_path(retake_frames, original_frames)
+  path = best_path(retake_frames, original_frames, radius: narrow_radius)
   level(edit retake, retake_range, edit original, original_range, path)
 }
 

@@ -1,7 +1,7 @@
 // Describes the sound of two takes in terms that don't depend on gain, microphone or room noise.
 
 import math
-import ./noise { peak_frames, peak_rank, steady_noise }
+import ./noise { peak_frames, peak_rank, ranked, steady_noise }
 import ./spectrum { Spectrum, band_count }
 
 // A number of decibels for each band.
@@ -103,9 +103,9 @@ fn range_of(spectra: [Spectrum]) -> Range? {
   rank = peak_rank(spectra)
   var has_speech = false
   for band in 0..band_count {
-    powers = spectra.map(spectrum => spectrum[band]).sorted_by(power => power)
-    range.peak[band] = powers[powers.size - rank]
-    range.background[band] = max(powers[powers.size / 10], least_background * noise[band])
+    powers = spectra.map(spectrum => spectrum[band])
+    range.peak[band] = ranked(powers, powers.size - rank)
+    range.background[band] = max(ranked(powers, powers.size / 10), least_background * noise[band])
     if range.peak[band] > speech_contrast * range.background[band] { has_speech = true }
   }
 

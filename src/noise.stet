@@ -1,6 +1,7 @@
 // Finds the steady noise that lies under a line, whatever quieter stretches the take has around it.
 
 import math
+import sorted
 import ./spectrum { Spectrum, band_count }
 
 // A peak is the power that this many frames reach, so that a click doesn't set it.
@@ -47,7 +48,13 @@ pub fn peak_rank(spectra: [Spectrum]) -> Size {
   max(peak_frames, totals.count(total => total > least_loud) / loud_frames_per_peak)
 }
 
-fn peak_of(powers: [F64]) -> F64 { powers.sorted_by(power => power)[powers.size - peak_frames] }
+fn peak_of(powers: [F64]) -> F64 { ranked(copy powers, powers.size - peak_frames) }
+
+// The power that a sort would put at this index.
+pub fn ranked(take powers: List<F64>, index: Size) -> F64 {
+  sorted.select_nth(edit powers, index, (a, b) => a < b)
+  powers[index]
+}
 
 // Returns the power of the noise in each band, or 0 where none shows. It's the highest level that
 // the band holds steadily, even without the voice, and that the line itself never falls below.
@@ -62,9 +69,8 @@ pub fn steady_noise(spectra: [Spectrum]) -> Spectrum {
   })
 
   // The frames beside a hum only glide into it.
-  is_humming = List.filled_by(spectra.size, at => {
-    spectra[max(at - 2, 0)..].first_items(5).any(spectrum => is_hum(spectrum))
-  })
+  hums = spectra.map(spectrum => is_hum(spectrum))
+  is_humming = List.filled_by(hums.size, at => hums[max(at - 2, 0)..].first_items(5).has(true))
 
   var noise = [0.0; band_count]
   line_start = stays_loud.find(true) else return noise
@@ -74,8 +80,8 @@ pub fn steady_noise(spectra: [Spectrum]) -> Spectrum {
       spectra[at..at + calming_frames].sum(spectrum => spectrum[band]) / F64(calming_frames)
     })
 
-    in_line = powers[line_start..line_end - calming_frames + 1].sorted_by(power => power)
-    ceiling = min(deepest_dip * in_line[in_line.size / 50], loudest_noise * peak_total)
+    in_line = powers[line_start..line_end - calming_frames + 1]
+    ceiling = min(deepest_dip * ranked(copy in_line, in_line.size / 50), loudest_noise * peak_total)
     around = powers[max(line_start - hum_reach, 0)..min(line_end + hum_reach, powers.size)]
     hum_ceiling = min(deepest_dip * (around.min() else panic("it has the line")), ceiling)
 

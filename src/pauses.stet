@@ -6,7 +6,7 @@
 import ./features { Frame, Range, frames }
 import ./spectrum { Spectrum, erase }
 import ./twins { Candidate, twins }
-import ./warping { best_path }
+import ./warping { best_path, narrow_radius }
 
 // A pause is looked for in the other take from this many frames into the words beside it.
 const word_reach = 12
@@ -58,7 +58,7 @@ pub fn PausedTake.new(
 
 // Returns the stray sounds in the original's pauses, and then those in the retake's.
 pub fn strays_in_pauses(original: PausedTake, retake: PausedTake) -> (List<Aside>, List<Aside>) {
-  path = best_path(retake.frames, original.frames)
+  path = best_path(retake.frames, original.frames, radius: narrow_radius)
   (
     original.strays(retake, path.map(pair => Step { own: pair.original, other: pair.retake })),
     retake.strays(original, path.map(pair => Step { own: pair.retake, other: pair.original })),

@@ -43,15 +43,20 @@ const full_search_pairs = 16_000_000
 // How many frames a longer take's path may stray from the rough path that guides it.
 const corridor_radius = 100
 
+// This is enough for a path that only says which sounds go together, and gives no landmarks.
+pub const narrow_radius = 16
+
 // Returns the cheapest path from the first frames to the last. The engineer's limits play no part
 // here, since the path has to show what the actor did, even where that can't be fitted.
 //
 // Takes with more than `most_pairs` are first matched at half the detail, and then only near that
-// path, so that time and memory grow with their length and not with its square.
+// path, so that time and memory grow with their length and not with its square. The corridor's
+// `radius` doubles with each halving, up to the usual one.
 pub fn best_path(
   retake: [Frame],
   original: [Frame],
   most_pairs: Size = full_search_pairs,
+  radius: Size = corridor_radius,
 ) -> List<Pair> {
   require retake.size > 0, original.size > 0, most_pairs > 0
   claim never_goes_back(result)
@@ -60,8 +65,9 @@ pub fn best_path(
     List.filled(retake.size, Reach { start: 0, end: original.size })
   } else {
     // allow(may-not-terminate): both takes are halved each time, and one pair is never too many.
-    rough_path = best_path(halved(retake), halved(original), most_pairs)
-    corridor_around(rough_path, retake.size, original.size)
+    rough_path =
+      best_path(halved(retake), halved(original), most_pairs, min(2 * radius, corridor_radius))
+    corridor_around(rough_path, retake.size, original.size, radius)
   }
 
   best_path_within(corridor, retake, original)
@@ -79,13 +85,18 @@ fn halved(frames: [Frame]) -> List<Frame> {
 }
 
 // Returns a reach for each frame of the retake, around a path through the halved takes.
-fn corridor_around(rough_path: [Pair], retake_size: Size, original_size: Size) -> List<Reach> {
+fn corridor_around(
+  rough_path: [Pair],
+  retake_size: Size,
+  original_size: Size,
+  radius: Size,
+) -> List<Reach> {
   List.filled_by(retake_size, at => {
-    first = rough_path.partition_point(pair => 2 * pair.retake + 1 < at - corridor_radius)
-    last = rough_path.partition_point(pair => 2 * pair.retake <= at + corridor_radius) - 1
+    first = rough_path.partition_point(pair => 2 * pair.retake + 1 < at - radius)
+    last = rough_path.partition_point(pair => 2 * pair.retake <= at + radius) - 1
     Reach {
-      start: max(2 * rough_path[first].original - corridor_radius, 0),
-      end: min(2 * rough_path[last].original + 2 + corridor_radius, original_size),
+      start: max(2 * rough_path[first].original - radius, 0),
+      end: min(2 * rough_path[last].original + 2 + radius, original_size),
     }
   })
 }
