@@ -173,7 +173,7 @@ pub spec fn lies_inside(spot: Spot, original: [F32], retake: [F32]) -> Bool {
     and spot.start.original <= spot.end.original <= original.size
 }
 
-// Matches the takes, without the stray sounds around their lines.
+// Matches the takes, without the stray sounds around their lines or in their pauses.
 fn match_lines(
   take original: List<Spectrum>,
   take retake: List<Spectrum>,
@@ -244,7 +244,16 @@ fn level_words(edit original: [Spectrum], edit retake: [Spectrum]) fails Refusal
   (original_range, retake_range) = (range_in(:original, original), range_in(:retake, retake))
   (flat_original, flat_retake) =
     (flattened(original, original_range), flattened(retake, retake_range))
-  (retake_frames, original_frames) = frames_of(flat_original, flat_retake, are_clear: true)
+
+  // If a take has hardly any quiet, nothing may stand out from it once it's flat.
+  (retake_frames, original_frames) = frames_of(
+    flat_original,
+    flat_retake,
+    are_clear: true,
+  ) catch _ {
+    return
+  }
+
   path = best_path(retake_frames, original_frames, radius: narrow_radius)
   level(edit retake, retake_range, edit original, original_range, path)
 }

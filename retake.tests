@@ -807,6 +807,21 @@ test "a short word that both takes have in a pause is still a word" {
   expect worst_miss_ms(original, in_studio(with_word_in_pause(250))) <= sync_tolerance_ms
 }
 
+test "a short word that's 12 dB softer in one take is lined up and held to the limits" {
+  set_time_limit(120s)
+  (which, at) = (each(Take.all), each(0, 5, 15))
+  word = [Phone { letter: "aeiou"[each(0..5)], ms: 100 }]
+  soft = line[..at] + quiet_for(300) + softened(word, below_db: 12.0) + quiet_for(300) + line[at..]
+  (original, retake) =
+    takes_where(which, soft, line[..at] + quiet_for(300) + word + quiet_for(300) + line[at..])
+  expect misses_ms(aligned(original, retake), original, retake)
+    .all(miss => miss <= sync_tolerance_ms)
+
+  (set, studio) =
+    takes_where(which, soft, line[..at] + quiet_for(800) + word + quiet_for(800) + line[at..])
+  expect aligned(set, studio) fails :too_long(_) | :too_short(_)
+}
+
 test "stray sounds in a pause change neither the fit nor the worst spot" {
   set_time_limit(120s)
   pair = each(0..stray_pairs.size)
