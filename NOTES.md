@@ -1,40 +1,35 @@
 # Notes
 
 ## Open questions
-Hearing misses every rule about it now and then, and README.md says how often. In four places it misses often even on a quiet set, because two rules pull against each other. Which should win?
-- Rule 10 against rule 4: one word said for another, with the same rhythm, gets markers in up to 1 line of 6. Comparing more strictly refuses good retakes, first among background voices. For now rule 4 wins.
-- Rule 10 against rule 11: an end word of under 300 ms that only one take has gets markers in up to 1 line of 7, mostly because it's taken for a stray sound. Keeping more such words lets stray sounds in a small room cost good retakes. For now rule 11 wins.
-- Rule 14 against rule 12: an end word that's said 18 dB softer isn't held to the limits in about 1 line of 16, mostly because dark vowels put it low enough to be taken for a breath. For now rule 12 wins.
-- Rule 3 against rule 12: a retake that holds its first or last consonant for 800 ms too long gets markers in up to 1 line of 6, mostly where an "s" or a "sh" is as soft as a breath. In noise that hides the consonant, most do. For now rule 12 wins.
-
-No rule says what these should get, and each is often refused for now. Should they be fitted? The counts are refusals of 200 good retakes on a quiet set.
-- One take has a breath that's only 18 dB down in a pause inside the line: 98.
-- One take is clipped at a fifth of its peak: 10, or 133 at a twentieth.
-
-These are refused though rule 4, 6 or 7 says otherwise. Is that acceptable?
-- The original is cut so close that the line can't be squeezed into it, even by less than 40 ms. Fitting it would take a marker outside the original, against rule 1.
-- A take is one syllable with no quiet around it: 20 of 200. A bare vowel has no background to stand out from.
-- The original peaks at just 30 steps of its integer samples, which is 61 dB below full scale in 16 bits: 26 of 200. At 100 steps, none is.
-- The voice is as high as 400 Hz: 23 of 200.
-- A take fades in and out, and its noise is only 5 dB below the line: 6 of 200, or 3 without the fades.
+None.
 
 ## What must always hold
+Rules 1 and 2 have no exceptions. The others rest on hearing, and are as sure as README.md's rates, within the limits that it gives.
+
 1. Markers run forward in both takes, and lie inside both.
 2. No span between markers is squeezed or stretched past the engineer's limits, even in a pause inside the line.
 3. If I get markers, the retake follows the lips, to within 40 ms wherever the sound clearly changes in both takes.
 4. A retake that can be fitted within my limits isn't refused.
 5. A refusal points to the worst spot.
 6. A quieter take aligns just as well as a loud one.
-7. Fades or near silence around a line, in either take, never cost me a good retake.
-8. I never get markers if only one take has a word at the start or end of the line, lasting 300 ms or more at about the line's usual loudness. The refusal's spot overlaps that word, in the take that has it.
+7. Fades or near silence around a line, in either take, don't cost me a good retake.
+8. I don't get markers if only one take has a word at the start or end of the line, lasting 300 ms or more at about the line's usual loudness. The refusal's spot overlaps that word, in the take that has it.
 9. The same words with a pause in only one take are a matter of timing. If the limits can't absorb the pause, the retake is too long if it has the pause, and too short if the original has it. If that's the worst spot, the spot holds the pause, give or take 40 ms, and at most 250 ms more on each side.
 10. A retake with different words is refused.
 11. A sound of 100 ms or less that only one take has, around the line or in a pause, changes nothing if 200 ms or more of quiet parts it from the words and from any other sound. That holds even if it's up to 40 dB louder than the line, and however many there are.
 12. A breath around the line or in a pause changes nothing if its mean power is 24 dB or more below the line's, whether one take has it or both.
-13. Such sounds and breaths never hide a missing word, and are never the worst spot. A pause that has them is one pause, from word to word, and is held to my limits as a whole.
-14. A word or a pause that both takes have is lined up and held to my limits, even if the word is short.
+13. Such sounds and breaths don't hide a missing word, and change neither my verdict nor the worst spot. A pause that has them is one pause, from word to word, and is held to my limits as a whole.
+14. A word or a pause that both takes have is lined up and held to my limits, even if the word is short, or softer in one.
 15. On a quiet set, a word or a held consonant at either end is part of the line if it lasts over 100 ms, within 15 dB of the line's mean power.
 16. A word that's up to 12 dB softer in either take is the same word, anywhere in the line, and is lined up like any other.
+
+Where two of them pull against each other:
+
+17. Rule 4 wins over one word said for another in the same rhythm.
+18. Rule 11 wins over a word of 100 ms or less, and over one of under 300 ms in noise or echo. Otherwise rule 10 wins.
+19. Rule 12 wins over an end word or a held consonant that's as soft as a breath.
+20. The guesses in noise or echo aren't to be sharpened.
+21. I accept the refusals that README.md gives as limits: an original that's cut too close, a bare syllable with no quiet, an original near the bottom of its integer samples, a voice of 400 Hz, fades in very loud noise, clipping, and a louder breath.
 
 ## Other rules
 - The silence before and after the line lies outside the markers, so starting early or late costs nothing.
@@ -50,6 +45,7 @@ These are refused though rule 4, 6 or 7 says otherwise. Is that acceptable?
 - A take has speech if some band stands 15 dB above its background for about 60 ms in all. The background is the noise under the line, even if the take is quieter before or after it.
 - A room's echo outside the line is ignored. A word or a long, loud noise there is a different sound. A lingering word is a matter of timing.
 - Beeps, and clicks of under about 50 ms, are ignored around the line and in its pauses, even if both takes have them. So are claps, which have no voice and are well above the line's loudest vowel. Other short sounds that are alike in both, at the same end or in the same pause, are taken for a word.
-- Any sound outside the line that's more than about 21 dB below it is taken for a breath, even if it's a word.
+- Any sound outside the line that's more than about 21 dB below it is taken for a breath, even if it's a word. On a quiet set a hum may be a few decibels softer than that. In a pause, a voiced sound of over 140 ms is never a breath.
+- A take is on a quiet set if its noise is about 25 dB or more below the line, and its voice dies away by 27 dB within about 50 ms somewhere. Rules 15 and 16 need that of both takes.
 - A take that has nothing but beeps or clicks has no speech.
 - The caller in hosts/rust reads a WAV file's first channel, and refuses two files whose rates differ. It rounds the percentage that a spot would need away from the limit.
