@@ -10,6 +10,7 @@ import ./src/fitting {
 import ./src/levelling { flattened, level }
 import ./src/matching { Matching }
 import ./src/pauses { Pause, PausedTake, hush, hushed, strays_in_pauses }
+import ./src/sounds { Calm }
 import ./src/spectrum { Spectrum, hop_size, spectra }
 import ./src/strays { Outline, short_words }
 import ./src/timing
@@ -181,16 +182,18 @@ fn match_lines(
 ) -> Matching fails Refusal {
   claim if succeeds { result.is_of(retake.size, original.size, hop_size(rate)) }
 
-  original_outline = outline_of(:original, edit original, rate)
-  retake_outline = outline_of(:retake, edit retake, rate)
+  original_calm = without_claps(:original, edit original, rate)
+  retake_calm = without_claps(:retake, edit retake, rate)
+  are_clear = original_calm.is_clear(rate) and retake_calm.is_clear(rate)
+  original_outline = Outline(original, original_calm, are_clear, rate)
+  retake_outline = Outline(retake, retake_calm, are_clear, rate)
   (original_words, retake_words) = short_words(original_outline, retake_outline)
   original_outline.erase_strays(edit original, original_words.spoken() + original_words.between)
   retake_outline.erase_strays(edit retake, retake_words.spoken() + retake_words.between)
 
   original_pauses = original_outline.pauses(original, original_words.spoken(), rate)
   retake_pauses = retake_outline.pauses(retake, retake_words.spoken(), rate)
-  clear_pauses(edit original, original_pauses, edit retake, retake_pauses)
-  are_clear = original_outline.is_clear() and retake_outline.is_clear()
+  clear_pauses(edit original, original_pauses, edit retake, retake_pauses, are_clear)
   if are_clear { level_words(edit original, edit retake) }
   matched = match_spectra(original, retake, are_clear, rate)
 
@@ -209,13 +212,13 @@ fn match_lines(
   if likely.is_empty() and is_more_missing { bare } else { matched }
 }
 
-// Outlines a take as if it had no claps, and erases those that can't be words.
-fn outline_of(which: Take, edit heard: [Spectrum], rate: SampleRate) -> Outline fails Refusal {
+// Returns the take without its claps, and erases from it those that can't be words.
+fn without_claps(which: Take, edit heard: [Spectrum], rate: SampleRate) -> Calm fails Refusal {
   claps = claps_in(heard, rate)
   mute(edit heard, claps.filter(clap => not clap.is_voiced))
   var calm = copy heard
   mute(edit calm, claps)
-  Outline(heard, calm, range_in(which, calm), rate)
+  Calm { range: range_in(which, calm), spectra: calm }
 }
 
 // Erases the stray sounds from the pauses of both takes.
@@ -224,6 +227,7 @@ fn clear_pauses(
   original_pauses: [Pause],
   edit retake: [Spectrum],
   retake_pauses: [Pause],
+  are_clear: Bool,
 ) fails Refusal {
   if original_pauses.is_empty() and retake_pauses.is_empty() { return }
 
@@ -232,6 +236,7 @@ fn clear_pauses(
   (original_strays, retake_strays) = strays_in_pauses(
     PausedTake(original, original_pauses, original_range, retake_range),
     PausedTake(retake, retake_pauses, retake_range, original_range),
+    are_clear,
   )
 
   hush(edit original, original_strays)

@@ -1,3 +1,7 @@
+import /src/features { speech_range }
+import /src/sounds { Calm }
+import /src/spectrum { spectra }
+
 test "on a quiet set, a good retake is in sync, and a long word or pause is pointed to" {
   set_time_limit(120s)
   trial = each(Trial.good, :lingering, :pause)
@@ -58,6 +62,14 @@ test "on a quiet set, a full word that's dropped or added anywhere gets no marke
 test "on a quiet set, a full word that's dropped or added anywhere in a long line is pointed to" {
   set_time_limit(120s)
   expect drawn_takes(:word_in_long_line, :quiet_set, seed: each(0..24)).outcome() == :right
+}
+
+test "a long line in a hall isn't taken for one on a quiet set, whose levels can be compared" {
+  set_time_limit(120s)
+  original = drawn_takes(:slow_long_line, :hall, seed: each(0..16)).original
+  heard = spectra(original.samples, original.rate)
+  expect speech_range(heard) is some(range)
+    and not Calm { spectra: heard, range }.is_clear(original.rate)
 }
 
 test "a grunt that sounds like the start of the line is no extra word" {

@@ -65,7 +65,7 @@ const plain_presence: F32 = 0.6
 
 // Speech and silence are at least this many decibels apart. A hum clears the floor in so few bands
 // that it would otherwise be as much like silence as like another hum.
-const presence_distance: F32 = 2.0
+const presence_distance: F32 = 1.0
 
 // Silence between two sounds is a pause if this many frames of it are empty. The gap between two
 // words that run on is shorter.

@@ -57,18 +57,30 @@ pub fn PausedTake.new(
 }
 
 // Returns the stray sounds in the original's pauses, and then those in the retake's.
-pub fn strays_in_pauses(original: PausedTake, retake: PausedTake) -> (List<Aside>, List<Aside>) {
+pub fn strays_in_pauses(
+  original: PausedTake,
+  retake: PausedTake,
+  are_clear: Bool,
+) -> (List<Aside>, List<Aside>) {
   path = best_path(retake.frames, original.frames, radius: narrow_radius)
   (
-    original.strays(retake, path.map(pair => Step { own: pair.original, other: pair.retake })),
-    retake.strays(original, path.map(pair => Step { own: pair.retake, other: pair.original })),
+    original.strays(
+      retake,
+      path.map(pair => Step { own: pair.original, other: pair.retake }),
+      are_clear,
+    ),
+    retake.strays(
+      original,
+      path.map(pair => Step { own: pair.retake, other: pair.original }),
+      are_clear,
+    ),
   )
 }
 
 // A pair of frames on the path, as one take sees it.
 data Step { own: Size, other: Size }
 
-fn PausedTake.strays(self, other: PausedTake, path: [Step]) -> List<Aside> {
+fn PausedTake.strays(self, other: PausedTake, path: [Step], are_clear: Bool) -> List<Aside> {
   other_asides = other.pauses.flat_map(pause => pause.asides)
   var strays = List<Aside>()
   for pause in @pauses {
@@ -80,10 +92,12 @@ fn PausedTake.strays(self, other: PausedTake, path: [Step]) -> List<Aside> {
       .map(pair => words[pair.retake].sound.start)
 
     // A stray sound would be paired with a word that only the other take has, and then hide it.
+    // But noise or echo may make one take seem to say more.
     surplus = other.strong_frames(first.other, last.other) - @strong_frames(first.own, last.own)
+    has_extra_word = are_clear and surplus >= least_surplus
     for aside in pause.asides {
       is_twin = aside.word is some(word) and twinned.has(word.sound.start)
-      is_paired = surplus < least_surplus and other.speaks_through(aside, path)
+      is_paired = not has_extra_word and other.speaks_through(aside, path)
       if not is_twin and not is_paired { strays.push(aside) }
     }
   }

@@ -50,10 +50,12 @@ pub const least_quiet_ms = 150
 pub const longest_short_ms = 140
 
 // A take is clear if its noise and murmur have less than this share of the loud frames' mean power,
-// and some loud sound has fallen to `dry_share` of its power after `dry_ms`.
+// and if for one in `loud_frames_per_stop` of those, a sound has fallen to `dry_share` of its power
+// after `dry_ms`.
 const clear_share = 0.002
 const dry_share = 0.002
 const dry_ms = 55
+const loud_frames_per_stop = 150
 
 // Its sounds die away within this many frames, so a soft one that lasts longer isn't an echo.
 const dry_frames = 5
@@ -78,39 +80,46 @@ pub data Sound {
   full: List<Size>,
 }
 
-// How far each frame stands above a take's noise, the least power that its speech has, and the most
-// that its noise leaves. A take `is_clear` if it has neither noise nor echo to speak of, so that
-// its sounds can be measured closely.
-pub data Envelope { powers: List<F64>, softest: F64, flicker: F64, is_clear: Bool }
+// A take without its claps, and the range that's measured on that.
+pub data Calm { spectra: List<Spectrum>, range: Range }
 
-// `calm` is the take without its claps.
-pub fn Envelope.new(
-  spectra: [Spectrum],
-  calm: [Spectrum],
-  range: Range,
-  rate: SampleRate,
-) -> Envelope {
-  calm_powers = calm.map(spectrum => power_of(spectrum, range))
-  Levels { least_loud, usual, murmur } = levels_of(calm_powers)
-  is_clear = murmur + range.noise() <= clear_share * usual and is_dry(calm_powers, least_loud, rate)
+fn Calm.powers(self) -> List<F64> { @spectra.map(spectrum => power_of(spectrum, @range)) }
+
+// Whether the take has neither noise nor echo to speak of.
+pub fn Calm.is_clear(self, rate: SampleRate) -> Bool {
+  powers = @powers()
+  Levels { least_loud, usual, murmur } = levels_of(powers)
+  murmur + @range.noise() <= clear_share * usual and is_dry(powers, least_loud, rate)
+}
+
+// How far each frame stands above a take's noise, the least power that its speech has, and the most
+// that its noise leaves. If both takes `are_clear`, their sounds are measured closely. One alone
+// isn't, since it would then be cut into other sounds than the other take is.
+pub data Envelope { powers: List<F64>, softest: F64, flicker: F64, are_clear: Bool }
+
+pub fn Envelope.new(spectra: [Spectrum], calm: Calm, are_clear: Bool) -> Envelope {
+  range = calm.range
+  Levels { least_loud, usual, murmur } = levels_of(calm.powers())
   Envelope {
     powers: spectra.map(spectrum => {
-      power_of(spectrum, range) + if is_clear { range.unheard_hum(spectrum) } else { 0.0 }
+      power_of(spectrum, range) + if are_clear { range.unheard_hum(spectrum) } else { 0.0 }
     }),
     softest: max(softest_share * usual, min(murmur_margin * murmur, least_loud)),
     flicker: flicker_share * range.noise(),
-    is_clear,
+    are_clear,
   }
 }
 
-// Whether the voice ever stops dead, which it can't in a room that echoes.
+// Whether the voice stops dead now and then. In a room that echoes, it only seems to by chance.
 fn is_dry(powers: [F64], least_loud: F64, rate: SampleRate) -> Bool {
   fall = in_frames(dry_ms, rate)
-  any at in dry_frames..max(powers.size - fall, dry_frames) {
-    powers[at - dry_frames..=at].all(
-      power => power >= least_loud and dry_share * power >= powers[at + fall]
-    )
+  var stops = 0
+  for at in dry_frames..max(powers.size - fall, dry_frames) {
+    least = max(least_loud, powers[at + fall] / dry_share)
+    if powers[at - dry_frames..=at].all(power => power >= least) { stops += 1 }
   }
+
+  stops * loud_frames_per_stop >= powers.count(power => power >= least_loud)
 }
 
 // Returns a take's sounds, in order. `is_audible` says which frames stand above its noise.
@@ -257,7 +266,7 @@ fn greatest_run(values: [F64]) -> (Size, Size)? {
 
 // Where the echo begins, for the sound in the frames `start..end`.
 fn Envelope.held_end(self, start: Size, end: Size) -> Size {
-  ending = @powers[start..end].last_items(if @is_clear { dry_frames } else { syllable_frames })
+  ending = @powers[start..end].last_items(if @are_clear { dry_frames } else { syllable_frames })
   peak = ending.max() else panic("a sound isn't empty")
   last = ending.find_last_where(power => power >= echo_share * peak) else panic("it has its peak")
   end - ending.size + last + 1
@@ -267,7 +276,7 @@ fn Envelope.held_end(self, start: Size, end: Size) -> Size {
 // take shows that, since noise or echo adds to a sound.
 fn Envelope.outlasts_stray(self, start: Size, end: Size, rate: SampleRate) -> Bool {
   peak = @powers[start..end].max() else panic("a sound isn't empty")
-  if not @is_clear or peak <= breath_swell * @softest { return false }
+  if not @are_clear or peak <= breath_swell * @softest { return false }
 
   faint = max(faint_share * peak, @flicker)
   from = @powers[..start].find_last_where(power => power < faint) else 0

@@ -2,7 +2,9 @@
 
 import ./features { Range, frames }
 import ./pauses { Aside, Pause }
-import ./sounds { Envelope, Sound, in_frames, least_quiet_ms, longest_short_ms, runs_of, sounds_in }
+import ./sounds {
+  Calm, Envelope, Sound, in_frames, least_quiet_ms, longest_short_ms, runs_of, sounds_in,
+}
 import ./spectrum { SampleRate, Spectrum, erase }
 import ./timbre { Timbre, is_voiced, mismatch }
 import ./twins { Candidate, twins }
@@ -43,15 +45,10 @@ pub type Outline {
   range: Range,
 }
 
-// `calm` is the take without its claps, and `range` is measured on that.
-pub fn Outline.new(
-  spectra: [Spectrum],
-  calm: [Spectrum],
-  range: Range,
-  rate: SampleRate,
-) -> Outline {
-  envelope = Envelope(spectra, calm, range, rate)
-  is_audible = frames(spectra, range, range, envelope.is_clear)
+pub fn Outline.new(spectra: [Spectrum], calm: Calm, are_clear: Bool, rate: SampleRate) -> Outline {
+  range = calm.range
+  envelope = Envelope(spectra, calm, are_clear)
+  is_audible = frames(spectra, range, range, are_clear)
     .map(frame => not frame.is_silent() or frame.presence > 0.0)
   sounds = sounds_in(envelope, is_audible, rate)
     .filter(sound => is_long(sound, spectra, range) or could_be_word(sound, spectra, range))
@@ -70,8 +67,6 @@ pub fn Outline.new(
     range,
   }
 }
-
-pub fn Outline.is_clear(self) -> Bool { @envelope.is_clear }
 
 fn candidate(sound: Sound, spectra: [Spectrum], range: Range) -> Candidate {
   Candidate {
