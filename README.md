@@ -52,13 +52,25 @@ fn show_fit(original: &[f32], retake: &[f32]) {
 | `NoSpeech(take)` | Nothing in that take stands out from its background, except for beeps or clicks. |
 | `BadSample { take, index }` | That sample is infinite or not a number. |
 
-If only one take has a word at the start or end of the line, lasting 300 ms or more at about the line's usual loudness, the retake sounds different. **A shorter or softer word can go unnoticed, and so can one word said for another, or a soft consonant that's held at either end.** A room's echo is no word, and fades or near silence around the line change nothing. Where noise or echo leaves a brief pause or a short word in doubt, you get markers.
+If only one take has a word at the start or end of the line, lasting 300 ms or more at about the line's usual loudness, the retake sounds different. On a quiet set, a word or a held consonant at either end is part of the line if it lasts over 100 ms, within 15 dB of the line's mean power. **A shorter or softer word can go unnoticed, and so can one word said for another, or a consonant that's as soft as a breath.** A room's echo is no word, and fades or near silence around the line change nothing. Where noise or echo leaves a brief pause or a short word in doubt, you get markers.
+
+On a quiet set, a word that's up to 12 dB softer in either take is the same word, and is lined up like any other. **A word that's softer than that, or softer in noise or echo, may sound different.** A quiet set means that both takes have their noise about 25 dB or more below the line, and next to no echo.
 
 These are ignored before and after the line, and in its pauses:
 - Cue beeps, footsteps and other sounds of 100 ms or less that only one take has, however many there are, even if they're up to 40 dB louder than the line, as a clapperboard may be. Each needs 200 ms of quiet between it and any word or other sound.
 - A breath whose mean power is 24 dB or more below the line's, in one take or both.
 
 **A louder breath, or a sound that's longer or closer than that, may be taken for part of the line.** A short word that both takes have is part of it. A pause is held to the limits from word to word, whatever is ignored in it.
+
+### Limits
+A good retake may be refused if:
+- The original is cut so close that the line can't be squeezed into it, even by less than 40 ms.
+- A take is one syllable with no quiet around it.
+- The original peaks at about 30 steps of its integer samples, which is 61 dB below full scale in 16 bits.
+- The voice is as high as 400 Hz.
+- A take fades in and out, and its noise is within about 10 dB of the line.
+- A take is clipped at a fifth of its peak, or lower.
+- A breath is less than 24 dB below the line.
 
 Timed by hand, a five-second line at 48 kHz takes about 45 ms. An hour takes about 27 s, and 500 MB beyond the takes themselves.
 
@@ -89,7 +101,7 @@ The rest starts from what's *heard* in steps 1 to 5: the landmarks and pauses, o
 The rate and the limits are checked on each call. Indexes and sums are checked at run time, and a failed check comes back as an error.
 
 ## What's only tested
-Everything about hearing is only tested: that the landmarks are the right moments, that a quiet take gets the same answer, that fades, near silence, short sounds and breaths around the line change nothing, that a pause is found and named in place of a wider spot, and that a missing, added or changed word, a different line, or a take without speech, is noticed. So are which sample `BadSample` names, the shortness of the marker list, and the Rust caller.
+Everything about hearing is only tested: that the landmarks are the right moments, that a quiet take gets the same answer, that fades and near silence around the line change nothing, nor do short sounds, claps and breaths there or in its pauses, that a softer word is the same word, that a hum or a short word at either end is heard, that a pause is found and named in place of a wider spot, and that a missing, added or changed word, a different line, or a take without speech, is noticed. So are which sample `BadSample` names, the shortness of the marker list, and the Rust caller.
 
 **The tests use synthesized voices, and no real recording has been tried.** Every threshold was set on those voices, so try real sessions before relying on it.
 
@@ -98,30 +110,40 @@ A sweep draws 400 lines for each kind of retake (bench/trials.stet) and each loc
 
 | Retake | Quiet set | Quiet, 48 kHz | Small room | Hall | Voices | Hiss | Rumble |
 |-|-:|-:|-:|-:|-:|-:|-:|
-| Good | 0 | 0 | 3 | 22 | 13 | 0 | 2 |
-| Good, with stray sounds | 0 | 1 | 8 | 108 | 73 | 0 | 3 |
-| Good, with short words that stand alone | 1 | 0 | 34 | 94 | 65 | 17 | 8 |
-| Good, of twenty words at a strained pace | 0 | 2 | 5 | 83 | 6 | 5 | 18 |
-| Good, with an end word 18 dB softer | 12 | 7 | 15 | 23 | 24 | 3 | 3 |
-| That soft word is 600 ms out | 24 | 21 | 59 | 62 | 110 | 380 | 312 |
-| An end word lingers | 0 | 0 | 0 | 2 | 1 | 2 | 9 |
-| An end consonant is held | 11 | 70 | 117 | 72 | 112 | 341 | 258 |
-| A pause of 300 ms or more | 0 | 0 | 0 | 0 | 4 | 2 | 1 |
-| A full end word is dropped or added | 0 | 0 | 0 | 2 | 1 | 36 | 44 |
-| The same, under 300 ms | 59 | 52 | 53 | 79 | 105 | 168 | 182 |
-| A full middle word is dropped or added | 1 | 0 | 0 | 1 | 0 | 1 | 3 |
-| The same, in a line of twenty words | 0 | 0 | 0 | 0 | 0 | 3 | 2 |
-| Another middle word, with the same rhythm | 62 | 49 | 68 | 30 | 23 | 116 | 77 |
-| Another line, with the same rhythm | 14 | 6 | 14 | 3 | 3 | 25 | 12 |
+| Good | 0 | 0 | 3 | 26 | 13 | 0 | 3 |
+| Good, with stray sounds | 0 | 1 | 9 | 110 | 70 | 0 | 1 |
+| Good, with short words that stand alone | 0 | 1 | 38 | 88 | 70 | 11 | 6 |
+| Good, of twenty words at a strained pace | 0 | 2 | 4 | 88 | 6 | 5 | 21 |
+| Good, with claps up to 40 dB over the line | 1 | 3 | 58 | 200 | 34 | 96 | 10 |
+| Good, with a breath or short sounds in a pause | 0 | 1 | 4 | 68 | 111 | 3 | 1 |
+| Good, with a short word in a pause | 0 | 0 | 6 | 49 | 12 | 1 | 2 |
+| Good, with a word up to 12 dB softer in one take | 1 | 0 | 105 | 191 | 163 | 200 | 191 |
+| The other take lingers on that word | 0 | 0 | 1 | 2 | 2 | 24 | 19 |
+| Good, with an end word 18 dB softer | 10 | 12 | 17 | 24 | 26 | 3 | 4 |
+| That soft word is 600 ms out | 3 | 4 | 44 | 36 | 103 | 372 | 306 |
+| An end word lingers | 0 | 0 | 0 | 1 | 1 | 4 | 8 |
+| An end consonant is held | 7 | 65 | 102 | 52 | 108 | 342 | 254 |
+| The same, a hum within 15 dB of the line | 2 | 0 | 66 | 122 | 253 | 379 | 388 |
+| A pause of 300 ms or more | 0 | 0 | 0 | 0 | 4 | 1 | 1 |
+| A pause is twice as long, with a breath or short sounds | 0 | 0 | 0 | 0 | 0 | 3 | 1 |
+| A short word in a pause is 400 ms out | 0 | 0 | 4 | 2 | 1 | 36 | 48 |
+| A full end word is dropped or added | 0 | 0 | 0 | 2 | 0 | 36 | 43 |
+| The same, under 300 ms | 19 | 18 | 52 | 82 | 106 | 167 | 180 |
+| The same, a syllable within 15 dB of the line | 5 | 3 | 21 | 48 | 56 | 161 | 185 |
+| A full middle word is dropped or added | 1 | 0 | 0 | 1 | 0 | 1 | 2 |
+| The same, in a line of twenty words | 0 | 0 | 0 | 0 | 0 | 3 | 3 |
+| Another middle word, with the same rhythm | 64 | 49 | 68 | 29 | 24 | 113 | 79 |
+| Another line, with the same rhythm | 11 | 4 | 14 | 3 | 3 | 25 | 13 |
 
 Background voices are 20 dB below the line, hiss 5 and rumble 10, and the hall rings for half a second. All but one column is at 16 kHz.
 
 [bench/rates.md](bench/rates.md) has all the counts. An answer is `right` if the markers put every clear edge of a vowel within 40 ms, or the refusal has the right reason and its spot reaches the fault. It's `near` if they miss by up to 100 ms, and `far` beyond that. A `misnamed` refusal has the wrong reason.
-- No retake in the first row is `far` out of sync. In a hall about 1 in 3 is `near`, and elsewhere at most 6 of 400. In the next three rows, at most 4 of 400 are `far`.
-- A 0 doesn't mean never. Of 3,000 lines on the quiet set, 1 good retake is refused, 2 with stray sounds are, and 3 with a full end word in only one take get markers.
-- Of twelve good retakes of an hour of natural speech, all are in sync throughout. With only six consonants and no pauses, one of twelve is refused, since one misheard syllable is enough.
+- No retake in the first row is `far` out of sync. In a hall about 1 in 3 is `near`, and elsewhere at most 6 of 400. In the next three rows, at most 3 of 400 are `far`.
+- On the quiet set, 11 of the 400 that linger on a word that's softer in the other take are `misnamed` as a different sound.
+- A 0 doesn't mean never. Of 3,000 lines on the quiet set, no good retake is refused, but 1 with stray sounds is. None with a full end word in only one take gets markers.
+- Of twelve good retakes of an hour of natural speech, eleven are in sync throughout, and the other has one change of sound that's 51 ms out. With only six consonants and no pauses, one of twelve is refused, since one misheard syllable is enough.
 
-An earlier sweep, which wasn't kept, also found that fades can cost a good retake if the noise is within about 10 dB of the line. It found that a pause can go unnoticed if it's under 200 ms, or cuts off just a soft consonant or a word of 100 ms, mostly in noise or echo. NOTES.md starts with other cases that cost good retakes, whose counts come from a sweep that wasn't kept either.
+The limits above come from earlier sweeps, which weren't kept. Those also found that a pause can go unnoticed if it's under 200 ms, or cuts off just a soft consonant or a word of 100 ms, mostly in noise or echo.
 
 ### Checking those figures
 `stet test --scripts` fails if any count moves for the quiet set at 16 kHz or for a good retake, and it aligns two speeches of about an hour. slow/rates.sh writes all of bench/rates.md anew, so run it after any change to hearing, and bring the table above up to date. The other figures come from these, where a speech's seed is from 1 to 12:
