@@ -72,7 +72,7 @@ A good retake may be refused if:
 - A take is clipped at a fifth of its peak, or lower.
 - A breath is less than 24 dB below the line.
 
-Timed by hand, a five-second line at 48 kHz takes about 45 ms. An hour takes about 27 s, and 500 MB beyond the takes themselves.
+Timed by hand, a five-second line at 48 kHz takes about 55 ms. An hour takes about 35 s, and 600 MB beyond the takes themselves.
 
 ## How it works
 1. Every 10 ms or so, each take is measured in 20 mel bands. Each band is taken against its own peak and the noisier take's background, so gain, tone and room noise drop out (src/spectrum.stet, src/features.stet). The background is the steady noise under the line, even if the take is quieter around it (src/noise.stet).
