@@ -6,8 +6,8 @@ import ./bench/staging {
 }
 import ./bench/trials { Trial, drawn_takes }
 import ./bench/voice {
-  Delivery, Phone, Recording, drawn_line, drawn_word, paced, read_script, softened, speak, tone,
-  white_noise,
+  Delivery, Phone, Recording, drawn_line, drawn_word, knock, paced, read_script, softened, speak,
+  tone, white_noise,
 }
 
 const usual = Limits { shortest_percent: 75, longest_percent: 130 }
@@ -929,6 +929,55 @@ fn clapped(recording: Recording, end: LineEnd, above_db: F64, edit rng: random.R
   }
 
   recording.with_sound(clap, at, below_db: -above_db)
+}
+
+fn with_knock(recording: Recording, ms: Int, at_ms: Int, below_db: F64 = 5.0) -> Recording {
+  recording.with_sound(
+    knock(16 * ms, seed: 3, above_hz: 1500.0),
+    at: 16 * at_ms,
+    below_db: below_db,
+  )
+}
+
+test "a door before the line is no word, though it takes half a second to die away" {
+  early = speak(line, Delivery { seed: 1, lead_ms: 1500 })
+  original = with_knock(early, ms: 500, at_ms: 500, below_db: each(5.0, -20.0))
+  expect worst_miss_ms(original.with_noise(below_db: 30.0), in_studio(line)) <= sync_tolerance_ms
+}
+
+test "nor is a door before the retake's line" {
+  early = speak(line, Delivery { seed: 2, pitch_hz: 215.0, lead_ms: 1500, tail_ms: 500 })
+  expect worst_miss_ms(on_set(line), with_knock(early, ms: 500, at_ms: 500)) <= sync_tolerance_ms
+}
+
+test "a knock after the line isn't held to the limits" {
+  roomy = speak(line, Delivery { seed: 1, lead_ms: 600, tail_ms: 1500 })
+  original = with_knock(roomy, ms: 250, at_ms: 2800).with_noise(below_db: 30.0)
+  expect worst_miss_ms(original, in_studio(line)) <= sync_tolerance_ms
+}
+
+test "a knock in a pause is no word" {
+  original = with_knock(dry_paused_line(), ms: 300, at_ms: 1860).with_noise(below_db: 30.0)
+  expect worst_miss_ms(original, in_studio(paused_line(quiet_for(1000)))) <= sync_tolerance_ms
+}
+
+test "a door doesn't hide a missing word" {
+  cut_short = speak(line[..9], Delivery { seed: 2, pitch_hz: 215.0, lead_ms: 100, tail_ms: 1500 })
+  expect refusal(on_set(line), with_knock(cut_short, ms: 500, at_ms: 1360))
+      is some(:sounds_different(spot))
+    and overlaps(spot, :original, 1700, 2250)
+}
+
+test "a short word that starts with a burst is no knock" {
+  word = read_script("ta")
+  expect refusal(on_set(line + quiet_for(300) + word), in_studio(line))
+      is some(:sounds_different(spot))
+    and overlaps(spot, :original, 2550, 2780)
+
+  original = on_set(paused_line(quiet_for(250) + word + quiet_for(650)))
+  retake = in_studio(paused_line(quiet_for(250) + softened(word, below_db: 12.0) + quiet_for(650)))
+  expect misses_ms(aligned(original, retake), original, retake)
+    .all(miss => miss <= sync_tolerance_ms)
 }
 
 test "a line that's just one short word is fitted, even after cue beeps" {

@@ -287,6 +287,14 @@ pub fn tone(size: Int, hz: F64, rate: Int = 16_000) -> List<F32> {
   List.filled_by(size, i => F32((2.0 * pi * hz * F64(i) / F64(rate)).sin()))
 }
 
+// A noise that's dull above `above_hz`, and falls evenly by 60 dB over its length.
+pub fn knock(size: Int, seed: Int, above_hz: F64, rate: Int = 16_000) -> List<F32> {
+  var samples = white_noise(size, seed)
+  dull(edit samples, above_hz, rate)
+  for i, edit sample in samples { sample *= F32(F64(10).pow(-3.0 * F64(i) / F64(size))) }
+  samples
+}
+
 // Makes the first phone into a breath, `below_db` decibels under the mean power of the line. The
 // line then starts after the second phone, which is the wait.
 pub fn Recording.after_breathing(take self, below_db: F64) -> Recording {
