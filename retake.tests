@@ -6,8 +6,8 @@ import ./bench/staging {
 }
 import ./bench/trials { Trial, drawn_takes }
 import ./bench/voice {
-  Delivery, Phone, Recording, drawn_line, drawn_word, knock, paced, read_script, softened, speak,
-  tone, white_noise,
+  Delivery, Phone, Recording, drawn_line, drawn_word, dulled, dying_away, paced, read_script,
+  softened, speak, tone, white_noise,
 }
 
 const usual = Limits { shortest_percent: 75, longest_percent: 130 }
@@ -682,6 +682,9 @@ const stray_pairs: List<(Stray?, Stray?)> = [
   (none, :breath),
   (:breath, none),
   (:breath, :breath),
+  (none, :knock),
+  (:knock, none),
+  (:knock, :knock),
 ]
 
 // Returns an original and a retake, with room for stray sounds around them.
@@ -932,11 +935,8 @@ fn clapped(recording: Recording, end: LineEnd, above_db: F64, edit rng: random.R
 }
 
 fn with_knock(recording: Recording, ms: Int, at_ms: Int, below_db: F64 = 5.0) -> Recording {
-  recording.with_sound(
-    knock(16 * ms, seed: 3, above_hz: 1500.0),
-    at: 16 * at_ms,
-    below_db: below_db,
-  )
+  knock = dying_away(dulled(white_noise(16 * ms, seed: 3), above_hz: 1500.0))
+  recording.with_sound(knock, at: 16 * at_ms, below_db: below_db)
 }
 
 test "a door before the line is no word, though it takes half a second to die away" {

@@ -2,7 +2,9 @@
 
 import random
 import /src/timing { Marker }
-import ./voice { Delivery, Phone, Recording, speak, tone, white_noise }
+import ./voice {
+  Delivery, Phone, Recording, dulled, dying_away, resonating, speak, tone, white_noise,
+}
 
 // Where an editor that follows the markers would play the retake's sample `at`.
 pub fn heard_at(markers: [Marker], at: Int) -> Int {
@@ -35,16 +37,32 @@ pub fn joined_at(
   }
 }
 
-pub type Stray = beep | footstep | grunt | breath
+pub type Stray = beep | footstep | grunt | breath | knock
 
 fn drawn_stray(kind: Stray, rate: Int, edit rng: random.Rng) -> List<F32> {
-  ms = if kind is :breath { rng.between(150, 700) } else { min(rng.between(10, 130), 100) }
+  ms = match kind {
+    :beep | :footstep | :grunt => min(rng.between(10, 130), 100)
+    :breath => rng.between(150, 700)
+    :knock => min(rng.between(100, 600), 500)
+  }
+
   bare = Delivery { seed: rng.below(1000), rate, lead_ms: 0, tail_ms: 0 }
   match kind {
     :beep => tone(ms * rate / 1000, hz: F64(rng.between(440, 3000)), rate: rate)
     :footstep => white_noise(ms * rate / 1000, bare.seed)
     :grunt => speak([Phone { letter: "aeiou"[rng.below(5)], ms }], bare).samples
     :breath => speak([Phone { letter: 'h', ms }], bare).samples
+    :knock => dying_away(colored(white_noise(ms * rate / 1000, bare.seed), rate, edit rng))
+  }
+}
+
+// Makes a noise anything from a thud to a hiss, or makes it ring at one pitch.
+fn colored(noise: [F32], rate: Int, edit rng: random.Rng) -> List<F32> {
+  hz = 150.0 * F64(2).pow(4.5 * rng.float())
+  if rng.chance(0.3) {
+    resonating(noise, [hz], rate)
+  } else {
+    dulled(noise, above_hz: hz, rate: rate)
   }
 }
 
@@ -60,8 +78,13 @@ pub fn with_strays(
   with_strays_at(below_db, recording, kind, end, edit rng)
 }
 
+// A knock starts this many decibels above its mean power.
+const knock_start_db = 11.4
+
 // How many decibels a stray sound is below the line.
 fn drawn_level(kind: Stray, edit rng: random.Rng) -> F64 {
+  if kind is :knock { return knock_start_db - F64(min(rng.between(-15, 50), 40)) }
+
   least_db = if kind is :breath { 24 } else { 0 }
   F64(least_db + max(rng.between(-10, 12), 0))
 }
@@ -94,8 +117,8 @@ fn with_strays_at(
   }
 }
 
-// Adds a breath, or as many short sounds as there's room for, inside the pause that's phone
-// `pause`.
+// Adds a breath, a knock, or as many short sounds as there's room for, inside the pause that's
+// phone `pause`.
 pub fn with_strays_in_pause(
   take recording: Recording,
   kind: Stray,
@@ -115,7 +138,7 @@ pub fn with_strays_in_pause(
     room = to - from - sound.size
     at = from + rng.between(-room / 4, room + room / 4).clamp(0, room)
     recording = recording.with_sound(sound, at, below_db)
-    if kind is :breath { break }
+    if kind is :breath | :knock { break }
     from = at + sound.size + least_quiet
   }
 

@@ -60,6 +60,15 @@ pub type Trial =
   | softer_word
   // The same, and the other take lingers on that word.
   | lingering_louder
+  // A good retake, with knocks outside one take's line. They take from 100 to 500 ms to die away,
+  // and start from 15 dB below the line to 40 dB above it.
+  | knocks
+  // Both takes pause, and one has such a knock there.
+  | knock_in_pause
+  // The same, and that take's pause is at least twice as long.
+  | knock_in_long_pause
+  // One take has an extra word at either end, of 300 ms or more, where the other has knocks.
+  | knocks_for_word
 
 // Returns the same takes whenever it's given the same seed. The words don't depend on the location.
 pub fn drawn_takes(trial: Trial, location: Location, seed: Int) -> Takes {
@@ -69,7 +78,7 @@ pub fn drawn_takes(trial: Trial, location: Location, seed: Int) -> Takes {
   (first, second) = if which is :original { (odd, plain) } else { (plain, odd) }
 
   (rate, pitch_hz) = (location.rate, F64(rng.between(110, 230)))
-  room_ms = if trial is :strays | :claps { 1500 } else { 600 }
+  room_ms = if trial is :strays | :claps | :knocks | :knocks_for_word { 1500 } else { 600 }
   set_ms = if location is :noisy_room_cut_close { 0 } else { room_ms }
   var original = speak(first, Delivery {
     seed: rng.below(1000),
@@ -95,14 +104,14 @@ pub fn drawn_takes(trial: Trial, location: Location, seed: Int) -> Takes {
     }
   }
 
-  kind = Stray.all[seed / 4 % Stray.all.size]
+  kind = [Stray.beep, :footstep, :grunt, :breath][seed / 4 % 4]
   match (trial, which) {
     (:strays, :original) => original = with_strays(original, kind, end, edit rng)
     (:strays, :retake) => retake = with_strays(retake, kind, end, edit rng)
     (:claps, :original) => original = with_claps(original, end, edit rng)
     (:claps, :retake) => retake = with_claps(retake, end, edit rng)
     (:strays_in_pause | :strays_in_long_pause, _) => {
-      pause = first.find_max_by(phone => phone.ms) else panic("the line has a pause")
+      pause = pause_in(first)
       (set_kind, studio_kind) = if which is :original {
         (kind, Stray.breath)
       } else {
@@ -121,7 +130,25 @@ pub fn drawn_takes(trial: Trial, location: Location, seed: Int) -> Takes {
     else => {}
   }
 
-  Takes { original: recorded_at(location, original), retake, which, truth }
+  // A knock comes last, since its length includes its echo, and it mustn't set the noise's level.
+  original = recorded_at(location, original)
+  match (trial, which) {
+    (:knocks, :original) | (:knocks_for_word, :retake) =>
+      original = with_strays(original, :knock, end, edit rng)
+    (:knocks, :retake) | (:knocks_for_word, :original) =>
+      retake = with_strays(retake, :knock, end, edit rng)
+    (:knock_in_pause | :knock_in_long_pause, :original) =>
+      original = with_strays_in_pause(original, :knock, pause_in(first), edit rng)
+    (:knock_in_pause | :knock_in_long_pause, :retake) =>
+      retake = with_strays_in_pause(retake, :knock, pause_in(second), edit rng)
+    else => {}
+  }
+
+  Takes { original, retake, which, truth }
+}
+
+fn pause_in(phones: [Phone]) -> Size {
+  phones.find_max_by(phone => phone.ms) else panic("the line has a pause")
 }
 
 // Gives each phone from 85% to 118% of its length, which the usual limits can make up for.
@@ -138,7 +165,7 @@ fn drawn_script(trial: Trial, end: LineEnd, edit rng: random.Rng) -> Script {
   line = head + tail
   gap_ms = [0, 0, 90, 300][rng.below(4)]
   match trial {
-    :good | :strays | :claps => Script { odd: line, plain: line, truth: :fits }
+    :good | :strays | :claps | :knocks => Script { odd: line, plain: line, truth: :fits }
     :lingering => {
       word = natural_word(edit rng, syllables: 2)
       (odd, at) = joined_at(end, line, drawn_out(word, edit rng), gap_ms)
@@ -153,9 +180,9 @@ fn drawn_script(trial: Trial, end: LineEnd, edit rng: random.Rng) -> Script {
       plain: line,
       truth: :drags(Stretch { from: head.size, to: head.size + 1 }),
     }
-    :full_end_word | :short_end_word | :end_syllable => {
+    :full_end_word | :knocks_for_word | :short_end_word | :end_syllable => {
       word = match trial {
-        :full_end_word => full_word(edit rng)
+        :full_end_word | :knocks_for_word => full_word(edit rng)
         :short_end_word => short_word(edit rng)
         else => syllable(edit rng)
       }
@@ -219,10 +246,20 @@ fn drawn_script(trial: Trial, end: LineEnd, edit rng: random.Rng) -> Script {
         truth: :drags(Stretch { from: at, to: at + 1 }),
       }
     }
-    :strays_in_pause | :strays_in_long_pause => {
-      ms = rng.between(if trial is :strays_in_pause { 300 } else { 500 }, 1500)
+    :strays_in_pause | :strays_in_long_pause | :knock_in_pause | :knock_in_long_pause => {
+      // The longest knock needs 900 ms, however the pace wanders.
+      least_ms = match trial {
+        :strays_in_pause => 300
+        :knock_in_pause => 1060
+        :knock_in_long_pause => 530
+        else => 500
+      }
+
+      ms = rng.between(least_ms, 1500)
       plain = with_pause(line, head.size, ms)
-      if trial is :strays_in_pause { return Script { odd: plain, plain, truth: :fits } }
+      if trial is :strays_in_pause | :knock_in_pause {
+        return Script { odd: plain, plain, truth: :fits }
+      }
 
       Script {
         odd: with_pause(line, head.size, ms: 2 * ms + rng.below(500)),

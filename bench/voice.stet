@@ -188,9 +188,11 @@ fn Throat.glide_toward(edit self, goal: Sound, seconds: F64) {
   if goal.hiss > 0.0 { @teeth.tune(min(goal.hiss_hz, 0.45 * @rate), 1200.0, @rate) }
   for i, hz in goal.formants {
     @sound.formants[i] += (hz - @sound.formants[i]) * seconds / 0.02
-    @formants[i].tune(@sound.formants[i], 90.0 + 30.0 * F64(i), @rate)
+    @formants[i].tune(@sound.formants[i], formant_width_hz(i), @rate)
   }
 }
+
+fn formant_width_hz(index: Int) -> F64 { 90.0 + 30.0 * F64(index) }
 
 // A filter with two poles, which rings at one pitch.
 type Resonator { feedback: (F64, F64) = (0.0, 0.0), last: (F64, F64) = (0.0, 0.0) }
@@ -287,11 +289,26 @@ pub fn tone(size: Int, hz: F64, rate: Int = 16_000) -> List<F32> {
   List.filled_by(size, i => F32((2.0 * pi * hz * F64(i) / F64(rate)).sin()))
 }
 
-// A noise that's dull above `above_hz`, and falls evenly by 60 dB over its length.
-pub fn knock(size: Int, seed: Int, above_hz: F64, rate: Int = 16_000) -> List<F32> {
-  var samples = white_noise(size, seed)
+pub fn dulled(take samples: List<F32>, above_hz: F64, rate: Int = 16_000) -> List<F32> {
   dull(edit samples, above_hz, rate)
-  for i, edit sample in samples { sample *= F32(F64(10).pow(-3.0 * F64(i) / F64(size))) }
+  samples
+}
+
+// Puts a sound through resonances in a row, which are as wide as the voice's formants.
+pub fn resonating(take samples: List<F32>, pitches_hz: [F64], rate: Int = 16_000) -> List<F32> {
+  for i, hz in pitches_hz {
+    var resonance = Resonator {}
+    resonance.tune(hz, formant_width_hz(i), F64(rate))
+    for edit sample in samples { sample = F32(resonance.ring(F64(sample))) }
+  }
+
+  samples
+}
+
+// Makes a sound fall evenly by 60 dB over its length.
+pub fn dying_away(take samples: List<F32>) -> List<F32> {
+  size = F64(samples.size)
+  for i, edit sample in samples { sample *= F32(F64(10).pow(-3.0 * F64(i) / size)) }
   samples
 }
 
