@@ -16,7 +16,7 @@ Rules 1 and 2 have no exceptions. The others rest on hearing, and are as sure as
 8. I don't get markers if only one take has a word at the start or end of the line, lasting 300 ms or more at about the line's usual loudness. The refusal's spot overlaps that word, in the take that has it.
 9. The same words with a pause in only one take are a matter of timing. If the limits can't absorb the pause, the retake is too long if it has the pause, and too short if the original has it. If that's the worst spot, the spot holds the pause, give or take 40 ms, and at most 250 ms more on each side.
 10. A retake with different words is refused.
-11. A sound of 100 ms or less that only one take has, around the line or in a pause, changes nothing if 200 ms or more of quiet parts it from the words and from any other sound. That holds even if it's up to 40 dB louder than the line, and however many there are.
+11. A sound of 100 ms or less that only one take has, around the line or in a pause, changes nothing if 200 ms or more of quiet parts it from the words and from any other sound. That holds even if it's up to 40 dB louder than the line, and however many there are. A knock is such a sound: it has no voice, is loudest at its start, and then only dies away, by 60 dB within half a second. Its start may be 40 dB over the line, and it needs that quiet before its start and after it has died away. A word is no knock, however short it is.
 12. A breath around the line or in a pause changes nothing if its mean power is 24 dB or more below the line's, whether one take has it or both.
 13. Such sounds and breaths don't hide a missing word, and change neither my verdict nor the worst spot. A pause that has them is one pause, from word to word, and is held to my limits as a whole.
 14. A word or a pause that both takes have is lined up and held to my limits, even if the word is short, or softer in one.
@@ -44,8 +44,8 @@ Where two of them pull against each other:
 - If the original is cut so close that the line can't be squeezed into it, the retake is too long, even by less than 40 ms.
 - A take has speech if some band stands 15 dB above its background for about 60 ms in all. The background is the noise under the line, even if the take is quieter before or after it.
 - A room's echo outside the line is ignored. A word or a long, loud noise there is a different sound. A lingering word is a matter of timing.
-- Beeps, and clicks of under about 50 ms, are ignored around the line and in its pauses, even if both takes have them. So are claps, which have no voice and are well above the line's loudest vowel. Other short sounds that are alike in both, at the same end or in the same pause, are taken for a word.
+- Beeps, and clicks of under about 50 ms, are ignored around the line and in its pauses, even if both takes have them. So are claps, which have no voice and are well above the line's loudest vowel, and so are knocks. Other short sounds that are alike in both, at the same end or in the same pause, are taken for a word.
 - Any sound outside the line that's more than about 21 dB below it is taken for a breath, even if it's a word. On a quiet set a hum may be a few decibels softer than that. In a pause, a voiced sound of over 140 ms is never a breath.
 - A take is on a quiet set if its noise is about 25 dB or more below the line, and its voice dies away by 27 dB within about 50 ms, once in every few seconds of speech. Rules 15 and 16 need that of both takes.
-- A take that has nothing but beeps or clicks has no speech.
+- A take that has nothing but beeps, clicks or knocks has no speech.
 - The caller in hosts/rust reads a WAV file's first channel, and refuses two files whose rates differ. It rounds the percentage that a spot would need away from the limit.

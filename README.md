@@ -49,7 +49,7 @@ fn show_fit(original: &[f32], retake: &[f32]) {
 |-|-|
 | `TooLong(spot)`, `TooShort(spot)` | The retake would have to be squeezed, or stretched, past the limit. The spot is the part that misses by the most time. A pause that only the retake has makes it too long, and one that only the original has makes it too short. |
 | `SoundsDifferent(spot)` | No timing makes the takes alike, as when a word is missing or added. The spot is that word, or else the least alike syllable. |
-| `NoSpeech(take)` | Nothing in that take stands out from its background, except for beeps or clicks. |
+| `NoSpeech(take)` | Nothing in that take stands out from its background, except for beeps, clicks or knocks. |
 | `BadSample { take, index }` | That sample is infinite or not a number. |
 
 If only one take has a word at the start or end of the line, lasting 300 ms or more at about the line's usual loudness, the retake sounds different. On a quiet set, a word or a held consonant at either end is part of the line if it lasts over 100 ms, within 15 dB of the line's mean power. **A shorter or softer word can go unnoticed, and so can one word said for another, or a consonant that's as soft as a breath.** A room's echo is no word, and fades or near silence around the line change nothing. Where noise or echo leaves a brief pause or a short word in doubt, you get markers.
@@ -58,9 +58,10 @@ On a quiet set, a word that's up to 12 dB softer in either take is the same word
 
 These are ignored before and after the line, and in its pauses:
 - Cue beeps, footsteps and other sounds of 100 ms or less that only one take has, however many there are, even if they're up to 40 dB louder than the line, as a clapperboard may be. Each needs 200 ms of quiet between it and any word or other sound.
+- A knock or a door: a sound with no voice that's loudest at its start, and then only dies away, by 60 dB within half a second. It may start up to 40 dB louder than the line, and needs the same quiet before its start and after it has died away.
 - A breath whose mean power is 24 dB or more below the line's, in one take or both.
 
-**A louder breath, or a sound that's longer or closer than that, may be taken for part of the line.** A short word that both takes have is part of it. A pause is held to the limits from word to word, whatever is ignored in it.
+**A louder breath, or a sound that lasts or rings for longer than that, or is closer, may be taken for part of the line.** A short word that both takes have is part of it. A pause is held to the limits from word to word, whatever is ignored in it.
 
 ### Limits
 A good retake may be refused if:
@@ -76,7 +77,7 @@ Timed by hand, a five-second line at 48 kHz takes about 55 ms. An hour takes abo
 
 ## How it works
 1. Every 10 ms or so, each take is measured in 20 mel bands. Each band is taken against its own peak and the noisier take's background, so gain, tone and room noise drop out (src/spectrum.stet, src/features.stet). The background is the steady noise under the line, even if the take is quieter around it (src/noise.stet).
-2. Each take is cut into sounds (src/sounds.stet). Claps are set aside first (src/claps.stet). Breaths and short sounds outside the line or in its pauses are erased, unless the other take has the same short word (src/strays.stet, src/twins.stet, src/pauses.stet), and the take is measured again.
+2. Each take is cut into sounds (src/sounds.stet). Knocks are taken out first (src/knocks.stet, src/pitch.stet), and claps are set aside (src/claps.stet). Breaths and short sounds outside the line or in its pauses are erased, unless the other take has the same short word (src/strays.stet, src/twins.stet, src/pauses.stet), and the take is measured again.
 3. If neither take has noise or echo, a word that's softer in one is brought up to the other's level (src/levelling.stet).
 4. Dynamic time warping pairs the frames, with no regard for the limits, and either take may wait for the other's pause (src/warping.stet). The line's two ends, the ends of such a pause, and the moments where both takes change in the same way, are the *landmarks* (src/matching.stet).
 5. Each end of the line, and each part where one take says more, is warped again with leave to skip some sound, to find a word that only one take has (src/words.stet).
@@ -101,7 +102,7 @@ The rest starts from what's *heard* in steps 1 to 5: the landmarks and pauses, o
 The rate and the limits are checked on each call. Indexes and sums are checked at run time, and a failed check comes back as an error.
 
 ## What's only tested
-Everything about hearing is only tested: that the landmarks are the right moments, that a quiet take gets the same answer, that fades and near silence around the line change nothing, nor do short sounds, claps and breaths there or in its pauses, that a softer word is the same word, that a hum or a short word at either end is heard, that a pause is found and named in place of a wider spot, and that a missing, added or changed word, a different line, or a take without speech, is noticed. So are which sample `BadSample` names, the shortness of the marker list, and the Rust caller.
+Everything about hearing is only tested: that the landmarks are the right moments, that a quiet take gets the same answer, that fades and near silence around the line change nothing, nor do short sounds, claps, knocks and breaths there or in its pauses, that a softer word is the same word, that a hum or a short word at either end is heard, that a pause is found and named in place of a wider spot, and that a missing, added or changed word, a different line, or a take without speech, is noticed. So are which sample `BadSample` names, the shortness of the marker list, and the Rust caller.
 
 **The tests use synthesized voices, and no real recording has been tried.** Every threshold was set on those voices, so try real sessions before relying on it.
 

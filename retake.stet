@@ -7,6 +7,7 @@ import ./src/features { Frame, Range, frames, speech_range }
 import ./src/fitting {
   Landmark, are_usable, can_be_fitted, is_to_blame, keeps_in_sync, narrowed, surplus,
 }
+import ./src/knocks { without_knocks }
 import ./src/levelling { flattened, level }
 import ./src/matching { Matching }
 import ./src/pauses { Pause, PausedTake, hush, hushed, strays_in_pauses }
@@ -159,7 +160,11 @@ fn hear(original: [F32], retake: [F32], rate: SampleRate) -> Heard fails Refusal
     fail :bad_sample(:retake, index)
   }
 
-  matched = match_lines(spectra(original, rate), spectra(retake, rate), rate)
+  matched = match_lines(
+    without_knocks(spectra(original, rate), original, rate),
+    without_knocks(spectra(retake, rate), retake, rate),
+    rate,
+  )
   if different_words(matched) is some(spot) { fail :sounds_different(spot) }
 
   landmarks = matched.landmarks()

@@ -968,6 +968,13 @@ test "a door doesn't hide a missing word" {
     and overlaps(spot, :original, 1700, 2250)
 }
 
+test "a take with nothing but a door has no speech" {
+  var original = with_knock(speak(line, Delivery { seed: 1, lead_ms: 1500 }), ms: 500, at_ms: 500)
+    .with_noise(below_db: each(30.0, 300.0))
+  original.samples.truncate(original.boundaries[0])
+  expect aligned(original, in_studio(line)) fails :no_speech(:original)
+}
+
 test "a short word that starts with a burst is no knock" {
   word = read_script("ta")
   expect refusal(on_set(line + quiet_for(300) + word), in_studio(line))

@@ -2,6 +2,7 @@
 // by raw power, since every later step measures a take against its peaks, which a clap would set.
 
 import math
+import ./noise { ranked }
 import ./sounds { echo_share, in_frames, least_quiet_ms, longest_short_ms }
 import ./spectrum { SampleRate, Spectrum, erase }
 import ./timbre { is_voiced }
@@ -40,22 +41,31 @@ pub fn mute(edit spectra: [Spectrum], claps: [Swell]) {
   for clap in claps { erase(edit spectra[clap.start..clap.end]) }
 }
 
-// Returns a swell for each frame that's louder than all those near it.
+// The power that a tenth of the frames stay under, not counting digital silence.
+pub fn background_of(powers: [F64]) -> F64 {
+  recorded = powers.filter(power => power > 0.0)
+  if recorded.is_empty() { 0.0 } else { ranked(recorded, recorded.size / 10) }
+}
+
+// Returns each frame that's louder than `least`, and than all those near it.
+pub fn peaks_in(powers: [F64], least: F64, rate: SampleRate) -> List<Size> {
+  reach = in_frames(least_quiet_ms, rate)
+  List.filled_by(powers.size, at => Size(at)).filter(at => {
+    powers[at] > least
+      and powers[..at].last_items(reach).all(other => other < powers[at])
+      and powers[at + 1..].first_items(reach).all(other => other <= powers[at])
+  })
+}
+
+// Returns a swell for each of those peaks.
 fn swells_in(spectra: [Spectrum], rate: SampleRate) -> List<Swell> {
   powers = spectra.map(spectrum => math.sum(spectrum))
-  recorded = powers.filter(power => power > 0.0).sorted_by(power => power)
-  background = recorded.get(recorded.size / 10) else return []
   (longest, reach) = (in_frames(longest_short_ms, rate), in_frames(least_quiet_ms, rate))
 
   var swells = List<Swell>()
-  for at, power in powers {
+  for at in peaks_in(powers, least_contrast * background_of(powers), rate) {
+    power = powers[at]
     (before, after) = (powers[..at].last_items(reach), powers[at + 1..].first_items(reach))
-    if power <= least_contrast * background
-        or before.any(other => other >= power)
-        or after.any(other => other > power) {
-      continue
-    }
-
     held = echo_share * power
     from = at - before.size + (before.find_where(other => other >= held) else before.size)
     to = at + 2 + (after.find_last_where(other => other >= held) else -1)

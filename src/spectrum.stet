@@ -16,7 +16,7 @@ pub type Spectrum = [F64; band_count]
 pub fn erase(edit spectra: [Spectrum]) { spectra.fill([0.0; band_count]) }
 
 // The bands cover the range that tells speech sounds apart, and leave out rumble and hum.
-const lowest_hz = 150.0
+pub const lowest_hz = 150.0
 const highest_hz = 7600.0
 
 // A frame is long enough to hold two or three pulses of a low voice.
@@ -50,13 +50,13 @@ pub fn spectra(samples: [F32], rate: SampleRate) -> List<Spectrum> {
   frames
 }
 
-fn hann_window(length: Size) -> List<F64> {
+pub fn hann_window(length: Size) -> List<F64> {
   List.filled_by(length, i => (pi * (F64(i) + 0.5) / F64(length)).sin().powi(2))
 }
 
 // Fills `block` with the tapered samples from `start` on. What lies outside the take is silent. The
 // mean is removed, since a constant offset would otherwise sound like a click at the take's ends.
-fn cut_block(samples: [F32], start: Int, taper: [F64], edit block: [F64]) {
+pub fn cut_block(samples: [F32], start: Int, taper: [F64], edit block: [F64]) {
   from = max(start, 0)
   inside = samples[from..min(start + block.size, samples.size)]
   var total = 0.0
