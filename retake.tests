@@ -7,7 +7,7 @@ import ./bench/staging {
 import ./bench/trials { Trial, drawn_takes }
 import ./bench/voice {
   Delivery, Phone, Recording, drawn_line, drawn_word, dulled, dying_away, paced, read_script,
-  softened, speak, tone, white_noise,
+  resonating, softened, speak, tone, white_noise,
 }
 
 const usual = Limits { shortest_percent: 75, longest_percent: 130 }
@@ -796,6 +796,37 @@ test "a footstep in a pause is no word" {
 test "a pause with a breath in it is held to the limits as a whole" {
   original = with_breath(dry_paused_line(), at_ms: 1710).with_noise(below_db: 30.0)
   retake = with_breath(in_studio(paused_line(quiet_for(2000))), at_ms: 1210)
+  expect blames_pause(refusal(original, retake), :retake, 1110, 3110)
+}
+
+// Adds a breath through an open mouth, which sounds like a whispered vowel.
+fn with_open_breath(recording: Recording, seed: Int, at_ms: Int) -> Recording {
+  breath = resonating(white_noise(16 * 350, seed), [500.0, 1500.0, 2500.0])
+  recording.with_sound(breath, at: 16 * at_ms, below_db: 24.0)
+}
+
+test "a breath through an open mouth in both takes' pause costs no good retake" {
+  original = with_open_breath(dry_paused_line(), seed: 3, at_ms: 1710).with_noise(below_db: 30.0)
+  retake = with_open_breath(in_studio(paused_line(quiet_for(1000))), seed: 4, at_ms: 1610)
+  expect worst_miss_ms(original, retake) <= sync_tolerance_ms
+}
+
+test "a breath through an open mouth in the retake's pause is no word" {
+  phones = paused_line(quiet_for(1000))
+  retake = with_open_breath(in_studio(phones), seed: 4, at_ms: 1410)
+  expect worst_miss_ms(on_set(phones), retake) <= sync_tolerance_ms
+}
+
+test "a sigh that's as soft as a breath is no word" {
+  phones = paused_line(quiet_for(1000))
+  sigh = speak([Phone { letter: 'o', ms: 350 }], Delivery { seed: 4, lead_ms: 0, tail_ms: 0 })
+  retake = in_studio(phones).with_sound(sigh.samples, at: 16 * 1410, below_db: 24.0)
+  expect worst_miss_ms(on_set(phones), retake) <= sync_tolerance_ms
+}
+
+test "a breath through an open mouth doesn't cut the worst spot short" {
+  original = with_open_breath(dry_paused_line(), seed: 3, at_ms: 1710).with_noise(below_db: 30.0)
+  retake = with_open_breath(in_studio(paused_line(quiet_for(2000))), seed: 4, at_ms: 1210)
   expect blames_pause(refusal(original, retake), :retake, 1110, 3110)
 }
 
