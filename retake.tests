@@ -685,6 +685,9 @@ const stray_pairs: List<(Stray?, Stray?)> = [
   (none, :knock),
   (:knock, none),
   (:knock, :knock),
+  (none, :sigh),
+  (:sigh, none),
+  (:sigh, :sigh),
 ]
 
 // Returns an original and a retake, with room for stray sounds around them.

@@ -3,7 +3,8 @@
 import random
 import /src/timing { Marker }
 import ./voice {
-  Delivery, Phone, Recording, dulled, dying_away, resonating, speak, tone, white_noise,
+  Delivery, Phone, Recording, dulled, dying_away, resonating, speak, swelling, tone, whispered,
+  white_noise,
 }
 
 // Where an editor that follows the markers would play the retake's sample `at`.
@@ -37,12 +38,15 @@ pub fn joined_at(
   }
 }
 
-pub type Stray = beep | footstep | grunt | breath | knock
+// A `breath` is a bright hiss, and a `sigh` is a breath of any color, which may have some voice.
+pub type Stray = beep | footstep | grunt | breath | knock | sigh
+
+fn Stray.is_breath(self) -> Bool { self is :breath | :sigh }
 
 fn drawn_stray(kind: Stray, rate: Int, edit rng: random.Rng) -> List<F32> {
   ms = match kind {
     :beep | :footstep | :grunt => min(rng.between(10, 130), 100)
-    :breath => rng.between(150, 700)
+    :breath | :sigh => rng.between(150, 700)
     :knock => min(rng.between(100, 600), 500)
   }
 
@@ -53,6 +57,19 @@ fn drawn_stray(kind: Stray, rate: Int, edit rng: random.Rng) -> List<F32> {
     :grunt => speak([Phone { letter: "aeiou"[rng.below(5)], ms }], bare).samples
     :breath => speak([Phone { letter: 'h', ms }], bare).samples
     :knock => dying_away(colored(white_noise(ms * rate / 1000, bare.seed), rate, edit rng))
+    :sigh => {
+      (letter, noise) = ("aeioumh"[rng.below(7)], white_noise(ms * rate / 1000, bare.seed))
+      sound = match rng.below(5) {
+        0 | 1 => whispered(letter, noise, rate)
+        2 => colored(noise, rate, edit rng)
+        else => speak([Phone { letter, ms }], Delivery {
+          ..bare,
+          pitch_hz: F64(rng.between(110, 230)),
+        }).samples
+      }
+
+      if rng.chance(0.3) { swelling(sound) } else { sound }
+    }
   }
 }
 
@@ -83,10 +100,12 @@ const knock_start_db = 11.4
 
 // How many decibels a stray sound is below the line.
 fn drawn_level(kind: Stray, edit rng: random.Rng) -> F64 {
-  if kind is :knock { return knock_start_db - F64(min(rng.between(-15, 50), 40)) }
-
-  least_db = if kind is :breath { 24 } else { 0 }
-  F64(least_db + max(rng.between(-10, 12), 0))
+  match kind {
+    :beep | :footstep | :grunt => F64(max(rng.between(-10, 12), 0))
+    :breath => F64(24 + max(rng.between(-10, 12), 0))
+    :knock => knock_start_db - F64(min(rng.between(-15, 50), 40))
+    :sigh => F64(24 + max(rng.between(-30, 6), 0))
+  }
 }
 
 // Adds short sounds of one kind that are up to 40 dB louder than the line.
@@ -106,13 +125,13 @@ fn with_strays_at(
   var edge = recording.boundaries[if end is :start { 0 } else { recording.phones.size }]
   loop {
     sound = drawn_stray(kind, recording.rate, edit rng)
-    quiet_ms = max(rng.between(-200, 700), if kind is :breath { 0 } else { 200 })
+    quiet_ms = max(rng.between(-200, 700), if kind.is_breath() { 0 } else { 200 })
     quiet = quiet_ms * recording.rate / 1000
     at = if end is :start { edge - quiet - sound.size } else { edge + quiet }
     if at < 0 or at + sound.size > recording.samples.size { return recording }
 
     recording = recording.with_sound(sound, at, below_db)
-    if kind is :breath { return recording }
+    if kind.is_breath() { return recording }
     edge = if end is :start { at } else { at + sound.size }
   }
 }
@@ -126,19 +145,19 @@ pub fn with_strays_in_pause(
   edit rng: random.Rng,
 ) -> Recording {
   below_db = drawn_level(kind, edit rng)
-  least_quiet = if kind is :breath { 0 } else { 200 * recording.rate / 1000 }
+  least_quiet = if kind.is_breath() { 0 } else { 200 * recording.rate / 1000 }
   var from = recording.boundaries[pause] + least_quiet
   to = recording.boundaries[pause + 1] - least_quiet
   while from < to {
     sound = drawn_stray(kind, recording.rate, edit rng)
-    if kind is :breath and sound.size > to - from { continue }
+    if kind.is_breath() and sound.size > to - from { continue }
     if sound.size > to - from { break }
 
     // Many are as close to a word as they may be.
     room = to - from - sound.size
     at = from + rng.between(-room / 4, room + room / 4).clamp(0, room)
     recording = recording.with_sound(sound, at, below_db)
-    if kind is :breath | :knock { break }
+    if kind.is_breath() or kind is :knock { break }
     from = at + sound.size + least_quiet
   }
 

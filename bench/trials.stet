@@ -69,6 +69,18 @@ pub type Trial =
   | knock_in_long_pause
   // One take has an extra word at either end, of 300 ms or more, where the other has knocks.
   | knocks_for_word
+  // A good retake, with a breath of any color outside one take's line. It may be a sigh.
+  | sigh
+  // Both takes pause. One has such a breath there, and the other may have another.
+  | sigh_in_pause
+  // The same, and one take's pause is at least twice as long.
+  | sigh_in_long_pause
+  // One take has a word in a pause, where the other has such a breath.
+  | sigh_for_word
+  // Both takes have a word in a pause that's from 15 to 23 dB below the line.
+  | soft_word_in_pause
+  // The same, and it comes 400 ms later in one of them, though the pause lasts as long.
+  | late_soft_word_in_pause
 
 // Returns the same takes whenever it's given the same seed. The words don't depend on the location.
 pub fn drawn_takes(trial: Trial, location: Location, seed: Int) -> Takes {
@@ -78,7 +90,7 @@ pub fn drawn_takes(trial: Trial, location: Location, seed: Int) -> Takes {
   (first, second) = if which is :original { (odd, plain) } else { (plain, odd) }
 
   (rate, pitch_hz) = (location.rate, F64(rng.between(110, 230)))
-  room_ms = if trial is :strays | :claps | :knocks | :knocks_for_word { 1500 } else { 600 }
+  room_ms = if trial is :strays | :claps | :knocks | :knocks_for_word | :sigh { 1500 } else { 600 }
   set_ms = if location is :noisy_room_cut_close { 0 } else { room_ms }
   var original = speak(first, Delivery {
     seed: rng.below(1000),
@@ -104,21 +116,26 @@ pub fn drawn_takes(trial: Trial, location: Location, seed: Int) -> Takes {
     }
   }
 
-  kind = [Stray.beep, :footstep, :grunt, :breath][seed / 4 % 4]
+  (kind, other_kind) = if trial is :sigh | :sigh_in_pause | :sigh_in_long_pause {
+    (Stray.sigh, Stray.sigh)
+  } else {
+    ([Stray.beep, :footstep, :grunt, :breath][seed / 4 % 4], Stray.breath)
+  }
+
   match (trial, which) {
-    (:strays, :original) => original = with_strays(original, kind, end, edit rng)
-    (:strays, :retake) => retake = with_strays(retake, kind, end, edit rng)
+    (:strays | :sigh, :original) => original = with_strays(original, kind, end, edit rng)
+    (:strays | :sigh, :retake) => retake = with_strays(retake, kind, end, edit rng)
     (:claps, :original) => original = with_claps(original, end, edit rng)
     (:claps, :retake) => retake = with_claps(retake, end, edit rng)
-    (:strays_in_pause | :strays_in_long_pause, _) => {
+    (:strays_in_pause | :strays_in_long_pause | :sigh_in_pause | :sigh_in_long_pause, _) => {
       pause = pause_in(first)
       (set_kind, studio_kind) = if which is :original {
-        (kind, Stray.breath)
+        (kind, other_kind)
       } else {
-        (Stray.breath, kind)
+        (other_kind, kind)
       }
 
-      has_both = rng.chance(0.5)
+      has_both = rng.chance(if kind is :sigh { 0.75 } else { 0.5 })
       if which is :original or has_both {
         original = with_strays_in_pause(original, set_kind, pause, edit rng)
       }
@@ -126,6 +143,17 @@ pub fn drawn_takes(trial: Trial, location: Location, seed: Int) -> Takes {
       if which is :retake or has_both {
         retake = with_strays_in_pause(retake, studio_kind, pause, edit rng)
       }
+    }
+    (:sigh_for_word, :original) =>
+      retake = with_strays_in_pause(retake, :sigh, pause_in(second), edit rng)
+    (:sigh_for_word, :retake) =>
+      original = with_strays_in_pause(original, :sigh, pause_in(first), edit rng)
+    (:soft_word_in_pause | :late_soft_word_in_pause, _) => {
+      from = first.find_where(phone => phone.below_db > 0.0) else panic("the line has a soft word")
+      to = from + first.count(phone => phone.below_db > 0.0)
+      below_db = F64(rng.between(15, 23))
+      original = original.with_level(from, to, below_db)
+      retake = retake.with_level(from, to, below_db)
     }
     else => {}
   }
@@ -165,7 +193,7 @@ fn drawn_script(trial: Trial, end: LineEnd, edit rng: random.Rng) -> Script {
   line = head + tail
   gap_ms = [0, 0, 90, 300][rng.below(4)]
   match trial {
-    :good | :strays | :claps | :knocks => Script { odd: line, plain: line, truth: :fits }
+    :good | :strays | :claps | :knocks | :sigh => Script { odd: line, plain: line, truth: :fits }
     :lingering => {
       word = natural_word(edit rng, syllables: 2)
       (odd, at) = joined_at(end, line, drawn_out(word, edit rng), gap_ms)
@@ -246,7 +274,8 @@ fn drawn_script(trial: Trial, end: LineEnd, edit rng: random.Rng) -> Script {
         truth: :drags(Stretch { from: at, to: at + 1 }),
       }
     }
-    :strays_in_pause | :strays_in_long_pause | :knock_in_pause | :knock_in_long_pause => {
+    :strays_in_pause | :strays_in_long_pause | :knock_in_pause | :knock_in_long_pause
+        | :sigh_in_pause | :sigh_in_long_pause => {
       // The longest knock needs 900 ms, however the pace wanders.
       least_ms = match trial {
         :strays_in_pause => 300
@@ -257,7 +286,7 @@ fn drawn_script(trial: Trial, end: LineEnd, edit rng: random.Rng) -> Script {
 
       ms = rng.between(least_ms, 1500)
       plain = with_pause(line, head.size, ms)
-      if trial is :strays_in_pause | :knock_in_pause {
+      if trial is :strays_in_pause | :knock_in_pause | :sigh_in_pause {
         return Script { odd: plain, plain, truth: :fits }
       }
 
@@ -284,11 +313,18 @@ fn drawn_script(trial: Trial, end: LineEnd, edit rng: random.Rng) -> Script {
         truth: :drags(Stretch { from: before.size, to: before.size + word.size }),
       }
     }
-    :word_in_pause | :late_word_in_pause => {
-      (word, soon_ms, rest_ms) =
-        (clipped_word(edit rng), rng.between(200, 400), rng.between(650, 900))
+    :word_in_pause | :late_word_in_pause | :soft_word_in_pause | :late_soft_word_in_pause => {
+      word = if trial is :word_in_pause | :late_word_in_pause {
+        clipped_word(edit rng)
+      } else {
+        softened(lone_word(edit rng), below_db: 18.0)
+      }
+
+      (soon_ms, rest_ms) = (rng.between(200, 400), rng.between(650, 900))
       plain = with_pause(head, head.size, soon_ms) + with_pause(word, word.size, rest_ms) + tail
-      if trial is :word_in_pause { return Script { odd: plain, plain, truth: :fits } }
+      if trial is :word_in_pause | :soft_word_in_pause {
+        return Script { odd: plain, plain, truth: :fits }
+      }
 
       Script {
         odd: with_pause(head, head.size, soon_ms + 400)
@@ -296,6 +332,14 @@ fn drawn_script(trial: Trial, end: LineEnd, edit rng: random.Rng) -> Script {
           + tail,
         plain,
         truth: :shifts(Stretch { from: head.size, to: head.size + word.size + 2 }),
+      }
+    }
+    :sigh_for_word => {
+      (word, ms) = (full_word(edit rng), rng.between(200, 500))
+      Script {
+        odd: with_pause(head, head.size, ms) + with_pause(word, word.size, ms) + tail,
+        plain: with_pause(line, head.size, ms: 2 * ms + word.sum(phone => phone.ms)),
+        truth: :extra(Stretch { from: head.size + 1, to: head.size + 1 + word.size }),
       }
     }
   }
@@ -330,6 +374,12 @@ fn clipped_word(edit rng: random.Rng) -> List<Phone> {
   if rng.chance(0.5) { return [vowel] }
 
   [Phone { letter: "ptkbdh"[rng.below(6)], ms: 70 }, vowel]
+}
+
+// A clipped word, or one of one or two syllables.
+fn lone_word(edit rng: random.Rng) -> List<Phone> {
+  syllables = rng.below(3)
+  if syllables == 0 { clipped_word(edit rng) } else { natural_word(edit rng, syllables) }
 }
 
 fn drawn_out(word: [Phone], edit rng: random.Rng) -> List<Phone> {

@@ -30,6 +30,12 @@ test "on a quiet set, a knock of any length, color or level changes nothing, and
   expect drawn_takes(trial, :quiet_set, seed: each(0..40)).outcome() == :right
 }
 
+test "on a quiet set, a breath of any color changes nothing, and hides nothing" {
+  set_time_limit(120s)
+  trial = each(Trial.sigh, :sigh_in_pause, :sigh_in_long_pause, :sigh_for_word)
+  expect drawn_takes(trial, :quiet_set, seed: each(0..40)).outcome() == :right
+}
+
 test "on a quiet set, a hum at either end is part of the line, if it's within 15 dB" {
   set_time_limit(120s)
   expect drawn_takes(:held_hum, :quiet_set, seed: each(0..40)).outcome() != :wrong

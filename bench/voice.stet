@@ -243,6 +243,18 @@ pub fn Recording.below_line_db(self, from: Int, to: Int) -> F64 {
   10.0 * (mean_power(@line_samples()) / power).log10()
 }
 
+// Brings the phones `from..to` to `below_db` decibels under the mean power of the line. The phone
+// after them has to be a pause, which holds their tail.
+pub fn Recording.with_level(take self, from: Int, to: Int, below_db: F64) -> Recording {
+  // The line's power changes with theirs, by less each time.
+  for _ in 0..3 {
+    gain = F32(F64(10).pow((@below_line_db(from, to) - below_db) / 20.0))
+    for edit sample in @samples[@boundaries[from]..@boundaries[to + 1]] { sample *= gain }
+  }
+
+  self
+}
+
 // Adds a steady hiss, `below_db` decibels under the mean power of the line.
 pub fn Recording.with_noise(take self, below_db: F64) -> Recording {
   level = @level_below(below_db)
@@ -303,6 +315,18 @@ pub fn resonating(take samples: List<F32>, pitches_hz: [F64], rate: Int = 16_000
   }
 
   samples
+}
+
+// Makes a sound swell up to its middle, and fade from there.
+pub fn swelling(take samples: List<F32>) -> List<F32> {
+  size = F64(samples.size)
+  for i, edit sample in samples { sample *= F32((pi * F64(i) / size).sin()) }
+  samples
+}
+
+// A noise in the shape of a letter's mouth.
+pub fn whispered(letter: u8, noise: [F32], rate: Int) -> List<F32> {
+  resonating(noise, sound_of(letter).formants, rate)
 }
 
 // Makes a sound fall evenly by 60 dB over its length.
