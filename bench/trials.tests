@@ -84,6 +84,10 @@ test "a long line in a hall isn't taken for one on a quiet set, whose levels can
     and not Calm { spectra: heard, range }.is_clear(original.rate)
 }
 
+test "a clap in the echo of another isn't taken for a knock that dies away into the line" {
+  expect drawn_takes(:claps, :small_room, seed: each(8, 44)).outcome() == :right
+}
+
 test "a grunt that sounds like the start of the line is no extra word" {
   expect drawn_takes(:strays, :quiet_set, seed: each(9, 265)).outcome() == :right
 }

@@ -4,7 +4,7 @@
 import math
 import ./claps { background_of, peaks_in }
 import ./pitch { voicing }
-import ./sounds { echo_share, in_frames, least_quiet_ms, median }
+import ./sounds { echo_share, in_frames, least_quiet_ms }
 import ./spectrum { SampleRate, Spectrum, erase, hop_size }
 
 // A knock starts at this many times the power of the room's noise, which is 15 dB.
@@ -15,8 +15,8 @@ const least_contrast = 30.0
 const dead_share = 0.000_003
 const noise_margin = 4.0
 
-// The room's noise is in the frames that have no more than this many times its usual power.
-const room_spread = 1.25
+// The room's noise is in the frames that have no more than this many times the background.
+const room_spread = 2.0
 
 // A knock may seem to take this long, since frames add to its half a second.
 const longest_knock_ms = 550
@@ -47,7 +47,8 @@ pub fn without_knocks(
   background = background_of(powers)
   for at in peaks_in(powers, least_contrast * background, rate) {
     if knock_at(at, powers, background, samples, rate) is some(knock) {
-      room = knock.room.map(frame => spectra[frame])
+      room = spectra[..knock.start].last_items(in_frames(least_quiet_ms, rate))
+        .filter(spectrum => math.sum(spectrum) <= room_spread * background)
       fill(edit spectra[knock.start..knock.end], room)
     }
   }
@@ -55,8 +56,8 @@ pub fn without_knocks(
   spectra
 }
 
-// The frames `start..end`, and those beside them that have only the `room`'s noise.
-data Knock { start: Size, end: Size, room: List<Size> }
+// The frames `start..end`.
+data Knock { start: Size, end: Size }
 
 // Returns the knock whose loudest frame is `at`, if it's one.
 fn knock_at(at: Size, powers: [F64], background: F64, samples: [F32], rate: SampleRate) -> Knock? {
@@ -66,7 +67,7 @@ fn knock_at(at: Size, powers: [F64], background: F64, samples: [F32], rate: Samp
   before = powers[..from].last_items(reach)
 
   // Near the take's start, there may be little before it but its own edge.
-  room = if before.size < reach { background } else { max(median(before), background) }
+  room = if before.size < reach { background } else { max(try before.min(), background) }
   if peak <= least_contrast * room or before.any(power => power >= echo_share * peak) {
     return none
   }
@@ -89,9 +90,7 @@ fn knock_at(at: Size, powers: [F64], background: F64, samples: [F32], rate: Samp
   // Its edge belongs to it, and so does what's left of a loud one in the quiet that follows.
   var start = from
   while start > from - before.size and powers[start - 1] < powers[start] { start -= 1 }
-  end = min(to + reach, powers.size)
-  beside = List.filled_by(end - from + before.size, i => Size(from - before.size + i))
-  Knock { start, end, room: beside.filter(frame => powers[frame] <= room_spread * room) }
+  Knock { start, end: min(to + reach, powers.size) }
 }
 
 // The frames up to the last that reaches a level.
