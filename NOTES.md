@@ -17,7 +17,7 @@ Rules 1 and 2 have no exceptions. The others rest on hearing, and are as sure as
 9. The same words with a pause in only one take are a matter of timing. If the limits can't absorb the pause, the retake is too long if it has the pause, and too short if the original has it. If that's the worst spot, the spot holds the pause, give or take 40 ms, and at most 250 ms more on each side.
 10. A retake with different words is refused.
 11. A sound of 100 ms or less that only one take has, around the line or in a pause, changes nothing if 200 ms or more of quiet parts it from the words and from any other sound. That holds even if it's up to 40 dB louder than the line, and however many there are. A knock is such a sound: it has no voice, is loudest at its start, and then only dies away, by 60 dB within half a second. Its start may be 40 dB over the line, and it needs that quiet before its start and after it has died away. A word is no knock, however short it is.
-12. A breath around the line or in a pause changes nothing if its mean power is 24 dB or more below the line's, whether one take has it or both.
+12. A breath around the line or in a pause changes nothing if its mean power is 24 dB or more below the line's, whether one take has it or both. Whatever is that soft is a breath, however it sounds, and even if it has some voice, as a sigh does.
 13. Such sounds and breaths don't hide a missing word, and change neither my verdict nor the worst spot. A pause that has them is one pause, from word to word, and is held to my limits as a whole.
 14. A word or a pause that both takes have is lined up and held to my limits, even if the word is short, or softer in one.
 15. On a quiet set, a word or a held consonant at either end is part of the line if it lasts over 100 ms, within 15 dB of the line's mean power.
@@ -27,7 +27,7 @@ Where two of them pull against each other:
 
 17. Rule 4 wins over one word said for another in the same rhythm.
 18. Rule 11 wins over a word of 100 ms or less, and over one of under 300 ms in noise or echo. Otherwise rule 10 wins.
-19. Rule 12 wins over an end word or a held consonant that's as soft as a breath.
+19. Rule 12 wins over a word or a held consonant that's as soft as a breath, in a pause as at the ends.
 20. The guesses in noise or echo aren't to be sharpened.
 21. I accept the refusals that README.md gives as limits: an original that's cut too close, a bare syllable with no quiet, an original near the bottom of its integer samples, a voice of 400 Hz, fades in very loud noise, clipping, and a louder breath.
 
@@ -45,7 +45,8 @@ Where two of them pull against each other:
 - A take has speech if some band stands 15 dB above its background for about 60 ms in all. The background is the noise under the line, even if the take is quieter before or after it.
 - A room's echo outside the line is ignored. A word or a long, loud noise there is a different sound. A lingering word is a matter of timing.
 - Beeps, and clicks of under about 50 ms, are ignored around the line and in its pauses, even if both takes have them. So are claps, which have no voice and are well above the line's loudest vowel, and so are knocks. Other short sounds that are alike in both, at the same end or in the same pause, are taken for a word.
-- Any sound outside the line that's more than about 21 dB below it is taken for a breath, even if it's a word. On a quiet set a hum may be a few decibels softer than that. In a pause, a voiced sound of over 140 ms is never a breath.
-- A take is on a quiet set if its noise is about 25 dB or more below the line, and its voice dies away by 27 dB within about 50 ms, once in every few seconds of speech. Rules 15 and 16 need that of both takes.
+- Any sound outside the line that's more than about 21 dB below it is taken for a breath, even if it's a word. So is a hiss in a pause. A dark sound, such as a hum, may be a few decibels softer than that and still be a word.
+- On a quiet set, whatever is more than about 23 dB below the line is a breath, around it or in a pause of 230 ms or more, unless the other take says a louder word there. What stays within 150 ms of a word may be taken for its consonant.
+- A take is on a quiet set if its noise is about 25 dB or more below the line, and its voice dies away by 27 dB within about 50 ms, once in every few seconds of speech. Rules 15 and 16 need that of both takes, and so does rule 12 for a breath that's duller than a hiss.
 - A take that has nothing but beeps, clicks or knocks has no speech.
 - The caller in hosts/rust reads a WAV file's first channel, and refuses two files whose rates differ. It rounds the percentage that a spot would need away from the limit.

@@ -59,7 +59,7 @@ On a quiet set, a word that's up to 12 dB softer in either take is the same word
 These are ignored before and after the line, and in its pauses:
 - Cue beeps, footsteps and other sounds of 100 ms or less that only one take has, however many there are, even if they're up to 40 dB louder than the line, as a clapperboard may be. Each needs 200 ms of quiet between it and any word or other sound.
 - A knock or a door: a sound with no voice that's loudest at its start, and then only dies away, by 60 dB within half a second. It may start up to 40 dB louder than the line, and needs the same quiet before its start and after it has died away.
-- A breath whose mean power is 24 dB or more below the line's, in one take or both.
+- A breath whose mean power is 24 dB or more below the line's, in one take or both. It may have any color, or some voice, as a sigh does. **A word that's as soft as that may be lost with it.** In noise or echo, a breath that's duller than a hiss may be taken for a word.
 
 **A louder breath, or a sound that lasts or rings for longer than that, or is closer, may be taken for part of the line.** A short word that both takes have is part of it. A pause is held to the limits from word to word, whatever is ignored in it.
 
@@ -77,7 +77,7 @@ Timed by hand, a five-second line at 48 kHz takes about 55 ms. An hour takes abo
 
 ## How it works
 1. Every 10 ms or so, each take is measured in 20 mel bands. Each band is taken against its own peak and the noisier take's background, so gain, tone and room noise drop out (src/spectrum.stet, src/features.stet). The background is the steady noise under the line, even if the take is quieter around it (src/noise.stet).
-2. Each take is cut into sounds (src/sounds.stet). Knocks are taken out first (src/knocks.stet, src/pitch.stet), and claps are set aside (src/claps.stet). Breaths and short sounds outside the line or in its pauses are erased, unless the other take has the same short word (src/strays.stet, src/twins.stet, src/pauses.stet), and the take is measured again.
+2. Each take is cut into sounds (src/sounds.stet). Knocks are taken out first (src/knocks.stet, src/pitch.stet), and claps are set aside (src/claps.stet). Breaths and short sounds outside the line or in its pauses are erased, unless the other take has the same short word (src/strays.stet, src/breaths.stet, src/twins.stet, src/pauses.stet), and the take is measured again.
 3. If neither take has noise or echo, a word that's softer in one is brought up to the other's level (src/levelling.stet).
 4. Dynamic time warping pairs the frames, with no regard for the limits, and either take may wait for the other's pause (src/warping.stet). The line's two ends, the ends of such a pause, and the moments where both takes change in the same way, are the *landmarks* (src/matching.stet).
 5. Each end of the line, and each part where one take says more, is warped again with leave to skip some sound, to find a word that only one take has (src/words.stet).

@@ -163,6 +163,8 @@ fn hear(original: [F32], retake: [F32], rate: SampleRate) -> Heard fails Refusal
   matched = match_lines(
     without_knocks(spectra(original, rate), original, rate),
     without_knocks(spectra(retake, rate), retake, rate),
+    original,
+    retake,
     rate,
   )
   if different_words(matched) is some(spot) { fail :sounds_different(spot) }
@@ -183,6 +185,8 @@ pub spec fn lies_inside(spot: Spot, original: [F32], retake: [F32]) -> Bool {
 fn match_lines(
   take original: List<Spectrum>,
   take retake: List<Spectrum>,
+  original_samples: [F32],
+  retake_samples: [F32],
   rate: SampleRate,
 ) -> Matching fails Refusal {
   claim if succeeds { result.is_of(retake.size, original.size, hop_size(rate)) }
@@ -196,8 +200,9 @@ fn match_lines(
   original_outline.erase_strays(edit original, original_words.spoken() + original_words.between)
   retake_outline.erase_strays(edit retake, retake_words.spoken() + retake_words.between)
 
-  original_pauses = original_outline.pauses(original, original_words.spoken(), rate)
-  retake_pauses = retake_outline.pauses(retake, retake_words.spoken(), rate)
+  original_pauses =
+    original_outline.pauses(original, original_samples, original_words.spoken(), rate)
+  retake_pauses = retake_outline.pauses(retake, retake_samples, retake_words.spoken(), rate)
   clear_pauses(edit original, original_pauses, edit retake, retake_pauses, are_clear)
   if are_clear { level_words(edit original, edit retake) }
   matched = match_spectra(original, retake, are_clear, rate)

@@ -844,6 +844,20 @@ test "a short word that both takes have in a pause is still a word" {
   expect worst_miss_ms(original, in_studio(with_word_in_pause(250))) <= sync_tolerance_ms
 }
 
+test "a word in a pause that's a few decibels louder than a breath is still a word" {
+  (script, below_db) = each(("ta", 18.0), ("e", 18.0), ("mesa", 21.0), ("tade", 21.0))
+  word = read_script(script)
+  (from, to) = (10, 10 + word.size)
+  soon = paused_line(quiet_for(250) + word + quiet_for(650))
+  late = paused_line(quiet_for(650) + word + quiet_for(250))
+  original = speak(soon, Delivery { seed: 1, lead_ms: 600 })
+    .with_level(from, to, below_db)
+    .with_noise(below_db: 30.0)
+  expect refusal(original, in_studio(soon).with_level(from, to, below_db)) is none
+  expect aligned(original, in_studio(late).with_level(from, to, below_db)) fails :too_long(_)
+    | :too_short(_)
+}
+
 test "a short word that's 12 dB softer in one take is lined up and held to the limits" {
   set_time_limit(120s)
   (which, at) = (each(Take.all), each(0, 5, 15))

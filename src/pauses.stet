@@ -24,7 +24,7 @@ const least_paired_share = 0.33
 // A sound in a pause, which covers the frames `start..end`. It has no `word` if it can't be one.
 pub data Aside { start: Size, end: Size, word: Candidate? = none }
 
-// The frames `start..end` between two words, and the sounds there.
+// The frames `start..end` between two words, or beyond the first or last, and the sounds there.
 pub data Pause { start: Size, end: Size, asides: List<Aside> }
 
 pub fn hush(edit spectra: [Spectrum], asides: [Aside]) {
@@ -81,7 +81,7 @@ pub fn strays_in_pauses(
 data Step { own: Size, other: Size }
 
 fn PausedTake.strays(self, other: PausedTake, path: [Step], are_clear: Bool) -> List<Aside> {
-  other_asides = other.pauses.flat_map(pause => pause.asides)
+  other_asides = other.pauses.flat_map(pause => pause.asides).sorted_by(aside => aside.start)
   var strays = List<Aside>()
   for pause in @pauses {
     (first, last) = ends_of(path, pause.start - word_reach, pause.end + word_reach)

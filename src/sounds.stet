@@ -42,6 +42,9 @@ pub const echo_share = 0.1
 // A frame only catches the edge of a sound if it has less than this share of the sound's peak.
 const edge_share = 0.01
 
+// The edges of a sound reach this many frames beyond it.
+pub const edge_frames = 2
+
 // Two sounds are separate if there's this long between them, not counting that echo. It's what is
 // left of 200 ms, once frames have overlapped its ends.
 pub const least_quiet_ms = 150

@@ -1,9 +1,11 @@
 // Erases the sounds around a line that are no part of it, such as cue beeps, footsteps and breaths.
 
+import ./breaths { breaths_in }
 import ./features { Range, frames }
 import ./pauses { Aside, Pause }
 import ./sounds {
-  Calm, Envelope, Sound, in_frames, least_quiet_ms, longest_short_ms, runs_of, sounds_in,
+  Calm, Envelope, Sound, edge_frames, in_frames, least_quiet_ms, longest_short_ms, runs_of,
+  sounds_in,
 }
 import ./spectrum { SampleRate, Spectrum, erase }
 import ./timbre { Timbre, is_voiced, mismatch }
@@ -28,9 +30,6 @@ const search_reach = 4
 // So it may make the lines match this many times worse, and still be kept.
 const syllable_ms = 130
 const syllable_leeway = 1.2
-
-// The edges of a sound that's kept reach this many frames beyond it.
-const edge_frames = 2
 
 // A take's line, which runs from the `start` of its first long sound to the `end` of its last.
 // `candidates` has the sounds near its ends and beyond them that could be words, and `is_audible`
@@ -220,8 +219,15 @@ pub fn Outline.erase_strays(self, edit spectra: [Spectrum], kept: [Sound]) {
 }
 
 // Returns the pauses that have something in them, between the line's long sounds and its short
-// `words`. What lies outside the line has to have been erased from `spectra`.
-pub fn Outline.pauses(self, spectra: [Spectrum], words: [Sound], rate: SampleRate) -> List<Pause> {
+// `words`, and any breath around them. What lies outside the line has to have been erased from
+// `spectra`.
+pub fn Outline.pauses(
+  self,
+  spectra: [Spectrum],
+  samples: [F32],
+  words: [Sound],
+  rate: SampleRate,
+) -> List<Pause> {
   spoken = (@long + words).sorted_by(sound => sound.start)
   var gaps = List<(Size, Size)>()
   for i, sound in spoken {
@@ -234,7 +240,18 @@ pub fn Outline.pauses(self, spectra: [Spectrum], words: [Sound], rate: SampleRat
     if spectrum.all(power => power == 0.0) { is_heard[at] = false }
   }
 
-  gaps.filter_map(((start, end)) => {
+  // In noise or echo, a soft word can't be told from a breath by its level.
+  breathing: List<Pause> = if @envelope.are_clear {
+    breaths_in(samples, spoken, @is_audible, rate)
+  } else {
+    []
+  }
+
+  for pause in breathing {
+    for breath in pause.asides { is_heard[breath.start..breath.end].fill(false) }
+  }
+
+  breathing + gaps.filter_map(((start, end)) => {
     (from, to) = (start + edge_frames, end - edge_frames)
     if from >= to { return none }
 
@@ -257,6 +274,7 @@ fn Outline.aside(
   reach = in_frames(least_quiet_ms, rate)
   if end <= pause.0 + reach or start >= pause.1 - reach { return none }
 
+  // A hiss is a breath even in noise or echo, and even if it's a little louder.
   sound = @envelope.sound_at(start, end, rate)
   has_voice = is_voiced(spectra[sound.start..sound.end])
   if not has_voice and @envelope.is_breath(start, end) { return Aside { start, end } }
