@@ -81,6 +81,9 @@ pub type Trial =
   | soft_word_in_pause
   // The same, and it comes 400 ms later in one of them, though the pause lasts as long.
   | late_soft_word_in_pause
+  // One take has an extra word at either end, of 300 ms or more, where the other has a breath of
+  // any color.
+  | sigh_for_end_word
 
 // Returns the same takes whenever it's given the same seed. The words don't depend on the location.
 pub fn drawn_takes(trial: Trial, location: Location, seed: Int) -> Takes {
@@ -90,7 +93,12 @@ pub fn drawn_takes(trial: Trial, location: Location, seed: Int) -> Takes {
   (first, second) = if which is :original { (odd, plain) } else { (plain, odd) }
 
   (rate, pitch_hz) = (location.rate, F64(rng.between(110, 230)))
-  room_ms = if trial is :strays | :claps | :knocks | :knocks_for_word | :sigh { 1500 } else { 600 }
+  room_ms = if trial is :strays | :claps | :knocks | :knocks_for_word | :sigh | :sigh_for_end_word {
+    1500
+  } else {
+    600
+  }
+
   set_ms = if location is :noisy_room_cut_close { 0 } else { room_ms }
   var original = speak(first, Delivery {
     seed: rng.below(1000),
@@ -144,6 +152,8 @@ pub fn drawn_takes(trial: Trial, location: Location, seed: Int) -> Takes {
         retake = with_strays_in_pause(retake, studio_kind, pause, edit rng)
       }
     }
+    (:sigh_for_end_word, :original) => retake = with_strays(retake, :sigh, end, edit rng)
+    (:sigh_for_end_word, :retake) => original = with_strays(original, :sigh, end, edit rng)
     (:sigh_for_word, :original) =>
       retake = with_strays_in_pause(retake, :sigh, pause_in(second), edit rng)
     (:sigh_for_word, :retake) =>
@@ -208,9 +218,9 @@ fn drawn_script(trial: Trial, end: LineEnd, edit rng: random.Rng) -> Script {
       plain: line,
       truth: :drags(Stretch { from: head.size, to: head.size + 1 }),
     }
-    :full_end_word | :knocks_for_word | :short_end_word | :end_syllable => {
+    :full_end_word | :knocks_for_word | :sigh_for_end_word | :short_end_word | :end_syllable => {
       word = match trial {
-        :full_end_word | :knocks_for_word => full_word(edit rng)
+        :full_end_word | :knocks_for_word | :sigh_for_end_word => full_word(edit rng)
         :short_end_word => short_word(edit rng)
         else => syllable(edit rng)
       }

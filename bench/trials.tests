@@ -32,7 +32,7 @@ test "on a quiet set, a knock of any length, color or level changes nothing, and
 
 test "on a quiet set, a breath of any color changes nothing, and hides nothing" {
   set_time_limit(120s)
-  trial = each(Trial.sigh, :sigh_in_pause, :sigh_in_long_pause, :sigh_for_word)
+  trial = each(Trial.sigh, :sigh_in_pause, :sigh_in_long_pause, :sigh_for_word, :sigh_for_end_word)
   seed = each(0..40)
 
   // The missing word of seed 2 is blamed on the timing with no breath there, too.
