@@ -46,7 +46,7 @@ Where two of them pull against each other:
 - A room's echo outside the line is ignored. A word or a long, loud noise there is a different sound. A lingering word is a matter of timing.
 - Beeps, and clicks of under about 50 ms, are ignored around the line and in its pauses, even if both takes have them. So are claps, which have no voice and are well above the line's loudest vowel, and so are knocks. Other short sounds that are alike in both, at the same end or in the same pause, are taken for a word.
 - Any sound outside the line that's more than about 21 dB below it is taken for a breath, even if it's a word. So is a hiss in a pause. A dark sound, such as a hum, may be a few decibels softer than that and still be a word.
-- On a quiet set, whatever is more than about 23 dB below the line is a breath, around it or in a pause of 230 ms or more, unless the other take says a louder word there. What stays within 150 ms of a word may be taken for its consonant.
+- On a quiet set, whatever is more than about 23 dB below the line is a breath, around it or in a pause of 230 ms or more, unless the other take says a louder word there. If both takes have such a sound at the same end, it may be a word, unless it holds one level. What stays within 150 ms of a word may be taken for its consonant.
 - A take is on a quiet set if its noise is about 25 dB or more below the line, and its voice dies away by 27 dB within about 50 ms, once in every few seconds of speech. Rules 15 and 16 need that of both takes, and so does rule 12 for a breath that's duller than a hiss.
 - A take that has nothing but beeps, clicks or knocks has no speech.
 - The caller in hosts/rust reads a WAV file's first channel, and refuses two files whose rates differ. It rounds the percentage that a spot would need away from the limit.

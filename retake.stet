@@ -197,12 +197,20 @@ fn match_lines(
   original_outline = Outline(original, original_calm, are_clear, rate)
   retake_outline = Outline(retake, retake_calm, are_clear, rate)
   (original_words, retake_words) = short_words(original_outline, retake_outline)
-  original_outline.erase_strays(edit original, original_words.spoken() + original_words.between)
-  retake_outline.erase_strays(edit retake, retake_words.spoken() + retake_words.between)
+  (original_spoken, retake_spoken) = (original_words.spoken(), retake_words.spoken())
+  original_outline.erase_strays(edit original, original_spoken + original_words.between)
+  retake_outline.erase_strays(edit retake, retake_spoken + retake_words.between)
 
-  original_pauses =
-    original_outline.pauses(original, original_samples, original_words.spoken(), rate)
-  retake_pauses = retake_outline.pauses(retake, retake_samples, retake_words.spoken(), rate)
+  original_breaths = original_outline.breaths(original_samples, original_spoken, rate)
+  retake_breaths = retake_outline.breaths(retake_samples, retake_spoken, rate)
+  original_pauses = original_outline.pauses(
+    original,
+    original_spoken,
+    original_breaths.pauses(retake_breaths),
+    rate,
+  )
+  retake_pauses =
+    retake_outline.pauses(retake, retake_spoken, retake_breaths.pauses(original_breaths), rate)
   clear_pauses(edit original, original_pauses, edit retake, retake_pauses, are_clear)
   if are_clear { level_words(edit original, edit retake) }
   matched = match_spectra(original, retake, are_clear, rate)

@@ -640,6 +640,17 @@ test "the wait after a breath isn't held to the limits" {
   expect worst_miss_ms(original.with_noise(below_db: 30.0), retake) <= sync_tolerance_ms
 }
 
+test "nor is the wait after a sigh that both takes have" {
+  bare = Delivery { seed: 4, lead_ms: 0, tail_ms: 0 }
+  sigh = speak([Phone { letter: "oum"[each(0..3)], ms: 350 }], bare).samples
+  phones = read_script("Sorimesalunis")
+  original = speak(phones, Delivery { seed: 1, lead_ms: 1500 })
+    .with_sound(sigh, at: 16 * 950, below_db: 24.0)
+  retake = speak(phones, Delivery { seed: 2, pitch_hz: 215.0, lead_ms: 1500 })
+    .with_sound(sigh, at: 16 * 450, below_db: 24.0)
+  expect worst_miss_ms(original.with_noise(below_db: 30.0), retake) <= sync_tolerance_ms
+}
+
 fn after_a_short_word(pause_ms: Int) -> List<Phone> {
   joined_at(:start, read_script("mesa lunis"), [Phone { letter: 'o', ms: 100 }], pause_ms).0
 }

@@ -92,6 +92,11 @@ test "a clap in the echo of another isn't taken for a knock that dies away into 
   expect drawn_takes(:claps, :small_room, seed: each(8, 44)).outcome() == :right
 }
 
+test "an end word that's nearly as soft as a breath is still a word, if both takes have it" {
+  expect drawn_takes(:late_soft_word, :quiet_set_44k, seed: each(46, 239, 332)).outcome() == :right
+  expect drawn_takes(:soft_word, :quiet_set_44k, seed: each(137, 326)).outcome() == :right
+}
+
 test "a grunt that sounds like the start of the line is no extra word" {
   expect drawn_takes(:strays, :quiet_set, seed: each(9, 265)).outcome() == :right
 }

@@ -27,22 +27,54 @@ const room_ms = 400
 const flicker_share = 0.4
 const least_frames = 4
 
+// A steady breath has this share of its frames within this factor of its mean power.
+const steady_share = 0.8
+const steady_spread = 2.5
+
 // Soft consonants may fill a shorter gap than this.
 const shortest_pause_ms = 230
 
-// Returns the pauses that have breaths, counting the quiet before and after the line. The `words`
-// are the sounds that seem to make up the line, in order.
-pub fn breaths_in(
+// A take's pauses that have breaths, and what lies `before` and `after` the loud part of its line.
+pub data Breaths { inside: List<Pause> = [], before: Margin = Margin {}, after: Margin = Margin {} }
+
+// The quiet at one end of a take, if it has breaths, and whether a soft word seems to lie there.
+pub data Margin { pauses: List<Pause> = [], has_word: Bool = false }
+
+// The `words` are the sounds that seem to make up the line, in order.
+pub fn Breaths.new(
   samples: [F32],
   words: [Sound],
   is_audible: [Bool],
   rate: SampleRate,
-) -> List<Pause> {
-  meter = meter_for(frame_powers(samples, rate), words, is_audible, rate) else return []
-  runs_of(meter.shares.map(share => share < word_share)).filter_map(((start, end)) => {
+) -> Breaths {
+  var found = Breaths {}
+  spoken = words.flat_map(word => indexes(word.start, word.end))
+  meter = meter_for(frame_powers(samples, rate), spoken, is_audible, rate) else return found
+  for (start, end) in runs_of(meter.shares.map(share => share < word_share)) {
     asides = meter.spans_in(start, end).filter_map(span => meter.breath_at(span, (start, end)))
-    if asides.is_empty() { none } else { Pause { start, end, asides } }
-  })
+    pauses: List<Pause> = if asides.is_empty() { [] } else { [Pause { start, end, asides }] }
+    soft = spoken[spoken.partition_point(at => at < start)..spoken.partition_point(at => at < end)]
+    steady = asides.filter(aside => meter.is_steady(aside)).sum(aside => aside.end - aside.start)
+    margin = Margin { pauses, has_word: soft.size - steady >= meter.reach() }
+    if start <= spoken[0] < end {
+      found.before = margin
+    } else if start <= spoken[spoken.size - 1] < end {
+      found.after = margin
+    } else {
+      found.inside += pauses
+    }
+  }
+
+  found
+}
+
+// Returns the pauses that have breaths. What's as soft as one may be the line's first or last word,
+// or a syllable of it, if the `other` take has a soft word at that end.
+pub fn Breaths.pauses(self, other: Breaths) -> List<Pause> {
+  var pauses = copy @inside
+  if not other.before.has_word { pauses += @before.pauses }
+  if not other.after.has_word { pauses += @after.pauses }
+  pauses
 }
 
 // The mean power of the samples around each frame, without any constant offset.
@@ -60,8 +92,7 @@ fn frame_powers(samples: [F32], rate: SampleRate) -> List<F64> {
 data Meter { shares: List<F64>, faintest: F64, rate: SampleRate }
 
 // Returns none if there's no line, or if the noise is as loud as a breath.
-fn meter_for(powers: [F64], words: [Sound], is_audible: [Bool], rate: SampleRate) -> Meter? {
-  spoken = words.flat_map(word => indexes(word.start, word.end))
+fn meter_for(powers: [F64], spoken: [Size], is_audible: [Bool], rate: SampleRate) -> Meter? {
   (start, end) = try line_in(powers, spoken)
 
   // The noise is taken from the quietest frames, since a breath may not count as audible either.
@@ -128,6 +159,14 @@ fn Meter.breath_at(self, span: (Size, Size), pause: (Size, Size)) -> Aside? {
   level = math.sum(@shares[start..end]) / F64(end - start)
   if end - start < least_frames or level < @faintest or level > loudest_breath { return none }
   Aside { start: max(start - edge_frames, from + 1), end: min(end + edge_frames, to - 1) }
+}
+
+// Whether a breath holds one level, as no word does.
+fn Meter.is_steady(self, breath: Aside) -> Bool {
+  inner = @shares[breath.start + 1..breath.end - 1]
+  level = math.sum(inner) / F64(inner.size)
+  near = inner.count(share => level / steady_spread <= share <= steady_spread * level)
+  F64(near) >= steady_share * F64(inner.size)
 }
 
 // How many of these frames belong to the word that they run on from.

@@ -1,6 +1,6 @@
 // Erases the sounds around a line that are no part of it, such as cue beeps, footsteps and breaths.
 
-import ./breaths { breaths_in }
+import ./breaths { Breaths }
 import ./features { Range, frames }
 import ./pauses { Aside, Pause }
 import ./sounds {
@@ -218,14 +218,22 @@ pub fn Outline.erase_strays(self, edit spectra: [Spectrum], kept: [Sound]) {
   for (start, end) in runs_of(is_stray) { erase(edit spectra[start..end]) }
 }
 
+// Finds the breaths in and around the line, which has these short `words`. In noise or echo, a soft
+// word can't be told from a breath by its level.
+pub fn Outline.breaths(self, samples: [F32], words: [Sound], rate: SampleRate) -> Breaths {
+  if not @envelope.are_clear { return Breaths {} }
+
+  Breaths(samples, (@long + words).sorted_by(sound => sound.start), @is_audible, rate)
+}
+
 // Returns the pauses that have something in them, between the line's long sounds and its short
-// `words`, and any breath around them. What lies outside the line has to have been erased from
-// `spectra`.
+// `words`, along with those that have `breathing`. What lies outside the line has to have been
+// erased from `spectra`.
 pub fn Outline.pauses(
   self,
   spectra: [Spectrum],
-  samples: [F32],
   words: [Sound],
+  breathing: [Pause],
   rate: SampleRate,
 ) -> List<Pause> {
   spoken = (@long + words).sorted_by(sound => sound.start)
@@ -238,13 +246,6 @@ pub fn Outline.pauses(
   var is_heard = with_edges(@is_audible)
   for at, spectrum in spectra {
     if spectrum.all(power => power == 0.0) { is_heard[at] = false }
-  }
-
-  // In noise or echo, a soft word can't be told from a breath by its level.
-  breathing: List<Pause> = if @envelope.are_clear {
-    breaths_in(samples, spoken, @is_audible, rate)
-  } else {
-    []
   }
 
   for pause in breathing {
