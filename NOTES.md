@@ -48,5 +48,6 @@ Where two of them pull against each other:
 - Any sound outside the line that's more than about 21 dB below it is taken for a breath, even if it's a word. So is a hiss in a pause. A dark sound, such as a hum, may be a few decibels softer than that and still be a word.
 - On a quiet set, whatever is more than about 23 dB below the line is a breath, around it or in a pause of 230 ms or more, unless the other take says a louder word there. If both takes have such a sound at the same end, it may be a word, unless it holds one level. What stays within 150 ms of a word may be taken for its consonant.
 - A take is on a quiet set if its noise is about 25 dB or more below the line, and its voice dies away by 27 dB within about 50 ms, once in every few seconds of speech. Rules 15 and 16 need that of both takes, and so does rule 12 for a breath that's duller than a hiss.
+- A sound that dies away as a knock does is a voice if it has a row of harmonics. One that only rings at a few pitches is a knock, and so may be a dark voice that fades in the same way, if noise hides its harmonics.
 - A take that has nothing but beeps, clicks or knocks has no speech.
 - The caller in hosts/rust reads a WAV file's first channel, and refuses two files whose rates differ. It rounds the percentage that a spot would need away from the limit.

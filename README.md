@@ -72,6 +72,7 @@ A good retake may be refused if:
 - A take fades in and out, and its noise is within about 10 dB of the line.
 - A take is clipped at a fifth of its peak, or lower.
 - A breath is less than 24 dB below the line.
+- A knock or a door rings for longer than half a second.
 
 Timed by hand, a five-second line at 48 kHz takes about 55 ms. An hour takes about 35 s, and 600 MB beyond the takes themselves.
 
@@ -102,7 +103,7 @@ The rest starts from what's *heard* in steps 1 to 5: the landmarks and pauses, o
 The rate and the limits are checked on each call. Indexes and sums are checked at run time, and a failed check comes back as an error.
 
 ## What's only tested
-Everything about hearing is only tested: that the landmarks are the right moments, that a quiet take gets the same answer, that fades and near silence around the line change nothing, nor do short sounds, claps, knocks and breaths there or in its pauses, that a softer word is the same word, that a hum or a short word at either end is heard, that a pause is found and named in place of a wider spot, and that a missing, added or changed word, a different line, or a take without speech, is noticed. So are which sample `BadSample` names, the shortness of the marker list, and the Rust caller.
+Everything about hearing is only tested: that the landmarks are the right moments, that a quiet take gets the same answer, that fades and near silence around the line change nothing, nor do short sounds, claps, knocks and breaths there or in its pauses, that a word is no knock, that a softer word is the same word, that a hum or a short word at either end is heard, that a pause is found and named in place of a wider spot, and that a missing, added or changed word, a different line, or a take without speech, is noticed. So are which sample `BadSample` names, the shortness of the marker list, and the Rust caller.
 
 **The tests use synthesized voices, and no real recording has been tried.** Every threshold was set on those voices, so try real sessions before relying on it.
 
@@ -111,36 +112,50 @@ A sweep draws 400 lines for each kind of retake (bench/trials.stet) and each loc
 
 | Retake | Quiet set | Quiet, 48 kHz | Small room | Hall | Voices | Hiss | Rumble |
 |-|-:|-:|-:|-:|-:|-:|-:|
-| Good | 0 | 0 | 3 | 26 | 13 | 0 | 3 |
-| Good, with stray sounds | 0 | 1 | 9 | 110 | 70 | 0 | 1 |
-| Good, with short words that stand alone | 0 | 1 | 38 | 88 | 70 | 11 | 6 |
+| Good | 0 | 0 | 3 | 26 | 14 | 0 | 3 |
+| Good, with stray sounds | 0 | 1 | 9 | 104 | 69 | 0 | 1 |
+| Good, with short words that stand alone | 0 | 1 | 38 | 87 | 70 | 11 | 6 |
 | Good, of twenty words at a strained pace | 0 | 2 | 4 | 88 | 6 | 5 | 21 |
-| Good, with claps up to 40 dB over the line | 1 | 3 | 58 | 200 | 34 | 96 | 10 |
-| Good, with a breath or short sounds in a pause | 0 | 1 | 4 | 68 | 111 | 3 | 1 |
+| Good, with claps up to 40 dB over the line | 1 | 4 | 53 | 186 | 35 | 97 | 10 |
+| Good, with knocks or doors around the line | 0 | 0 | 2 | 29 | 22 | 1 | 1 |
+| Good, with a breath of any color around the line | 0 | 0 | 3 | 29 | 26 | 0 | 1 |
+| Good, with a breath or short sounds in a pause | 0 | 0 | 3 | 63 | 111 | 3 | 1 |
+| Good, with a knock or a door in a pause | 1 | 0 | 1 | 31 | 16 | 2 | 0 |
+| Good, with a breath of any color in a pause | 0 | 0 | 7 | 52 | 93 | 3 | 1 |
 | Good, with a short word in a pause | 0 | 0 | 6 | 49 | 12 | 1 | 2 |
-| Good, with a word up to 12 dB softer in one take | 1 | 0 | 105 | 191 | 163 | 200 | 191 |
+| Good, with a word 15 to 23 dB below the line in a pause | 1 | 2 | 1 | 38 | 25 | 6 | 1 |
+| Good, with a word up to 12 dB softer in one take | 1 | 1 | 105 | 191 | 163 | 200 | 191 |
 | The other take lingers on that word | 0 | 0 | 1 | 2 | 2 | 24 | 19 |
-| Good, with an end word 18 dB softer | 10 | 12 | 17 | 24 | 26 | 3 | 4 |
-| That soft word is 600 ms out | 3 | 4 | 44 | 36 | 103 | 372 | 306 |
+| Good, with an end word 18 dB softer | 10 | 11 | 17 | 24 | 26 | 3 | 4 |
+| That soft word is 600 ms out | 3 | 4 | 44 | 36 | 105 | 372 | 306 |
 | An end word lingers | 0 | 0 | 0 | 1 | 1 | 4 | 8 |
 | An end consonant is held | 7 | 65 | 102 | 52 | 108 | 342 | 254 |
 | The same, a hum within 15 dB of the line | 2 | 0 | 66 | 122 | 253 | 379 | 388 |
 | A pause of 300 ms or more | 0 | 0 | 0 | 0 | 4 | 1 | 1 |
 | A pause is twice as long, with a breath or short sounds | 0 | 0 | 0 | 0 | 0 | 3 | 1 |
-| A short word in a pause is 400 ms out | 0 | 0 | 4 | 2 | 1 | 36 | 48 |
+| The same, with a knock or a door | 0 | 0 | 1 | 0 | 0 | 2 | 1 |
+| The same, with a breath of any color | 0 | 1 | 0 | 0 | 0 | 3 | 1 |
+| A short word in a pause is 400 ms out | 0 | 0 | 4 | 3 | 1 | 36 | 48 |
+| The same, any word 15 to 23 dB below the line | 124 | 134 | 207 | 153 | 146 | 396 | 396 |
 | A full end word is dropped or added | 0 | 0 | 0 | 2 | 0 | 36 | 43 |
-| The same, under 300 ms | 19 | 18 | 52 | 82 | 106 | 167 | 180 |
+| The same, under 300 ms | 19 | 18 | 52 | 83 | 106 | 167 | 180 |
 | The same, a syllable within 15 dB of the line | 5 | 3 | 21 | 48 | 56 | 161 | 185 |
-| A full middle word is dropped or added | 1 | 0 | 0 | 1 | 0 | 1 | 2 |
+| A full end word has knocks or doors in its place | 0 | 0 | 0 | 1 | 0 | 35 | 46 |
+| The same, with a breath of any color | 0 | 0 | 0 | 1 | 1 | 37 | 44 |
+| A full word in a pause has such a breath in its place | 0 | 0 | 5 | 4 | 1 | 46 | 45 |
+| A full middle word is dropped or added | 1 | 0 | 0 | 1 | 0 | 1 | 3 |
 | The same, in a line of twenty words | 0 | 0 | 0 | 0 | 0 | 3 | 3 |
 | Another middle word, with the same rhythm | 64 | 49 | 68 | 29 | 24 | 113 | 79 |
 | Another line, with the same rhythm | 11 | 4 | 14 | 3 | 3 | 25 | 13 |
 
 Background voices are 20 dB below the line, hiss 5 and rumble 10, and the hall rings for half a second. All but one column is at 16 kHz.
 
+The knocks take 100 to 500 ms to die away, run from a thud to a hiss or ring at one pitch, and start from 15 dB below the line to 40 dB above it. A breath of any color is a whispered vowel, such a noise or a sigh, and most are just 24 dB below the line.
+
 [bench/rates.md](bench/rates.md) has all the counts. An answer is `right` if the markers put every clear edge of a vowel within 40 ms, or the refusal has the right reason and its spot reaches the fault. It's `near` if they miss by up to 100 ms, and `far` beyond that. A `misnamed` refusal has the wrong reason.
 - No retake in the first row is `far` out of sync. In a hall about 1 in 3 is `near`, and elsewhere at most 6 of 400. In the next three rows, at most 3 of 400 are `far`.
 - On the quiet set, 11 of the 400 that linger on a word that's softer in the other take are `misnamed` as a different sound.
+- A word in a pause is mostly heard down to about 19 dB below the line on a quiet set, and seldom beyond 21 dB.
 - A 0 doesn't mean never. Of 3,000 lines on the quiet set, no good retake is refused, but 1 with stray sounds is. None with a full end word in only one take gets markers.
 - Of twelve good retakes of an hour of natural speech, eleven are in sync throughout, and the other has one change of sound that's 51 ms out. With only six consonants and no pauses, one of twelve is refused, since one misheard syllable is enough.
 
