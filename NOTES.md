@@ -29,7 +29,7 @@ Where two of them pull against each other:
 18. Rule 11 wins over a word of 100 ms or less, and over one of under 300 ms in noise or echo. Otherwise rule 10 wins.
 19. Rule 12 wins over a word or a held consonant that's as soft as a breath, in a pause as at the ends.
 20. The guesses in noise or echo aren't to be sharpened.
-21. I accept the refusals that README.md gives as limits: an original that's cut too close, a bare syllable with no quiet, an original near the bottom of its integer samples, a voice of 400 Hz, fades in very loud noise, clipping, and a louder breath.
+21. I accept the refusals that README.md gives as limits: an original that's cut too close, a bare syllable with no quiet, an original near the bottom of its integer samples, a voice of 400 Hz, fades in very loud noise, clipping, a louder breath, and a knock that rings for longer.
 
 ## Other rules
 - The silence before and after the line lies outside the markers, so starting early or late costs nothing.

@@ -155,7 +155,8 @@ The knocks take 100 to 500 ms to die away, run from a thud to a hiss or ring at 
 [bench/rates.md](bench/rates.md) has all the counts. An answer is `right` if the markers put every clear edge of a vowel within 40 ms, or the refusal has the right reason and its spot reaches the fault. It's `near` if they miss by up to 100 ms, and `far` beyond that. A `misnamed` refusal has the wrong reason.
 - No retake in the first row is `far` out of sync. In a hall about 1 in 3 is `near`, and elsewhere at most 6 of 400. In the next three rows, at most 3 of 400 are `far`.
 - On the quiet set, 11 of the 400 that linger on a word that's softer in the other take are `misnamed` as a different sound.
-- A word in a pause is mostly heard down to about 19 dB below the line on a quiet set, and seldom beyond 21 dB.
+- A word in a pause is mostly heard down to about 19 dB below the line on a quiet set, and seldom beyond 22 dB.
+- If both takes have a dull breath at the same end of the line, the two may pass for a soft word. On a quiet set, a sweep that wasn't kept lost about 1 good retake in 75 that way.
 - A 0 doesn't mean never. Of 3,000 lines on the quiet set, no good retake is refused, but 1 with stray sounds is. None with a full end word in only one take gets markers.
 - Of twelve good retakes of an hour of natural speech, eleven are in sync throughout, and the other has one change of sound that's 51 ms out. With only six consonants and no pauses, one of twelve is refused, since one misheard syllable is enough.
 
