@@ -4,10 +4,10 @@
 None.
 
 ## What must always hold
-Rules 1 and 2 have no exceptions. The others rest on hearing, and are as sure as README.md's rates, within the limits that it gives.
+Rules 1, 2, 22 and 23 have no exceptions. The others rest on hearing, and are as sure as README.md's rates, within the limits that it gives.
 
 1. Markers run forward in both takes, and lie inside both.
-2. No span between markers is squeezed or stretched past the engineer's limits, even in a pause inside the line.
+2. No span between markers is squeezed or stretched past the engineer's limits. Without pause limits, that goes for a pause inside the line too.
 3. If I get markers, the retake follows the lips, to within 40 ms wherever the sound clearly changes in both takes.
 4. A retake that can be fitted within my limits isn't refused.
 5. A refusal points to the worst spot.
@@ -31,7 +31,18 @@ Where two of them pull against each other:
 20. The guesses in noise or echo aren't to be sharpened.
 21. I accept the refusals that README.md gives as limits: an original that's cut too close, a bare syllable with no quiet, an original near the bottom of its integer samples, a voice of 400 Hz, fades in very loud noise, clipping, a louder breath, and a knock that rings for longer.
 
+With pause limits, all those rules hold too, where "my limits" are each span's own. So do these:
+
+22. Speech spans keep my speech limits to the sample, and pause spans keep my pause limits to the sample. The first and last spans are speech.
+23. Pause limits never cause or lift a refusal other than too long or too short. If they equal speech's, the verdict and the spot are those of the call without them. Widening them never loses a fit.
+24. A pause span holds only quiet. It takes in at most 20 ms of any word that's less than 20 dB below the line.
+25. A pause is quiet between two words of the retake that lasts 200 ms or more, or 100 ms or more where the original waits 200 ms or more. Quiet of under 50 ms is never one, nor is quiet of under 150 ms in both takes. Ignored breaths, knocks and short sounds count as quiet, as does a stop's silent closure. A word splits a pause in two.
+26. Each pause is exactly one span, even if speech's limits would have done. It may leave up to 40 ms of quiet at each end to the speech.
+27. Quiet is judged in the retake, so noise in the original never turns a soft word into a pause. If the retake's own noise or echo leaves a doubt, it's speech. Where only the original pauses, speech's limits apply.
+28. A refusal over the limits gives the miss: by how many samples the spot is past its limits, going by its two ends, rounded up. It blames a pause if the spot's pauses make up more than half of that, and else the words. A pause that only the original has counts as one here.
+
 ## Other rules
+- The shortest pause limit is from 1 up to speech's shortest, and the longest from speech's longest up to 10,000. Any others are an error, whatever the takes.
 - The silence before and after the line lies outside the markers, so starting early or late costs nothing.
 - Each end of a word or a pause may miss by 40 ms, so it can be up to 80 ms past the limits and still be fitted.
 - Where noise or echo leaves it in doubt whether one take has a brief pause, or a word of under 300 ms, I get markers. This outranks rules 9 and 10.
