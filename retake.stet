@@ -102,7 +102,7 @@ export fn align(original: [F32], retake: [F32], rate: SampleRate, limits: Limits
   }
 
   claim if succeeds and hear(original, retake, rate) returns heard {
-    keeps_in_sync(result, heard.landmarks, reach, original.size)
+    keeps_in_sync(result, heard.landmarks, reach, original.size, limits)
   }
 
   // A refusal over the limits names the worst spot, or a pause in it that misses by nearly as much.

@@ -38,14 +38,14 @@ pub fn fit(
 ) -> List<Marker> fails Misfit {
   proved require landmarks.size >= 2 and are_usable(landmarks, original_size)
 
-  spec allowed = windows_around(landmarks, tolerances.sync, original_size)
+  spec allowed = windows_around(landmarks, tolerances.sync, original_size, limits)
   claim succeeds == can_be_fitted(landmarks, tolerances.sync, original_size, limits)
   claim if succeeds {
     result.size >= 2
       and result[result.size - 1].original <= original_size
       and ends_with_latest(result)
       and keeps_limits(result, limits)
-      and keeps_in_sync(result, landmarks, tolerances.sync, original_size)
+      and keeps_in_sync(result, landmarks, tolerances.sync, original_size, limits)
   }
 
   claim if fails :too_long(spot) {
@@ -63,11 +63,12 @@ pub fn fit(
       and spot.start.original <= spot.end.original <= original_size
   }
 
-  claim if fails :too_long(spot) { is_worst(spot, :too_long, landmarks, allowed, limits) }
-  claim if fails :too_short(spot) { is_worst(spot, :too_short, landmarks, allowed, limits) }
+  claim if fails :too_long(spot) { is_worst(spot, :too_long, landmarks, allowed) }
+  claim if fails :too_short(spot) { is_worst(spot, :too_short, landmarks, allowed) }
 
-  windows = landmarks.map(landmark => window_around(landmark, tolerances.sync, original_size))
-  if worst_conflict(windows, limits) is some(worst) {
+  windows =
+    landmarks.map(landmark => window_around(landmark, tolerances.sync, original_size, limits))
+  if worst_conflict(windows) is some(worst) {
     spot = Spot { start: landmarks[worst.first].marker(), end: landmarks[worst.last].marker() }
     match worst.strain {
       :too_long => fail :too_long(spot)
@@ -75,7 +76,7 @@ pub fn fit(
     }
   }
 
-  positions = place(windows, landmarks.map(landmark => Int(landmark.original)), limits)
+  positions = place(windows, landmarks.map(landmark => Int(landmark.original)))
   thin(windows, positions, tolerances.thinning, proof_only(limits))
 }
 
@@ -124,8 +125,13 @@ spec fn past_limit(spot: Spot, strain: Strain, limits: Limits) -> Int {
 }
 
 // Where each landmark may be heard: within `reach` samples of its place, and inside the original.
-spec fn windows_around(landmarks: [Landmark], reach: Size, original_size: Size) -> [Window] {
-  landmarks.map(landmark => window_around(landmark, reach, original_size))
+spec fn windows_around(
+  landmarks: [Landmark],
+  reach: Size,
+  original_size: Size,
+  limits: Limits,
+) -> [Window] {
+  landmarks.map(landmark => window_around(landmark, reach, original_size, limits))
 }
 
 // Whether the limits let every two landmarks be put within `reach` samples of their places.
@@ -135,7 +141,7 @@ pub spec fn can_be_fitted(
   original_size: Size,
   limits: Limits,
 ) -> Bool {
-  no_excess_over(0, windows_around(landmarks, reach, original_size), limits)
+  no_excess_over(0, windows_around(landmarks, reach, original_size, limits))
 }
 
 // Whether the markers cover all the landmarks, and put each within `reach` samples of its place.
@@ -144,12 +150,13 @@ pub spec fn keeps_in_sync(
   landmarks: [Landmark],
   reach: Size,
   original_size: Size,
+  limits: Limits,
 ) -> Bool {
   markers.size > 0
     and landmarks.size > 0
     and markers[0].retake == landmarks[0].retake
     and markers[markers.size - 1].retake == landmarks[landmarks.size - 1].retake
-    and meets_all(markers, windows_around(landmarks, reach, original_size))
+    and meets_all(markers, windows_around(landmarks, reach, original_size, limits))
 }
 
 // Whether a spot is the worst one, or a pause inside it that misses by at most twice `reach` less.
@@ -163,27 +170,21 @@ pub spec fn is_to_blame(
   limits: Limits,
 ) -> Bool {
   any worst: Spot {
-    is_worst(worst, strain, landmarks, windows_around(landmarks, reach, original_size), limits)
+    is_worst(worst, strain, landmarks, windows_around(landmarks, reach, original_size, limits))
       and (spot == worst or (pauses.has(spot) and lies_between(spot, worst.start, worst.end)))
       and past_limit(spot, strain, limits) >= past_limit(worst, strain, limits) - 100 * 2 * reach
   }
 }
 
 // Whether a spot runs between two landmarks whose windows are missed by as much as any two are.
-spec fn is_worst(
-  spot: Spot,
-  strain: Strain,
-  landmarks: [Landmark],
-  windows: [Window],
-  limits: Limits,
-) -> Bool {
+spec fn is_worst(spot: Spot, strain: Strain, landmarks: [Landmark], windows: [Window]) -> Bool {
   landmarks.size == windows.size and any last in 0..landmarks.size {
     any first in 0..last {
       spot.start.retake == landmarks[first].retake
         and spot.start.original == landmarks[first].original
         and spot.end.retake == landmarks[last].retake
         and spot.end.original == landmarks[last].original
-        and no_excess_over(excess(windows[first], windows[last], strain, limits), windows, limits)
+        and no_excess_over(excess(windows[first], windows[last], strain), windows)
     }
   }
 }
@@ -199,7 +200,7 @@ pub spec fn are_usable(landmarks: [Landmark], original_size: Int) -> Bool {
 }
 
 // The part of the original that's within `reach` samples of a landmark.
-fn window_around(landmark: Landmark, reach: Size, original_size: Size) -> Window {
+fn window_around(landmark: Landmark, reach: Size, original_size: Size, limits: Limits) -> Window {
   claim every at: Int {
     (result.earliest <= at <= result.latest)
       == (0 <= at <= original_size and (at - landmark.original).abs() <= reach)
@@ -209,6 +210,8 @@ fn window_around(landmark: Landmark, reach: Size, original_size: Size) -> Window
 
   Window {
     retake: landmark.retake,
+    squeezed: limits.squeezed(landmark.retake),
+    stretched: limits.stretched(landmark.retake),
     earliest: max(landmark.original - reach, 0),
     latest: min(landmark.original + reach, original_size),
   }

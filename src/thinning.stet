@@ -1,8 +1,8 @@
 // Turns a position for every window into a short list of markers.
 
 import ./conflicts { Window }
-import ./placing { can_follow, in_order }
-import ./timing { Limits, Marker, keeps_limits }
+import ./placing { in_order }
+import ./timing { Limits, Marker, allows, keeps_limits }
 
 // Keeps the first and last positions, and leaves out each run of others that one straight span can
 // stand in for. Such a span has to meet their windows, and pass within `slack` samples of them.
@@ -19,7 +19,7 @@ pub fn thin(
   }
 
   proved require every i in 1..windows.size {
-    can_follow(windows[i - 1], positions[i - 1], windows[i], positions[i], limits)
+    allows(limits, windows[i].retake - windows[i - 1].retake, positions[i] - positions[i - 1])
   }
 
   claim result.size >= 2
@@ -36,7 +36,11 @@ pub fn thin(
 
     var last = first + 1
     while last + 1 < windows.size and can_join(windows, positions, first, last + 1, slack) {
-      invariant can_follow(windows[first], positions[first], windows[last], positions[last], limits)
+      invariant allows(
+        limits,
+        windows[last].retake - windows[first].retake,
+        positions[last] - positions[first],
+      )
       invariant every i in first + 1..last {
         meets(marker_at(windows, positions, first), marker_at(windows, positions, last), windows[i])
       }

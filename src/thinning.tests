@@ -3,6 +3,8 @@
 fn thinned(positions: [Int], reach: Int, slack: Size) -> List<(Int, Int)> {
   windows = List.filled_by(positions.size, i => Window {
     retake: i * 1000,
+    squeezed: i * 500,
+    stretched: i * 2000,
     earliest: positions[i] - reach,
     latest: positions[i] + reach,
   })
