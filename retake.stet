@@ -14,7 +14,7 @@ import ./src/pauses { Pause, PausedTake, hush, hushed, strays_in_pauses }
 import ./src/sounds { Calm }
 import ./src/spectrum { Spectrum, hop_size, spectra }
 import ./src/strays { Outline, short_words }
-import ./src/timing
+import ./src/timing { Leeway }
 import ./src/warping { best_path, narrow_radius }
 
 pub type SampleRate = spectrum.SampleRate
@@ -97,21 +97,22 @@ export fn align(original: [F32], retake: [F32], rate: SampleRate, limits: Limits
   // Once the takes are heard to say the same, they're fitted unless two landmarks can't both be put
   // within 40 ms of their places. The markers then put all of them there.
   spec reach = rate * 40 / 1000
+  spec leeway = Leeway.even(limits)
   claim if hear(original, retake, rate) returns heard {
-    succeeds == can_be_fitted(heard.landmarks, reach, original.size, limits)
+    succeeds == can_be_fitted(heard.landmarks, reach, original.size, leeway)
   }
 
   claim if succeeds and hear(original, retake, rate) returns heard {
-    keeps_in_sync(result, heard.landmarks, reach, original.size, limits)
+    keeps_in_sync(result, heard.landmarks, reach, original.size, leeway)
   }
 
   // A refusal over the limits names the worst spot, or a pause in it that misses by nearly as much.
   claim if fails :too_long(spot) and hear(original, retake, rate) returns heard {
-    is_to_blame(spot, :too_long, heard.landmarks, heard.pauses, reach, original.size, limits)
+    is_to_blame(spot, :too_long, heard.landmarks, heard.pauses, reach, original.size, leeway)
   }
 
   claim if fails :too_short(spot) and hear(original, retake, rate) returns heard {
-    is_to_blame(spot, :too_short, heard.landmarks, heard.pauses, reach, original.size, limits)
+    is_to_blame(spot, :too_short, heard.landmarks, heard.pauses, reach, original.size, leeway)
   }
 
   // Any other refusal comes from hearing, so no limits can cause it or lift it.
@@ -124,12 +125,13 @@ export fn align(original: [F32], retake: [F32], rate: SampleRate, limits: Limits
     thinning: rate * thinning_tolerance_ms / 1000,
   }
 
-  fitting.fit(landmarks, original.size, tolerances, limits) catch misfit {
+  even = Leeway.even(limits)
+  fitting.fit(landmarks, original.size, tolerances, even).markers catch misfit {
     // A span can be fitted if it misses by no more than the tolerance at each end.
     slack = 2 * tolerances.sync
     match misfit {
-      :too_long(spot) => fail :too_long(narrowed(spot, pauses, :too_long, slack, limits))
-      :too_short(spot) => fail :too_short(narrowed(spot, pauses, :too_short, slack, limits))
+      :too_long(spot) => fail :too_long(narrowed(spot, pauses, :too_long, slack, even))
+      :too_short(spot) => fail :too_short(narrowed(spot, pauses, :too_short, slack, even))
     }
   }
 }

@@ -2,8 +2,12 @@
 
 import ./conflicts { Strain, Window, excess, no_excess_over, worst_conflict }
 import ./placing { in_order, place }
+import ./splicing { spliced }
 import ./thinning { ends_with_latest, meets_all, thin }
-import ./timing { GridPosition, Limits, Marker, keeps_limits }
+import ./timing {
+  Fit, GridPosition, Leeway, Marker, PauseSpan, are_apart, keeps_own_limits, marks_pauses,
+  paused_between,
+}
 
 // A moment where the same change of sound was found in both takes.
 pub data Landmark { retake: GridPosition, original: Size }
@@ -34,30 +38,24 @@ pub fn fit(
   landmarks: [Landmark],
   original_size: Size,
   tolerances: Tolerances,
-  limits: Limits,
-) -> List<Marker> fails Misfit {
+  leeway: Leeway,
+) -> Fit fails Misfit {
   proved require landmarks.size >= 2 and are_usable(landmarks, original_size)
+  proved require lie_between(leeway.pauses, landmarks)
 
-  spec allowed = windows_around(landmarks, tolerances.sync, original_size, limits)
-  claim succeeds == can_be_fitted(landmarks, tolerances.sync, original_size, limits)
+  spec allowed = windows_around(landmarks, tolerances.sync, original_size, leeway)
+  claim succeeds == can_be_fitted(landmarks, tolerances.sync, original_size, leeway)
   claim if succeeds {
-    result.size >= 2
-      and result[result.size - 1].original <= original_size
-      and ends_with_latest(result)
-      and keeps_limits(result, limits)
-      and keeps_in_sync(result, landmarks, tolerances.sync, original_size, limits)
+    result.markers.size >= 2
+      and result.markers[result.markers.size - 1].original <= original_size
+      and ends_with_latest(result.markers)
+      and keeps_own_limits(result, leeway.speech, leeway.pause)
+      and marks_pauses(result, leeway.pauses)
+      and keeps_in_sync(result.markers, landmarks, tolerances.sync, original_size, leeway)
   }
 
-  claim if fails :too_long(spot) {
-    (spot.end.original - spot.start.original) * 100
-      < (spot.end.retake - spot.start.retake) * limits.shortest_percent
-  }
-
-  claim if fails :too_short(spot) {
-    (spot.end.original - spot.start.original) * 100
-      > (spot.end.retake - spot.start.retake) * limits.longest_percent
-  }
-
+  claim if fails :too_long(spot) { past_limit(spot, :too_long, leeway) > 0 }
+  claim if fails :too_short(spot) { past_limit(spot, :too_short, leeway) > 0 }
   claim if fails :too_long(spot) | :too_short(spot) {
     spot.start.retake < spot.end.retake <= landmarks[landmarks.size - 1].retake
       and spot.start.original <= spot.end.original <= original_size
@@ -67,7 +65,7 @@ pub fn fit(
   claim if fails :too_short(spot) { is_worst(spot, :too_short, landmarks, allowed) }
 
   windows =
-    landmarks.map(landmark => window_around(landmark, tolerances.sync, original_size, limits))
+    landmarks.map(landmark => window_around(landmark, tolerances.sync, original_size, leeway))
   if worst_conflict(windows) is some(worst) {
     spot = Spot { start: landmarks[worst.first].marker(), end: landmarks[worst.last].marker() }
     match worst.strain {
@@ -77,21 +75,21 @@ pub fn fit(
   }
 
   positions = place(windows, landmarks.map(landmark => Int(landmark.original)))
-  thin(windows, positions, tolerances.thinning, proof_only(limits))
+  thin(spliced(windows, positions, leeway), tolerances.thinning, proof_only(leeway))
 }
 
 // Returns the pause in a spot that's to blame for its miss, or else the spot itself. Under tight
 // limits, every span around a pause misses by about as much as the pause does, and which of them is
 // the worst is down to chance. So a pause is blamed if the rest of the spot adds less than it does,
 // and no more than `slack` samples.
-pub fn narrowed(spot: Spot, pauses: [Spot], strain: Strain, slack: Size, limits: Limits) -> Spot {
+pub fn narrowed(spot: Spot, pauses: [Spot], strain: Strain, slack: Size, leeway: Leeway) -> Spot {
   claim result == spot or (pauses.has(result) and lies_between(result, spot.start, spot.end))
-  claim if past_limit(spot, strain, limits) > 0 { past_limit(result, strain, limits) > 0 }
-  claim past_limit(result, strain, limits) >= past_limit(spot, strain, limits) - 100 * slack
+  claim if past_limit(spot, strain, leeway) > 0 { past_limit(result, strain, leeway) > 0 }
+  claim past_limit(result, strain, leeway) >= past_limit(spot, strain, leeway) - 100 * slack
 
   for pause in pauses {
-    own = miss(pause, strain, limits)
-    rest = miss(spot, strain, limits) - own
+    own = miss(pause, strain, leeway)
+    rest = miss(spot, strain, leeway) - own
     if spot.holds(pause) and rest < own and rest <= 100 * slack { return pause }
   }
 
@@ -103,24 +101,27 @@ fn Spot.holds(self, part: Spot) -> Bool {
     and @start.original <= part.start.original <= part.end.original <= @end.original
 }
 
-// By how much a spot is past the limit, going by its two ends, in hundredths of a sample.
-fn miss(spot: Spot, strain: Strain, limits: Limits) -> Int {
-  (retake, original) =
-    (spot.end.retake - spot.start.retake, spot.end.original - spot.start.original)
+// By how much a spot is past its limits, going by its two ends, in hundredths of a sample.
+fn miss(spot: Spot, strain: Strain, leeway: Leeway) -> Int {
+  paused = leeway.paused_before(spot.end.retake) - leeway.paused_before(spot.start.retake)
+  spoken = spot.end.retake - spot.start.retake - paused
+  original = spot.end.original - spot.start.original
+  Leeway { speech, pause, .. } = leeway
   match strain {
-    :too_long => retake * limits.shortest_percent - original * 100
-    :too_short => original * 100 - retake * limits.longest_percent
+    :too_long => spoken * speech.shortest_percent + paused * pause.shortest_percent - original * 100
+    :too_short => original * 100 - spoken * speech.longest_percent - paused * pause.longest_percent
   }
 }
 
 // The claims' own measure of that, so that a slip in `miss` can't change them too.
-spec fn past_limit(spot: Spot, strain: Strain, limits: Limits) -> Int {
-  length = spot.end.retake - spot.start.retake
+pub spec fn past_limit(spot: Spot, strain: Strain, leeway: Leeway) -> Int {
+  paused = paused_between(leeway.pauses, spot.start.retake, spot.end.retake)
+  spoken = spot.end.retake - spot.start.retake - paused
   wanted = 100 * (spot.end.original - spot.start.original)
   if strain is :too_long {
-    length * limits.shortest_percent - wanted
+    spoken * leeway.speech.shortest_percent + paused * leeway.pause.shortest_percent - wanted
   } else {
-    wanted - length * limits.longest_percent
+    wanted - spoken * leeway.speech.longest_percent - paused * leeway.pause.longest_percent
   }
 }
 
@@ -129,9 +130,9 @@ spec fn windows_around(
   landmarks: [Landmark],
   reach: Size,
   original_size: Size,
-  limits: Limits,
+  leeway: Leeway,
 ) -> [Window] {
-  landmarks.map(landmark => window_around(landmark, reach, original_size, limits))
+  landmarks.map(landmark => window_around(landmark, reach, original_size, leeway))
 }
 
 // Whether the limits let every two landmarks be put within `reach` samples of their places.
@@ -139,9 +140,9 @@ pub spec fn can_be_fitted(
   landmarks: [Landmark],
   reach: Size,
   original_size: Size,
-  limits: Limits,
+  leeway: Leeway,
 ) -> Bool {
-  no_excess_over(0, windows_around(landmarks, reach, original_size, limits))
+  no_excess_over(0, windows_around(landmarks, reach, original_size, leeway))
 }
 
 // Whether the markers cover all the landmarks, and put each within `reach` samples of its place.
@@ -150,13 +151,13 @@ pub spec fn keeps_in_sync(
   landmarks: [Landmark],
   reach: Size,
   original_size: Size,
-  limits: Limits,
+  leeway: Leeway,
 ) -> Bool {
   markers.size > 0
     and landmarks.size > 0
     and markers[0].retake == landmarks[0].retake
     and markers[markers.size - 1].retake == landmarks[landmarks.size - 1].retake
-    and meets_all(markers, windows_around(landmarks, reach, original_size, limits))
+    and meets_all(markers, windows_around(landmarks, reach, original_size, leeway))
 }
 
 // Whether a spot is the worst one, or a pause inside it that misses by at most twice `reach` less.
@@ -167,12 +168,12 @@ pub spec fn is_to_blame(
   pauses: [Spot],
   reach: Size,
   original_size: Size,
-  limits: Limits,
+  leeway: Leeway,
 ) -> Bool {
   any worst: Spot {
-    is_worst(worst, strain, landmarks, windows_around(landmarks, reach, original_size, limits))
+    is_worst(worst, strain, landmarks, windows_around(landmarks, reach, original_size, leeway))
       and (spot == worst or (pauses.has(spot) and lies_between(spot, worst.start, worst.end)))
-      and past_limit(spot, strain, limits) >= past_limit(worst, strain, limits) - 100 * 2 * reach
+      and past_limit(spot, strain, leeway) >= past_limit(worst, strain, leeway) - 100 * 2 * reach
   }
 }
 
@@ -199,8 +200,21 @@ pub spec fn are_usable(landmarks: [Landmark], original_size: Int) -> Bool {
   }
 }
 
+// Whether the pauses come in order, and each lies between one landmark and the next. A pause is one
+// straight span, which a landmark inside it might have to bend.
+pub spec fn lie_between(pauses: [PauseSpan], landmarks: [Landmark]) -> Bool {
+  are_apart(pauses) and every pause in pauses {
+    landmarks.size > 0
+      and landmarks[0].retake < pause.start
+      and pause.end < landmarks[landmarks.size - 1].retake
+      and every landmark in landmarks {
+        landmark.retake < pause.start or pause.end < landmark.retake
+      }
+  }
+}
+
 // The part of the original that's within `reach` samples of a landmark.
-fn window_around(landmark: Landmark, reach: Size, original_size: Size, limits: Limits) -> Window {
+fn window_around(landmark: Landmark, reach: Size, original_size: Size, leeway: Leeway) -> Window {
   claim every at: Int {
     (result.earliest <= at <= result.latest)
       == (0 <= at <= original_size and (at - landmark.original).abs() <= reach)
@@ -210,8 +224,8 @@ fn window_around(landmark: Landmark, reach: Size, original_size: Size, limits: L
 
   Window {
     retake: landmark.retake,
-    squeezed: limits.squeezed(landmark.retake),
-    stretched: limits.stretched(landmark.retake),
+    squeezed: leeway.squeezed(landmark.retake),
+    stretched: leeway.stretched(landmark.retake),
     earliest: max(landmark.original - reach, 0),
     latest: min(landmark.original + reach, original_size),
   }

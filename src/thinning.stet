@@ -1,46 +1,42 @@
 // Turns a position for every window into a short list of markers.
 
 import ./conflicts { Window }
-import ./placing { in_order }
-import ./timing { Limits, Marker, allows, keeps_limits }
+import ./splicing { Course }
+import ./timing { Fit, Leeway, Marker, SpanKind, allows, is_marked, keeps_own_limits, marks_pauses }
 
-// Keeps the first and last positions, and leaves out each run of others that one straight span can
-// stand in for. Such a span has to meet their windows, and pass within `slack` samples of them.
-pub fn thin(
-  windows: [Window],
-  positions: [Int],
-  slack: Size,
-  limits: ProofOnly<Limits>,
-) -> List<Marker> {
-  require positions.size == windows.size, windows.size >= 2
-  proved require in_order(windows)
-  proved require every i in 0..windows.size {
-    0 <= windows[i].earliest <= positions[i] <= windows[i].latest
-  }
+// Keeps the first and last positions and the ends of each pause, and leaves out each run of others
+// that one straight span can stand in for. Such a span has to meet their windows, and pass within
+// `slack` samples of them.
+pub fn thin(course: Course, slack: Size, leeway: ProofOnly<Leeway>) -> Fit {
+  require course.windows.size >= 2
+  proved require course.keeps(leeway)
 
-  proved require every i in 1..windows.size {
-    allows(limits, windows[i].retake - windows[i - 1].retake, positions[i] - positions[i - 1])
-  }
+  claim result.markers.size >= 2
+  claim result.markers[0] == marker_at(course.windows, course.positions, 0)
+  claim result.markers[result.markers.size - 1]
+    == marker_at(course.windows, course.positions, course.windows.size - 1)
+  claim keeps_own_limits(result, leeway.speech, leeway.pause)
+  claim marks_pauses(result, leeway.pauses)
+  claim ends_with_latest(result.markers)
+  claim meets_all(result.markers, course.windows)
 
-  claim result.size >= 2
-  claim result[0] == marker_at(windows, positions, 0)
-  claim result[result.size - 1] == marker_at(windows, positions, windows.size - 1)
-  claim keeps_limits(result, limits)
-  claim ends_with_latest(result)
-  claim meets_all(result, windows)
-
-  var markers: List<Marker> = [marker_at(windows, positions, 0)]
+  Course { windows, positions, spans } = course
+  var markers: List<Marker> = [marker_at(windows, positions, 0)], kinds = List<SpanKind>()
   var first = 0
   while first < windows.size - 1 {
     invariant markers[markers.size - 1] == marker_at(windows, positions, first)
 
     var last = first + 1
-    while last + 1 < windows.size and can_join(windows, positions, first, last + 1, slack) {
+    while last + 1 < windows.size
+        and spans[first] is :speech
+        and spans[last] is :speech
+        and can_join(windows, positions, first, last + 1, slack) {
       invariant allows(
-        limits,
+        leeway.limits_for(spans[first]),
         windows[last].retake - windows[first].retake,
         positions[last] - positions[first],
       )
+      invariant is_marked(spans[first], windows[first].retake, windows[last].retake, leeway.pauses)
       invariant every i in first + 1..last {
         meets(marker_at(windows, positions, first), marker_at(windows, positions, last), windows[i])
       }
@@ -53,10 +49,11 @@ pub fn thin(
     prove meets(from, to, windows[first]) and meets(from, to, windows[last])
 
     markers.push(to)
+    kinds.push(spans[first])
     first = last
   }
 
-  markers
+  Fit { markers, spans: kinds }
 }
 
 // Whether no marker is later than the last one, in either take.

@@ -1,3 +1,5 @@
+import ./timing { Limits }
+
 // Thins positions that are 1,000 samples apart in the retake, with windows that reach `reach`
 // samples to each side, and returns the markers as pairs of retake and original.
 fn thinned(positions: [Int], reach: Int, slack: Size) -> List<(Int, Int)> {
@@ -10,7 +12,8 @@ fn thinned(positions: [Int], reach: Int, slack: Size) -> List<(Int, Int)> {
   })
 
   limits = Limits { shortest_percent: 50, longest_percent: 200 }
-  thin(windows, positions, slack, proof_only(limits))
+  course = Course { windows, positions, spans: List.filled(positions.size - 1, SpanKind.speech) }
+  thin(course, slack, proof_only(Leeway.even(limits))).markers
     .map(marker => (marker.retake, marker.original))
 }
 

@@ -19,14 +19,44 @@ pub const grid_step = 100
 
 pub type GridPosition = Int where 0 <= it <= 1 << 48 and it % grid_step == 0
 
+pub type SpanKind = speech | pause
+
+// The markers, and what lies between them: `spans[i]` runs from `markers[i]` to the next.
+pub data Fit { markers: List<Marker>, spans: List<SpanKind> }
+
+// The samples `start..end` of the retake, which hold only quiet.
+pub data PauseSpan { start: GridPosition, end: GridPosition }
+
+// The limits of each part of a retake: `pause` in its `pauses`, and `speech` everywhere else.
+pub data Leeway { speech: Limits, pause: Limits, pauses: List<PauseSpan> }
+
+// The same limits throughout.
+pub fn Leeway.even(limits: Limits) -> Leeway {
+  Leeway { speech: limits, pause: limits, pauses: [] }
+}
+
+pub fn Leeway.limits_for(self, kind: SpanKind) -> Limits {
+  match kind {
+    :speech => @speech
+    :pause => @pause
+  }
+}
+
+// How many of the retake's first `length` samples are in a pause.
+pub fn Leeway.paused_before(self, length: Int) -> Int {
+  @pauses.sum(pause => min(pause.end, length) - min(pause.start, length))
+}
+
 // The shortest that the retake's first `length` samples may become.
-internal fn Limits.squeezed(self, length: GridPosition) -> Int {
-  length / grid_step * @shortest_percent
+internal fn Leeway.squeezed(self, length: GridPosition) -> Int {
+  (steps, paused) = (length / grid_step, @paused_before(length) / grid_step)
+  (steps - paused) * @speech.shortest_percent + paused * @pause.shortest_percent
 }
 
 // The longest that the retake's first `length` samples may become.
-internal fn Limits.stretched(self, length: GridPosition) -> Int {
-  length / grid_step * @longest_percent
+internal fn Leeway.stretched(self, length: GridPosition) -> Int {
+  (steps, paused) = (length / grid_step, @paused_before(length) / grid_step)
+  (steps - paused) * @speech.longest_percent + paused * @pause.longest_percent
 }
 
 // Whether the span from one marker to another runs forward in both takes.
@@ -50,4 +80,42 @@ pub spec fn keeps_limits(markers: [Marker], limits: Limits) -> Bool {
         markers[i].original - markers[i - 1].original,
       )
   }
+}
+
+// Whether every span runs forward and keeps the limits of its own kind.
+pub spec fn keeps_own_limits(fit: Fit, speech: Limits, pause: Limits) -> Bool {
+  fit.spans.size == fit.markers.size - 1 and every i in 1..fit.markers.size {
+    (from, to) = (fit.markers[i - 1], fit.markers[i])
+    limits = if fit.spans[i - 1] is :pause { pause } else { speech }
+    runs_forward(from, to) and allows(limits, to.retake - from.retake, to.original - from.original)
+  }
+}
+
+// Whether the retake's samples `from..to` are just one of the pauses, if they're marked as a pause,
+// and otherwise hold no part of any.
+pub spec fn is_marked(kind: SpanKind, from: Int, to: Int, pauses: [PauseSpan]) -> Bool {
+  match kind {
+    :pause => any pause in pauses { pause.start == from and pause.end == to }
+    :speech => every pause in pauses { pause.end <= from or to <= pause.start }
+  }
+}
+
+// Whether every span is marked that way.
+pub spec fn marks_pauses(fit: Fit, pauses: [PauseSpan]) -> Bool {
+  fit.spans.size == fit.markers.size - 1 and every i in 1..fit.markers.size {
+    is_marked(fit.spans[i - 1], fit.markers[i - 1].retake, fit.markers[i].retake, pauses)
+  }
+}
+
+// Whether the pauses come in order, with something in each and something between them.
+pub spec fn are_apart(pauses: [PauseSpan]) -> Bool {
+  every last in 0..pauses.size {
+    pauses[last].start < pauses[last].end
+      and every first in 0..last { pauses[first].end < pauses[last].start }
+  }
+}
+
+// How many of the retake's samples `from..to` are in a pause.
+pub spec fn paused_between(pauses: [PauseSpan], from: Int, to: Int) -> Int {
+  pauses.sum(pause => max(min(pause.end, to) - max(pause.start, from), 0))
 }
