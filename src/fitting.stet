@@ -96,13 +96,13 @@ pub fn narrowed(spot: Spot, pauses: [Spot], strain: Strain, slack: Size, leeway:
   spot
 }
 
-fn Spot.holds(self, part: Spot) -> Bool {
+pub fn Spot.holds(self, part: Spot) -> Bool {
   @start.retake <= part.start.retake <= part.end.retake <= @end.retake
     and @start.original <= part.start.original <= part.end.original <= @end.original
 }
 
 // By how much a spot is past its limits, going by its two ends, in hundredths of a sample.
-fn miss(spot: Spot, strain: Strain, leeway: Leeway) -> Int {
+pub fn miss(spot: Spot, strain: Strain, leeway: Leeway) -> Int {
   paused = leeway.paused_before(spot.end.retake) - leeway.paused_before(spot.start.retake)
   spoken = spot.end.retake - spot.start.retake - paused
   original = spot.end.original - spot.start.original
