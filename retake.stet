@@ -2,10 +2,11 @@
 
 pub module
 
+import ./src/blame { overrun_at, pause_spots }
 import ./src/claps { claps_in, mute }
 import ./src/features { Frame, Range, frames, speech_range }
 import ./src/fitting {
-  Landmark, are_usable, can_be_fitted, is_to_blame, keeps_in_sync, narrowed, surplus,
+  Landmark, Misfit, are_usable, can_be_fitted, is_to_blame, keeps_in_sync, narrowed, surplus,
 }
 import ./src/knocks { without_knocks }
 import ./src/levelling { flattened, level }
@@ -15,6 +16,7 @@ import ./src/sounds { Calm }
 import ./src/spectrum { Spectrum, hop_size, spectra }
 import ./src/strays { Outline, short_words }
 import ./src/timing { Leeway }
+import ./src/waits { pauses_in }
 import ./src/warping { best_path, narrow_radius }
 
 pub type SampleRate = spectrum.SampleRate
@@ -23,6 +25,10 @@ pub type ShortestPercent = timing.ShortestPercent
 pub type LongestPercent = timing.LongestPercent
 pub type Marker = timing.Marker
 pub type Spot = fitting.Spot
+pub type Fit = timing.Fit
+pub type SpanKind = timing.SpanKind
+pub type Overrun = blame.Overrun
+pub type Blame = blame.Blame
 
 pub type Take = original | retake
 
@@ -48,6 +54,37 @@ Refusal is Shown {
       :no_speech(which) => "there's no speech in the {which.name}"
       :bad_sample(which, index) => "sample {index} of the {which.name} isn't a finite number"
     }
+  }
+}
+
+// Why there are no markers, even with pause limits. The kinds are those of `Refusal`.
+pub type PausedRefusal =
+  | too_long(Overrun)
+  | too_short(Overrun)
+  | sounds_different(Spot)
+  | no_speech(Take)
+  | bad_sample(take: Take, index: Size)
+
+// The same refusal, without its miss and its blame.
+pub fn PausedRefusal.plain(self) -> Refusal {
+  match self {
+    :too_long(overrun) => :too_long(overrun.spot)
+    :too_short(overrun) => :too_short(overrun.spot)
+    :sounds_different(spot) => :sounds_different(spot)
+    :no_speech(which) => :no_speech(which)
+    :bad_sample(which, index) => :bad_sample(which, index)
+  }
+}
+
+PausedRefusal is Shown {
+  fn text(self) -> Text {
+    (:too_long(overrun) | :too_short(overrun)) = self else return "{@plain()}"
+    culprit = match overrun.blame {
+      :pause => "the pause misses"
+      :words => "the words miss"
+    }
+
+    "{@plain()}, where {culprit} by {overrun.miss.with_noun("sample", "samples")}"
   }
 }
 
@@ -119,19 +156,67 @@ export fn align(original: [F32], retake: [F32], rate: SampleRate, limits: Limits
   claim if hear(original, retake, rate) fails why { fails why }
   claim if hear(original, retake, rate) succeeds { succeeds or fails :too_long(_) | :too_short(_) }
 
-  Heard { landmarks, pauses } = hear(original, retake, rate)
+  heard = hear(original, retake, rate)
+  fit_heard(heard, original.size, rate, Leeway.even(limits)).markers catch misfit {
+    match misfit {
+      :too_long(spot) => fail :too_long(spot)
+      :too_short(spot) => fail :too_short(spot)
+    }
+  }
+}
+
+// Lines the takes up as `align` does, but makes each pause between the retake's words one span,
+// which keeps the `pause_limits`. The other spans are speech, and keep the `limits`.
+export fn align_with_pauses(
+  original: [F32],
+  retake: [F32],
+  rate: SampleRate,
+  limits: Limits,
+  pause_limits: Limits,
+) -> Fit fails PausedRefusal {
+  require pause_limits.shortest_percent <= limits.shortest_percent,
+    "the shortest pause limit can't be above the shortest for speech"
+  require pause_limits.longest_percent >= limits.longest_percent,
+    "the longest pause limit can't be below the longest for speech"
+
+  heard = hear(original, retake, rate) catch why {
+    match why {
+      :sounds_different(spot) => fail :sounds_different(spot)
+      :no_speech(which) => fail :no_speech(which)
+      :bad_sample(which, index) => fail :bad_sample(which, index)
+      :too_long(_) | :too_short(_) => panic("hearing doesn't know the limits")
+    }
+  }
+
+  leeway = Leeway {
+    speech: limits,
+    pause: pause_limits,
+    pauses: pauses_in(retake, heard.landmarks, rate),
+  }
+
+  fit_heard(heard, original.size, rate, leeway) catch misfit {
+    spots = pause_spots(leeway.pauses, heard.pauses, heard.landmarks, rate)
+    match misfit {
+      :too_long(spot) => fail :too_long(overrun_at(spot, :too_long, spots, leeway))
+      :too_short(spot) => fail :too_short(overrun_at(spot, :too_short, spots, leeway))
+    }
+  }
+}
+
+// Fits what was heard, or names the worst spot.
+fn fit_heard(heard: Heard, original_size: Size, rate: SampleRate, leeway: Leeway) -> Fit
+    fails Misfit {
   tolerances = fitting.Tolerances {
     sync: rate * sync_tolerance_ms / 1000,
     thinning: rate * thinning_tolerance_ms / 1000,
   }
 
-  even = Leeway.even(limits)
-  fitting.fit(landmarks, original.size, tolerances, even).markers catch misfit {
+  fitting.fit(heard.landmarks, original_size, tolerances, leeway) catch misfit {
     // A span can be fitted if it misses by no more than the tolerance at each end.
     slack = 2 * tolerances.sync
     match misfit {
-      :too_long(spot) => fail :too_long(narrowed(spot, pauses, :too_long, slack, even))
-      :too_short(spot) => fail :too_short(narrowed(spot, pauses, :too_short, slack, even))
+      :too_long(spot) => fail :too_long(narrowed(spot, heard.pauses, :too_long, slack, leeway))
+      :too_short(spot) => fail :too_short(narrowed(spot, heard.pauses, :too_short, slack, leeway))
     }
   }
 }

@@ -18,10 +18,10 @@ pub type Blame = pause | words
 pub data Overrun { spot: Spot, miss: Size, blame: Blame }
 
 // The `pauses` are those of either take, each with what the other take has in its place.
-pub fn Overrun.new(spot: Spot, strain: Strain, pauses: [Spot], leeway: Leeway) -> Overrun {
+pub fn overrun_at(spot: Spot, strain: Strain, pauses: [Spot], leeway: Leeway) -> Overrun {
   proved require past_limit(spot, strain, leeway) > 0
-  claim result.spot == spot and result.is_measured(strain, leeway)
-  claim result.blames_rightly(strain, pauses, leeway)
+  claim result.spot == spot and is_measured(result, strain, leeway)
+  claim blames_rightly(result, strain, pauses, leeway)
 
   whole = miss(spot, strain, leeway)
   own = pauses.sum(pause => if spot.holds(pause) { miss(pause, strain, leeway) } else { 0 })
@@ -29,17 +29,27 @@ pub fn Overrun.new(spot: Spot, strain: Strain, pauses: [Spot], leeway: Leeway) -
 }
 
 // Whether the spot really is past its limits, and the miss says by how much, rounded up.
-pub spec fn Overrun.is_measured(self, strain: Strain, leeway: Leeway) -> Bool {
-  @miss > 0 and 100 * (@miss - 1) < past_limit(@spot, strain, leeway) <= 100 * @miss
+pub spec fn is_measured(overrun: Overrun, strain: Strain, leeway: Leeway) -> Bool {
+  overrun.miss > 0
+    and 100 * (overrun.miss - 1) < past_limit(overrun.spot, strain, leeway) <= 100 * overrun.miss
 }
 
 // Whether a pause is blamed just if the spot's pauses make up more than half of its miss.
-pub spec fn Overrun.blames_rightly(self, strain: Strain, pauses: [Spot], leeway: Leeway) -> Bool {
+pub spec fn blames_rightly(
+  overrun: Overrun,
+  strain: Strain,
+  pauses: [Spot],
+  leeway: Leeway,
+) -> Bool {
   own = pauses.sum(pause => {
-    if lies_between(pause, @spot.start, @spot.end) { past_limit(pause, strain, leeway) } else { 0 }
+    if lies_between(pause, overrun.spot.start, overrun.spot.end) {
+      past_limit(pause, strain, leeway)
+    } else {
+      0
+    }
   })
 
-  (@blame is :pause) == (2 * own > past_limit(@spot, strain, leeway))
+  (overrun.blame is :pause) == (2 * own > past_limit(overrun.spot, strain, leeway))
 }
 
 // Returns where the retake's `pauses` lie in both takes, and then each of the `uneven` ones that

@@ -15,21 +15,21 @@ fn spot_of(retake_from: Size, retake_to: Size, original_from: Size, original_to:
 }
 
 test "the miss goes by each span's own limits, and is rounded up" {
-  expect Overrun(spot_of(0, 5000, 0, 1500), :too_long, [], leeway).miss == 300
-  expect Overrun(spot_of(0, 5001, 0, 1500), :too_long, [], leeway).miss == 301
-  expect Overrun(spot_of(0, 5001, 0, 17_300), :too_short, [], leeway).miss == 49
+  expect overrun_at(spot_of(0, 5000, 0, 1500), :too_long, [], leeway).miss == 300
+  expect overrun_at(spot_of(0, 5001, 0, 1500), :too_long, [], leeway).miss == 301
+  expect overrun_at(spot_of(0, 5001, 0, 17_300), :too_short, [], leeway).miss == 49
 }
 
 test "a pause is blamed only if it makes up more than half of the miss" {
   // The pause misses by 200 samples, and the words by 199 or 200.
   (words, blame) = each((601, Blame.pause), (600, Blame.words))
   pause = spot_of(1000, 5000, words, words + 800)
-  expect Overrun(spot_of(0, 5000, 0, words + 800), :too_long, [pause], leeway).blame == blame
+  expect overrun_at(spot_of(0, 5000, 0, words + 800), :too_long, [pause], leeway).blame == blame
 }
 
 test "a pause outside the spot isn't blamed, however much it misses by" {
   pause = spot_of(1000, 5000, 700, 700)
-  expect Overrun(spot_of(0, 1000, 0, 700), :too_long, [pause], leeway).blame == :words
+  expect overrun_at(spot_of(0, 1000, 0, 700), :too_long, [pause], leeway).blame == :words
 }
 
 // At this rate, a pause's margin is 400 samples, and the original has to wait for 2,000.

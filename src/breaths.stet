@@ -15,7 +15,7 @@ const faintest_share = 0.0001
 
 // No frame of a breath has the first of these shares. What runs on from a word, and has more than
 // the second, belongs to the word.
-const word_share = 0.06
+pub const word_share = 0.06
 const consonant_share = 0.007
 
 // The line runs from the first sound that has this share of its words' mean power to the last. Its
@@ -78,7 +78,7 @@ pub fn Breaths.pauses(self, other: Breaths) -> List<Pause> {
 }
 
 // The mean power of the samples around each frame, without any constant offset.
-fn frame_powers(samples: [F32], rate: SampleRate) -> List<F64> {
+pub fn frame_powers(samples: [F32], rate: SampleRate) -> List<F64> {
   hop = hop_size(rate)
   List.filled_by(samples.size / hop + 1, frame => {
     near = samples[max(frame * hop - hop / 2, 0)..].first_items(hop)
@@ -170,7 +170,7 @@ fn Meter.is_steady(self, breath: Aside) -> Bool {
 }
 
 // How many of these frames belong to the word that they run on from.
-fn consonant_frames(shares: [F64]) -> Size {
+pub fn consonant_frames(shares: [F64]) -> Size {
   var count = 0, most = 0.0, total = 0.0
   for at, share in shares {
     total += share - consonant_share

@@ -199,6 +199,13 @@ pub fn Range.peak_power(self) -> F64 { math.sum(@peak) }
 // The power of the take's noise, over all the bands.
 pub fn Range.noise(self) -> F64 { noise_margin * math.sum(@background) }
 
+// That power in each band.
+pub fn Range.noise_spectrum(self) -> Spectrum {
+  var noise = @background
+  for edit power in noise { power *= noise_margin }
+  noise
+}
+
 // What to add to a frame's power if it's a hum or a dark vowel. It's 0 unless the two lowest bands
 // outweigh all the others, as they never do in a breath.
 pub fn Range.unheard_hum(self, spectrum: Spectrum) -> F64 {

@@ -1,0 +1,150 @@
+// The call that gives pauses limits of their own.
+
+import /bench/judging { misses_ms, usual }
+import /bench/voice { Delivery, Phone, Recording, paced, read_script, softened, speak }
+import /retake {
+  Fit, Limits, Marker, Overrun, PausedRefusal, Refusal, Spot, align, align_with_pauses,
+}
+
+const roomy = Limits { shortest_percent: 25, longest_percent: 400 }
+const loosest = Limits { shortest_percent: 1, longest_percent: 10_000 }
+
+fn quiet_for(ms: Int) -> List<Phone> { [Phone { letter: ' ', ms }] }
+
+// The pause starts at 1.610 s on set, and at 1.110 s in the studio.
+fn line_with(pause: [Phone]) -> List<Phone> {
+  read_script("Sori mesa") + pause + read_script("lunis mora")
+}
+
+fn paused_for(ms: Int) -> List<Phone> { line_with(quiet_for(ms)) }
+
+fn before_the_hiss(phones: [Phone]) -> Recording {
+  speak(phones, Delivery { seed: 1, lead_ms: 600 })
+}
+
+fn on_set(phones: [Phone]) -> Recording { before_the_hiss(phones).with_noise(below_db: 30.0) }
+
+fn in_studio(phones: [Phone]) -> Recording {
+  speak(phones, Delivery { seed: 2, pitch_hz: 215.0, lead_ms: 100, tail_ms: 500 })
+}
+
+fn aligned(original: Recording, retake: Recording, pause_limits: Limits = roomy) -> Fit {
+  align_with_pauses(original.samples, retake.samples, original.rate, usual, pause_limits)
+}
+
+fn refusal(original: Recording, retake: Recording, pause_limits: Limits = roomy) -> PausedRefusal? {
+  _ = aligned(original, retake, pause_limits) catch why { return why }
+  none
+}
+
+fn refusal_without_pauses(original: Recording, retake: Recording) -> Refusal? {
+  _ = align(original.samples, retake.samples, original.rate, usual) catch why { return why }
+  none
+}
+
+// Expects the takes to be fitted in sync, and returns the retake's pause spans in milliseconds.
+fn pauses_ms(
+  original: Recording,
+  retake: Recording,
+  pause_limits: Limits = roomy,
+) -> List<(Int, Int)> {
+  Fit { markers, spans } = aligned(original, retake, pause_limits)
+  expect misses_ms(markers, original, retake).all(miss => miss <= 40)
+
+  var pauses = List<(Int, Int)>()
+  for i, kind in spans {
+    if kind is :pause {
+      pauses.push(
+        (markers[i].retake * 1000 / retake.rate, markers[i + 1].retake * 1000 / retake.rate)
+      )
+    }
+  }
+
+  pauses
+}
+
+test "a pause that's well off is fitted as one span" {
+  (set_ms, studio_ms) = each((500, 1500), (1000, 300), (1000, 1000))
+  (original, retake) = (on_set(paused_for(set_ms)), in_studio(paused_for(studio_ms)))
+  expect (refusal_without_pauses(original, retake) is none) == (set_ms == studio_ms)
+  expect pauses_ms(original, retake) is [(start, end)]
+    and 1090 <= start <= 1150
+    and 1070 <= end - studio_ms <= 1130
+}
+
+test "a pause that's past its own limits is blamed, and wider ones fit it" {
+  (original, retake) = (on_set(paused_for(300)), in_studio(paused_for(2000)))
+  expect refusal(original, retake) is some(:too_long(Overrun { spot, miss, blame: :pause }))
+    and 16 * 860 <= spot.start.retake <= 16 * 1150
+    and 16 * 3070 <= spot.end.retake <= 16 * 3360
+    and 16 * 120 <= miss <= 16 * 320
+  expect pauses_ms(original, retake, Limits { ..roomy, shortest_percent: 10 }).size == 1
+}
+
+test "a word that lingers after a pause is blamed, however wide the pause limits are" {
+  retake = in_studio(paced(paused_for(1500), 16, 20, percent: 250))
+  expect refusal(on_set(paused_for(500)), retake, each(roomy, loosest))
+      is some(:too_long(Overrun { spot, miss, blame: :words }))
+    and 16 * 2610 <= spot.start.retake < 16 * 4400
+    and spot.end.retake > 16 * 3250
+    and 16 * 300 <= miss <= 16 * 500
+}
+
+test "a pause is fitted though the original has none, or though it's brief and the original's isn't" {
+  (set_ms, studio_ms) = each((0, 600), (600, 150))
+  expect pauses_ms(on_set(paused_for(set_ms)), in_studio(paused_for(studio_ms)), loosest).size == 1
+}
+
+test "where only the original pauses, speech's limits apply, and the pause is blamed" {
+  expect refusal(on_set(paused_for(600)), in_studio(paused_for(0)), loosest)
+      is some(:too_short(Overrun { spot, blame: :pause, .. }))
+    and spot.start.original <= 16 * 1650
+    and spot.end.original >= 16 * 2170
+}
+
+test "a word splits a pause in two" {
+  word = read_script("la")
+  original = on_set(line_with(quiet_for(300) + word + quiet_for(700)))
+  retake = in_studio(line_with(quiet_for(800) + softened(word, below_db: 12.0) + quiet_for(300)))
+  expect refusal_without_pauses(original, retake) is some(:too_short(_))
+  expect pauses_ms(original, retake) is [(_, end), (start, _)]
+    and 1870 <= end <= 1930
+    and 2120 <= start <= 2180
+}
+
+test "a soft word is no pause, though the original's noise hides it" {
+  phones = line_with(quiet_for(400) + read_script("nemo") + quiet_for(400))
+  original = before_the_hiss(phones).with_level(10, 14, below_db: 18.0).with_noise(below_db: 10.0)
+  retake = in_studio(phones).with_level(10, 14, below_db: 18.0)
+  expect refusal_without_pauses(original, retake) is none
+  expect pauses_ms(original, retake) is [(_, end), (start, _)] and end <= 1530 and start >= 1950
+}
+
+test "with speech's limits for pauses, the spot is the same as without them" {
+  (original, retake) = (on_set(paused_for(500)), in_studio(paused_for(1500)))
+  expect refusal(original, retake, usual) is some(:too_long(Overrun { spot, blame: :pause, .. }))
+    and refusal_without_pauses(original, retake) == :too_long(spot)
+}
+
+test "wide pause limits don't hide a missing word" {
+  original = on_set(paused_for(500))
+  retake = in_studio(read_script("Sori mesa") + quiet_for(1500) + read_script("mora"))
+  expect refusal(original, retake, loosest) is some(:sounds_different(spot))
+    and refusal_without_pauses(original, retake) == :sounds_different(spot)
+}
+
+test "a bad sample comes first, and then no speech" {
+  (nothing, broken) = (List.filled(16_000, F32(0)), [F32(0), F32.nan()])
+  expect align_with_pauses(nothing, broken, 16_000, usual, roomy) fails :bad_sample(:retake, 1)
+  expect align_with_pauses(nothing, nothing, 16_000, usual, roomy) fails :no_speech(:original)
+}
+
+test "a refusal over the limits says what misses, and by how much" {
+  spot = Spot { start: Marker { retake: 1, original: 2 }, end: Marker { retake: 3, original: 4 } }
+  place = "at samples 1 to 3 (2 to 4 in the original)"
+  expect "{PausedRefusal.too_long(Overrun { spot, miss: 9, blame: :pause })}"
+    == "the retake is too long {place}, where the pause misses by 9 samples"
+  expect "{PausedRefusal.too_short(Overrun { spot, miss: 1, blame: :words })}"
+    == "the retake is too short {place}, where the words miss by 1 sample"
+  expect "{PausedRefusal.no_speech(:retake)}" == "there's no speech in the retake"
+}
