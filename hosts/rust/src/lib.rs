@@ -1,5 +1,8 @@
 //! The part of a dubbing editor that calls the library, and words its answer for the engineer.
-use stet_retake::{align, stet, Limits, Marker, Refusal, Spot};
+use stet_retake::{
+    align, align_with_pauses, stet, Blame, Limits, Marker, Overrun, PausedRefusal, Refusal,
+    SpanKind, Spot,
+};
 
 pub mod voice;
 pub mod wav;
@@ -12,22 +15,40 @@ pub struct Take {
 
 /// Returns a table of markers, or else the reason why there are none.
 pub fn fit(original: &Take, retake: &Take, limits: &Limits) -> Result<String, String> {
-    let rate = original.rate;
-    if retake.rate != rate {
-        return Err(format!(
-            "The original is at {rate} Hz, but the retake is at {} Hz.",
-            retake.rate
-        ));
-    }
-
+    let rate = shared_rate(original, retake)?;
     match align(&original.samples, &retake.samples, rate.into(), limits) {
-        Ok(markers) => Ok(table(&markers, rate)),
+        Ok(markers) => Ok(table(&markers, &[], rate)),
         Err(stet::Error::Failed(refusal)) => Err(advice(&refusal, rate)),
         Err(stet::Error::Call(error)) => Err(error.to_string()),
     }
 }
 
-fn table(markers: &[Marker], rate: u32) -> String {
+/// The same, where the retake's pauses have limits of their own.
+pub fn fit_with_pauses(
+    original: &Take,
+    retake: &Take,
+    limits: &Limits,
+    pause_limits: &Limits,
+) -> Result<String, String> {
+    let rate = shared_rate(original, retake)?;
+    match align_with_pauses(&original.samples, &retake.samples, rate.into(), limits, pause_limits) {
+        Ok(fit) => Ok(table(&fit.markers, &fit.spans, rate)),
+        Err(stet::Error::Failed(refusal)) => Err(advice_with_pauses(&refusal, rate)),
+        Err(stet::Error::Call(error)) => Err(error.to_string()),
+    }
+}
+
+fn shared_rate(original: &Take, retake: &Take) -> Result<u32, String> {
+    if retake.rate != original.rate {
+        return Err(format!(
+            "The original is at {} Hz, but the retake is at {} Hz.",
+            original.rate, retake.rate
+        ));
+    }
+    Ok(original.rate)
+}
+
+fn table(markers: &[Marker], spans: &[SpanKind], rate: u32) -> String {
     let mut text = String::from("  retake  original  stretch\n");
     for (i, marker) in markers.iter().enumerate() {
         text +=
@@ -35,21 +56,15 @@ fn table(markers: &[Marker], rate: u32) -> String {
         if let Some(next) = markers.get(i + 1) {
             text += &format!("  {:>6.0}%", percent(marker, next));
         }
+        if let Some(SpanKind::Pause) = spans.get(i) {
+            text += "  pause";
+        }
         text.push('\n');
     }
     text
 }
 
 fn advice(refusal: &Refusal, rate: u32) -> String {
-    let place = |spot: &Spot| {
-        format!(
-            "from {} to {} ({} to {} in the original)",
-            seconds(spot.start.retake, rate),
-            seconds(spot.end.retake, rate),
-            seconds(spot.start.original, rate),
-            seconds(spot.end.original, rate),
-        )
-    };
     // The percentage is rounded away from the limit, to one that would really hold the spot.
     let needs = |spot: &Spot, round: fn(f64) -> f64| {
         format!("It would need {}%.", round(percent(&spot.start, &spot.end)))
@@ -57,16 +72,50 @@ fn advice(refusal: &Refusal, rate: u32) -> String {
 
     match refusal {
         Refusal::TooLong(spot) => {
-            format!("The retake drags {}. {}", place(spot), needs(spot, f64::floor))
+            format!("{} {}", fault("drags", spot, rate), needs(spot, f64::floor))
         }
         Refusal::TooShort(spot) => {
-            format!("The retake rushes {}. {}", place(spot), needs(spot, f64::ceil))
+            format!("{} {}", fault("rushes", spot, rate), needs(spot, f64::ceil))
         }
-        Refusal::SoundsDifferent(spot) => format!("The retake sounds different {}.", place(spot)),
+        Refusal::SoundsDifferent(spot) => fault("sounds different", spot, rate),
         Refusal::NoSpeech(_) | Refusal::BadSample { .. } => {
             format!("Check the recording: {refusal}.")
         }
     }
+}
+
+fn advice_with_pauses(refusal: &PausedRefusal, rate: u32) -> String {
+    let misses = |verb: &str, overrun: &Overrun| {
+        let culprit = match overrun.blame {
+            Blame::Pause => "The pause misses",
+            Blame::Words => "The words miss",
+        };
+        format!(
+            "{} {culprit} by {}.",
+            fault(verb, &overrun.spot, rate),
+            seconds(overrun.miss, rate)
+        )
+    };
+
+    match refusal {
+        PausedRefusal::TooLong(overrun) => misses("drags", overrun),
+        PausedRefusal::TooShort(overrun) => misses("rushes", overrun),
+        PausedRefusal::SoundsDifferent(spot) => fault("sounds different", spot, rate),
+        PausedRefusal::NoSpeech(_) | PausedRefusal::BadSample { .. } => {
+            format!("Check the recording: {refusal}.")
+        }
+    }
+}
+
+/// Says what the retake does at a spot.
+fn fault(verb: &str, spot: &Spot, rate: u32) -> String {
+    format!(
+        "The retake {verb} from {} to {} ({} to {} in the original).",
+        seconds(spot.start.retake, rate),
+        seconds(spot.end.retake, rate),
+        seconds(spot.start.original, rate),
+        seconds(spot.end.original, rate),
+    )
 }
 
 fn seconds(samples: usize, rate: u32) -> String {

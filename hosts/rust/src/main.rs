@@ -1,15 +1,20 @@
 //! Prints the markers that fit a retake to the original, or the reason why it can't be fitted.
-use fit::{fit, voice, wav, Take};
+use fit::{fit, fit_with_pauses, voice, wav, Take};
 use std::{ffi::OsString, path::Path, process::ExitCode};
 use stet_retake::Limits;
 
-const USAGE: &str = "usage: fit SHORTEST_PERCENT LONGEST_PERCENT [ORIGINAL.wav RETAKE.wav]";
+const USAGE: &str = "usage: fit SHORTEST_PERCENT LONGEST_PERCENT [--pauses SHORTEST LONGEST] \
+                     [ORIGINAL.wav RETAKE.wav]";
 
 fn run(args: &[OsString]) -> Result<String, String> {
-    let [shortest, longest, files @ ..] = args else { return Err(USAGE.into()) };
-    let percent = |arg: &OsString| arg.to_string_lossy().parse().map_err(|_| USAGE);
-    let limits =
-        Limits { shortest_percent: percent(shortest)?, longest_percent: percent(longest)? };
+    let (limits, rest) = read_limits(args)?;
+    let (pause_limits, files) = match rest {
+        [option, rest @ ..] if option == "--pauses" => {
+            let (pause_limits, files) = read_limits(rest)?;
+            (Some(pause_limits), files)
+        }
+        files => (None, files),
+    };
     let (original, retake) = match files {
         [] => (
             voice::speak(&voice::LINE, 0.6, 180.0, 48_000),
@@ -18,7 +23,17 @@ fn run(args: &[OsString]) -> Result<String, String> {
         [original, retake] => (read_take(original.as_ref())?, read_take(retake.as_ref())?),
         _ => return Err(USAGE.into()),
     };
-    fit(&original, &retake, &limits)
+    match pause_limits {
+        Some(pause_limits) => fit_with_pauses(&original, &retake, &limits, &pause_limits),
+        None => fit(&original, &retake, &limits),
+    }
+}
+
+/// Returns the limits that the first two arguments give, and the rest of the arguments.
+fn read_limits(args: &[OsString]) -> Result<(Limits, &[OsString]), String> {
+    let [shortest, longest, rest @ ..] = args else { return Err(USAGE.into()) };
+    let percent = |arg: &OsString| arg.to_string_lossy().parse().map_err(|_| USAGE);
+    Ok((Limits { shortest_percent: percent(shortest)?, longest_percent: percent(longest)? }, rest))
 }
 
 fn read_take(path: &Path) -> Result<Take, String> {

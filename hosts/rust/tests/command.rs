@@ -65,6 +65,58 @@ fn a_retake_that_just_misses_a_limit_is_not_said_to_need_that_limit() {
     assert!(advice.ends_with("It would need 101%.\n"), "{advice}");
 }
 
+/// Saves a line that pauses for `seconds` after its third syllable.
+fn saved_with_pause(name: &str, lengths: &[f64], pitch: f64, seconds: f64) -> String {
+    let mut take = speak(lengths, 0.3, pitch, 16_000);
+    take.samples.splice(16_000..16_000, vec![0.0; (seconds * 16_000.0) as usize]);
+    saved(name, &take)
+}
+
+#[test]
+fn a_pause_has_a_row_of_its_own_with_the_option() {
+    let original = saved_with_pause("pauses", &LINE, 180.0, 0.5);
+    let retake = saved_with_pause("pauses_longer", &LINE, 205.0, 1.5);
+
+    let table = run(&["75", "130", "--pauses", "25", "400", &original, &retake]).unwrap();
+    let pauses: Vec<&str> = table.lines().filter(|row| row.ends_with("%  pause")).collect();
+    assert!(matches!(pauses[..], [row] if row.starts_with(" 1.0")), "{table}");
+
+    let advice = run(&["75", "130", &original, &retake]).unwrap_err();
+    assert!(advice.ends_with("%.\n"), "{advice}");
+}
+
+#[test]
+fn a_refusal_with_the_option_ends_with_the_blame_and_the_miss() {
+    let original = saved_with_pause("waits", &LINE, 180.0, 0.3);
+    let waiting = saved_with_pause("waits_longer", &LINE, 205.0, 2.0);
+    let lingering = saved_with_pause("waits_and_lingers", &LINGERING, 205.0, 0.6);
+
+    for (set, studio, start, end) in [
+        (&original, &waiting, "The retake drags", "original). The pause misses by 0.2"),
+        (&waiting, &original, "The retake rushes", "original). The pause misses by 0."),
+        (&original, &lingering, "The retake drags", "original). The words miss by 0.1"),
+    ] {
+        let advice = run(&["95", "105", "--pauses", "25", "400", set, studio]).unwrap_err();
+        assert!(advice.starts_with(start) && advice.contains(end), "{advice}");
+        assert!(advice.ends_with(" s.\n"), "{advice}");
+    }
+}
+
+#[test]
+fn bad_pause_limits_print_why() {
+    for (shortest, longest, why) in [
+        ("76", "400", "can't be above the shortest for speech"),
+        ("25", "129", "can't be below the longest for speech"),
+        ("0", "400", "pause_limits"),
+        ("25", "10001", "pause_limits"),
+        ("25", "wide", "usage"),
+    ] {
+        let error = run(&["75", "130", "--pauses", shortest, longest]).unwrap_err();
+        assert!(error.contains(why), "{error}");
+    }
+    assert!(run(&["75", "130", "--pauses", "25"]).unwrap_err().starts_with("usage"));
+}
+
 #[test]
 fn takes_at_different_rates_are_refused() {
     let original = saved("at_16000", &speak(&LINE, 0.6, 180.0, 16_000));

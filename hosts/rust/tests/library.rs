@@ -1,6 +1,6 @@
 //! Calls the library as an editor would.
 use fit::voice::{speak, LINE, LINGERING};
-use stet_retake::{align, stet, Limits, Marker, Refusal, Take};
+use stet_retake::{align, align_with_pauses, stet, Limits, Marker, PausedRefusal, Refusal, Take};
 
 const RATE: u32 = 48_000;
 const LIMITS: Limits = Limits { shortest_percent: 65, longest_percent: 140 };
@@ -82,6 +82,20 @@ fn impossible_limits_and_rates_are_rejected() {
     }
     for rate in [0, 7999, 768_001] {
         assert!(matches!(align(&original(), &retake(), rate, &LIMITS), Err(stet::Error::Call(_))));
+    }
+}
+
+#[test]
+fn pause_limits_have_to_be_as_wide_as_those_of_speech_whatever_the_takes() {
+    let answer = |(shortest_percent, longest_percent)| {
+        let pause_limits = Limits { shortest_percent, longest_percent };
+        align_with_pauses(&[], &[], RATE.into(), &LIMITS, &pause_limits)
+    };
+    for bad in [(66, 400), (25, 139), (0, 400), (25, 10_001)] {
+        assert!(matches!(answer(bad), Err(stet::Error::Call(_))));
+    }
+    for good in [(65, 140), (1, 10_000)] {
+        assert!(matches!(answer(good), Err(stet::Error::Failed(PausedRefusal::NoSpeech(_)))));
     }
 }
 
