@@ -1,6 +1,6 @@
 // Aligns two synthesized takes, and compares the answer with what's known of them.
 
-import /retake { Limits, Marker, Spot, Take, align }
+import /retake { Limits, Marker, Refusal, Spot, Take, align }
 import ./staging { heard_at }
 import ./voice { Phone, Recording }
 
@@ -31,19 +31,27 @@ pub type Outcome =
 
 pub fn Takes.outcome(self) -> Outcome {
   markers = align(@original.samples, @retake.samples, @original.rate, usual) catch why {
-    return match (@truth, @which, why) {
-      (:fits, _, _) => :wrong
-      (:drags(fault), :retake, :too_long(spot))
-        | (:drags(fault), :original, :too_short(spot))
-        | (:shifts(fault), _, :too_long(spot) | :too_short(spot))
-        | (:extra(fault), _, :sounds_different(spot)) =>
-          graded(@gap_ms(@which, spot, fault), most_ms: 0)
-      (:differs(fault), _, :sounds_different(spot)) =>
-        graded(min(@gap_ms(:original, spot, fault), @gap_ms(:retake, spot, fault)), most_ms: 0)
-      else => :misnamed
-    }
+    return @refusal_outcome(why)
   }
 
+  @markers_outcome(markers)
+}
+
+pub fn Takes.refusal_outcome(self, why: Refusal) -> Outcome {
+  match (@truth, @which, why) {
+    (:fits, _, _) => :wrong
+    (:drags(fault), :retake, :too_long(spot))
+      | (:drags(fault), :original, :too_short(spot))
+      | (:shifts(fault), _, :too_long(spot) | :too_short(spot))
+      | (:extra(fault), _, :sounds_different(spot)) =>
+        graded(@gap_ms(@which, spot, fault), most_ms: 0)
+    (:differs(fault), _, :sounds_different(spot)) =>
+      graded(min(@gap_ms(:original, spot, fault), @gap_ms(:retake, spot, fault)), most_ms: 0)
+    else => :misnamed
+  }
+}
+
+pub fn Takes.markers_outcome(self, markers: [Marker]) -> Outcome {
   if @truth is :fits {
     graded(misses_ms(markers, @original, @retake).max() else 0, most_ms: 40)
   } else {

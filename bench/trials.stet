@@ -356,7 +356,7 @@ fn drawn_script(trial: Trial, end: LineEnd, edit rng: random.Rng) -> Script {
 }
 
 // A word that lasts 300 ms or more, however the pace wanders.
-fn full_word(edit rng: random.Rng) -> List<Phone> {
+pub fn full_word(edit rng: random.Rng) -> List<Phone> {
   loop {
     syllables = rng.between(1, 3)
     word = natural_word(edit rng, syllables)
@@ -387,12 +387,12 @@ fn clipped_word(edit rng: random.Rng) -> List<Phone> {
 }
 
 // A clipped word, or one of one or two syllables.
-fn lone_word(edit rng: random.Rng) -> List<Phone> {
+pub fn lone_word(edit rng: random.Rng) -> List<Phone> {
   syllables = rng.below(3)
   if syllables == 0 { clipped_word(edit rng) } else { natural_word(edit rng, syllables) }
 }
 
-fn drawn_out(word: [Phone], edit rng: random.Rng) -> List<Phone> {
+pub fn drawn_out(word: [Phone], edit rng: random.Rng) -> List<Phone> {
   if rng.chance(0.5) { return paced(word, 0, word.size, percent: 250) }
 
   vowel = word.find_last_where(phone => phone.is_vowel()) else panic("a word has a vowel")

@@ -219,6 +219,25 @@ pub fn Recording.middles_of_sounds(self) -> List<Int> {
   middles
 }
 
+// The samples `start..end`, which hold no speech. The sound after them is part of that `phone`.
+pub data Quiet { start: Int, end: Int, phone: Int }
+
+// Returns the quiet inside the line: its pauses, and the closures of the stops that have no voice.
+pub fn Recording.quiet_stretches(self) -> List<Quiet> {
+  var found = List<Quiet>(), start: Int? = none
+  for i, phone in @phones {
+    if phone.letter == ' ' { continue }
+
+    (sound, from, to) = (sound_of(phone.letter), @boundaries[i], @boundaries[i + 1])
+    closed = if sound.voice > 0.0 { 0.0 } else { sound.closed * F64(to - from) }
+    end = from + (closed.to_int() else panic("a length is finite"))
+    if start is some(at) and at < end { found.push(Quiet { start: at, end, phone: i }) }
+    start = to
+  }
+
+  found
+}
+
 pub fn Recording.amplified(take self, gain: F32) -> Recording {
   for edit sample in @samples { sample *= gain }
   self
