@@ -191,7 +191,7 @@ export fn align_with_pauses(
   leeway = Leeway {
     speech: limits,
     pause: pause_limits,
-    pauses: pauses_in(retake, heard.landmarks, rate),
+    pauses: pauses_in(retake, heard.landmarks, heard.erased, rate),
   }
 
   fit_heard(heard, original.size, rate, leeway) catch misfit {
@@ -222,7 +222,8 @@ fn fit_heard(heard: Heard, original_size: Size, rate: SampleRate, leeway: Leeway
 }
 
 // The moments where two takes of the same words agree, and the pauses that they don't agree on.
-data Heard { landmarks: List<Landmark>, pauses: List<Spot> }
+// `erased` says which of the retake's frames were left out as stray sounds.
+data Heard { landmarks: List<Landmark>, pauses: List<Spot>, erased: List<Bool> }
 
 // Compares the takes by their sound alone, with no regard for the limits.
 fn hear(original: [F32], retake: [F32], rate: SampleRate) -> Heard fails Refusal {
@@ -259,7 +260,7 @@ fn hear(original: [F32], retake: [F32], rate: SampleRate) -> Heard fails Refusal
   landmarks = matched.landmarks()
   if landmarks.size < 2 { fail :sounds_different(matched.worst_mismatch().spot) }
 
-  Heard { landmarks, pauses: matched.pause_spots() }
+  Heard { landmarks, pauses: matched.pause_spots(), erased: matched.erased() }
 }
 
 // Whether a spot runs backward in neither take, and lies inside both.

@@ -161,7 +161,8 @@ fn drawn_lengths(trial: PauseTrial, longer: Take, edit rng: random.Rng) -> (Int,
   short = rng.between(if trial is :strays | :sigh { 500 } else { 200 }, 1000)
   long = match trial {
     :too_far_off => short * rng.between(8, 10)
-    :retake_only => return (0, short)
+    // With none at all, the end of the word before would be judged by the start of the next.
+    :retake_only => return (1, short)
     :original_only => return (short + 100, 0)
     :brief => return (max(rng.between(0, 800), 200), max(rng.between(50, 200), 100))
     :borderline => return if longer is :original { (149, 149) } else { (200, 200) }

@@ -18,6 +18,8 @@ pub data Frame {
   is_idle: Bool = false,
   // How surely it's speech, from 0 to 1, however few bands it reaches. Only clear takes show that.
   presence: F32 = 0.0,
+  // Whether it's digital silence, as it is where a stray sound was.
+  is_erased: Bool = false,
 }
 
 // Where a frame lies. The edges of a pause are the frames whose change spans its start or its end.
@@ -135,14 +137,21 @@ pub fn frames(
     after = levels.get(at + change_reach) else silence
     var change = silence
     for band in 0..band_count { change[band] = after[band] - before[band] }
-    excess = max(math.sum(spectra[at]) - noise, 0.0)
+    total = math.sum(spectra[at])
+    excess = max(total - noise, 0.0)
     presence = if are_clear {
       presence_of((excess + own.unheard_hum(spectra[at])) / peak)
     } else {
       0.0
     }
 
-    Frame { levels: levels[at], change, power: F32(excess / peak), presence }
+    Frame {
+      levels: levels[at],
+      change,
+      power: F32(excess / peak),
+      presence,
+      is_erased: total == 0.0,
+    }
   })
 
   mark_pauses(edit heard)

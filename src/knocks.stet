@@ -43,21 +43,25 @@ pub fn without_knocks(
 ) -> List<Spectrum> {
   claim result.size == old spectra.size
 
-  powers = spectra.map(spectrum => math.sum(spectrum))
-  background = background_of(powers)
-  for at in peaks_in(powers, least_contrast * background, rate) {
-    if knock_at(at, powers, background, samples, rate) is some(knock) {
-      room = spectra[..knock.start].last_items(in_frames(least_quiet_ms, rate))
-        .filter(spectrum => math.sum(spectrum) <= room_spread * background)
-      fill(edit spectra[knock.start..knock.end], room)
-    }
+  background = background_of(spectra.map(spectrum => math.sum(spectrum)))
+  for knock in knocks_in(spectra, samples, rate) {
+    room = spectra[..knock.start].last_items(in_frames(least_quiet_ms, rate))
+      .filter(spectrum => math.sum(spectrum) <= room_spread * background)
+    fill(edit spectra[knock.start..knock.end], room)
   }
 
   spectra
 }
 
 // The frames `start..end`.
-data Knock { start: Size, end: Size }
+pub data Knock { start: Size, end: Size }
+
+pub fn knocks_in(spectra: [Spectrum], samples: [F32], rate: SampleRate) -> List<Knock> {
+  powers = spectra.map(spectrum => math.sum(spectrum))
+  background = background_of(powers)
+  peaks_in(powers, least_contrast * background, rate)
+    .filter_map(at => knock_at(at, powers, background, samples, rate))
+}
 
 // Returns the knock whose loudest frame is `at`, if it's one.
 fn knock_at(at: Size, powers: [F64], background: F64, samples: [F32], rate: SampleRate) -> Knock? {

@@ -1,9 +1,12 @@
 // Measures each frame of a take against the mean power of its line.
 
-import math
 import ./breaths { frame_powers }
 import ./sounds { runs_of }
 import ./spectrum { SampleRate }
+
+// A breath has at most this share of the line's mean power, which is between 24 dB down and the
+// 20 dB of a word that mustn't be lost.
+pub const loudest_breath = 0.0056
 
 // The frames `start..end`.
 pub data Stretch { start: Size, end: Size }
@@ -15,10 +18,14 @@ pub fn stretches_of(flags: [Bool]) -> List<Stretch> {
   runs_of(flags).map(((start, end)) => Stretch { start, end })
 }
 
-// Each frame's power, as a share of the line's mean. It's measured on the samples, since the bands
-// miss several decibels of a dark sound.
-pub fn line_shares(samples: [F32], line: Stretch, rate: SampleRate) -> List<F64> {
+// Each frame's power, as a share of the line's mean without its stray sounds. It's measured on the
+// samples, since the bands miss several decibels of a dark sound.
+pub fn line_shares(samples: [F32], line: Stretch, is_stray: [Bool], rate: SampleRate) -> List<F64> {
   powers = frame_powers(samples, rate)
-  mean = math.sum(powers[line.start..line.end]) / F64(line.size())
+  var mean = 0.0
+  for at in line.start..line.end {
+    if not is_stray[at] { mean += powers[at] / F64(line.size()) }
+  }
+
   powers.map(power => power / mean)
 }

@@ -196,6 +196,11 @@ fn are_audible(retake: Frame, original: Frame) -> Bool {
     or (loudness >= faintest_loudness and power >= least_power)
 }
 
+// Says which of the retake's own frames were erased.
+pub fn Matching.erased(self) -> List<Bool> {
+  @retake[1..@retake.size - 1].map(frame => frame.is_erased)
+}
+
 // Returns each pause that only one take has, or that one holds for longer.
 pub fn Matching.pause_spots(self) -> List<Spot> {
   @uneven_pauses().map(((before, after)) => Spot { start: @moments(before), end: @moments(after) })

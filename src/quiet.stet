@@ -5,7 +5,8 @@
 import math
 import ./breaths { consonant_frames, word_share }
 import ./features { speech_range }
-import ./loudness { Stretch, line_shares, stretches_of }
+import ./ignored { Measured }
+import ./loudness { Stretch, loudest_breath, stretches_of }
 import ./sounds { in_frames, least_quiet_ms }
 import ./spectrum { SampleRate, Spectrum, band_count, hop_size }
 
@@ -23,9 +24,7 @@ const noise_spread = 2.0
 const stop_db_per_ms = 0.45
 const stop_fall = 300.0
 
-// A breath has at most this share of the line's mean power, which is between 24 dB down and the
-// 20 dB of a word that mustn't be lost. Its edges don't count.
-const loudest_breath = 0.0056
+// A breath's level doesn't count its edges, which have less than this share.
 const edge_share = 0.0001
 
 // A frame's power in each group of bands, as a share of the line's mean power.
@@ -34,16 +33,11 @@ type Groups = [F64; band_count / group_size]
 // One frame. Its `share` of the line's mean power is measured on the samples.
 data Moment { share: F64, groups: Groups, is_sound: Bool = true, is_word: Bool = false }
 
-// Returns the stretches of a take's frames that hold no speech. Its `line` sets the level.
-pub fn quiet_in(
-  samples: [F32],
-  spectra: [Spectrum],
-  line: Stretch,
-  rate: SampleRate,
-) -> List<Stretch> {
+// Returns the stretches of the retake's frames that hold no speech.
+pub fn quiet_in(retake: Measured, rate: SampleRate) -> List<Stretch> {
+  Measured { spectra, shares, line } = retake
   range = speech_range(spectra) else return []
   line_power = spectra[line.start..line.end].sum(spectrum => math.sum(spectrum)) / F64(line.size())
-  shares = line_shares(samples, line, rate)
   var moments = List.filled_by(spectra.size, at => Moment {
     share: shares[at],
     groups: grouped(spectra[at], line_power),
@@ -89,10 +83,11 @@ fn mark_noise(edit gap: [Moment], room: Groups) {
 
 // A gap shows its own noise best, unless it's too brief or a breath fills it.
 fn noise_in(gap: [Moment], room: Groups) -> Groups {
-  lowest = gap.map(moment => moment.power()).min() else panic("a gap isn't empty")
+  recorded = gap.filter(moment => moment.power() > 0.0)
+  lowest = recorded.map(moment => moment.power()).min() else return room
   if lowest > noise_spread * math.sum(room) { return room }
 
-  mean_of(gap.filter(moment => moment.power() <= noise_spread * lowest))
+  mean_of(recorded.filter(moment => moment.power() <= noise_spread * lowest))
 }
 
 fn mean_of(moments: [Moment]) -> Groups {

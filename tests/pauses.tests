@@ -1,7 +1,10 @@
 // The call that gives pauses limits of their own.
 
 import /bench/judging { misses_ms, usual }
-import /bench/voice { Delivery, Phone, Recording, paced, read_script, softened, speak }
+import /bench/voice {
+  Delivery, Phone, Recording, dulled, dying_away, paced, read_script, resonating, softened, speak,
+  tone, white_noise,
+}
 import /retake {
   Fit, Limits, Marker, Overrun, PausedRefusal, Refusal, Spot, align, align_with_pauses,
 }
@@ -100,6 +103,24 @@ test "where only the original pauses, speech's limits apply, and the pause is bl
       is some(:too_short(Overrun { spot, blame: :pause, .. }))
     and spot.start.original <= 16 * 1650
     and spot.end.original >= 16 * 2170
+}
+
+test "a knock and a breath count as quiet" {
+  knock = dying_away(dulled(white_noise(16 * 300, seed: 3), above_hz: 1500.0))
+  breath = resonating(white_noise(16 * 350, seed: 4), [500.0, 1500.0, 2500.0])
+  (original, bare) = (on_set(paused_for(500)), in_studio(paused_for(1500)))
+  retake = bare
+    .with_sound(knock, at: 16 * 1360, below_db: 5.0)
+    .with_sound(breath, at: 16 * 2060, below_db: 24.0)
+  expect pauses_ms(original, retake) == pauses_ms(original, bare)
+}
+
+test "so does a short sound that only the retake has, however loud it is" {
+  grunt = speak([Phone { letter: 'e', ms: 100 }], Delivery { seed: 3, lead_ms: 0, tail_ms: 0 })
+  sound = each(white_noise(16 * 100, seed: 3), tone(16 * 100, hz: 1000.0), grunt.samples)
+  (original, bare) = (on_set(paused_for(500)), in_studio(paused_for(1500)))
+  retake = bare.with_sound(sound, at: 16 * each(1310, 2310), below_db: each(-40.0, 0.0, 18.0))
+  expect pauses_ms(original, retake) == pauses_ms(original, bare)
 }
 
 test "a word splits a pause in two" {
