@@ -17,9 +17,9 @@ pub table PauseTrial | limits: Limits {
   strays             | roomy
   // The same, with a breath of any color there. Many run on from a word, or into one.
   sigh               | roomy
-  // The same, and the word on one side of the pause is 12 to 19 dB below the line.
+  // The same, and the word on one side of the pause is up to about 19 dB below the line.
   soft_beside        | roomy
-  // The same, and such a word splits the pause in two.
+  // The same, and a word that's 12 to 19 dB below the line splits the pause in two.
   soft_inside        | roomy
   // One take lingers on a word beside such a pause, or holds a consonant there.
   lingering          | loosest
@@ -101,7 +101,13 @@ pub fn drawn_pauses(
   })
 
   match trial {
-    :soft_beside | :soft_inside => {
+    // Its first phone may have the tail of a louder word, so its level is drawn and not set.
+    :soft_beside => if max(original.below_line_db(from + 1, to), retake.below_line_db(from + 1, to))
+        > 18.0 {
+      // allow(may-not-terminate): most draws are loud enough.
+      return drawn_pauses(trial, location, studio, seed + 1_000_000)
+    }
+    :soft_inside => {
       below_db = F64(min(rng.between(12, 22), 19))
       original = original.with_level(from, to, below_db)
       retake = retake.with_level(from, to, below_db)
@@ -143,7 +149,7 @@ fn drawn_word(
   edit rng: random.Rng,
 ) -> (List<Phone>, List<Phone>) {
   word = match trial {
-    :soft_beside => softened(full_word(edit rng), below_db: 16.0)
+    :soft_beside => softened(full_word(edit rng), below_db: F64(rng.between(14, 22)))
     :soft_inside => softened(lone_word(edit rng), below_db: 16.0)
     else => natural_word(edit rng, syllables: 2)
   }

@@ -1,6 +1,6 @@
 test "on a quiet set, each pause is one span that holds only quiet, or else it's blamed" {
   set_time_limit(120s)
-  trial = each(PauseTrial.well_off, :too_far_off, :retake_only, :brief, :borderline)
+  trial = each(PauseTrial.well_off, :strays, :too_far_off, :retake_only, :brief, :borderline)
   expect drawn_pauses(trial, :quiet_set, :silent, seed: each(0..12)).finding()
     == Finding { outcome: :right }
 }

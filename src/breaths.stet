@@ -16,7 +16,7 @@ const faintest_share = 0.0001
 // No frame of a breath has the first of these shares. What runs on from a word, and has more than
 // the second, belongs to the word.
 pub const word_share = 0.06
-const consonant_share = 0.007
+pub const consonant_share = 0.007
 
 // The line runs from the first sound that has this share of its words' mean power to the last. Its
 // noise is measured that far, and this much further.

@@ -1,9 +1,10 @@
 // Says which of the retake's sounds count as quiet, though they're louder than a breath.
 
 import math
+import ./breaths { consonant_share }
 import ./knocks { knocks_in }
 import ./loudness { Stretch, line_shares, loudest_breath, stretches_of }
-import ./sounds { echo_share, in_frames, longest_short_ms }
+import ./sounds { echo_share, in_frames, least_quiet_ms, longest_short_ms }
 import ./spectrum { SampleRate, Spectrum, erase, spectra }
 
 // A take's frames, and each one's share of the mean power of its `line`.
@@ -23,9 +24,10 @@ pub fn without_ignored(
   for knock in ignored { is_stray[knock.start..knock.end].fill(true) }
 
   var shares = line_shares(samples, line, is_stray, rate)
+  is_spoken = List.filled_by(shares.size, at => shares[at] >= consonant_share and not is_stray[at])
   ignored += stretches_of(
     List.filled_by(heard.size, at => erased[at] and math.sum(heard[at]) > 0.0)
-  ).filter(sound => is_short(shares[sound.start..sound.end], rate))
+  ).filter(sound => is_short(held_part(sound, shares), shares, is_spoken, rate))
   for sound in ignored {
     erase(edit heard[sound.start..sound.end])
     shares[sound.start..sound.end].fill(0.0)
@@ -34,10 +36,20 @@ pub fn without_ignored(
   Measured { spectra: heard, shares, line }
 }
 
-// Whether a sound is short, not counting its echo, and louder than a breath.
-fn is_short(shares: [F64], rate: SampleRate) -> Bool {
-  peak = shares.max() else panic("a sound isn't empty")
-  held = shares.filter(share => share >= echo_share * peak)
-  held.size <= in_frames(longest_short_ms, rate)
-    and math.sum(held) > loudest_breath * F64(held.size)
+// A sound without its edges and its echo.
+fn held_part(sound: Stretch, shares: [F64]) -> Stretch {
+  own = shares[sound.start..sound.end]
+  least = echo_share * (own.max() else panic("a sound isn't empty"))
+  first = own.find_where(share => share >= least) else return sound
+  last = own.find_last_where(share => share >= least) else first
+  Stretch { start: sound.start + first, end: sound.start + last + 1 }
+}
+
+// Whether a sound is short, louder than a breath, and apart from the words, as a consonant isn't.
+fn is_short(sound: Stretch, shares: [F64], is_spoken: [Bool], rate: SampleRate) -> Bool {
+  reach = in_frames(least_quiet_ms, rate)
+  sound.size() <= in_frames(longest_short_ms, rate)
+    and math.sum(shares[sound.start..sound.end]) > loudest_breath * F64(sound.size())
+    and not is_spoken[..sound.start].last_items(reach).has(true)
+    and not is_spoken[sound.end..].first_items(reach).has(true)
 }

@@ -4,17 +4,17 @@
 
 import math
 import ./breaths { consonant_frames, word_share }
+import ./consonants { Groups, consonant_in, grouped, mean_of }
 import ./features { speech_range }
 import ./ignored { Measured }
 import ./loudness { Stretch, loudest_breath, stretches_of }
 import ./sounds { in_frames, least_quiet_ms }
-import ./spectrum { SampleRate, Spectrum, band_count, hop_size }
+import ./spectrum { SampleRate, hop_size }
 
-// A sound has this share of the line's mean power, which is 70 dB down, in some group of bands. It
-// also has this many times the noise there. One band's noise flickers too much to tell.
-const faintest_share = 0.000_000_1
+// A sound has this share of the line's mean power, which is 80 dB down, in some group of bands. It
+// also has this many times the noise there.
+const faintest_share = 0.000_000_01
 const noise_margin = 3.0
-const group_size = 4
 
 // The noise in a gap is in the frames that have no more than this many times its quietest.
 const noise_spread = 2.0
@@ -27,8 +27,14 @@ const stop_fall = 300.0
 // A breath's level doesn't count its edges, which have less than this share.
 const edge_share = 0.0001
 
-// A frame's power in each group of bands, as a share of the line's mean power.
-type Groups = [F64; band_count / group_size]
+// A word's level is its loudest frame within this time. A sound beside it that has this share of
+// that is a weak syllable, even if it's as soft as a breath.
+const word_ms = 400
+const syllable_share = 0.03
+
+// A sound beside a word is its consonant, unless it goes on for this many frames beyond the reach
+// of one.
+const least_breath_frames = 3
 
 // One frame. Its `share` of the line's mean power is measured on the samples.
 data Moment { share: F64, groups: Groups, is_sound: Bool = true, is_word: Bool = false }
@@ -53,20 +59,16 @@ pub fn quiet_in(retake: Measured, rate: SampleRate) -> List<Stretch> {
   soft = stretches_of(moments.map(moment => moment.is_sound and not moment.is_word))
     .filter_map(sound => soft_part(edit moments, sound))
 
+  for sound in soft + soft.reversed() { mark_weak_syllable(edit moments, sound, rate) }
+
   var is_quiet = moments.map(moment => not moment.is_sound)
   for sound in soft {
-    if breath_in(moments, sound, rate) is some(breath) {
+    if not moments[sound.start].is_word and breath_in(moments, sound, rate) is some(breath) {
       is_quiet[breath.start..breath.end].fill(true)
     }
   }
 
   stretches_of(is_quiet)
-}
-
-fn grouped(spectrum: Spectrum, line_power: F64) -> Groups {
-  var groups: Groups = [0.0; band_count / group_size]
-  for band, power in spectrum { groups[band / group_size] += power / line_power }
-  groups
 }
 
 fn Moment.power(self) -> F64 { math.sum(@groups) }
@@ -87,16 +89,9 @@ fn noise_in(gap: [Moment], room: Groups) -> Groups {
   lowest = recorded.map(moment => moment.power()).min() else return room
   if lowest > noise_spread * math.sum(room) { return room }
 
-  mean_of(recorded.filter(moment => moment.power() <= noise_spread * lowest))
-}
-
-fn mean_of(moments: [Moment]) -> Groups {
-  var mean: Groups = [0.0; band_count / group_size]
-  for moment in moments {
-    for group, power in moment.groups { mean[group] += power / F64(moments.size) }
-  }
-
-  mean
+  mean_of(
+    recorded.filter(moment => moment.power() <= noise_spread * lowest).map(moment => moment.groups)
+  )
 }
 
 // Marks the frames in which a sound that has stopped only dies away.
@@ -124,8 +119,8 @@ fn soft_part(edit moments: [Moment], sound: Stretch) -> Stretch? {
       0
     }
 
-  body = shares[first..past].filter(share => share >= edge_share)
-  is_soft = first < past and math.sum(body) <= loudest_breath * F64(body.size)
+  is_soft =
+    first < past and level_of(moments[sound.start + first..sound.start + past]) <= loudest_breath
   for at, edit moment in moments[sound.start..sound.end] {
     moment.is_word = not (is_soft and first <= at < past)
   }
@@ -137,10 +132,55 @@ fn soft_part(edit moments: [Moment], sound: Stretch) -> Stretch? {
   }
 }
 
-// Returns the part of a soft sound that's a breath. What's near a word may be its consonant.
+// A sound's mean share, without its edges. It's 0 if it has nothing else.
+fn level_of(sound: [Moment]) -> F64 {
+  body = sound.map(moment => moment.share).filter(share => share >= edge_share)
+  math.sum(body) / F64(max(body.size, 1))
+}
+
+// A word that's `apart` frames from a sound, and its greatest share.
+data Neighbor { apart: Size, peak: F64 }
+
+// Returns the words before and after a sound, if they're near enough for it to be part of them.
+fn neighbors_of(moments: [Moment], sound: Stretch, rate: SampleRate) -> (Neighbor?, Neighbor?) {
+  around = in_frames(least_quiet_ms + word_ms, rate)
+  (
+    neighbor_in(moments[..sound.start].last_items(around).reversed(), rate),
+    neighbor_in(moments[sound.end..].first_items(around), rate),
+  )
+}
+
+// The frames are listed away from the sound.
+fn neighbor_in(beside: [Moment], rate: SampleRate) -> Neighbor? {
+  apart =
+    try beside.first_items(in_frames(least_quiet_ms, rate)).find_where(moment => moment.is_word)
+  word = beside[apart..].first_items(in_frames(word_ms, rate))
+  Neighbor { apart, peak: try word.map(moment => moment.share).max() }
+}
+
+fn mark_weak_syllable(edit moments: [Moment], sound: Stretch, rate: SampleRate) {
+  level = level_of(moments[sound.start..sound.end])
+  (before, after) = neighbors_of(moments, sound, rate)
+  if [before, after].any(near => near is some(word) and level >= syllable_share * word.peak) {
+    for edit moment in moments[sound.start..sound.end] { moment.is_word = true }
+  }
+}
+
+// Returns the part of a soft sound that's a breath, and no consonant of the words beside it.
 fn breath_in(moments: [Moment], sound: Stretch, rate: SampleRate) -> Stretch? {
+  (before, after) = neighbors_of(moments, sound, rate)
+  frames = moments[sound.start..sound.end].map(moment => moment.groups)
+  start = sound.start + try frames_of_word(before, frames, rate)
+  end = sound.end - try frames_of_word(after, frames.reversed(), rate)
+  if start < end { Stretch { start, end } } else { none }
+}
+
+// How many frames of a sound belong to a word, or none if they all do. They're listed away from it.
+fn frames_of_word(neighbor: Neighbor?, frames: [Groups], rate: SampleRate) -> Size? {
+  word = neighbor else return 0
   reach = in_frames(least_quiet_ms, rate)
-  is_near = moments[..sound.start].last_items(reach).any(moment => moment.is_word)
-    or moments[sound.end..].first_items(reach).any(moment => moment.is_word)
-  if is_near { none } else { sound }
+  near = reach - word.apart
+  if frames.size < max(near + least_breath_frames, reach) { return none }
+
+  consonant_in(frames, near, touches: word.apart == 0)
 }

@@ -123,6 +123,39 @@ test "so does a short sound that only the retake has, however loud it is" {
   expect pauses_ms(original, retake) == pauses_ms(original, bare)
 }
 
+// The paused line in the studio, where its second sentence starts with `word`. That's at 2.610 s.
+fn resuming_with(word: Str) -> List<Phone> {
+  read_script("Sori mesa") + quiet_for(1500) + read_script(word)
+}
+
+test "a pause keeps out of a word's first consonant, however soft it is, and takes in a closure" {
+  (word, start_ms) = each(("hola", 2610), ("fola", 2610), ("bola", 2610), ("pola", 2668))
+  phones = resuming_with(word)
+  expect pauses_ms(on_set(phones), in_studio(phones)) is [(_, end)]
+    and start_ms - 40 <= end <= start_ms + 20
+}
+
+test "a pause keeps out of a word's last consonant" {
+  phones =
+    read_script("Sori mesa{each("f", "p", "k", "d", "m")}") + quiet_for(600) + read_script("lunis")
+  expect pauses_ms(on_set(phones), in_studio(phones)) is [(start, _)] and 1180 <= start <= 1240
+}
+
+test "a breath that runs into a word is quiet up to the word's first consonant" {
+  phones = resuming_with(each("ola", "lola", "hola", "fola", "bola"))
+  breath = resonating(white_noise(16 * 350, seed: 4), [500.0, 1500.0, 2500.0])
+  retake = in_studio(phones).with_sound(breath, at: 16 * 2260, below_db: 24.0)
+  expect pauses_ms(on_set(phones), retake) is [(_, end)] and 2570 <= end <= 2630
+}
+
+test "a soft word's weakest syllable is no breath" {
+  phones = line_with(quiet_for(400) + read_script("tapiti") + quiet_for(400))
+  original = before_the_hiss(phones).with_level(10, 16, below_db: 19.0).with_noise(below_db: 30.0)
+  expect pauses_ms(original, in_studio(phones).with_level(10, 16, below_db: 19.0))
+      is [_, (start, _)]
+    and 2180 <= start <= 2240
+}
+
 test "a word splits a pause in two" {
   word = read_script("la")
   original = on_set(line_with(quiet_for(300) + word + quiet_for(700)))
