@@ -191,7 +191,7 @@ export fn align_with_pauses(
   leeway = Leeway {
     speech: limits,
     pause: pause_limits,
-    pauses: pauses_in(retake, heard.landmarks, heard.erased, rate),
+    pauses: pauses_in(original, retake, heard.landmarks, heard.erased, rate),
   }
 
   fit_heard(heard, original.size, rate, leeway) catch misfit {

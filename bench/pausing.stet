@@ -19,7 +19,7 @@ pub table PauseTrial | limits: Limits {
   sigh               | roomy
   // The same, and the word on one side of the pause is up to about 19 dB below the line.
   soft_beside        | roomy
-  // The same, and a word that's 12 to 19 dB below the line splits the pause in two.
+  // The same, and a word that's up to 19 dB below the line splits the pause in two.
   soft_inside        | roomy
   // One take lingers on a word beside such a pause, or holds a consonant there.
   lingering          | loosest
@@ -108,7 +108,7 @@ pub fn drawn_pauses(
       return drawn_pauses(trial, location, studio, seed + 1_000_000)
     }
     :soft_inside => {
-      below_db = F64(min(rng.between(12, 22), 19))
+      below_db = F64(min(rng.between(0, 30), 19))
       original = original.with_level(from, to, below_db)
       retake = retake.with_level(from, to, below_db)
     }

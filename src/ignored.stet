@@ -1,11 +1,14 @@
 // Says which of the retake's sounds count as quiet, though they're louder than a breath.
 
 import math
-import ./breaths { consonant_share }
+import ./breaths { consonant_share, frame_powers }
+import ./counterpart { Counterpart }
 import ./knocks { knocks_in }
 import ./loudness { Stretch, line_shares, loudest_breath, stretches_of }
 import ./sounds { echo_share, in_frames, least_quiet_ms, longest_short_ms }
 import ./spectrum { SampleRate, Spectrum, erase, spectra }
+import ./strays { shortest_word_ms }
+import ./timbre { is_tone, is_voiced }
 
 // A take's frames, and each one's share of the mean power of its `line`.
 pub data Measured { spectra: List<Spectrum>, shares: List<F64>, line: Stretch }
@@ -16,6 +19,7 @@ pub fn without_ignored(
   samples: [F32],
   line: Stretch,
   erased: [Bool],
+  original: Counterpart,
   rate: SampleRate,
 ) -> Measured {
   var heard = spectra(samples, rate), is_stray = copy erased
@@ -23,11 +27,21 @@ pub fn without_ignored(
     knocks_in(heard, samples, rate).map(knock => Stretch { start: knock.start, end: knock.end })
   for knock in ignored { is_stray[knock.start..knock.end].fill(true) }
 
-  var shares = line_shares(samples, line, is_stray, rate)
+  var shares = line_shares(frame_powers(samples, rate), line, is_stray)
   is_spoken = List.filled_by(shares.size, at => shares[at] >= consonant_share and not is_stray[at])
-  ignored += stretches_of(
+  for sound in stretches_of(
     List.filled_by(heard.size, at => erased[at] and math.sum(heard[at]) > 0.0)
-  ).filter(sound => is_short(held_part(sound, shares), shares, is_spoken, rate))
+  ) {
+    held = held_part(sound, shares)
+    level = math.sum(shares[held.start..held.end]) / F64(held.size())
+    if level <= loudest_breath or not is_short(held, is_spoken, rate) { continue }
+
+    // Matching also erases a word that it can't find in the original's noise.
+    if not (could_be_word(heard[held.start..held.end], rate) and original.may_say(held, level)) {
+      ignored.push(sound)
+    }
+  }
+
   for sound in ignored {
     erase(edit heard[sound.start..sound.end])
     shares[sound.start..sound.end].fill(0.0)
@@ -45,11 +59,14 @@ fn held_part(sound: Stretch, shares: [F64]) -> Stretch {
   Stretch { start: sound.start + first, end: sound.start + last + 1 }
 }
 
-// Whether a sound is short, louder than a breath, and apart from the words, as a consonant isn't.
-fn is_short(sound: Stretch, shares: [F64], is_spoken: [Bool], rate: SampleRate) -> Bool {
+// Whether a sound is short, and apart from the words, as a consonant isn't.
+fn is_short(sound: Stretch, is_spoken: [Bool], rate: SampleRate) -> Bool {
   reach = in_frames(least_quiet_ms, rate)
   sound.size() <= in_frames(longest_short_ms, rate)
-    and math.sum(shares[sound.start..sound.end]) > loudest_breath * F64(sound.size())
     and not is_spoken[..sound.start].last_items(reach).has(true)
     and not is_spoken[sound.end..].first_items(reach).has(true)
+}
+
+fn could_be_word(sound: [Spectrum], rate: SampleRate) -> Bool {
+  sound.size >= in_frames(shortest_word_ms, rate) and is_voiced(sound) and not is_tone(sound)
 }

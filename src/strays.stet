@@ -15,7 +15,7 @@ import ./twins { Candidate, twins }
 const full_word_ms = 300
 
 // A briefer sound than this is a click, even if both takes have one.
-const shortest_word_ms = 60
+pub const shortest_word_ms = 60
 
 // The ends of two lines are compared over this many frames, which is about four syllables.
 const compared_frames = 80

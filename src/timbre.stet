@@ -49,8 +49,14 @@ fn Timbre.distance(self, other: Timbre) -> F64 {
   moved
 }
 
-pub fn Timbre.is_tone(self) -> Bool {
-  powers = @shares.map(share => share * share)
+pub fn Timbre.is_tone(self) -> Bool { has_one_pitch(@shares.map(share => share * share)) }
+
+// The same for some frames that stand well above the take's noise.
+pub fn is_tone(spectra: [Spectrum]) -> Bool {
+  has_one_pitch(List.filled_by(band_count, band => spectra.sum(spectrum => spectrum[band])))
+}
+
+fn has_one_pitch(powers: [F64]) -> Bool {
   total = math.sum(powers)
   powers[0] <= tone_bass * total
     and any band in 1..band_count { powers[band - 1] + powers[band] >= tone_share * total }

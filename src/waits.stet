@@ -1,6 +1,7 @@
 // Decides which of the retake's quiet stretches are pauses, and gives each its span.
 
 import ./blame { next_landmark }
+import ./counterpart { Counterpart }
 import ./fitting { Landmark, are_usable, lie_between }
 import ./ignored { without_ignored }
 import ./loudness { Stretch }
@@ -15,6 +16,7 @@ const shortest_shared_ms = 55
 // Returns the retake's pauses, between the first landmark and the last. `erased` says which of its
 // frames were left out when the takes were matched.
 pub fn pauses_in(
+  original: [F32],
   retake: [F32],
   landmarks: [Landmark],
   erased: [Bool],
@@ -29,29 +31,46 @@ pub fn pauses_in(
     end: landmarks[landmarks.size - 1].retake / hop + 1,
   }
 
-  var pauses = List<PauseSpan>()
-  for quiet in quiet_in(without_ignored(retake, line, erased, rate), rate) {
+  counterpart = Counterpart(original, landmarks, rate)
+  quiet = quiet_in(without_ignored(retake, line, erased, counterpart, rate), rate)
+    .filter(stretch => lasts(stretch.size() * hop, shortest_shared_ms, rate))
+
+  var found = List<Stretch>()
+  for run in quiet.chunks_by(stretch => counterpart.landmarks_around(stretch)) {
+    total = run.sum(stretch => stretch.size() * hop)
+    found += run.filter(stretch => {
+      lasts(
+        max(stretch.size() * hop, counterpart.wait_for(stretch, total)),
+        shortest_pause_ms,
+        rate,
+      )
+    })
+  }
+
+  spans_for(found, landmarks, hop)
+}
+
+fn lasts(samples: Int, ms: Int, rate: SampleRate) -> Bool { samples * 1000 >= ms * rate }
+
+// Returns a span for each pause that's inside the line. It stops short of the landmarks around it.
+fn spans_for(pauses: [Stretch], landmarks: [Landmark], hop: GridPosition) -> List<PauseSpan> {
+  proved require are_usable(landmarks, Int.max_value())
+  claim lie_between(result, landmarks)
+
+  var spans = List<PauseSpan>()
+  for pause in pauses {
     // The frame after the quiet may have only just missed the start of a word.
-    (start, end) = (quiet.start * hop, quiet.end * hop - (hop / 2).round_up(grid_step))
+    (start, end) = (pause.start * hop, pause.end * hop - (hop / 2).round_up(grid_step))
     next = next_landmark(landmarks, (start + end) / 2)
     if next == 0 or next == landmarks.size { continue }
 
-    (before, after) = (landmarks[next - 1], landmarks[next])
-    pause = PauseSpan {
-      start: max(start, before.retake + grid_step),
-      end: min(end, after.retake - grid_step),
+    span = PauseSpan {
+      start: max(start, landmarks[next - 1].retake + grid_step),
+      end: min(end, landmarks[next].retake - grid_step),
     }
 
-    length = quiet.size() * hop
-    wait = length + (after.original - before.original) - (after.retake - before.retake)
-    least_ms = if wait * 1000 >= shortest_pause_ms * rate {
-      shortest_shared_ms
-    } else {
-      shortest_pause_ms
-    }
-
-    if length * 1000 >= least_ms * rate and pause.start < pause.end { pauses.push(pause) }
+    if span.start < span.end { spans.push(span) }
   }
 
-  pauses
+  spans
 }

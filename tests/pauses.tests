@@ -174,6 +174,29 @@ test "a soft word is no pause, though the original's noise hides it" {
   expect pauses_ms(original, retake) is [(_, end), (start, _)] and end <= 1530 and start >= 1950
 }
 
+test "nor is a short one, which matching takes for a stray sound" {
+  phones =
+    line_with(quiet_for(400) + [Phone { letter: "aeiou"[each(0..5)], ms: 100 }] + quiet_for(400))
+  original = before_the_hiss(phones)
+    .with_level(10, 11, below_db: 18.0)
+    .with_noise(below_db: each(10.0, 30.0))
+  retake = in_studio(phones).with_level(10, 11, below_db: 18.0)
+  expect pauses_ms(original, retake) is [(_, end), (start, _)] and end <= 1530 and start >= 1590
+}
+
+test "brief quiet is no pause where the original holds a sound and doesn't wait" {
+  var held = paused_for(0)
+  held[8].ms += 300
+  fit = align_with_pauses(
+    on_set(held).samples,
+    in_studio(paused_for(120)).samples,
+    16_000,
+    loosest,
+    loosest,
+  )
+  expect not fit.spans.has(:pause)
+}
+
 test "with speech's limits for pauses, the spot is the same as without them" {
   (original, retake) = (on_set(paused_for(500)), in_studio(paused_for(1500)))
   expect refusal(original, retake, usual) is some(:too_long(Overrun { spot, blame: :pause, .. }))
