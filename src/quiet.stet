@@ -19,25 +19,39 @@ const noise_margin = 3.0
 // The noise in a gap is in the frames that have no more than this many times its quietest.
 const noise_spread = 2.0
 
-// A sound has stopped if it falls this fast, and by this factor in all. What's left is the mouth
-// dying away, which would fill most of a brief pause.
+// Noise that has this share of the line's mean power, which is 24 dB down, could hide a soft word.
+const loudest_noise = 0.004
+
+// Noise that has this share of a word's level could hide its consonant, which may last this long.
+const faintest_consonant = 0.0002
+const longest_consonant_ms = 130
+
+// A sound has stopped if it falls this fast, and by this factor in all or into the noise. What's
+// left is the mouth dying away, which would fill most of a brief pause.
 const stop_db_per_ms = 0.45
 const stop_fall = 300.0
 
-// A breath's level doesn't count its edges, which have less than this share.
-const edge_share = 0.0001
+// A breath's level doesn't count its edges, or an echo, which have less than this share of its
+// peak.
+const edge_share = 0.02
 
 // A word's level is its loudest frame within this time. A sound beside it that has this share of
 // that is a weak syllable, even if it's as soft as a breath.
 const word_ms = 400
-const syllable_share = 0.03
+const syllable_share = 0.02
 
 // A sound beside a word is its consonant, unless it goes on for this many frames beyond the reach
 // of one.
 const least_breath_frames = 3
 
 // One frame. Its `share` of the line's mean power is measured on the samples.
-data Moment { share: F64, groups: Groups, is_sound: Bool = true, is_word: Bool = false }
+data Moment {
+  share: F64,
+  groups: Groups,
+  is_sound: Bool = true,
+  is_word: Bool = false,
+  noise: F64 = 0.0,
+}
 
 // Returns the stretches of the retake's frames that hold no speech.
 pub fn quiet_in(retake: Measured, rate: SampleRate) -> List<Stretch> {
@@ -68,15 +82,20 @@ pub fn quiet_in(retake: Measured, rate: SampleRate) -> List<Stretch> {
     }
   }
 
-  stretches_of(is_quiet)
+  stretches_of(
+    List.filled_by(moments.size, at => is_quiet[at] and not is_in_doubt(moments, at, rate))
+  )
 }
 
 fn Moment.power(self) -> F64 { math.sum(@groups) }
+
+fn Moment.excess(self) -> F64 { max(@power() - @noise, 0.0) }
 
 // Marks the frames of a gap between loud ones that hold only noise.
 fn mark_noise(edit gap: [Moment], room: Groups) {
   noise = noise_in(gap, room)
   for edit moment in gap {
+    moment.noise = math.sum(noise)
     moment.is_sound = any group in 0..noise.size {
       moment.groups[group] > noise_margin * noise[group] + faintest_share
     }
@@ -98,11 +117,12 @@ fn noise_in(gap: [Moment], room: Groups) -> Groups {
 fn mark_stops(edit moments: [Moment], rate: SampleRate) {
   fall = F64(10).pow(stop_db_per_ms * 100.0 * F64(hop_size(rate)) / F64(rate))
   is_falling = List.filled_by(moments.size, at => {
-    at > 0 and fall * moments[at].power() < moments[at - 1].power()
+    at > 0 and fall * moments[at].excess() < moments[at - 1].excess()
   })
 
   for tail in stretches_of(is_falling) {
-    if moments[tail.start - 1].power() < stop_fall * moments[tail.end - 1].power() { continue }
+    (top, bottom) = (moments[tail.start - 1], moments[tail.end - 1])
+    if bottom.is_sound and top.excess() < stop_fall * bottom.excess() { continue }
 
     for edit moment in moments[tail.start..tail.end] { moment.is_sound = moment.is_word }
   }
@@ -132,10 +152,23 @@ fn soft_part(edit moments: [Moment], sound: Stretch) -> Stretch? {
   }
 }
 
-// A sound's mean share, without its edges. It's 0 if it has nothing else.
+// A sound's mean share, without its edges.
 fn level_of(sound: [Moment]) -> F64 {
-  body = sound.map(moment => moment.share).filter(share => share >= edge_share)
-  math.sum(body) / F64(max(body.size, 1))
+  shares = sound.map(moment => moment.share)
+  least = edge_share * (shares.max() else panic("a sound isn't empty"))
+  body = shares.filter(share => share >= least)
+  math.sum(body) / F64(body.size)
+}
+
+// Whether the retake's own noise could hide speech in a frame.
+fn is_in_doubt(moments: [Moment], at: Size, rate: SampleRate) -> Bool {
+  noise = moments[at].noise
+  (before, after) = neighbors_of(moments, Stretch { start: at, end: at + 1 }, rate)
+  noise > loudest_noise or [before, after].any(near => {
+    near is some(word)
+      and word.apart < in_frames(longest_consonant_ms, rate)
+      and noise > faintest_consonant * min(word.peak, 1.0)
+  })
 }
 
 // A word that's `apart` frames from a sound, and its greatest share.

@@ -197,6 +197,18 @@ test "brief quiet is no pause where the original holds a sound and doesn't wait"
   expect not fit.spans.has(:pause)
 }
 
+test "the retake's own noise leaves a consonant's length to the speech, if it could hide one" {
+  (noise_db, earliest, latest) = each((45.0, 2570, 2630), (30.0, 2480, 2630))
+  phones = resuming_with(each("hola", "ola"))
+  expect pauses_ms(on_set(phones), in_studio(phones).with_noise(below_db: noise_db)) is [(_, end)]
+    and earliest <= end <= latest
+}
+
+test "a retake whose noise could hide a soft word has no pauses" {
+  phones = paused_for(1000)
+  expect pauses_ms(on_set(phones), in_studio(phones).with_noise(below_db: 20.0)).is_empty()
+}
+
 test "with speech's limits for pauses, the spot is the same as without them" {
   (original, retake) = (on_set(paused_for(500)), in_studio(paused_for(1500)))
   expect refusal(original, retake, usual) is some(:too_long(Overrun { spot, blame: :pause, .. }))
