@@ -8,7 +8,7 @@ import ./consonants { Groups, consonant_in, grouped, mean_of }
 import ./features { speech_range }
 import ./ignored { Measured }
 import ./loudness { Stretch, loudest_breath, stretches_of }
-import ./sounds { in_frames, least_quiet_ms }
+import ./sounds { edge_frames, in_frames, least_quiet_ms }
 import ./spectrum { SampleRate, hop_size }
 
 // A sound has this share of the line's mean power, which is 80 dB down, in some group of bands. It
@@ -53,8 +53,9 @@ data Moment {
   noise: F64 = 0.0,
 }
 
-// Returns the stretches of the retake's frames that hold no speech.
-pub fn quiet_in(retake: Measured, rate: SampleRate) -> List<Stretch> {
+// Returns the stretches of the retake's frames that hold no speech. `is_landmark` says which frames
+// matching has lined up.
+pub fn quiet_in(retake: Measured, is_landmark: [Bool], rate: SampleRate) -> List<Stretch> {
   Measured { spectra, shares, line } = retake
   range = speech_range(spectra) else return []
   line_power = spectra[line.start..line.end].sum(spectrum => math.sum(spectrum)) / F64(line.size())
@@ -72,6 +73,10 @@ pub fn quiet_in(retake: Measured, rate: SampleRate) -> List<Stretch> {
   mark_stops(edit moments, rate)
   soft = stretches_of(moments.map(moment => moment.is_sound and not moment.is_word))
     .filter_map(sound => soft_part(edit moments, sound))
+
+  for sound in soft {
+    if is_lined_up(moments, sound, is_landmark, rate) { mark_word(edit moments, sound) }
+  }
 
   for sound in soft + soft.reversed() { mark_weak_syllable(edit moments, sound, rate) }
 
@@ -195,7 +200,18 @@ fn mark_weak_syllable(edit moments: [Moment], sound: Stretch, rate: SampleRate) 
   level = level_of(moments[sound.start..sound.end])
   (before, after) = neighbors_of(moments, sound, rate)
   if [before, after].any(near => near is some(word) and level >= syllable_share * word.peak) {
-    for edit moment in moments[sound.start..sound.end] { moment.is_word = true }
+    mark_word(edit moments, sound)
+  }
+}
+
+fn mark_word(edit moments: [Moment], sound: Stretch) {
+  for edit moment in moments[sound.start..sound.end] { moment.is_word = true }
+}
+
+// Whether a sound has a landmark of its own, as it does if the original says a word there.
+fn is_lined_up(moments: [Moment], sound: Stretch, is_landmark: [Bool], rate: SampleRate) -> Bool {
+  any at in max(sound.start - edge_frames, 0)..min(sound.end + edge_frames, moments.size) {
+    is_landmark[at] and neighbors_of(moments, Stretch { start: at, end: at }, rate) is (none, none)
   }
 }
 

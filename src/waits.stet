@@ -32,7 +32,11 @@ pub fn pauses_in(
   }
 
   counterpart = Counterpart(original, landmarks, rate)
-  quiet = quiet_in(without_ignored(retake, line, erased, counterpart, rate), rate)
+  measured = without_ignored(retake, line, erased, counterpart, rate)
+  var is_landmark = List.filled(erased.size, false)
+  for landmark in landmarks { is_landmark[landmark.retake / hop] = true }
+
+  quiet = quiet_in(measured, is_landmark, rate)
     .filter(stretch => lasts(stretch.size() * hop, shortest_shared_ms, rate))
 
   var found = List<Stretch>()

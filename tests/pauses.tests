@@ -184,6 +184,15 @@ test "nor is a short one, which matching takes for a stray sound" {
   expect pauses_ms(original, retake) is [(_, end), (start, _)] and end <= 1530 and start >= 1590
 }
 
+test "nor is a word that's as soft as a breath, if it's lined up with a louder one" {
+  phones = line_with(quiet_for(400) + read_script("mesa") + quiet_for(400))
+  original = before_the_hiss(phones).with_level(10, 14, below_db: 14.0).with_noise(below_db: 40.0)
+  expect pauses_ms(original, in_studio(phones).with_level(10, 14, below_db: 24.0))
+      is [(_, end), (start, _)]
+    and end <= 1530
+    and start >= 1950
+}
+
 test "brief quiet is no pause where the original holds a sound and doesn't wait" {
   var held = paused_for(0)
   held[8].ms += 300
