@@ -13,3 +13,8 @@ test "a span that takes in a word, or leaves too much quiet, is found out" {
   finding = drawn.finding()
   expect (finding.takes_word, finding.is_loose) == (takes_word, is_loose)
 }
+
+test "a pause doesn't make up for a consonant that's held beside it, though no landmark parts them" {
+  seed = each(17, 36, 47, 91, 116, 160, 190, 199)
+  expect drawn_pauses(:lingering, :small_room, :silent, seed).finding().outcome != :wrong
+}

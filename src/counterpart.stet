@@ -22,6 +22,12 @@ const least_word_frames = 4
 // Matching may fail to pair off a short word that has less than this share of the line's power.
 const softest_twin = 0.12
 
+// A take holds a sound if it keeps this share of its line's power, which no breath does, for this
+// long. An echo has died away by then. It may also take this share longer over the speech before.
+const least_held = 0.006
+const least_held_ms = 250
+const pace_share = 0.3
+
 // Each of the original's frames as a share of its line's mean power, and the share of its noise.
 pub type Counterpart { shares: List<F64>, noise: F64, landmarks: List<Landmark>, rate: SampleRate }
 
@@ -70,6 +76,29 @@ pub fn Counterpart.may_say(self, sound: Stretch, level: F64) -> Bool {
   level < softest_twin and any at in reach..between.size - reach - least_word_frames {
     between[at..at + least_word_frames].all(share => share * most_softer >= level)
   }
+}
+
+// Whether one take holds a sound beside the retake's `pauses`, for much longer than the other does,
+// and no landmark shows where it ends. They all lie between the same two landmarks.
+pub fn Counterpart.differs_beside(self, pauses: [Stretch], retake_shares: [F64]) -> Bool {
+  (before, after) = @landmarks_around(pauses[0]) else return false
+  hop = hop_size(@rate)
+  original = @shares[before.original / hop..after.original / hop]
+  (from, to) = (before.retake / hop, after.retake / hop)
+  lead = retake_shares[from..max(pauses[0].start, from)]
+  tail = retake_shares[min(pauses[pauses.size - 1].end, to)..to]
+  @is_held_longer(lead, original) or @is_held_longer(tail.reversed(), original.reversed())
+}
+
+// The frames of both takes run from a landmark toward the pause, and the retake's stop there.
+fn Counterpart.is_held_longer(self, retake: [F64], original: [F64]) -> Bool {
+  loud = max(least_held, noise_margin * @noise)
+  beside = original.first_items(retake.size)
+  in_original = original[beside.size..].find_where(share => share < loud) else 0
+  in_retake = retake.count(share => share >= loud)
+    - beside.count(share => share >= max(loud / most_softer, @noise))
+  F64(max(in_original, in_retake))
+    >= F64(in_frames(least_held_ms, @rate)) + pace_share * F64(retake.size)
 }
 
 // The landmarks on both sides of a stretch's middle, if it's inside the line.

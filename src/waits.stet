@@ -42,13 +42,15 @@ pub fn pauses_in(
   var found = List<Stretch>()
   for run in quiet.chunks_by(stretch => counterpart.landmarks_around(stretch)) {
     total = run.sum(stretch => stretch.size() * hop)
-    found += run.filter(stretch => {
-      lasts(
-        max(stretch.size() * hop, counterpart.wait_for(stretch, total)),
-        shortest_pause_ms,
-        rate,
-      )
+    pauses = run.filter(stretch => {
+      longest = max(stretch.size() * hop, counterpart.wait_for(stretch, total))
+      lasts(longest, shortest_pause_ms, rate)
     })
+
+    // With limits of its own, a pause would make up for that sound, and leave it far out of sync.
+    if not pauses.is_empty() and not counterpart.differs_beside(pauses, measured.shares) {
+      found += pauses
+    }
   }
 
   spans_for(found, landmarks, hop)
