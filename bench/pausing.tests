@@ -18,3 +18,7 @@ test "a pause doesn't make up for a consonant that's held beside it, though no l
   seed = each(17, 36, 47, 91, 116, 160, 190, 199)
   expect drawn_pauses(:lingering, :small_room, :silent, seed).finding().outcome != :wrong
 }
+
+test "a short word at full voice is no pause, though matching loses it in a loud hiss" {
+  expect not drawn_pauses(:well_off, :loud_hiss, :silent, seed: 328).finding().takes_word
+}

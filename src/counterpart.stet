@@ -19,8 +19,10 @@ const noise_margin = 2.0
 const most_softer = 8.0
 const least_word_frames = 4
 
-// Matching may fail to pair off a short word that has less than this share of the line's power.
+// Matching may fail to pair off a short word that has less than the first of these shares of the
+// line's power, or any short word if the noise has more than the second.
 const softest_twin = 0.12
+const quiet_set_noise = 0.006
 
 // A take holds a sound if it keeps this share of its line's power, which no breath does, for this
 // long. An echo has died away by then. It may also take this share longer over the speech before.
@@ -73,9 +75,10 @@ pub fn Counterpart.may_say(self, sound: Stretch, level: F64) -> Bool {
   if median(between) * most_softer >= level { return true }
 
   // The words on both sides have their consonants and their echo there.
-  level < softest_twin and any at in reach..between.size - reach - least_word_frames {
-    between[at..at + least_word_frames].all(share => share * most_softer >= level)
-  }
+  (level < softest_twin or @noise > quiet_set_noise)
+    and any at in reach..between.size - reach - least_word_frames {
+      between[at..at + least_word_frames].all(share => share * most_softer >= level)
+    }
 }
 
 // Whether one take holds a sound beside the retake's `pauses`, for much longer than the other does,
