@@ -1,6 +1,7 @@
 // The call that gives pauses limits of their own.
 
-import /bench/judging { misses_ms, usual }
+import /bench/judging { Takes, misses_ms, usual }
+import /bench/pausing { PauseTrial, Studio, drawn_pauses }
 import /bench/voice {
   Delivery, Phone, Recording, dulled, dying_away, paced, read_script, resonating, softened, speak,
   tone, white_noise,
@@ -245,4 +246,74 @@ test "a refusal over the limits says what misses, and by how much" {
   expect "{PausedRefusal.too_short(Overrun { spot, miss: 1, blame: :words })}"
     == "the retake is too short {place}, where the words miss by 1 sample"
   expect "{PausedRefusal.no_speech(:retake)}" == "there's no speech in the retake"
+}
+
+// A stretch of one sample value and its negative, which alternate at some pitch.
+data Buzz { level: F32, period: u8, length: u8, quiet: u8 }
+
+fn buzzing(buzzes: [Buzz]) -> List<F32> {
+  buzzes.first_items(5).flat_map(buzz => {
+    sound = List.filled_by(Int(buzz.length) * 8, i => {
+      if i / (Int(buzz.period) + 1) % 2 == 0 { buzz.level } else { -buzz.level }
+    })
+
+    sound + List.filled(Int(buzz.quiet) * 16, F32(0))
+  })
+}
+
+test "any sound at all gets the same refusal or fit as without pause limits, if they're speech's" (
+  a: [Buzz],
+  b: [Buzz],
+  limits: Limits,
+) {
+  for (original, retake) in [(buzzing(a), buzzing(b)), (buzzing(a), buzzing(a))] {
+    _ = align_with_pauses(original, retake, 8000, limits, limits) catch why {
+      expect align(original, retake, 8000, limits) fails (why.plain())
+      continue
+    }
+
+    expect align(original, retake, 8000, limits).size >= 2
+  }
+}
+
+test "speech's limits for pauses change no verdict or spot, and wider ones lose no fit" {
+  set_time_limit(120s)
+  trial = each(PauseTrial.all)
+  Takes { original, retake, .. } =
+    drawn_pauses(trial, :quiet_set, :silent, seed: 10 * Int(trial) + each(0..2)).takes
+  whys = [usual, roomy, loosest].map(limits => refusal(original, retake, limits))
+  expect whys[0]?.plain() == refusal_without_pauses(original, retake)
+  expect whys.map(why => why is none).is_sorted()
+}
+
+test "gain changes neither the markers nor their spans" {
+  set_time_limit(120s)
+  trial = each(PauseTrial.strays, :sigh, :soft_inside, :brief)
+  Takes { original, retake, .. } =
+    drawn_pauses(trial, :quiet_set, each(Studio.silent, :hiss_40), seed: 1).takes
+
+  // These are powers of two, so that no sample is rounded.
+  expect aligned(original.amplified(1024.0), retake.amplified(1.0 / 4096.0), loosest)
+    == aligned(original, retake, loosest)
+}
+
+test "a pause is found at every common sample rate" {
+  rate = each(8000, 11_025, 22_050, 44_100, 48_000, 96_000)
+  original =
+    speak(paused_for(500), Delivery { seed: 1, rate, lead_ms: 600 }).with_noise(below_db: 30.0)
+  retake = speak(paused_for(1500), Delivery { seed: 2, rate, pitch_hz: 215.0, lead_ms: 100 })
+  expect pauses_ms(original, retake) is [(start, end)]
+    and 1090 <= start <= 1150
+    and 2570 <= end <= 2630
+}
+
+test "a pause is found in takes that are cut close, padded, faded or rounded to 16 bits" {
+  close = speak(paused_for(1500), Delivery { seed: 2, pitch_hz: 215.0, lead_ms: 0, tail_ms: 0 })
+  var rounded = in_studio(paused_for(1500)).amplified(0.1)
+  for edit sample in rounded.samples { sample = (sample * 32_768.0).round() / 32_768.0 }
+  hissing = in_studio(paused_for(1500)).with_noise(below_db: 50.0)
+  retake = [close, rounded, hissing.padded(500, 500), hissing.faded(100, power: 2)][each(0..4)]
+  expect pauses_ms(on_set(paused_for(500)), retake) is [(start, end)]
+    and -20 <= start - retake.boundaries[9] / 16 <= 40
+    and -40 <= end - retake.boundaries[10] / 16 <= 20
 }
