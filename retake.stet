@@ -2,11 +2,15 @@
 
 pub module
 
-import ./src/blame { overrun_at, pause_spots }
+part laws
+
+import ./src/blame { blames_rightly, is_measured, overrun_at, pause_spots }
 import ./src/claps { claps_in, mute }
+import ./src/conflicts { Strain }
 import ./src/features { Frame, Range, frames, speech_range }
 import ./src/fitting {
-  Landmark, Misfit, are_usable, can_be_fitted, is_to_blame, keeps_in_sync, narrowed, surplus,
+  Landmark, Misfit, are_usable, can_be_fitted, is_to_blame, keeps_in_sync, lie_between,
+  more_leeway_fits_too, same_misfit, narrowed, surplus,
 }
 import ./src/knocks { without_knocks }
 import ./src/levelling { flattened, level }
@@ -15,7 +19,7 @@ import ./src/pauses { Pause, PausedTake, hush, hushed, strays_in_pauses }
 import ./src/sounds { Calm }
 import ./src/spectrum { Spectrum, hop_size, spectra }
 import ./src/strays { Outline, short_words }
-import ./src/timing { Leeway }
+import ./src/timing { Leeway, PauseSpan, even_leeway, keeps_own_limits, marks_pauses }
 import ./src/waits { pauses_in }
 import ./src/warping { best_path, narrow_radius }
 
@@ -140,7 +144,7 @@ export fn align(original: [F32], retake: [F32], rate: SampleRate, limits: Limits
   }
 
   claim if succeeds and hear(original, retake, rate) returns heard {
-    keeps_in_sync(result, heard.landmarks, reach, original.size, leeway)
+    keeps_in_sync(result, heard.landmarks, reach, original.size)
   }
 
   // A refusal over the limits names the worst spot, or a pause in it that misses by nearly as much.
@@ -156,12 +160,21 @@ export fn align(original: [F32], retake: [F32], rate: SampleRate, limits: Limits
   claim if hear(original, retake, rate) fails why { fails why }
   claim if hear(original, retake, rate) succeeds { succeeds or fails :too_long(_) | :too_short(_) }
 
+  // The rules in laws.stet need to know where a refusal over the limits comes from.
+  claim if hear(original, retake, rate) returns heard and fails why {
+    fit_heard(heard, original.size, rate, leeway) fails misfit and why == refusal_for(misfit)
+  }
+
   heard = hear(original, retake, rate)
   fit_heard(heard, original.size, rate, Leeway.even(limits)).markers catch misfit {
-    match misfit {
-      :too_long(spot) => fail :too_long(spot)
-      :too_short(spot) => fail :too_short(spot)
-    }
+    fail refusal_for(misfit)
+  }
+}
+
+fn refusal_for(misfit: Misfit) -> Refusal {
+  match misfit {
+    :too_long(spot) => :too_long(spot)
+    :too_short(spot) => :too_short(spot)
   }
 }
 
@@ -178,6 +191,61 @@ export fn align_with_pauses(
     "the shortest pause limit can't be above the shortest for speech"
   require pause_limits.longest_percent >= limits.longest_percent,
     "the longest pause limit can't be below the longest for speech"
+
+  // Markers run forward and lie inside both takes, and each span keeps the limits of its kind.
+  claim if succeeds {
+    result.markers.size >= 2 and keeps_own_limits(result, limits, pause_limits)
+  }
+
+  claim if succeeds {
+    result.spans[0] is :speech and result.spans[result.spans.size - 1] is :speech
+  }
+
+  claim if succeeds {
+    every marker in result.markers {
+      marker.retake <= retake.size and marker.original <= original.size
+    }
+  }
+
+  claim if fails :too_long(overrun) | :too_short(overrun) {
+    lies_inside(overrun.spot, original, retake)
+  }
+
+  claim if fails :sounds_different(spot) { lies_inside(spot, original, retake) }
+
+  // The rules for fitting are those of `align`, with each pause that's heard at its own limits.
+  spec reach = rate * 40 / 1000
+  claim if hear(original, retake, rate) returns heard
+      and pauses_in(original, retake, heard.landmarks, heard.erased, rate) returns pauses {
+    own = Leeway { speech: limits, pause: pause_limits, pauses }
+    succeeds == can_be_fitted(heard.landmarks, reach, original.size, own)
+      and (if succeeds {
+        marks_pauses(result, pauses)
+          and keeps_in_sync(result.markers, heard.landmarks, reach, original.size)
+      })
+      and (if fails why {
+        fit_heard(heard, original.size, rate, own) fails misfit
+          and why.plain() == refusal_for(misfit)
+      })
+      and (if fails :too_long(overrun) {
+        heard.explains(overrun, :too_long, original.size, rate, own)
+      })
+      and (if fails :too_short(overrun) {
+        heard.explains(overrun, :too_short, original.size, rate, own)
+      })
+  }
+
+  claim if hear(original, retake, rate) returns heard
+      and pauses_in(original, retake, heard.landmarks, heard.erased, rate) returns pauses
+      and pause_spots(pauses, heard.pauses, heard.landmarks, rate) returns spots {
+    own = Leeway { speech: limits, pause: pause_limits, pauses }
+    (if fails :too_long(overrun) { blames_rightly(overrun, :too_long, spots, own) })
+      and (if fails :too_short(overrun) { blames_rightly(overrun, :too_short, spots, own) })
+  }
+
+  // Any other refusal comes from hearing, so no limits can cause it or lift it.
+  claim if hear(original, retake, rate) fails why { fails own and own.plain() == why }
+  claim if hear(original, retake, rate) succeeds { succeeds or fails :too_long(_) | :too_short(_) }
 
   heard = hear(original, retake, rate) catch why {
     match why {
@@ -203,14 +271,23 @@ export fn align_with_pauses(
   }
 }
 
-// Fits what was heard, or names the worst spot.
-fn fit_heard(heard: Heard, original_size: Size, rate: SampleRate, leeway: Leeway) -> Fit
-    fails Misfit {
-  tolerances = fitting.Tolerances {
-    sync: rate * sync_tolerance_ms / 1000,
-    thinning: rate * thinning_tolerance_ms / 1000,
-  }
+// Whether a refusal names the worst spot, and gives its miss.
+spec fn Heard.explains(
+  self,
+  overrun: Overrun,
+  strain: Strain,
+  original_size: Size,
+  rate: SampleRate,
+  leeway: Leeway,
+) -> Bool {
+  is_to_blame(overrun.spot, strain, @landmarks, @pauses, rate * 40 / 1000, original_size, leeway)
+    and is_measured(overrun, strain, leeway)
+}
 
+// Fits what was heard, or names the worst spot.
+inline fn fit_heard(heard: Heard, original_size: Size, rate: SampleRate, leeway: Leeway) -> Fit
+    fails Misfit {
+  tolerances = tolerances_at(rate)
   fitting.fit(heard.landmarks, original_size, tolerances, leeway) catch misfit {
     // A span can be fitted if it misses by no more than the tolerance at each end.
     slack = 2 * tolerances.sync
@@ -218,6 +295,13 @@ fn fit_heard(heard: Heard, original_size: Size, rate: SampleRate, leeway: Leeway
       :too_long(spot) => fail :too_long(narrowed(spot, heard.pauses, :too_long, slack, leeway))
       :too_short(spot) => fail :too_short(narrowed(spot, heard.pauses, :too_short, slack, leeway))
     }
+  }
+}
+
+fn tolerances_at(rate: SampleRate) -> fitting.Tolerances {
+  fitting.Tolerances {
+    sync: rate * sync_tolerance_ms / 1000,
+    thinning: rate * thinning_tolerance_ms / 1000,
   }
 }
 

@@ -19,7 +19,7 @@ pub data Overrun { spot: Spot, miss: Size, blame: Blame }
 
 // The `pauses` are those of either take, each with what the other take has in its place.
 pub fn overrun_at(spot: Spot, strain: Strain, pauses: [Spot], leeway: Leeway) -> Overrun {
-  proved require past_limit(spot, strain, leeway) > 0
+  proved require spot.start.retake <= spot.end.retake and past_limit(spot, strain, leeway) > 0
   claim result.spot == spot and is_measured(result, strain, leeway)
   claim blames_rightly(result, strain, pauses, leeway)
 

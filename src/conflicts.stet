@@ -1,11 +1,16 @@
 // Decides whether the limits leave any way to keep the retake in sync, and if not, where it's
 // worst.
 
-import ./timing { GridPosition }
+import ./timing { GridPosition, Leeway }
 
 // A moment in the retake, and the part of the original where it counts as being in sync. The
 // limits let the retake up to that moment become from `squeezed` to `stretched` samples long.
 pub data Window { retake: GridPosition, squeezed: Int, stretched: Int, earliest: Int, latest: Int }
+
+// Whether those two lengths are the ones that this leeway gives.
+pub spec fn Window.has(self, leeway: Leeway) -> Bool {
+  100 * @squeezed == leeway.shortest(0, @retake) and 100 * @stretched == leeway.longest(0, @retake)
+}
 
 // Why a part of the retake can't be fitted.
 pub type Strain = too_long | too_short

@@ -2,7 +2,10 @@
 
 import ./conflicts { Window }
 import ./placing { can_follow, in_order }
-import ./timing { GridPosition, Leeway, SpanKind, allows, is_marked }
+import ./timing {
+  GridPosition, Leeway, PauseSpan, SpanKind, allows, are_apart, is_marked, leeway_adds_up,
+  marked_span_has_its_limits,
+}
 
 // A position in the original for each window, and what lies between each window and the next.
 pub data Course { windows: List<Window>, positions: List<Int>, spans: List<SpanKind> }
@@ -26,24 +29,83 @@ pub spec fn Course.keeps(self, leeway: Leeway) -> Bool {
 // where those ends belong, so the speech beside them keeps its own pace as far as it can.
 pub fn spliced(windows: [Window], positions: [Int], leeway: Leeway) -> Course {
   require positions.size == windows.size, windows.size >= 2
+  proved require in_order(windows) and are_apart(leeway.pauses)
+  proved require every i in 0..windows.size {
+    windows[i].has(leeway) and 0 <= windows[i].earliest <= positions[i] <= windows[i].latest
+  }
+
+  proved require every i in 1..windows.size {
+    can_follow(windows[i - 1], positions[i - 1], windows[i], positions[i])
+  }
+
+  proved require every pause in leeway.pauses {
+    windows[0].retake < pause.start
+      and every window in windows { window.retake < pause.start or pause.end < window.retake }
+  }
+
+  claim result.windows.size >= 2 and result.keeps(leeway)
+  claim result.windows[0] == windows[0] and result.last() == windows[windows.size - 1]
+  claim result.reached() == positions[positions.size - 1]
+  claim every window in windows { result.windows.has(window) }
 
   var course = Course { windows: [windows[0]], positions: [positions[0]], spans: [] }
   var next = 0
   for i in 1..windows.size {
+    invariant course.windows.size >= i and course.keeps(leeway) and course.windows[0] == windows[0]
+    invariant course.last() == windows[i - 1] and course.reached() == positions[i - 1]
+    invariant every k in 0..i { course.windows.has(windows[k]) }
+    invariant is_next(leeway.pauses, next, course.last().retake)
+
     (window, position) = (windows[i], positions[i])
     while leeway.pauses.get(next) is some(pause) and pause.start < window.retake {
+      invariant course.windows.size >= i
+        and course.keeps(leeway)
+        and course.windows[0] == windows[0]
+      invariant course.leads_to(window, position, leeway)
+      invariant every k in 0..i { course.windows.has(windows[k]) }
+      invariant is_next(leeway.pauses, next, course.last().retake)
+
       course.add_end(pause.start, :speech, window, position, leeway)
       course.add_end(pause.end, :pause, window, position, leeway)
       next += 1
     }
 
-    course.add(window, position, :speech)
+    course.add(window, position, :speech, proof_only(leeway))
   }
 
   course
 }
 
-fn Course.add(edit self, window: Window, position: Int, kind: SpanKind) {
+// Whether the pauses before the `next` one are over by the retake's sample `at`, and the rest are
+// yet to come.
+spec fn is_next(pauses: [PauseSpan], next: Int, at: Int) -> Bool {
+  0 <= next <= pauses.size and every k in 0..pauses.size {
+    if k < next { pauses[k].end <= at } else { at < pauses[k].start }
+  }
+}
+
+fn Course.last(self) -> Window { @windows[@windows.size - 1] }
+
+// Where the last window is met.
+fn Course.reached(self) -> Int { @positions[@positions.size - 1] }
+
+// Whether the course can go on to meet a later window at `arrival`.
+spec fn Course.leads_to(self, goal: Window, arrival: Int, leeway: Leeway) -> Bool {
+  @last().has(leeway)
+    and goal.has(leeway)
+    and @last().retake < goal.retake
+    and can_follow(@last(), @reached(), goal, arrival)
+}
+
+fn Course.add(edit self, window: Window, position: Int, kind: SpanKind, leeway: ProofOnly<Leeway>) {
+  proved require are_apart(leeway.pauses) and @keeps(leeway) and @leads_to(window, position, leeway)
+  proved require is_marked(kind, @last().retake, window.retake, leeway.pauses)
+  proved require 0 <= window.earliest <= position <= window.latest
+  claim @keeps(leeway)
+  claim @windows == old @windows + [window] and @positions == old @positions + [position]
+
+  proof leeway_adds_up(leeway, @last().retake, window.retake)
+  proof marked_span_has_its_limits(leeway, kind, @last().retake, window.retake)
   @windows.push(window)
   @positions.push(position)
   @spans.push(kind)
@@ -58,7 +120,14 @@ fn Course.add_end(
   arrival: Int,
   leeway: Leeway,
 ) {
-  (last, from) = (@windows[@windows.size - 1], @positions[@positions.size - 1])
+  proved require are_apart(leeway.pauses) and @keeps(leeway) and @leads_to(goal, arrival, leeway)
+  proved require @last().retake < at < goal.retake
+    and is_marked(kind, @last().retake, at, leeway.pauses)
+  claim @keeps(leeway) and @leads_to(goal, arrival, leeway)
+  claim @windows == old @windows + [@last()] and @last().retake == at
+
+  (last, from) = (@last(), @reached())
+  proof leeway_adds_up(leeway, last.retake, at)
   length = at - last.retake
   wanted = match kind {
     :speech => length
@@ -78,5 +147,6 @@ fn Course.add_end(
     Window { retake: at, squeezed, stretched, earliest: position, latest: position },
     position,
     kind,
+    proof_only(leeway),
   )
 }

@@ -21,10 +21,12 @@ pub fn thin(course: Course, slack: Size, leeway: ProofOnly<Leeway>) -> Fit {
   claim meets_all(result.markers, course.windows)
 
   Course { windows, positions, spans } = course
+  proof runs_in_order(windows)
   var markers: List<Marker> = [marker_at(windows, positions, 0)], kinds = List<SpanKind>()
   var first = 0
   while first < windows.size - 1 {
     invariant markers[markers.size - 1] == marker_at(windows, positions, first)
+    invariant meets_all(markers, windows) and ends_with_latest(markers)
 
     var last = first + 1
     while last + 1 < windows.size
@@ -47,6 +49,9 @@ pub fn thin(course: Course, slack: Size, leeway: ProofOnly<Leeway>) -> Fit {
     from = marker_at(windows, positions, first)
     to = marker_at(windows, positions, last)
     prove meets(from, to, windows[first]) and meets(from, to, windows[last])
+    prove every window in windows {
+      if from.retake <= window.retake <= to.retake { meets(from, to, window) }
+    }
 
     markers.push(to)
     kinds.push(spans[first])
@@ -54,6 +59,15 @@ pub fn thin(course: Course, slack: Size, leeway: ProofOnly<Leeway>) -> Fit {
   }
 
   Fit { markers, spans: kinds }
+}
+
+proof fn runs_in_order(windows: [Window]) {
+  require every i in 1..windows.size { windows[i - 1].retake < windows[i].retake }
+  claim every last in 0..windows.size {
+    every first in 0..last { windows[first].retake < windows[last].retake }
+  }
+
+  if windows.size > 0 { runs_in_order(windows[..windows.size - 1]) }
 }
 
 // Whether no marker is later than the last one, in either take.
@@ -77,9 +91,15 @@ pub spec fn meets_all(markers: [Marker], windows: [Window]) -> Bool {
 
 // Whether stretching evenly from one marker to the other puts the window's moment inside it.
 pub spec fn meets(from: Marker, to: Marker, window: Window) -> Bool {
-  (window.earliest - from.original) * (to.retake - from.retake)
-    <= (window.retake - from.retake) * (to.original - from.original)
-    <= (window.latest - from.original) * (to.retake - from.retake)
+  puts_between(from, to, window.retake, window.earliest, window.latest)
+}
+
+// Whether that puts the retake's moment `at` from `earliest` to `latest`.
+pub spec fn puts_between(from: Marker, to: Marker, at: Int, earliest: Int, latest: Int) -> Bool {
+  opaque
+  (earliest - from.original) * (to.retake - from.retake)
+    <= (at - from.retake) * (to.original - from.original)
+    <= (latest - from.original) * (to.retake - from.retake)
 }
 
 fn marker_at(windows: [Window], positions: [Int], index: Int) -> Marker {

@@ -25,7 +25,7 @@ pub type SpanKind = speech | pause
 pub data Fit { markers: List<Marker>, spans: List<SpanKind> }
 
 // The samples `start..end` of the retake, which hold only quiet.
-pub data PauseSpan { start: GridPosition, end: GridPosition }
+pub data PauseSpan { start: GridPosition, end: GridPosition } where start < end
 
 // The limits of each part of a retake: `pause` in its `pauses`, and `speech` everywhere else.
 pub data Leeway { speech: Limits, pause: Limits, pauses: List<PauseSpan> }
@@ -43,18 +43,26 @@ pub fn Leeway.limits_for(self, kind: SpanKind) -> Limits {
 }
 
 // How many of the retake's first `length` samples are in a pause.
-pub fn Leeway.paused_before(self, length: Int) -> Int {
+pub fn Leeway.paused_before(self, length: Size) -> Int {
+  claim result == paused_between(@pauses, 0, length)
+
   @pauses.sum(pause => min(pause.end, length) - min(pause.start, length))
 }
 
 // The shortest that the retake's first `length` samples may become.
 internal fn Leeway.squeezed(self, length: GridPosition) -> Int {
+  claim 100 * result == @shortest(0, length)
+
+  proof paused_on_grid(@pauses, length)
   (steps, paused) = (length / grid_step, @paused_before(length) / grid_step)
   (steps - paused) * @speech.shortest_percent + paused * @pause.shortest_percent
 }
 
 // The longest that the retake's first `length` samples may become.
 internal fn Leeway.stretched(self, length: GridPosition) -> Int {
+  claim 100 * result == @longest(0, length)
+
+  proof paused_on_grid(@pauses, length)
   (steps, paused) = (length / grid_step, @paused_before(length) / grid_step)
   (steps - paused) * @speech.longest_percent + paused * @pause.longest_percent
 }
@@ -118,4 +126,78 @@ pub spec fn are_apart(pauses: [PauseSpan]) -> Bool {
 // How many of the retake's samples `from..to` are in a pause.
 pub spec fn paused_between(pauses: [PauseSpan], from: Int, to: Int) -> Int {
   pauses.sum(pause => max(min(pause.end, to) - max(pause.start, from), 0))
+}
+
+// The shortest that those samples may become, in hundredths of a sample.
+pub spec fn Leeway.shortest(self, from: Int, to: Int) -> Int {
+  opaque
+  paused = paused_between(@pauses, from, to)
+  (to - from - paused) * @speech.shortest_percent + paused * @pause.shortest_percent
+}
+
+// The longest that they may become.
+pub spec fn Leeway.longest(self, from: Int, to: Int) -> Int {
+  opaque
+  paused = paused_between(@pauses, from, to)
+  (to - from - paused) * @speech.longest_percent + paused * @pause.longest_percent
+}
+
+proof fn paused_on_grid(pauses: [PauseSpan], to: GridPosition) {
+  claim paused_between(pauses, 0, to) % grid_step == 0
+
+  if pauses.size > 0 { paused_on_grid(pauses[..pauses.size - 1], to) }
+}
+
+pub proof fn paused_adds_up(pauses: [PauseSpan], from: Int, to: Int) {
+  require 0 <= from <= to
+  claim paused_between(pauses, 0, to)
+    == paused_between(pauses, 0, from) + paused_between(pauses, from, to)
+
+  if pauses.size > 0 { paused_adds_up(pauses[..pauses.size - 1], from, to) }
+}
+
+proof fn paused_is_a_part(pauses: [PauseSpan], from: Int, to: Int) {
+  require are_apart(pauses), from <= to
+  claim 0 <= paused_between(pauses, from, to) <= to - from
+  claim if pauses.size > 0 {
+    paused_between(pauses, from, to) <= max(min(to, pauses[pauses.size - 1].end) - from, 0)
+  }
+
+  if pauses.size > 0 { paused_is_a_part(pauses[..pauses.size - 1], from, to) }
+}
+
+// Whether a span has the leeway that the retake has up to its end, less that up to its start.
+pub spec fn adds_up(leeway: Leeway, from: Int, to: Int) -> Bool {
+  leeway.shortest(from, to) == leeway.shortest(0, to) - leeway.shortest(0, from)
+    and leeway.longest(from, to) == leeway.longest(0, to) - leeway.longest(0, from)
+    and to - from <= leeway.shortest(from, to) <= leeway.longest(from, to)
+}
+
+pub proof fn leeway_adds_up(leeway: Leeway, from: Int, to: Int) {
+  require are_apart(leeway.pauses), 0 <= from <= to
+  claim adds_up(leeway, from, to)
+
+  paused_adds_up(leeway.pauses, from, to)
+  paused_is_a_part(leeway.pauses, from, to)
+}
+
+// A span that's rightly marked has just the limits of its kind.
+pub proof fn marked_span_has_its_limits(leeway: Leeway, kind: SpanKind, from: Int, to: Int) {
+  require are_apart(leeway.pauses), from <= to, is_marked(kind, from, to, leeway.pauses)
+  claim leeway.shortest(from, to) == (to - from) * leeway.limits_for(kind).shortest_percent
+  claim leeway.longest(from, to) == (to - from) * leeway.limits_for(kind).longest_percent
+
+  paused_is_a_part(leeway.pauses, from, to)
+  prove paused_between(leeway.pauses, from, to) == if kind is :pause { to - from } else { 0 }
+}
+
+// Pauses that have speech's limits might as well not be there.
+pub proof fn even_leeway(limits: Limits, pauses: [PauseSpan]) {
+  spec paused = Leeway { speech: limits, pause: limits, pauses }
+  claim every from: Int {
+    every to: Int {
+      paused.shortest(from, to) == Leeway.even(limits).shortest(from, to)
+        and paused.longest(from, to) == Leeway.even(limits).longest(from, to)
+    }
+  }
 }

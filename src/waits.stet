@@ -61,21 +61,22 @@ fn lasts(samples: Int, ms: Int, rate: SampleRate) -> Bool { samples * 1000 >= ms
 // Returns a span for each pause that's inside the line. It stops short of the landmarks around it.
 fn spans_for(pauses: [Stretch], landmarks: [Landmark], hop: GridPosition) -> List<PauseSpan> {
   proved require are_usable(landmarks, Int.max_value())
+  require hop > 0, every i in 1..pauses.size { pauses[i - 1].end < pauses[i].start < pauses[i].end }
   claim lie_between(result, landmarks)
 
   var spans = List<PauseSpan>()
-  for pause in pauses {
+  for i, pause in pauses {
+    invariant lie_between(spans, landmarks)
+    invariant every span in spans { i > 0 and span.end <= pauses[i - 1].end * hop }
+
     // The frame after the quiet may have only just missed the start of a word.
     (start, end) = (pause.start * hop, pause.end * hop - (hop / 2).round_up(grid_step))
     next = next_landmark(landmarks, (start + end) / 2)
     if next == 0 or next == landmarks.size { continue }
 
-    span = PauseSpan {
-      start: max(start, landmarks[next - 1].retake + grid_step),
-      end: min(end, landmarks[next].retake - grid_step),
-    }
-
-    if span.start < span.end { spans.push(span) }
+    from = max(start, landmarks[next - 1].retake + grid_step)
+    to = min(end, landmarks[next].retake - grid_step)
+    if from < to { spans.push(PauseSpan { start: from, end: to }) }
   }
 
   spans
