@@ -54,6 +54,7 @@ pub fn worst_conflict(windows: [Window]) -> Conflict? {
         and hold(windows[first]) >= hold(windows[holding])
     }
 
+    // So the worst conflict so far is real, and none among the earlier windows is worse.
     invariant no_excess_over(worst?.excess else 0, windows[..last])
     invariant if worst is some(found) { is_real(found, windows) }
 

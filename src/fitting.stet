@@ -71,14 +71,6 @@ pub fn fit(
   windows = windows_for(landmarks, tolerances.sync, original_size, leeway)
   if worst_conflict(windows) is some(worst) {
     prove none_misses_by_over(100 * worst.excess, landmarks, tolerances.sync, original_size, leeway)
-    prove 100 * worst.excess == out_of_reach(
-      landmarks[worst.first],
-      landmarks[worst.last],
-      worst.strain,
-      tolerances.sync,
-      original_size,
-      leeway,
-    )
     spot = Spot { start: landmarks[worst.first].marker(), end: landmarks[worst.last].marker() }
     match worst.strain {
       :too_long => fail :too_long(spot)
@@ -279,13 +271,6 @@ pub proof fn more_leeway_fits_too(
   spec wider = Leeway { ..leeway, pause: wide }
   claim if can_be_fitted(landmarks, reach, original_size, leeway) {
     can_be_fitted(landmarks, reach, original_size, wider)
-  }
-
-  prove every from: Int {
-    every to: Int {
-      wider.shortest(from, to) <= leeway.shortest(from, to)
-        and wider.longest(from, to) >= leeway.longest(from, to)
-    }
   }
 }
 

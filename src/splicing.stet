@@ -51,16 +51,11 @@ pub fn spliced(windows: [Window], positions: [Int], leeway: Leeway) -> Course {
   var course = Course { windows: [windows[0]], positions: [positions[0]], spans: [] }
   var next = 0
   for i in 1..windows.size {
-    invariant course.windows.size >= i and course.keeps(leeway) and course.windows[0] == windows[0]
     invariant course.last() == windows[i - 1] and course.reached() == positions[i - 1]
-    invariant every k in 0..i { course.windows.has(windows[k]) }
-    invariant is_next(leeway.pauses, next, course.last().retake)
 
     (window, position) = (windows[i], positions[i])
     while leeway.pauses.get(next) is some(pause) and pause.start < window.retake {
-      invariant course.windows.size >= i
-        and course.keeps(leeway)
-        and course.windows[0] == windows[0]
+      // Each end of a pause leaves the window within reach.
       invariant course.leads_to(window, position, leeway)
       invariant every k in 0..i { course.windows.has(windows[k]) }
       invariant is_next(leeway.pauses, next, course.last().retake)

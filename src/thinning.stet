@@ -26,7 +26,6 @@ pub fn thin(course: Course, slack: Size, leeway: ProofOnly<Leeway>) -> Fit {
   var first = 0
   while first < windows.size - 1 {
     invariant markers[markers.size - 1] == marker_at(windows, positions, first)
-    invariant meets_all(markers, windows) and ends_with_latest(markers)
 
     var last = first + 1
     while last + 1 < windows.size
@@ -39,9 +38,6 @@ pub fn thin(course: Course, slack: Size, leeway: ProofOnly<Leeway>) -> Fit {
         positions[last] - positions[first],
       )
       invariant is_marked(spans[first], windows[first].retake, windows[last].retake, leeway.pauses)
-      invariant every i in first + 1..last {
-        meets(marker_at(windows, positions, first), marker_at(windows, positions, last), windows[i])
-      }
 
       last += 1
     }

@@ -187,7 +187,6 @@ pub proof fn marked_span_has_its_limits(leeway: Leeway, kind: SpanKind, from: In
   claim leeway.shortest(from, to) == (to - from) * leeway.limits_for(kind).shortest_percent
   claim leeway.longest(from, to) == (to - from) * leeway.limits_for(kind).longest_percent
 
-  paused_is_a_part(leeway.pauses, from, to)
   prove paused_between(leeway.pauses, from, to) == if kind is :pause { to - from } else { 0 }
 }
 

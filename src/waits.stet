@@ -66,7 +66,6 @@ fn spans_for(pauses: [Stretch], landmarks: [Landmark], hop: GridPosition) -> Lis
 
   var spans = List<PauseSpan>()
   for i, pause in pauses {
-    invariant lie_between(spans, landmarks)
     invariant every span in spans { i > 0 and span.end <= pauses[i - 1].end * hop }
 
     // The frame after the quiet may have only just missed the start of a word.
