@@ -1,30 +1,45 @@
 // Aligns a good retake of a long speech, and fails unless it's in sync throughout.
 //
-//     speech plain|natural MINUTES SEED
+//     speech plain|natural|paused MINUTES SEED
 
 import random
-import /retake { align }
+import /retake { Limits, align, align_with_pauses }
 import ./judging { misses_ms, usual }
 import ./staging { recorded_at }
 import ./trials { wandering }
 import ./voice { Delivery, Phone, drawn_line, natural_line, speak }
 
-// Plain speech has few sounds and never pauses, so one part of it is much like another.
-type Manner = plain | natural
+// Plain speech has few sounds and never pauses, so one part of it is much like another. Paused
+// speech is natural, but the retake's pauses are up to twice as long or short, and have their own
+// limits.
+type Manner = plain | natural | paused
+
+const pause_limits = Limits { shortest_percent: 25, longest_percent: 400 }
 
 fn main() -> u8 {
   args = Env.args()
   named = Manner.all.first_where(kind => args.any(arg => arg == kind.name))
   (some(manner), [_, some(minutes), some(seed)]) = (named, args.map(arg => arg.to_int())) else {
-    Log.line("usage: speech plain|natural MINUTES SEED")
+    Log.line("usage: speech plain|natural|paused MINUTES SEED")
     return 2
   }
 
   var rng = random.new(seed)
   phones = drawn_speech(manner, minutes, edit rng)
   original = recorded_at(:quiet_set, speak(phones, Delivery { seed, lead_ms: 600 }))
-  retake = speak(wandering(phones, edit rng), Delivery { seed: seed + 1, pitch_hz: 215.0 })
-  markers = align(original.samples, retake.samples, original.rate, usual)
+  var retaken = wandering(phones, edit rng)
+  for edit phone in retaken {
+    if manner is :paused and phone.letter == ' ' and phone.ms >= 200 {
+      phone.ms = max(phone.ms * rng.between(50, 200) / 100, 200)
+    }
+  }
+
+  retake = speak(retaken, Delivery { seed: seed + 1, pitch_hz: 215.0 })
+  markers = if manner is :paused {
+    align_with_pauses(original.samples, retake.samples, original.rate, usual, pause_limits).markers
+  } else {
+    align(original.samples, retake.samples, original.rate, usual)
+  }
 
   misses = misses_ms(markers, original, retake)
   worst = misses.max() else 0
@@ -40,7 +55,8 @@ fn drawn_speech(manner: Manner, minutes: Int, edit rng: random.Rng) -> List<Phon
     words = rng.between(3, 12)
     sentence = match manner {
       :plain => drawn_line(edit rng) + [Phone { letter: ' ', ms: 90 }]
-      :natural => natural_line(edit rng, words) + [Phone { letter: ' ', ms: rng.between(200, 900) }]
+      :natural | :paused =>
+        natural_line(edit rng, words) + [Phone { letter: ' ', ms: rng.between(200, 900) }]
     }
 
     ms += sentence.sum(phone => phone.ms)
