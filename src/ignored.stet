@@ -3,12 +3,15 @@
 import math
 import ./breaths { consonant_share, frame_powers }
 import ./counterpart { Counterpart }
-import ./knocks { knocks_in }
+import ./knocks { Knock, knocks_in }
 import ./loudness { Stretch, line_shares, loudest_breath, stretches_of }
 import ./sounds { echo_share, in_frames, least_quiet_ms, longest_short_ms }
 import ./spectrum { SampleRate, Spectrum, erase, spectra }
 import ./strays { shortest_word_ms }
 import ./timbre { is_tone, is_voiced }
+
+// Another sound has begun if a frame has this many times the power that a knock has fallen to.
+const least_rise = 10.0
 
 // A take's frames, and each one's share of the mean power of its `line`.
 pub data Measured { spectra: List<Spectrum>, shares: List<F64>, line: Stretch }
@@ -23,8 +26,7 @@ pub fn without_ignored(
   rate: SampleRate,
 ) -> Measured {
   var heard = spectra(samples, rate), is_stray = copy erased
-  var ignored =
-    knocks_in(heard, samples, rate).map(knock => Stretch { start: knock.start, end: knock.end })
+  var ignored = knocks_in(heard, samples, rate).map(knock => up_to_next_sound(knock, heard, rate))
   for knock in ignored { is_stray[knock.start..knock.end].fill(true) }
 
   var shares = line_shares(frame_powers(samples, rate), line, is_stray)
@@ -48,6 +50,18 @@ pub fn without_ignored(
   }
 
   Measured { spectra: heard, shares, line }
+}
+
+// A knock ends with the quiet that follows it, and a soft word may count as that after a loud one.
+fn up_to_next_sound(knock: Knock, heard: [Spectrum], rate: SampleRate) -> Stretch {
+  var lowest = F64.infinity()
+  for at in max(knock.end - in_frames(least_quiet_ms, rate), knock.start)..knock.end {
+    power = math.sum(heard[at])
+    if power > least_rise * lowest { return Stretch { start: knock.start, end: at } }
+    lowest = min(lowest, power)
+  }
+
+  Stretch { start: knock.start, end: knock.end }
 }
 
 // A sound without its edges and its echo.

@@ -116,7 +116,17 @@ test "a knock and a breath count as quiet" {
   expect pauses_ms(original, retake) == pauses_ms(original, bare)
 }
 
-test "so does a short sound that only the retake has, however loud it is" {
+test "a soft word that comes soon after a loud knock isn't lost with it" {
+  phones = line_with(quiet_for(800) + read_script("mesa") + quiet_for(400))
+  knock = dying_away(dulled(white_noise(16 * 300, seed: 3), above_hz: 1500.0))
+  original = before_the_hiss(phones).with_level(10, 14, below_db: 19.0).with_noise(below_db: 30.0)
+  retake = in_studio(phones)
+    .with_level(10, 14, below_db: 19.0)
+    .with_sound(knock, at: 16 * 1560, below_db: -28.0)
+  expect pauses_ms(original, retake) is [(_, end), _] and end <= 1930
+}
+
+test "a short sound that only the retake has counts as quiet, however loud it is" {
   grunt = speak([Phone { letter: 'e', ms: 100 }], Delivery { seed: 3, lead_ms: 0, tail_ms: 0 })
   sound = each(white_noise(16 * 100, seed: 3), tone(16 * 100, hz: 1000.0), grunt.samples)
   (original, bare) = (on_set(paused_for(500)), in_studio(paused_for(1500)))
