@@ -112,12 +112,15 @@ pub fn drawn_pauses(
       original = original.with_level(from, to, below_db)
       retake = retake.with_level(from, to, below_db)
     }
-    :strays => {
-      kind = [Stray.beep, :footstep, :grunt, :breath, :knock][rng.below(5)]
-      retake = with_strays_in_pause(retake, kind, pause, edit rng)
-    }
     :sigh => retake = with_strays_in_pause(retake, :sigh, pause, edit rng)
     else => {}
+  }
+
+  // These come last, since a loud one mustn't set the level of the studio's hiss.
+  retake = studio.record(retake)
+  if trial is :strays {
+    kind = [Stray.beep, :footstep, :grunt, :breath, :knock][rng.below(5)]
+    retake = with_strays_in_pause(retake, kind, pause, edit rng)
   }
 
   fault = if trial is :lingering {
@@ -128,7 +131,7 @@ pub fn drawn_pauses(
 
   takes = Takes {
     original: recorded_at(location, original),
-    retake: studio.record(retake),
+    retake,
     which: if trial is :original_only { :original } else { which },
     truth: if trial is :lingering | :too_far_off | :original_only { :drags(fault) } else { :fits },
   }
