@@ -68,13 +68,18 @@ fn spans_for(pauses: [Stretch], landmarks: [Landmark], hop: GridPosition) -> Lis
   for i, pause in pauses {
     invariant every span in spans { i > 0 and span.end <= pauses[i - 1].end * hop }
 
-    // The frame after the quiet may have only just missed the start of a word.
-    (start, end) = (pause.start * hop, pause.end * hop - (hop / 2).round_up(grid_step))
+    (start, end) = (pause.start * hop, pause.end * hop)
     next = next_landmark(landmarks, (start + end) / 2)
     if next == 0 or next == landmarks.size { continue }
 
-    from = max(start, landmarks[next - 1].retake + grid_step)
-    to = min(end, landmarks[next].retake - grid_step)
+    // Stretching a pause would carry the edge of a word in it far out of sync, so it then keeps
+    // clear of the next. If it's squeezed, there may be no room in the original for the quiet that
+    // it leaves.
+    (before, after) = (landmarks[next - 1], landmarks[next])
+    is_stretched = after.original - before.original > after.retake - before.retake
+    shift = (hop / 2).round_up(grid_step)
+    from = max(if is_stretched { start } else { start - hop + shift }, before.retake + grid_step)
+    to = min(if is_stretched { end - shift } else { end }, after.retake - grid_step)
     if from < to { spans.push(PauseSpan { start: from, end: to }) }
   }
 
