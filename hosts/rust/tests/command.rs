@@ -79,7 +79,9 @@ fn a_pause_has_a_row_of_its_own_with_the_option() {
 
     let table = run(&["75", "130", "--pauses", "25", "400", &original, &retake]).unwrap();
     let pauses: Vec<&str> = table.lines().filter(|row| row.ends_with("%  pause")).collect();
-    assert!(matches!(pauses[..], [row] if row.starts_with(" 1.0")), "{table}");
+    let [row] = pauses[..] else { panic!("{table}") };
+    let start: f64 = row.split_whitespace().next().unwrap().parse().unwrap();
+    assert!((0.98..=1.04).contains(&start), "{table}");
 
     let advice = run(&["75", "130", &original, &retake]).unwrap_err();
     assert!(advice.ends_with("%.\n"), "{advice}");
@@ -91,14 +93,15 @@ fn a_refusal_with_the_option_ends_with_the_blame_and_the_miss() {
     let waiting = saved_with_pause("waits_longer", &LINE, 205.0, 2.0);
     let lingering = saved_with_pause("waits_and_lingers", &LINGERING, 205.0, 0.6);
 
-    for (set, studio, start, end) in [
-        (&original, &waiting, "The retake drags", "original). The pause misses by 0.2"),
-        (&waiting, &original, "The retake rushes", "original). The pause misses by 0."),
-        (&original, &lingering, "The retake drags", "original). The words miss by 0.1"),
+    for (set, studio, fault, blame, seconds) in [
+        (&original, &waiting, "The retake drags", "The pause misses", 0.18..0.28),
+        (&waiting, &original, "The retake rushes", "The pause misses", 0.75..0.95),
+        (&original, &lingering, "The retake drags", "The words miss", 0.1..0.2),
     ] {
         let advice = run(&["95", "105", "--pauses", "25", "400", set, studio]).unwrap_err();
-        assert!(advice.starts_with(start) && advice.contains(end), "{advice}");
-        assert!(advice.ends_with(" s.\n"), "{advice}");
+        let (place, miss) = advice.split_once(&format!("original). {blame} by ")).expect(&advice);
+        let miss: f64 = miss.strip_suffix(" s.\n").expect(&advice).parse().unwrap();
+        assert!(place.starts_with(fault) && seconds.contains(&miss), "{advice}");
     }
 }
 
