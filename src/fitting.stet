@@ -95,6 +95,13 @@ fn windows_for(
   proved require are_usable(landmarks, original_size) and are_apart(leeway.pauses)
   claim result.size == landmarks.size and in_order(result)
   claim every i in 0..result.size {
+    every at: Int {
+      (result[i].earliest <= at <= result[i].latest)
+        == (0 <= at <= original_size and (at - landmarks[i].original).abs() <= reach)
+    }
+  }
+
+  claim every i in 0..result.size {
     result[i].retake == landmarks[i].retake
       and result[i].earliest == earliest(landmarks[i], reach)
       and result[i].latest == latest(landmarks[i], reach, original_size)
