@@ -1,7 +1,7 @@
 # Notes
 
 ## Open questions
-None.
+- Rule 26 says that each pause is one span, and rules 3 and 14 that a held sound is kept in sync. They clash where one take holds a sound beside a pause, and matching can't find where it ends. The pause then keeps speech's limits and isn't marked, since it would otherwise make up for the sound. A marker at that end would be better, but it would change the verdict that rule 23 keeps. Is that the right one to give way?
 
 ## What must always hold
 Rules 1, 2, 22 and 23 have no exceptions. The others rest on hearing, and are as sure as README.md's rates, within the limits that it gives.
@@ -42,7 +42,6 @@ With pause limits, all those rules hold too, where "my limits" are each span's o
 28. A refusal over the limits gives the miss: by how many samples the spot is past its limits, going by its two ends, rounded up. It blames a pause if the spot's pauses make up more than half of that, and else the words. A pause that only the original has counts as one here.
 
 ## Other rules
-- The shortest pause limit is from 1 up to speech's shortest, and the longest from speech's longest up to 10,000. Any others are an error, whatever the takes.
 - The silence before and after the line lies outside the markers, so starting early or late costs nothing.
 - Each end of a word or a pause may miss by 40 ms, so it can be up to 80 ms past the limits and still be fitted.
 - Where noise or echo leaves it in doubt whether one take has a brief pause, or a word of under 300 ms, I get markers. This outranks rules 9 and 10.
@@ -60,5 +59,10 @@ With pause limits, all those rules hold too, where "my limits" are each span's o
 - On a quiet set, whatever is more than about 23 dB below the line is a breath, around it or in a pause of 230 ms or more, unless the other take says a louder word there. If both takes have such a sound at the same end, it may be a word, unless it holds one level. What stays within 150 ms of a word may be taken for its consonant.
 - A take is on a quiet set if its noise is about 25 dB or more below the line, and its voice dies away by 27 dB within about 50 ms, once in every few seconds of speech. Rules 15 and 16 need that of both takes, and so does rule 12 for a breath that's duller than a hiss.
 - A sound that dies away as a knock does is a voice if it has a row of harmonics. One that only rings at a few pitches is a knock, and so may be a dark voice that fades in the same way, if noise hides its harmonics.
+- Quiet is a pause from about 175 ms on, or from about 75 ms where the original waits about 175 ms.
+- A pause before the first marker or after the last has no span, as when the original's noise hides the line's first word.
+- The speech between a pause and the nearest landmark keeps its own pace as far as the limits allow. Pauses with no landmark between them share the difference by their lengths.
+- For the blame, a pause includes up to 40 ms at each end that it left to the speech. One that only the original has counts from about 175 ms on. Quiet that's in doubt counts as words.
+- A sound that's as soft as a breath is no part of a pause if it's lined up with a word of the original, or if it's within 150 ms and about 17 dB of a soft word.
 - A take that has nothing but beeps, clicks or knocks has no speech.
 - The caller in hosts/rust reads a WAV file's first channel, and refuses two files whose rates differ. It rounds the percentage that a spot would need away from the limit.

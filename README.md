@@ -19,6 +19,8 @@ With `90 110` there's no fit:
 
 To fit your own takes, name two WAV files after the limits, with the original first.
 
+To give pauses limits of their own, put `--pauses SHORTEST LONGEST` straight after the two limits, as in `75 130 --pauses 25 400 original.wav retake.wav`. A pause's row then ends with `pause`, and a refusal over the limits ends with `The pause misses by 0.200 s.` or `The words miss by 0.402 s.`
+
 ## Call it
 Build the crate to ship with `stet release retake.stet --lib rust -o dist/rust`, and add `stet_retake = { path = "dist/rust" }` to your dependencies.
 
@@ -63,6 +65,52 @@ These are ignored before and after the line, and in its pauses:
 
 **A louder breath, or a sound that lasts or rings for longer than that, or is closer, may be taken for part of the line.** A short word that both takes have is part of it. A pause is held to the limits from word to word, whatever is ignored in it.
 
+### Give pauses limits of their own
+Nobody hears a pause being squeezed, so `align_with_pauses` takes wider limits for the retake's pauses, and says which spans they are.
+
+```rust
+use stet_retake::{align_with_pauses, stet, Blame, Limits, PausedRefusal, SpanKind};
+
+fn show_fit(original: &[f32], retake: &[f32]) {
+    let speech = Limits { shortest_percent: 80, longest_percent: 125 };
+    let pauses = Limits { shortest_percent: 25, longest_percent: 400 };
+    match align_with_pauses(original, retake, 48_000, &speech, &pauses) {
+        Ok(fit) => {
+            for (ends, kind) in fit.markers.windows(2).zip(&fit.spans) {
+                let what = match kind {
+                    SpanKind::Speech => "stretch the speech",
+                    SpanKind::Pause => "fill with room tone",
+                };
+                println!("{what} from {} to {}", ends[0].original, ends[1].original);
+            }
+        }
+        Err(stet::Error::Failed(PausedRefusal::TooLong(over) | PausedRefusal::TooShort(over))) => {
+            let what = match over.blame {
+                Blame::Pause => "the pause",
+                Blame::Words => "the words",
+            };
+            println!("mind {what} after {}: {} samples out", over.spot.start.retake, over.miss);
+        }
+        Err(other) => println!("{other}"),
+    }
+}
+```
+
+- The shortest pause limit is from 1 up to speech's shortest, and the longest from speech's longest up to 10,000. Any others are a `stet::Error::Call`, whatever the takes.
+- A pause is quiet between two words of the retake that lasts 200 ms or more, or 100 ms or more where the original waits 200 ms or more. Quiet of under 50 ms is never one, nor is quiet of under 150 ms in both takes. The ignored sounds above count as quiet, and so does a stop's silent closure. A word splits a pause in two.
+- Each pause is one span. It may leave up to 40 ms of quiet at each end to the speech, and takes in at most 20 ms of a word that's less than 20 dB below the line. The first and last spans are speech.
+- Where the retake runs on, and only the original pauses, speech's limits apply.
+- The refusals are those of `align`. `TooLong` and `TooShort` also have the `miss`, which is how many samples the spot is past its limits, and the `blame`. That's a pause if the spot's pauses make up more than half of the miss, counting one that only the original has, and otherwise the words.
+
+Quiet is judged in the retake, and **where there's a doubt, it's speech**:
+- If the retake's noise is within about 24 dB of the line, it has no pauses.
+- If that noise is within about 37 dB of the line, or of a softer word, 130 ms beside the word is left to the speech, since it could be a consonant. So is an echo, until it has faded. Such a retake may be refused if its pause is brief, or if the original has none.
+- Up to about 190 ms of a breath that runs on from a word, or into one, may be taken for a consonant.
+- A short sound with a voice is a word if the original's noise could hide one like it, or if it's soft and the original has a sound there too.
+- A pause keeps speech's limits if one take holds a sound beside it for 250 ms longer than the other, and matching can't find where that sound ends. The pause would otherwise make up for it.
+
+**A pause span can still take in a consonant that's as soft as a breath,** if it's held, or if a breath runs right up to it, or if noise hides it. The rates are below.
+
 ### Limits
 A good retake may be refused if:
 - The original is cut so close that the line can't be squeezed into it, even by less than 40 ms.
@@ -74,7 +122,7 @@ A good retake may be refused if:
 - A breath is less than 24 dB below the line.
 - A knock or a door rings for longer than half a second.
 
-Timed by hand, a five-second line at 48 kHz takes about 55 ms. An hour takes about 35 s, and 600 MB beyond the takes themselves.
+Timed by hand, a five-second line at 48 kHz takes about 55 ms. An hour takes about 35 s, and 600 MB beyond the takes themselves. Pause limits add about a quarter to a line's time, and less to an hour's.
 
 ## How it works
 1. Every 10 ms or so, each take is measured in 20 mel bands. Each band is taken against its own peak and the noisier take's background, so gain, tone and room noise drop out (src/spectrum.stet, src/features.stet). The background is the steady noise under the line, even if the take is quieter around it (src/noise.stet).
@@ -83,6 +131,8 @@ Timed by hand, a five-second line at 48 kHz takes about 55 ms. An hour takes abo
 4. Dynamic time warping pairs the frames, with no regard for the limits, and either take may wait for the other's pause (src/warping.stet). The line's two ends, the ends of such a pause, and the moments where both takes change in the same way, are the *landmarks* (src/matching.stet).
 5. Each end of the line, and each part where one take says more, is warped again with leave to skip some sound, to find a word that only one take has (src/words.stet).
 6. Each landmark has to be heard within 40 ms of its place in the original. Either two landmarks make that impossible (src/conflicts.stet), or all of them are placed (src/placing.stet), and then thinned to markers (src/thinning.stet).
+
+With pause limits, steps 1 to 5 are the same, and the retake's pauses are found before step 6. The retake is measured again without its knocks and short strays (src/ignored.stet), and every sound in it is speech unless it's a breath (src/quiet.stet, src/consonants.stet). The original says where a brief quiet is a pause (src/counterpart.stet, src/waits.stet). Each pause lies between two landmarks, and its ends are placed after them (src/splicing.stet). A refusal gets its miss and its blame last (src/blame.stet).
 
 ## What's proved
 For any samples and limits, whenever a call of `align` returns:
@@ -98,12 +148,19 @@ The rest starts from what's *heard* in steps 1 to 5: the landmarks and pauses, o
 - Takes that are heard to say the same are refused only if two landmarks can't both be put within 40 ms, inside the original, by any span that keeps the limits.
 - The spot then runs between two landmarks that miss by as much as any two do. Or it's a pause inside that span, which misses by at most 80 ms less.
 
-**The proofs don't say that anything is heard rightly.** They would still hold if the landmarks were the wrong moments, or if every retake sounded different.
+All of that is proved of `align_with_pauses` too, with each span at its own limits, and so is this:
+- A span that's marked as speech keeps speech's limits, and one that's marked as a pause keeps the pause limits, to the sample. The first and last spans are speech.
+- Each pause that's heard in the retake is exactly one span, and no other span is marked as a pause.
+- The miss is how far the spot is past its limits, rounded up. A pause is blamed just if the pauses that were found in the spot make up more than half of it. Finding where they lie in the original is only tested.
+- Any refusal but `TooLong` and `TooShort` is the very one that `align` gives.
+- If the pause limits equal speech's, the verdict and the spot are those of `align`. Widening them never loses a fit (laws.stet).
+
+**The proofs don't say that anything is heard rightly.** They would still hold if the landmarks were the wrong moments, or if every retake sounded different, or if a word were heard as a pause.
 
 The rate and the limits are checked on each call. Indexes and sums are checked at run time, and a failed check comes back as an error.
 
 ## What's only tested
-Everything about hearing is only tested: that the landmarks are the right moments, that a quiet take gets the same answer, that fades and near silence around the line change nothing, nor do short sounds, claps, knocks and breaths there or in its pauses, that a word is no knock, that a softer word is the same word, that a hum or a short word at either end is heard, that a pause is found and named in place of a wider spot, and that a missing, added or changed word, a different line, or a take without speech, is noticed. So are which sample `BadSample` names, the shortness of the marker list, and the Rust caller.
+Everything about hearing is only tested: that the landmarks are the right moments, that a quiet take gets the same answer, that fades and near silence around the line change nothing, nor do short sounds, claps, knocks and breaths there or in its pauses, that a word is no knock, that a softer word is the same word, that a hum or a short word at either end is heard, that a pause is found and named in place of a wider spot, and that a missing, added or changed word, a different line, or a take without speech, is noticed. So is finding the retake's pauses: that each is found, that its span holds only quiet, and how near it comes to the words. So are which sample `BadSample` names, the shortness of the marker list, and the Rust caller.
 
 **The tests use synthesized voices, and no real recording has been tried.** Every threshold was set on those voices, so try real sessions before relying on it.
 
@@ -162,11 +219,56 @@ The knocks take 100 to 500 ms to die away, run from a thud to a hiss or ring at 
 
 The limits above come from earlier sweeps, which weren't kept. Those also found that a pause can go unnoticed if it's under 200 ms, or cuts off just a soft consonant or a word of 100 ms, mostly in noise or echo.
 
+### How often it goes wrong with pause limits
+A second sweep (bench/pausing.stet) draws 400 lines in the same way, with pause limits of 25% and 400%, or of 1% and 10,000% where it says *widest*. A pause that's *well off* is up to three times as long in either take. These are the wrong answers of 400, with a retake that has no noise or echo:
+
+| Retake | Quiet set | Quiet, 48 kHz | Small room | Hall | Voices | Hiss | Rumble |
+|-|-:|-:|-:|-:|-:|-:|-:|
+| Good, with a pause well off | 0 | 0 | 2 | 31 | 5 | 3 | 3 |
+| The same, with a hissed breath, a knock or short sounds in it | 0 | 0 | 4 | 40 | 15 | 3 | 2 |
+| The same, with a breath of any color | 1 | 0 | 2 | 41 | 47 | 3 | 2 |
+| The same, beside a word up to about 19 dB below the line | 2 | 3 | 7 | 32 | 27 | 8 | 10 |
+| The same, split by such a word | 0 | 2 | 1 | 40 | 32 | 5 | 0 |
+| Good, and only the retake pauses (widest) | 1 | 3 | 3 | 38 | 17 | 3 | 5 |
+| Good, with 100 to 200 ms of quiet where the original pauses (widest) | 0 | 0 | 1 | 34 | 5 | 3 | 3 |
+| A word lingers, or a consonant is held, beside a pause well off (widest) | 0 | 5 | 0 | 1 | 3 | 80 | 53 |
+| A pause is eight to ten times as long in one take | 0 | 0 | 1 | 0 | 0 | 1 | 1 |
+| Only the original pauses (widest) | 2 | 4 | 2 | 2 | 4 | 2 | 2 |
+
+In these many of the 400, a pause span takes in more than 20 ms of a word:
+
+| Retake | Quiet set | Quiet, 48 kHz | Small room | Hall | Voices | Hiss | Rumble |
+|-|-:|-:|-:|-:|-:|-:|-:|
+| Good, with a pause well off | 0 | 0 | 0 | 0 | 0 | 0 | 0 |
+| The same, with a hissed breath, a knock or short sounds in it | 2 | 2 | 2 | 2 | 2 | 2 | 2 |
+| The same, with a breath of any color | 5 | 2 | 5 | 4 | 2 | 5 | 5 |
+| The same, beside a word up to about 19 dB below the line | 0 | 1 | 0 | 0 | 0 | 0 | 0 |
+| The same, split by such a word | 0 | 0 | 0 | 3 | 0 | 0 | 0 |
+| A word lingers, or a consonant is held, beside a pause well off (widest) | 0 | 2 | 0 | 0 | 0 | 0 | 0 |
+
+And this is what the retake's own hiss or echo does, with an original from a quiet set:
+
+| Of 400 | Hiss 60 dB down | 40 dB | 30 dB | 20 dB | Small room | Hall |
+|-|-:|-:|-:|-:|-:|-:|
+| A good retake with a pause well off is refused | 0 | 0 | 22 | 286 | 18 | 63 |
+| One is refused where only the retake pauses (widest) | 1 | 1 | 385 | 400 | 370 | 382 |
+| A word that lingers beside a pause gets markers (widest) | 0 | 0 | 0 | 0 | 8 | 0 |
+| A pause that's well off takes in a word | 0 | 2 | 0 | 0 | 0 | 0 |
+| The same, with a breath of any color in it | 6 | 6 | 0 | 0 | 17 | 17 |
+| The same, split by a word up to 19 dB below the line | 2 | 2 | 0 | 0 | 10 | 13 |
+
+[bench/pause_rates.md](bench/pause_rates.md) has all the counts. There a refusal is also `misnamed` if it has the wrong blame. Markers are `loose` if a pause has no span or several, or leaves over 40 ms of quiet to the speech, or if what's no pause has one.
+- On a quiet set, all 400 with a pause well off are in sync, and none is `loose`. With a breath of any color, 29 are `loose`, since many of those run on from a word or into one.
+- **A word in a pause that matching doesn't hear stays out of the pause spans, but its place is a guess.** Of the 400 that are split by a word, 5 are `far` out of sync on a quiet set, up to 24 in echo or among voices, and about 120 in the hiss or the rumble.
+- Where only the retake pauses, 12 of 400 are `near` on a quiet set, since the original has no room for the quiet that's left to the speech.
+- Where only the original pauses, the closure of a "p", "t" or "k" may be the retake's pause, and the sweep counts those markers as wrong. Among voices, 146 of those 400 are `misnamed`.
+
 ### Checking those figures
-`stet test --scripts` fails if any count moves for the quiet set at 16 kHz or for a good retake, and it aligns two speeches of about an hour. slow/rates.sh writes all of bench/rates.md anew, so run it after any change to hearing, and bring the table above up to date. The other figures come from these, where a speech's seed is from 1 to 12:
+`stet test --scripts` fails if any count moves for the quiet set at 16 kHz or for a good retake, and it aligns three speeches of about an hour, one with pause limits. For the second sweep, it checks the quiet set with a retake that has no noise. slow/rates.sh and slow/pause_rates.sh write all of bench/rates.md and bench/pause_rates.md anew, so run them after any change to hearing, and bring the tables above up to date. The other figures come from these, where a speech's seed is from 1 to 12:
 
     stet build bench/rates.stet -o tmp/rates
     tmp/rates 3000 quiet_set good strays full_end_word
     stet build bench/speech.stet -o tmp/speech
     tmp/speech natural 60 1
     tmp/speech plain 60 6
+    tmp/speech paused 60 1
