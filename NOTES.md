@@ -1,7 +1,7 @@
 # Notes
 
 ## Open questions
-- Rule 26 says that each pause is one span, and rules 3 and 14 that a held sound is kept in sync. They clash where one take holds a sound beside a pause, and matching can't find where it ends. The pause then keeps speech's limits and isn't marked, since it would otherwise make up for the sound. A marker at that end would be better, but it would change the verdict that rule 23 keeps. Is that the right one to give way?
+- Whole milliseconds can't always keep the limits near today's markers. Where dozens of spans in a row are at a limit such as 99%, each loses a fraction of a millisecond, and that adds up. Rather than break a limit, drift out of sync or change the verdict, I let rule 26 give way there, as it does in rule 29: pauses that keep speech's limits, and are stretched as the speech around them is, aren't marked. If that doesn't help, the call is an error, since no spot is past its limits. Is that what you'd want?
 
 ## What must always hold
 Rules 1, 2, 22 and 23 have no exceptions. The others rest on hearing, and are as sure as README.md's rates, within the limits that it gives.
@@ -40,6 +40,13 @@ With pause limits, all those rules hold too, where "my limits" are each span's o
 26. Each pause is exactly one span, even if speech's limits would have done. It may leave up to 40 ms of quiet at each end to the speech.
 27. Quiet is judged in the retake, so noise in the original never turns a soft word into a pause. If the retake's own noise or echo leaves a doubt, it's speech. Where only the original pauses, speech's limits apply.
 28. A refusal over the limits gives the miss: by how many samples the spot is past its limits, going by its two ends, rounded up. It blames a pause if the spot's pauses make up more than half of that, and else the words. A pause that only the original has counts as one here.
+29. If one take holds a sound beside a pause, and its end can't be found, that pause keeps speech's limits and isn't marked. This wins over rule 26.
+
+In milliseconds, all those rules hold too, with pause limits or without. Rules 1, 2 and 22 hold exactly, of the whole numbers that I store. Those that give a distance may be out by as much as the times move.
+
+30. Each marker is two whole numbers of milliseconds, one from the start of each take. A millisecond is exactly a thousandth of a second, at any rate.
+31. A fit in milliseconds sounds the same as the one in samples. It has the same markers and the same kinds of span, and no time moves by more than 5 ms.
+32. The errors and the refusals are those of the call in samples, and a refusal is still in samples.
 
 ## Other rules
 - The silence before and after the line lies outside the markers, so starting early or late costs nothing.
@@ -64,5 +71,6 @@ With pause limits, all those rules hold too, where "my limits" are each span's o
 - The speech between a pause and the nearest landmark keeps its own pace as far as the limits allow. Pauses with no landmark between them share the difference by their lengths.
 - For the blame, a pause includes up to 40 ms at each end that it left to the speech. One that only the original has counts from about 175 ms on. Quiet that's in doubt counts as words.
 - A sound that's as soft as a breath is no part of a pause if it's lined up with a word of the original, or if it's within 150 ms and about 17 dB of a soft word.
+- Times go to the nearest millisecond if that keeps the rules. Otherwise the furthest that any moves is as few milliseconds as will do.
 - A take that has nothing but beeps, clicks or knocks has no speech.
 - The caller in hosts/rust reads a WAV file's first channel, and refuses two files whose rates differ. It rounds the percentage that a spot would need away from the limit.
