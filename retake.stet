@@ -15,6 +15,7 @@ import ./src/fitting {
 import ./src/knocks { without_knocks }
 import ./src/levelling { flattened, level }
 import ./src/matching { Matching }
+import ./src/milliseconds { Bounds, in_ms }
 import ./src/pauses { Pause, PausedTake, hush, hushed, strays_in_pauses }
 import ./src/sounds { Calm }
 import ./src/spectrum { Spectrum, hop_size, spectra }
@@ -31,6 +32,8 @@ pub type Marker = timing.Marker
 pub type Spot = fitting.Spot
 pub type Fit = timing.Fit
 pub type SpanKind = timing.SpanKind
+pub type MsMarker = milliseconds.MsMarker
+pub type MsFit = milliseconds.MsFit
 pub type Overrun = blame.Overrun
 pub type Blame = blame.Blame
 
@@ -269,6 +272,43 @@ export fn align_with_pauses(
       :too_short(spot) => fail :too_short(overrun_at(spot, :too_short, spots, leeway))
     }
   }
+}
+
+// Returns the markers of `align` in whole milliseconds, each time within 5 ms of its sample. They
+// keep the limits as they are, with no more rounding. A refusal is still in samples.
+export fn align_ms(
+  original: [F32],
+  retake: [F32],
+  rate: SampleRate,
+  limits: Limits,
+) -> List<MsMarker> fails Refusal {
+  markers = align(original, retake, rate, limits)
+  fit = Fit { markers, spans: List.filled(markers.size - 1, SpanKind.speech) }
+  end = Marker { retake: retake.size, original: original.size }
+  rounded(fit, Bounds { end, rate, speech: limits, pause: limits }).markers
+}
+
+// Returns the fit of `align_with_pauses` in whole milliseconds, in the same way.
+export fn align_with_pauses_ms(
+  original: [F32],
+  retake: [F32],
+  rate: SampleRate,
+  limits: Limits,
+  pause_limits: Limits,
+) -> MsFit fails PausedRefusal {
+  require pause_limits.shortest_percent <= limits.shortest_percent,
+    "the shortest pause limit can't be above the shortest for speech"
+  require pause_limits.longest_percent >= limits.longest_percent,
+    "the longest pause limit can't be below the longest for speech"
+
+  fit = align_with_pauses(original, retake, rate, limits, pause_limits)
+  end = Marker { retake: retake.size, original: original.size }
+  rounded(fit, Bounds { end, rate, speech: limits, pause: pause_limits })
+}
+
+// No spot is past its limits if this fails, so there's no refusal to give.
+fn rounded(fit: Fit, bounds: Bounds) -> MsFit {
+  in_ms(fit, bounds) else panic("these limits are too tight for whole milliseconds")
 }
 
 // Whether a refusal names the worst spot, and gives its miss.
