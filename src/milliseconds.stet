@@ -13,10 +13,20 @@ pub data MsFit { markers: List<MsMarker>, spans: List<SpanKind> }
 // What the markers have to keep to: the ends of the takes, in samples, and each kind's limits.
 pub data Bounds { end: Marker, rate: SampleRate, speech: Limits, pause: Limits }
 
-pub const furthest_move_ms = 5
+const furthest_move_ms = 5
 
-// Returns the fit in milliseconds, or none if no times near its own keep the bounds.
+// Rounding costs a span less than 1 ms of its leeway. Two spans that bend by more than this have
+// enough to spare for both.
+const slightest_bend_ms = 2.0
+
+// Returns the fit in milliseconds, or none if no times near its own keep the bounds. A span at a
+// limit such as 99% has to be rounded away from it, and over dozens in a row that adds up. They're
+// then joined, which sounds the same, though the pauses among them are no longer marked.
 pub fn in_ms(fit: Fit, bounds: Bounds) -> MsFit? {
+  marker_for_marker(fit, bounds) else marker_for_marker(straightened(fit, bounds), bounds)
+}
+
+fn marker_for_marker(fit: Fit, bounds: Bounds) -> MsFit? {
   for reach_ms in 1..=furthest_move_ms {
     if nearest_within(reach_ms, fit, bounds) is some(markers) {
       return MsFit { markers, spans: fit.spans }
@@ -93,6 +103,42 @@ fn cheapest_after(from: MsMarker, choices: [Choice], limits: Limits) -> Choice? 
 }
 
 fn can_follow(from: MsMarker, to: MsMarker, limits: Limits) -> Bool {
-  (length, heard) = (to.retake_ms - from.retake_ms, to.original_ms - from.original_ms)
+  is_allowed(limits, to.retake_ms - from.retake_ms, to.original_ms - from.original_ms)
+}
+
+// Whether a span of the retake may be heard at another length. Both are in the same unit.
+fn is_allowed(limits: Limits, length: Int, heard: Int) -> Bool {
   length > 0 and length * limits.shortest_percent <= heard * 100 <= length * limits.longest_percent
+}
+
+// Joins each run of spans that one span of speech can stand in for.
+fn straightened(fit: Fit, bounds: Bounds) -> Fit {
+  var markers: List<Marker> = [fit.markers[0]], spans = List<SpanKind>()
+  var first = 0
+  while first < fit.spans.size {
+    var last = first + 1
+    while last < fit.spans.size and is_straight(fit.markers[first..last + 2], bounds) { last += 1 }
+
+    markers.push(fit.markers[last])
+    spans.push(if last == first + 1 { fit.spans[first] } else { :speech })
+    first = last
+  }
+
+  Fit { markers, spans }
+}
+
+// Whether every span keeps speech's limits, and they hardly bend from the first marker to the last.
+fn is_straight(markers: [Marker], bounds: Bounds) -> Bool {
+  (first, last) = (markers[0], markers[markers.size - 1])
+  stretch = F64(last.original - first.original) / F64(last.retake - first.retake)
+  for i in 1..markers.size {
+    (from, to) = (markers[i - 1], markers[i])
+    bend = F64(to.original - first.original) - stretch * F64(to.retake - first.retake)
+    if bend.abs() * 1000.0 > slightest_bend_ms * F64(bounds.rate)
+        or not is_allowed(bounds.speech, to.retake - from.retake, to.original - from.original) {
+      return false
+    }
+  }
+
+  true
 }

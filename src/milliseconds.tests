@@ -1,4 +1,5 @@
 import random
+import /bench/staging { heard_at }
 
 const usual = Limits { shortest_percent: 75, longest_percent: 130 }
 const roomy = Limits { shortest_percent: 25, longest_percent: 400 }
@@ -130,4 +131,64 @@ test "rounding doesn't add up over a long speech that's at the usual limits thro
   (pause, is_squeezed) = (each(usual, roomy), each(true, false))
   bounds = Bounds { ..long_takes, rate: 44_100, pause }
   expect_rounded(strained(301, bounds, is_squeezed, seed: 1), bounds, most_ms: 5)
+}
+
+const tight = Limits { shortest_percent: 99, longest_percent: 101 }
+
+test "a long run at a tight limit becomes one span, and a pause at another pace stays marked" {
+  bounds = Bounds { ..long_takes, speech: tight, pause: tight }
+  run = strained(301, bounds, is_squeezed: each(true, false), seed: 1)
+  last = run.markers[301]
+  fit = Fit {
+    markers: run.markers + [
+      Marker { retake: last.retake + 10_000, original: last.original + 10_000 },
+      Marker { retake: last.retake + 20_000, original: last.original + 19_900 },
+    ],
+    spans: run.spans + [:pause, :speech],
+  }
+
+  expect in_ms(fit, bounds)?.spans == [:speech, :pause, :speech]
+}
+
+// Expects a fit in milliseconds for a long speech whose pauses have speech's limits.
+fn expect_same_sound(limits: Limits, is_squeezed: Bool, seed: Int) {
+  bounds = Bounds { ..long_takes, speech: limits, pause: limits }
+  var fit = strained(81, bounds, is_squeezed, seed), rng = random.new(seed), eased = 0
+
+  // Some spans are a few samples short of the limit.
+  for edit marker in fit.markers[1..] {
+    if limits.shortest_percent < limits.longest_percent { eased += rng.below(seed % 8 + 1) }
+    marker.original += if is_squeezed { eased } else { -eased }
+  }
+
+  moved = in_ms(fit, bounds) else panic("there's no fit in milliseconds")
+  expect_within_limits(moved, bounds)
+
+  // Each of the old markers is within 7 ms of a moment that's heard within 7 ms of its place.
+  saved = moved.markers.map(marker => {
+    Marker { retake: marker.retake_ms * 10, original: marker.original_ms * 10 }
+  })
+
+  for Marker { retake, original } in fit.markers {
+    expect heard_at(saved, retake - 70) - 70 <= original <= heard_at(saved, retake + 70) + 70
+  }
+}
+
+test "with speech's limits for its pauses, a long speech near a limit always sounds the same" (
+  limits: Limits,
+  is_squeezed: Bool,
+  seed: u16,
+) {
+  expect_same_sound(limits, is_squeezed, seed)
+}
+
+test "so does one at the limits where rounding loses the most" {
+  set_time_limit(120s)
+  (shortest_percent, longest_percent) = each((99, 101), (98, 102), (49, 199), (1, 9999))
+  expect_same_sound(Limits { shortest_percent, longest_percent }, each(true, false), each(0..8))
+}
+
+test "there's no fit if a long run is at two tight limits, since its pauses can't be speech" {
+  bounds = Bounds { ..long_takes, speech: rigid, pause: tight }
+  expect in_ms(strained(101, bounds, is_squeezed: true, seed: 1), bounds) is none
 }
