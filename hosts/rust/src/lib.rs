@@ -1,7 +1,7 @@
 //! The part of a dubbing editor that calls the library, and words its answer for the engineer.
 use stet_retake::{
-    align, align_with_pauses, stet, Blame, Limits, Marker, Overrun, PausedRefusal, Refusal,
-    SpanKind, Spot,
+    align, align_ms, align_with_pauses, align_with_pauses_ms, stet, Blame, Limits, Marker,
+    MsMarker, Overrun, PausedRefusal, Refusal, SpanKind, Spot,
 };
 
 pub mod voice;
@@ -13,14 +13,30 @@ pub struct Take {
     pub rate: u32,
 }
 
-/// Returns a table of markers, or else the reason why there are none.
-pub fn fit(original: &Take, retake: &Take, limits: &Limits) -> Result<String, String> {
+/// How the markers are printed.
+pub enum Form {
+    /// A table to read.
+    Table,
+    /// Lines of whole milliseconds, as the editor saves them.
+    Milliseconds,
+}
+
+/// Returns the markers, or else the reason why there are none.
+pub fn fit(original: &Take, retake: &Take, limits: &Limits, form: Form) -> Result<String, String> {
     let rate = shared_rate(original, retake)?;
-    match align(&original.samples, &retake.samples, rate.into(), limits) {
-        Ok(markers) => Ok(table(&markers, &[], rate)),
-        Err(stet::Error::Failed(refusal)) => Err(advice(&refusal, rate)),
-        Err(stet::Error::Call(error)) => Err(error.to_string()),
-    }
+    let (original, retake) = (&original.samples, &retake.samples);
+    let answer = match form {
+        Form::Table => {
+            align(original, retake, rate.into(), limits).map(|markers| table(&markers, &[], rate))
+        }
+        Form::Milliseconds => {
+            align_ms(original, retake, rate.into(), limits).map(|markers| cues(&markers, &[]))
+        }
+    };
+    answer.map_err(|error| match error {
+        stet::Error::Failed(refusal) => advice(&refusal, rate),
+        stet::Error::Call(error) => error.to_string(),
+    })
 }
 
 /// The same, where the retake's pauses have limits of their own.
@@ -29,13 +45,22 @@ pub fn fit_with_pauses(
     retake: &Take,
     limits: &Limits,
     pause_limits: &Limits,
+    form: Form,
 ) -> Result<String, String> {
     let rate = shared_rate(original, retake)?;
-    match align_with_pauses(&original.samples, &retake.samples, rate.into(), limits, pause_limits) {
-        Ok(fit) => Ok(table(&fit.markers, &fit.spans, rate)),
-        Err(stet::Error::Failed(refusal)) => Err(advice_with_pauses(&refusal, rate)),
-        Err(stet::Error::Call(error)) => Err(error.to_string()),
-    }
+    let (original, retake) = (&original.samples, &retake.samples);
+    let answer = match form {
+        Form::Table => align_with_pauses(original, retake, rate.into(), limits, pause_limits)
+            .map(|fit| table(&fit.markers, &fit.spans, rate)),
+        Form::Milliseconds => {
+            align_with_pauses_ms(original, retake, rate.into(), limits, pause_limits)
+                .map(|fit| cues(&fit.markers, &fit.spans))
+        }
+    };
+    answer.map_err(|error| match error {
+        stet::Error::Failed(refusal) => advice_with_pauses(&refusal, rate),
+        stet::Error::Call(error) => error.to_string(),
+    })
 }
 
 fn shared_rate(original: &Take, retake: &Take) -> Result<u32, String> {
@@ -58,6 +83,18 @@ fn table(markers: &[Marker], spans: &[SpanKind], rate: u32) -> String {
         }
         if let Some(SpanKind::Pause) = spans.get(i) {
             text += "  pause";
+        }
+        text.push('\n');
+    }
+    text
+}
+
+fn cues(markers: &[MsMarker], spans: &[SpanKind]) -> String {
+    let mut text = String::new();
+    for (i, marker) in markers.iter().enumerate() {
+        text += &format!("{},{}", marker.retake_ms, marker.original_ms);
+        if let Some(SpanKind::Pause) = spans.get(i) {
+            text += ",pause";
         }
         text.push('\n');
     }

@@ -1,19 +1,23 @@
 //! Prints the markers that fit a retake to the original, or the reason why it can't be fitted.
-use fit::{fit, fit_with_pauses, voice, wav, Take};
+use fit::{fit, fit_with_pauses, voice, wav, Form, Take};
 use std::{ffi::OsString, path::Path, process::ExitCode};
 use stet_retake::Limits;
 
 const USAGE: &str = "usage: fit SHORTEST_PERCENT LONGEST_PERCENT [--pauses SHORTEST LONGEST] \
-                     [ORIGINAL.wav RETAKE.wav]";
+                     [--ms] [ORIGINAL.wav RETAKE.wav]";
 
 fn run(args: &[OsString]) -> Result<String, String> {
     let (limits, rest) = read_limits(args)?;
-    let (pause_limits, files) = match rest {
+    let (pause_limits, rest) = match rest {
         [option, rest @ ..] if option == "--pauses" => {
-            let (pause_limits, files) = read_limits(rest)?;
-            (Some(pause_limits), files)
+            let (pause_limits, rest) = read_limits(rest)?;
+            (Some(pause_limits), rest)
         }
-        files => (None, files),
+        rest => (None, rest),
+    };
+    let (form, files) = match rest {
+        [option, files @ ..] if option == "--ms" => (Form::Milliseconds, files),
+        files => (Form::Table, files),
     };
     let (original, retake) = match files {
         [] => (
@@ -24,8 +28,8 @@ fn run(args: &[OsString]) -> Result<String, String> {
         _ => return Err(USAGE.into()),
     };
     match pause_limits {
-        Some(pause_limits) => fit_with_pauses(&original, &retake, &limits, &pause_limits),
-        None => fit(&original, &retake, &limits),
+        Some(pause_limits) => fit_with_pauses(&original, &retake, &limits, &pause_limits, form),
+        None => fit(&original, &retake, &limits, form),
     }
 }
 

@@ -120,6 +120,58 @@ fn bad_pause_limits_print_why() {
     assert!(run(&["75", "130", "--pauses", "25"]).unwrap_err().starts_with("usage"));
 }
 
+/// Checks that a line has two whole numbers, each within 2 of its time, and returns what follows.
+fn after_times(line: &str, times: [f64; 2]) -> Vec<&str> {
+    let mut fields = line.split(',');
+    for time in times {
+        let ms: u32 = fields.next().expect(line).parse().expect(line);
+        assert!((f64::from(ms) - time).abs() <= 2.0, "{line} for {times:?}");
+    }
+    fields.collect()
+}
+
+#[test]
+fn milliseconds_are_printed_as_a_line_for_each_marker() {
+    let cues = run(&["65", "140", "--ms"]).unwrap();
+    assert_eq!(cues.lines().count(), 3, "{cues}");
+    for (line, times) in cues.lines().zip([[219.0, 615.0], [1417.0, 1802.0], [1990.0, 2208.0]]) {
+        assert!(after_times(line, times).is_empty(), "{cues}");
+    }
+}
+
+#[test]
+fn only_the_line_that_starts_a_pause_says_so() {
+    let original = saved_with_pause("cues", &LINE, 180.0, 0.5);
+    let retake = saved_with_pause("cues_longer", &LINE, 205.0, 1.5);
+    let table = run(&["75", "130", "--pauses", "25", "400", &original, &retake]).unwrap();
+    let cues = run(&["75", "130", "--pauses", "25", "400", "--ms", &original, &retake]).unwrap();
+
+    assert_eq!(cues.lines().count(), table.lines().count() - 1, "{cues}");
+    assert_eq!(cues.matches("pause").count(), 1, "{cues}");
+    for (line, row) in cues.lines().zip(table.lines().skip(1)) {
+        let cells: Vec<&str> = row.split_whitespace().collect();
+        let times = [cells[0], cells[2]].map(|cell| 1000.0 * cell.parse::<f64>().unwrap());
+        let rest: &[&str] = if row.ends_with("pause") { &["pause"] } else { &[] };
+        assert_eq!(after_times(line, times), rest);
+    }
+}
+
+#[test]
+fn refusals_and_errors_are_the_same_with_milliseconds() {
+    for args in [
+        &["90", "110"][..],
+        &["90", "110", "--pauses", "25", "400"],
+        &["0", "110"],
+        &["75", "130", "--pauses", "76", "400"],
+        &["75", "130", "--pauses", "25", "129"],
+        &["75", "130", "--pauses", "25", "10001"],
+    ] {
+        let reason = run(args).unwrap_err();
+        assert_eq!(run(&[args, &["--ms"]].concat()), Err(reason));
+    }
+    assert!(run(&["75", "130", "--ms", "--pauses", "25", "400"]).unwrap_err().starts_with("usage"));
+}
+
 #[test]
 fn takes_at_different_rates_are_refused() {
     let original = saved("at_16000", &speak(&LINE, 0.6, 180.0, 16_000));
