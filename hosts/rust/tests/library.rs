@@ -1,6 +1,9 @@
 //! Calls the library as an editor would.
 use fit::voice::{speak, LINE, LINGERING};
-use stet_retake::{align, align_with_pauses, stet, Limits, Marker, PausedRefusal, Refusal, Take};
+use stet_retake::{
+    align, align_with_pauses, align_with_pauses_ms, stet, Limits, Marker, PausedRefusal, Refusal,
+    Take,
+};
 
 const RATE: u32 = 48_000;
 const LIMITS: Limits = Limits { shortest_percent: 65, longest_percent: 140 };
@@ -131,4 +134,48 @@ fn a_long_speech_that_nearly_repeats_itself_is_matched_at_the_right_repeat() {
         (speak(&lengths, 0.6, 280.0, RATE), speak(&lengths, 0.2, 300.0, RATE));
     let markers = align(&on_set.samples, &in_studio.samples, RATE.into(), &LIMITS).unwrap();
     assert_in_sync(&markers, &lengths, &lengths);
+}
+
+const TIGHT: Limits = Limits { shortest_percent: 99, longest_percent: 101 };
+
+/// Eighty phrases, each after a pause that's `extra` seconds over its usual length.
+fn phrases(pace: f64, extra: f64, pitch: f64) -> Vec<f32> {
+    let phrase = |i: i32| {
+        let lengths = [0.2, 0.3 + 0.1 * f64::from(i * i).sin(), 0.25].map(|length| length * pace);
+        speak(&lengths, 0.15 + extra, pitch, RATE).samples
+    };
+    (0..80).flat_map(phrase).collect()
+}
+
+#[test]
+fn a_speech_that_is_at_a_tight_limit_throughout_sounds_the_same_in_milliseconds() {
+    let (on_set, in_studio) = (phrases(1.0, 0.0, 180.0), phrases(1.0102, 0.0046, 205.0));
+    let exact = align_with_pauses(&on_set, &in_studio, RATE.into(), &TIGHT, &TIGHT).unwrap();
+    let saved = align_with_pauses_ms(&on_set, &in_studio, RATE.into(), &TIGHT, &TIGHT).unwrap();
+    assert!(saved.markers.len() < exact.markers.len(), "no spans were joined");
+
+    let per_ms = RATE as usize / 1000;
+    let loaded: Vec<Marker> = (saved.markers.iter())
+        .map(|at| Marker { retake: at.retake_ms * per_ms, original: at.original_ms * per_ms })
+        .collect();
+    for ends in loaded.windows(2) {
+        let (length, heard) =
+            (ends[1].retake - ends[0].retake, ends[1].original - ends[0].original);
+        assert!(length > 0 && (99 * length..=101 * length).contains(&(100 * heard)), "{ends:?}");
+    }
+    for marker in &exact.markers {
+        let heard = heard_at(&loaded, seconds(marker.retake));
+        assert!((heard - seconds(marker.original)).abs() <= 0.005, "{marker:?} is at {heard} s");
+    }
+}
+
+#[test]
+fn limits_that_whole_milliseconds_cannot_keep_are_an_error_that_says_so() {
+    let rigid = Limits { shortest_percent: 100, longest_percent: 100 };
+    let (on_set, in_studio) = (phrases(1.0, 0.0, 180.0), phrases(1.0, 0.005, 205.0));
+    align_with_pauses(&on_set, &in_studio, RATE.into(), &rigid, &TIGHT).unwrap();
+
+    let result = align_with_pauses_ms(&on_set, &in_studio, RATE.into(), &rigid, &TIGHT);
+    let Err(stet::Error::Call(error)) = result else { panic!("{result:?}") };
+    assert!(error.to_string().contains("too tight for whole milliseconds"), "{error}");
 }
