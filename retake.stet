@@ -15,7 +15,7 @@ import ./src/fitting {
 import ./src/knocks { without_knocks }
 import ./src/levelling { flattened, level }
 import ./src/matching { Matching }
-import ./src/milliseconds { Bounds, in_ms }
+import ./src/milliseconds { Bounds, in_ms, keeps_to, stays_near }
 import ./src/pauses { Pause, PausedTake, hush, hushed, strays_in_pauses }
 import ./src/sounds { Calm }
 import ./src/spectrum { Spectrum, hop_size, spectra }
@@ -282,6 +282,21 @@ export fn align_ms(
   rate: SampleRate,
   limits: Limits,
 ) -> List<MsMarker> fails Refusal {
+  // The whole numbers run forward, keep the limits, and lie inside both takes.
+  claim if succeeds {
+    every i in 1..result.size { keeps_to(limits, result[i - 1], result[i]) }
+  }
+
+  claim if succeeds {
+    every marker in result { marker.is_inside(retake.size, original.size, rate) }
+  }
+
+  // The answer is that of the call in samples.
+  claim if align(original, retake, rate, limits) fails why { fails why }
+  claim if align(original, retake, rate, limits) returns exact {
+    succeeds and stays_near(result, exact, rate)
+  }
+
   markers = align(original, retake, rate, limits)
   fit = Fit { markers, spans: List.filled(markers.size - 1, SpanKind.speech) }
   end = Marker { retake: retake.size, original: original.size }
@@ -300,6 +315,24 @@ export fn align_with_pauses_ms(
     "the shortest pause limit can't be above the shortest for speech"
   require pause_limits.longest_percent >= limits.longest_percent,
     "the longest pause limit can't be below the longest for speech"
+
+  // The whole numbers run forward and lie inside both takes, and each span keeps its own limits.
+  claim if succeeds { result.keeps(limits, pause_limits) }
+  claim if succeeds {
+    result.spans[0] is :speech and result.spans[result.spans.size - 1] is :speech
+  }
+
+  claim if succeeds {
+    every marker in result.markers { marker.is_inside(retake.size, original.size, rate) }
+  }
+
+  // The answer is that of the call in samples.
+  claim if align_with_pauses(original, retake, rate, limits, pause_limits) fails why { fails why }
+  claim if align_with_pauses(original, retake, rate, limits, pause_limits) returns exact {
+    succeeds
+      and stays_near(result.markers, exact.markers, rate)
+      and result.has_only_pauses_of(exact, rate)
+  }
 
   fit = align_with_pauses(original, retake, rate, limits, pause_limits)
   end = Marker { retake: retake.size, original: original.size }
