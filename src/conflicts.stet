@@ -54,8 +54,10 @@ pub fn worst_conflict(windows: [Window]) -> Conflict? {
         and hold(windows[first]) >= hold(windows[holding])
     }
 
-    // So the worst conflict so far is real, and none among the earlier windows is worse.
+    // So no conflict among the earlier windows is worse than the worst so far.
     invariant no_excess_over(worst?.excess else 0, windows[..last])
+
+    // And that one is real.
     invariant if worst is some(found) { is_real(found, windows) }
 
     if last == 0 { continue }

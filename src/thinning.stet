@@ -45,6 +45,8 @@ pub fn thin(course: Course, slack: Size, leeway: ProofOnly<Leeway>) -> Fit {
     from = marker_at(windows, positions, first)
     to = marker_at(windows, positions, last)
     prove meets(from, to, windows[first]) and meets(from, to, windows[last])
+
+    // The span meets the windows at its ends, and `can_join` has checked those between them.
     prove every window in windows {
       if from.retake <= window.retake <= to.retake { meets(from, to, window) }
     }
