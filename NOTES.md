@@ -1,7 +1,7 @@
 # Notes
 
 ## Open questions
-- Whole milliseconds can't always keep the limits near today's markers. Where dozens of spans in a row are at a limit such as 99%, each loses a fraction of a millisecond, and that adds up. Rather than break a limit, drift out of sync or change the verdict, I let rule 26 give way there, as it does in rule 29: pauses that keep speech's limits, and are stretched as the speech around them is, aren't marked. If that doesn't help, the call is an error, since no spot is past its limits. Is that what you'd want?
+- Whole milliseconds can't always keep the limits near today's markers. Where dozens of spans in a row are at a limit such as 99%, each loses a fraction of a millisecond, and that adds up. Rather than break a limit, drift out of sync or change the verdict, I let rule 26 give way there, as it does in rule 29: pauses that keep speech's limits, and are stretched as the speech around them is, aren't marked. If that doesn't help, as with speech at 100% and pauses at 99%, the call is an error, since no spot is past its limits. Is that what you'd want?
 
 ## What must always hold
 Rules 1, 2, 22 and 23 have no exceptions. The others rest on hearing, and are as sure as README.md's rates, within the limits that it gives.
@@ -45,8 +45,8 @@ With pause limits, all those rules hold too, where "my limits" are each span's o
 In milliseconds, all those rules hold too, with pause limits or without. Rules 1, 2 and 22 hold exactly, of the whole numbers that I store. Those that give a distance may be out by as much as the times move.
 
 30. Each marker is two whole numbers of milliseconds, one from the start of each take. A millisecond is exactly a thousandth of a second, at any rate.
-31. A fit in milliseconds sounds the same as the one in samples. It has the same markers and the same kinds of span, and no time moves by more than 5 ms.
-32. The errors and the refusals are those of the call in samples, and a refusal is still in samples.
+31. A fit in milliseconds sounds the same as the one in samples. No time moves by more than 5 ms. It has the same markers and the same kinds of span, except as the open question says.
+32. The same takes, rates and limits are an error, apart from that question's. The refusals are those of the call in samples, and are still in samples.
 
 ## Other rules
 - The silence before and after the line lies outside the markers, so starting early or late costs nothing.

@@ -21,6 +21,8 @@ To fit your own takes, name two WAV files after the limits, with the original fi
 
 To give pauses limits of their own, put `--pauses SHORTEST LONGEST` straight after the two limits, as in `75 130 --pauses 25 400 original.wav retake.wav`. A pause's row then ends with `pause`, and a refusal over the limits ends with `The pause misses by 0.200 s.` or `The words miss by 0.402 s.`
 
+For whole milliseconds, put `--ms` after the limits and any `--pauses`. Each marker is then a line with the retake's time and the original's, as in `2600,2100`, which ends with `,pause` if a pause starts there.
+
 ## Call it
 Build the crate to ship with `stet release retake.stet --lib rust -o dist/rust`, and add `stet_retake = { path = "dist/rust" }` to your dependencies.
 
@@ -107,9 +109,23 @@ Quiet is judged in the retake, and **where there's a doubt, it's speech**:
 - If that noise is within about 37 dB of the line, or of a softer word, 130 ms beside the word is left to the speech, since it could be a consonant. So is an echo, until it has faded. Such a retake may be refused if its pause is brief, or if the original has none.
 - Up to about 190 ms of a breath that runs on from a word, or into one, may be taken for a consonant.
 - A short sound with a voice is a word if the original's noise could hide one like it, or if it's soft and the original has a sound there too.
-- A pause keeps speech's limits if one take holds a sound beside it for 250 ms longer than the other, and matching can't find where that sound ends. The pause would otherwise make up for it.
+- A pause keeps speech's limits, and isn't marked, if one take holds a sound beside it for 250 ms longer than the other, and matching can't find where that sound ends. The pause would otherwise make up for it.
 
 **A pause span can still take in a consonant that's as soft as a breath,** if it's held, or if a breath runs right up to it, or if noise hides it. The rates are below.
+
+### Get the markers in milliseconds
+`align_ms` and `align_with_pauses_ms` take the same arguments, and give the same markers in whole milliseconds. Store them as they come, since they keep the limits exactly. A refusal is the same too, and still in samples.
+
+```rust
+let fit = align_with_pauses_ms(original, retake, 44_100, &speech, &pauses)?;
+for marker in &fit.markers {
+    println!("play {} ms at {} ms", marker.retake_ms, marker.original_ms);
+}
+```
+
+**A time moves by at most 5 ms,** and nearly always by 1 ms or less. It's the nearest millisecond, unless some span would then break its limits, have no length or end outside a take. The 40 ms of sync and the edges of a pause may be out by as much as the times move.
+
+Where dozens of spans in a row are at a limit such as 99%, 5 ms may not be enough. Spans that keep speech's limits and lie within 2 ms of one straight span are then joined, which sounds the same, but **the pauses among them aren't marked**. If that doesn't help, as with a long speech at limits of 100% for speech and 99% for pauses, the call is a `stet::Error::Call`. Widen the limits, or ask in samples.
 
 ### Limits
 A good retake may be refused if:
@@ -122,7 +138,7 @@ A good retake may be refused if:
 - A breath is less than 24 dB below the line.
 - A knock or a door rings for longer than half a second.
 
-Timed by hand, a five-second line at 48 kHz takes about 55 ms. An hour takes about 35 s, and 600 MB beyond the takes themselves. Pause limits add about a quarter to a line's time, and less to an hour's.
+Timed by hand, a five-second line at 48 kHz takes about 55 ms. An hour takes about 35 s, and 600 MB beyond the takes themselves. Pause limits add about a quarter to a line's time, and less to an hour's. Milliseconds add next to nothing.
 
 ## How it works
 1. Every 10 ms or so, each take is measured in 20 mel bands. Each band is taken against its own peak and the noisier take's background, so gain, tone and room noise drop out (src/spectrum.stet, src/features.stet). The background is the steady noise under the line, even if the take is quieter around it (src/noise.stet).
@@ -133,6 +149,8 @@ Timed by hand, a five-second line at 48 kHz takes about 55 ms. An hour takes abo
 6. Each landmark has to be heard within 40 ms of its place in the original. Either two landmarks make that impossible (src/conflicts.stet), or all of them are placed (src/placing.stet), and then thinned to markers (src/thinning.stet).
 
 With pause limits, steps 1 to 5 are the same, and the retake's pauses are found before step 6. The retake is measured again without its knocks and short strays (src/ignored.stet), and every sound in it is speech unless it's a breath (src/quiet.stet, src/consonants.stet). The original says where a brief quiet is a pause (src/counterpart.stet, src/waits.stet). Each pause lies between two landmarks, and its ends are placed after them (src/splicing.stet). A refusal gets its miss and its blame last (src/blame.stet).
+
+For milliseconds, the finished markers' times are chosen together, as the nearest that keep every span's limits (src/milliseconds.stet).
 
 ## What's proved
 For any samples and limits, whenever a call of `align` returns:
@@ -154,6 +172,13 @@ All of that is proved of `align_with_pauses` too, with each span at its own limi
 - The miss is how far the spot is past its limits, rounded up. A pause is blamed just if the pauses that were found in the spot make up more than half of it. Finding where they lie in the original is only tested.
 - Any refusal but `TooLong` and `TooShort` is the very one that `align` gives.
 - If the pause limits equal speech's, the verdict and the spot are those of `align`. Widening them never loses a fit (laws.stet).
+
+Whenever `align_ms` or `align_with_pauses_ms` gives markers or a refusal:
+- It's refused just if the call in samples is, and with the very same refusal.
+- There are at least two markers. They run strictly forward, none is past the end of either take, and each span keeps the limits of its kind, going by the whole milliseconds. The first and last spans are speech.
+- Each marker is within 5 ms of one in samples, in both takes, and the first and last are within 5 ms of the first and last. A span that's marked as a pause is within 5 ms of such a span in samples, at both ends.
+
+It's only tested that such times are found, that they're the nearest, and that no marker or pause is left out except where spans are joined.
 
 **The proofs don't say that anything is heard rightly.** They would still hold if the landmarks were the wrong moments, or if every retake sounded different, or if a word were heard as a pause.
 
@@ -264,7 +289,7 @@ And this is what the retake's own hiss or echo does, with an original from a qui
 - Where only the original pauses, the closure of a "p", "t" or "k" may be the retake's pause, and the sweep counts those markers as wrong. Among voices, 146 of those 400 are `misnamed`.
 
 ### Checking those figures
-`stet test --scripts` fails if any count moves for the quiet set at 16 kHz or for a good retake, and it aligns three speeches of about an hour, one with pause limits. For the second sweep, it checks the quiet set with a retake that has no noise. slow/rates.sh and slow/pause_rates.sh write all of bench/rates.md and bench/pause_rates.md anew, so run them after any change to hearing, and bring the tables above up to date. The other figures come from these, where a speech's seed is from 1 to 12:
+`stet test --scripts` fails if any count moves for the quiet set at 16 kHz or for a good retake, and it aligns four speeches of about an hour, two with pause limits, and one of those in milliseconds. For the second sweep, it checks the quiet set with a retake that has no noise. slow/rates.sh and slow/pause_rates.sh write all of bench/rates.md and bench/pause_rates.md anew, so run them after any change to hearing, and bring the tables above up to date. The other figures come from these, where a speech's seed is from 1 to 12:
 
     stet build bench/rates.stet -o tmp/rates
     tmp/rates 3000 quiet_set good strays full_end_word
