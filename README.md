@@ -153,39 +153,38 @@ With pause limits, steps 1 to 5 are the same, and the retake's pauses are found 
 For milliseconds, the finished markers' times are chosen together, as the nearest that keep every span's limits (src/milliseconds.stet).
 
 ## What's proved
-For any samples and limits, whenever a call of `align` returns:
+These hold for any samples and limits, whenever a call gives markers or a refusal. It isn't proved that a call always gives one of those. The rate, the limits, indexes and sums are checked as it runs, and a failed check comes back as an error.
+
+For `align`:
 - There are at least two markers. They run strictly forward in both takes, and none is past the end of either.
 - No span between markers breaks the limits, even by a sample.
 - Every spot lies inside both takes, and runs backward in neither. It may have no length, as in the take that lacks a word.
 - A spot that's called too long or too short really is past that limit, going by its two ends.
 - You get `BadSample` if some sample isn't finite, and only then.
-
-The rest starts from what's *heard* in steps 1 to 5: the landmarks and pauses, or that the takes differ or have no speech.
 - The limits can neither cause nor lift any refusal but `TooLong` and `TooShort`.
-- The markers run from the first landmark to the last, and put every one within 40 ms of its place.
-- Takes that are heard to say the same are refused only if two landmarks can't both be put within 40 ms, inside the original, by any span that keeps the limits.
-- The spot then runs between two landmarks that miss by as much as any two do. Or it's a pause inside that span, which misses by at most 80 ms less.
+
+The rules below start from what the library *hears*: whether the takes say the same, where the pauses are, and the *landmarks*, which are the moments that it pairs in the two takes. **Hearing is only tested.** The proofs would still hold if the landmarks were the wrong moments or covered only part of the line, if a missing word went unnoticed, if every retake sounded different, or if a word were heard as a pause.
+- The markers run from the first landmark to the last, and put every landmark within 40 ms of its place in the original.
+- Takes that are heard to say the same are refused only if the limits leave no way to do that for some two landmarks, without going past an end of the original.
+- The spot then runs between the two landmarks that miss by the most. Or it's a pause between those two, which misses by at most 80 ms less.
 
 All of that is proved of `align_with_pauses` too, with each span at its own limits, and so is this:
 - A span that's marked as speech keeps speech's limits, and one that's marked as a pause keeps the pause limits, to the sample. The first and last spans are speech.
 - Each pause that's heard in the retake is exactly one span, and no other span is marked as a pause.
-- The miss is how far the spot is past its limits, rounded up. A pause is blamed just if the pauses that were found in the spot make up more than half of it. Finding where they lie in the original is only tested.
+- The miss is how far the spot is past its limits, rounded up. A pause gets the blame if the pauses that were heard in the spot make up more than half of the miss, and otherwise the words do.
 - Any refusal but `TooLong` and `TooShort` is the very one that `align` gives.
 - If the pause limits equal speech's, the verdict and the spot are those of `align`. Widening them never loses a fit (laws.stet).
 
-Whenever `align_ms` or `align_with_pauses_ms` gives markers or a refusal:
-- It's refused just if the call in samples is, and with the very same refusal.
+For `align_ms` and `align_with_pauses_ms`:
+- A retake is refused exactly when the call in samples refuses it, and with the very same refusal.
 - There are at least two markers. They run strictly forward, none is past the end of either take, and each span keeps the limits of its kind, going by the whole milliseconds. The first and last spans are speech.
-- Each marker is within 5 ms of one in samples, in both takes, and the first and last are within 5 ms of the first and last. A span that's marked as a pause is within 5 ms of such a span in samples, at both ends.
+- Each marker is within 5 ms of a marker in samples, in both takes. The first is that near the first, and the last that near the last.
+- A span that's marked as a pause is within 5 ms of a pause span in samples, at both ends.
 
-It's only tested that such times are found, that they're the nearest, and that no marker or pause is left out except where spans are joined.
-
-**The proofs don't say that anything is heard rightly.** They would still hold if the landmarks were the wrong moments, or if every retake sounded different, or if a word were heard as a pause.
-
-The rate and the limits are checked on each call. Indexes and sums are checked at run time, and a failed check comes back as an error.
+**In milliseconds, sync between the first marker and the last is only tested,** since the proofs would allow markers and pauses to be left out. It's also only tested that the times are the nearest, and that a fit in samples gives one in milliseconds rather than an error, which it may not at very tight limits.
 
 ## What's only tested
-Everything about hearing is only tested: that the landmarks are the right moments, that a quiet take gets the same answer, that fades and near silence around the line change nothing, nor do short sounds, claps, knocks and breaths there or in its pauses, that a word is no knock, that a softer word is the same word, that a hum or a short word at either end is heard, that a pause is found and named in place of a wider spot, and that a missing, added or changed word, a different line, or a take without speech, is noticed. So is finding the retake's pauses: that each is found, that its span holds only quiet, and how near it comes to the words. So are which sample `BadSample` names, the shortness of the marker list, and the Rust caller.
+Everything about hearing is only tested: that the landmarks are the right moments, that a quiet take gets the same answer, that fades and near silence around the line change nothing, nor do short sounds, claps, knocks and breaths there or in its pauses, that a word is no knock, that a softer word is the same word, that a hum or a short word at either end is heard, that a pause is found and named in place of a wider spot, and that a missing, added or changed word, a different line, or a take without speech, is noticed. So is finding the retake's pauses: that each is found, that its span holds only quiet, how near it comes to the words, and where it lies in the original. So are which sample `BadSample` names, the shortness of the marker list, and the Rust caller.
 
 **The tests use synthesized voices, and no real recording has been tried.** Every threshold was set on those voices, so try real sessions before relying on it.
 
