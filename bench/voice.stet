@@ -274,6 +274,16 @@ pub fn Recording.with_level(take self, from: Int, to: Int, below_db: F64) -> Rec
   self
 }
 
+// Fades the phones `from..to` evenly by `db` decibels. The quiet after them stays at that gain.
+pub fn Recording.trailing_off(take self, from: Int, to: Int, db: F64) -> Recording {
+  (start, end) = (@boundaries[from], @boundaries[to])
+  for i, edit sample in @samples[start..@boundaries.get(to + 1) else @samples.size] {
+    sample *= F32(F64(10).pow(-db / 20.0 * min(F64(i) / F64(end - start), 1.0)))
+  }
+
+  self
+}
+
 // Adds a steady hiss, `below_db` decibels under the mean power of the line.
 pub fn Recording.with_noise(take self, below_db: F64) -> Recording {
   level = @level_below(below_db)

@@ -1,0 +1,79 @@
+// What mustn't cost a good retake on a quiet set, or hide a bad one.
+
+import /bench/judging { Outcome, Stretch, Takes, Truth, usual }
+import /bench/pausing { Finding, PausedTakes }
+import /bench/staging { heard_at }
+import /bench/voice { Delivery, Phone, Recording, read_script, speak }
+import /retake { Limits, Marker, Refusal, align }
+
+const roomy = Limits { shortest_percent: 25, longest_percent: 400 }
+
+fn quiet_for(ms: Int) -> List<Phone> { [Phone { letter: ' ', ms }] }
+
+fn before_the_hiss(phones: [Phone], seed: Int, rate: Int = 48_000) -> Recording {
+  speak(phones, Delivery { seed, rate, lead_ms: 600 })
+}
+
+fn on_set(phones: [Phone], seed: Int, rate: Int = 48_000) -> Recording {
+  before_the_hiss(phones, seed, rate).with_noise(below_db: 30.0)
+}
+
+fn in_studio(phones: [Phone], seed: Int, rate: Int = 48_000) -> Recording {
+  speak(phones, Delivery { seed: seed + 1, rate, pitch_hz: 215.0, lead_ms: 100, tail_ms: 500 })
+}
+
+fn aligned(original: Recording, retake: Recording, limits: Limits = usual) -> List<Marker> {
+  align(original.samples, retake.samples, original.rate, limits)
+}
+
+// Whether the markers put every clear change of sound within 40 ms.
+fn are_in_sync(markers: [Marker], original: Recording, retake: Recording) -> Bool {
+  Takes { original, retake, which: :retake, truth: :fits }.markers_outcome(markers) == :right
+}
+
+fn is_fitted(original: Recording, retake: Recording, limits: Limits = usual) -> Bool {
+  are_in_sync(aligned(original, retake, limits), original, retake)
+}
+
+// A line whose last vowel is phone 8.
+fn held_for(ms: Int) -> List<Phone> { read_script("Sori mes") + [Phone { letter: 'i', ms }] }
+
+test "a last word that lingers and trails off is too long" {
+  (seed, db) = each((7, 12.0), (3, 20.0))
+  retake = in_studio(held_for(600), seed).trailing_off(8, 9, db)
+  expect aligned(on_set(held_for(200), seed), retake) fails :too_long(spot)
+    and spot.start.retake < 75_360
+    and spot.end.retake > 46_560
+}
+
+test "a word that lingers and trails off before a pause gets the blame" {
+  rest = quiet_for(800) + read_script("lunis mora")
+  takes = Takes {
+    original: on_set(held_for(200) + rest, seed: 3),
+    retake: in_studio(held_for(600) + rest, seed: 3).trailing_off(8, 9, db: 20.0),
+    which: :retake,
+    truth: :drags(Stretch { from: 8, to: 9 }),
+  }
+
+  expect PausedTakes { takes, limits: roomy, blame: :words }.finding().outcome == :right
+}
+
+test "a retake is too short if the original lingers and trails off" {
+  original =
+    before_the_hiss(held_for(600), seed: 6).trailing_off(8, 9, db: 20.0).with_noise(below_db: 30.0)
+  expect aligned(original, in_studio(held_for(200), seed: 6)) fails :too_short(spot)
+    and spot.start.original < 99_360
+    and spot.end.original > 70_560
+}
+
+test "a last word that trails off ends with the lips, if the limits allow it" {
+  (seed, db, set_ms, limits, end) = each(
+    (7, 20.0, 600, usual, 99_360),
+    (9, 12.0, 200, Limits { shortest_percent: 20, longest_percent: 500 }, 80_160),
+  )
+
+  original = on_set(held_for(set_ms), seed)
+  retake = in_studio(held_for(600), seed).trailing_off(8, 9, db)
+  expect is_fitted(original, retake, limits)
+  expect (heard_at(aligned(original, retake, limits), 75_360) - end).abs() <= 48 * 40
+}
