@@ -4,7 +4,7 @@ import random
 import /retake { Blame, Limits, Take, align_with_pauses }
 import ./judging { Outcome, Stretch, Takes, usual }
 import ./staging { LineEnd, Location, Stray, recorded_at, with_strays_in_pause }
-import ./trials { drawn_out, full_word, lone_word, wandering }
+import ./trials { drawn_fade_db, drawn_out, full_word, lone_word, wandering }
 import ./voice { Delivery, Phone, Quiet, Recording, natural_line, natural_word, softened, speak }
 
 const roomy = Limits { shortest_percent: 25, longest_percent: 400 }
@@ -33,6 +33,10 @@ pub table PauseTrial | limits: Limits {
   brief              | loosest
   // Both are quiet for just under 150 ms, or just over 200 ms.
   borderline         | roomy
+  // A pause is well off, and the vowel before it is held, and fades by up to 20 dB in one take.
+  trailing_off       | roomy
+  // The same, and that take lingers on the vowel.
+  lingers_trailing   | loosest
 }
 
 // Where a retake is recorded. The number is how many decibels its hiss is below the line.
@@ -61,7 +65,8 @@ pub fn drawn_pauses(
   seed: Int,
 ) -> PausedTakes {
   var rng = random.new(seed)
-  (which, side) = (Take.all[seed % 2], LineEnd.all[seed / 2 % 2])
+  trails_off = trial is :trailing_off | :lingers_trailing
+  (which, side) = (Take.all[seed % 2], if trails_off { :end } else { LineEnd.all[seed / 2 % 2] })
   (head_words, tail_words) = (rng.between(1, 3), rng.between(1, 3))
   (head, tail) = (natural_line(edit rng, head_words), natural_line(edit rng, tail_words))
   (word, held) = drawn_word(trial, side, edit rng)
@@ -112,6 +117,13 @@ pub fn drawn_pauses(
       original = original.with_level(from, to, below_db)
       retake = retake.with_level(from, to, below_db)
     }
+    :trailing_off | :lingers_trailing => {
+      db = drawn_fade_db(edit rng)
+      match which {
+        :original => original = original.trailing_off(to - 1, to, db)
+        :retake => retake = retake.trailing_off(to - 1, to, db)
+      }
+    }
     :sigh => retake = with_strays_in_pause(retake, :sigh, pause, edit rng)
     else => {}
   }
@@ -123,24 +135,17 @@ pub fn drawn_pauses(
     retake = with_strays_in_pause(retake, kind, pause, edit rng)
   }
 
-  fault = if trial is :lingering {
-    Stretch { from, to }
-  } else {
-    Stretch { from: pause, to: pause + 1 }
-  }
+  lingers = trial is :lingering | :lingers_trailing
+  fault = if lingers { Stretch { from, to } } else { Stretch { from: pause, to: pause + 1 } }
 
   takes = Takes {
     original: recorded_at(location, original),
     retake,
     which: if trial is :original_only { :original } else { which },
-    truth: if trial is :lingering | :too_far_off | :original_only { :drags(fault) } else { :fits },
+    truth: if lingers or trial is :too_far_off | :original_only { :drags(fault) } else { :fits },
   }
 
-  PausedTakes {
-    takes,
-    limits: trial.limits,
-    blame: if trial is :lingering { :words } else { :pause },
-  }
+  PausedTakes { takes, limits: trial.limits, blame: if lingers { :words } else { :pause } }
 }
 
 fn quiet_for(ms: Int) -> List<Phone> { [Phone { letter: ' ', ms }] }
@@ -155,6 +160,12 @@ fn drawn_word(
     :soft_beside => softened(full_word(edit rng), below_db: F64(rng.between(14, 22)))
     :soft_inside => softened(lone_word(edit rng), below_db: 16.0)
     else => natural_word(edit rng, syllables: 2)
+  }
+
+  if trial is :trailing_off | :lingers_trailing {
+    vowel = word.find_last_where(phone => phone.is_vowel()) else panic("a word has a vowel")
+    long = word[..vowel] + [Phone { ..word[vowel], ms: rng.between(600, 1200) }]
+    return (if trial is :trailing_off { long } else { word[..=vowel] }, long)
   }
 
   if trial is not :lingering { return (word, word) }

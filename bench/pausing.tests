@@ -22,3 +22,13 @@ test "a pause doesn't make up for a consonant that's held beside it, though no l
 test "a short word at full voice is no pause, though matching loses it in a loud hiss" {
   expect not drawn_pauses(:well_off, :loud_hiss, :silent, seed: 328).finding().takes_word
 }
+
+test "a pause neither takes in a word that trails off, nor makes up for one that lingers" {
+  set_time_limit(120s)
+  trial = each(PauseTrial.trailing_off, :lingers_trailing)
+  seed = each(0..24)
+
+  // At seed 14 the next word has the same vowel, and is more like the retake's held one.
+  expect drawn_pauses(trial, :quiet_set, :silent, seed).finding()
+    == Finding { outcome: if trial is :trailing_off and seed == 14 { :wrong } else { :right } }
+}

@@ -84,12 +84,19 @@ pub type Trial =
   // One take has an extra word at either end, of 300 ms or more, where the other has a breath of
   // any color.
   | sigh_for_end_word
+  // Both takes hold the last vowel of the line, or the last before a pause, for 300 ms or more. It
+  // fades by up to 20 dB in one take or both.
+  | vowel_trails_off
+  // The same, where a whole word fades and no vowel is held.
+  | word_trails_off
+  // One take lingers on such a vowel or word.
+  | lingers_trailing_off
 
 // Returns the same takes whenever it's given the same seed. The words don't depend on the location.
 pub fn drawn_takes(trial: Trial, location: Location, seed: Int) -> Takes {
   var rng = random.new(seed)
   (which, end) = (Take.all[seed % 2], LineEnd.all[seed / 2 % 2])
-  Script { odd, plain, truth } = drawn_script(trial, end, edit rng)
+  Script { odd, plain, truth, fade } = drawn_script(trial, end, edit rng)
   (first, second) = if which is :original { (odd, plain) } else { (plain, odd) }
 
   (rate, pitch_hz) = (location.rate, F64(rng.between(110, 230)))
@@ -115,6 +122,12 @@ pub fn drawn_takes(trial: Trial, location: Location, seed: Int) -> Takes {
     lead_ms: room_ms - rng.below(500),
     tail_ms: room_ms,
   })
+
+  if fade is some(Fade { phones, odd_db, plain_db }) {
+    (set_db, studio_db) = if which is :original { (odd_db, plain_db) } else { (plain_db, odd_db) }
+    original = original.trailing_off(phones.from, phones.to, set_db)
+    retake = retake.trailing_off(phones.from, phones.to, studio_db)
+  }
 
   if trial is :held_hum | :end_syllable and truth is :drags(fault) | :extra(fault) {
     odd_take = if which is :original { original } else { retake }
@@ -195,7 +208,10 @@ pub fn wandering(phones: [Phone], edit rng: random.Rng) -> List<Phone> {
 }
 
 // What the two takes say. The truth is about the `odd` one.
-data Script { odd: List<Phone>, plain: List<Phone>, truth: Truth }
+data Script { odd: List<Phone>, plain: List<Phone>, truth: Truth, fade: Fade? = none }
+
+// How far some phones fade in each take.
+data Fade { phones: Stretch, odd_db: F64, plain_db: F64 }
 
 fn drawn_script(trial: Trial, end: LineEnd, edit rng: random.Rng) -> Script {
   (head_words, tail_words) = (rng.between(1, 3), rng.between(1, 3))
@@ -352,8 +368,56 @@ fn drawn_script(trial: Trial, end: LineEnd, edit rng: random.Rng) -> Script {
         truth: :extra(Stretch { from: head.size + 1, to: head.size + 1 + word.size }),
       }
     }
+    :vowel_trails_off | :word_trails_off | :lingers_trailing_off => {
+      if end is :end {
+        return trailing_script(trial, line, after: [], rng: edit rng)
+      }
+
+      pause = Phone { letter: ' ', ms: rng.between(250, 900) }
+      trailing_script(trial, head, after: [pause] + tail, rng: edit rng)
+    }
   }
 }
+
+// A word that fades, between the phones `before` and `after` it.
+fn trailing_script(trial: Trial, before: [Phone], after: [Phone], edit rng: random.Rng) -> Script {
+  is_whole = trial is :word_trails_off or (trial is :lingers_trailing_off and rng.chance(0.3))
+  var word = full_word(edit rng)
+  vowel = word.find_last_where(phone => phone.is_vowel()) else panic("a word has a vowel")
+  if not is_whole {
+    word.truncate(vowel + 1)
+    word[vowel].ms = if trial is :vowel_trails_off {
+      rng.between(360, 1200)
+    } else {
+      rng.between(150, 450)
+    }
+  }
+
+  var odd = copy word
+  if trial is :lingers_trailing_off { odd[vowel].ms += word[vowel].ms / 2 + rng.between(350, 800) }
+
+  // The other take may fade too, or only that one, if it has 300 ms for it.
+  phones = Stretch {
+    from: before.size + if is_whole { 0 } else { vowel },
+    to: before.size + word.size,
+  }
+
+  (db, other_db) = (drawn_fade_db(edit rng), drawn_fade_db(edit rng))
+  (odd_db, plain_db) = if is_whole or word[vowel].ms >= 360 {
+    [(db, 0.0), (0.0, db), (db, other_db)][rng.below(3)]
+  } else {
+    (db, 0.0)
+  }
+
+  Script {
+    odd: before + odd + after,
+    plain: before + word + after,
+    truth: if trial is :lingers_trailing_off { :drags(phones) } else { :fits },
+    fade: Fade { phones, odd_db, plain_db },
+  }
+}
+
+pub fn drawn_fade_db(edit rng: random.Rng) -> F64 { F64(min(rng.between(6, 30), 20)) }
 
 // A word that lasts 300 ms or more, however the pace wanders.
 pub fn full_word(edit rng: random.Rng) -> List<Phone> {

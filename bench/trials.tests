@@ -118,3 +118,13 @@ test "a word that lingers in loud noise gets no markers, since they'd be far out
   location = each(Location.loud_hiss, :rumble)
   expect drawn_takes(:lingering, location, seed: each(0..30)).outcome() != :wrong
 }
+
+test "on a quiet set, a word that trails off is lined up and held to the limits" {
+  set_time_limit(120s)
+  trial = each(Trial.vowel_trails_off, :word_trails_off, :lingers_trailing_off)
+  seed = each(0..40)
+
+  // At seed 6 the takes stress the held vowel so differently that it seems to be another word.
+  expect drawn_takes(trial, :quiet_set, seed).outcome()
+    == if trial is :lingers_trailing_off and seed == 6 { :misnamed } else { :right }
+}
