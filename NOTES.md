@@ -48,6 +48,10 @@ In milliseconds, all those rules hold too, with pause limits or without. Rules 1
 31. A fit in milliseconds sounds the same as the one in samples. No time moves by more than 5 ms. It has the same markers and the same kinds of span, except as the open question says.
 32. The same takes, rates and limits are an error, apart from that question's. The refusals are those of the call in samples, and are still in samples.
 
+On a quiet set, these hold too:
+
+33. If I get markers, she stops when the lips stop, even if her last word trails off. A word that fades by up to 20 dB, over 300 ms or more, is one word for as long as it's less than 20 dB below the line. It's lined up and held to my limits to that point, and no pause span takes it in. That goes for either take or both, at the line's end or before a pause.
+
 ## Other rules
 - The silence before and after the line lies outside the markers, so starting early or late costs nothing.
 - Each end of a word or a pause may miss by 40 ms, so it can be up to 80 ms past the limits and still be fitted.
@@ -61,6 +65,7 @@ In milliseconds, all those rules hold too, with pause limits or without. Rules 1
 - If the original is cut so close that the line can't be squeezed into it, the retake is too long, even by less than 40 ms.
 - A take has speech if some band stands 15 dB above its background for about 60 ms in all. The background is the noise under the line, even if the take is quieter before or after it.
 - A room's echo outside the line is ignored. A word or a long, loud noise there is a different sound. A lingering word is a matter of timing.
+- A held sound that fades evenly may be followed past 20 dB below the line, to where it stops or has fallen by 24 dB. One that falls faster than about 85 dB a second is an echo or a knock.
 - Beeps, and clicks of under about 50 ms, are ignored around the line and in its pauses, even if both takes have them. So are claps, which have no voice and are well above the line's loudest vowel, and so are knocks. Other short sounds that are alike in both, at the same end or in the same pause, are taken for a word.
 - Any sound outside the line that's more than about 21 dB below it is taken for a breath, even if it's a word. So is a hiss in a pause. A dark sound, such as a hum, may be a few decibels softer than that and still be a word.
 - On a quiet set, whatever is more than about 23 dB below the line is a breath, around it or in a pause of 230 ms or more, unless the other take says a louder word there. If both takes have such a sound at the same end, it may be a word, unless it holds one level. What stays within 150 ms of a word may be taken for its consonant.

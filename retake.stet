@@ -21,6 +21,7 @@ import ./src/sounds { Calm }
 import ./src/spectrum { Spectrum, hop_size, spectra }
 import ./src/strays { Outline, short_words }
 import ./src/timing { Leeway, PauseSpan, even_leeway, keeps_own_limits, marks_pauses }
+import ./src/trails { hold, trails_in }
 import ./src/waits { pauses_in }
 import ./src/warping { best_path, narrow_radius }
 
@@ -436,8 +437,8 @@ fn match_lines(
 ) -> Matching fails Refusal {
   claim if succeeds { result.is_of(retake.size, original.size, hop_size(rate)) }
 
-  original_calm = without_claps(:original, edit original, rate)
-  retake_calm = without_claps(:retake, edit retake, rate)
+  original_calm = calmed(:original, edit original, rate)
+  retake_calm = calmed(:retake, edit retake, rate)
   are_clear = original_calm.is_clear(rate) and retake_calm.is_clear(rate)
   original_outline = Outline(original, original_calm, are_clear, rate)
   retake_outline = Outline(retake, retake_calm, are_clear, rate)
@@ -473,6 +474,16 @@ fn match_lines(
   word = bare.lone_word() else return if matched.lone_word() is none { matched } else { bare }
   is_more_missing = surplus(word).abs() * 1000 / rate > doubtful.sum(sound => sound.ms)
   if likely.is_empty() and is_more_missing { bare } else { matched }
+}
+
+// Holds the take's trailing words at full voice, and returns it without its claps.
+fn calmed(which: Take, edit heard: [Spectrum], rate: SampleRate) -> Calm fails Refusal {
+  calm = without_claps(which, edit heard, rate)
+  trails = trails_in(calm, rate)
+  if trails.is_empty() { return calm }
+
+  for trail in trails { hold(edit heard, trail, rate) }
+  without_claps(which, edit heard, rate)
 }
 
 // Returns the take without its claps, and erases from it those that can't be words.

@@ -26,7 +26,10 @@ const loudest_share = 4.0
 // between the softest consonant and the loudest breath.
 const softest_share = 0.005
 
-// It also has this many times the take's median power away from loud frames, since a background
+// No frame of a breath has this share of that power.
+const voice_share = 0.02
+
+// Speech also has this many times the take's median power away from loud frames, since a background
 // such as distant voices comes and goes.
 const murmur_margin = 6.0
 
@@ -87,6 +90,13 @@ pub data Sound {
 pub data Calm { spectra: List<Spectrum>, range: Range }
 
 fn Calm.powers(self) -> List<F64> { @spectra.map(spectrum => power_of(spectrum, @range)) }
+
+// Says which frames are too loud for any part of a breath.
+pub fn Calm.outweighs_breath(self) -> List<Bool> {
+  powers = @powers()
+  least = voice_share * levels_of(powers).usual
+  List.filled_by(powers.size, at => powers[at] + @range.unheard_hum(@spectra[at]) >= least)
+}
 
 // Whether the take has neither noise nor echo to speak of.
 pub fn Calm.is_clear(self, rate: SampleRate) -> Bool {

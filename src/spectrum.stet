@@ -15,6 +15,15 @@ pub type Spectrum = [F64; band_count]
 // Replaces frames with digital silence.
 pub fn erase(edit spectra: [Spectrum]) { spectra.fill([0.0; band_count]) }
 
+pub fn mean_spectrum(spectra: [Spectrum]) -> Spectrum {
+  var mean = [0.0; band_count]
+  for spectrum in spectra {
+    for band, power in spectrum { mean[band] += power / F64(spectra.size) }
+  }
+
+  mean
+}
+
 // The bands cover the range that tells speech sounds apart, and leave out rumble and hum.
 pub const lowest_hz = 150.0
 const highest_hz = 7600.0
