@@ -3,7 +3,7 @@
 import /bench/judging { Outcome, Stretch, Takes, Truth, usual }
 import /bench/pausing { Finding, PausedTakes }
 import /bench/staging { heard_at }
-import /bench/voice { Delivery, Phone, Recording, read_script, speak }
+import /bench/voice { Delivery, Phone, Recording, read_script, softened, speak }
 import /retake { Limits, Marker, Refusal, align }
 
 const roomy = Limits { shortest_percent: 25, longest_percent: 400 }
@@ -76,4 +76,24 @@ test "a last word that trails off ends with the lips, if the limits allow it" {
   retake = in_studio(held_for(600), seed).trailing_off(8, 9, db)
   expect is_fitted(original, retake, limits)
   expect (heard_at(aligned(original, retake, limits), 75_360) - end).abs() <= 48 * 40
+}
+
+// Its last word is the phones 16..20.
+fn after_a_shout() -> List<Phone> {
+  read_script("mora") + quiet_for(400) + softened(read_script("lunis Sori mesa"), below_db: 15.0)
+}
+
+test "a shout doesn't hide a missing last word" {
+  seed = each(7, 19)
+  expect aligned(
+    on_set(after_a_shout(), seed),
+    in_studio(after_a_shout()[..15], seed),
+  ) fails :sounds_different(spot)
+    and spot.start.original < 149_280
+    and spot.end.original > 127_200
+}
+
+test "a shout costs no good retake" {
+  seed = each(14, 20)
+  expect is_fitted(on_set(after_a_shout(), seed), in_studio(after_a_shout(), seed))
 }
