@@ -91,16 +91,23 @@ pub type Trial =
   | word_trails_off
   // One take lingers on such a vowel or word.
   | lingers_trailing_off
+  // Both takes shout one word, from 10 to 25 dB over the rest, which are within 15 dB of the line.
+  | shout
+  // The same, with a breath of any color outside one take's line.
+  | shout_and_sigh
+  // The same shout, and one take lacks another word of 300 ms or more, at either end or inside.
+  | shout_and_lone_word
 
 // Returns the same takes whenever it's given the same seed. The words don't depend on the location.
 pub fn drawn_takes(trial: Trial, location: Location, seed: Int) -> Takes {
   var rng = random.new(seed)
   (which, end) = (Take.all[seed % 2], LineEnd.all[seed / 2 % 2])
-  Script { odd, plain, truth, fade } = drawn_script(trial, end, edit rng)
+  Script { odd, plain, truth, fade, heard } = drawn_script(trial, end, edit rng)
   (first, second) = if which is :original { (odd, plain) } else { (plain, odd) }
 
   (rate, pitch_hz) = (location.rate, F64(rng.between(110, 230)))
-  room_ms = if trial is :strays | :claps | :knocks | :knocks_for_word | :sigh | :sigh_for_end_word {
+  room_ms = if trial is :strays | :claps | :knocks | :knocks_for_word | :sigh | :sigh_for_end_word
+      | :shout_and_sigh {
     1500
   } else {
     600
@@ -129,23 +136,23 @@ pub fn drawn_takes(trial: Trial, location: Location, seed: Int) -> Takes {
     retake = retake.trailing_off(phones.from, phones.to, studio_db)
   }
 
-  if trial is :held_hum | :end_syllable and truth is :drags(fault) | :extra(fault) {
-    odd_take = if which is :original { original } else { retake }
-    if odd_take.below_line_db(fault.from, fault.to) > 15.0 {
-      // allow(may-not-terminate): most draws are loud enough.
-      return drawn_takes(trial, location, seed + 1_000_000)
-    }
+  odd_take = if which is :original { original } else { retake }
+  if heard.any(word => odd_take.below_line_db(word.from, word.to) > 15.0) {
+    // allow(may-not-terminate): many draws are loud enough.
+    return drawn_takes(trial, location, seed + 1_000_000)
   }
 
-  (kind, other_kind) = if trial is :sigh | :sigh_in_pause | :sigh_in_long_pause {
+  (kind, other_kind) = if trial is :sigh | :sigh_in_pause | :sigh_in_long_pause | :shout_and_sigh {
     (Stray.sigh, Stray.sigh)
   } else {
     ([Stray.beep, :footstep, :grunt, :breath][seed / 4 % 4], Stray.breath)
   }
 
   match (trial, which) {
-    (:strays | :sigh, :original) => original = with_strays(original, kind, end, edit rng)
-    (:strays | :sigh, :retake) => retake = with_strays(retake, kind, end, edit rng)
+    (:strays | :sigh | :shout_and_sigh, :original) =>
+      original = with_strays(original, kind, end, edit rng)
+    (:strays | :sigh | :shout_and_sigh, :retake) =>
+      retake = with_strays(retake, kind, end, edit rng)
     (:claps, :original) => original = with_claps(original, end, edit rng)
     (:claps, :retake) => retake = with_claps(retake, end, edit rng)
     (:strays_in_pause | :strays_in_long_pause | :sigh_in_pause | :sigh_in_long_pause, _) => {
@@ -207,8 +214,15 @@ pub fn wandering(phones: [Phone], edit rng: random.Rng) -> List<Phone> {
   phones.map(phone => Phone { ..phone, ms: phone.ms * rng.between(85, 118) / 100 })
 }
 
-// What the two takes say. The truth is about the `odd` one.
-data Script { odd: List<Phone>, plain: List<Phone>, truth: Truth, fade: Fade? = none }
+// What the two takes say. The truth is about the `odd` one, and so are the words that have to be
+// `heard`, within 15 dB of its line.
+data Script {
+  odd: List<Phone>,
+  plain: List<Phone>,
+  truth: Truth,
+  fade: Fade? = none,
+  heard: List<Stretch> = [],
+}
 
 // How far some phones fade in each take.
 data Fade { phones: Stretch, odd_db: F64, plain_db: F64 }
@@ -242,7 +256,13 @@ fn drawn_script(trial: Trial, end: LineEnd, edit rng: random.Rng) -> Script {
       }
 
       (odd, at) = joined_at(end, line, word, gap_ms)
-      Script { odd, plain: line, truth: :extra(Stretch { from: at, to: at + word.size }) }
+      fault = Stretch { from: at, to: at + word.size }
+      Script {
+        odd,
+        plain: line,
+        truth: :extra(fault),
+        heard: if trial is :end_syllable { [fault] } else { [] },
+      }
     }
     :middle_word | :swapped_word => {
       word = full_word(edit rng)
@@ -294,10 +314,12 @@ fn drawn_script(trial: Trial, end: LineEnd, edit rng: random.Rng) -> Script {
     :held_consonant | :held_hum => {
       letter = if trial is :held_hum { "mn"[rng.below(2)] } else { "lmnsS"[rng.below(5)] }
       (odd, at) = joined_at(end, line, [Phone { letter, ms: 900 }], pause_ms: 0)
+      fault = Stretch { from: at, to: at + 1 }
       Script {
         odd,
         plain: joined_at(end, line, [Phone { letter, ms: 100 }], pause_ms: 0).0,
-        truth: :drags(Stretch { from: at, to: at + 1 }),
+        truth: :drags(fault),
+        heard: if trial is :held_hum { [fault] } else { [] },
       }
     }
     :strays_in_pause | :strays_in_long_pause | :knock_in_pause | :knock_in_long_pause
@@ -376,7 +398,34 @@ fn drawn_script(trial: Trial, end: LineEnd, edit rng: random.Rng) -> Script {
       pause = Phone { letter: ' ', ms: rng.between(250, 900) }
       trailing_script(trial, head, after: [pause] + tail, rng: edit rng)
     }
+    :shout | :shout_and_sigh | :shout_and_lone_word => shouted_script(trial, end, edit rng)
   }
+}
+
+fn shouted_script(trial: Trial, end: LineEnd, edit rng: random.Rng) -> Script {
+  count = rng.between(3, 12)
+  (shout, below_db) = (rng.below(count), F64(rng.between(10, 25)))
+  outer = if (end is :start or shout == count - 1) and shout > 0 { 0 } else { count - 1 }
+  drawn = rng.below(2 * count)
+  lone = if drawn < count and drawn != shout { drawn } else { outer }
+
+  var script = Script { odd: [], plain: [], truth: :fits }
+  for i in 0..count {
+    syllables = rng.between(1, 3)
+    word = if i == lone { full_word(edit rng) } else { natural_word(edit rng, syllables) }
+    said = softened(word, below_db: if i == shout { 0.0 } else { below_db })
+      + [Phone { letter: ' ', ms: if i < count - 1 { [0, 0, 90, 400][rng.below(4)] } else { 0 } }]
+    place = Stretch { from: script.odd.size, to: script.odd.size + word.size }
+    script.odd += said
+    script.heard.push(place)
+    if i == lone and trial is :shout_and_lone_word {
+      script.truth = :extra(place)
+    } else {
+      script.plain += said
+    }
+  }
+
+  script
 }
 
 // A word that fades, between the phones `before` and `after` it.

@@ -128,3 +128,10 @@ test "on a quiet set, a word that trails off is lined up and held to the limits"
   expect drawn_takes(trial, :quiet_set, seed).outcome()
     == if trial is :lingers_trailing_off and seed == 6 { :misnamed } else { :right }
 }
+
+test "on a quiet set, a shout costs no good retake, and a word that one take lacks gets no markers" {
+  set_time_limit(120s)
+  seed = each(0..40)
+  expect drawn_takes(:shout, :quiet_set, seed).outcome() == :right
+  expect drawn_takes(:shout_and_lone_word, :quiet_set, seed).outcome() != :wrong
+}
