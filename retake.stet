@@ -5,6 +5,7 @@ pub module
 part laws
 
 import ./src/blame { blames_rightly, is_measured, overrun_at, pause_spots }
+import ./src/breaths { frame_powers }
 import ./src/claps { claps_in, mute }
 import ./src/conflicts { Strain }
 import ./src/features { Frame, Range, frames, speech_range }
@@ -17,6 +18,7 @@ import ./src/levelling { flattened, level }
 import ./src/matching { Matching }
 import ./src/milliseconds { Bounds, in_ms, keeps_to, stays_near }
 import ./src/pauses { Pause, PausedTake, hush, hushed, strays_in_pauses }
+import ./src/shouts { Stress, tame }
 import ./src/sounds { Calm }
 import ./src/spectrum { Spectrum, hop_size, spectra }
 import ./src/strays { Outline, short_words }
@@ -437,8 +439,10 @@ fn match_lines(
 ) -> Matching fails Refusal {
   claim if succeeds { result.is_of(retake.size, original.size, hop_size(rate)) }
 
-  original_calm = calmed(:original, edit original, rate)
-  retake_calm = calmed(:retake, edit retake, rate)
+  (original_powers, retake_powers) =
+    (frame_powers(original_samples, rate), frame_powers(retake_samples, rate))
+  original_calm = calmed(:original, edit original, original_powers, rate)
+  retake_calm = calmed(:retake, edit retake, retake_powers, rate)
   are_clear = original_calm.is_clear(rate) and retake_calm.is_clear(rate)
   original_outline = Outline(original, original_calm, are_clear, rate)
   retake_outline = Outline(retake, retake_calm, are_clear, rate)
@@ -447,8 +451,8 @@ fn match_lines(
   original_outline.erase_strays(edit original, original_spoken + original_words.between)
   retake_outline.erase_strays(edit retake, retake_spoken + retake_words.between)
 
-  original_breaths = original_outline.breaths(original_samples, original_spoken, rate)
-  retake_breaths = retake_outline.breaths(retake_samples, retake_spoken, rate)
+  original_breaths = original_outline.breaths(original_powers, original_spoken, rate)
+  retake_breaths = retake_outline.breaths(retake_powers, retake_spoken, rate)
   original_pauses = original_outline.pauses(
     original,
     original_spoken,
@@ -458,7 +462,14 @@ fn match_lines(
   retake_pauses =
     retake_outline.pauses(retake, retake_spoken, retake_breaths.pauses(original_breaths), rate)
   clear_pauses(edit original, original_pauses, edit retake, retake_pauses, are_clear)
-  if are_clear { level_words(edit original, edit retake) }
+  if are_clear {
+    original_stress = Stress(original, original_calm.range, original_powers, rate)
+    retake_stress = Stress(retake, retake_calm.range, retake_powers, rate)
+    tame(edit original, original_stress, retake_stress)
+    tame(edit retake, retake_stress, original_stress)
+    level_words(edit original, edit retake)
+  }
+
   matched = match_spectra(original, retake, are_clear, rate)
 
   likely = original_words.likely + retake_words.likely
@@ -477,22 +488,25 @@ fn match_lines(
 }
 
 // Holds the take's trailing words at full voice, and returns it without its claps.
-fn calmed(which: Take, edit heard: [Spectrum], rate: SampleRate) -> Calm fails Refusal {
-  calm = without_claps(which, edit heard, rate)
+fn calmed(which: Take, edit heard: [Spectrum], powers: [F64], rate: SampleRate) -> Calm
+    fails Refusal {
+  calm = without_claps(which, edit heard, powers, rate)
   trails = trails_in(calm, rate)
   if trails.is_empty() { return calm }
 
   for trail in trails { hold(edit heard, trail, rate) }
-  without_claps(which, edit heard, rate)
+  without_claps(which, edit heard, powers, rate)
 }
 
 // Returns the take without its claps, and erases from it those that can't be words.
-fn without_claps(which: Take, edit heard: [Spectrum], rate: SampleRate) -> Calm fails Refusal {
+fn without_claps(which: Take, edit heard: [Spectrum], powers: [F64], rate: SampleRate) -> Calm
+    fails Refusal {
   claps = claps_in(heard, rate)
   mute(edit heard, claps.filter(clap => not clap.is_voiced))
   var calm = copy heard
   mute(edit calm, claps)
-  Calm { range: range_in(which, calm), spectra: calm }
+  range = range_in(which, calm)
+  Calm(calm, range, powers, rate)
 }
 
 // Erases the stray sounds from the pauses of both takes.

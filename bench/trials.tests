@@ -1,3 +1,4 @@
+import /src/breaths { frame_powers }
 import /src/features { speech_range }
 import /src/sounds { Calm }
 import /src/spectrum { spectra }
@@ -85,7 +86,8 @@ test "a long line in a hall isn't taken for one on a quiet set, whose levels can
   original = drawn_takes(:slow_long_line, :hall, seed: each(0..16)).original
   heard = spectra(original.samples, original.rate)
   expect speech_range(heard) is some(range)
-    and not Calm { spectra: heard, range }.is_clear(original.rate)
+    and not Calm(heard, range, frame_powers(original.samples, original.rate), original.rate)
+      .is_clear(original.rate)
 }
 
 test "a clap in the echo of another isn't taken for a knock that dies away into the line" {

@@ -40,16 +40,12 @@ pub data Breaths { inside: List<Pause> = [], before: Margin = Margin {}, after: 
 // The quiet at one end of a take, if it has breaths, and whether a soft word seems to lie there.
 pub data Margin { pauses: List<Pause> = [], has_word: Bool = false }
 
-// The `words` are the sounds that seem to make up the line, in order.
-pub fn Breaths.new(
-  samples: [F32],
-  words: [Sound],
-  is_audible: [Bool],
-  rate: SampleRate,
-) -> Breaths {
+// The `words` are the sounds that seem to make up the line, in order, and the `powers` come from
+// `frame_powers`.
+pub fn Breaths.new(powers: [F64], words: [Sound], is_audible: [Bool], rate: SampleRate) -> Breaths {
   var found = Breaths {}
   spoken = words.flat_map(word => indexes(word.start, word.end))
-  meter = meter_for(frame_powers(samples, rate), spoken, is_audible, rate) else return found
+  meter = meter_for(powers, spoken, is_audible, rate) else return found
   for (start, end) in runs_of(meter.shares.map(share => share < word_share)) {
     asides = meter.spans_in(start, end).filter_map(span => meter.breath_at(span, (start, end)))
     pauses: List<Pause> = if asides.is_empty() { [] } else { [Pause { start, end, asides }] }

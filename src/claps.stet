@@ -3,7 +3,7 @@
 
 import math
 import ./noise { ranked }
-import ./sounds { echo_share, in_frames, least_quiet_ms, longest_short_ms }
+import ./sounds { echo_share, edge_frames, in_frames, least_quiet_ms, longest_short_ms }
 import ./spectrum { SampleRate, Spectrum, erase }
 import ./timbre { is_voiced }
 
@@ -18,8 +18,17 @@ const quiet_share = 0.01
 // A swell has this many times the power that a tenth of the frames stay under, which is 20 dB.
 const least_contrast = 100.0
 
-// The frames `start..end`, and the power of the loudest.
-pub data Swell { start: Size, end: Size, power: F64, is_short: Bool, is_voiced: Bool }
+// A voiced swell is a shouted word if a consonant leads into it. That has this share of the line's
+// loudest moment, and this many times the power that a tenth of the frames stay under.
+const consonant_share = 0.003
+const consonant_contrast = 30.0
+
+// The echo of an earlier clap has fallen by this factor within this time.
+const echo_fall = 3.0
+const echo_ms = 70
+
+// The frames `start..end`, the power of the loudest, and that of any sound that `lead`s into it.
+pub data Swell { start: Size, end: Size, power: F64, lead: F64, is_short: Bool, is_voiced: Bool }
 
 // Returns a take's claps, in order. One that `is_voiced` may yet be a word, if the rest is soft.
 pub fn claps_in(spectra: [Spectrum], rate: SampleRate) -> List<Swell> {
@@ -31,6 +40,8 @@ pub fn claps_in(spectra: [Spectrum], rate: SampleRate) -> List<Swell> {
     else voiced.map(swell => swell.power).min()
     else return []
   swells.filter(swell => {
+    if swell.is_voiced and swell.lead > consonant_share * level { return false }
+
     margin = if swell.is_voiced { voiced_margin } else { unvoiced_margin }
     swell.is_short and swell.power > margin * level
   })
@@ -63,7 +74,8 @@ fn swells_in(spectra: [Spectrum], rate: SampleRate) -> List<Swell> {
   (longest, reach) = (in_frames(longest_short_ms, rate), in_frames(least_quiet_ms, rate))
 
   var swells = List<Swell>()
-  for at in peaks_in(powers, least_contrast * background_of(powers), rate) {
+  background = background_of(powers)
+  for at in peaks_in(powers, least_contrast * background, rate) {
     power = powers[at]
     (before, after) = (powers[..at].last_items(reach), powers[at + 1..].first_items(reach))
     held = echo_share * power
@@ -78,10 +90,25 @@ fn swells_in(spectra: [Spectrum], rate: SampleRate) -> List<Swell> {
     while start > max(from - reach, 0) and powers[start - 1] < powers[start] { start -= 1 }
     while end < min(to + reach, powers.size) and powers[end] < powers[end - 1] { end += 1 }
 
-    swells.push(Swell { start, end, power, is_short, is_voiced: is_voiced(spectra[from..to]) })
+    lead = lead_of(powers[..max(from - edge_frames, 0)], background, rate)
+    swells.push(Swell {
+      start,
+      end,
+      power,
+      lead,
+      is_short,
+      is_voiced: is_voiced(spectra[from..to]),
+    })
   }
 
   swells
+}
+
+// The power of the sound that these frames end with, or 0 if that's only noise or an echo.
+fn lead_of(before: [F64], background: F64, rate: SampleRate) -> F64 {
+  lead = before.last_items(edge_frames).max() else return 0.0
+  is_echo = before.last_items(in_frames(echo_ms, rate)).any(power => power > echo_fall * lead)
+  if is_echo or lead <= consonant_contrast * background { 0.0 } else { lead }
 }
 
 // Whether the frames beside a sound of this `power` hold no more than its edge or its echo.

@@ -3,6 +3,7 @@
 import math
 import ./noise { peak_frames, peak_rank, ranked, steady_noise }
 import ./spectrum { Spectrum, band_count }
+import ./timbre { is_voiced }
 
 // A number of decibels for each band.
 pub type Decibels = [F32; band_count]
@@ -18,6 +19,8 @@ pub data Frame {
   is_idle: Bool = false,
   // How surely it's speech, from 0 to 1, however few bands it reaches. Only clear takes show that.
   presence: F32 = 0.0,
+  // Whether it has a voice. That too is only said of clear takes.
+  is_voiced: Bool = false,
   // Whether it's digital silence, as it is where a stray sound was.
   is_erased: Bool = false,
 }
@@ -150,6 +153,7 @@ pub fn frames(
       change,
       power: F32(excess / peak),
       presence,
+      is_voiced: are_clear and is_voiced(spectra[at..at + 1]),
       is_erased: total == 0.0,
     }
   })

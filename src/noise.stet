@@ -2,7 +2,7 @@
 
 import math
 import sorted
-import ./spectrum { Spectrum, band_count }
+import ./spectrum { Spectrum, band_count, mean_spectrum }
 
 // A peak is the power that this many frames reach, so that a click doesn't set it.
 pub const peak_frames = 6
@@ -16,6 +16,12 @@ const loud_share = 0.1
 // The line runs from the first sound that stays above this share to the last. It's lower, since one
 // bright vowel may be 10 dB above all the rest.
 const line_share = 0.02
+
+// After a shout, the other words may have only this share. Their vowels are still part of the line,
+// and are told from noise by wavering less than this share of their power, for this many frames.
+const faintest_vowel = 0.0005
+const most_wavering = 0.16
+const vowel_frames = 3
 
 // A band with more than this share of the take's peak power, which is 23 dB down, is more likely to
 // hold a hummed consonant than noise.
@@ -64,12 +70,18 @@ pub fn steady_noise(spectra: [Spectrum]) -> Spectrum {
   totals = spectra.map(spectrum => math.sum(spectrum))
   peak_total = peak_of(totals)
   is_loud = totals.map(total => total >= loud_share * peak_total)
-  stays_loud = List.filled_by(spectra.size - peak_frames + 1, at => {
-    totals[at..at + peak_frames].all(total => total >= line_share * peak_total)
+  is_vowel = List.filled_by(spectra.size, at => {
+    totals[at] >= faintest_vowel * peak_total
+      and is_unwavering(spectra[max(at - 1, 0)..].first_items(calming_frames))
   })
 
-  // The frames beside a hum only glide into it.
-  hums = spectra.map(spectrum => is_hum(spectrum))
+  stays_loud = List.filled_by(spectra.size - peak_frames + 1, at => {
+    totals[at..at + peak_frames].all(total => total >= line_share * peak_total)
+      or not is_vowel[at..at + vowel_frames].has(false)
+  })
+
+  // The frames beside a hum or a vowel only glide into it.
+  hums = List.filled_by(spectra.size, at => is_hum(spectra[at]) or is_vowel[at])
   is_humming = List.filled_by(hums.size, at => hums[max(at - 2, 0)..].first_items(5).has(true))
 
   var noise = [0.0; band_count]
@@ -85,7 +97,7 @@ pub fn steady_noise(spectra: [Spectrum]) -> Spectrum {
     around = powers[max(line_start - hum_reach, 0)..min(line_end + hum_reach, powers.size)]
     hum_ceiling = min(deepest_dip * (around.min() else panic("it has the line")), ceiling)
 
-    // Above that, a hum is the actor's.
+    // Above that, a hum or a vowel is the actor's.
     is_voice = List.filled_by(spectra.size, at => {
       is_loud[at] or (is_humming[at] and spectra[at][band] > hum_ceiling)
     })
@@ -114,4 +126,10 @@ fn highest_steady_level(powers: [F64], is_voice: [Bool], ceiling: F64) -> F64 {
 
 fn is_hum(spectrum: Spectrum) -> Bool {
   math.sum(spectrum[..hum_bands]) > hum_share * math.sum(spectrum)
+}
+
+fn is_unwavering(frames: [Spectrum]) -> Bool {
+  mean = mean_spectrum(frames)
+  wavering = frames.sum(frame => math.sum_of_pairs(frame, mean, (a, b) => (a - b).abs()))
+  wavering < most_wavering * math.sum(mean) * F64(frames.size)
 }

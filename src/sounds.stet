@@ -2,6 +2,7 @@
 
 import math
 import ./features { Range }
+import ./line { line_power }
 import ./spectrum { SampleRate, Spectrum, hop_size }
 
 // The lowest band counts this many times over, since it only catches part of a low voice.
@@ -21,6 +22,15 @@ const loud_share = 0.03
 // No frame counts for more than this many times that syllable, so that a clap doesn't set the
 // level.
 const loudest_share = 4.0
+
+// A shout may be all the loud frames, so in a clear take their mean power counts for at most this
+// many times the line's.
+const most_usual = 2.0
+
+// A frame is a word's, however loud the others are, if it has this share of the line's mean power
+// and this many times the noise's.
+const word_share = 0.025
+const word_contrast = 10.0
 
 // Speech has this share of the loud frames' mean power. That's about 21 dB below the line, which is
 // between the softest consonant and the loudest breath.
@@ -55,13 +65,17 @@ pub const least_quiet_ms = 150
 // A sound may seem to last this long and still be short, since frames and a room add to its 100 ms.
 pub const longest_short_ms = 140
 
-// A take is clear if its noise and murmur have less than this share of the loud frames' mean power,
-// and if for one in `loud_frames_per_stop` of those, a sound has fallen to `dry_share` of its power
-// after `dry_ms`.
+// A take is clear if its noise and murmur have less than this share of the loud frames' mean power
+// or the line's, and if for one in `loud_frames_per_stop` of those, a sound has fallen to
+// `dry_share` of its power after `dry_ms`.
 const clear_share = 0.002
 const dry_share = 0.002
 const dry_ms = 55
 const loud_frames_per_stop = 150
+
+// A shout may have no such stop, so a frame is loud enough for one at this share of the words'
+// median.
+const middling_share = 0.25
 
 // Its sounds die away within this many frames, so a soft one that lasts longer isn't an echo.
 const dry_frames = 5
@@ -86,23 +100,42 @@ pub data Sound {
   full: List<Size>,
 }
 
-// A take without its claps, and the range that's measured on that.
-pub data Calm { spectra: List<Spectrum>, range: Range }
+// A take without its claps, the range that's measured on that, and the mean power of its `line`.
+pub data Calm { spectra: List<Spectrum>, range: Range, line: F64 }
+
+// The `unfiltered` powers are those of the samples around each frame.
+pub fn Calm.new(
+  take spectra: List<Spectrum>,
+  range: Range,
+  unfiltered: [F64],
+  rate: SampleRate,
+) -> Calm {
+  line = line_power(spectra, range, unfiltered, rate)
+  Calm { spectra, range, line }
+}
+
+fn Calm.levels(self) -> Levels {
+  levels_of(@powers(), least_word: max(word_share * @line, word_contrast * @range.noise()))
+}
+
+// The loud frames' mean power, unless they're only a shout.
+fn Calm.unshouted(self, usual: F64) -> F64 { min(usual, most_usual * @line) }
 
 fn Calm.powers(self) -> List<F64> { @spectra.map(spectrum => power_of(spectrum, @range)) }
 
 // Says which frames are too loud for any part of a breath.
 pub fn Calm.outweighs_breath(self) -> List<Bool> {
-  powers = @powers()
-  least = voice_share * levels_of(powers).usual
-  List.filled_by(powers.size, at => powers[at] + @range.unheard_hum(@spectra[at]) >= least)
+  least = voice_share * @unshouted(@levels().usual)
+  @spectra.map(spectrum => power_of(spectrum, @range) + @range.unheard_hum(spectrum) >= least)
 }
 
 // Whether the take has neither noise nor echo to speak of.
 pub fn Calm.is_clear(self, rate: SampleRate) -> Bool {
+  Levels { least_loud, usual, murmur } = @levels()
   powers = @powers()
-  Levels { least_loud, usual, murmur } = levels_of(powers)
-  murmur + @range.noise() <= clear_share * usual and is_dry(powers, least_loud, rate)
+  middling = median(powers.filter(power => power >= word_share * @line))
+  murmur + @range.noise() <= clear_share * max(usual, @line)
+    and is_dry(powers, min(least_loud, middling_share * middling), rate)
 }
 
 // How far each frame stands above a take's noise, the least power that its speech has, and the most
@@ -112,12 +145,15 @@ pub data Envelope { powers: List<F64>, softest: F64, flicker: F64, are_clear: Bo
 
 pub fn Envelope.new(spectra: [Spectrum], calm: Calm, are_clear: Bool) -> Envelope {
   range = calm.range
-  Levels { least_loud, usual, murmur } = levels_of(calm.powers())
+  Levels { least_loud, usual, murmur } = calm.levels()
   Envelope {
     powers: spectra.map(spectrum => {
       power_of(spectrum, range) + if are_clear { range.unheard_hum(spectrum) } else { 0.0 }
     }),
-    softest: max(softest_share * usual, min(murmur_margin * murmur, least_loud)),
+    softest: max(
+      softest_share * if are_clear { calm.unshouted(usual) } else { usual },
+      min(murmur_margin * murmur, least_loud),
+    ),
     flicker: flicker_share * range.noise(),
     are_clear,
   }
@@ -218,10 +254,11 @@ fn in_ms(frames: Int, rate: SampleRate) -> Int { frames * hop_size(rate) * 1000 
 
 pub fn in_frames(ms: Int, rate: SampleRate) -> Int { ms * rate / 1000 / hop_size(rate) }
 
-// The least power of a take's loud frames, their mean power, and the median of the others.
+// The least power of a take's loud frames, their mean power, and the median of those that are no
+// word.
 data Levels { least_loud: F64, usual: F64, murmur: F64 }
 
-fn levels_of(powers: [F64]) -> Levels {
+fn levels_of(powers: [F64], least_word: F64) -> Levels {
   strongest = max(
     strongest_held(powers, syllable_frames),
     clipped_share * strongest_held(powers, clipped_frames),
@@ -233,7 +270,7 @@ fn levels_of(powers: [F64]) -> Levels {
 
   // A murmur comes and goes, so a level that's held is a soft sound of the line, such as a hum.
   lulls = powers.chunks(syllable_frames / 2)
-    .filter(part => part.all(power => power < least_loud) and not is_held(part))
+    .filter(part => part.all(power => power < min(least_loud, least_word)) and not is_held(part))
   Levels { least_loud, usual, murmur: median(lulls.flat_map(part => copy part)) }
 }
 

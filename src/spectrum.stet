@@ -59,6 +59,12 @@ pub fn spectra(samples: [F32], rate: SampleRate) -> List<Spectrum> {
   frames
 }
 
+// The power that the bands would add up to, if they took in all of a sound whose power is 1.
+pub fn band_gain(rate: SampleRate) -> F64 {
+  taper = hann_window(rate * frame_ms / 1000)
+  math.dot(taper, taper) * F64(Fourier(taper.size).size / 2)
+}
+
 pub fn hann_window(length: Size) -> List<F64> {
   List.filled_by(length, i => (pi * (F64(i) + 0.5) / F64(length)).sin().powi(2))
 }

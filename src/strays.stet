@@ -220,10 +220,10 @@ pub fn Outline.erase_strays(self, edit spectra: [Spectrum], kept: [Sound]) {
 
 // Finds the breaths in and around the line, which has these short `words`. In noise or echo, a soft
 // word can't be told from a breath by its level.
-pub fn Outline.breaths(self, samples: [F32], words: [Sound], rate: SampleRate) -> Breaths {
+pub fn Outline.breaths(self, powers: [F64], words: [Sound], rate: SampleRate) -> Breaths {
   if not @envelope.are_clear { return Breaths {} }
 
-  Breaths(samples, (@long + words).sorted_by(sound => sound.start), @is_audible, rate)
+  Breaths(powers, (@long + words).sorted_by(sound => sound.start), @is_audible, rate)
 }
 
 // Returns the pauses that have something in them, between the line's long sounds and its short

@@ -48,6 +48,11 @@ const word_presence: F32 = 1.0
 const least_new_frames = 6
 const new_difference: F32 = 0.08
 
+// A shout may put a word of the line so far below the peak that its voice has only this presence.
+// Unless it comes after a pause, it needs this many such frames, since a few may be a consonant.
+const soft_presence: F32 = 0.65
+const least_soft_frames = 16
+
 // A word of up to this many frames may be run on from the vowel before it, whose frames differ by
 // less than `same_vowel`.
 const longest_run_on = 12
@@ -249,7 +254,8 @@ fn LeftOut.word_frames(
     return none
   }
 
-  word = if new_frames >= least_new_frames { plain } else { try @rising_word(end) }
+  var word = if new_frames >= least_new_frames { plain } else { @rising_word(end) else [] }
+  if word.size < least_frames { word = try @soft_word() }
   if word.size < least_frames { return none }
 
   // The outermost frames only catch the word's edges.
@@ -267,6 +273,16 @@ fn LeftOut.rising_word(self, end: End) -> List<Sound>? {
   // At the end of the line, what comes before the first rise may be the echo of the word before.
   onset = try loud.find_where(sound => sound.frame.rise() >= least_rise)
   copy loud[if end is :last { onset } else { 0 }..]
+}
+
+// Returns the run's frames that have a soft voice, if they have a rise and are enough for a word.
+fn LeftOut.soft_word(self) -> List<Sound>? {
+  run = @sounds[@from..@to]
+  voiced = run.filter(sound => sound.frame.is_voiced and sound.frame.presence >= soft_presence)
+  is_after_pause = run[0].frame.part is not :sound
+  is_word = (is_after_pause or voiced.size >= least_soft_frames)
+    and voiced.any(sound => sound.frame.rise() >= least_rise)
+  if is_word { voiced } else { none }
 }
 
 // How many frames the last of these sounds lasts, not counting the few in which it dies away.

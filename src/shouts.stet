@@ -1,0 +1,51 @@
+// Brings a shout down toward the other words. Each band is measured against its peak, so a shout
+// would leave them barely above the floor, where one is much like another or like silence.
+
+import math
+import ./claps { peaks_in }
+import ./features { Range }
+import ./line { held_powers, line_power }
+import ./noise { ranked }
+import ./spectrum { SampleRate, Spectrum }
+
+// A syllable of a word that's 15 dB below the line has this share of the line's mean power.
+const softest_syllable = 0.025
+
+// No sound is left with more than this many times the power that a third of the syllables stay
+// under. So one soft word doesn't make shouts of all the rest.
+const most_contrast = 8.0
+
+// A frame is brought down as far as the loudest within this many, so that a shout keeps its edges.
+const edge_frames = 2
+
+// Each frame's power as a share of its line's mean, and the share that a `soft` syllable has.
+pub type Stress { shares: List<F64>, soft: F64 }
+
+// The `unfiltered` powers are those of the samples around each frame.
+pub fn Stress.new(
+  spectra: [Spectrum],
+  range: Range,
+  unfiltered: [F64],
+  rate: SampleRate,
+) -> Stress {
+  line = line_power(spectra, range, unfiltered, rate)
+  shares = spectra.map(spectrum => {
+    (math.sum(range.above_noise(spectrum)) + range.unheard_hum(spectrum)) / line
+  })
+
+  held = held_powers(shares)
+  syllables = peaks_in(held, softest_syllable, rate).map(at => held[at])
+  soft = if syllables.is_empty() { F64.infinity() } else { ranked(syllables, syllables.size / 3) }
+  Stress { shares, soft }
+}
+
+// Both takes are held to the same share of their lines, so that they stay alike.
+pub fn tame(edit spectra: [Spectrum], own: Stress, other: Stress) {
+  ceiling = most_contrast * max(own.soft, other.soft)
+  for at, edit spectrum in spectra {
+    near = own.shares[max(at - edge_frames, 0)..].first_items(2 * edge_frames + 1)
+    if near.max() is some(share) and share > ceiling {
+      for edit power in spectrum { power *= ceiling / share }
+    }
+  }
+}
