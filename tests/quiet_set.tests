@@ -97,3 +97,9 @@ test "a shout costs no good retake" {
   seed = each(14, 20)
   expect is_fitted(on_set(after_a_shout(), seed), in_studio(after_a_shout(), seed))
 }
+
+test "a line of lone syllables is fitted" {
+  (syllable, count, seed) = each(("hi", 3, 6), ("du", 1, 12), ("du", 1, 14))
+  phones = List.filled(count, read_script(syllable)).join(quiet_for(300))
+  expect is_fitted(on_set(phones, seed), in_studio(phones, seed))
+}
