@@ -68,10 +68,12 @@ test "a quieter or louder take gets the same markers" {
 test "gain changes neither the markers nor the refusal, whatever is said and wherever" {
   set_time_limit(120s)
   (trial, location) = (each(Trial.all), each(Location.all))
-  takes = drawn_takes(trial, location, seed: 10 * Int(trial) + Int(location))
+  var takes = drawn_takes(trial, location, seed: 10 * Int(trial) + Int(location))
 
-  // These are powers of two, so that no sample is rounded.
+  // These are powers of two, so that no sample is rounded. But the far end of a voice's tail is too
+  // faint to be made any quieter, so both retakes lose it.
   (louder, quieter) = (takes.original.amplified(1024.0), takes.retake.amplified(1.0 / 4096.0))
+  takes.retake = quieter.amplified(4096.0)
   why = refusal(takes.original, takes.retake)
   expect refusal(louder, quieter) == why
   if why is none {
