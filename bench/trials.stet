@@ -97,6 +97,10 @@ pub type Trial =
   | shout_and_sigh
   // The same shout, and one take lacks another word of 300 ms or more, at either end or inside.
   | shout_and_lone_word
+  // The line is one to four syllables that stand alone. In half of the lines they're all the same.
+  | syllables
+  // The same, and one take has another such syllable at either end.
+  | extra_syllable
 
 // Returns the same takes whenever it's given the same seed. The words don't depend on the location.
 pub fn drawn_takes(trial: Trial, location: Location, seed: Int) -> Takes {
@@ -399,6 +403,26 @@ fn drawn_script(trial: Trial, end: LineEnd, edit rng: random.Rng) -> Script {
       trailing_script(trial, head, after: [pause] + tail, rng: edit rng)
     }
     :shout | :shout_and_sigh | :shout_and_lone_word => shouted_script(trial, end, edit rng)
+    :syllables | :extra_syllable => {
+      (first, is_repeated) = (syllable(edit rng), rng.chance(0.5))
+      var said = copy first, longer = copy first, at = 0
+      for _ in 0..rng.between(1, 4) {
+        word = if is_repeated { copy first } else { syllable(edit rng) }
+        said = longer
+        (longer, at) = joined_at(end, said, word, pause_ms: rng.between(200, 500))
+      }
+
+      if trial is :syllables { return Script { odd: said, plain: said, truth: :fits } }
+
+      // Any one of the same syllables could be the extra one.
+      fault = if is_repeated {
+        Stretch { from: 0, to: longer.size }
+      } else {
+        Stretch { from: at, to: at + first.size }
+      }
+
+      Script { odd: longer, plain: said, truth: :extra(fault) }
+    }
   }
 }
 

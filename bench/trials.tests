@@ -137,3 +137,14 @@ test "on a quiet set, a shout costs no good retake, and a word that one take lac
   expect drawn_takes(:shout, :quiet_set, seed).outcome() == :right
   expect drawn_takes(:shout_and_lone_word, :quiet_set, seed).outcome() != :wrong
 }
+
+test "on a quiet set, lone syllables are fitted at every rate" {
+  set_time_limit(120s)
+  location = each(Location.quiet_set, :quiet_set_44k, :quiet_set_48k)
+  expect drawn_takes(:syllables, location, seed: each(0..120)).outcome() == :right
+}
+
+test "on a quiet set, a lone syllable that only one take has gets no markers" {
+  set_time_limit(120s)
+  expect drawn_takes(:extra_syllable, :quiet_set, seed: each(0..60)).outcome() != :wrong
+}
