@@ -52,6 +52,7 @@ On a quiet set, these hold too:
 
 33. If I get markers, she stops when the lips stop, even if her last word trails off. A word that fades by up to 20 dB, over 300 ms or more, is one word for as long as it's less than 20 dB below the line. It's lined up and held to my limits to that point, and no pause span takes it in. That goes for either take or both, at the line's end or before a pause.
 34. Neither a shout nor faint noise hides a missing word, or costs me a good retake. A word within 15 dB of the line's mean power counts in full, however loud another word is. It's missed if one take lacks it, and lined up if both have it.
+35. A line of one or several lone syllables, which both takes have, is fitted like any other, at every rate.
 
 ## Other rules
 - The silence before and after the line lies outside the markers, so starting early or late costs nothing.
@@ -67,6 +68,7 @@ On a quiet set, these hold too:
 - A take has speech if some band stands 15 dB above its background for about 60 ms in all. The background is the noise under the line, even if the take is quieter before or after it.
 - A room's echo outside the line is ignored. A word or a long, loud noise there is a different sound. A lingering word is a matter of timing.
 - A held sound that fades evenly may be followed past 20 dB below the line, to where it stops or has fallen by 24 dB. One that falls faster than about 85 dB a second is an echo or a knock.
+- A soft consonant of about 100 ms that's heard in only one take is no extra word, if it's at an end of the line or the takes are otherwise alike.
 - Beeps, and clicks of under about 50 ms, are ignored around the line and in its pauses, even if both takes have them. So are claps, which have no voice and are well above the line's loudest vowel, and so are knocks. A short, loud vowel that has a consonant before it is a shout. Other short sounds that are alike in both, at the same end or in the same pause, are taken for a word.
 - Any sound outside the line that's more than about 21 dB below it is taken for a breath, even if it's a word. So is a hiss in a pause. A dark sound, such as a hum, may be a few decibels softer than that and still be a word.
 - On a quiet set, whatever is more than about 23 dB below the line is a breath, around it or in a pause of 230 ms or more, unless the other take says a louder word there. If both takes have such a sound at the same end, it may be a word, unless it holds one level. What stays within 150 ms of a word may be taken for its consonant.

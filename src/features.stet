@@ -51,6 +51,9 @@ const lowest_floor = 0.001
 // take doesn't reach holds only leakage, whose flicker would pass for changes of sound.
 const faintest_sound = 0.000_001
 
+// A band holds next to nothing but noise if its floor is this share of its peak, or more.
+const buried_share = 0.5
+
 // A frame's change is measured from this many frames before it to this many after.
 const change_reach = 2
 
@@ -130,6 +133,12 @@ pub fn frames(
   var floors = [0.0; band_count]
   for band in 0..band_count {
     floors[band] = own.peak[band] * max(own.floor_share(band), other.floor_share(band))
+
+    // Where the other take has only noise, its peak says nothing of what that would hide.
+    if other.floor_share(band) >= buried_share {
+      hidden = other.noise_floor(band) / other.peak_power() * own.peak_power()
+      floors[band] = max(floors[band], hidden)
+    }
   }
 
   levels = spectra.map(spectrum => levels_above(floors, spectrum))

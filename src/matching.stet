@@ -39,6 +39,9 @@ const least_pause_span = 3
 // The takes are compared over this many steps of the path at a time, which is about a syllable.
 const syllable_steps = 20
 
+// The takes are alike throughout if less than this share of any syllable is unmatched.
+const alike_mismatch: F32 = 0.28
+
 // Sound that's softer than this share of the line's usual loudness, such as a breath, counts for
 // less when it's unmatched.
 const softest_word: F32 = 0.7
@@ -285,7 +288,12 @@ fn is_clear_change(partners: [Partner], at: Size) -> Bool {
 pub fn Matching.lone_word(self) -> Spot? {
   claim if result is some(spot) { @holds(spot) }
 
-  word = try words.lone_word(@retake, @original, @path, @usual_difference())
+  likeness = words.Likeness {
+    usual_difference: @usual_difference(),
+    are_alike: @worst_mismatch().share < alike_mismatch,
+  }
+
+  word = try words.lone_word(@retake, @original, @path, likeness)
   Spot { start: @moments(word.first), end: @moments(word.last) }
 }
 

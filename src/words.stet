@@ -31,6 +31,10 @@ const leaving_cost: F32 = 0.21
 // middle would be blamed on the last word.
 const inner_gap_cost: F32 = 5.0
 
+// A consonant has up to this many frames, of which this many may catch the edge of a vowel.
+const longest_consonant = 13
+const vowel_edge = 3
+
 // A word has a rise of at least this much, which an echo or a held sound doesn't have.
 const least_rise: F32 = 0.2
 
@@ -70,16 +74,26 @@ pub spec fn Word.runs_forward(self) -> Bool {
   @first.retake <= @last.retake and @first.original <= @last.original
 }
 
-// Returns a word that only one take has. `path` is the main path, and `usual_difference` is the
-// difference between frames that do match.
-pub fn lone_word(retake: [Frame], original: [Frame], path: [Pair], usual_difference: F32) -> Word? {
+// What the main path shows: the `usual_difference` between frames that match, and whether it finds
+// the takes `alike` in every syllable.
+pub data Likeness { usual_difference: F32, are_alike: Bool }
+
+// Returns a word that only one take has. `path` is the main path.
+pub fn lone_word(retake: [Frame], original: [Frame], path: [Pair], likeness: Likeness) -> Word? {
   claim if result is some(word) { word.runs_forward() }
 
   var guess: Word? = none
   for end in [End.last, :first] {
     (retake_sounds, original_sounds) = (sounds_toward(end, retake), sounds_toward(end, original))
     whole = Pair { retake: retake_sounds.size, original: original_sounds.size }
-    for (gap, word) in words_left_out(end, retake_sounds, original_sounds, usual_difference) {
+    is_cut_off = max(whole.retake, whole.original) == end_frames
+    left_out = gaps(retake_sounds, original_sounds, likeness)
+
+    // Like syllables may be paired with their neighbors, if those are stressed a little more alike.
+    // That leaves one over in each take.
+    if likeness.are_alike and not is_cut_off and are_in_both(left_out) { continue }
+
+    for (gap, word) in words_in(left_out, end, retake_sounds, original_sounds, likeness) {
       // The far side may be where the comparison was cut off. If it's the line's other end, then
       // it's looked at from there.
       is_far = gap.from == start
@@ -89,17 +103,16 @@ pub fn lone_word(retake: [Frame], original: [Frame], path: [Pair], usual_differe
       if is_far or may_be_echo { continue }
 
       // Where it was cut off in a word that only one take has, the gap may fall on the word before.
-      is_cut_off = max(whole.retake, whole.original) == end_frames
       if gap.to == whole or not is_cut_off { return word }
 
       guess = guess else word
     }
   }
 
-  inner_word(retake, original, path, usual_difference) else guess
+  inner_word(retake, original, path, likeness) else guess
 }
 
-fn inner_word(retake: [Frame], original: [Frame], path: [Pair], usual_difference: F32) -> Word? {
+fn inner_word(retake: [Frame], original: [Frame], path: [Pair], likeness: Likeness) -> Word? {
   claim if result is some(word) { word.runs_forward() }
 
   for step in uneven_steps(retake, original, path) {
@@ -108,7 +121,8 @@ fn inner_word(retake: [Frame], original: [Frame], path: [Pair], usual_difference
     retake_sounds = sounds_between(from.retake, to.retake, retake)
     original_sounds = sounds_between(from.original, to.original, original)
     whole = Pair { retake: retake_sounds.size, original: original_sounds.size }
-    for (gap, word) in words_left_out(:last, retake_sounds, original_sounds, usual_difference) {
+    left_out = gaps(retake_sounds, original_sounds, likeness)
+    for (gap, word) in words_in(left_out, :last, retake_sounds, original_sounds, likeness) {
       // The comparison is cut off on both sides.
       if gap.from != start and gap.to != whole { return word }
     }
@@ -137,26 +151,23 @@ fn uneven_steps(retake: [Frame], original: [Frame], path: [Pair]) -> List<Int> {
 
 fn sound_count(frames: [Frame]) -> Int { frames.count(frame => not frame.is_silent()) }
 
-// Warps two runs of sounds onto each other, and returns each word that's left out, from the last
-// on.
-fn words_left_out(
+// Whether each take has a gap that's long enough for a word.
+fn are_in_both(left_out: [Gap]) -> Bool {
+  left_out.any(gap => gap.to.retake - gap.from.retake >= least_loud_frames)
+    and left_out.any(gap => gap.to.original - gap.from.original >= least_loud_frames)
+}
+
+// Returns each word that's in one of the gaps, in their order.
+fn words_in(
+  left_out: [Gap],
   end: End,
   retake: [Sound],
   original: [Sound],
-  usual_difference: F32,
+  likeness: Likeness,
 ) -> List<(Gap, Word)> {
   claim every found in result { found.1.runs_forward() }
 
-  if retake.is_empty() or original.is_empty() { return [] }
-
-  least_frames = if usual_difference > doubtful_difference {
-    least_frames_in_doubt
-  } else {
-    least_loud_frames
-  }
-
-  found = gaps(retake, original, leaving_cost + usual_difference)
-    .filter_map(gap => { (gap, try word_in(gap, end, retake, original, least_frames)) })
+  found = left_out.filter_map(gap => { (gap, try word_in(gap, end, retake, original, likeness)) })
 
   // If each take has a word there, they only match poorly, as they may in a hall.
   found.filter(((gap, _)) => {
@@ -206,13 +217,13 @@ fn is_held(frames: [Frame], at: Size) -> Bool {
 }
 
 // Returns the word that a gap leaves out, if it's enough of one.
-fn word_in(gap: Gap, end: End, retake: [Sound], original: [Sound], least_frames: Size) -> Word? {
+fn word_in(gap: Gap, end: End, retake: [Sound], original: [Sound], likeness: Likeness) -> Word? {
   claim if result is some(word) { word.runs_forward() }
 
   (from, to) = (gap.from, gap.to)
   if from.original == to.original {
     left_out = LeftOut { sounds: retake, from: from.retake, to: to.retake }
-    (first, last) = try left_out.word_frames(end, original, from.original, least_frames)
+    (first, last) = try left_out.word_frames(end, original, from.original, likeness)
     beside = original[max(from.original - 1, 0)].at
     Word {
       first: Pair { retake: first, original: beside },
@@ -220,7 +231,7 @@ fn word_in(gap: Gap, end: End, retake: [Sound], original: [Sound], least_frames:
     }
   } else {
     left_out = LeftOut { sounds: original, from: from.original, to: to.original }
-    (first, last) = try left_out.word_frames(end, retake, from.retake, least_frames)
+    (first, last) = try left_out.word_frames(end, retake, from.retake, likeness)
     beside = retake[max(from.retake - 1, 0)].at
     Word {
       first: Pair { retake: beside, original: first },
@@ -239,11 +250,14 @@ fn LeftOut.word_frames(
   end: End,
   other: [Sound],
   at: Size,
-  least_frames: Size,
+  likeness: Likeness,
 ) -> (Size, Size)? {
   claim if result is some((first, last)) { first <= last }
 
+  // Between takes that differ somewhere, an inner consonant may be all that shows of a syllable.
   run = @sounds[@from..@to]
+  if (likeness.are_alike or @to == @sounds.size) and is_consonant(run) { return none }
+
   plain = run.filter(sound => sound.frame.presence >= word_presence)
   near = other[max(at - held_frames, 0)..min(at + held_frames, other.size)]
   new_frames = plain.count(sound => near.all(beside => is_apart(sound, beside, new_difference)))
@@ -254,6 +268,8 @@ fn LeftOut.word_frames(
     return none
   }
 
+  is_in_doubt = likeness.usual_difference > doubtful_difference
+  least_frames = if is_in_doubt { least_frames_in_doubt } else { least_loud_frames }
   var word = if new_frames >= least_new_frames { plain } else { @rising_word(end) else [] }
   if word.size < least_frames { word = try @soft_word() }
   if word.size < least_frames { return none }
@@ -261,6 +277,13 @@ fn LeftOut.word_frames(
   // The outermost frames only catch the word's edges.
   (a, b) = (word[1].at, word[word.size - 2].at)
   (min(a, b), max(a, b))
+}
+
+// Whether a run is only a consonant, which may be just above the floor in one take and just below
+// it in the other. Only clear takes show that.
+fn is_consonant(run: [Sound]) -> Bool {
+  vowel = run.count(sound => sound.frame.is_voiced and sound.frame.loudness() >= least_loudness)
+  run.size <= longest_consonant and vowel <= vowel_edge and run.any(sound => sound.frame.is_plain())
 }
 
 // Returns the run's loud frames, if they have a rise.
@@ -306,7 +329,10 @@ data Gap { from: Pair, to: Pair }
 data Route { cost: F32, from: Pair, is_gap: Bool = false }
 
 // Returns the gaps in the cheapest way to pair the sounds or leave them out, from the last on.
-fn gaps(retake: [Sound], original: [Sound], frame_cost: F32) -> List<Gap> {
+fn gaps(retake: [Sound], original: [Sound], likeness: Likeness) -> List<Gap> {
+  if retake.is_empty() or original.is_empty() { return [] }
+
+  frame_cost = leaving_cost + likeness.usual_difference
   unreached = Route { cost: F32.infinity(), from: start }
   var routes = List.filled(retake.size + 1, List.filled(original.size + 1, unreached))
   routes[0][0].cost = 0.0
