@@ -3,8 +3,10 @@
 import /bench/judging { Outcome, Stretch, Takes, Truth, usual }
 import /bench/pausing { Finding, PausedTakes }
 import /bench/staging { heard_at }
-import /bench/voice { Delivery, Phone, Recording, read_script, softened, speak }
-import /retake { Limits, Marker, Refusal, align }
+import /bench/voice {
+  Delivery, Phone, Recording, dulled, read_script, softened, speak, white_noise,
+}
+import /retake { Fit, Limits, Marker, align, align_with_pauses }
 
 const roomy = Limits { shortest_percent: 25, longest_percent: 400 }
 
@@ -102,4 +104,22 @@ test "a line of lone syllables is fitted" {
   (syllable, count, seed) = each(("hi", 3, 6), ("du", 1, 12), ("du", 1, 14))
   phones = List.filled(count, read_script(syllable)).join(quiet_for(300))
   expect is_fitted(on_set(phones, seed), in_studio(phones, seed))
+}
+
+fn paused_for(ms: Int) -> List<Phone> {
+  read_script("Sori mesa") + quiet_for(ms) + read_script("lunis mora")
+}
+
+test "faint rumble in the retake is quiet" {
+  (seed, below_db) = (each(1, 2), each(60.0, 45.0))
+  (original, dry) = (on_set(paused_for(300), seed), in_studio(paused_for(1000), seed))
+  rumble = dulled(dulled(white_noise(dry.samples.size, seed), 150.0, dry.rate), 150.0, dry.rate)
+  retake = dry.with_sound(rumble, at: 0, below_db: below_db)
+  Fit { markers, spans } =
+    align_with_pauses(original.samples, retake.samples, retake.rate, usual, roomy)
+  expect are_in_sync(markers, original, retake)
+  expect spans.count(kind => kind is :pause) == 1
+  expect spans.find(:pause) is some(at)
+    and 52_320 <= markers[at].retake <= 55_200
+    and 99_360 <= markers[at + 1].retake <= 102_240
 }
