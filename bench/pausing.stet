@@ -3,7 +3,7 @@
 import random
 import /retake { Blame, Limits, Take, align_with_pauses }
 import ./judging { Outcome, Stretch, Takes, usual }
-import ./staging { LineEnd, Location, Stray, recorded_at, with_strays_in_pause }
+import ./staging { LineEnd, Location, Stray, recorded_at, room_tone, with_strays_in_pause }
 import ./trials { drawn_fade_db, drawn_out, full_word, lone_word, wandering }
 import ./voice { Delivery, Phone, Quiet, Recording, natural_line, natural_word, softened, speak }
 
@@ -39,8 +39,18 @@ pub table PauseTrial | limits: Limits {
   lingers_trailing   | loosest
 }
 
-// Where a retake is recorded. The number is how many decibels its hiss is below the line.
-pub type Studio = silent | hiss_60 | hiss_40 | hiss_30 | hiss_20 | live_room | live_hall
+// Where a retake is recorded. The number is how many decibels its noise is below the line. A
+// `tone` is a steady noise of any color.
+pub type Studio =
+  | silent
+  | hiss_60
+  | hiss_40
+  | hiss_30
+  | hiss_20
+  | live_room
+  | live_hall
+  | tone_60
+  | tone_45
 
 fn Studio.record(self, take dry: Recording) -> Recording {
   match self {
@@ -51,6 +61,11 @@ fn Studio.record(self, take dry: Recording) -> Recording {
     :hiss_20 => dry.with_noise(below_db: 20.0)
     :live_room => dry.in_a_room().with_noise(below_db: 60.0)
     :live_hall => dry.in_a_hall().with_noise(below_db: 60.0)
+    :tone_60 | :tone_45 => {
+      var rng = random.new(dry.samples.size)
+      noise = room_tone(dry.samples.size, dry.rate, edit rng)
+      dry.with_sound(noise, at: 0, below_db: if self is :tone_60 { 60.0 } else { 45.0 })
+    }
   }
 }
 

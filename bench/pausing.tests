@@ -32,3 +32,10 @@ test "a pause neither takes in a word that trails off, nor makes up for one that
   expect drawn_pauses(trial, :quiet_set, :silent, seed).finding()
     == Finding { outcome: if trial is :trailing_off and seed == 14 { :wrong } else { :right } }
 }
+
+test "steady noise that's 45 dB or more below the retake's line is quiet, whatever its color" {
+  set_time_limit(120s)
+  (trial, studio) = (each(PauseTrial.well_off, :retake_only), each(Studio.tone_60, :tone_45))
+  expect drawn_pauses(trial, :quiet_set, studio, seed: each(0..16)).finding()
+    == Finding { outcome: :right }
+}

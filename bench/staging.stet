@@ -83,6 +83,17 @@ fn colored(noise: [F32], rate: Int, edit rng: random.Rng) -> List<F32> {
   }
 }
 
+// A steady noise: a hiss, a deep rumble, a hum, or any color between.
+pub fn room_tone(size: Int, rate: Int, edit rng: random.Rng) -> List<F32> {
+  noise = white_noise(size, seed: rng.below(1000))
+  match rng.below(6) {
+    0 => noise
+    1 | 2 => dulled(dulled(noise, above_hz: 150.0, rate: rate), above_hz: 150.0, rate: rate)
+    3 => tone(size, hz: F64(rng.between(50, 400)), rate: rate)
+    else => colored(noise, rate, edit rng)
+  }
+}
+
 // Adds a breath, or as many short sounds as there's room for, beyond one end of the line. Many are
 // as loud, as long or as close as they may be.
 pub fn with_strays(
