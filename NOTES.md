@@ -53,6 +53,7 @@ On a quiet set, these hold too:
 33. If I get markers, she stops when the lips stop, even if her last word trails off. A word that fades by up to 20 dB, over 300 ms or more, is one word for as long as it's less than 20 dB below the line. It's lined up and held to my limits to that point, and no pause span takes it in. That goes for either take or both, at the line's end or before a pause.
 34. Neither a shout nor faint noise hides a missing word, or costs me a good retake. A word within 15 dB of the line's mean power counts in full, however loud another word is. It's missed if one take lacks it, and lined up if both have it.
 35. A line of one or several lone syllables, which both takes have, is fitted like any other, at every rate.
+36. Steady noise that's 45 dB or more below the line is quiet, whatever its color. Beside a word so soft that such noise could hide its consonant, rules 24 and 27 win.
 
 ## Other rules
 - The silence before and after the line lies outside the markers, so starting early or late costs nothing.

@@ -4,20 +4,13 @@
 
 import math
 import ./breaths { consonant_frames, word_share }
-import ./consonants { Groups, consonant_in, grouped, mean_of }
+import ./consonants { Groups, consonant_in, grouped }
 import ./features { speech_range }
 import ./ignored { Measured }
 import ./loudness { Stretch, loudest_breath, stretches_of }
+import ./room { RoomTone }
 import ./sounds { edge_frames, in_frames, least_quiet_ms }
 import ./spectrum { SampleRate, hop_size }
-
-// A sound has this share of the line's mean power, which is 80 dB down, in some group of bands. It
-// also has this many times the noise there.
-const faintest_share = 0.000_000_01
-const noise_margin = 3.0
-
-// The noise in a gap is in the frames that have no more than this many times its quietest.
-const noise_spread = 2.0
 
 // Noise that has this share of the line's mean power, which is 24 dB down, could hide a soft word.
 const loudest_noise = 0.004
@@ -44,10 +37,12 @@ const syllable_share = 0.02
 // of one.
 const least_breath_frames = 3
 
-// One frame. Its `share` of the line's mean power is measured on the samples.
+// One frame. Its `share` of the line's mean power is measured on the samples, and its `excess`
+// over the noise on the bands.
 data Moment {
   share: F64,
   groups: Groups,
+  excess: F64,
   is_sound: Bool = true,
   is_word: Bool = false,
   noise: F64 = 0.0,
@@ -62,6 +57,7 @@ pub fn quiet_in(retake: Measured, is_landmark: [Bool], rate: SampleRate) -> List
   var moments = List.filled_by(spectra.size, at => Moment {
     share: shares[at],
     groups: grouped(spectra[at], line_power),
+    excess: math.sum(spectra[at]) / line_power,
     is_word: shares[at] >= word_share,
   })
 
@@ -92,42 +88,28 @@ pub fn quiet_in(retake: Measured, is_landmark: [Bool], rate: SampleRate) -> List
   )
 }
 
-fn Moment.power(self) -> F64 { math.sum(@groups) }
-
-fn Moment.excess(self) -> F64 { max(@power() - @noise, 0.0) }
-
 // Marks the frames of a gap between loud ones that hold only noise.
-fn mark_noise(edit gap: [Moment], room: Groups) {
-  noise = noise_in(gap, room)
-  for edit moment in gap {
-    moment.noise = math.sum(noise)
-    moment.is_sound = any group in 0..noise.size {
-      moment.groups[group] > noise_margin * noise[group] + faintest_share
-    }
+fn mark_noise(edit gap: [Moment], usual: Groups) {
+  room = RoomTone(gap.map(moment => moment.groups), usual)
+  excess = gap.map(moment => room.excess_of(moment.groups))
+  for at, edit moment in gap {
+    // Frames overlap, so a sound is in more than one.
+    is_lone = excess.get(at - 1) == 0.0 and excess.get(at + 1) == 0.0
+    (moment.noise, moment.excess) = (room.power(), excess[at])
+    moment.is_sound = excess[at] > 0.0 and not is_lone
   }
-}
-
-// A gap shows its own noise best, unless it's too brief or a breath fills it.
-fn noise_in(gap: [Moment], room: Groups) -> Groups {
-  recorded = gap.filter(moment => moment.power() > 0.0)
-  lowest = recorded.map(moment => moment.power()).min() else return room
-  if lowest > noise_spread * math.sum(room) { return room }
-
-  mean_of(
-    recorded.filter(moment => moment.power() <= noise_spread * lowest).map(moment => moment.groups)
-  )
 }
 
 // Marks the frames in which a sound that has stopped only dies away.
 fn mark_stops(edit moments: [Moment], rate: SampleRate) {
   fall = F64(10).pow(stop_db_per_ms * 100.0 * F64(hop_size(rate)) / F64(rate))
   is_falling = List.filled_by(moments.size, at => {
-    at > 0 and fall * moments[at].excess() < moments[at - 1].excess()
+    at > 0 and fall * moments[at].excess < moments[at - 1].excess
   })
 
   for tail in stretches_of(is_falling) {
     (top, bottom) = (moments[tail.start - 1], moments[tail.end - 1])
-    if bottom.is_sound and top.excess() < stop_fall * bottom.excess() { continue }
+    if bottom.is_sound and top.excess < stop_fall * bottom.excess { continue }
 
     for edit moment in moments[tail.start..tail.end] { moment.is_sound = moment.is_word }
   }
