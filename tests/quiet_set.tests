@@ -123,3 +123,11 @@ test "faint rumble in the retake is quiet" {
     and 52_320 <= markers[at].retake <= 55_200
     and 99_360 <= markers[at + 1].retake <= 102_240
 }
+
+test "a hiss that starts or stops partway through the original costs no good retake" {
+  (phones, rate) = (paused_for(500), 16_000)
+  faint = before_the_hiss(phones, seed: 1, rate: rate).with_noise(below_db: 60.0)
+  (start, end) = each((24_000, faint.samples.size), (0, 40_000))
+  original = faint.with_sound(white_noise(end - start, seed: 1), at: start, below_db: 30.0)
+  expect is_fitted(original, in_studio(phones, seed: 1, rate: rate))
+}
