@@ -187,6 +187,7 @@ pub table Location     | rate: Int {
   loud_hiss            | 16_000
   voices               | 16_000
   rumble               | 16_000
+  passing_hiss         | 16_000
 }
 
 pub fn on_location(location: Location, phones: [Phone]) -> Recording {
@@ -204,5 +205,21 @@ pub fn recorded_at(location: Location, take dry: Recording) -> Recording {
     :loud_hiss => dry.with_noise(below_db: 5.0)
     :voices => dry.with_voices(below_db: 20.0)
     :rumble => dry.with_rumble(below_db: 10.0)
+    :passing_hiss => with_passing_noise(dry.with_noise(below_db: 60.0))
   }
+}
+
+// Adds a noise 30 dB below the line, which starts or stops anywhere in the take. Most are a hiss.
+fn with_passing_noise(take recording: Recording) -> Recording {
+  size = recording.samples.size
+  var rng = random.new(size)
+  at = rng.between(1, size - 1)
+  (start, end) = if rng.chance(0.5) { (at, size) } else { (0, at) }
+  noise = if rng.chance(0.7) {
+    white_noise(size, seed: at)
+  } else {
+    room_tone(size, recording.rate, edit rng)
+  }
+
+  recording.with_sound(noise[start..end], at: start, below_db: 30.0)
 }

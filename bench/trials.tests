@@ -148,3 +148,9 @@ test "on a quiet set, a lone syllable that only one take has gets no markers" {
   set_time_limit(120s)
   expect drawn_takes(:extra_syllable, :quiet_set, seed: each(0..60)).outcome() != :wrong
 }
+
+test "a faint noise that starts or stops anywhere in the original changes no verdict" {
+  set_time_limit(120s)
+  trial = each(Trial.good, :sigh, :shout, :lingering, :pause, :full_end_word)
+  expect drawn_takes(trial, :passing_hiss, seed: each(0..24)).outcome() == :right
+}
