@@ -54,6 +54,7 @@ On a quiet set, these hold too:
 34. Neither a shout nor faint noise hides a missing word, or costs me a good retake. A word within 15 dB of the line's mean power counts in full, however loud another word is. It's missed if one take lacks it, and lined up if both have it.
 35. A line of one or several lone syllables, which both takes have, is fitted like any other, at every rate.
 36. Steady noise that's 45 dB or more below the line is quiet, whatever its color. Beside a word so soft that such noise could hide its consonant, rules 24 and 27 win.
+37. A hiss that's 30 dB below the line, and starts or stops partway through a take, costs no more than the same hiss throughout.
 
 ## Other rules
 - The silence before and after the line lies outside the markers, so starting early or late costs nothing.
@@ -66,7 +67,7 @@ On a quiet set, these hold too:
 - Where the limits keep a part from matching exactly, the miss is shared between its two ends.
 - A marker is left out if that moves no landmark by more than 15 ms, and takes none out of sync.
 - If the original is cut so close that the line can't be squeezed into it, the retake is too long, even by less than 40 ms.
-- A take has speech if some band stands 15 dB above its background for about 60 ms in all. The background is the noise under the line, even if the take is quieter before or after it.
+- A take has speech if some band stands 15 dB above its background for about 60 ms in all. The background is the noise under the line, even if the take is quieter before or after it. A faint noise that starts or stops counts as lying under all of it, if it's heard alone for 150 ms, and reaches an end of the take or is heard alone for 1.5 s in all.
 - A room's echo outside the line is ignored. A word or a long, loud noise there is a different sound. A lingering word is a matter of timing.
 - A held sound that fades evenly may be followed past 20 dB below the line, to where it stops or has fallen by 24 dB. One that falls faster than about 85 dB a second is an echo or a knock.
 - A soft consonant of about 100 ms that's heard in only one take is no extra word, if it's at an end of the line or the takes are otherwise alike.

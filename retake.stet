@@ -17,6 +17,7 @@ import ./src/knocks { without_knocks }
 import ./src/levelling { flattened, level }
 import ./src/matching { Matching }
 import ./src/milliseconds { Bounds, in_ms, keeps_to, stays_near }
+import ./src/passing { passing_noise, spread_noise }
 import ./src/pauses { Pause, PausedTake, hush, hushed, strays_in_pauses }
 import ./src/shouts { Stress, tame }
 import ./src/sounds { Calm }
@@ -408,13 +409,9 @@ fn hear(original: [F32], retake: [F32], rate: SampleRate) -> Heard fails Refusal
     fail :bad_sample(:retake, index)
   }
 
-  matched = match_lines(
-    without_knocks(spectra(original, rate), original, rate),
-    without_knocks(spectra(retake, rate), retake, rate),
-    original,
-    retake,
-    rate,
-  )
+  (original_spectra, original_powers) = measure(original, rate)
+  (retake_spectra, retake_powers) = measure(retake, rate)
+  matched = match_lines(original_spectra, retake_spectra, original_powers, retake_powers, rate)
   if different_words(matched) is some(spot) { fail :sounds_different(spot) }
 
   landmarks = matched.landmarks()
@@ -429,18 +426,30 @@ pub spec fn lies_inside(spot: Spot, original: [F32], retake: [F32]) -> Bool {
     and spot.start.original <= spot.end.original <= original.size
 }
 
+// Returns a take's spectra, without its knocks and with any faint noise throughout, and the power
+// of the samples around each frame.
+fn measure(samples: [F32], rate: SampleRate) -> (List<Spectrum>, List<F64>) {
+  claim result.0.size == samples.size / hop_size(rate) + 1
+
+  var heard = spectra(samples, rate), powers = frame_powers(samples, rate)
+  bare = without_knocks(heard, samples, rate)
+  start = passing_noise(bare, rate) else return (bare, powers)
+
+  // A knock can't be heard to die away in that noise until it's the take's background.
+  spread_noise(edit heard, edit powers, start)
+  (without_knocks(heard, samples, rate), powers)
+}
+
 // Matches the takes, without the stray sounds around their lines or in their pauses.
 fn match_lines(
   take original: List<Spectrum>,
   take retake: List<Spectrum>,
-  original_samples: [F32],
-  retake_samples: [F32],
+  original_powers: [F64],
+  retake_powers: [F64],
   rate: SampleRate,
 ) -> Matching fails Refusal {
   claim if succeeds { result.is_of(retake.size, original.size, hop_size(rate)) }
 
-  (original_powers, retake_powers) =
-    (frame_powers(original_samples, rate), frame_powers(retake_samples, rate))
   original_calm = calmed(:original, edit original, original_powers, rate)
   retake_calm = calmed(:retake, edit retake, retake_powers, rate)
   are_clear = original_calm.is_clear(rate) and retake_calm.is_clear(rate)

@@ -128,7 +128,7 @@ fn is_hum(spectrum: Spectrum) -> Bool {
   math.sum(spectrum[..hum_bands]) > hum_share * math.sum(spectrum)
 }
 
-fn is_unwavering(frames: [Spectrum]) -> Bool {
+pub fn is_unwavering(frames: [Spectrum]) -> Bool {
   mean = mean_spectrum(frames)
   wavering = frames.sum(frame => math.sum_of_pairs(frame, mean, (a, b) => (a - b).abs()))
   wavering < most_wavering * math.sum(mean) * F64(frames.size)
