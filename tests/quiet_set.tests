@@ -131,3 +131,21 @@ test "a hiss that starts or stops partway through the original costs no good ret
   original = faint.with_sound(white_noise(end - start, seed: 1), at: start, below_db: 30.0)
   expect is_fitted(original, in_studio(phones, seed: 1, rate: rate))
 }
+
+// Three seconds of noise, with digital silence around it.
+fn only_noise(seed: Int, lead_ms: Int, dull_hz: F64?) -> List<F32> {
+  white = white_noise(3 * 48_000, seed)
+  noise = if dull_hz is some(hz) { dulled(white, hz, rate: 48_000) } else { white }
+  List.filled(48 * lead_ms, F32(0)) + noise + List.filled(48 * 500, F32(0))
+}
+
+test "takes of nothing but noise have no speech, though there's silence around it" {
+  dull_hz: F64? = each(none, 500.0)
+  (original, retake) = (only_noise(1, 600, dull_hz), only_noise(2, 100, dull_hz))
+  expect align(original, retake, 48_000, usual) fails :no_speech(:original)
+}
+
+test "a line that's only a \"Shh\" is fitted" {
+  phones = [Phone { letter: 'S', ms: 1500 }]
+  expect is_fitted(on_set(phones, seed: 1), in_studio(phones, seed: 1))
+}
