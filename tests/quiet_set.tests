@@ -1,8 +1,9 @@
 // What mustn't cost a good retake on a quiet set, or hide a bad one.
 
+import random
 import /bench/judging { Outcome, Stretch, Takes, Truth, usual }
 import /bench/pausing { Finding, PausedTakes }
-import /bench/staging { heard_at }
+import /bench/staging { heard_at, room_tone }
 import /bench/voice {
   Delivery, Phone, Recording, dulled, read_script, softened, speak, white_noise,
 }
@@ -148,4 +149,40 @@ test "takes of nothing but noise have no speech, though there's silence around i
 test "a line that's only a \"Shh\" is fitted" {
   phones = [Phone { letter: 'S', ms: 1500 }]
   expect is_fitted(on_set(phones, seed: 1), in_studio(phones, seed: 1))
+}
+
+test "a steady noise of any color that lasts over 2 s is no speech, in either take" {
+  set_time_limit(120s)
+  var rng = random.new(each(0..30))
+  rate = [8000, 16_000, 48_000][rng.below(3)]
+  noise = room_tone(rng.between(2100, 6000) * rate / 1000, rate, edit rng)
+  var bare = Recording { samples: noise, rate, phones: [], boundaries: [0, noise.size] }.padded(
+    rng.between(300, 2000),
+    rng.between(300, 2000),
+  )
+  if rng.chance(0.5) { bare = bare.with_noise(below_db: 40.0) }
+
+  expect aligned(bare, bare) fails :no_speech(:original)
+  expect aligned(on_set(paused_for(300), seed: 1, rate: rate), bare) fails :no_speech(:retake)
+}
+
+test "a sound that's held is speech if it has a voice, or lasts no more than 2 s" {
+  set_time_limit(120s)
+  (letters, ms) = each(("aeioumn", 3000), ("sS", 1950))
+  phones = [Phone { letter: letters[each(0..letters.size)], ms }]
+  expect is_fitted(on_set(phones, seed: 1, rate: 16_000), in_studio(phones, seed: 1, rate: 16_000))
+}
+
+test "a line under a loud hiss is speech, though there's silence around the hiss" {
+  dry = speak(paused_for(300), Delivery { seed: each(0..5), lead_ms: 2000, tail_ms: 2000 })
+  original = dry.with_noise(below_db: 0.0).padded(600, 600)
+  expect aligned(original, original).size >= 2
+}
+
+test "a take that has a line is speech, though a long noise before or after it is far louder" {
+  line = in_studio(paused_for(300), seed: 1)
+  roar = white_noise(144_000, seed: 1).map(sample => 30.0 * sample)
+  samples = each(roar + line.samples, line.samples + roar)
+  original = Recording { samples, rate: 48_000, phones: [], boundaries: [] }.padded(600, 600)
+  expect aligned(original, original).size >= 2
 }
