@@ -55,6 +55,7 @@ On a quiet set, these hold too:
 35. A line of one or several lone syllables, which both takes have, is fitted like any other, at every rate.
 36. Steady noise that's 45 dB or more below the line is quiet, whatever its color. Beside a word so soft that such noise could hide its consonant, rules 24 and 27 win.
 37. A hiss that's 30 dB below the line, and starts or stops partway through a take, costs no more than the same hiss throughout.
+38. A take whose only sound has no voice, and holds one level for over 2 s, has no speech, even with silence around it.
 
 ## Other rules
 - The silence before and after the line lies outside the markers, so starting early or late costs nothing.

@@ -8,6 +8,7 @@ import ./src/blame { blames_rightly, is_measured, overrun_at, pause_spots }
 import ./src/breaths { frame_powers }
 import ./src/claps { claps_in, mute }
 import ./src/conflicts { Strain }
+import ./src/drones { is_drone }
 import ./src/features { Frame, Range, frames, speech_range }
 import ./src/fitting {
   Landmark, Misfit, are_usable, can_be_fitted, is_to_blame, keeps_in_sync, lie_between,
@@ -21,7 +22,7 @@ import ./src/passing { passing_noise, spread_noise }
 import ./src/pauses { Pause, PausedTake, hush, hushed, strays_in_pauses }
 import ./src/shouts { Stress, tame }
 import ./src/sounds { Calm }
-import ./src/spectrum { Spectrum, hop_size, spectra }
+import ./src/spectrum { Spectrum, erase, hop_size, spectra }
 import ./src/strays { Outline, short_words }
 import ./src/timing { Leeway, PauseSpan, even_leeway, keeps_own_limits, marks_pauses }
 import ./src/trails { hold, trails_in }
@@ -427,11 +428,13 @@ pub spec fn lies_inside(spot: Spot, original: [F32], retake: [F32]) -> Bool {
 }
 
 // Returns a take's spectra, without its knocks and with any faint noise throughout, and the power
-// of the samples around each frame.
+// of the samples around each frame. A take of nothing but noise is left silent.
 fn measure(samples: [F32], rate: SampleRate) -> (List<Spectrum>, List<F64>) {
   claim result.0.size == samples.size / hop_size(rate) + 1
 
   var heard = spectra(samples, rate), powers = frame_powers(samples, rate)
+  if is_drone(heard, powers, samples, rate) { erase(edit heard) }
+
   bare = without_knocks(heard, samples, rate)
   start = passing_noise(bare, rate) else return (bare, powers)
 

@@ -8,7 +8,7 @@ import ./spectrum { SampleRate, Spectrum, band_gain }
 // A word that's 15 dB below the line keeps this share of the line's mean power for this many
 // frames, and a breath doesn't.
 const faintest_word = 0.018
-const word_frames = 5
+pub const word_frames = 5
 
 // A frame is only counted if it stands above the noise by this many times the noise's power.
 const least_contrast = 2.0
