@@ -452,6 +452,7 @@ fn match_lines(
   rate: SampleRate,
 ) -> Matching fails Refusal {
   claim if succeeds { result.is_of(retake.size, original.size, hop_size(rate)) }
+  claim succeeds or fails :no_speech(_)
 
   original_calm = calmed(:original, edit original, original_powers, rate)
   retake_calm = calmed(:retake, edit retake, retake_powers, rate)
