@@ -1,7 +1,7 @@
 # Notes
 
 ## Open questions
-- Whole milliseconds can't always keep the limits near today's markers. Where dozens of spans in a row are at a limit such as 99%, each loses a fraction of a millisecond, and that adds up. Rather than break a limit, drift out of sync or change the verdict, I let rule 26 give way there, as it does in rule 29: pauses that keep speech's limits, and are stretched as the speech around them is, aren't marked. If that doesn't help, as with speech at 100% and pauses at 99%, the call is an error, since no spot is past its limits. Is that what you'd want?
+- Noise that's 45 dB below the line is meant to be quiet (rule 36). But beside a very soft word, such noise could hide the word's consonant, and a pause span mustn't take that in (rules 24 and 27). I let those two win, so 130 ms beside that word is still left to the speech. Is that what you'd want?
 
 ## What must always hold
 Rules 1, 2, 22 and 23 have no exceptions. The others rest on hearing, and are as sure as README.md's rates, within the limits that it gives.
@@ -29,7 +29,7 @@ Where two of them pull against each other:
 18. Rule 11 wins over a word of 100 ms or less, and over one of under 300 ms in noise or echo. Otherwise rule 10 wins.
 19. Rule 12 wins over a word or a held consonant that's as soft as a breath, in a pause as at the ends.
 20. The guesses in noise or echo aren't to be sharpened.
-21. I accept the refusals that README.md gives as limits: an original that's cut too close, a bare syllable with no quiet, an original near the bottom of its integer samples, a voice of 400 Hz, fades in very loud noise, clipping, a louder breath, and a knock that rings for longer.
+21. I accept the refusals that README.md gives as limits: an original that's cut too close, a bare syllable with no quiet, an original near the bottom of its integer samples, a voice of 400 Hz, fades in very loud noise, clipping, a louder breath, a knock that rings for longer, a cry that's held for over about 6 s, and a clap more than 25 dB above a line that has no voice. This wins over rule 11 too.
 
 With pause limits, all those rules hold too, where "my limits" are each span's own. So do these:
 
@@ -45,8 +45,8 @@ With pause limits, all those rules hold too, where "my limits" are each span's o
 In milliseconds, all those rules hold too, with pause limits or without. Rules 1, 2 and 22 hold exactly, of the whole numbers that I store. Those that give a distance may be out by as much as the times move.
 
 30. Each marker is two whole numbers of milliseconds, one from the start of each take. A millisecond is exactly a thousandth of a second, at any rate.
-31. A fit in milliseconds sounds the same as the one in samples. No time moves by more than 5 ms. It has the same markers and the same kinds of span, except as the open question says.
-32. The same takes, rates and limits are an error, apart from that question's. The refusals are those of the call in samples, and are still in samples.
+31. A fit in milliseconds sounds the same as the one in samples. No time moves by more than 5 ms. It has the same markers and the same kinds of span, except as rule 39 says.
+32. The same takes, rates and limits are an error, apart from rule 39's. The refusals are those of the call in samples, and are still in samples.
 
 On a quiet set, these hold too:
 
@@ -55,7 +55,11 @@ On a quiet set, these hold too:
 35. A line of one or several lone syllables, which both takes have, is fitted like any other, at every rate.
 36. Steady noise that's 45 dB or more below the line is quiet, whatever its color. Beside a word so soft that such noise could hide its consonant, rules 24 and 27 win.
 37. A hiss that's 30 dB below the line, and starts or stops partway through a take, costs no more than the same hiss throughout.
+
+And anywhere:
+
 38. A take whose only sound has no voice, and holds one level for over 2 s, has no speech, even with silence around it.
+39. Where whole milliseconds can't follow a long run of spans at a limit, those spans are joined, and their pauses aren't marked. This wins over rule 26. If that doesn't help, the call is an error.
 
 ## Other rules
 - The silence before and after the line lies outside the markers, so starting early or late costs nothing.
@@ -83,5 +87,5 @@ On a quiet set, these hold too:
 - For the blame, a pause includes up to 40 ms at each end that it left to the speech. One that only the original has counts from about 175 ms on. Quiet that's in doubt counts as words.
 - A sound that's as soft as a breath is no part of a pause if it's lined up with a word of the original, or if it's within 150 ms and about 17 dB of a soft word.
 - Times go to the nearest millisecond if that keeps the rules. Otherwise the furthest that any moves is as few milliseconds as will do.
-- A take that has nothing but beeps, clicks or knocks has no speech.
+- A take that has nothing but beeps, clicks or knocks has no speech. For rule 38, a hum of one pitch has no voice, but a buzz with a row of harmonics may pass for one.
 - The caller in hosts/rust reads a WAV file's first channel, and refuses two files whose rates differ. It rounds the percentage that a spot would need away from the limit.
