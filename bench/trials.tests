@@ -154,3 +154,7 @@ test "a faint noise that starts or stops anywhere in the original changes no ver
   trial = each(Trial.good, :sigh, :shout, :lingering, :pause, :full_end_word)
   expect drawn_takes(trial, :passing_hiss, seed: each(0..24)).outcome() == :right
 }
+
+test "a swell of background voices isn't spread as a passing noise, where it would hide a word" {
+  expect drawn_takes(:late_soft_word_in_pause, :voices, seed: 6).outcome() == :right
+}

@@ -18,6 +18,10 @@ const steady_spread = 3.0
 const faintest_share = 0.000_001
 const loudest_share = 0.004
 
+// In a take whose background has more than this share, it's more likely to be a swell of voices, or
+// an echo.
+const loudest_background = 0.0003
+
 // Only what a band has beyond this many times its background counts.
 const least_contrast = 3.0
 
@@ -32,9 +36,13 @@ const lacking_share = 0.5
 // Returns the first frame where the loudest such noise is heard by itself. The take has no knocks.
 pub fn passing_noise(take spectra: List<Spectrum>, rate: SampleRate) -> Size? {
   mute(edit spectra, claps_in(spectra, rate))
-  parts = above_background(parts_of(spectra))
+  whole = parts_of(spectra)
+  background = List.filled_by(band_count, band => background_of(whole.map(part => part[band])))
+  parts = above_background(whole, background)
   totals = parts.map(part => math.sum(part))
   peak = try totals.max()
+  if math.sum(background) > loudest_background * peak { return none }
+
   var found: Size? = none, loudest = faintest_share * peak
   for at in 0..=parts.size - lone_parts {
     run = totals[at..at + lone_parts]
@@ -56,8 +64,7 @@ fn parts_of(spectra: [Spectrum]) -> List<Spectrum> {
 }
 
 // Leaves only what would stand out from a noise that lies under the whole take.
-fn above_background(take parts: List<Spectrum>) -> List<Spectrum> {
-  background = List.filled_by(band_count, band => background_of(parts.map(part => part[band])))
+fn above_background(take parts: List<Spectrum>, background: [F64]) -> List<Spectrum> {
   for edit part in parts {
     for band, edit power in part { power = max(power - least_contrast * background[band], 0.0) }
   }
