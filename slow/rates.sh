@@ -1,6 +1,6 @@
 #!/bin/sh
 # Writes bench/rates.md anew, and fails if it then differs from the one in git. Run it from the
-# project's top. It takes about fifteen minutes on four cores.
+# project's top. It takes about twenty minutes on four cores.
 set -eu
 
 mkdir -p tmp
