@@ -53,12 +53,18 @@ fn show_fit(original: &[f32], retake: &[f32]) {
 |-|-|
 | `TooLong(spot)`, `TooShort(spot)` | The retake would have to be squeezed, or stretched, past the limit. The spot is the part that misses by the most time. A pause that only the retake has makes it too long, and one that only the original has makes it too short. |
 | `SoundsDifferent(spot)` | No timing makes the takes alike, as when a word is missing or added. The spot is that word, or else the least alike syllable. |
-| `NoSpeech(take)` | Nothing in that take stands out from its background, except for beeps, clicks or knocks. |
+| `NoSpeech(take)` | Nothing in that take stands out from its background, except for beeps, clicks, knocks or one long, steady noise. |
 | `BadSample { take, index }` | That sample is infinite or not a number. |
 
 If only one take has a word at the start or end of the line, lasting 300 ms or more at about the line's usual loudness, the retake sounds different. On a quiet set, a word or a held consonant at either end is part of the line if it lasts over 100 ms, within 15 dB of the line's mean power. **A shorter or softer word can go unnoticed, and so can one word said for another, or a consonant that's as soft as a breath.** A room's echo is no word, and fades or near silence around the line change nothing. Where noise or echo leaves a brief pause or a short word in doubt, you get markers.
 
 On a quiet set, a word that's up to 12 dB softer in either take is the same word, and is lined up like any other. **A word that's softer than that, or softer in noise or echo, may sound different.** A quiet set means that both takes have their noise about 25 dB or more below the line, and next to no echo.
+
+These hold on a quiet set too:
+- A word that trails off, by up to 20 dB over 300 ms or more, is one word for as long as it's less than 20 dB below the line. It's lined up and held to the limits to that point, in either take, at the line's end or before a pause.
+- A word within 15 dB of the line's mean power counts in full, even beside a shout.
+- A line of one or several lone syllables is fitted like any other.
+- A hiss that's 30 dB below the line may start or stop partway through a take.
 
 These are ignored before and after the line, and in its pauses:
 - Cue beeps, footsteps and other sounds of 100 ms or less that only one take has, however many there are, even if they're up to 40 dB louder than the line, as a clapperboard may be. Each needs 200 ms of quiet between it and any word or other sound.
@@ -66,6 +72,8 @@ These are ignored before and after the line, and in its pauses:
 - A breath whose mean power is 24 dB or more below the line's, in one take or both. It may have any color, or some voice, as a sigh does. **A word that's as soft as that may be lost with it.** In noise or echo, a breath that's duller than a hiss may be taken for a word.
 
 **A louder breath, or a sound that lasts or rings for longer than that, or is closer, may be taken for part of the line.** A short word that both takes have is part of it. A pause is held to the limits from word to word, whatever is ignored in it.
+
+A take whose only sound has no voice, and holds one level for over 2 s, has no speech. **So a "Shh" that's held for longer is refused, and two takes of a shorter noise get markers** if there's silence around it. A buzz with a row of harmonics may pass for a voice.
 
 ### Give pauses limits of their own
 Nobody hears a pause being squeezed, so `align_with_pauses` takes wider limits for the retake's pauses, and says which spans they are.
@@ -105,6 +113,7 @@ fn show_fit(original: &[f32], retake: &[f32]) {
 - The refusals are those of `align`. `TooLong` and `TooShort` also have the `miss`, which is how many samples the spot is past its limits, and the `blame`. That's a pause if the spot's pauses make up more than half of the miss, counting one that only the original has, and otherwise the words.
 
 Quiet is judged in the retake, and **where there's a doubt, it's speech**:
+- Steady noise that's 45 dB or more below the line is quiet, whatever its color, except beside a far softer word.
 - If the retake's noise is within about 24 dB of the line, it has no pauses.
 - If that noise is within about 37 dB of the line, or of a softer word, 130 ms beside the word is left to the speech, since it could be a consonant. So is an echo, until it has faded. Such a retake may be refused if its pause is brief, or if the original has none.
 - Up to about 190 ms of a breath that runs on from a word, or into one, may be taken for a consonant.
@@ -125,7 +134,7 @@ for marker in &fit.markers {
 
 **A time moves by at most 5 ms,** and nearly always by 1 ms or less. It's the nearest millisecond, unless some span would then break its limits, have no length or end outside a take. The 40 ms of sync and the edges of a pause may be out by as much as the times move.
 
-Where dozens of spans in a row are at a limit such as 99%, 5 ms may not be enough. Spans that keep speech's limits and lie within 2 ms of one straight span are then joined, which sounds the same, but **the pauses among them aren't marked**. If that doesn't help, as with a long speech at limits of 100% for speech and 99% for pauses, the call is a `stet::Error::Call`. Widen the limits, or ask in samples.
+Where dozens of spans in a row are at a limit such as 99%, 5 ms may not be enough. Spans that keep speech's limits and lie within 2 ms of one straight span are then joined, which sounds the same, but **the pauses among them aren't marked**. A long speech can lose its marks that way at 97% and 103% too, as when two minutes of it are 3% slow throughout. If joining doesn't help, as with a long speech at limits of 100% for speech and 99% for pauses, the call is a `stet::Error::Call`. Widen the limits, or ask in samples.
 
 ### Limits
 A good retake may be refused if:
@@ -137,18 +146,20 @@ A good retake may be refused if:
 - A take is clipped at a fifth of its peak, or lower.
 - A breath is less than 24 dB below the line.
 - A knock or a door rings for longer than half a second.
+- A cry is held for over about 6 s.
+- A clap is more than 25 dB above a line that has no voice.
 
-Timed by hand, a five-second line at 48 kHz takes about 55 ms. An hour takes about 35 s, and 600 MB beyond the takes themselves. Pause limits add about a quarter to a line's time, and less to an hour's. Milliseconds add next to nothing.
+Timed by hand, a five-second line at 48 kHz takes about 60 ms. An hour takes 20 to 40 s, and 600 MB beyond the takes themselves. Pause limits add about a quarter to a line's time, and less to an hour's. Milliseconds add next to nothing.
 
 ## How it works
-1. Every 10 ms or so, each take is measured in 20 mel bands. Each band is taken against its own peak and the noisier take's background, so gain, tone and room noise drop out (src/spectrum.stet, src/features.stet). The background is the steady noise under the line, even if the take is quieter around it (src/noise.stet).
-2. Each take is cut into sounds (src/sounds.stet). Knocks are taken out first (src/knocks.stet, src/pitch.stet), and claps are set aside (src/claps.stet). Breaths and short sounds outside the line or in its pauses are erased, unless the other take has the same short word (src/strays.stet, src/breaths.stet, src/twins.stet, src/pauses.stet), and the take is measured again.
-3. If neither take has noise or echo, a word that's softer in one is brought up to the other's level (src/levelling.stet).
+1. Every 10 ms or so, each take is measured in 20 mel bands. Each band is taken against its own peak and the noisier take's background, so gain, tone and room noise drop out (src/spectrum.stet, src/features.stet). The background is the steady noise under the line, even if the take is quieter around it (src/noise.stet). A faint noise that starts or stops is laid under the whole take (src/passing.stet), and a take of nothing but noise is erased (src/drones.stet).
+2. Each take is cut into sounds (src/sounds.stet). Knocks are taken out first (src/knocks.stet, src/pitch.stet), and claps are set aside (src/claps.stet). A word that trails off is put back at full voice (src/trails.stet), and a soft word is told from a breath by the line's mean power (src/line.stet). Breaths and short sounds outside the line or in its pauses are erased, unless the other take has the same short word (src/strays.stet, src/breaths.stet, src/twins.stet, src/pauses.stet), and the take is measured again.
+3. If neither take has noise or echo, a shout is brought down toward the other words (src/shouts.stet), and a word that's softer in one take is brought up to the other's level (src/levelling.stet).
 4. Dynamic time warping pairs the frames, with no regard for the limits, and either take may wait for the other's pause (src/warping.stet). The line's two ends, the ends of such a pause, and the moments where both takes change in the same way, are the *landmarks* (src/matching.stet).
 5. Each end of the line, and each part where one take says more, is warped again with leave to skip some sound, to find a word that only one take has (src/words.stet).
 6. Each landmark has to be heard within 40 ms of its place in the original. Either two landmarks make that impossible (src/conflicts.stet), or all of them are placed (src/placing.stet), and then thinned to markers (src/thinning.stet).
 
-With pause limits, steps 1 to 5 are the same, and the retake's pauses are found before step 6. The retake is measured again without its knocks and short strays (src/ignored.stet), and every sound in it is speech unless it's a breath (src/quiet.stet, src/consonants.stet). The original says where a brief quiet is a pause (src/counterpart.stet, src/waits.stet). Each pause lies between two landmarks, and its ends are placed after them (src/splicing.stet). A refusal gets its miss and its blame last (src/blame.stet).
+With pause limits, steps 1 to 5 are the same, and the retake's pauses are found before step 6. The retake is measured again without its knocks and short strays (src/ignored.stet), and every sound that stands out from its room tone is speech unless it's a breath (src/room.stet, src/quiet.stet, src/consonants.stet). The original says where a brief quiet is a pause (src/counterpart.stet, src/waits.stet). Each pause lies between two landmarks, and its ends are placed after them (src/splicing.stet). A refusal gets its miss and its blame last (src/blame.stet).
 
 For milliseconds, the finished markers' times are chosen together, as the nearest that keep every span's limits (src/milliseconds.stet).
 
@@ -184,62 +195,72 @@ For `align_ms` and `align_with_pauses_ms`:
 **In milliseconds, sync between the first marker and the last is only tested,** since the proofs would allow markers and pauses to be left out. It's also only tested that the times are the nearest, and that a fit in samples gives one in milliseconds rather than an error, which it may not at very tight limits.
 
 ## What's only tested
-Everything about hearing is only tested: that the landmarks are the right moments, that a quiet take gets the same answer, that fades and near silence around the line change nothing, nor do short sounds, claps, knocks and breaths there or in its pauses, that a word is no knock, that a softer word is the same word, that a hum or a short word at either end is heard, that a pause is found and named in place of a wider spot, and that a missing, added or changed word, a different line, or a take without speech, is noticed. So is finding the retake's pauses: that each is found, that its span holds only quiet, how near it comes to the words, and where it lies in the original. So are which sample `BadSample` names, the shortness of the marker list, and the Rust caller.
+Everything about hearing is only tested: that the landmarks are the right moments, that a quiet take gets the same answer, that fades and near silence around the line change nothing, nor do short sounds, claps, knocks and breaths there or in its pauses, that a word is no knock, that a softer word is the same word, that one that trails off is followed to its end, that neither a shout nor faint noise hides a word or costs a good retake, that a hum or a short word at either end is heard, that a pause is found and named in place of a wider spot, and that a missing, added or changed word, a different line, or a take without speech, is noticed. So is finding the retake's pauses: that each is found, that its span holds only quiet, how near it comes to the words, and where it lies in the original. So are which sample `BadSample` names, the shortness of the marker list, and the Rust caller.
 
 **The tests use synthesized voices, and no real recording has been tried.** Every threshold was set on those voices, so try real sessions before relying on it.
 
 ### How often hearing goes wrong
 A sweep draws 400 lines for each kind of retake (bench/trials.stet) and each location of the original (bench/staging.stet), with limits of 75% and 130%. The lines have stops, soft onsets and words that run together, and most have two to seven words. These are the wrong answers of 400, where a good retake is refused or a bad one gets markers:
 
-| Retake | Quiet set | Quiet, 48 kHz | Small room | Hall | Voices | Hiss | Rumble |
-|-|-:|-:|-:|-:|-:|-:|-:|
-| Good | 0 | 0 | 3 | 26 | 14 | 0 | 3 |
-| Good, with stray sounds | 0 | 1 | 9 | 104 | 69 | 0 | 1 |
-| Good, with short words that stand alone | 0 | 1 | 38 | 87 | 70 | 11 | 6 |
-| Good, of twenty words at a strained pace | 0 | 2 | 4 | 88 | 6 | 5 | 21 |
-| Good, with claps up to 40 dB over the line | 1 | 4 | 53 | 186 | 35 | 97 | 10 |
-| Good, with knocks or doors around the line | 0 | 0 | 2 | 29 | 22 | 1 | 1 |
-| Good, with a breath of any color around the line | 0 | 0 | 3 | 29 | 26 | 0 | 1 |
-| Good, with a breath or short sounds in a pause | 0 | 0 | 3 | 63 | 111 | 3 | 1 |
-| Good, with a knock or a door in a pause | 1 | 0 | 1 | 31 | 16 | 2 | 0 |
-| Good, with a breath of any color in a pause | 0 | 0 | 7 | 52 | 93 | 3 | 1 |
-| Good, with a short word in a pause | 0 | 0 | 6 | 49 | 12 | 1 | 2 |
-| Good, with a word 15 to 23 dB below the line in a pause | 1 | 2 | 1 | 38 | 25 | 6 | 1 |
-| Good, with a word up to 12 dB softer in one take | 1 | 1 | 105 | 191 | 163 | 200 | 191 |
-| The other take lingers on that word | 0 | 0 | 1 | 2 | 2 | 24 | 19 |
-| Good, with an end word 18 dB softer | 10 | 11 | 17 | 24 | 26 | 3 | 4 |
-| That soft word is 600 ms out | 3 | 4 | 44 | 36 | 105 | 372 | 306 |
-| An end word lingers | 0 | 0 | 0 | 1 | 1 | 4 | 8 |
-| An end consonant is held | 7 | 65 | 102 | 52 | 108 | 342 | 254 |
-| The same, a hum within 15 dB of the line | 2 | 0 | 66 | 122 | 253 | 379 | 388 |
-| A pause of 300 ms or more | 0 | 0 | 0 | 0 | 4 | 1 | 1 |
-| A pause is twice as long, with a breath or short sounds | 0 | 0 | 0 | 0 | 0 | 3 | 1 |
-| The same, with a knock or a door | 0 | 0 | 1 | 0 | 0 | 2 | 1 |
-| The same, with a breath of any color | 0 | 1 | 0 | 0 | 0 | 3 | 1 |
-| A short word in a pause is 400 ms out | 0 | 0 | 4 | 3 | 1 | 36 | 48 |
-| The same, any word 15 to 23 dB below the line | 124 | 134 | 207 | 153 | 146 | 396 | 396 |
-| A full end word is dropped or added | 0 | 0 | 0 | 2 | 0 | 36 | 43 |
-| The same, under 300 ms | 19 | 18 | 52 | 83 | 106 | 167 | 180 |
-| The same, a syllable within 15 dB of the line | 5 | 3 | 21 | 48 | 56 | 161 | 185 |
-| A full end word has knocks or doors in its place | 0 | 0 | 0 | 1 | 0 | 35 | 46 |
-| The same, with a breath of any color | 0 | 0 | 0 | 1 | 1 | 37 | 44 |
-| A full word in a pause has such a breath in its place | 0 | 0 | 5 | 4 | 1 | 46 | 45 |
-| A full middle word is dropped or added | 1 | 0 | 0 | 1 | 0 | 1 | 3 |
-| The same, in a line of twenty words | 0 | 0 | 0 | 0 | 0 | 3 | 3 |
-| Another middle word, with the same rhythm | 64 | 49 | 68 | 29 | 24 | 113 | 79 |
-| Another line, with the same rhythm | 11 | 4 | 14 | 3 | 3 | 25 | 13 |
+| Retake | Quiet set | Quiet, 48 kHz | Passing noise | Small room | Hall | Voices | Hiss | Rumble |
+|-|-:|-:|-:|-:|-:|-:|-:|-:|
+| Good | 0 | 0 | 0 | 1 | 19 | 14 | 0 | 2 |
+| Good, with stray sounds | 0 | 1 | 5 | 9 | 102 | 73 | 0 | 1 |
+| Good, with short words that stand alone | 0 | 1 | 1 | 5 | 41 | 62 | 5 | 2 |
+| Good, of twenty words at a strained pace | 0 | 3 | 0 | 4 | 89 | 6 | 5 | 20 |
+| Good, with claps up to 40 dB over the line | 1 | 4 | 5 | 53 | 186 | 35 | 88 | 9 |
+| Good, with knocks or doors around the line | 0 | 0 | 1 | 1 | 24 | 22 | 1 | 1 |
+| Good, with a breath of any color around the line | 0 | 0 | 0 | 2 | 24 | 27 | 0 | 1 |
+| Good, with a breath or short sounds in a pause | 0 | 0 | 1 | 2 | 54 | 112 | 3 | 1 |
+| Good, with a knock or a door in a pause | 1 | 0 | 4 | 0 | 26 | 14 | 2 | 0 |
+| Good, with a breath of any color in a pause | 0 | 1 | 0 | 5 | 45 | 91 | 2 | 1 |
+| Good, with a short word in a pause | 0 | 0 | 0 | 2 | 34 | 12 | 1 | 2 |
+| Good, with a word 15 to 23 dB below the line in a pause | 1 | 1 | 6 | 0 | 34 | 23 | 5 | 0 |
+| Good, with a word up to 12 dB softer in one take | 0 | 1 | 2 | 102 | 190 | 160 | 196 | 192 |
+| The other take lingers on that word | 0 | 0 | 0 | 1 | 2 | 2 | 24 | 19 |
+| Good, with an end word 18 dB softer | 12 | 11 | 9 | 13 | 17 | 23 | 3 | 4 |
+| That soft word is 600 ms out | 2 | 2 | 2 | 35 | 29 | 100 | 372 | 306 |
+| Good, with a held vowel that trails off | 1 | 0 | 2 | 5 | 45 | 156 | 139 | 123 |
+| Good, with a whole word that trails off | 3 | 12 | 5 | 104 | 142 | 138 | 118 | 110 |
+| One take lingers on such a vowel or word | 0 | 0 | 0 | 5 | 7 | 19 | 67 | 64 |
+| Good, with a word shouted 10 to 25 dB over the rest | 0 | 1 | 1 | 20 | 43 | 53 | 53 | 38 |
+| The same, with a breath of any color | 1 | 7 | 1 | 25 | 56 | 66 | 55 | 37 |
+| The same shout, and another word is dropped or added | 1 | 0 | 1 | 22 | 38 | 25 | 140 | 130 |
+| Good, of one to four lone syllables | 0 | 0 | 0 | 2 | 12 | 17 | 3 | 1 |
+| One such syllable is dropped or added | 0 | 2 | 0 | 7 | 9 | 13 | 71 | 92 |
+| An end word lingers | 0 | 0 | 0 | 0 | 1 | 1 | 4 | 8 |
+| An end consonant is held | 6 | 65 | 5 | 102 | 53 | 107 | 344 | 254 |
+| The same, a hum within 15 dB of the line | 2 | 0 | 2 | 66 | 124 | 249 | 380 | 388 |
+| A pause of 300 ms or more | 0 | 0 | 0 | 0 | 0 | 4 | 1 | 1 |
+| A pause is twice as long, with a breath or short sounds | 0 | 0 | 0 | 0 | 0 | 0 | 3 | 1 |
+| The same, with a knock or a door | 0 | 0 | 0 | 1 | 0 | 0 | 2 | 1 |
+| The same, with a breath of any color | 0 | 0 | 0 | 0 | 0 | 0 | 3 | 1 |
+| A short word in a pause is 400 ms out | 0 | 0 | 0 | 4 | 3 | 1 | 34 | 47 |
+| The same, any word 15 to 23 dB below the line | 124 | 130 | 147 | 208 | 154 | 149 | 396 | 397 |
+| A full end word is dropped or added | 0 | 0 | 0 | 0 | 2 | 0 | 36 | 43 |
+| The same, under 300 ms | 19 | 18 | 17 | 52 | 83 | 106 | 170 | 180 |
+| The same, a syllable within 15 dB of the line | 5 | 3 | 4 | 20 | 50 | 57 | 160 | 186 |
+| A full end word has knocks or doors in its place | 0 | 0 | 0 | 0 | 1 | 1 | 37 | 47 |
+| The same, with a breath of any color | 0 | 0 | 0 | 0 | 1 | 0 | 38 | 45 |
+| A full word in a pause has such a breath in its place | 0 | 0 | 0 | 5 | 4 | 1 | 44 | 46 |
+| A full middle word is dropped or added | 1 | 0 | 1 | 0 | 1 | 0 | 1 | 3 |
+| The same, in a line of twenty words | 0 | 0 | 0 | 0 | 0 | 0 | 3 | 3 |
+| Another middle word, with the same rhythm | 64 | 49 | 55 | 68 | 29 | 24 | 116 | 83 |
+| Another line, with the same rhythm | 13 | 4 | 11 | 14 | 4 | 3 | 24 | 13 |
 
-Background voices are 20 dB below the line, hiss 5 and rumble 10, and the hall rings for half a second. All but one column is at 16 kHz.
+The passing noise is 30 dB below the line, and starts or stops anywhere in the original. Most are a hiss. Background voices are 20 dB below the line, hiss 5 and rumble 10, and the hall rings for half a second. All but one column is at 16 kHz.
 
 The knocks take 100 to 500 ms to die away, run from a thud to a hiss or ring at one pitch, and start from 15 dB below the line to 40 dB above it. A breath of any color is a whispered vowel, such a noise or a sigh, and most are just 24 dB below the line.
 
 [bench/rates.md](bench/rates.md) has all the counts. An answer is `right` if the markers put every clear edge of a vowel within 40 ms, or the refusal has the right reason and its spot reaches the fault. It's `near` if they miss by up to 100 ms, and `far` beyond that. A `misnamed` refusal has the wrong reason.
 - No retake in the first row is `far` out of sync. In a hall about 1 in 3 is `near`, and elsewhere at most 6 of 400. In the next three rows, at most 3 of 400 are `far`.
 - On the quiet set, 11 of the 400 that linger on a word that's softer in the other take are `misnamed` as a different sound.
+- **A word that trails off is only followed well on a quiet set.** In noise or echo, such a retake is often refused, and a lingering one may get markers.
+- Where one take has a lone syllable too many, the spot is `far` from it in 13 of 400 on the quiet set, and 12 are `misnamed`.
 - A word in a pause is mostly heard down to about 19 dB below the line on a quiet set, and seldom beyond 22 dB.
 - If both takes have a dull breath at the same end of the line, the two may pass for a soft word. On a quiet set, a sweep that wasn't kept lost about 1 good retake in 75 that way.
 - A 0 doesn't mean never. Of 3,000 lines on the quiet set, no good retake is refused, but 1 with stray sounds is. None with a full end word in only one take gets markers.
-- Of twelve good retakes of an hour of natural speech, eleven are in sync throughout, and the other has one change of sound that's 51 ms out. With only six consonants and no pauses, one of twelve is refused, since one misheard syllable is enough.
+- Of twelve good retakes of an hour of natural speech, all are in sync throughout. With only six consonants and no pauses, one of twelve is refused, since one misheard syllable is enough, and another has one change of sound that's 58 ms out.
 
 The limits above come from earlier sweeps, which weren't kept. Those also found that a pause can go unnoticed if it's under 200 ms, or cuts off just a soft consonant or a word of 100 ms, mostly in noise or echo.
 
@@ -248,14 +269,16 @@ A second sweep (bench/pausing.stet) draws 400 lines in the same way, with pause 
 
 | Retake | Quiet set | Quiet, 48 kHz | Small room | Hall | Voices | Hiss | Rumble |
 |-|-:|-:|-:|-:|-:|-:|-:|
-| Good, with a pause well off | 0 | 0 | 2 | 31 | 5 | 3 | 3 |
-| The same, with a hissed breath, a knock or short sounds in it | 0 | 0 | 4 | 40 | 15 | 3 | 2 |
-| The same, with a breath of any color | 1 | 0 | 2 | 41 | 47 | 3 | 2 |
-| The same, beside a word up to about 19 dB below the line | 2 | 3 | 7 | 32 | 27 | 8 | 10 |
-| The same, split by such a word | 0 | 2 | 1 | 40 | 32 | 5 | 0 |
+| Good, with a pause well off | 0 | 0 | 2 | 28 | 5 | 3 | 2 |
+| The same, with a hissed breath, a knock or short sounds in it | 0 | 0 | 3 | 35 | 14 | 3 | 2 |
+| The same, with a breath of any color | 0 | 0 | 1 | 37 | 48 | 3 | 2 |
+| The same, beside a word up to about 19 dB below the line | 2 | 3 | 5 | 28 | 32 | 6 | 9 |
+| The same, split by such a word | 0 | 4 | 1 | 34 | 29 | 3 | 0 |
 | Good, and only the retake pauses (widest) | 1 | 3 | 3 | 38 | 17 | 3 | 5 |
-| Good, with 100 to 200 ms of quiet where the original pauses (widest) | 0 | 0 | 1 | 34 | 5 | 3 | 3 |
-| A word lingers, or a consonant is held, beside a pause well off (widest) | 0 | 5 | 0 | 1 | 3 | 80 | 53 |
+| Good, with 100 to 200 ms of quiet where the original pauses (widest) | 0 | 0 | 1 | 31 | 5 | 3 | 3 |
+| A word lingers, or a consonant is held, beside a pause well off (widest) | 0 | 5 | 0 | 1 | 2 | 80 | 53 |
+| Good, with a vowel that trails off into a pause well off | 2 | 1 | 2 | 51 | 165 | 106 | 97 |
+| That take lingers on the vowel (widest) | 0 | 0 | 0 | 0 | 0 | 35 | 40 |
 | A pause is eight to ten times as long in one take | 0 | 0 | 1 | 0 | 0 | 1 | 1 |
 | Only the original pauses (widest) | 2 | 4 | 2 | 2 | 4 | 2 | 2 |
 
@@ -269,23 +292,25 @@ In these many of the 400, a pause span takes in more than 20 ms of a word:
 | The same, beside a word up to about 19 dB below the line | 0 | 1 | 0 | 0 | 0 | 0 | 0 |
 | The same, split by such a word | 0 | 0 | 0 | 3 | 0 | 0 | 0 |
 | A word lingers, or a consonant is held, beside a pause well off (widest) | 0 | 2 | 0 | 0 | 0 | 0 | 0 |
+| Good, with a vowel that trails off into a pause well off | 0 | 0 | 0 | 0 | 0 | 0 | 0 |
 
-And this is what the retake's own hiss or echo does, with an original from a quiet set:
+And this is what the retake's own noise or echo does, with an original from a quiet set:
 
-| Of 400 | Hiss 60 dB down | 40 dB | 30 dB | 20 dB | Small room | Hall |
-|-|-:|-:|-:|-:|-:|-:|
-| A good retake with a pause well off is refused | 0 | 0 | 22 | 286 | 18 | 63 |
-| One is refused where only the retake pauses (widest) | 1 | 1 | 385 | 400 | 370 | 382 |
-| A word that lingers beside a pause gets markers (widest) | 0 | 0 | 0 | 0 | 8 | 0 |
-| A pause that's well off takes in a word | 0 | 2 | 0 | 0 | 0 | 0 |
-| The same, with a breath of any color in it | 6 | 6 | 0 | 0 | 17 | 17 |
-| The same, split by a word up to 19 dB below the line | 2 | 2 | 0 | 0 | 10 | 13 |
+| Of 400 | Any color, 45 dB down | Hiss 60 dB down | 40 dB | 30 dB | 20 dB | Small room | Hall |
+|-|-:|-:|-:|-:|-:|-:|-:|
+| A good retake with a pause well off is refused | 0 | 0 | 0 | 22 | 286 | 16 | 61 |
+| One is refused where only the retake pauses (widest) | 1 | 1 | 1 | 385 | 400 | 368 | 382 |
+| A word that lingers beside a pause gets markers (widest) | 0 | 0 | 0 | 0 | 0 | 8 | 0 |
+| A pause that's well off takes in a word | 0 | 0 | 2 | 0 | 0 | 0 | 0 |
+| The same, with a breath of any color in it | 4 | 6 | 7 | 0 | 0 | 17 | 16 |
+| The same, split by a word up to 19 dB below the line | 2 | 1 | 2 | 0 | 0 | 7 | 12 |
 
 [bench/pause_rates.md](bench/pause_rates.md) has all the counts. There a refusal is also `misnamed` if it has the wrong blame. Markers are `loose` if a pause has no span or several, or leaves over 40 ms of quiet to the speech, or if what's no pause has one.
-- On a quiet set, all 400 with a pause well off are in sync, and none is `loose`. With a breath of any color, 29 are `loose`, since many of those run on from a word or into one.
-- **A word in a pause that matching doesn't hear stays out of the pause spans, but its place is a guess.** Of the 400 that are split by a word, 5 are `far` out of sync on a quiet set, up to 24 in echo or among voices, and about 120 in the hiss or the rumble.
+- On a quiet set, all 400 with a pause well off are in sync, and none is `loose`. With a breath of any color, 28 are `loose`, since many of those run on from a word or into one.
+- **A word in a pause that matching doesn't hear stays out of the pause spans, but its place is a guess.** Of the 400 that are split by a word, 6 are `far` out of sync on a quiet set, up to 34 in echo or among voices, and about 120 in the hiss or the rumble.
+- With a retake's noise of any color at 45 dB, 1 of 400 with a pause well off is `loose`. Beside a word up to 19 dB below the line, 111 are, since the noise could hide its consonant.
 - Where only the retake pauses, 12 of 400 are `near` on a quiet set, since the original has no room for the quiet that's left to the speech.
-- Where only the original pauses, the closure of a "p", "t" or "k" may be the retake's pause, and the sweep counts those markers as wrong. Among voices, 146 of those 400 are `misnamed`.
+- Where only the original pauses, the closure of a "p", "t" or "k" may be the retake's pause, and the sweep counts those markers as wrong. Among voices, 145 of those 400 are `misnamed`.
 
 ### Checking those figures
 `stet test --scripts` fails if any count moves for the quiet set at 16 kHz or for a good retake, and it aligns four speeches of about an hour, two with pause limits, and one of those in milliseconds. For the second sweep, it checks the quiet set with a retake that has no noise. slow/rates.sh and slow/pause_rates.sh write all of bench/rates.md and bench/pause_rates.md anew, so run them after any change to hearing, and bring the tables above up to date. The other figures come from these, where a speech's seed is from 1 to 12:
