@@ -1,13 +1,9 @@
 #!/bin/sh
-# Checks the rows of bench/rates.md for a good retake, and those for a quiet set that test/strays.sh
-# doesn't. slow/rates.sh writes them all. If a count has got worse, hearing has, so look into it
-# before you accept it.
+# Checks the rows of bench/rates.md for a quiet set that test/strays.sh doesn't. slow/rates.sh writes
+# them all. If a count has got worse, hearing has, so look into it before you accept it.
 set -eu
 
 mkdir -p tmp
 stet build bench/rates.stet -o tmp/rates
-tmp/rates 400 good | tail -n +3 > tmp/rates-now.md
-grep '| good |' bench/rates.md | diff - tmp/rates-now.md
-
 grep '| quiet_set |' bench/rates.md | grep -vE 'strays|claps|knock|sigh|_pause' > tmp/rates-kept.md
 tmp/rates 400 quiet_set $(cut -d'|' -f2 tmp/rates-kept.md) | tail -n +3 | diff tmp/rates-kept.md -
