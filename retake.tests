@@ -6,8 +6,8 @@ import ./bench/staging {
 }
 import ./bench/trials { Trial, drawn_takes }
 import ./bench/voice {
-  Delivery, Phone, Recording, drawn_line, drawn_word, dulled, dying_away, paced, read_script,
-  resonating, softened, speak, tone, white_noise,
+  Delivery, Phone, Recording, as_ms, as_samples, drawn_line, drawn_word, dulled, dying_away, paced,
+  read_script, resonating, softened, speak, tone, usual_rate, white_noise,
 }
 
 const usual = Limits { shortest_percent: 75, longest_percent: 130 }
@@ -295,8 +295,8 @@ fn drawn_pause(which: Take, seed: Int) -> PausedTakes {
   at = vowels[rng.between(1, vowels.size - 1)] - 1
   (original, retake) =
     takes_where(which, with_pause(phones, at, ms: rng.between(200, 1500)), phones)
-  boundaries = if which is :original { original.boundaries } else { retake.boundaries }
-  PausedTakes { original, retake, from_ms: boundaries[at] / 16, to_ms: boundaries[at + 1] / 16 }
+  odd = if which is :original { original } else { retake }
+  PausedTakes { original, retake, from_ms: odd.start_ms(at), to_ms: odd.start_ms(at + 1) }
 }
 
 test "a pause that only one take has is blamed on the timing, and pointed to" {
@@ -311,7 +311,7 @@ test "a pause that only one take has is blamed on the timing, and pointed to" {
 test "a pause isn't blamed for a word that drags more" {
   retake = in_studio(with_pause(paced(line, 10, 15, percent: 250), 2, ms: 300))
   expect refusal(on_set(line), retake) is some(:too_long(spot))
-    and overlaps(spot, :retake, retake.boundaries[11] / 16, retake.boundaries[16] / 16)
+    and overlaps(spot, :retake, retake.start_ms(11), retake.start_ms(16))
 }
 
 test "a pause that only one take has is fitted in sync, if the limits can absorb it" {
@@ -323,9 +323,11 @@ test "a pause that only one take has is fitted in sync, if the limits can absorb
   wanted = takes.original.middles_of_sounds()
   for i, middle in takes.retake.middles_of_sounds() {
     // Something has to be stretched across the original's pause, and that's a sound beside it.
-    if which is :original and takes.from_ms - 100 < wanted[i] / 16 < takes.to_ms + 100 { continue }
+    if which is :original and takes.from_ms - 100 < as_ms(wanted[i]) < takes.to_ms + 100 {
+      continue
+    }
 
-    expect (heard_at(markers, middle) - wanted[i]).abs() / 16 <= sync_tolerance_ms
+    expect as_ms(heard_at(markers, middle) - wanted[i]).abs() <= sync_tolerance_ms
   }
 }
 
@@ -346,11 +348,11 @@ test "a missing word is pointed to" {
     and spot.end.original <= word_end
 }
 
-// Where a spot starts and ends in one take at 16 kHz, in milliseconds.
+// Where a spot starts and ends in one take at the usual rate, in milliseconds.
 fn ms_in(which: Take, spot: Spot) -> (Int, Int) {
   match which {
-    :original => (spot.start.original / 16, spot.end.original / 16)
-    :retake => (spot.start.retake / 16, spot.end.retake / 16)
+    :original => (as_ms(spot.start.original), as_ms(spot.end.original))
+    :retake => (as_ms(spot.start.retake), as_ms(spot.end.retake))
   }
 }
 
@@ -391,9 +393,9 @@ test "a word that only one take has, at either end, is refused and pointed to un
 
   (longer, at) = joined_at(end, phones, word, pause_ms: [0, 90, 600][rng.below(3)])
   (original, retake) = takes_where(which, longer, phones)
-  boundaries = if which is :original { original.boundaries } else { retake.boundaries }
+  odd = if which is :original { original } else { retake }
   expect refusal(original, retake, loosest) is some(:sounds_different(spot))
-    and overlaps(spot, which, boundaries[at] / 16, boundaries[at + word.size] / 16)
+    and overlaps(spot, which, odd.start_ms(at), odd.start_ms(at + word.size))
 }
 
 test "a lingering word or a held vowel at either end is only a matter of timing" {
@@ -436,8 +438,8 @@ test "a click in the echo after the line is no word" {
   phones = drawn_line(edit rng)
   var original =
     speak(phones, Delivery { seed: 1, tail_ms: 700 }).in_a_hall().with_noise(below_db: 35.0)
-  at = original.boundaries[phones.size] + 16 * rng.between(150, 600)
-  for edit sample in original.samples[at..at + 320] { sample += F32(0.2 * rng.normal()) }
+  at = original.boundaries[phones.size] + as_samples(rng.between(150, 600))
+  for edit sample in original.samples[at..at + as_samples(20)] { sample += F32(0.2 * rng.normal()) }
   expect refusal(original, in_studio(phones), loosest) is none
 }
 
@@ -445,9 +447,9 @@ test "a word that only one take has in the middle of the line is refused under a
   which = each(Take.all)
   (original, retake) =
     takes_where(which, read_script("Sori takeda lunis"), read_script("Sori lunis"))
-  boundaries = if which is :original { original.boundaries } else { retake.boundaries }
+  odd = if which is :original { original } else { retake }
   expect refusal(original, retake, loosest) is some(:sounds_different(spot))
-    and overlaps(spot, which, boundaries[5] / 16, boundaries[11] / 16)
+    and overlaps(spot, which, odd.start_ms(5), odd.start_ms(11))
 }
 
 test "a word that's missing from the middle of a long line is refused under any limits" {
@@ -455,7 +457,7 @@ test "a word that's missing from the middle of a long line is refused under any 
     (read_script("Sori mesa lunis tade kosifa"), read_script("molane safi rotunas Seli mudara"))
   original = on_set(head + read_script("lumo") + tail)
   expect refusal(original, in_studio(head + tail), loosest) is some(:sounds_different(spot))
-    and overlaps(spot, :original, original.boundaries[27] / 16, original.boundaries[31] / 16)
+    and overlaps(spot, :original, original.start_ms(27), original.start_ms(31))
 }
 
 test "another word in the middle of the line is refused under any limits" {
@@ -477,9 +479,9 @@ test "on a quiet set, an end word of 230 ms that only one take has is refused un
   word = read_script(each("no", "ta", "Se", "la", "so"))
   (longer, at) = joined_at(end, line, word, pause_ms: each(0, 90, 400))
   (original, retake) = takes_where(which, longer, line)
-  boundaries = if which is :original { original.boundaries } else { retake.boundaries }
+  odd = if which is :original { original } else { retake }
   expect refusal(original, retake, loosest) is some(:sounds_different(spot))
-    and overlaps(spot, which, boundaries[at] / 16, boundaries[at + word.size] / 16)
+    and overlaps(spot, which, odd.start_ms(at), odd.start_ms(at + word.size))
 }
 
 test "a last hum that's held for too long is pointed to" {
@@ -504,14 +506,9 @@ test "an end word that both takes say up to 18 dB softer is lined up and held to
     <= sync_tolerance_ms
 
   (original, retake) = takes_where(which, joined_at(end, line, word, 900).0, plain)
-  boundaries = if which is :original { original.boundaries } else { retake.boundaries }
+  odd = if which is :original { original } else { retake }
   at = if end is :start { word.size } else { line.size }
-  expect blames_pause(
-    refusal(original, retake),
-    which,
-    boundaries[at] / 16,
-    boundaries[at + 1] / 16,
-  )
+  expect blames_pause(refusal(original, retake), which, odd.start_ms(at), odd.start_ms(at + 1))
 }
 
 // The line, with the phones `from..to` said 12 dB softer.
@@ -608,7 +605,7 @@ test "a breath or a click before the line isn't taken for a word" {
 fn cued(phones: [Phone]) -> Recording {
   var retake = speak(phones, Delivery { seed: 2, pitch_hz: 215.0, lead_ms: 3500, tail_ms: 500 })
   for ms in [500, 1500, 2500] {
-    retake = retake.with_sound(tone(16 * 80, hz: 1000.0), at: 16 * ms, below_db: 0.0)
+    retake = retake.with_sound(tone(as_samples(80), hz: 1000.0), at: as_samples(ms), below_db: 0.0)
   }
 
   retake
@@ -621,7 +618,8 @@ test "cue beeps before the retake are no part of the line" {
 test "footsteps after the original are no part of the line" {
   var original = speak(line, Delivery { seed: 1, lead_ms: 600, tail_ms: 2500 })
   for ms in [2700, 3200, 3700, 4200] {
-    original = original.with_sound(white_noise(16 * 40, seed: ms), at: 16 * ms, below_db: 0.0)
+    original =
+      original.with_sound(white_noise(as_samples(40), seed: ms), at: as_samples(ms), below_db: 0.0)
   }
 
   expect worst_miss_ms(original.with_noise(below_db: 30.0), lingering()) <= sync_tolerance_ms
@@ -629,7 +627,7 @@ test "footsteps after the original are no part of the line" {
 
 test "a tap before the original is no part of the line" {
   original = speak(line, Delivery { seed: 1, lead_ms: 600 })
-    .with_sound(white_noise(16 * 80, seed: each(0..5)), at: 16 * 100, below_db: 6.0)
+    .with_sound(white_noise(as_samples(80), seed: each(0..5)), at: as_samples(100), below_db: 6.0)
   expect worst_miss_ms(original.with_noise(below_db: 30.0), lingering()) <= sync_tolerance_ms
 }
 
@@ -647,9 +645,9 @@ test "nor is the wait after a sigh that both takes have" {
   sigh = speak([Phone { letter: "oum"[each(0..3)], ms: 350 }], bare).samples
   phones = read_script("Sorimesalunis")
   original = speak(phones, Delivery { seed: 1, lead_ms: 1500 })
-    .with_sound(sigh, at: 16 * 950, below_db: 24.0)
+    .with_sound(sigh, at: as_samples(950), below_db: 24.0)
   retake = speak(phones, Delivery { seed: 2, pitch_hz: 215.0, lead_ms: 1500 })
-    .with_sound(sigh, at: 16 * 450, below_db: 24.0)
+    .with_sound(sigh, at: as_samples(450), below_db: 24.0)
   expect worst_miss_ms(original.with_noise(below_db: 30.0), retake) <= sync_tolerance_ms
 }
 
@@ -679,7 +677,7 @@ test "a line of short words is fitted, though one of them lasts a little longer 
 test "cue beeps aren't blamed for a missing word" {
   expect refusal(on_set(line), cued(read_script("mesa lunis"))) is some(:sounds_different(spot))
     and overlaps(spot, :original, 600, 1060)
-    and spot.start.retake >= 16 * 3250
+    and spot.start.retake >= as_samples(3250)
 }
 
 // What the original and the retake have beside the line.
@@ -741,9 +739,9 @@ test "stray sounds outside the line neither hide a missing word nor get its blam
   (longer, at) = joined_at(end, phones, word, pause_ms: 90)
   (first, second) = if which is :original { (longer, phones) } else { (phones, longer) }
   (original, retake) = roomy_takes(first, second, stray_pairs[pair], end, edit rng)
-  boundaries = if which is :original { original.boundaries } else { retake.boundaries }
+  odd = if which is :original { original } else { retake }
   expect refusal(original, retake) is some(:sounds_different(spot))
-    and overlaps(spot, which, boundaries[at] / 16, boundaries[at + word.size] / 16)
+    and overlaps(spot, which, odd.start_ms(at), odd.start_ms(at + word.size))
     and is_in_line(spot, :original, original)
     and is_in_line(spot, :retake, retake)
 }
@@ -751,8 +749,7 @@ test "stray sounds outside the line neither hide a missing word nor get its blam
 // Whether a spot lies inside a take's line, give or take 50 ms.
 fn is_in_line(spot: Spot, which: Take, recording: Recording) -> Bool {
   (start, end) = ms_in(which, spot)
-  recording.boundaries[0] / 16 - 50 <= start
-    and end <= recording.boundaries[recording.phones.size] / 16 + 50
+  recording.start_ms(0) - 50 <= start and end <= recording.start_ms(recording.phones.size) + 50
 }
 
 test "a short word that both takes have is lined up and held to the limits, among stray sounds" {
@@ -774,9 +771,9 @@ test "a short word that both takes have is lined up and held to the limits, amon
   (paused, _) = joined_at(end, phones, word, 3 * pause_ms)
   (first, second) = if which is :original { (paused, other) } else { (other, paused) }
   (set, studio) = roomy_takes(first, second, strays, end, edit rng)
-  boundaries = if which is :original { set.boundaries } else { studio.boundaries }
+  odd = if which is :original { set } else { studio }
   at = if end is :start { 1 } else { phones.size }
-  expect blames_pause(refusal(set, studio), which, boundaries[at] / 16, boundaries[at + 1] / 16)
+  expect blames_pause(refusal(set, studio), which, odd.start_ms(at), odd.start_ms(at + 1))
 }
 
 // Two sentences, with the phones of a `pause` between them.
@@ -788,7 +785,7 @@ fn quiet_for(ms: Int) -> List<Phone> { [Phone { letter: ' ', ms }] }
 
 fn with_breath(recording: Recording, at_ms: Int) -> Recording {
   breath = speak([Phone { letter: 'h', ms: 350 }], Delivery { seed: 3, lead_ms: 0, tail_ms: 0 })
-  recording.with_sound(breath.samples, at: 16 * at_ms, below_db: 24.0)
+  recording.with_sound(breath.samples, at: as_samples(at_ms), below_db: 24.0)
 }
 
 // The paused line on set, before its hiss is added. The pause runs from 1.610 to 2.610 s.
@@ -804,7 +801,7 @@ test "a breath in both takes' pause costs no good retake" {
 
 test "a footstep in a pause is no word" {
   original = dry_paused_line()
-    .with_sound(white_noise(16 * 100, seed: 3), at: 16 * 2010, below_db: 0.0)
+    .with_sound(white_noise(as_samples(100), seed: 3), at: as_samples(2010), below_db: 0.0)
     .with_noise(below_db: 30.0)
   expect worst_miss_ms(original, in_studio(paused_line(quiet_for(1000)))) <= sync_tolerance_ms
 }
@@ -817,8 +814,8 @@ test "a pause with a breath in it is held to the limits as a whole" {
 
 // Adds a breath through an open mouth, which sounds like a whispered vowel.
 fn with_open_breath(recording: Recording, seed: Int, at_ms: Int) -> Recording {
-  breath = resonating(white_noise(16 * 350, seed), [500.0, 1500.0, 2500.0])
-  recording.with_sound(breath, at: 16 * at_ms, below_db: 24.0)
+  breath = resonating(white_noise(as_samples(350), seed), [500.0, 1500.0, 2500.0])
+  recording.with_sound(breath, at: as_samples(at_ms), below_db: 24.0)
 }
 
 test "a breath through an open mouth in both takes' pause costs no good retake" {
@@ -836,7 +833,7 @@ test "a breath through an open mouth in the retake's pause is no word" {
 test "a sigh that's as soft as a breath is no word" {
   phones = paused_line(quiet_for(1000))
   sigh = speak([Phone { letter: 'o', ms: 350 }], Delivery { seed: 4, lead_ms: 0, tail_ms: 0 })
-  retake = in_studio(phones).with_sound(sigh.samples, at: 16 * 1410, below_db: 24.0)
+  retake = in_studio(phones).with_sound(sigh.samples, at: as_samples(1410), below_db: 24.0)
   expect worst_miss_ms(on_set(phones), retake) <= sync_tolerance_ms
 }
 
@@ -903,7 +900,7 @@ test "stray sounds in a pause change neither the fit nor the worst spot" {
       retake = with_strays_in_pause(retake, kind, head.size, edit rng)
     }
 
-    (from_ms, to_ms) = (retake.boundaries[head.size] / 16, retake.boundaries[head.size + 1] / 16)
+    (from_ms, to_ms) = (retake.start_ms(head.size), retake.start_ms(head.size + 1))
     if not added.is_empty() {
       // The tail may be taken for the added word, if they sound alike.
       expect refusal(original, retake) is some(:sounds_different(spot))
@@ -928,12 +925,13 @@ test "a breath in a pause of a line of short words changes nothing" {
 
 test "a sound in a pause changes nothing, though it's 40 dB louder than the line" {
   grunt = speak([Phone { letter: 'e', ms: 90 }], Delivery { seed: 3, lead_ms: 0, tail_ms: 0 })
-  sound = each(white_noise(16 * 80, seed: 3), tone(16 * 80, hz: 1000.0), grunt.samples)
+  sound =
+    each(white_noise(as_samples(80), seed: 3), tone(as_samples(80), hz: 1000.0), grunt.samples)
   phones = paused_line(quiet_for(1000))
   (original, retake) = (on_set(phones), in_studio(phones))
-  expect worst_miss_ms(original.with_sound(sound, at: 16 * 2000, below_db: -40.0), retake)
+  expect worst_miss_ms(original.with_sound(sound, at: as_samples(2000), below_db: -40.0), retake)
     <= sync_tolerance_ms
-  expect worst_miss_ms(original, retake.with_sound(sound, at: 16 * 1500, below_db: -40.0))
+  expect worst_miss_ms(original, retake.with_sound(sound, at: as_samples(1500), below_db: -40.0))
     <= sync_tolerance_ms
 }
 
@@ -954,7 +952,7 @@ test "beeps and a clap change nothing at any sample rate or gain" {
 // The phones on set, after 80 ms of noise that's `above_db` louder than they are.
 fn after_a_clap(phones: [Phone], above_db: F64) -> Recording {
   speak(phones, Delivery { seed: 1, lead_ms: 1500 })
-    .with_sound(white_noise(16 * 80, seed: 3), at: 16 * 500, below_db: -above_db)
+    .with_sound(white_noise(as_samples(80), seed: 3), at: as_samples(500), below_db: -above_db)
     .with_noise(below_db: 30.0)
 }
 
@@ -979,14 +977,14 @@ test "claps in either take or both change neither the fit nor the refusal, howev
       expect worst_miss_ms(original, retake) <= sync_tolerance_ms
     } else {
       expect refusal(original, retake) is some(:sounds_different(spot))
-        and overlaps(spot, :retake, retake.boundaries[at] / 16, retake.boundaries[at + 4] / 16)
+        and overlaps(spot, :retake, retake.start_ms(at), retake.start_ms(at + 4))
     }
   }
 }
 
 fn clapped(recording: Recording, end: LineEnd, above_db: F64, edit rng: random.Rng) -> Recording {
-  clap = white_noise(16 * rng.between(60, 100), seed: rng.below(1000))
-  quiet = 16 * rng.between(200, 1200)
+  clap = white_noise(as_samples(rng.between(60, 100)), seed: rng.below(1000))
+  quiet = as_samples(rng.between(200, 1200))
   at = match end {
     :start => recording.boundaries[0] - quiet - clap.size
     :end => recording.boundaries[recording.phones.size] + quiet
@@ -996,8 +994,8 @@ fn clapped(recording: Recording, end: LineEnd, above_db: F64, edit rng: random.R
 }
 
 fn with_knock(recording: Recording, ms: Int, at_ms: Int, below_db: F64 = 5.0) -> Recording {
-  knock = dying_away(dulled(white_noise(16 * ms, seed: 3), above_hz: 1500.0))
-  recording.with_sound(knock, at: 16 * at_ms, below_db: below_db)
+  knock = dying_away(dulled(white_noise(as_samples(ms), seed: 3), above_hz: 1500.0))
+  recording.with_sound(knock, at: as_samples(at_ms), below_db: below_db)
 }
 
 test "a door before the line is no word, though it takes half a second to die away" {
@@ -1094,9 +1092,9 @@ test "any sound at all gets markers or a spot inside the takes" (
 }
 
 test "a take without speech is named" {
-  nothing = List.filled(each(0, 1, 16_000), F32(0))
-  expect align(nothing, lingering().samples, 16_000, usual) fails :no_speech(:original)
-  expect align(on_set(line).samples, nothing, 16_000, usual) fails :no_speech(:retake)
+  nothing = List.filled(each(0, 1, as_samples(1000)), F32(0))
+  expect align(nothing, lingering().samples, usual_rate, usual) fails :no_speech(:original)
+  expect align(on_set(line).samples, nothing, usual_rate, usual) fails :no_speech(:retake)
 }
 
 test "a sample that isn't a number is named" {
@@ -1107,10 +1105,10 @@ test "a sample that isn't a number is named" {
 }
 
 test "a bad sample comes first, then no speech, then a different sound, and then the limits" {
-  (nothing, broken) = (List.filled(16_000, F32(0)), [F32(0), F32.nan(), F32.nan()])
-  expect align(nothing, broken, 16_000, usual) fails :bad_sample(:retake, 1)
-  expect align(broken, broken, 16_000, usual) fails :bad_sample(:original, 1)
-  expect align(nothing, nothing, 16_000, usual) fails :no_speech(:original)
+  (nothing, broken) = (List.filled(as_samples(1000), F32(0)), [F32(0), F32.nan(), F32.nan()])
+  expect align(nothing, broken, usual_rate, usual) fails :bad_sample(:retake, 1)
+  expect align(broken, broken, usual_rate, usual) fails :bad_sample(:original, 1)
+  expect align(nothing, nothing, usual_rate, usual) fails :no_speech(:original)
 
   dragging = paced(line, 0, 4, percent: 200)
   expect aligned(on_set(line), in_studio(dragging)) fails :too_long(_)

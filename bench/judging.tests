@@ -1,4 +1,4 @@
-import ./voice { Delivery, paced, read_script, speak }
+import ./voice { Delivery, as_samples, paced, read_script, speak }
 
 // Its words are the phones 0..4, 5..9 and 10..15.
 const line = read_script("Sori mesa lunis")
@@ -11,7 +11,7 @@ fn takes_of(retaken: [Phone], truth: Truth) -> Takes {
 test "markers are graded by the change of sound that they miss the most" {
   (error_ms, outcome) = each((0, Outcome.right), (70, Outcome.near), (-150, Outcome.far))
   var takes = takes_of(line, :fits)
-  takes.original.boundaries[8] += 16 * error_ms
+  takes.original.boundaries[8] += as_samples(error_ms)
   expect takes.outcome() == outcome
 }
 

@@ -1,3 +1,5 @@
+import ./voice { as_samples }
+
 test "on a quiet set, each pause is one span that holds only quiet, or else it's blamed" {
   set_time_limit(120s)
   trial = each(PauseTrial.well_off, :strays, :too_far_off, :retake_only, :brief, :borderline)
@@ -9,7 +11,7 @@ test "a span that takes in a word, or leaves too much quiet, is found out" {
   (shift_ms, takes_word, is_loose) = each((0, false, false), (60, true, false), (-60, false, true))
   var drawn = drawn_pauses(:well_off, :quiet_set, :silent, seed: 0)
   pause = drawn.takes.retake.phones.find_max_by(phone => phone.ms) else panic("there's a pause")
-  drawn.takes.retake.boundaries[pause] += 16 * shift_ms
+  drawn.takes.retake.boundaries[pause] += as_samples(shift_ms)
   finding = drawn.finding()
   expect (finding.takes_word, finding.is_loose) == (takes_word, is_loose)
 }

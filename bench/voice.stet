@@ -3,6 +3,13 @@
 import math { pi }
 import random
 
+// Takes have this many samples a second, unless a test or a location says otherwise.
+pub const usual_rate = 16_000
+
+pub fn as_samples(ms: Int, rate: Int = usual_rate) -> Int { ms * rate / 1000 }
+
+pub fn as_ms(samples: Int, rate: Int = usual_rate) -> Int { samples * 1000 / rate }
+
 // How a letter of a script sounds: the strength of the voice and its three formants, and the
 // strength and pitch of the hiss. A stop has no hiss for the share of its length that it's
 // `closed`.
@@ -118,7 +125,7 @@ pub fn paced(take phones: List<Phone>, from: Int, to: Int, percent: Int) -> List
 // Who speaks, and when. The seed varies the melody, the stress and the vowels of a performance.
 pub data Delivery {
   seed: Int,
-  rate: Int = 16_000,
+  rate: Int = usual_rate,
   pitch_hz: F64 = 190.0,
   lead_ms: Int = 300,
   tail_ms: Int = 300,
@@ -208,6 +215,9 @@ fn Resonator.ring(edit self, input: F64) -> F64 {
   @last = (output, @last.0)
   output
 }
+
+// When a phone starts, in milliseconds. The one past the last starts where the line ends.
+pub fn Recording.start_ms(self, phone: Int) -> Int { as_ms(@boundaries[phone], @rate) }
 
 // The sample in the middle of each phone that isn't a pause.
 pub fn Recording.middles_of_sounds(self) -> List<Int> {
@@ -326,17 +336,17 @@ pub fn white_noise(size: Int, seed: Int) -> List<F32> {
   List.filled_by(size, _ => F32(rng.normal()))
 }
 
-pub fn tone(size: Int, hz: F64, rate: Int = 16_000) -> List<F32> {
+pub fn tone(size: Int, hz: F64, rate: Int = usual_rate) -> List<F32> {
   List.filled_by(size, i => F32((2.0 * pi * hz * F64(i) / F64(rate)).sin()))
 }
 
-pub fn dulled(take samples: List<F32>, above_hz: F64, rate: Int = 16_000) -> List<F32> {
+pub fn dulled(take samples: List<F32>, above_hz: F64, rate: Int = usual_rate) -> List<F32> {
   dull(edit samples, above_hz, rate)
   samples
 }
 
 // Puts a sound through resonances in a row, which are as wide as the voice's formants.
-pub fn resonating(take samples: List<F32>, pitches_hz: [F64], rate: Int = 16_000) -> List<F32> {
+pub fn resonating(take samples: List<F32>, pitches_hz: [F64], rate: Int = usual_rate) -> List<F32> {
   for i, hz in pitches_hz {
     var resonance = Resonator {}
     resonance.tune(hz, formant_width_hz(i), F64(rate))

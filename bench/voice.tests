@@ -10,7 +10,8 @@ test "a take has its sound between its boundaries" {
 test "a stop is silent until its burst" {
   recording = speak(read_script(each("apa", "ata", "aka")), Delivery { seed: 1 })
   stop = recording.samples[recording.boundaries[1]..recording.boundaries[2]]
-  expect 100.0 * mean_power(stop[16 * 48..16 * 58]) < mean_power(stop[16 * 70..])
+  expect 100.0 * mean_power(stop[as_samples(48)..as_samples(58)])
+    < mean_power(stop[as_samples(70)..])
 }
 
 test "a softened word has just that much less power" {

@@ -2,10 +2,9 @@
 
 import /bench/judging { Takes, usual }
 import /bench/pausing { PauseTrial, drawn_pauses }
-import /bench/voice { Delivery, Phone, Recording, read_script, speak }
+import /bench/voice { Delivery, Phone, read_script, speak, usual_rate }
 import /retake {
-  Limits, Marker, MsMarker, Overrun, SpanKind, Spot, align, align_ms, align_with_pauses,
-  align_with_pauses_ms,
+  Limits, Marker, MsMarker, Overrun, Spot, align, align_ms, align_with_pauses, align_with_pauses_ms,
 }
 
 const roomy = Limits { shortest_percent: 25, longest_percent: 400 }
@@ -15,12 +14,12 @@ fn paused_for(ms: Int) -> List<Phone> {
   read_script("Sori mesa") + [Phone { letter: ' ', ms }] + read_script("lunis mora")
 }
 
-fn on_set(pause_ms: Int, rate: Int = 16_000) -> List<F32> {
+fn on_set(pause_ms: Int, rate: Int = usual_rate) -> List<F32> {
   speak(paused_for(pause_ms), Delivery { seed: 1, rate, lead_ms: 600 })
     .with_noise(below_db: 30.0).samples
 }
 
-fn in_studio(pause_ms: Int, rate: Int = 16_000, lead_ms: Int = 100) -> List<F32> {
+fn in_studio(pause_ms: Int, rate: Int = usual_rate, lead_ms: Int = 100) -> List<F32> {
   speak(paused_for(pause_ms), Delivery {
     seed: 2,
     rate,
@@ -40,7 +39,7 @@ fn expect_near(markers: [MsMarker], pairs: [(F64, F64)]) {
 }
 
 test "the markers come in milliseconds" {
-  expect_near(align_ms(on_set(500), in_studio(550), 16_000, usual), [
+  expect_near(align_ms(on_set(500), in_studio(550), usual_rate, usual), [
     (112.5, 612.5),
     (1125.0, 1625.0),
     (1662.5, 2112.5),
@@ -49,13 +48,13 @@ test "the markers come in milliseconds" {
 }
 
 test "a pause that's squeezed is still marked" {
-  fit = align_with_pauses_ms(on_set(500), in_studio(1500), 16_000, usual, roomy)
+  fit = align_with_pauses_ms(on_set(500), in_studio(1500), usual_rate, usual, roomy)
   expect_near(fit.markers, [(112.5, 612.5), (1131.25, 1643.75), (2600.0, 2100.0), (3725.0, 3225.0)])
   expect fit.spans == [:speech, :pause, :speech]
 }
 
 test "a pause that's stretched is still marked" {
-  fit = align_with_pauses_ms(on_set(1000), in_studio(400), 16_000, usual, roomy)
+  fit = align_with_pauses_ms(on_set(1000), in_studio(400), usual_rate, usual, roomy)
   expect_near(fit.markers, [(112.5, 612.5), (1137.5, 1637.5), (1493.75, 2593.75), (2625.0, 3725.0)])
   expect fit.spans == [:speech, :pause, :speech]
 }
@@ -76,7 +75,7 @@ test "times don't drift at 44.1 kHz, even after a minute" {
 
 test "a refusal is still in samples" {
   start = Marker { retake: 17_800, original: 26_000 }
-  expect align_ms(on_set(500), in_studio(1500), 16_000, usual) fails :too_long(Spot {
+  expect align_ms(on_set(500), in_studio(1500), usual_rate, usual) fails :too_long(Spot {
     start,
     end: Marker { retake: 41_800, original: 33_800 },
   })
@@ -88,9 +87,13 @@ test "so is a refusal with pause limits, and its miss" {
     end: Marker { retake: 50_000, original: 30_600 },
   }
 
-  expect align_with_pauses_ms(on_set(300), in_studio(2000), 16_000, usual, roomy) fails :too_long(
-    Overrun { spot, miss: 3600, blame: :pause }
-  )
+  expect align_with_pauses_ms(
+    on_set(300),
+    in_studio(2000),
+    usual_rate,
+    usual,
+    roomy,
+  ) fails :too_long(Overrun { spot, miss: 3600, blame: :pause })
 }
 
 // Expects markers within 2 ms of those in samples, inside the takes, and with each span at

@@ -3,8 +3,8 @@
 import /bench/judging { Takes, misses_ms, usual }
 import /bench/pausing { PauseTrial, Studio, drawn_pauses }
 import /bench/voice {
-  Delivery, Phone, Recording, dulled, dying_away, paced, read_script, resonating, softened, speak,
-  tone, white_noise,
+  Delivery, Phone, Recording, as_samples, dulled, dying_away, paced, read_script, resonating,
+  softened, speak, tone, usual_rate, white_noise,
 }
 import /retake {
   Fit, Limits, Marker, Overrun, PausedRefusal, Refusal, Spot, align, align_with_pauses,
@@ -79,9 +79,9 @@ test "a pause that's well off is fitted as one span" {
 test "a pause that's past its own limits is blamed, and wider ones fit it" {
   (original, retake) = (on_set(paused_for(300)), in_studio(paused_for(2000)))
   expect refusal(original, retake) is some(:too_long(Overrun { spot, miss, blame: :pause }))
-    and 16 * 860 <= spot.start.retake <= 16 * 1150
-    and 16 * 3070 <= spot.end.retake <= 16 * 3360
-    and 16 * 120 <= miss <= 16 * 320
+    and as_samples(860) <= spot.start.retake <= as_samples(1150)
+    and as_samples(3070) <= spot.end.retake <= as_samples(3360)
+    and as_samples(120) <= miss <= as_samples(320)
   expect pauses_ms(original, retake, Limits { ..roomy, shortest_percent: 10 }).size == 1
 }
 
@@ -89,9 +89,9 @@ test "a word that lingers after a pause is blamed, however wide the pause limits
   retake = in_studio(paced(paused_for(1500), 16, 20, percent: 250))
   expect refusal(on_set(paused_for(500)), retake, each(roomy, loosest))
       is some(:too_long(Overrun { spot, miss, blame: :words }))
-    and 16 * 2610 <= spot.start.retake < 16 * 4400
-    and spot.end.retake > 16 * 3250
-    and 16 * 300 <= miss <= 16 * 500
+    and as_samples(2610) <= spot.start.retake < as_samples(4400)
+    and spot.end.retake > as_samples(3250)
+    and as_samples(300) <= miss <= as_samples(500)
 }
 
 test "a pause is fitted though the original has none, or though it's brief and the original's isn't" {
@@ -102,35 +102,37 @@ test "a pause is fitted though the original has none, or though it's brief and t
 test "where only the original pauses, speech's limits apply, and the pause is blamed" {
   expect refusal(on_set(paused_for(600)), in_studio(paused_for(0)), loosest)
       is some(:too_short(Overrun { spot, blame: :pause, .. }))
-    and spot.start.original <= 16 * 1650
-    and spot.end.original >= 16 * 2170
+    and spot.start.original <= as_samples(1650)
+    and spot.end.original >= as_samples(2170)
 }
 
 test "a knock and a breath count as quiet" {
-  knock = dying_away(dulled(white_noise(16 * 300, seed: 3), above_hz: 1500.0))
-  breath = resonating(white_noise(16 * 350, seed: 4), [500.0, 1500.0, 2500.0])
+  knock = dying_away(dulled(white_noise(as_samples(300), seed: 3), above_hz: 1500.0))
+  breath = resonating(white_noise(as_samples(350), seed: 4), [500.0, 1500.0, 2500.0])
   (original, bare) = (on_set(paused_for(500)), in_studio(paused_for(1500)))
   retake = bare
-    .with_sound(knock, at: 16 * 1360, below_db: 5.0)
-    .with_sound(breath, at: 16 * 2060, below_db: 24.0)
+    .with_sound(knock, at: as_samples(1360), below_db: 5.0)
+    .with_sound(breath, at: as_samples(2060), below_db: 24.0)
   expect pauses_ms(original, retake) == pauses_ms(original, bare)
 }
 
 test "a soft word that comes soon after a loud knock isn't lost with it" {
   phones = line_with(quiet_for(800) + read_script("mesa") + quiet_for(400))
-  knock = dying_away(dulled(white_noise(16 * 300, seed: 3), above_hz: 1500.0))
+  knock = dying_away(dulled(white_noise(as_samples(300), seed: 3), above_hz: 1500.0))
   original = before_the_hiss(phones).with_level(10, 14, below_db: 19.0).with_noise(below_db: 30.0)
   retake = in_studio(phones)
     .with_level(10, 14, below_db: 19.0)
-    .with_sound(knock, at: 16 * 1560, below_db: -28.0)
+    .with_sound(knock, at: as_samples(1560), below_db: -28.0)
   expect pauses_ms(original, retake) is [(_, end), _] and end <= 1930
 }
 
 test "a short sound that only the retake has counts as quiet, however loud it is" {
   grunt = speak([Phone { letter: 'e', ms: 100 }], Delivery { seed: 3, lead_ms: 0, tail_ms: 0 })
-  sound = each(white_noise(16 * 100, seed: 3), tone(16 * 100, hz: 1000.0), grunt.samples)
+  sound =
+    each(white_noise(as_samples(100), seed: 3), tone(as_samples(100), hz: 1000.0), grunt.samples)
   (original, bare) = (on_set(paused_for(500)), in_studio(paused_for(1500)))
-  retake = bare.with_sound(sound, at: 16 * each(1310, 2310), below_db: each(-40.0, 0.0, 18.0))
+  retake =
+    bare.with_sound(sound, at: as_samples(each(1310, 2310)), below_db: each(-40.0, 0.0, 18.0))
   expect pauses_ms(original, retake) == pauses_ms(original, bare)
 }
 
@@ -154,8 +156,8 @@ test "a pause keeps out of a word's last consonant" {
 
 test "a breath that runs into a word is quiet up to the word's first consonant" {
   phones = resuming_with(each("ola", "lola", "hola", "fola", "bola"))
-  breath = resonating(white_noise(16 * 350, seed: 4), [500.0, 1500.0, 2500.0])
-  retake = in_studio(phones).with_sound(breath, at: 16 * 2260, below_db: 24.0)
+  breath = resonating(white_noise(as_samples(350), seed: 4), [500.0, 1500.0, 2500.0])
+  retake = in_studio(phones).with_sound(breath, at: as_samples(2260), below_db: 24.0)
   expect pauses_ms(on_set(phones), retake) is [(_, end)] and 2570 <= end <= 2630
 }
 
@@ -210,7 +212,7 @@ test "brief quiet is no pause where the original holds a sound and doesn't wait"
   fit = align_with_pauses(
     on_set(held).samples,
     in_studio(paused_for(120)).samples,
-    16_000,
+    usual_rate,
     loosest,
     loosest,
   )
@@ -243,9 +245,9 @@ test "wide pause limits don't hide a missing word" {
 }
 
 test "a bad sample comes first, and then no speech" {
-  (nothing, broken) = (List.filled(16_000, F32(0)), [F32(0), F32.nan()])
-  expect align_with_pauses(nothing, broken, 16_000, usual, roomy) fails :bad_sample(:retake, 1)
-  expect align_with_pauses(nothing, nothing, 16_000, usual, roomy) fails :no_speech(:original)
+  (nothing, broken) = (List.filled(as_samples(1000), F32(0)), [F32(0), F32.nan()])
+  expect align_with_pauses(nothing, broken, usual_rate, usual, roomy) fails :bad_sample(:retake, 1)
+  expect align_with_pauses(nothing, nothing, usual_rate, usual, roomy) fails :no_speech(:original)
 }
 
 test "a refusal over the limits says what misses, and by how much" {
@@ -324,6 +326,6 @@ test "a pause is found in takes that are cut close, padded, faded or rounded to 
   hissing = in_studio(paused_for(1500)).with_noise(below_db: 50.0)
   retake = [close, rounded, hissing.padded(500, 500), hissing.faded(100, power: 2)][each(0..4)]
   expect pauses_ms(on_set(paused_for(500)), retake) is [(start, end)]
-    and -20 <= start - retake.boundaries[9] / 16 <= 40
-    and -40 <= end - retake.boundaries[10] / 16 <= 20
+    and -20 <= start - retake.start_ms(9) <= 40
+    and -40 <= end - retake.start_ms(10) <= 20
 }

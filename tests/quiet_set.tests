@@ -1,11 +1,12 @@
 // What mustn't cost a good retake on a quiet set, or hide a bad one.
 
 import random
-import /bench/judging { Outcome, Stretch, Takes, Truth, usual }
-import /bench/pausing { Finding, PausedTakes }
+import /bench/judging { Stretch, Takes, usual }
+import /bench/pausing { PausedTakes }
 import /bench/staging { heard_at, room_tone }
 import /bench/voice {
-  Delivery, Phone, Recording, dulled, read_script, softened, speak, white_noise,
+  Delivery, Phone, Recording, as_samples, dulled, read_script, softened, speak, usual_rate,
+  white_noise,
 }
 import /retake { Fit, Limits, Marker, align, align_with_pauses }
 
@@ -78,7 +79,8 @@ test "a last word that trails off ends with the lips, if the limits allow it" {
   original = on_set(held_for(set_ms), seed)
   retake = in_studio(held_for(600), seed).trailing_off(8, 9, db)
   expect is_fitted(original, retake, limits)
-  expect (heard_at(aligned(original, retake, limits), 75_360) - end).abs() <= 48 * 40
+  expect (heard_at(aligned(original, retake, limits), 75_360) - end).abs()
+    <= as_samples(40, retake.rate)
 }
 
 // Its last word is the phones 16..20.
@@ -126,7 +128,7 @@ test "faint rumble in the retake is quiet" {
 }
 
 test "a hiss that starts or stops partway through the original costs no good retake" {
-  (phones, rate) = (paused_for(500), 16_000)
+  (phones, rate) = (paused_for(500), usual_rate)
   faint = before_the_hiss(phones, seed: 1, rate: rate).with_noise(below_db: 60.0)
   (start, end) = each((24_000, faint.samples.size), (0, 40_000))
   original = faint.with_sound(white_noise(end - start, seed: 1), at: start, below_db: 30.0)
@@ -137,7 +139,9 @@ test "a hiss that starts or stops partway through the original costs no good ret
 fn only_noise(seed: Int, lead_ms: Int, dull_hz: F64?) -> List<F32> {
   white = white_noise(3 * 48_000, seed)
   noise = if dull_hz is some(hz) { dulled(white, hz, rate: 48_000) } else { white }
-  List.filled(48 * lead_ms, F32(0)) + noise + List.filled(48 * 500, F32(0))
+  List.filled(as_samples(lead_ms, 48_000), F32(0))
+    + noise
+    + List.filled(as_samples(500, 48_000), F32(0))
 }
 
 test "takes of nothing but noise have no speech, though there's silence around it" {
@@ -154,7 +158,7 @@ test "a line that's only a \"Shh\" is fitted" {
 test "a steady noise of any color that lasts over 2 s is no speech, in either take" {
   set_time_limit(120s)
   var rng = random.new(each(0..30))
-  rate = [8000, 16_000, 48_000][rng.below(3)]
+  rate = [8000, usual_rate, 48_000][rng.below(3)]
   noise = room_tone(rng.between(2100, 6000) * rate / 1000, rate, edit rng)
   var bare = Recording { samples: noise, rate, phones: [], boundaries: [0, noise.size] }.padded(
     rng.between(300, 2000),
@@ -170,7 +174,10 @@ test "a sound that's held is speech if it has a voice, or lasts no more than 2 s
   set_time_limit(120s)
   (letters, ms) = each(("aeioumn", 3000), ("sS", 1950))
   phones = [Phone { letter: letters[each(0..letters.size)], ms }]
-  expect is_fitted(on_set(phones, seed: 1, rate: 16_000), in_studio(phones, seed: 1, rate: 16_000))
+  expect is_fitted(
+    on_set(phones, seed: 1, rate: usual_rate),
+    in_studio(phones, seed: 1, rate: usual_rate),
+  )
 }
 
 test "a line under a loud hiss is speech, though there's silence around the hiss" {
