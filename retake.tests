@@ -1,5 +1,5 @@
 import random
-import ./bench/judging { misses_ms }
+import ./bench/judging { loosest, misses_ms, rigid, usual }
 import ./bench/staging {
   LineEnd, Location, Stray, heard_at, joined_at, on_location, with_pause, with_strays,
   with_strays_in_pause,
@@ -7,32 +7,14 @@ import ./bench/staging {
 import ./bench/trials { Trial, drawn_takes }
 import ./bench/voice {
   Delivery, Phone, Recording, as_ms, as_samples, drawn_line, drawn_word, dulled, dying_away, paced,
-  read_script, resonating, softened, speak, tone, usual_rate, white_noise,
+  quiet_for, read_script, resonating, softened, speak, tone, usual_rate, white_noise,
 }
-
-const usual = Limits { shortest_percent: 75, longest_percent: 130 }
-const rigid = Limits { shortest_percent: 100, longest_percent: 100 }
-
-// These absorb nearly any timing, so that a refusal can't be owed to the limits.
-const loosest = Limits { shortest_percent: 1, longest_percent: 10_000 }
-
-// Its words are the phones 0..4, 5..9 and 10..15.
-const line = read_script("Sori mesa lunis")
-
-fn on_set(phones: [Phone]) -> Recording {
-  speak(phones, Delivery { seed: 1, lead_ms: 600 }).with_noise(below_db: 30.0)
-}
-
-// The actor starts half a second earlier than on the set, in a slightly higher voice.
-fn in_studio(phones: [Phone]) -> Recording {
-  speak(phones, Delivery { seed: 2, pitch_hz: 215.0, lead_ms: 100, tail_ms: 500 })
+import ./tests/answers { aligned, refusal }
+import ./tests/takes {
+  Buzz, Session, before_the_hiss, in_studio, line, on_set, paused_for, paused_line,
 }
 
 fn lingering() -> Recording { in_studio(paced(line, 10, 15, percent: 128)) }
-
-fn aligned(original: Recording, retake: Recording, limits: Limits = usual) -> List<Marker> {
-  align(original.samples, retake.samples, original.rate, limits)
-}
 
 // Aligns two takes, and returns the furthest that any phone then starts or ends from where it does
 // in the original, in milliseconds.
@@ -52,8 +34,7 @@ test "a take that starts early and lingers on the last word is fitted with a few
 }
 
 test "a take matches itself with two markers, even if nothing may be stretched" {
-  markers =
-    aligned(on_set(line), on_set(line), Limits { shortest_percent: 100, longest_percent: 100 })
+  markers = aligned(on_set(line), on_set(line), rigid)
   expect markers.size == 2
   expect markers.all(marker => marker.retake == marker.original)
 }
@@ -93,7 +74,7 @@ test "a dull, echoing and noisy original is still followed" {
 }
 
 test "a noisy original with faint dither around it is fitted" {
-  bare = speak(line, Delivery { seed: 1, lead_ms: 600 }).with_noise(below_db: 20.0)
+  bare = before_the_hiss(line).with_noise(below_db: 20.0)
   original = bare.padded(500, 500).with_noise(below_db: 70.0)
   expect worst_miss_ms(original, lingering()) <= sync_tolerance_ms
 }
@@ -177,7 +158,7 @@ test "takes that are cut close to the line are fitted" {
 
 test "every common sample rate works" {
   rate = each(8000, 22_050, 44_100, 48_000, 96_000)
-  original = speak(line, Delivery { seed: 1, rate, lead_ms: 600 }).with_noise(below_db: 30.0)
+  original = on_set(line, Session { rate })
   retake = speak(paced(line, 10, 15, percent: 128), Delivery { seed: 2, rate, lead_ms: 100 })
   expect worst_miss_ms(original, retake) <= 20
 }
@@ -204,11 +185,6 @@ fn is_at(spot: Spot, retake: Recording, from: Int, to: Int, slack_ms: Int = 40) 
   slack = slack_ms * retake.rate / 1000
   (spot.start.retake - retake.boundaries[from]).abs() <= slack
     and (spot.end.retake - retake.boundaries[to]).abs() <= slack
-}
-
-fn refusal(original: Recording, retake: Recording, limits: Limits = usual) -> Refusal? {
-  _ = aligned(original, retake, limits) catch why { return why }
-  none
 }
 
 test "the worse of two dragged words is pointed to, and wider limits fit both" {
@@ -539,7 +515,7 @@ test "a soft sound that a room's noise hides is no pause" {
 
 test "a first word that barely clears a loud hiss isn't missing from the retake" {
   phones = read_script("me mu sumuma")
-  original = speak(phones, Delivery { seed: 1, lead_ms: 600 }).with_noise(below_db: 5.0)
+  original = before_the_hiss(phones).with_noise(below_db: 5.0)
   expect worst_miss_ms(original, in_studio(phones)) <= sync_tolerance_ms
 }
 
@@ -603,7 +579,7 @@ test "a breath or a click before the line isn't taken for a word" {
 
 // The phones in the studio, after three beeps at the line's level.
 fn cued(phones: [Phone]) -> Recording {
-  var retake = speak(phones, Delivery { seed: 2, pitch_hz: 215.0, lead_ms: 3500, tail_ms: 500 })
+  var retake = in_studio(phones, lead_ms: 3500)
   for ms in [500, 1500, 2500] {
     retake = retake.with_sound(tone(as_samples(80), hz: 1000.0), at: as_samples(ms), below_db: 0.0)
   }
@@ -626,15 +602,14 @@ test "footsteps after the original are no part of the line" {
 }
 
 test "a tap before the original is no part of the line" {
-  original = speak(line, Delivery { seed: 1, lead_ms: 600 })
+  original = before_the_hiss(line)
     .with_sound(white_noise(as_samples(80), seed: each(0..5)), at: as_samples(100), below_db: 6.0)
   expect worst_miss_ms(original.with_noise(below_db: 30.0), lingering()) <= sync_tolerance_ms
 }
 
 test "the wait after a breath isn't held to the limits" {
   breath = [Phone { letter: 'h', ms: 400 }]
-  original = speak(joined_at(:start, line, breath, 100).0, Delivery { seed: 1, lead_ms: 600 })
-    .after_breathing(below_db: 24.0)
+  original = before_the_hiss(joined_at(:start, line, breath, 100).0).after_breathing(below_db: 24.0)
   retake = in_studio(joined_at(:start, paced(line, 10, 15, percent: 128), breath, 500).0)
     .after_breathing(below_db: 24.0)
   expect worst_miss_ms(original.with_noise(below_db: 30.0), retake) <= sync_tolerance_ms
@@ -776,26 +751,17 @@ test "a short word that both takes have is lined up and held to the limits, amon
   expect blames_pause(refusal(set, studio), which, odd.start_ms(at), odd.start_ms(at + 1))
 }
 
-// Two sentences, with the phones of a `pause` between them.
-fn paused_line(pause: [Phone]) -> List<Phone> {
-  read_script("Sori mesa") + pause + read_script("lunis mora")
-}
-
-fn quiet_for(ms: Int) -> List<Phone> { [Phone { letter: ' ', ms }] }
-
 fn with_breath(recording: Recording, at_ms: Int) -> Recording {
   breath = speak([Phone { letter: 'h', ms: 350 }], Delivery { seed: 3, lead_ms: 0, tail_ms: 0 })
   recording.with_sound(breath.samples, at: as_samples(at_ms), below_db: 24.0)
 }
 
 // The paused line on set, before its hiss is added. The pause runs from 1.610 to 2.610 s.
-fn dry_paused_line() -> Recording {
-  speak(paused_line(quiet_for(1000)), Delivery { seed: 1, lead_ms: 600 })
-}
+fn dry_paused_line() -> Recording { before_the_hiss(paused_for(1000)) }
 
 test "a breath in both takes' pause costs no good retake" {
   original = with_breath(dry_paused_line(), at_ms: 1710).with_noise(below_db: 30.0)
-  retake = with_breath(in_studio(paused_line(quiet_for(1000))), at_ms: 1610)
+  retake = with_breath(in_studio(paused_for(1000)), at_ms: 1610)
   expect worst_miss_ms(original, retake) <= sync_tolerance_ms
 }
 
@@ -803,12 +769,12 @@ test "a footstep in a pause is no word" {
   original = dry_paused_line()
     .with_sound(white_noise(as_samples(100), seed: 3), at: as_samples(2010), below_db: 0.0)
     .with_noise(below_db: 30.0)
-  expect worst_miss_ms(original, in_studio(paused_line(quiet_for(1000)))) <= sync_tolerance_ms
+  expect worst_miss_ms(original, in_studio(paused_for(1000))) <= sync_tolerance_ms
 }
 
 test "a pause with a breath in it is held to the limits as a whole" {
   original = with_breath(dry_paused_line(), at_ms: 1710).with_noise(below_db: 30.0)
-  retake = with_breath(in_studio(paused_line(quiet_for(2000))), at_ms: 1210)
+  retake = with_breath(in_studio(paused_for(2000)), at_ms: 1210)
   expect blames_pause(refusal(original, retake), :retake, 1110, 3110)
 }
 
@@ -820,18 +786,18 @@ fn with_open_breath(recording: Recording, seed: Int, at_ms: Int) -> Recording {
 
 test "a breath through an open mouth in both takes' pause costs no good retake" {
   original = with_open_breath(dry_paused_line(), seed: 3, at_ms: 1710).with_noise(below_db: 30.0)
-  retake = with_open_breath(in_studio(paused_line(quiet_for(1000))), seed: 4, at_ms: 1610)
+  retake = with_open_breath(in_studio(paused_for(1000)), seed: 4, at_ms: 1610)
   expect worst_miss_ms(original, retake) <= sync_tolerance_ms
 }
 
 test "a breath through an open mouth in the retake's pause is no word" {
-  phones = paused_line(quiet_for(1000))
+  phones = paused_for(1000)
   retake = with_open_breath(in_studio(phones), seed: 4, at_ms: 1410)
   expect worst_miss_ms(on_set(phones), retake) <= sync_tolerance_ms
 }
 
 test "a sigh that's as soft as a breath is no word" {
-  phones = paused_line(quiet_for(1000))
+  phones = paused_for(1000)
   sigh = speak([Phone { letter: 'o', ms: 350 }], Delivery { seed: 4, lead_ms: 0, tail_ms: 0 })
   retake = in_studio(phones).with_sound(sigh.samples, at: as_samples(1410), below_db: 24.0)
   expect worst_miss_ms(on_set(phones), retake) <= sync_tolerance_ms
@@ -839,7 +805,7 @@ test "a sigh that's as soft as a breath is no word" {
 
 test "a breath through an open mouth doesn't cut the worst spot short" {
   original = with_open_breath(dry_paused_line(), seed: 3, at_ms: 1710).with_noise(below_db: 30.0)
-  retake = with_open_breath(in_studio(paused_line(quiet_for(2000))), seed: 4, at_ms: 1210)
+  retake = with_open_breath(in_studio(paused_for(2000)), seed: 4, at_ms: 1210)
   expect blames_pause(refusal(original, retake), :retake, 1110, 3110)
 }
 
@@ -860,9 +826,7 @@ test "a word in a pause that's a few decibels louder than a breath is still a wo
   (from, to) = (10, 10 + word.size)
   soon = paused_line(quiet_for(250) + word + quiet_for(650))
   late = paused_line(quiet_for(650) + word + quiet_for(250))
-  original = speak(soon, Delivery { seed: 1, lead_ms: 600 })
-    .with_level(from, to, below_db)
-    .with_noise(below_db: 30.0)
+  original = before_the_hiss(soon).with_level(from, to, below_db).with_noise(below_db: 30.0)
   expect refusal(original, in_studio(soon).with_level(from, to, below_db)) is none
   expect aligned(original, in_studio(late).with_level(from, to, below_db)) fails :too_long(_)
     | :too_short(_)
@@ -927,7 +891,7 @@ test "a sound in a pause changes nothing, though it's 40 dB louder than the line
   grunt = speak([Phone { letter: 'e', ms: 90 }], Delivery { seed: 3, lead_ms: 0, tail_ms: 0 })
   sound =
     each(white_noise(as_samples(80), seed: 3), tone(as_samples(80), hz: 1000.0), grunt.samples)
-  phones = paused_line(quiet_for(1000))
+  phones = paused_for(1000)
   (original, retake) = (on_set(phones), in_studio(phones))
   expect worst_miss_ms(original.with_sound(sound, at: as_samples(2000), below_db: -40.0), retake)
     <= sync_tolerance_ms
@@ -937,7 +901,7 @@ test "a sound in a pause changes nothing, though it's 40 dB louder than the line
 
 test "beeps and a clap change nothing at any sample rate or gain" {
   (rate, gain) = (each(8000, 44_100, 48_000), F32(each(1e-12, 32_768.0)))
-  original = speak(line, Delivery { seed: 1, rate, lead_ms: 600 })
+  original = before_the_hiss(line, Session { rate })
     .with_sound(white_noise(rate / 50, seed: 1), at: rate / 10, below_db: -20.0)
     .with_noise(below_db: 30.0)
   var retake = speak(paced(line, 10, 15, percent: 128), Delivery { seed: 2, rate, lead_ms: 9000 })
@@ -1005,19 +969,19 @@ test "a door before the line is no word, though it takes half a second to die aw
 }
 
 test "nor is a door before the retake's line" {
-  early = speak(line, Delivery { seed: 2, pitch_hz: 215.0, lead_ms: 1500, tail_ms: 500 })
+  early = in_studio(line, lead_ms: 1500)
   expect worst_miss_ms(on_set(line), with_knock(early, ms: 500, at_ms: 500)) <= sync_tolerance_ms
 }
 
 test "a knock after the line isn't held to the limits" {
-  roomy = speak(line, Delivery { seed: 1, lead_ms: 600, tail_ms: 1500 })
-  original = with_knock(roomy, ms: 250, at_ms: 2800).with_noise(below_db: 30.0)
+  with_tail = speak(line, Delivery { seed: 1, lead_ms: 600, tail_ms: 1500 })
+  original = with_knock(with_tail, ms: 250, at_ms: 2800).with_noise(below_db: 30.0)
   expect worst_miss_ms(original, in_studio(line)) <= sync_tolerance_ms
 }
 
 test "a knock in a pause is no word" {
   original = with_knock(dry_paused_line(), ms: 300, at_ms: 1860).with_noise(below_db: 30.0)
-  expect worst_miss_ms(original, in_studio(paused_line(quiet_for(1000)))) <= sync_tolerance_ms
+  expect worst_miss_ms(original, in_studio(paused_for(1000))) <= sync_tolerance_ms
 }
 
 test "a door doesn't hide a missing word" {
@@ -1064,21 +1028,13 @@ test "a retake with nothing but cue beeps has no speech" {
   expect aligned(on_set(line), retake) fails :no_speech(:retake)
 }
 
-// A stretch of one sample value and its negative, which alternate at some pitch.
-data Buzz { level: F32, period: u8, length: u8 }
-
-fn buzzing(buzzes: [Buzz]) -> List<F32> {
-  buzzes.first_items(8).flat_map(buzz => List.filled_by(Int(buzz.length) * 8, i => {
-    if i / (Int(buzz.period) + 1) % 2 == 0 { buzz.level } else { -buzz.level }
-  }))
-}
-
 test "any sound at all gets markers or a spot inside the takes" (
   a: [Buzz],
   b: [Buzz],
   limits: Limits,
 ) {
-  (original, retake) = (buzzing(a), buzzing(b))
+  original = a.first_items(8).flat_map(buzz => buzz.samples())
+  retake = b.first_items(8).flat_map(buzz => buzz.samples())
   markers = align(original, retake, 8000, limits) catch why {
     if why is :too_long(spot) | :too_short(spot) | :sounds_different(spot) {
       expect spot.start.retake <= spot.end.retake <= retake.size

@@ -5,6 +5,11 @@ import ./staging { heard_at }
 import ./voice { Phone, Recording }
 
 pub const usual = Limits { shortest_percent: 75, longest_percent: 130 }
+pub const roomy = Limits { shortest_percent: 25, longest_percent: 400 }
+pub const rigid = Limits { shortest_percent: 100, longest_percent: 100 }
+
+// These absorb nearly any timing, so that a refusal can't be owed to the limits.
+pub const loosest = Limits { shortest_percent: 1, longest_percent: 10_000 }
 
 // The truth's phones are those of the take that `which` names.
 pub data Takes { original: Recording, retake: Recording, which: Take, truth: Truth }

@@ -2,13 +2,12 @@
 
 import random
 import /retake { Blame, Limits, Take, align_with_pauses }
-import ./judging { Outcome, Stretch, Takes, usual }
+import ./judging { Outcome, Stretch, Takes, loosest, roomy, usual }
 import ./staging { LineEnd, Location, Stray, recorded_at, room_tone, with_strays_in_pause }
 import ./trials { drawn_fade_db, drawn_out, full_word, lone_word, wandering }
-import ./voice { Delivery, Phone, Quiet, Recording, natural_line, natural_word, softened, speak }
-
-const roomy = Limits { shortest_percent: 25, longest_percent: 400 }
-const loosest = Limits { shortest_percent: 1, longest_percent: 10_000 }
+import ./voice {
+  Delivery, Phone, Quiet, Recording, natural_line, natural_word, quiet_for, softened, speak,
+}
 
 pub table PauseTrial | limits: Limits {
   // Good words, and a pause that's up to three times as long in either take.
@@ -162,8 +161,6 @@ pub fn drawn_pauses(
 
   PausedTakes { takes, limits: trial.limits, blame: if lingers { :words } else { :pause } }
 }
-
-fn quiet_for(ms: Int) -> List<Phone> { [Phone { letter: ' ', ms }] }
 
 // Returns the word at one `side` of the pause, and how one of the takes says it.
 fn drawn_word(

@@ -3,8 +3,8 @@
 //     speech plain|natural|paused|paused_ms MINUTES SEED
 
 import random
-import /retake { Limits, Marker, align, align_with_pauses, align_with_pauses_ms }
-import ./judging { misses_ms, usual }
+import /retake { Marker, align, align_with_pauses, align_with_pauses_ms }
+import ./judging { misses_ms, roomy, usual }
 import ./staging { recorded_at }
 import ./trials { wandering }
 import ./voice { Delivery, Phone, drawn_line, natural_line, speak }
@@ -13,8 +13,6 @@ import ./voice { Delivery, Phone, drawn_line, natural_line, speak }
 // speech is natural, but the retake's pauses are up to twice as long or short, and have their own
 // limits. Its markers may be asked for in milliseconds.
 type Manner = plain | natural | paused | paused_ms
-
-const pause_limits = Limits { shortest_percent: 25, longest_percent: 400 }
 
 fn main() -> u8 {
   args = Env.args()
@@ -38,8 +36,8 @@ fn main() -> u8 {
   (on_set, in_studio, rate) = (original.samples, retake.samples, original.rate)
   markers = match manner {
     :plain | :natural => align(on_set, in_studio, rate, usual)
-    :paused => align_with_pauses(on_set, in_studio, rate, usual, pause_limits).markers
-    :paused_ms => align_with_pauses_ms(on_set, in_studio, rate, usual, pause_limits).markers
+    :paused => align_with_pauses(on_set, in_studio, rate, usual, roomy).markers
+    :paused_ms => align_with_pauses_ms(on_set, in_studio, rate, usual, roomy).markers
       .map(at => Marker {
         retake: at.retake_ms * rate / 1000,
         original: at.original_ms * rate / 1000,

@@ -60,6 +60,8 @@ pub fn read_script(script: Str) -> List<Phone> {
   script.bytes.map(letter => Phone { letter, ms: if "aeiou".has(letter) { 140 } else { 90 } })
 }
 
+pub fn quiet_for(ms: Int) -> List<Phone> { [Phone { letter: ' ', ms }] }
+
 // Makes up a word, whose syllables are each a consonant and a vowel.
 pub fn drawn_word(edit rng: random.Rng, syllables: Int) -> List<Phone> {
   var letters = List<u8>()

@@ -1,33 +1,12 @@
 // The calls that give their markers in whole milliseconds.
 
-import /bench/judging { Takes, usual }
+import /bench/judging { Takes, loosest, roomy, usual }
 import /bench/pausing { PauseTrial, drawn_pauses }
-import /bench/voice { Delivery, Phone, read_script, speak, usual_rate }
+import /bench/voice { Delivery, speak, usual_rate }
 import /retake {
   Limits, Marker, MsMarker, Overrun, Spot, align, align_ms, align_with_pauses, align_with_pauses_ms,
 }
-
-const roomy = Limits { shortest_percent: 25, longest_percent: 400 }
-const loosest = Limits { shortest_percent: 1, longest_percent: 10_000 }
-
-fn paused_for(ms: Int) -> List<Phone> {
-  read_script("Sori mesa") + [Phone { letter: ' ', ms }] + read_script("lunis mora")
-}
-
-fn on_set(pause_ms: Int, rate: Int = usual_rate) -> List<F32> {
-  speak(paused_for(pause_ms), Delivery { seed: 1, rate, lead_ms: 600 })
-    .with_noise(below_db: 30.0).samples
-}
-
-fn in_studio(pause_ms: Int, rate: Int = usual_rate, lead_ms: Int = 100) -> List<F32> {
-  speak(paused_for(pause_ms), Delivery {
-    seed: 2,
-    rate,
-    pitch_hz: 215.0,
-    lead_ms,
-    tail_ms: 500,
-  }).samples
-}
+import ./takes { Session, in_studio, on_set, paused_for }
 
 // Expects each marker to be within 2 ms of its pair of retake and original.
 fn expect_near(markers: [MsMarker], pairs: [(F64, F64)]) {
@@ -39,7 +18,8 @@ fn expect_near(markers: [MsMarker], pairs: [(F64, F64)]) {
 }
 
 test "the markers come in milliseconds" {
-  expect_near(align_ms(on_set(500), in_studio(550), usual_rate, usual), [
+  (original, retake) = (on_set(paused_for(500)), in_studio(paused_for(550)))
+  expect_near(align_ms(original.samples, retake.samples, usual_rate, usual), [
     (112.5, 612.5),
     (1125.0, 1625.0),
     (1662.5, 2112.5),
@@ -48,34 +28,37 @@ test "the markers come in milliseconds" {
 }
 
 test "a pause that's squeezed is still marked" {
-  fit = align_with_pauses_ms(on_set(500), in_studio(1500), usual_rate, usual, roomy)
+  (original, retake) = (on_set(paused_for(500)), in_studio(paused_for(1500)))
+  fit = align_with_pauses_ms(original.samples, retake.samples, usual_rate, usual, roomy)
   expect_near(fit.markers, [(112.5, 612.5), (1131.25, 1643.75), (2600.0, 2100.0), (3725.0, 3225.0)])
   expect fit.spans == [:speech, :pause, :speech]
 }
 
 test "a pause that's stretched is still marked" {
-  fit = align_with_pauses_ms(on_set(1000), in_studio(400), usual_rate, usual, roomy)
+  (original, retake) = (on_set(paused_for(1000)), in_studio(paused_for(400)))
+  fit = align_with_pauses_ms(original.samples, retake.samples, usual_rate, usual, roomy)
   expect_near(fit.markers, [(112.5, 612.5), (1137.5, 1637.5), (1493.75, 2593.75), (2625.0, 3725.0)])
   expect fit.spans == [:speech, :pause, :speech]
 }
 
 test "times don't drift at 44.1 kHz, even after a minute" {
   set_time_limit(120s)
-  expect_near(
-    align_ms(on_set(500, 44_100), in_studio(550, 44_100, lead_ms: 60_000), 44_100, usual),
-    [
-      (60_072.6, 639.9),
-      (60_335.6, 934.2),
-      (61_024.9, 1623.6),
-      (61_795.9, 2349.2),
-      (62_675.7, 3229.0),
-    ],
-  )
+  session = Session { rate: 44_100 }
+  (original, retake) =
+    (on_set(paused_for(500), session), in_studio(paused_for(550), session, lead_ms: 60_000))
+  expect_near(align_ms(original.samples, retake.samples, session.rate, usual), [
+    (60_072.6, 639.9),
+    (60_335.6, 934.2),
+    (61_024.9, 1623.6),
+    (61_795.9, 2349.2),
+    (62_675.7, 3229.0),
+  ])
 }
 
 test "a refusal is still in samples" {
   start = Marker { retake: 17_800, original: 26_000 }
-  expect align_ms(on_set(500), in_studio(1500), usual_rate, usual) fails :too_long(Spot {
+  (original, retake) = (on_set(paused_for(500)), in_studio(paused_for(1500)))
+  expect align_ms(original.samples, retake.samples, usual_rate, usual) fails :too_long(Spot {
     start,
     end: Marker { retake: 41_800, original: 33_800 },
   })
@@ -88,8 +71,8 @@ test "so is a refusal with pause limits, and its miss" {
   }
 
   expect align_with_pauses_ms(
-    on_set(300),
-    in_studio(2000),
+    on_set(paused_for(300)).samples,
+    in_studio(paused_for(2000)).samples,
     usual_rate,
     usual,
     roomy,

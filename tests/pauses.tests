@@ -1,50 +1,14 @@
 // The call that gives pauses limits of their own.
 
-import /bench/judging { Takes, misses_ms, usual }
+import /bench/judging { Takes, loosest, misses_ms, roomy, usual }
 import /bench/pausing { PauseTrial, Studio, drawn_pauses }
 import /bench/voice {
-  Delivery, Phone, Recording, as_samples, dulled, dying_away, paced, read_script, resonating,
-  softened, speak, tone, usual_rate, white_noise,
+  Delivery, Phone, Recording, as_samples, dulled, dying_away, paced, quiet_for, read_script,
+  resonating, softened, speak, tone, usual_rate, white_noise,
 }
-import /retake {
-  Fit, Limits, Marker, Overrun, PausedRefusal, Refusal, Spot, align, align_with_pauses,
-}
-
-const roomy = Limits { shortest_percent: 25, longest_percent: 400 }
-const loosest = Limits { shortest_percent: 1, longest_percent: 10_000 }
-
-fn quiet_for(ms: Int) -> List<Phone> { [Phone { letter: ' ', ms }] }
-
-// The pause starts at 1.610 s on set, and at 1.110 s in the studio.
-fn line_with(pause: [Phone]) -> List<Phone> {
-  read_script("Sori mesa") + pause + read_script("lunis mora")
-}
-
-fn paused_for(ms: Int) -> List<Phone> { line_with(quiet_for(ms)) }
-
-fn before_the_hiss(phones: [Phone]) -> Recording {
-  speak(phones, Delivery { seed: 1, lead_ms: 600 })
-}
-
-fn on_set(phones: [Phone]) -> Recording { before_the_hiss(phones).with_noise(below_db: 30.0) }
-
-fn in_studio(phones: [Phone]) -> Recording {
-  speak(phones, Delivery { seed: 2, pitch_hz: 215.0, lead_ms: 100, tail_ms: 500 })
-}
-
-fn aligned(original: Recording, retake: Recording, pause_limits: Limits = roomy) -> Fit {
-  align_with_pauses(original.samples, retake.samples, original.rate, usual, pause_limits)
-}
-
-fn refusal(original: Recording, retake: Recording, pause_limits: Limits = roomy) -> PausedRefusal? {
-  _ = aligned(original, retake, pause_limits) catch why { return why }
-  none
-}
-
-fn refusal_without_pauses(original: Recording, retake: Recording) -> Refusal? {
-  _ = align(original.samples, retake.samples, original.rate, usual) catch why { return why }
-  none
-}
+import /retake { Fit, Limits, Marker, Overrun, PausedRefusal, Spot, align, align_with_pauses }
+import ./answers { paused_fit, paused_refusal, refusal }
+import ./takes { Buzz, Session, before_the_hiss, in_studio, on_set, paused_for, paused_line }
 
 // Expects the takes to be fitted in sync, and returns the retake's pause spans in milliseconds.
 fn pauses_ms(
@@ -52,7 +16,7 @@ fn pauses_ms(
   retake: Recording,
   pause_limits: Limits = roomy,
 ) -> List<(Int, Int)> {
-  Fit { markers, spans } = aligned(original, retake, pause_limits)
+  Fit { markers, spans } = paused_fit(original, retake, pause_limits)
   expect misses_ms(markers, original, retake).all(miss => miss <= 40)
 
   var pauses = List<(Int, Int)>()
@@ -70,7 +34,7 @@ fn pauses_ms(
 test "a pause that's well off is fitted as one span" {
   (set_ms, studio_ms) = each((500, 1500), (1000, 300), (1000, 1000))
   (original, retake) = (on_set(paused_for(set_ms)), in_studio(paused_for(studio_ms)))
-  expect (refusal_without_pauses(original, retake) is none) == (set_ms == studio_ms)
+  expect (refusal(original, retake) is none) == (set_ms == studio_ms)
   expect pauses_ms(original, retake) is [(start, end)]
     and 1090 <= start <= 1150
     and 1070 <= end - studio_ms <= 1130
@@ -78,7 +42,7 @@ test "a pause that's well off is fitted as one span" {
 
 test "a pause that's past its own limits is blamed, and wider ones fit it" {
   (original, retake) = (on_set(paused_for(300)), in_studio(paused_for(2000)))
-  expect refusal(original, retake) is some(:too_long(Overrun { spot, miss, blame: :pause }))
+  expect paused_refusal(original, retake) is some(:too_long(Overrun { spot, miss, blame: :pause }))
     and as_samples(860) <= spot.start.retake <= as_samples(1150)
     and as_samples(3070) <= spot.end.retake <= as_samples(3360)
     and as_samples(120) <= miss <= as_samples(320)
@@ -87,7 +51,7 @@ test "a pause that's past its own limits is blamed, and wider ones fit it" {
 
 test "a word that lingers after a pause is blamed, however wide the pause limits are" {
   retake = in_studio(paced(paused_for(1500), 16, 20, percent: 250))
-  expect refusal(on_set(paused_for(500)), retake, each(roomy, loosest))
+  expect paused_refusal(on_set(paused_for(500)), retake, each(roomy, loosest))
       is some(:too_long(Overrun { spot, miss, blame: :words }))
     and as_samples(2610) <= spot.start.retake < as_samples(4400)
     and spot.end.retake > as_samples(3250)
@@ -100,7 +64,7 @@ test "a pause is fitted though the original has none, or though it's brief and t
 }
 
 test "where only the original pauses, speech's limits apply, and the pause is blamed" {
-  expect refusal(on_set(paused_for(600)), in_studio(paused_for(0)), loosest)
+  expect paused_refusal(on_set(paused_for(600)), in_studio(paused_for(0)), loosest)
       is some(:too_short(Overrun { spot, blame: :pause, .. }))
     and spot.start.original <= as_samples(1650)
     and spot.end.original >= as_samples(2170)
@@ -117,7 +81,7 @@ test "a knock and a breath count as quiet" {
 }
 
 test "a soft word that comes soon after a loud knock isn't lost with it" {
-  phones = line_with(quiet_for(800) + read_script("mesa") + quiet_for(400))
+  phones = paused_line(quiet_for(800) + read_script("mesa") + quiet_for(400))
   knock = dying_away(dulled(white_noise(as_samples(300), seed: 3), above_hz: 1500.0))
   original = before_the_hiss(phones).with_level(10, 14, below_db: 19.0).with_noise(below_db: 30.0)
   retake = in_studio(phones)
@@ -162,7 +126,7 @@ test "a breath that runs into a word is quiet up to the word's first consonant" 
 }
 
 test "a soft word's weakest syllable is no breath" {
-  phones = line_with(quiet_for(400) + read_script("tapiti") + quiet_for(400))
+  phones = paused_line(quiet_for(400) + read_script("tapiti") + quiet_for(400))
   original = before_the_hiss(phones).with_level(10, 16, below_db: 19.0).with_noise(below_db: 30.0)
   expect pauses_ms(original, in_studio(phones).with_level(10, 16, below_db: 19.0))
       is [_, (start, _)]
@@ -171,25 +135,25 @@ test "a soft word's weakest syllable is no breath" {
 
 test "a word splits a pause in two" {
   word = read_script("la")
-  original = on_set(line_with(quiet_for(300) + word + quiet_for(700)))
-  retake = in_studio(line_with(quiet_for(800) + softened(word, below_db: 12.0) + quiet_for(300)))
-  expect refusal_without_pauses(original, retake) is some(:too_short(_))
+  original = on_set(paused_line(quiet_for(300) + word + quiet_for(700)))
+  retake = in_studio(paused_line(quiet_for(800) + softened(word, below_db: 12.0) + quiet_for(300)))
+  expect refusal(original, retake) is some(:too_short(_))
   expect pauses_ms(original, retake) is [(_, end), (start, _)]
     and 1870 <= end <= 1930
     and 2120 <= start <= 2180
 }
 
 test "a soft word is no pause, though the original's noise hides it" {
-  phones = line_with(quiet_for(400) + read_script("nemo") + quiet_for(400))
+  phones = paused_line(quiet_for(400) + read_script("nemo") + quiet_for(400))
   original = before_the_hiss(phones).with_level(10, 14, below_db: 18.0).with_noise(below_db: 10.0)
   retake = in_studio(phones).with_level(10, 14, below_db: 18.0)
-  expect refusal_without_pauses(original, retake) is none
+  expect refusal(original, retake) is none
   expect pauses_ms(original, retake) is [(_, end), (start, _)] and end <= 1530 and start >= 1950
 }
 
 test "nor is a short one, which matching takes for a stray sound" {
   phones =
-    line_with(quiet_for(400) + [Phone { letter: "aeiou"[each(0..5)], ms: 100 }] + quiet_for(400))
+    paused_line(quiet_for(400) + [Phone { letter: "aeiou"[each(0..5)], ms: 100 }] + quiet_for(400))
   original = before_the_hiss(phones)
     .with_level(10, 11, below_db: 18.0)
     .with_noise(below_db: each(10.0, 30.0))
@@ -198,7 +162,7 @@ test "nor is a short one, which matching takes for a stray sound" {
 }
 
 test "nor is a word that's as soft as a breath, if it's lined up with a louder one" {
-  phones = line_with(quiet_for(400) + read_script("mesa") + quiet_for(400))
+  phones = paused_line(quiet_for(400) + read_script("mesa") + quiet_for(400))
   original = before_the_hiss(phones).with_level(10, 14, below_db: 14.0).with_noise(below_db: 40.0)
   expect pauses_ms(original, in_studio(phones).with_level(10, 14, below_db: 24.0))
       is [(_, end), (start, _)]
@@ -233,15 +197,16 @@ test "a retake whose noise could hide a soft word has no pauses" {
 
 test "with speech's limits for pauses, the spot is the same as without them" {
   (original, retake) = (on_set(paused_for(500)), in_studio(paused_for(1500)))
-  expect refusal(original, retake, usual) is some(:too_long(Overrun { spot, blame: :pause, .. }))
-    and refusal_without_pauses(original, retake) == :too_long(spot)
+  expect paused_refusal(original, retake, usual)
+      is some(:too_long(Overrun { spot, blame: :pause, .. }))
+    and refusal(original, retake) == :too_long(spot)
 }
 
 test "wide pause limits don't hide a missing word" {
   original = on_set(paused_for(500))
   retake = in_studio(read_script("Sori mesa") + quiet_for(1500) + read_script("mora"))
-  expect refusal(original, retake, loosest) is some(:sounds_different(spot))
-    and refusal_without_pauses(original, retake) == :sounds_different(spot)
+  expect paused_refusal(original, retake, loosest) is some(:sounds_different(spot))
+    and refusal(original, retake) == :sounds_different(spot)
 }
 
 test "a bad sample comes first, and then no speech" {
@@ -260,25 +225,22 @@ test "a refusal over the limits says what misses, and by how much" {
   expect "{PausedRefusal.no_speech(:retake)}" == "there's no speech in the retake"
 }
 
-// A stretch of one sample value and its negative, which alternate at some pitch.
-data Buzz { level: F32, period: u8, length: u8, quiet: u8 }
-
-fn buzzing(buzzes: [Buzz]) -> List<F32> {
-  buzzes.first_items(5).flat_map(buzz => {
-    sound = List.filled_by(Int(buzz.length) * 8, i => {
-      if i / (Int(buzz.period) + 1) % 2 == 0 { buzz.level } else { -buzz.level }
-    })
-
-    sound + List.filled(Int(buzz.quiet) * 16, F32(0))
-  })
+// Up to five buzzes, each with some digital silence after it.
+fn with_silences(buzzes: [(Buzz, u8)]) -> List<F32> {
+  buzzes.first_items(5).flat_map(
+    ((buzz, quiet)) => buzz.samples() + List.filled(as_samples(2 * Int(quiet), 8000), F32(0))
+  )
 }
 
 test "any sound at all gets the same refusal or fit as without pause limits, if they're speech's" (
-  a: [Buzz],
-  b: [Buzz],
+  a: [(Buzz, u8)],
+  b: [(Buzz, u8)],
   limits: Limits,
 ) {
-  for (original, retake) in [(buzzing(a), buzzing(b)), (buzzing(a), buzzing(a))] {
+  for (original, retake) in [
+    (with_silences(a), with_silences(b)),
+    (with_silences(a), with_silences(a)),
+  ] {
     _ = align_with_pauses(original, retake, 8000, limits, limits) catch why {
       expect align(original, retake, 8000, limits) fails (why.plain())
       continue
@@ -293,8 +255,8 @@ test "speech's limits for pauses change no verdict or spot, and wider ones lose 
   trial = each(PauseTrial.all)
   Takes { original, retake, .. } =
     drawn_pauses(trial, :quiet_set, :silent, seed: 10 * Int(trial) + each(0..2)).takes
-  whys = [usual, roomy, loosest].map(limits => refusal(original, retake, limits))
-  expect whys[0]?.plain() == refusal_without_pauses(original, retake)
+  whys = [usual, roomy, loosest].map(limits => paused_refusal(original, retake, limits))
+  expect whys[0]?.plain() == refusal(original, retake)
   expect whys.map(why => why is none).is_sorted()
 }
 
@@ -305,14 +267,13 @@ test "gain changes neither the markers nor their spans" {
     drawn_pauses(trial, :quiet_set, each(Studio.silent, :hiss_40), seed: 1).takes
 
   // These are powers of two, so that no sample is rounded.
-  expect aligned(original.amplified(1024.0), retake.amplified(1.0 / 4096.0), loosest)
-    == aligned(original, retake, loosest)
+  expect paused_fit(original.amplified(1024.0), retake.amplified(1.0 / 4096.0), loosest)
+    == paused_fit(original, retake, loosest)
 }
 
 test "a pause is found at every common sample rate" {
   rate = each(8000, 11_025, 22_050, 44_100, 48_000, 96_000)
-  original =
-    speak(paused_for(500), Delivery { seed: 1, rate, lead_ms: 600 }).with_noise(below_db: 30.0)
+  original = on_set(paused_for(500), Session { rate })
   retake = speak(paused_for(1500), Delivery { seed: 2, rate, pitch_hz: 215.0, lead_ms: 100 })
   expect pauses_ms(original, retake) is [(start, end)]
     and 1090 <= start <= 1150

@@ -1,34 +1,16 @@
 // What mustn't cost a good retake on a quiet set, or hide a bad one.
 
 import random
-import /bench/judging { Stretch, Takes, usual }
+import /bench/judging { Stretch, Takes, roomy, usual }
 import /bench/pausing { PausedTakes }
 import /bench/staging { heard_at, room_tone }
 import /bench/voice {
-  Delivery, Phone, Recording, as_samples, dulled, read_script, softened, speak, usual_rate,
-  white_noise,
+  Delivery, Phone, Recording, as_samples, dulled, quiet_for, read_script, softened, speak,
+  usual_rate, white_noise,
 }
 import /retake { Fit, Limits, Marker, align, align_with_pauses }
-
-const roomy = Limits { shortest_percent: 25, longest_percent: 400 }
-
-fn quiet_for(ms: Int) -> List<Phone> { [Phone { letter: ' ', ms }] }
-
-fn before_the_hiss(phones: [Phone], seed: Int, rate: Int = 48_000) -> Recording {
-  speak(phones, Delivery { seed, rate, lead_ms: 600 })
-}
-
-fn on_set(phones: [Phone], seed: Int, rate: Int = 48_000) -> Recording {
-  before_the_hiss(phones, seed, rate).with_noise(below_db: 30.0)
-}
-
-fn in_studio(phones: [Phone], seed: Int, rate: Int = 48_000) -> Recording {
-  speak(phones, Delivery { seed: seed + 1, rate, pitch_hz: 215.0, lead_ms: 100, tail_ms: 500 })
-}
-
-fn aligned(original: Recording, retake: Recording, limits: Limits = usual) -> List<Marker> {
-  align(original.samples, retake.samples, original.rate, limits)
-}
+import ./answers { aligned }
+import ./takes { Session, at_48k, before_the_hiss, in_studio, on_set, paused_for }
 
 // Whether the markers put every clear change of sound within 40 ms.
 fn are_in_sync(markers: [Marker], original: Recording, retake: Recording) -> Bool {
@@ -44,8 +26,8 @@ fn held_for(ms: Int) -> List<Phone> { read_script("Sori mes") + [Phone { letter:
 
 test "a last word that lingers and trails off is too long" {
   (seed, db) = each((7, 12.0), (3, 20.0))
-  retake = in_studio(held_for(600), seed).trailing_off(8, 9, db)
-  expect aligned(on_set(held_for(200), seed), retake) fails :too_long(spot)
+  retake = in_studio(held_for(600), at_48k(seed)).trailing_off(8, 9, db)
+  expect aligned(on_set(held_for(200), at_48k(seed)), retake) fails :too_long(spot)
     and spot.start.retake < 75_360
     and spot.end.retake > 46_560
 }
@@ -53,8 +35,8 @@ test "a last word that lingers and trails off is too long" {
 test "a word that lingers and trails off before a pause gets the blame" {
   rest = quiet_for(800) + read_script("lunis mora")
   takes = Takes {
-    original: on_set(held_for(200) + rest, seed: 3),
-    retake: in_studio(held_for(600) + rest, seed: 3).trailing_off(8, 9, db: 20.0),
+    original: on_set(held_for(200) + rest, at_48k(seed: 3)),
+    retake: in_studio(held_for(600) + rest, at_48k(seed: 3)).trailing_off(8, 9, db: 20.0),
     which: :retake,
     truth: :drags(Stretch { from: 8, to: 9 }),
   }
@@ -63,9 +45,10 @@ test "a word that lingers and trails off before a pause gets the blame" {
 }
 
 test "a retake is too short if the original lingers and trails off" {
-  original =
-    before_the_hiss(held_for(600), seed: 6).trailing_off(8, 9, db: 20.0).with_noise(below_db: 30.0)
-  expect aligned(original, in_studio(held_for(200), seed: 6)) fails :too_short(spot)
+  original = before_the_hiss(held_for(600), at_48k(seed: 6))
+    .trailing_off(8, 9, db: 20.0)
+    .with_noise(below_db: 30.0)
+  expect aligned(original, in_studio(held_for(200), at_48k(seed: 6))) fails :too_short(spot)
     and spot.start.original < 99_360
     and spot.end.original > 70_560
 }
@@ -76,8 +59,8 @@ test "a last word that trails off ends with the lips, if the limits allow it" {
     (9, 12.0, 200, Limits { shortest_percent: 20, longest_percent: 500 }, 80_160),
   )
 
-  original = on_set(held_for(set_ms), seed)
-  retake = in_studio(held_for(600), seed).trailing_off(8, 9, db)
+  original = on_set(held_for(set_ms), at_48k(seed))
+  retake = in_studio(held_for(600), at_48k(seed)).trailing_off(8, 9, db)
   expect is_fitted(original, retake, limits)
   expect (heard_at(aligned(original, retake, limits), 75_360) - end).abs()
     <= as_samples(40, retake.rate)
@@ -91,8 +74,8 @@ fn after_a_shout() -> List<Phone> {
 test "a shout doesn't hide a missing last word" {
   seed = each(7, 19)
   expect aligned(
-    on_set(after_a_shout(), seed),
-    in_studio(after_a_shout()[..15], seed),
+    on_set(after_a_shout(), at_48k(seed)),
+    in_studio(after_a_shout()[..15], at_48k(seed)),
   ) fails :sounds_different(spot)
     and spot.start.original < 149_280
     and spot.end.original > 127_200
@@ -100,22 +83,19 @@ test "a shout doesn't hide a missing last word" {
 
 test "a shout costs no good retake" {
   seed = each(14, 20)
-  expect is_fitted(on_set(after_a_shout(), seed), in_studio(after_a_shout(), seed))
+  expect is_fitted(on_set(after_a_shout(), at_48k(seed)), in_studio(after_a_shout(), at_48k(seed)))
 }
 
 test "a line of lone syllables is fitted" {
   (syllable, count, seed) = each(("hi", 3, 6), ("du", 1, 12), ("du", 1, 14))
   phones = List.filled(count, read_script(syllable)).join(quiet_for(300))
-  expect is_fitted(on_set(phones, seed), in_studio(phones, seed))
-}
-
-fn paused_for(ms: Int) -> List<Phone> {
-  read_script("Sori mesa") + quiet_for(ms) + read_script("lunis mora")
+  expect is_fitted(on_set(phones, at_48k(seed)), in_studio(phones, at_48k(seed)))
 }
 
 test "faint rumble in the retake is quiet" {
   (seed, below_db) = (each(1, 2), each(60.0, 45.0))
-  (original, dry) = (on_set(paused_for(300), seed), in_studio(paused_for(1000), seed))
+  (original, dry) =
+    (on_set(paused_for(300), at_48k(seed)), in_studio(paused_for(1000), at_48k(seed)))
   rumble = dulled(dulled(white_noise(dry.samples.size, seed), 150.0, dry.rate), 150.0, dry.rate)
   retake = dry.with_sound(rumble, at: 0, below_db: below_db)
   Fit { markers, spans } =
@@ -128,11 +108,11 @@ test "faint rumble in the retake is quiet" {
 }
 
 test "a hiss that starts or stops partway through the original costs no good retake" {
-  (phones, rate) = (paused_for(500), usual_rate)
-  faint = before_the_hiss(phones, seed: 1, rate: rate).with_noise(below_db: 60.0)
+  phones = paused_for(500)
+  faint = before_the_hiss(phones).with_noise(below_db: 60.0)
   (start, end) = each((24_000, faint.samples.size), (0, 40_000))
   original = faint.with_sound(white_noise(end - start, seed: 1), at: start, below_db: 30.0)
-  expect is_fitted(original, in_studio(phones, seed: 1, rate: rate))
+  expect is_fitted(original, in_studio(phones))
 }
 
 // Three seconds of noise, with digital silence around it.
@@ -152,7 +132,7 @@ test "takes of nothing but noise have no speech, though there's silence around i
 
 test "a line that's only a \"Shh\" is fitted" {
   phones = [Phone { letter: 'S', ms: 1500 }]
-  expect is_fitted(on_set(phones, seed: 1), in_studio(phones, seed: 1))
+  expect is_fitted(on_set(phones, at_48k(seed: 1)), in_studio(phones, at_48k(seed: 1)))
 }
 
 test "a steady noise of any color that lasts over 2 s is no speech, in either take" {
@@ -167,17 +147,14 @@ test "a steady noise of any color that lasts over 2 s is no speech, in either ta
   if rng.chance(0.5) { bare = bare.with_noise(below_db: 40.0) }
 
   expect aligned(bare, bare) fails :no_speech(:original)
-  expect aligned(on_set(paused_for(300), seed: 1, rate: rate), bare) fails :no_speech(:retake)
+  expect aligned(on_set(paused_for(300), Session { rate }), bare) fails :no_speech(:retake)
 }
 
 test "a sound that's held is speech if it has a voice, or lasts no more than 2 s" {
   set_time_limit(120s)
   (letters, ms) = each(("aeioumn", 3000), ("sS", 1950))
   phones = [Phone { letter: letters[each(0..letters.size)], ms }]
-  expect is_fitted(
-    on_set(phones, seed: 1, rate: usual_rate),
-    in_studio(phones, seed: 1, rate: usual_rate),
-  )
+  expect is_fitted(on_set(phones), in_studio(phones))
 }
 
 test "a line under a loud hiss is speech, though there's silence around the hiss" {
@@ -187,9 +164,9 @@ test "a line under a loud hiss is speech, though there's silence around the hiss
 }
 
 test "a take that has a line is speech, though a long noise before or after it is far louder" {
-  line = in_studio(paused_for(300), seed: 1)
+  spoken = in_studio(paused_for(300), at_48k(seed: 1))
   roar = white_noise(144_000, seed: 1).map(sample => 30.0 * sample)
-  samples = each(roar + line.samples, line.samples + roar)
+  samples = each(roar + spoken.samples, spoken.samples + roar)
   original = Recording { samples, rate: 48_000, phones: [], boundaries: [] }.padded(600, 600)
   expect aligned(original, original).size >= 2
 }

@@ -1,0 +1,44 @@
+// The lines that the tests say, and the two places where they're recorded.
+
+import /bench/voice { Delivery, Phone, Recording, quiet_for, read_script, speak, usual_rate }
+
+// Its words are the phones 0..4, 5..9 and 10..15.
+pub const line = read_script("Sori mesa lunis")
+
+// Two sentences, with the phones of a `pause` between them. That starts at 1.610 s on set, and at
+// 1.110 s in the studio.
+pub fn paused_line(pause: [Phone]) -> List<Phone> {
+  read_script("Sori mesa") + pause + read_script("lunis mora")
+}
+
+pub fn paused_for(ms: Int) -> List<Phone> { paused_line(quiet_for(ms)) }
+
+// What an original and its retake share. The original has the `seed`, and the retake has the next.
+pub data Session { seed: Int = 1, rate: Int = usual_rate }
+
+pub fn at_48k(seed: Int) -> Session { Session { seed, rate: 48_000 } }
+
+pub fn before_the_hiss(phones: [Phone], session: Session = Session {}) -> Recording {
+  speak(phones, Delivery { seed: session.seed, rate: session.rate, lead_ms: 600 })
+}
+
+pub fn on_set(phones: [Phone], session: Session = Session {}) -> Recording {
+  before_the_hiss(phones, session).with_noise(below_db: 30.0)
+}
+
+// The actor starts half a second earlier than on the set, in a slightly higher voice.
+pub fn in_studio(phones: [Phone], session: Session = Session {}, lead_ms: Int = 100) -> Recording {
+  Session { seed, rate } = session
+  speak(phones, Delivery { seed: seed + 1, rate, pitch_hz: 215.0, lead_ms, tail_ms: 500 })
+}
+
+// A stretch of one sample value and its negative, which alternate at some pitch.
+pub data Buzz { level: F32, period: u8, length: u8 }
+
+pub fn Buzz.samples(self) -> List<F32> {
+  List.filled_by(Int(@length) * 8, i => if i / (Int(@period) + 1) % 2 == 0 {
+    @level
+  } else {
+    -@level
+  })
+}
