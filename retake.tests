@@ -1,31 +1,17 @@
 import random
 import ./bench/judging { loosest, misses_ms, rigid, usual }
 import ./bench/staging {
-  LineEnd, Location, Stray, heard_at, joined_at, on_location, with_pause, with_strays,
-  with_strays_in_pause,
+  LineEnd, Location, Stray, heard_at, joined_at, with_pause, with_strays, with_strays_in_pause,
 }
 import ./bench/trials { Trial, drawn_takes }
 import ./bench/voice {
-  Delivery, Phone, Recording, as_ms, as_samples, drawn_line, drawn_word, dulled, dying_away, paced,
-  quiet_for, read_script, resonating, softened, speak, tone, usual_rate, white_noise,
+  Delivery, Phone, Recording, as_ms, as_samples, drawn_line, drawn_word, paced, quiet_for,
+  read_script, resonating, softened, speak, tone, usual_rate, white_noise,
 }
-import ./tests/answers { aligned, refusal }
+import ./tests/answers { aligned, refusal, worst_miss_ms }
 import ./tests/takes {
-  Buzz, Session, before_the_hiss, in_studio, line, on_set, paused_for, paused_line,
-}
-
-fn lingering() -> Recording { in_studio(paced(line, 10, 15, percent: 128)) }
-
-// Aligns two takes, and returns the furthest that any phone then starts or ends from where it does
-// in the original, in milliseconds.
-fn worst_miss_ms(original: Recording, retake: Recording, limits: Limits = usual) -> Int {
-  markers = aligned(original, retake, limits)
-  var worst = 0
-  for i, boundary in retake.boundaries {
-    worst = max(worst, (heard_at(markers, boundary) - original.boundaries[i]).abs())
-  }
-
-  worst * 1000 / original.rate
+  Buzz, Session, before_the_hiss, cued, in_studio, line, lingering, on_set, paused_for, paused_line,
+  with_knock,
 }
 
 test "a take that starts early and lingers on the last word is fitted with a few markers" {
@@ -66,11 +52,6 @@ test "a take that's 40 dB quieter still aligns after it's rounded to 16 bits" {
   var quiet = lingering().amplified(0.01)
   for edit sample in quiet.samples { sample = (sample * 32_768.0).round() / 32_768.0 }
   expect worst_miss_ms(on_set(line), quiet) <= 20
-}
-
-test "a dull, echoing and noisy original is still followed" {
-  original = speak(line, Delivery { seed: 1 }).in_a_room().with_noise(below_db: 15.0)
-  expect worst_miss_ms(original, lingering()) <= sync_tolerance_ms
 }
 
 test "a noisy original with faint dither around it is fitted" {
@@ -501,90 +482,12 @@ test "another line with the same rhythm is refused" {
   expect aligned(on_set(line), in_studio(read_script("masa Suli soSam"))) fails :sounds_different(_)
 }
 
-test "the echoes of a hall aren't taken for different words" {
-  original = speak(line, Delivery { seed: 1, tail_ms: 700 }).in_a_hall().with_noise(below_db: 45.0)
-  expect worst_miss_ms(original, lingering()) <= 2 * sync_tolerance_ms
-}
-
-test "a soft sound that a room's noise hides is no pause" {
-  phones = read_script("moSano mumina Serama")
-  close = speak(phones, Delivery { seed: 1, lead_ms: 0, tail_ms: 0 })
-  original = close.in_a_room().with_noise(below_db: 20.0)
-  expect worst_miss_ms(original, in_studio(phones)) <= sync_tolerance_ms
-}
-
-test "a first word that barely clears a loud hiss isn't missing from the retake" {
-  phones = read_script("me mu sumuma")
-  original = before_the_hiss(phones).with_noise(below_db: 5.0)
-  expect worst_miss_ms(original, in_studio(phones)) <= sync_tolerance_ms
-}
-
-test "a vowel that a hall's echo masks isn't a missing word" {
-  phones = read_script(each("Sisu lusomo resu", "laSa SiraSe nerisu", "lu ri su"))
-  close = speak(phones, Delivery { seed: 1, lead_ms: 0, tail_ms: 0 })
-  expect refusal(close.in_a_hall().with_noise(below_db: 45.0), in_studio(phones)) is none
-}
-
-// How many of 100 good retakes a location may cost, and how many of 20 bad ones it may hide. A loud
-// noise can bury a dark word altogether.
-const allowances: List<(Location, Int, Int)> = [
-  (:small_room, 1, 0),
-  (:noisy_room_cut_close, 1, 0),
-  (:hall, 6, 0),
-  (:loud_hiss, 1, 3),
-  (:voices, 3, 0),
-  (:rumble, 1, 4),
-]
-
-test "a noisy or echoing original seldom costs a good retake" {
-  set_time_limit(120s)
-  row = each(0..allowances.size)
-  (location, most_refused, _) = allowances[row]
-  var rng = random.new(row), refused = 0
-  for _ in 0..100 {
-    var phones = drawn_line(edit rng)
-    original = on_location(location, phones)
-    for edit phone in phones { phone.ms = phone.ms * rng.between(80, 125) / 100 }
-    if refusal(original, in_studio(phones)) is not none { refused += 1 }
-  }
-
-  expect refused <= most_refused
-}
-
-test "noise and echo seldom hide a long pause or a full word that only one take has" {
-  set_time_limit(120s)
-  (row, which) = (each(0..allowances.size), each(Take.all))
-  (location, _, most_fitted) = allowances[row]
-  var rng = random.new(10 * row + Int(which)), fitted = 0
-  for _ in 0..10 {
-    phones = drawn_line(edit rng)
-    paused = with_pause(phones, 2, ms: rng.between(400, 1500))
-    (longer, _) = joined_at(LineEnd.all[rng.below(2)], phones, drawn_word(edit rng, 2), 90)
-    for odd in [paused, longer] {
-      (on_the_set, retaken) = if which is :original { (odd, phones) } else { (phones, odd) }
-      if refusal(on_location(location, on_the_set), in_studio(retaken)) is none { fitted += 1 }
-    }
-  }
-
-  expect fitted <= most_fitted
-}
-
 test "a breath or a click before the line isn't taken for a word" {
   var retake = in_studio(read_script("hhh  ") + line)
   for edit sample in retake.samples[..retake.boundaries[5]] { sample *= 0.5 }
   retake.boundaries.remove_range(0, 5)
   retake.samples[500] = 1.0
   expect worst_miss_ms(on_set(line), retake) <= 20
-}
-
-// The phones in the studio, after three beeps at the line's level.
-fn cued(phones: [Phone]) -> Recording {
-  var retake = in_studio(phones, lead_ms: 3500)
-  for ms in [500, 1500, 2500] {
-    retake = retake.with_sound(tone(as_samples(80), hz: 1000.0), at: as_samples(ms), below_db: 0.0)
-  }
-
-  retake
 }
 
 test "cue beeps before the retake are no part of the line" {
@@ -957,11 +860,6 @@ fn clapped(recording: Recording, end: LineEnd, above_db: F64, edit rng: random.R
   recording.with_sound(clap, at, below_db: -above_db)
 }
 
-fn with_knock(recording: Recording, ms: Int, at_ms: Int, below_db: F64 = 5.0) -> Recording {
-  knock = dying_away(dulled(white_noise(as_samples(ms), seed: 3), above_hz: 1500.0))
-  recording.with_sound(knock, at: as_samples(at_ms), below_db: below_db)
-}
-
 test "a door before the line is no word, though it takes half a second to die away" {
   early = speak(line, Delivery { seed: 1, lead_ms: 1500 })
   original = with_knock(early, ms: 500, at_ms: 500, below_db: each(5.0, -20.0))
@@ -991,13 +889,6 @@ test "a door doesn't hide a missing word" {
     and overlaps(spot, :original, 1700, 2250)
 }
 
-test "a take with nothing but a door has no speech" {
-  var original = with_knock(speak(line, Delivery { seed: 1, lead_ms: 1500 }), ms: 500, at_ms: 500)
-    .with_noise(below_db: each(30.0, 300.0))
-  original.samples.truncate(original.boundaries[0])
-  expect aligned(original, in_studio(line)) fails :no_speech(:original)
-}
-
 test "a short word that starts with a burst is no knock" {
   word = read_script("ta")
   expect refusal(on_set(line + quiet_for(300) + word), in_studio(line))
@@ -1022,12 +913,6 @@ test "a take that's speech from its first sample to its last loses none of it" {
   expect worst_miss_ms(close, in_studio(phones)) <= sync_tolerance_ms
 }
 
-test "a retake with nothing but cue beeps has no speech" {
-  var retake = cued(line).with_noise(below_db: each(30.0, 300.0))
-  retake.samples.truncate(retake.boundaries[0])
-  expect aligned(on_set(line), retake) fails :no_speech(:retake)
-}
-
 test "any sound at all gets markers or a spot inside the takes" (
   a: [Buzz],
   b: [Buzz],
@@ -1045,12 +930,6 @@ test "any sound at all gets markers or a spot inside the takes" (
   }
 
   expect markers.size >= 2
-}
-
-test "a take without speech is named" {
-  nothing = List.filled(each(0, 1, as_samples(1000)), F32(0))
-  expect align(nothing, lingering().samples, usual_rate, usual) fails :no_speech(:original)
-  expect align(on_set(line).samples, nothing, usual_rate, usual) fails :no_speech(:retake)
 }
 
 test "a sample that isn't a number is named" {

@@ -1,6 +1,7 @@
 // Calls the library on two recordings, and reads its answers for the tests.
 
-import /bench/judging { roomy, usual }
+import /bench/judging { Takes, roomy, usual }
+import /bench/staging { heard_at }
 import /bench/voice { Recording }
 import /retake { Fit, Limits, Marker, PausedRefusal, Refusal, align, align_with_pauses }
 
@@ -24,4 +25,25 @@ pub fn paused_refusal(
 ) -> PausedRefusal? {
   _ = paused_fit(original, retake, pause_limits) catch why { return why }
   none
+}
+
+// Aligns two takes, and returns the furthest that any phone then starts or ends from where it does
+// in the original, in milliseconds.
+pub fn worst_miss_ms(original: Recording, retake: Recording, limits: Limits = usual) -> Int {
+  markers = aligned(original, retake, limits)
+  var worst = 0
+  for i, boundary in retake.boundaries {
+    worst = max(worst, (heard_at(markers, boundary) - original.boundaries[i]).abs())
+  }
+
+  worst * 1000 / original.rate
+}
+
+// Whether the markers put every clear change of sound within 40 ms.
+pub fn are_in_sync(markers: [Marker], original: Recording, retake: Recording) -> Bool {
+  Takes { original, retake, which: :retake, truth: :fits }.markers_outcome(markers) == :right
+}
+
+pub fn is_fitted(original: Recording, retake: Recording, limits: Limits = usual) -> Bool {
+  are_in_sync(aligned(original, retake, limits), original, retake)
 }

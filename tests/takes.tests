@@ -1,6 +1,9 @@
 // The lines that the tests say, and the two places where they're recorded.
 
-import /bench/voice { Delivery, Phone, Recording, quiet_for, read_script, speak, usual_rate }
+import /bench/voice {
+  Delivery, Phone, Recording, as_samples, dulled, dying_away, paced, quiet_for, read_script, speak,
+  tone, usual_rate, white_noise,
+}
 
 // Its words are the phones 0..4, 5..9 and 10..15.
 pub const line = read_script("Sori mesa lunis")
@@ -41,4 +44,21 @@ pub fn Buzz.samples(self) -> List<F32> {
   } else {
     -@level
   })
+}
+
+pub fn lingering() -> Recording { in_studio(paced(line, 10, 15, percent: 128)) }
+
+// The phones in the studio, after three beeps at the line's level.
+pub fn cued(phones: [Phone]) -> Recording {
+  var retake = in_studio(phones, lead_ms: 3500)
+  for ms in [500, 1500, 2500] {
+    retake = retake.with_sound(tone(as_samples(80), hz: 1000.0), at: as_samples(ms), below_db: 0.0)
+  }
+
+  retake
+}
+
+pub fn with_knock(recording: Recording, ms: Int, at_ms: Int, below_db: F64 = 5.0) -> Recording {
+  knock = dying_away(dulled(white_noise(as_samples(ms), seed: 3), above_hz: 1500.0))
+  recording.with_sound(knock, at: as_samples(at_ms), below_db: below_db)
 }

@@ -1,0 +1,25 @@
+// A shout neither hides a missing word nor costs a good retake.
+
+import /bench/voice { Phone, quiet_for, read_script, softened }
+import ./answers { aligned, is_fitted }
+import ./takes { at_48k, in_studio, on_set }
+
+// Its last word is the phones 16..20.
+fn after_a_shout() -> List<Phone> {
+  read_script("mora") + quiet_for(400) + softened(read_script("lunis Sori mesa"), below_db: 15.0)
+}
+
+test "a shout doesn't hide a missing last word" {
+  seed = each(7, 19)
+  expect aligned(
+    on_set(after_a_shout(), at_48k(seed)),
+    in_studio(after_a_shout()[..15], at_48k(seed)),
+  ) fails :sounds_different(spot)
+    and spot.start.original < 149_280
+    and spot.end.original > 127_200
+}
+
+test "a shout costs no good retake" {
+  seed = each(14, 20)
+  expect is_fitted(on_set(after_a_shout(), at_48k(seed)), in_studio(after_a_shout(), at_48k(seed)))
+}
