@@ -1,17 +1,15 @@
 import random
 import ./bench/judging { loosest, misses_ms, rigid, usual }
-import ./bench/staging {
-  LineEnd, Location, Stray, heard_at, joined_at, with_pause, with_strays, with_strays_in_pause,
-}
+import ./bench/staging { LineEnd, Location, heard_at, joined_at, with_pause }
 import ./bench/trials { Trial, drawn_takes }
 import ./bench/voice {
   Delivery, Phone, Recording, as_ms, as_samples, drawn_line, drawn_word, paced, quiet_for,
-  read_script, resonating, softened, speak, tone, usual_rate, white_noise,
+  read_script, softened, speak, usual_rate,
 }
-import ./tests/answers { aligned, refusal, worst_miss_ms }
+import ./tests/answers { aligned, blames_pause, overlaps, refusal, worst_miss_ms }
 import ./tests/takes {
-  Buzz, Session, before_the_hiss, cued, in_studio, line, lingering, on_set, paused_for, paused_line,
-  with_knock,
+  Buzz, Session, before_the_hiss, cued, in_studio, line, lingering, on_set, paused_line, staccato,
+  takes_where,
 }
 
 test "a take that starts early and lingers on the last word is fitted with a few markers" {
@@ -200,18 +198,6 @@ test "the limits apply to a pause inside the line" {
   expect refusal(on_set(line), retake) is some(:too_long(spot)) and is_at(spot, retake, 4, 5)
 }
 
-// Whether a refusal blames the timing of a pause that only one take has. The spot has to hold the
-// pause, give or take 40 ms, and at most 250 ms more on each side.
-fn blames_pause(why: Refusal?, which: Take, from_ms: Int, to_ms: Int) -> Bool {
-  spot = match (which, why) {
-    (:retake, some(:too_long(spot))) | (:original, some(:too_short(spot))) => spot
-    else => return false
-  }
-
-  (start, end) = ms_in(which, spot)
-  from_ms - 250 <= start <= from_ms + 40 and to_ms - 40 <= end <= to_ms + 250
-}
-
 test "a long pause that only the retake has makes it too long" {
   phones = read_script("mesalu Sori")
   why = refusal(on_set(phones), in_studio(with_pause(phones, 4, ms: 1200)))
@@ -305,19 +291,6 @@ test "a missing word is pointed to" {
     and spot.end.original <= word_end
 }
 
-// Where a spot starts and ends in one take at the usual rate, in milliseconds.
-fn ms_in(which: Take, spot: Spot) -> (Int, Int) {
-  match which {
-    :original => (as_ms(spot.start.original), as_ms(spot.end.original))
-    :retake => (as_ms(spot.start.retake), as_ms(spot.end.retake))
-  }
-}
-
-fn overlaps(spot: Spot, which: Take, from_ms: Int, to_ms: Int) -> Bool {
-  (start, end) = ms_in(which, spot)
-  start < to_ms and from_ms < end
-}
-
 test "a missing last word is refused, though it sounds much like the one before" {
   original = on_set(read_script("Sori mesa lun lumina"))
   expect refusal(original, in_studio(read_script("Sori mesa lun"))) is some(:sounds_different(spot))
@@ -328,15 +301,6 @@ test "an extra last word is refused, though it sounds much like the one before" 
   retake = in_studio(read_script("Sori mesa luni limona"))
   expect refusal(on_set(read_script("Sori mesa luni")), retake) is some(:sounds_different(spot))
     and overlaps(spot, :retake, 1750, 2440)
-}
-
-// Returns the original and the retake, where `which` has the `odd` phones and the other the
-// `plain`.
-fn takes_where(which: Take, odd: [Phone], plain: [Phone]) -> (Recording, Recording) {
-  match which {
-    :original => (on_set(odd), in_studio(plain))
-    :retake => (on_set(plain), in_studio(odd))
-  }
 }
 
 test "a word that only one take has, at either end, is refused and pointed to under any limits" {
@@ -371,33 +335,6 @@ test "a lingering word or a held vowel at either end is only a matter of timing"
     takes_where(which, joined_at(end, phones, slow, 90).0, joined_at(end, phones, word, 90).0)
   expect refusal(original, retake, loosest) is none
   expect refusal(original, retake) is not some(:sounds_different(_))
-}
-
-test "a breath, a knock or an echo at either end is no word" {
-  set_time_limit(120s)
-  (which, end) = (each(Take.all), each(LineEnd.all))
-  var rng = random.new(1000 * Int(which) + 100 * Int(end) + each(0..10))
-  phones = drawn_line(edit rng)
-  noise = [Phone { letter: 'h', ms: 500 }, Phone { letter: 'a', ms: 20 }][rng.below(2)]
-  pause_ms = rng.between(100, 600)
-
-  (original, retake) = takes_where(which, joined_at(end, phones, [noise], pause_ms).0, phones)
-  expect refusal(original, retake) is none
-
-  in_a_hall =
-    speak(phones, Delivery { seed: 1, tail_ms: 700 }).in_a_hall().with_noise(below_db: 45.0)
-  expect refusal(in_a_hall, in_studio(phones), loosest) is none
-}
-
-test "a click in the echo after the line is no word" {
-  set_time_limit(120s)
-  var rng = random.new(each(0..30))
-  phones = drawn_line(edit rng)
-  var original =
-    speak(phones, Delivery { seed: 1, tail_ms: 700 }).in_a_hall().with_noise(below_db: 35.0)
-  at = original.boundaries[phones.size] + as_samples(rng.between(150, 600))
-  for edit sample in original.samples[at..at + as_samples(20)] { sample += F32(0.2 * rng.normal()) }
-  expect refusal(original, in_studio(phones), loosest) is none
 }
 
 test "a word that only one take has in the middle of the line is refused under any limits" {
@@ -482,53 +419,6 @@ test "another line with the same rhythm is refused" {
   expect aligned(on_set(line), in_studio(read_script("masa Suli soSam"))) fails :sounds_different(_)
 }
 
-test "a breath or a click before the line isn't taken for a word" {
-  var retake = in_studio(read_script("hhh  ") + line)
-  for edit sample in retake.samples[..retake.boundaries[5]] { sample *= 0.5 }
-  retake.boundaries.remove_range(0, 5)
-  retake.samples[500] = 1.0
-  expect worst_miss_ms(on_set(line), retake) <= 20
-}
-
-test "cue beeps before the retake are no part of the line" {
-  expect worst_miss_ms(on_set(line), cued(paced(line, 10, 15, percent: 128))) <= sync_tolerance_ms
-}
-
-test "footsteps after the original are no part of the line" {
-  var original = speak(line, Delivery { seed: 1, lead_ms: 600, tail_ms: 2500 })
-  for ms in [2700, 3200, 3700, 4200] {
-    original =
-      original.with_sound(white_noise(as_samples(40), seed: ms), at: as_samples(ms), below_db: 0.0)
-  }
-
-  expect worst_miss_ms(original.with_noise(below_db: 30.0), lingering()) <= sync_tolerance_ms
-}
-
-test "a tap before the original is no part of the line" {
-  original = before_the_hiss(line)
-    .with_sound(white_noise(as_samples(80), seed: each(0..5)), at: as_samples(100), below_db: 6.0)
-  expect worst_miss_ms(original.with_noise(below_db: 30.0), lingering()) <= sync_tolerance_ms
-}
-
-test "the wait after a breath isn't held to the limits" {
-  breath = [Phone { letter: 'h', ms: 400 }]
-  original = before_the_hiss(joined_at(:start, line, breath, 100).0).after_breathing(below_db: 24.0)
-  retake = in_studio(joined_at(:start, paced(line, 10, 15, percent: 128), breath, 500).0)
-    .after_breathing(below_db: 24.0)
-  expect worst_miss_ms(original.with_noise(below_db: 30.0), retake) <= sync_tolerance_ms
-}
-
-test "nor is the wait after a sigh that both takes have" {
-  bare = Delivery { seed: 4, lead_ms: 0, tail_ms: 0 }
-  sigh = speak([Phone { letter: "oum"[each(0..3)], ms: 350 }], bare).samples
-  phones = read_script("Sorimesalunis")
-  original = speak(phones, Delivery { seed: 1, lead_ms: 1500 })
-    .with_sound(sigh, at: as_samples(950), below_db: 24.0)
-  retake = speak(phones, Delivery { seed: 2, pitch_hz: 215.0, lead_ms: 1500 })
-    .with_sound(sigh, at: as_samples(450), below_db: 24.0)
-  expect worst_miss_ms(original.with_noise(below_db: 30.0), retake) <= sync_tolerance_ms
-}
-
 fn after_a_short_word(pause_ms: Int) -> List<Phone> {
   joined_at(:start, read_script("mesa lunis"), [Phone { letter: 'o', ms: 100 }], pause_ms).0
 }
@@ -539,177 +429,10 @@ test "a short word that both takes have is part of the line" {
   expect worst_miss_ms(original, in_studio(after_a_short_word(480))) <= sync_tolerance_ms
 }
 
-// Vowels of these lengths, with 350 ms between them.
-fn staccato(vowels: Str, lengths: [Int]) -> List<Phone> {
-  List
-    .filled_by(vowels.size, i => List.filled(1, Phone { letter: vowels[i], ms: lengths[i] }))
-    .join([Phone { letter: ' ', ms: 350 }])
-}
-
 test "a line of short words is fitted, though one of them lasts a little longer in the retake" {
   lengths = each([135, 105, 105, 105], [105, 135, 105, 105])
   (original, retake) = (staccato("uieu", [105; 4]), staccato("uieu", lengths))
   expect worst_miss_ms(on_set(original), in_studio(retake)) <= sync_tolerance_ms
-}
-
-test "cue beeps aren't blamed for a missing word" {
-  expect refusal(on_set(line), cued(read_script("mesa lunis"))) is some(:sounds_different(spot))
-    and overlaps(spot, :original, 600, 1060)
-    and spot.start.retake >= as_samples(3250)
-}
-
-// What the original and the retake have beside the line.
-const stray_pairs: List<(Stray?, Stray?)> = [
-  (none, :beep),
-  (:beep, none),
-  (none, :footstep),
-  (:footstep, none),
-  (none, :grunt),
-  (:grunt, none),
-  (:footstep, :beep),
-  (:beep, :beep),
-  (none, :breath),
-  (:breath, none),
-  (:breath, :breath),
-  (none, :knock),
-  (:knock, none),
-  (:knock, :knock),
-  (none, :sigh),
-  (:sigh, none),
-  (:sigh, :sigh),
-]
-
-// Returns an original and a retake, with room for stray sounds around them.
-fn roomy_takes(
-  original: [Phone],
-  retake: [Phone],
-  strays: (Stray?, Stray?),
-  end: LineEnd,
-  edit rng: random.Rng,
-) -> (Recording, Recording) {
-  var set = speak(original, Delivery { seed: 1, lead_ms: 1500, tail_ms: 1500 })
-  var studio = speak(retake, Delivery { seed: 2, pitch_hz: 215.0, lead_ms: 1600, tail_ms: 1500 })
-  if strays.0 is some(kind) { set = with_strays(set, kind, end, edit rng) }
-  if strays.1 is some(kind) { studio = with_strays(studio, kind, end, edit rng) }
-  (set.with_noise(below_db: 30.0), studio)
-}
-
-test "stray sounds outside the line leave the fit as close as it was" {
-  set_time_limit(120s)
-  (pair, end) = (each(0..stray_pairs.size), each(LineEnd.all))
-  var rng = random.new(1000 * pair + 100 * Int(end) + each(0..6))
-  phones = drawn_line(edit rng)
-  retaken = paced(phones, 0, phones.size, percent: rng.between(90, 110))
-  (bare_original, bare_retake) = roomy_takes(phones, retaken, (none, none), end, edit rng)
-  (original, retake) = roomy_takes(phones, retaken, stray_pairs[pair], end, edit rng)
-
-  // The two may differ by a frame.
-  expect worst_miss_ms(original, retake)
-    <= min(worst_miss_ms(bare_original, bare_retake) + 13, sync_tolerance_ms)
-}
-
-test "stray sounds outside the line neither hide a missing word nor get its blame" {
-  set_time_limit(120s)
-  (pair, end, which) = (each(0..stray_pairs.size), each(LineEnd.all), each(Take.all))
-  var rng = random.new(1000 * pair + 100 * Int(end) + 10 * Int(which) + each(0..2))
-  phones = drawn_line(edit rng)
-  word = drawn_word(edit rng, syllables: 2)
-  (longer, at) = joined_at(end, phones, word, pause_ms: 90)
-  (first, second) = if which is :original { (longer, phones) } else { (phones, longer) }
-  (original, retake) = roomy_takes(first, second, stray_pairs[pair], end, edit rng)
-  odd = if which is :original { original } else { retake }
-  expect refusal(original, retake) is some(:sounds_different(spot))
-    and overlaps(spot, which, odd.start_ms(at), odd.start_ms(at + word.size))
-    and is_in_line(spot, :original, original)
-    and is_in_line(spot, :retake, retake)
-}
-
-// Whether a spot lies inside a take's line, give or take 50 ms.
-fn is_in_line(spot: Spot, which: Take, recording: Recording) -> Bool {
-  (start, end) = ms_in(which, spot)
-  recording.start_ms(0) - 50 <= start and end <= recording.start_ms(recording.phones.size) + 50
-}
-
-test "a short word that both takes have is lined up and held to the limits, among stray sounds" {
-  set_time_limit(120s)
-  (end, which) = (each(LineEnd.all), each(Take.all))
-  var rng = random.new(1000 * Int(which) + 100 * Int(end) + each(0..10))
-  phones = drawn_line(edit rng)
-  word = [Phone { letter: "aeiou"[rng.below(5)], ms: rng.between(70, 100) }]
-  strays: (Stray?, Stray?) = if rng.below(2) == 0 { (none, none) } else { (:footstep, :beep) }
-  pause_ms = rng.between(250, 400)
-
-  (plain, _) = joined_at(end, phones, word, pause_ms)
-  (slower, _) = joined_at(end, phones, paced(word, 0, 1, percent: 125), pause_ms * 120 / 100)
-  (original, retake) = roomy_takes(plain, slower, strays, end, edit rng)
-  expect worst_miss_ms(original, retake) <= sync_tolerance_ms
-
-  // The other take may pause too, or run straight on.
-  (other, _) = joined_at(end, phones, word, [0, pause_ms][rng.below(2)])
-  (paused, _) = joined_at(end, phones, word, 3 * pause_ms)
-  (first, second) = if which is :original { (paused, other) } else { (other, paused) }
-  (set, studio) = roomy_takes(first, second, strays, end, edit rng)
-  odd = if which is :original { set } else { studio }
-  at = if end is :start { 1 } else { phones.size }
-  expect blames_pause(refusal(set, studio), which, odd.start_ms(at), odd.start_ms(at + 1))
-}
-
-fn with_breath(recording: Recording, at_ms: Int) -> Recording {
-  breath = speak([Phone { letter: 'h', ms: 350 }], Delivery { seed: 3, lead_ms: 0, tail_ms: 0 })
-  recording.with_sound(breath.samples, at: as_samples(at_ms), below_db: 24.0)
-}
-
-// The paused line on set, before its hiss is added. The pause runs from 1.610 to 2.610 s.
-fn dry_paused_line() -> Recording { before_the_hiss(paused_for(1000)) }
-
-test "a breath in both takes' pause costs no good retake" {
-  original = with_breath(dry_paused_line(), at_ms: 1710).with_noise(below_db: 30.0)
-  retake = with_breath(in_studio(paused_for(1000)), at_ms: 1610)
-  expect worst_miss_ms(original, retake) <= sync_tolerance_ms
-}
-
-test "a footstep in a pause is no word" {
-  original = dry_paused_line()
-    .with_sound(white_noise(as_samples(100), seed: 3), at: as_samples(2010), below_db: 0.0)
-    .with_noise(below_db: 30.0)
-  expect worst_miss_ms(original, in_studio(paused_for(1000))) <= sync_tolerance_ms
-}
-
-test "a pause with a breath in it is held to the limits as a whole" {
-  original = with_breath(dry_paused_line(), at_ms: 1710).with_noise(below_db: 30.0)
-  retake = with_breath(in_studio(paused_for(2000)), at_ms: 1210)
-  expect blames_pause(refusal(original, retake), :retake, 1110, 3110)
-}
-
-// Adds a breath through an open mouth, which sounds like a whispered vowel.
-fn with_open_breath(recording: Recording, seed: Int, at_ms: Int) -> Recording {
-  breath = resonating(white_noise(as_samples(350), seed), [500.0, 1500.0, 2500.0])
-  recording.with_sound(breath, at: as_samples(at_ms), below_db: 24.0)
-}
-
-test "a breath through an open mouth in both takes' pause costs no good retake" {
-  original = with_open_breath(dry_paused_line(), seed: 3, at_ms: 1710).with_noise(below_db: 30.0)
-  retake = with_open_breath(in_studio(paused_for(1000)), seed: 4, at_ms: 1610)
-  expect worst_miss_ms(original, retake) <= sync_tolerance_ms
-}
-
-test "a breath through an open mouth in the retake's pause is no word" {
-  phones = paused_for(1000)
-  retake = with_open_breath(in_studio(phones), seed: 4, at_ms: 1410)
-  expect worst_miss_ms(on_set(phones), retake) <= sync_tolerance_ms
-}
-
-test "a sigh that's as soft as a breath is no word" {
-  phones = paused_for(1000)
-  sigh = speak([Phone { letter: 'o', ms: 350 }], Delivery { seed: 4, lead_ms: 0, tail_ms: 0 })
-  retake = in_studio(phones).with_sound(sigh.samples, at: as_samples(1410), below_db: 24.0)
-  expect worst_miss_ms(on_set(phones), retake) <= sync_tolerance_ms
-}
-
-test "a breath through an open mouth doesn't cut the worst spot short" {
-  original = with_open_breath(dry_paused_line(), seed: 3, at_ms: 1710).with_noise(below_db: 30.0)
-  retake = with_open_breath(in_studio(paused_for(2000)), seed: 4, at_ms: 1210)
-  expect blames_pause(refusal(original, retake), :retake, 1110, 3110)
 }
 
 // The paused line, with a short word that comes `ms` into its pause.
@@ -748,157 +471,6 @@ test "a short word that's 12 dB softer in one take is lined up and held to the l
   (set, studio) =
     takes_where(which, soft, line[..at] + quiet_for(800) + word + quiet_for(800) + line[at..])
   expect aligned(set, studio) fails :too_long(_) | :too_short(_)
-}
-
-test "stray sounds in a pause change neither the fit nor the worst spot" {
-  set_time_limit(120s)
-  pair = each(0..stray_pairs.size)
-  var rng = random.new(100 * pair + each(0..3))
-  (head, tail) = (drawn_line(edit rng), drawn_word(edit rng, syllables: 2))
-  (word, ms) = (drawn_word(edit rng, syllables: 2), rng.between(600, 1200))
-  for (pause_ms, added) in [(ms, List<Phone>()), (2 * ms, List<Phone>()), (ms, word)] {
-    var original = on_set(head + quiet_for(ms) + tail)
-    var retake = in_studio(head + quiet_for(pause_ms) + added + tail)
-    if stray_pairs[pair].0 is some(kind) {
-      original = with_strays_in_pause(original, kind, head.size, edit rng)
-    }
-
-    if stray_pairs[pair].1 is some(kind) {
-      retake = with_strays_in_pause(retake, kind, head.size, edit rng)
-    }
-
-    (from_ms, to_ms) = (retake.start_ms(head.size), retake.start_ms(head.size + 1))
-    if not added.is_empty() {
-      // The tail may be taken for the added word, if they sound alike.
-      expect refusal(original, retake) is some(:sounds_different(spot))
-        and ms_in(:retake, spot).0 >= to_ms - 50
-    } else if pause_ms == ms {
-      expect worst_miss_ms(original, retake) <= sync_tolerance_ms
-    } else {
-      expect blames_pause(refusal(original, retake), :retake, from_ms, to_ms)
-    }
-  }
-}
-
-test "a breath in a pause of a line of short words changes nothing" {
-  set_time_limit(120s)
-  var rng = random.new(each(0..16))
-  words = List.filled_by(2, _ => Phone { letter: "aeiou"[rng.below(5)], ms: 100 })
-  phones = with_pause(words, 1, ms: rng.between(800, 1500))
-  original = with_strays_in_pause(on_set(phones), :breath, 1, edit rng)
-  expect worst_miss_ms(original, with_strays_in_pause(in_studio(phones), :breath, 1, edit rng))
-    <= sync_tolerance_ms
-}
-
-test "a sound in a pause changes nothing, though it's 40 dB louder than the line" {
-  grunt = speak([Phone { letter: 'e', ms: 90 }], Delivery { seed: 3, lead_ms: 0, tail_ms: 0 })
-  sound =
-    each(white_noise(as_samples(80), seed: 3), tone(as_samples(80), hz: 1000.0), grunt.samples)
-  phones = paused_for(1000)
-  (original, retake) = (on_set(phones), in_studio(phones))
-  expect worst_miss_ms(original.with_sound(sound, at: as_samples(2000), below_db: -40.0), retake)
-    <= sync_tolerance_ms
-  expect worst_miss_ms(original, retake.with_sound(sound, at: as_samples(1500), below_db: -40.0))
-    <= sync_tolerance_ms
-}
-
-test "beeps and a clap change nothing at any sample rate or gain" {
-  (rate, gain) = (each(8000, 44_100, 48_000), F32(each(1e-12, 32_768.0)))
-  original = before_the_hiss(line, Session { rate })
-    .with_sound(white_noise(rate / 50, seed: 1), at: rate / 10, below_db: -20.0)
-    .with_noise(below_db: 30.0)
-  var retake = speak(paced(line, 10, 15, percent: 128), Delivery { seed: 2, rate, lead_ms: 9000 })
-  for i in 0..30 {
-    beep = tone(rate / 10, hz: 1000.0, rate: rate)
-    retake = retake.with_sound(beep, at: i * rate * 3 / 10, below_db: 0.0)
-  }
-
-  expect worst_miss_ms(original, retake.amplified(gain)) <= 20
-}
-
-// The phones on set, after 80 ms of noise that's `above_db` louder than they are.
-fn after_a_clap(phones: [Phone], above_db: F64) -> Recording {
-  speak(phones, Delivery { seed: 1, lead_ms: 1500 })
-    .with_sound(white_noise(as_samples(80), seed: 3), at: as_samples(500), below_db: -above_db)
-    .with_noise(below_db: 30.0)
-}
-
-test "a clapperboard is no part of the line" {
-  word = read_script("tumanu")
-  expect worst_miss_ms(after_a_clap(word, above_db: 30.0), in_studio(word)) <= sync_tolerance_ms
-  expect worst_miss_ms(after_a_clap(line, above_db: 20.0), in_studio(line)) <= sync_tolerance_ms
-}
-
-test "claps in either take or both change neither the fit nor the refusal, however short the line" {
-  set_time_limit(120s)
-  (has_set, has_studio) = each((true, false), (false, true), (true, true))
-  var rng = random.new(each(0..12))
-  words = [drawn_line(edit rng), staccato("oia", [100; 3]), staccato("e", [100])][rng.below(3)]
-  (end, above_db) = (LineEnd.all[rng.below(2)], F64(rng.between(20, 40)))
-  (longer, at) = joined_at(end, words, drawn_word(edit rng, syllables: 2), pause_ms: 300)
-  for retaken in [words, longer] {
-    var (original, retake) = roomy_takes(words, retaken, (none, none), end, edit rng)
-    if has_set { original = clapped(original, end, above_db, edit rng) }
-    if has_studio { retake = clapped(retake, end, above_db, edit rng) }
-    if retaken == words {
-      expect worst_miss_ms(original, retake) <= sync_tolerance_ms
-    } else {
-      expect refusal(original, retake) is some(:sounds_different(spot))
-        and overlaps(spot, :retake, retake.start_ms(at), retake.start_ms(at + 4))
-    }
-  }
-}
-
-fn clapped(recording: Recording, end: LineEnd, above_db: F64, edit rng: random.Rng) -> Recording {
-  clap = white_noise(as_samples(rng.between(60, 100)), seed: rng.below(1000))
-  quiet = as_samples(rng.between(200, 1200))
-  at = match end {
-    :start => recording.boundaries[0] - quiet - clap.size
-    :end => recording.boundaries[recording.phones.size] + quiet
-  }
-
-  recording.with_sound(clap, at, below_db: -above_db)
-}
-
-test "a door before the line is no word, though it takes half a second to die away" {
-  early = speak(line, Delivery { seed: 1, lead_ms: 1500 })
-  original = with_knock(early, ms: 500, at_ms: 500, below_db: each(5.0, -20.0))
-  expect worst_miss_ms(original.with_noise(below_db: 30.0), in_studio(line)) <= sync_tolerance_ms
-}
-
-test "nor is a door before the retake's line" {
-  early = in_studio(line, lead_ms: 1500)
-  expect worst_miss_ms(on_set(line), with_knock(early, ms: 500, at_ms: 500)) <= sync_tolerance_ms
-}
-
-test "a knock after the line isn't held to the limits" {
-  with_tail = speak(line, Delivery { seed: 1, lead_ms: 600, tail_ms: 1500 })
-  original = with_knock(with_tail, ms: 250, at_ms: 2800).with_noise(below_db: 30.0)
-  expect worst_miss_ms(original, in_studio(line)) <= sync_tolerance_ms
-}
-
-test "a knock in a pause is no word" {
-  original = with_knock(dry_paused_line(), ms: 300, at_ms: 1860).with_noise(below_db: 30.0)
-  expect worst_miss_ms(original, in_studio(paused_for(1000))) <= sync_tolerance_ms
-}
-
-test "a door doesn't hide a missing word" {
-  cut_short = speak(line[..9], Delivery { seed: 2, pitch_hz: 215.0, lead_ms: 100, tail_ms: 1500 })
-  expect refusal(on_set(line), with_knock(cut_short, ms: 500, at_ms: 1360))
-      is some(:sounds_different(spot))
-    and overlaps(spot, :original, 1700, 2250)
-}
-
-test "a short word that starts with a burst is no knock" {
-  word = read_script("ta")
-  expect refusal(on_set(line + quiet_for(300) + word), in_studio(line))
-      is some(:sounds_different(spot))
-    and overlaps(spot, :original, 2550, 2780)
-
-  original = on_set(paused_line(quiet_for(250) + word + quiet_for(650)))
-  retake = in_studio(paused_line(quiet_for(250) + softened(word, below_db: 12.0) + quiet_for(650)))
-  expect misses_ms(aligned(original, retake), original, retake)
-    .all(miss => miss <= sync_tolerance_ms)
 }
 
 test "a line that's just one short word is fitted, even after cue beeps" {

@@ -2,8 +2,8 @@
 
 import /bench/judging { Takes, roomy, usual }
 import /bench/staging { heard_at }
-import /bench/voice { Recording }
-import /retake { Fit, Limits, Marker, PausedRefusal, Refusal, align, align_with_pauses }
+import /bench/voice { Recording, as_ms }
+import /retake { Fit, Limits, Marker, PausedRefusal, Refusal, Spot, Take, align, align_with_pauses }
 
 pub fn aligned(original: Recording, retake: Recording, limits: Limits = usual) -> List<Marker> {
   align(original.samples, retake.samples, original.rate, limits)
@@ -46,4 +46,29 @@ pub fn are_in_sync(markers: [Marker], original: Recording, retake: Recording) ->
 
 pub fn is_fitted(original: Recording, retake: Recording, limits: Limits = usual) -> Bool {
   are_in_sync(aligned(original, retake, limits), original, retake)
+}
+
+// Whether a refusal blames the timing of a pause that only one take has. The spot has to hold the
+// pause, give or take 40 ms, and at most 250 ms more on each side.
+pub fn blames_pause(why: Refusal?, which: Take, from_ms: Int, to_ms: Int) -> Bool {
+  spot = match (which, why) {
+    (:retake, some(:too_long(spot))) | (:original, some(:too_short(spot))) => spot
+    else => return false
+  }
+
+  (start, end) = ms_in(which, spot)
+  from_ms - 250 <= start <= from_ms + 40 and to_ms - 40 <= end <= to_ms + 250
+}
+
+// Where a spot starts and ends in one take at the usual rate, in milliseconds.
+pub fn ms_in(which: Take, spot: Spot) -> (Int, Int) {
+  match which {
+    :original => (as_ms(spot.start.original), as_ms(spot.end.original))
+    :retake => (as_ms(spot.start.retake), as_ms(spot.end.retake))
+  }
+}
+
+pub fn overlaps(spot: Spot, which: Take, from_ms: Int, to_ms: Int) -> Bool {
+  (start, end) = ms_in(which, spot)
+  start < to_ms and from_ms < end
 }
