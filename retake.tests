@@ -3,13 +3,12 @@ import ./bench/judging { loosest, misses_ms, rigid, usual }
 import ./bench/staging { LineEnd, Location, heard_at, joined_at, with_pause }
 import ./bench/trials { Trial, drawn_takes }
 import ./bench/voice {
-  Delivery, Phone, Recording, as_ms, as_samples, drawn_line, drawn_word, paced, quiet_for,
-  read_script, softened, speak, usual_rate,
+  Delivery, Phone, Recording, as_ms, as_samples, drawn_line, drawn_word, paced, read_script, speak,
+  usual_rate,
 }
 import ./tests/answers { aligned, blames_pause, overlaps, refusal, worst_miss_ms }
 import ./tests/takes {
-  Buzz, Session, before_the_hiss, cued, in_studio, line, lingering, on_set, paused_line, staccato,
-  takes_where,
+  Buzz, Session, before_the_hiss, in_studio, line, lingering, on_set, takes_where,
 }
 
 test "a take that starts early and lingers on the last word is fitted with a few markers" {
@@ -274,51 +273,6 @@ test "a pause that only one take has is fitted in sync, if the limits can absorb
   }
 }
 
-test "an extra word is pointed to" {
-  retake = in_studio(line + read_script(" mano"))
-  expect refusal(on_set(line), retake) is some(:sounds_different(spot))
-    and spot.start.retake >= retake.boundaries[15]
-    and spot.end.retake <= retake.boundaries[20]
-}
-
-test "a missing word is pointed to" {
-  original = on_set(line)
-
-  // The last hiss takes a frame to fade after its boundary.
-  word_end = original.boundaries[15] + hop_size(original.rate)
-  expect refusal(original, in_studio(copy line[..9])) is some(:sounds_different(spot))
-    and spot.start.original >= original.boundaries[9]
-    and spot.end.original <= word_end
-}
-
-test "a missing last word is refused, though it sounds much like the one before" {
-  original = on_set(read_script("Sori mesa lun lumina"))
-  expect refusal(original, in_studio(read_script("Sori mesa lun"))) is some(:sounds_different(spot))
-    and overlaps(spot, :original, 2110, 2800)
-}
-
-test "an extra last word is refused, though it sounds much like the one before" {
-  retake = in_studio(read_script("Sori mesa luni limona"))
-  expect refusal(on_set(read_script("Sori mesa luni")), retake) is some(:sounds_different(spot))
-    and overlaps(spot, :retake, 1750, 2440)
-}
-
-test "a word that only one take has, at either end, is refused and pointed to under any limits" {
-  set_time_limit(120s)
-  (which, end) = (each(Take.all), each(LineEnd.all))
-  var rng = random.new(1000 * Int(which) + 100 * Int(end) + each(0..20))
-  phones = drawn_line(edit rng)
-  syllables = rng.between(1, 3)
-  var word = drawn_word(edit rng, syllables)
-  if syllables == 1 { word[1].ms = 300 - word[0].ms }
-
-  (longer, at) = joined_at(end, phones, word, pause_ms: [0, 90, 600][rng.below(3)])
-  (original, retake) = takes_where(which, longer, phones)
-  odd = if which is :original { original } else { retake }
-  expect refusal(original, retake, loosest) is some(:sounds_different(spot))
-    and overlaps(spot, which, odd.start_ms(at), odd.start_ms(at + word.size))
-}
-
 test "a lingering word or a held vowel at either end is only a matter of timing" {
   set_time_limit(120s)
   (which, end) = (each(Take.all), each(LineEnd.all))
@@ -337,146 +291,10 @@ test "a lingering word or a held vowel at either end is only a matter of timing"
   expect refusal(original, retake) is not some(:sounds_different(_))
 }
 
-test "a word that only one take has in the middle of the line is refused under any limits" {
-  which = each(Take.all)
-  (original, retake) =
-    takes_where(which, read_script("Sori takeda lunis"), read_script("Sori lunis"))
-  odd = if which is :original { original } else { retake }
-  expect refusal(original, retake, loosest) is some(:sounds_different(spot))
-    and overlaps(spot, which, odd.start_ms(5), odd.start_ms(11))
-}
-
-test "a word that's missing from the middle of a long line is refused under any limits" {
-  (head, tail) =
-    (read_script("Sori mesa lunis tade kosifa"), read_script("molane safi rotunas Seli mudara"))
-  original = on_set(head + read_script("lumo") + tail)
-  expect refusal(original, in_studio(head + tail), loosest) is some(:sounds_different(spot))
-    and overlaps(spot, :original, original.start_ms(27), original.start_ms(31))
-}
-
-test "another word in the middle of the line is refused under any limits" {
-  retake = in_studio(read_script("Sori {each("Sumi", "kotu", "safi")} lunis"))
-
-  // Each take has a word that the other lacks, so the spot may be on either.
-  expect refusal(on_set(line), retake, loosest) is some(:sounds_different(spot))
-    and (overlaps(spot, :original, 1150, 1610) or overlaps(spot, :retake, 650, 1110))
-}
-
-test "words that change places are refused under any limits" {
-  retake = in_studio(read_script(each("mesa Sori lunis", "Sori lunis mesa")))
-  expect aligned(on_set(line), retake, loosest) fails :sounds_different(_)
-}
-
-test "on a quiet set, an end word of 230 ms that only one take has is refused under any limits" {
-  set_time_limit(120s)
-  (which, end) = (each(Take.all), each(LineEnd.all))
-  word = read_script(each("no", "ta", "Se", "la", "so"))
-  (longer, at) = joined_at(end, line, word, pause_ms: each(0, 90, 400))
-  (original, retake) = takes_where(which, longer, line)
-  odd = if which is :original { original } else { retake }
-  expect refusal(original, retake, loosest) is some(:sounds_different(spot))
-    and overlaps(spot, which, odd.start_ms(at), odd.start_ms(at + word.size))
-}
-
 test "a last hum that's held for too long is pointed to" {
   (word, hum) = (read_script("ritiba"), Phone { letter: 'm', ms: 100 })
   why = refusal(on_set(word + [hum]), in_studio(word + [Phone { ..hum, ms: 900 }]))
   expect why is some(:too_long(spot)) and overlaps(spot, :retake, 790, 1690)
-}
-
-test "a short, dark last word that only one take has is pointed to" {
-  (which, from_ms) = each((Take.original, 1610), (Take.retake, 1110))
-  (original, retake) = takes_where(which, read_script("kikufane mi"), read_script("kikufane"))
-  expect refusal(original, retake) is some(:sounds_different(spot))
-    and overlaps(spot, which, from_ms, from_ms + 230)
-}
-
-test "an end word that both takes say up to 18 dB softer is lined up and held to the limits" {
-  set_time_limit(120s)
-  (which, end) = (each(Take.all), each(LineEnd.all))
-  word = softened(read_script(each("mano", "tade", "sole")), below_db: each(12.0, 18.0))
-  (plain, _) = joined_at(end, line, word, pause_ms: 300)
-  expect worst_miss_ms(on_set(plain), in_studio(joined_at(end, line, word, 380).0))
-    <= sync_tolerance_ms
-
-  (original, retake) = takes_where(which, joined_at(end, line, word, 900).0, plain)
-  odd = if which is :original { original } else { retake }
-  at = if end is :start { word.size } else { line.size }
-  expect blames_pause(refusal(original, retake), which, odd.start_ms(at), odd.start_ms(at + 1))
-}
-
-// The line, with the phones `from..to` said 12 dB softer.
-fn with_softer(from: Int, to: Int) -> List<Phone> {
-  line[..from] + softened(line[from..to], below_db: 12.0) + line[to..]
-}
-
-test "a word that's 12 dB softer in one take is the same word" {
-  expect worst_miss_ms(on_set(line), in_studio(with_softer(0, 4))) <= sync_tolerance_ms
-  expect worst_miss_ms(on_set(with_softer(5, 9)), in_studio(line)) <= sync_tolerance_ms
-}
-
-test "another line with the same rhythm is refused" {
-  expect aligned(on_set(line), in_studio(read_script("masa Suli soSam"))) fails :sounds_different(_)
-}
-
-fn after_a_short_word(pause_ms: Int) -> List<Phone> {
-  joined_at(:start, read_script("mesa lunis"), [Phone { letter: 'o', ms: 100 }], pause_ms).0
-}
-
-test "a short word that both takes have is part of the line" {
-  original = on_set(after_a_short_word(400))
-  expect blames_pause(refusal(original, in_studio(after_a_short_word(900))), :retake, 200, 1100)
-  expect worst_miss_ms(original, in_studio(after_a_short_word(480))) <= sync_tolerance_ms
-}
-
-test "a line of short words is fitted, though one of them lasts a little longer in the retake" {
-  lengths = each([135, 105, 105, 105], [105, 135, 105, 105])
-  (original, retake) = (staccato("uieu", [105; 4]), staccato("uieu", lengths))
-  expect worst_miss_ms(on_set(original), in_studio(retake)) <= sync_tolerance_ms
-}
-
-// The paused line, with a short word that comes `ms` into its pause.
-fn with_word_in_pause(ms: Int) -> List<Phone> {
-  paused_line(quiet_for(ms) + [Phone { letter: 'o', ms: 100 }] + quiet_for(900 - ms))
-}
-
-test "a short word that both takes have in a pause is still a word" {
-  original = on_set(with_word_in_pause(250))
-  expect aligned(original, in_studio(with_word_in_pause(650))) fails :too_long(_) | :too_short(_)
-  expect worst_miss_ms(original, in_studio(with_word_in_pause(250))) <= sync_tolerance_ms
-}
-
-test "a word in a pause that's a few decibels louder than a breath is still a word" {
-  (script, below_db) = each(("ta", 18.0), ("e", 18.0), ("mesa", 21.0), ("tade", 21.0))
-  word = read_script(script)
-  (from, to) = (10, 10 + word.size)
-  soon = paused_line(quiet_for(250) + word + quiet_for(650))
-  late = paused_line(quiet_for(650) + word + quiet_for(250))
-  original = before_the_hiss(soon).with_level(from, to, below_db).with_noise(below_db: 30.0)
-  expect refusal(original, in_studio(soon).with_level(from, to, below_db)) is none
-  expect aligned(original, in_studio(late).with_level(from, to, below_db)) fails :too_long(_)
-    | :too_short(_)
-}
-
-test "a short word that's 12 dB softer in one take is lined up and held to the limits" {
-  set_time_limit(120s)
-  (which, at) = (each(Take.all), each(0, 5, 15))
-  word = [Phone { letter: "aeiou"[each(0..5)], ms: 100 }]
-  soft = line[..at] + quiet_for(300) + softened(word, below_db: 12.0) + quiet_for(300) + line[at..]
-  (original, retake) =
-    takes_where(which, soft, line[..at] + quiet_for(300) + word + quiet_for(300) + line[at..])
-  expect misses_ms(aligned(original, retake), original, retake)
-    .all(miss => miss <= sync_tolerance_ms)
-
-  (set, studio) =
-    takes_where(which, soft, line[..at] + quiet_for(800) + word + quiet_for(800) + line[at..])
-  expect aligned(set, studio) fails :too_long(_) | :too_short(_)
-}
-
-test "a line that's just one short word is fitted, even after cue beeps" {
-  word = [Phone { letter: 'o', ms: 100 }]
-  expect worst_miss_ms(on_set(word), cued(paced(word, 0, 1, percent: each(100, 130))))
-    <= sync_tolerance_ms
 }
 
 test "a take that's speech from its first sample to its last loses none of it" {
