@@ -72,3 +72,10 @@ pub fn overlaps(spot: Spot, which: Take, from_ms: Int, to_ms: Int) -> Bool {
   (start, end) = ms_in(which, spot)
   start < to_ms and from_ms < end
 }
+
+// Whether a spot is the retake's phones `from..to`, to within `slack_ms` at each end.
+pub fn is_at(spot: Spot, retake: Recording, from: Int, to: Int, slack_ms: Int = 40) -> Bool {
+  slack = slack_ms * retake.rate / 1000
+  (spot.start.retake - retake.boundaries[from]).abs() <= slack
+    and (spot.end.retake - retake.boundaries[to]).abs() <= slack
+}

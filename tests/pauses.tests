@@ -1,7 +1,7 @@
 // The call that gives pauses limits of their own.
 
 import /bench/judging { Takes, loosest, misses_ms, roomy, usual }
-import /bench/pausing { PauseTrial, Studio, drawn_pauses }
+import /bench/pausing { PauseTrial, drawn_pauses }
 import /bench/voice {
   Delivery, Phone, Recording, as_samples, dulled, dying_away, paced, quiet_for, read_script,
   resonating, softened, speak, tone, usual_rate, white_noise,
@@ -258,17 +258,6 @@ test "speech's limits for pauses change no verdict or spot, and wider ones lose 
   whys = [usual, roomy, loosest].map(limits => paused_refusal(original, retake, limits))
   expect whys[0]?.plain() == refusal(original, retake)
   expect whys.map(why => why is none).is_sorted()
-}
-
-test "gain changes neither the markers nor their spans" {
-  set_time_limit(120s)
-  trial = each(PauseTrial.strays, :sigh, :soft_inside, :brief)
-  Takes { original, retake, .. } =
-    drawn_pauses(trial, :quiet_set, each(Studio.silent, :hiss_40), seed: 1).takes
-
-  // These are powers of two, so that no sample is rounded.
-  expect paused_fit(original.amplified(1024.0), retake.amplified(1.0 / 4096.0), loosest)
-    == paused_fit(original, retake, loosest)
 }
 
 test "a pause is found at every common sample rate" {

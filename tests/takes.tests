@@ -99,3 +99,5 @@ pub fn roomy_takes(
 
 // The paused line on set, before its hiss is added. The pause runs from 1.610 to 2.610 s.
 pub fn dry_paused_line() -> Recording { before_the_hiss(paused_for(1000)) }
+
+pub type Handles = dither | softer_noise | fades | fades_up_to_the_line | cut_close
