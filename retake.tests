@@ -1,3 +1,5 @@
+// The kinds of refusal and their order. Each other subject has a file in tests/.
+
 import ./bench/judging { usual }
 import ./bench/voice { as_samples, paced, usual_rate }
 import ./tests/answers { aligned }

@@ -1,6 +1,6 @@
 // Calls the library on two recordings, and reads its answers for the tests.
 
-import /bench/judging { Takes, roomy, usual }
+import /bench/judging { Takes, misses_ms, roomy, usual }
 import /bench/staging { heard_at }
 import /bench/voice { Recording, as_ms }
 import /retake { Fit, Limits, Marker, PausedRefusal, Refusal, Spot, Take, align, align_with_pauses }
@@ -78,4 +78,25 @@ pub fn is_at(spot: Spot, retake: Recording, from: Int, to: Int, slack_ms: Int = 
   slack = slack_ms * retake.rate / 1000
   (spot.start.retake - retake.boundaries[from]).abs() <= slack
     and (spot.end.retake - retake.boundaries[to]).abs() <= slack
+}
+
+// Expects the takes to be fitted in sync, and returns the retake's pause spans in milliseconds.
+pub fn pauses_ms(
+  original: Recording,
+  retake: Recording,
+  pause_limits: Limits = roomy,
+) -> List<(Int, Int)> {
+  Fit { markers, spans } = paused_fit(original, retake, pause_limits)
+  expect misses_ms(markers, original, retake).all(miss => miss <= 40)
+
+  var pauses = List<(Int, Int)>()
+  for i, kind in spans {
+    if kind is :pause {
+      pauses.push(
+        (markers[i].retake * 1000 / retake.rate, markers[i + 1].retake * 1000 / retake.rate)
+      )
+    }
+  }
+
+  pauses
 }
