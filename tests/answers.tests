@@ -100,3 +100,8 @@ pub fn pauses_ms(
 
   pauses
 }
+
+// Each marker as its sample of the retake, and then of the original.
+pub fn pairs_of(markers: [Marker]) -> List<(Int, Int)> {
+  markers.map(marker => (Int(marker.retake), Int(marker.original)))
+}

@@ -4,7 +4,7 @@ import /bench/judging { Takes, loosest }
 import /bench/pausing { PauseTrial, Studio, drawn_pauses }
 import /bench/staging { Location }
 import /bench/trials { Trial, drawn_takes }
-import ./answers { aligned, paused_fit, refusal, worst_miss_ms }
+import ./answers { aligned, pairs_of, paused_fit, refusal, worst_miss_ms }
 import ./takes { line, lingering, on_set }
 
 test "a quieter or louder take gets the same markers" {
@@ -45,4 +45,12 @@ test "gain changes neither the markers nor their spans" {
   // These are powers of two, so that no sample is rounded.
   expect paused_fit(original.amplified(1024.0), retake.amplified(1.0 / 4096.0), loosest)
     == paused_fit(original, retake, loosest)
+}
+
+test "a retake gets the same markers if its samples are negated, or have an offset" {
+  (sign, offset) = each((1.0, 0.0), (-1.0, 0.0), (1.0, 0.25))
+  var retake = lingering()
+  for edit sample in retake.samples { sample = F32(sign) * sample + F32(offset) }
+  expect pairs_of(aligned(on_set(line), retake))
+    == [(1800, 9800), (19_200, 27_200), (30_400, 36_000)]
 }

@@ -7,7 +7,7 @@ import /bench/voice {
 }
 import /retake { Limits, sync_tolerance_ms }
 import ./answers { aligned, worst_miss_ms }
-import ./takes { Handles, Session, before_the_hiss, in_studio, line, lingering, on_set }
+import ./takes { Session, before_the_hiss, in_studio, line, lingering, on_set }
 
 test "a take that starts early and lingers on the last word is fitted with a few markers" {
   expect worst_miss_ms(on_set(line), lingering()) <= 20
@@ -95,6 +95,8 @@ test "a noisy original that fades in and out is fitted" {
   bare = speak(line, Delivery { seed: 1, lead_ms: 1000, tail_ms: 1000 }).with_noise(below_db: 20.0)
   expect worst_miss_ms(bare.faded(500, power: 2), lingering()) <= sync_tolerance_ms
 }
+
+type Handles = dither | softer_noise | fades | fades_up_to_the_line | cut_close
 
 // Returns a noisy take of the phones, and the same take with quieter stretches around its line.
 fn with_and_without(

@@ -1,12 +1,12 @@
 // Which takes have no speech, and which only seem to have none.
 
 import random
-import /bench/judging { usual }
+import /bench/judging { roomy, usual }
 import /bench/staging { room_tone }
 import /bench/voice {
-  Delivery, Phone, Recording, as_samples, dulled, speak, usual_rate, white_noise,
+  Delivery, Phone, Recording, as_samples, dulled, speak, tone, usual_rate, white_noise,
 }
-import /retake { align }
+import /retake { align, align_ms, align_with_pauses, align_with_pauses_ms }
 import ./answers { aligned, is_fitted }
 import ./takes { Session, at_48k, cued, in_studio, line, lingering, on_set, paused_for, with_knock }
 
@@ -83,4 +83,14 @@ test "a take that has a line is speech, though a long noise before or after it i
   samples = each(roar + spoken.samples, spoken.samples + roar)
   original = Recording { samples, rate: 48_000, phones: [], boundaries: [] }.padded(600, 600)
   expect aligned(original, original).size >= 2
+}
+
+test "all four calls find no speech in a retake that's only a long tone" {
+  hum = tone(as_samples(3000), hz: 220.0)
+  original = on_set(line).samples
+  retake = List.filled(as_samples(100), F32(0)) + hum + List.filled(as_samples(500), F32(0))
+  expect align(original, retake, usual_rate, usual) fails :no_speech(:retake)
+  expect align_ms(original, retake, usual_rate, usual) fails :no_speech(:retake)
+  expect align_with_pauses(original, retake, usual_rate, usual, roomy) fails :no_speech(:retake)
+  expect align_with_pauses_ms(original, retake, usual_rate, usual, roomy) fails :no_speech(:retake)
 }

@@ -4,8 +4,8 @@ import random
 import /bench/staging { LineEnd, Location, joined_at, on_location, with_pause }
 import /bench/voice { Delivery, drawn_line, drawn_word, read_script, speak, white_noise }
 import /retake { Take, sync_tolerance_ms }
-import ./answers { is_fitted, refusal, worst_miss_ms }
-import ./takes { before_the_hiss, in_studio, line, lingering, paused_for }
+import ./answers { aligned, is_fitted, pairs_of, refusal, worst_miss_ms }
+import ./takes { before_the_hiss, in_studio, line, lingering, on_set, paused_for }
 
 test "a dull, echoing and noisy original is still followed" {
   original = speak(line, Delivery { seed: 1 }).in_a_room().with_noise(below_db: 15.0)
@@ -86,4 +86,12 @@ test "a hiss that starts or stops partway through the original costs no good ret
   (start, end) = each((24_000, faint.samples.size), (0, 40_000))
   original = faint.with_sound(white_noise(end - start, seed: 1), at: start, below_db: 30.0)
   expect is_fitted(original, in_studio(phones))
+}
+
+test "nor does one that starts or stops partway through the retake" {
+  phones = paused_for(500)
+  faint = in_studio(phones).with_noise(below_db: 60.0)
+  (start, end) = each((16_000, faint.samples.size), (0, 32_000))
+  retake = faint.with_sound(white_noise(end - start, seed: 1), at: start, below_db: 30.0)
+  expect pairs_of(aligned(on_set(phones), retake)) == [(1800, 9800), (43_600, 51_600)]
 }

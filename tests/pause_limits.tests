@@ -4,7 +4,7 @@ import /bench/judging { Takes, loosest, roomy, usual }
 import /bench/pausing { PauseTrial, drawn_pauses }
 import /bench/voice { as_samples, paced, quiet_for, read_script, usual_rate }
 import /retake { Limits, Marker, Overrun, PausedRefusal, Spot, align, align_with_pauses }
-import ./answers { paused_refusal, pauses_ms, refusal }
+import ./answers { pairs_of, paused_refusal, pauses_ms, refusal }
 import ./takes { Buzz, in_studio, on_set, paused_for }
 
 test "a pause that's past its own limits is blamed, and wider ones fit it" {
@@ -23,6 +23,19 @@ test "a word that lingers after a pause is blamed, however wide the pause limits
     and as_samples(2610) <= spot.start.retake < as_samples(4400)
     and spot.end.retake > as_samples(3250)
     and as_samples(300) <= miss <= as_samples(500)
+}
+
+test "a pause that's too short for its own limits is blamed" {
+  expect paused_refusal(on_set(paused_for(2000)), in_studio(paused_for(300)))
+      is some(:too_short(Overrun { spot, miss: 14_690, blame: :pause }))
+    and pairs_of([spot.start, spot.end]) == [(17_800, 25_800), (22_600, 57_800)]
+}
+
+test "a word that's rushed after a long pause is blamed" {
+  retake = in_studio(paced(paused_for(1500), 16, 20, percent: 50))
+  expect paused_refusal(on_set(paused_for(500)), retake)
+      is some(:too_short(Overrun { spot, miss: 2400, blame: :words }))
+    and pairs_of([spot.start, spot.end]) == [(51_800, 43_800), (55_800, 51_400)]
 }
 
 test "where only the original pauses, speech's limits apply, and the pause is blamed" {

@@ -1,7 +1,8 @@
 // A shout neither hides a missing word nor costs a good retake.
 
 import /bench/voice { Phone, quiet_for, read_script, softened }
-import ./answers { aligned, is_fitted }
+import /retake { Fit }
+import ./answers { aligned, are_in_sync, is_fitted, paused_fit }
 import ./takes { at_48k, in_studio, on_set }
 
 // Its last word is the phones 16..20.
@@ -22,4 +23,16 @@ test "a shout doesn't hide a missing last word" {
 test "a shout costs no good retake" {
   seed = each(14, 20)
   expect is_fitted(on_set(after_a_shout(), at_48k(seed)), in_studio(after_a_shout(), at_48k(seed)))
+}
+
+test "a pause after a shout is one span" {
+  (shout, rest) = (read_script("mora"), softened(read_script("lunis Sori mesa"), below_db: 12.0))
+  original = on_set(shout + quiet_for(400) + rest)
+  retake = in_studio(shout + quiet_for(1200) + rest)
+  Fit { markers, spans } = paused_fit(original, retake)
+  expect are_in_sync(markers, original, retake)
+  expect spans.count(kind => kind is :pause) == 1
+  expect spans.find(:pause) is some(at)
+    and 8640 <= markers[at].retake <= 9600
+    and 27_520 <= markers[at + 1].retake <= 28_480
 }

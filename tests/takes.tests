@@ -42,10 +42,8 @@ pub fn in_studio(phones: [Phone], session: Session = Session {}, lead_ms: Int = 
 pub data Buzz { level: F32, period: u8, length: u8 }
 
 pub fn Buzz.samples(self) -> List<F32> {
-  List.filled_by(Int(@length) * 8, i => if i / (Int(@period) + 1) % 2 == 0 {
-    @level
-  } else {
-    -@level
+  List.filled_by(Int(@length) * 8, i => {
+    if i / (Int(@period) + 1) % 2 == 0 { @level } else { -@level }
   })
 }
 
@@ -99,5 +97,3 @@ pub fn roomy_takes(
 
 // The paused line on set, before its hiss is added. The pause runs from 1.610 to 2.610 s.
 pub fn dry_paused_line() -> Recording { before_the_hiss(paused_for(1000)) }
-
-pub type Handles = dither | softer_noise | fades | fades_up_to_the_line | cut_close

@@ -4,9 +4,9 @@ import /bench/judging { Stretch, Takes, roomy, usual }
 import /bench/pausing { PausedTakes }
 import /bench/staging { heard_at }
 import /bench/voice { Phone, as_samples, quiet_for, read_script }
-import /retake { Limits }
+import /retake { Limits, align_with_pauses_ms }
 import ./answers { aligned, is_fitted }
-import ./takes { at_48k, before_the_hiss, in_studio, on_set }
+import ./takes { Session, at_48k, before_the_hiss, in_studio, on_set }
 
 // A line whose last vowel is phone 8.
 fn held_for(ms: Int) -> List<Phone> { read_script("Sori mes") + [Phone { letter: 'i', ms }] }
@@ -51,4 +51,14 @@ test "a last word that trails off ends with the lips, if the limits allow it" {
   expect is_fitted(original, retake, limits)
   expect (heard_at(aligned(original, retake, limits), 75_360) - end).abs()
     <= as_samples(40, retake.rate)
+}
+
+test "a pause after a word that trails off is marked in milliseconds, at 44.1 kHz" {
+  (session, rest) = (Session { rate: 44_100 }, read_script("lunis mora"))
+  original = on_set(held_for(600) + quiet_for(400) + rest, session)
+  retake = in_studio(held_for(600) + quiet_for(1200) + rest, session).trailing_off(8, 9, db: 20.0)
+  fit = align_with_pauses_ms(original.samples, retake.samples, session.rate, usual, roomy)
+  expect fit.markers.map(marker => (marker.retake_ms, marker.original_ms))
+    == [(109, 608), (1583, 2082), (2757, 2464), (3882, 3583)]
+  expect fit.spans == [:speech, :pause, :speech]
 }

@@ -3,9 +3,9 @@
 import random
 import /bench/judging { loosest, rigid, usual }
 import /bench/staging { LineEnd, joined_at }
-import /bench/voice { Phone, drawn_line, drawn_word, paced, read_script }
+import /bench/voice { Delivery, Phone, drawn_line, drawn_word, paced, read_script, speak }
 import /retake { Limits, Take, sync_tolerance_ms }
-import ./answers { aligned, is_at, overlaps, refusal, worst_miss_ms }
+import ./answers { aligned, is_at, overlaps, pairs_of, refusal, worst_miss_ms }
 import ./takes { in_studio, line, on_set, takes_where }
 
 test "the worse of two dragged words is pointed to, and wider limits fit both" {
@@ -57,4 +57,16 @@ test "a last hum that's held for too long is pointed to" {
   (word, hum) = (read_script("ritiba"), Phone { letter: 'm', ms: 100 })
   why = refusal(on_set(word + [hum]), in_studio(word + [Phone { ..hum, ms: 900 }]))
   expect why is some(:too_long(spot)) and overlaps(spot, :retake, 790, 1690)
+}
+
+test "a line that may not be stretched shares its miss, unless the original ends too soon" {
+  var phones = copy line
+  phones[6].ms += 50
+  retake = in_studio(phones)
+  expect pairs_of(aligned(on_set(line), retake, rigid)) == [(1800, 9400), (29_000, 36_600)]
+
+  close = speak(line, Delivery { seed: 1, lead_ms: 0, tail_ms: 0 })
+  expect close.samples.size == 26_400
+  expect refusal(close, retake, rigid) is some(:too_long(spot))
+    and pairs_of([spot.start, spot.end]) == [(1600, 0), (29_000, 26_400)]
 }
