@@ -5,21 +5,21 @@ pub module
 part laws
 
 import ./src/blame { blames_rightly, is_measured, overrun_at, pause_spots }
-import ./src/breaths { frame_powers }
 import ./src/claps { claps_in, mute }
 import ./src/conflicts { Strain }
 import ./src/drones { is_drone }
 import ./src/features { Frame, Range, frames, speech_range }
 import ./src/fitting {
-  Landmark, Misfit, are_usable, can_be_fitted, is_to_blame, keeps_in_sync, lie_between,
-  more_leeway_fits_too, same_misfit, narrowed, surplus,
+  Misfit, can_be_fitted, is_to_blame, keeps_in_sync, more_leeway_fits_too, narrowed, same_misfit,
 }
 import ./src/knocks { without_knocks }
+import ./src/landmarks { Landmark, are_usable, lie_between, surplus }
 import ./src/levelling { flattened, level }
 import ./src/matching { Matching }
 import ./src/milliseconds { Bounds, in_ms, keeps_to, stays_near }
 import ./src/passing { passing_noise, spread_noise }
 import ./src/pauses { Pause, PausedTake, hush, hushed, strays_in_pauses }
+import ./src/powers { frame_powers }
 import ./src/shouts { Stress, tame }
 import ./src/sounds { Calm }
 import ./src/spectrum { Spectrum, erase, hop_size, spectra }
@@ -34,7 +34,7 @@ pub type Limits = timing.Limits
 pub type ShortestPercent = timing.ShortestPercent
 pub type LongestPercent = timing.LongestPercent
 pub type Marker = timing.Marker
-pub type Spot = fitting.Spot
+pub type Spot = landmarks.Spot
 pub type Fit = timing.Fit
 pub type SpanKind = timing.SpanKind
 pub type MsMarker = milliseconds.MsMarker

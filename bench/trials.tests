@@ -1,5 +1,5 @@
-import /src/breaths { frame_powers }
 import /src/features { speech_range }
+import /src/powers { frame_powers }
 import /src/sounds { Calm }
 import /src/spectrum { spectra }
 

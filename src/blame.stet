@@ -1,9 +1,10 @@
 // Tells whether a spot that's past its limits is so because of its pauses, or of its words.
 
 import ./conflicts { Strain }
-import ./fitting { Landmark, Spot, lies_between, miss, past_limit, surplus }
+import ./fitting { miss, past_limit }
+import ./landmarks { Landmark, Spot, lies_between, next_landmark, spot_between, surplus }
 import ./spectrum { SampleRate }
-import ./timing { Leeway, Marker, PauseSpan }
+import ./timing { Leeway, PauseSpan }
 
 // A pause may have left this much of its quiet to the speech at each end.
 const margin_ms = 40
@@ -73,20 +74,4 @@ pub fn pause_spots(
       and spot.end.original - spot.start.original >= rate * least_wait_ms / 1000
       and not pauses.any(pause => pause.start < spot.end.retake and spot.start.retake < pause.end)
   })
-}
-
-// The index of the first landmark that's after the retake's sample `at`.
-pub fn next_landmark(landmarks: [Landmark], at: Size) -> Size {
-  landmarks.partition_point(landmark => landmark.retake <= at)
-}
-
-// The part of the retake's samples `start..end` that's between two landmarks, and what the original
-// has left for it if the speech beside it keeps its pace.
-pub fn spot_between(before: Landmark, after: Landmark, start: Int, end: Int) -> Spot {
-  (lead, tail) = (max(start - before.retake, 0), max(after.retake - end, 0))
-  from = min(before.original + lead, after.original)
-  Spot {
-    start: Marker { retake: before.retake + lead, original: from },
-    end: Marker { retake: after.retake - tail, original: max(after.original - tail, from) },
-  }
 }

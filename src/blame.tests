@@ -1,4 +1,4 @@
-import ./timing { Limits }
+import ./timing { Limits, Marker }
 
 // The retake's samples 1,000 to 5,000 are a pause, which may become from 25% to 400% as long.
 const leeway = Leeway {

@@ -3,10 +3,11 @@
 // little louder.
 
 import math
-import ./noise { ranked }
+import ./durations { edge_frames, in_frames, least_quiet_ms }
 import ./pauses { Aside, Pause }
-import ./sounds { Sound, edge_frames, in_frames, least_quiet_ms, runs_of }
-import ./spectrum { SampleRate, hop_size }
+import ./ranks { ranked }
+import ./sounds { Sound, runs_of }
+import ./spectrum { SampleRate }
 
 // A breath has at most this share of the line's mean power. That's 23.3 dB below it, since a breath
 // of 24 dB seems louder without its edges, which have less than `faintest_share`.
@@ -71,16 +72,6 @@ pub fn Breaths.pauses(self, other: Breaths) -> List<Pause> {
   if not other.before.has_word { pauses += @before.pauses }
   if not other.after.has_word { pauses += @after.pauses }
   pauses
-}
-
-// The mean power of the samples around each frame, without any constant offset.
-pub fn frame_powers(samples: [F32], rate: SampleRate) -> List<F64> {
-  hop = hop_size(rate)
-  List.filled_by(samples.size / hop + 1, frame => {
-    near = samples[max(frame * hop - hop / 2, 0)..].first_items(hop)
-    mean = near.sum(sample => F64(sample)) / F64(near.size)
-    near.sum(sample => (F64(sample) - mean).powi(2)) / F64(near.size)
-  })
 }
 
 // Each frame's power above the take's noise, as a share of the line's mean power, and the least

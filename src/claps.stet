@@ -2,8 +2,8 @@
 // by raw power, since every later step measures a take against its peaks, which a clap would set.
 
 import math
-import ./noise { ranked }
-import ./sounds { echo_share, edge_frames, in_frames, least_quiet_ms, longest_short_ms }
+import ./durations { edge_frames, in_frames, least_quiet_ms, longest_short_ms }
+import ./powers { background_of, echo_share, peaks_in }
 import ./spectrum { SampleRate, Spectrum, erase }
 import ./timbre { is_voiced }
 
@@ -50,22 +50,6 @@ pub fn claps_in(spectra: [Spectrum], rate: SampleRate) -> List<Swell> {
 // Replaces the claps with digital silence.
 pub fn mute(edit spectra: [Spectrum], claps: [Swell]) {
   for clap in claps { erase(edit spectra[clap.start..clap.end]) }
-}
-
-// The power that a tenth of the frames stay under, not counting digital silence.
-pub fn background_of(powers: [F64]) -> F64 {
-  recorded = powers.filter(power => power > 0.0)
-  if recorded.is_empty() { 0.0 } else { ranked(recorded, recorded.size / 10) }
-}
-
-// Returns each frame that's louder than `least`, and than all those near it.
-pub fn peaks_in(powers: [F64], least: F64, rate: SampleRate) -> List<Size> {
-  reach = in_frames(least_quiet_ms, rate)
-  List.filled_by(powers.size, at => Size(at)).filter(at => {
-    powers[at] > least
-      and powers[..at].last_items(reach).all(other => other < powers[at])
-      and powers[at + 1..].first_items(reach).all(other => other <= powers[at])
-  })
 }
 
 // Returns a swell for each of those peaks.

@@ -1,11 +1,11 @@
 // Looks at what the original has in place of a part of the retake that has no landmark.
 
-import ./blame { next_landmark, spot_between }
-import ./breaths { frame_powers, word_share }
-import ./claps { background_of }
-import ./fitting { Landmark }
+import ./breaths { word_share }
+import ./durations { in_frames, least_quiet_ms }
+import ./landmarks { Landmark, next_landmark, spot_between }
 import ./loudness { Stretch, line_shares }
-import ./sounds { in_frames, least_quiet_ms, median }
+import ./powers { background_of, frame_powers }
+import ./ranks { median }
 import ./spectrum { SampleRate, hop_size }
 
 // A landmark has its speech within this many frames.

@@ -2,9 +2,10 @@
 // does, and only its length tells it from a "Shh".
 
 import math
-import ./line { held_powers, word_frames }
+import ./durations { edge_frames, in_frames }
 import ./pitch { voicing }
-import ./sounds { edge_frames, in_frames, median }
+import ./powers { held_powers, hold_frames }
+import ./ranks { median }
 import ./spectrum { SampleRate, Spectrum, band_count, hop_size, mean_spectrum }
 
 // A take's sound runs from the first moment that has this share of its greatest power to the last.
@@ -31,7 +32,7 @@ pub fn is_drone(spectra: [Spectrum], powers: [F64], samples: [F32], rate: Sample
   least = sound_share * (held.max() else return false)
   first = held.find_where(power => power > least) else return false
   last = held.find_last_where(power => power > least) else first
-  if last + word_frames - first <= in_frames(longest_hush_ms, rate) + edge_frames { return false }
+  if last + hold_frames - first <= in_frames(longest_hush_ms, rate) + edge_frames { return false }
 
   // Every band hears a click where the sound starts or stops.
   start = first + 2 * edge_frames

@@ -1,7 +1,8 @@
 // Describes the sound of two takes in terms that don't depend on gain, microphone or room noise.
 
 import math
-import ./noise { peak_frames, peak_rank, ranked, steady_noise }
+import ./noise { peak_frames, peak_rank, steady_noise }
+import ./ranks { ranked }
 import ./spectrum { Spectrum, band_count }
 import ./timbre { is_voiced }
 

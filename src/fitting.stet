@@ -1,29 +1,13 @@
 // Goes from the moments that match to markers within the limits, or to the worst spot.
 
 import ./conflicts { Strain, Window, excess, worst_conflict }
+import ./landmarks { Landmark, Spot, are_usable, lie_between, lies_between }
 import ./placing { in_order, place }
 import ./splicing { spliced }
 import ./thinning { ends_with_latest, meets_all, puts_between, thin }
 import ./timing {
-  Fit, GridPosition, Leeway, Limits, Marker, PauseSpan, are_apart, even_leeway, keeps_own_limits,
-  marks_pauses, adds_up, leeway_adds_up, paused_adds_up,
-}
-
-// A moment where the same change of sound was found in both takes.
-pub data Landmark { retake: GridPosition, original: Size }
-
-// A part of the line, from one pair of moments to another.
-pub data Spot { start: Marker, end: Marker }
-
-// Whether a spot lies from one pair of moments to another, and runs backward in neither take.
-pub spec fn lies_between(spot: Spot, from: Marker, to: Marker) -> Bool {
-  from.retake <= spot.start.retake <= spot.end.retake <= to.retake
-    and from.original <= spot.start.original <= spot.end.original <= to.original
-}
-
-// How many samples longer the spot is in the retake than in the original.
-pub fn surplus(spot: Spot) -> Int {
-  (spot.end.retake - spot.start.retake) - (spot.end.original - spot.start.original)
+  Fit, Leeway, Limits, Marker, PauseSpan, adds_up, are_apart, even_leeway, keeps_own_limits,
+  leeway_adds_up, marks_pauses, paused_adds_up,
 }
 
 // The part of the retake that misses the limits by the most, and in which direction.
@@ -172,11 +156,6 @@ spec fn is_culprit(pause: Spot, spot: Spot, strain: Strain, slack: Size, leeway:
   own = past_limit(pause, strain, leeway)
   rest = past_limit(spot, strain, leeway) - own
   lies_between(pause, spot.start, spot.end) and rest < own and rest <= 100 * slack
-}
-
-pub fn Spot.holds(self, part: Spot) -> Bool {
-  @start.retake <= part.start.retake <= part.end.retake <= @end.retake
-    and @start.original <= part.start.original <= part.end.original <= @end.original
 }
 
 // By how much a spot is past its limits, going by its two ends, in hundredths of a sample.
@@ -349,31 +328,6 @@ spec fn is_worst(
     }
   }
 }
-
-// Whether the landmarks run forward in the retake, and lie in order inside the original.
-pub spec fn are_usable(landmarks: [Landmark], original_size: Int) -> Bool {
-  every last in 0..landmarks.size {
-    landmarks[last].original <= original_size and every first in 0..last {
-      landmarks[first].retake < landmarks[last].retake
-        and landmarks[first].original <= landmarks[last].original
-    }
-  }
-}
-
-// Whether the pauses come in order, and each lies between one landmark and the next. A pause is one
-// straight span, which a landmark inside it might have to bend.
-pub spec fn lie_between(pauses: [PauseSpan], landmarks: [Landmark]) -> Bool {
-  are_apart(pauses) and every pause in pauses {
-    landmarks.size > 0
-      and landmarks[0].retake < pause.start
-      and pause.end < landmarks[landmarks.size - 1].retake
-      and every landmark in landmarks {
-        landmark.retake < pause.start or pause.end < landmark.retake
-      }
-  }
-}
-
-fn Landmark.marker(self) -> Marker { Marker { retake: @retake, original: @original } }
 
 // Pauses that have speech's limits don't move the worst spot, even where two are as bad.
 pub proof fn same_misfit(

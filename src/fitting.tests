@@ -1,4 +1,4 @@
-import ./timing { Limits }
+import ./timing { GridPosition, Limits }
 
 const usual = Limits { shortest_percent: 80, longest_percent: 125 }
 const rigid = Limits { shortest_percent: 100, longest_percent: 100 }

@@ -1,13 +1,13 @@
 // Says which of the retake's sounds count as quiet, though they're louder than a breath.
 
 import math
-import ./breaths { consonant_share, frame_powers }
+import ./breaths { consonant_share }
 import ./counterpart { Counterpart }
+import ./durations { in_frames, least_quiet_ms, longest_short_ms, shortest_word_ms }
 import ./knocks { Knock, knocks_in }
 import ./loudness { Stretch, line_shares, loudest_breath, stretches_of }
-import ./sounds { echo_share, in_frames, least_quiet_ms, longest_short_ms }
+import ./powers { echo_share, frame_powers }
 import ./spectrum { SampleRate, Spectrum, erase, spectra }
-import ./strays { shortest_word_ms }
 import ./timbre { is_tone, is_voiced }
 
 // Another sound has begun if a frame has this many times the power that a knock has fallen to.

@@ -2,9 +2,9 @@
 // as long as a word, so no later step could tell them from one.
 
 import math
-import ./claps { background_of, peaks_in }
+import ./durations { in_frames, least_quiet_ms }
 import ./pitch { voicing }
-import ./sounds { echo_share, in_frames, least_quiet_ms }
+import ./powers { background_of, echo_share, peaks_in }
 import ./spectrum { SampleRate, Spectrum, erase, hop_size }
 
 // A knock starts at this many times the power of the room's noise, which is 15 dB.

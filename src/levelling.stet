@@ -4,7 +4,7 @@
 
 import math
 import ./features { Range }
-import ./sounds { median }
+import ./ranks { median }
 import ./spectrum { Spectrum, band_count }
 import ./warping { Pair }
 

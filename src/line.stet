@@ -3,12 +3,12 @@
 
 import math
 import ./features { Range }
+import ./powers { held_powers, hold_frames }
 import ./spectrum { SampleRate, Spectrum, band_gain }
 
-// A word that's 15 dB below the line keeps this share of the line's mean power for this many
-// frames, and a breath doesn't.
+// A word that's 15 dB below the line keeps this share of the line's mean power for `hold_frames`,
+// and a breath doesn't.
 const faintest_word = 0.018
-pub const word_frames = 5
 
 // A frame is only counted if it stands above the noise by this many times the noise's power.
 const least_contrast = 2.0
@@ -35,12 +35,12 @@ pub fn line_power(spectra: [Spectrum], range: Range, unfiltered: [F64], rate: Sa
   // for one raises the mean, and then more may be too soft.
   held = held_powers(powers)
   var total = math.sum(powers), start = 0, end = powers.size
-  while end - start > word_frames {
+  while end - start > hold_frames {
     least = faintest_word * total / F64(end - start)
     if held[start] <= least {
       total -= powers[start]
       start += 1
-    } else if held[end - word_frames] <= least {
+    } else if held[end - hold_frames] <= least {
       end -= 1
       total -= powers[end]
     } else {
@@ -49,9 +49,4 @@ pub fn line_power(spectra: [Spectrum], range: Range, unfiltered: [F64], rate: Sa
   }
 
   math.sum(powers[start..end]) / F64(end - start)
-}
-
-// The power that's kept for `word_frames`, from each frame on.
-pub fn held_powers(powers: [F64]) -> List<F64> {
-  List.filled_by(powers.size, at => powers[at..].first_items(word_frames).min() else 0.0)
 }

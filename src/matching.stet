@@ -2,7 +2,7 @@
 
 import math
 import ./features { Echo, Frame, difference, faintest_loudness, shared_change, silent_frame }
-import ./fitting { Landmark, Spot, are_usable }
+import ./landmarks { Landmark, Spot, are_usable }
 import ./timing { Marker }
 import ./warping { Pair, best_path, never_goes_back }
 import ./words

@@ -1,7 +1,7 @@
 // Finds the steady noise that lies under a line, whatever quieter stretches the take has around it.
 
 import math
-import sorted
+import ./ranks { ranked }
 import ./spectrum { Spectrum, band_count, mean_spectrum }
 
 // A peak is the power that this many frames reach, so that a click doesn't set it.
@@ -55,12 +55,6 @@ pub fn peak_rank(spectra: [Spectrum]) -> Size {
 }
 
 fn peak_of(powers: [F64]) -> F64 { ranked(copy powers, powers.size - peak_frames) }
-
-// The power that a sort would put at this index.
-pub fn ranked(take powers: List<F64>, index: Size) -> F64 {
-  sorted.select_nth(edit powers, index, (a, b) => a < b)
-  powers[index]
-}
 
 // Returns the power of the noise in each band, or 0 where none shows. It's the highest level that
 // the band holds steadily, even without the voice, and that the line itself never falls below.

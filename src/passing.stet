@@ -2,9 +2,10 @@
 // rest too. Each band has one floor for the whole take, which would otherwise be too low for it.
 
 import math
-import ./claps { background_of, claps_in, mute }
+import ./claps { claps_in, mute }
+import ./durations { in_frames }
 import ./noise { is_unwavering }
-import ./sounds { in_frames }
+import ./powers { background_of }
 import ./spectrum { SampleRate, Spectrum, band_count, mean_spectrum }
 
 // The take is looked at in parts of this many frames, to calm the flicker of noise.

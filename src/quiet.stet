@@ -5,11 +5,11 @@
 import math
 import ./breaths { consonant_frames, word_share }
 import ./consonants { Groups, consonant_in, grouped }
+import ./durations { edge_frames, in_frames, least_quiet_ms }
 import ./features { speech_range }
 import ./ignored { Measured }
 import ./loudness { Stretch, loudest_breath, stretches_of }
 import ./room { RoomTone }
-import ./sounds { edge_frames, in_frames, least_quiet_ms }
 import ./spectrum { SampleRate, hop_size }
 
 // Noise that has this share of the line's mean power, which is 24 dB down, could hide a soft word.

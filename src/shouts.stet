@@ -2,10 +2,11 @@
 // would leave them barely above the floor, where one is much like another or like silence.
 
 import math
-import ./claps { peaks_in }
+import ./durations { edge_frames }
 import ./features { Range }
-import ./line { held_powers, line_power }
-import ./noise { ranked }
+import ./line { line_power }
+import ./powers { held_powers, peaks_in }
+import ./ranks { ranked }
 import ./spectrum { SampleRate, Spectrum }
 
 // A syllable of a word that's 15 dB below the line has this share of the line's mean power.
@@ -14,9 +15,6 @@ const softest_syllable = 0.025
 // No sound is left with more than this many times the power that a third of the syllables stay
 // under. So one soft word doesn't make shouts of all the rest.
 const most_contrast = 8.0
-
-// A frame is brought down as far as the loudest within this many, so that a shout keeps its edges.
-const edge_frames = 2
 
 // Each frame's power as a share of its line's mean, and the share that a `soft` syllable has.
 pub type Stress { shares: List<F64>, soft: F64 }
@@ -43,6 +41,7 @@ pub fn Stress.new(
 pub fn tame(edit spectra: [Spectrum], own: Stress, other: Stress) {
   ceiling = most_contrast * max(own.soft, other.soft)
   for at, edit spectrum in spectra {
+    // A frame is brought down as far as the loudest near it, so that a shout keeps its edges.
     near = own.shares[max(at - edge_frames, 0)..].first_items(2 * edge_frames + 1)
     if near.max() is some(share) and share > ceiling {
       for edit power in spectrum { power *= ceiling / share }

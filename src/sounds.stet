@@ -1,8 +1,11 @@
 // Cuts a take into separate sounds, and leaves out what's too soft to be speech.
 
 import math
+import ./durations { in_frames, in_ms, least_quiet_ms }
 import ./features { Range }
 import ./line { line_power }
+import ./powers { echo_share }
+import ./ranks { median }
 import ./spectrum { SampleRate, Spectrum, hop_size }
 
 // The lowest band counts this many times over, since it only catches part of a low voice.
@@ -49,21 +52,8 @@ const held_spread = 3.0
 // A breath may swell to this many times the softest speech.
 const breath_swell = 6.0
 
-// Once a sound has fallen to this share of its last syllable's peak, the rest may be its echo.
-pub const echo_share = 0.1
-
 // A frame only catches the edge of a sound if it has less than this share of the sound's peak.
 const edge_share = 0.01
-
-// The edges of a sound reach this many frames beyond it.
-pub const edge_frames = 2
-
-// Two sounds are separate if there's this long between them, not counting that echo. It's what is
-// left of 200 ms, once frames have overlapped its ends.
-pub const least_quiet_ms = 150
-
-// A sound may seem to last this long and still be short, since frames and a room add to its 100 ms.
-pub const longest_short_ms = 140
 
 // A take is clear if its noise and murmur have less than this share of the loud frames' mean power
 // or the line's, and if for one in `loud_frames_per_stop` of those, a sound has fallen to
@@ -250,10 +240,6 @@ fn power_of(spectrum: Spectrum, range: Range) -> F64 {
   bass_weight * excess[0] + math.sum(excess[1..])
 }
 
-fn in_ms(frames: Int, rate: SampleRate) -> Int { frames * hop_size(rate) * 1000 / rate }
-
-pub fn in_frames(ms: Int, rate: SampleRate) -> Int { ms * rate / 1000 / hop_size(rate) }
-
 // The least power of a take's loud frames, their mean power, and the median of those that are no
 // word.
 data Levels { least_loud: F64, usual: F64, murmur: F64 }
@@ -282,11 +268,6 @@ fn strongest_held(powers: [F64], frames: Size) -> F64 {
 fn is_held(powers: [F64]) -> Bool {
   level = powers.min() else 0.0
   level > 0.0 and powers.all(power => power <= held_spread * level)
-}
-
-// It's 0 if there are no values.
-pub fn median(values: [F64]) -> F64 {
-  values.sorted_by(value => value).get(values.size / 2) else 0.0
 }
 
 // Returns the part of an audible run that exceeds `softest` by the most in all, or none if the run

@@ -1,21 +1,16 @@
 // Erases the sounds around a line that are no part of it, such as cue beeps, footsteps and breaths.
 
 import ./breaths { Breaths }
+import ./durations { edge_frames, in_frames, least_quiet_ms, longest_short_ms, shortest_word_ms }
 import ./features { Range, frames }
 import ./pauses { Aside, Pause }
-import ./sounds {
-  Calm, Envelope, Sound, edge_frames, in_frames, least_quiet_ms, longest_short_ms, runs_of,
-  sounds_in,
-}
+import ./sounds { Calm, Envelope, Sound, runs_of, sounds_in }
 import ./spectrum { SampleRate, Spectrum, erase }
 import ./timbre { Timbre, is_voiced, mismatch }
 import ./twins { Candidate, twins }
 
 // Even with its echo, a short sound is shorter than a full word.
 const full_word_ms = 300
-
-// A briefer sound than this is a click, even if both takes have one.
-pub const shortest_word_ms = 60
 
 // The ends of two lines are compared over this many frames, which is about four syllables.
 const compared_frames = 80

@@ -2,7 +2,8 @@
 // at full voice. The end of one is otherwise more like silence than like the other take's word.
 
 import math
-import ./sounds { Calm, in_frames, runs_of }
+import ./durations { in_frames }
+import ./sounds { Calm, runs_of }
 import ./spectrum { SampleRate, Spectrum, mean_spectrum }
 
 // A sound is held at a frame if the two beside it are at most this many decibels apart, and at

@@ -1,9 +1,8 @@
 // Decides which of the retake's quiet stretches are pauses, and gives each its span.
 
-import ./blame { next_landmark }
 import ./counterpart { Counterpart }
-import ./fitting { Landmark, are_usable, lie_between }
 import ./ignored { without_ignored }
+import ./landmarks { Landmark, are_usable, lie_between, next_landmark }
 import ./loudness { Stretch }
 import ./quiet { quiet_in }
 import ./spectrum { SampleRate, hop_size }
