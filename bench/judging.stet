@@ -16,10 +16,10 @@ pub data Takes { original: Recording, retake: Recording, which: Take, truth: Tru
 
 // The takes can be fitted, or else some phones last too long, or some of them are too long and the
 // others too short, or the other take lacks them, or it says something else in their place.
-pub type Truth = fits | drags(Stretch) | shifts(Stretch) | extra(Stretch) | differs(Stretch)
+pub type Truth = fits | drags(PhoneRun) | shifts(PhoneRun) | extra(PhoneRun) | differs(PhoneRun)
 
 // The phones `from..to`.
-pub data Stretch { from: Int, to: Int }
+pub data PhoneRun { from: Int, to: Int }
 
 pub type Outcome =
   // The markers put every clear change within 40 ms, or the refusal is right and overlaps the
@@ -69,7 +69,7 @@ fn graded(miss_ms: Int, most_ms: Int) -> Outcome {
 }
 
 // How far a spot is from the fault, in one take. It's negative if they overlap.
-fn Takes.gap_ms(self, which: Take, spot: Spot, fault: Stretch) -> Int {
+fn Takes.gap_ms(self, which: Take, spot: Spot, fault: PhoneRun) -> Int {
   (start, end, boundaries) = match which {
     :original => (spot.start.original, spot.end.original, @original.boundaries)
     :retake => (spot.start.retake, spot.end.retake, @retake.boundaries)

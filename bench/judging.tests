@@ -17,7 +17,7 @@ test "markers are graded by the change of sound that they miss the most" {
 
 test "a refusal is graded by its reason and its spot" {
   dragging = paced(line, 10, 15, percent: 200)
-  (first_word, last_word) = (Stretch { from: 0, to: 4 }, Stretch { from: 10, to: 15 })
+  (first_word, last_word) = (PhoneRun { from: 0, to: 4 }, PhoneRun { from: 10, to: 15 })
   expect takes_of(dragging, :drags(last_word)).outcome() == :right
   expect takes_of(dragging, :drags(first_word)).outcome() == :far
   expect takes_of(dragging, :differs(last_word)).outcome() == :misnamed

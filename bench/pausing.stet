@@ -2,7 +2,7 @@
 
 import random
 import /retake { Blame, Limits, Take, align_with_pauses }
-import ./judging { Outcome, Stretch, Takes, loosest, roomy, usual }
+import ./judging { Outcome, PhoneRun, Takes, loosest, roomy, usual }
 import ./staging { LineEnd, Location, Stray, recorded_at, room_tone, with_strays_in_pause }
 import ./trials { drawn_fade_db, drawn_out, full_word, lone_word, wandering }
 import ./voice {
@@ -150,7 +150,7 @@ pub fn drawn_pauses(
   }
 
   lingers = trial is :lingering | :lingers_trailing
-  fault = if lingers { Stretch { from, to } } else { Stretch { from: pause, to: pause + 1 } }
+  fault = if lingers { PhoneRun { from, to } } else { PhoneRun { from: pause, to: pause + 1 } }
 
   takes = Takes {
     original: recorded_at(location, original),

@@ -3,7 +3,7 @@
 
 import random
 import /retake { Take }
-import ./judging { Stretch, Takes, Truth }
+import ./judging { PhoneRun, Takes, Truth }
 import ./staging {
   LineEnd, Location, Stray, joined_at, recorded_at, with_claps, with_pause, with_strays,
   with_strays_in_pause,
@@ -225,11 +225,11 @@ data Script {
   plain: List<Phone>,
   truth: Truth,
   fade: Fade? = none,
-  heard: List<Stretch> = [],
+  heard: List<PhoneRun> = [],
 }
 
 // How far some phones fade in each take.
-data Fade { phones: Stretch, odd_db: F64, plain_db: F64 }
+data Fade { phones: PhoneRun, odd_db: F64, plain_db: F64 }
 
 fn drawn_script(trial: Trial, end: LineEnd, edit rng: random.Rng) -> Script {
   (head_words, tail_words) = (rng.between(1, 3), rng.between(1, 3))
@@ -244,13 +244,13 @@ fn drawn_script(trial: Trial, end: LineEnd, edit rng: random.Rng) -> Script {
       Script {
         odd,
         plain: joined_at(end, line, word, gap_ms).0,
-        truth: :drags(Stretch { from: at, to: at + word.size }),
+        truth: :drags(PhoneRun { from: at, to: at + word.size }),
       }
     }
     :pause => Script {
       odd: with_pause(line, head.size, ms: rng.between(300, 1500)),
       plain: line,
-      truth: :drags(Stretch { from: head.size, to: head.size + 1 }),
+      truth: :drags(PhoneRun { from: head.size, to: head.size + 1 }),
     }
     :full_end_word | :knocks_for_word | :sigh_for_end_word | :short_end_word | :end_syllable => {
       word = match trial {
@@ -260,7 +260,7 @@ fn drawn_script(trial: Trial, end: LineEnd, edit rng: random.Rng) -> Script {
       }
 
       (odd, at) = joined_at(end, line, word, gap_ms)
-      fault = Stretch { from: at, to: at + word.size }
+      fault = PhoneRun { from: at, to: at + word.size }
       Script {
         odd,
         plain: line,
@@ -270,7 +270,7 @@ fn drawn_script(trial: Trial, end: LineEnd, edit rng: random.Rng) -> Script {
     }
     :middle_word | :swapped_word => {
       word = full_word(edit rng)
-      (odd, fault) = (head + word + tail, Stretch { from: head.size, to: head.size + word.size })
+      (odd, fault) = (head + word + tail, PhoneRun { from: head.size, to: head.size + word.size })
       if trial is :middle_word { return Script { odd, plain: line, truth: :extra(fault) } }
 
       Script { odd, plain: head + reworded(word, edit rng) + tail, truth: :differs(fault) }
@@ -278,7 +278,7 @@ fn drawn_script(trial: Trial, end: LineEnd, edit rng: random.Rng) -> Script {
     :other_line => Script {
       odd: line,
       plain: reworded(line, edit rng),
-      truth: :differs(Stretch { from: 0, to: line.size }),
+      truth: :differs(PhoneRun { from: 0, to: line.size }),
     }
     :soft_word | :late_soft_word => {
       word = softened(full_word(edit rng), below_db: 18.0)
@@ -289,7 +289,7 @@ fn drawn_script(trial: Trial, end: LineEnd, edit rng: random.Rng) -> Script {
       Script {
         odd: joined_at(end, line, word, gap_ms + 600).0,
         plain,
-        truth: :drags(Stretch { from: at, to: at + 1 }),
+        truth: :drags(PhoneRun { from: at, to: at + 1 }),
       }
     }
     :short_words => {
@@ -308,7 +308,7 @@ fn drawn_script(trial: Trial, end: LineEnd, edit rng: random.Rng) -> Script {
       Script {
         odd: before + word + after,
         plain: before + after,
-        truth: :extra(Stretch { from: before.size, to: before.size + word.size }),
+        truth: :extra(PhoneRun { from: before.size, to: before.size + word.size }),
       }
     }
     :slow_long_line => {
@@ -318,7 +318,7 @@ fn drawn_script(trial: Trial, end: LineEnd, edit rng: random.Rng) -> Script {
     :held_consonant | :held_hum => {
       letter = if trial is :held_hum { "mn"[rng.below(2)] } else { "lmnsS"[rng.below(5)] }
       (odd, at) = joined_at(end, line, [Phone { letter, ms: 900 }], pause_ms: 0)
-      fault = Stretch { from: at, to: at + 1 }
+      fault = PhoneRun { from: at, to: at + 1 }
       Script {
         odd,
         plain: joined_at(end, line, [Phone { letter, ms: 100 }], pause_ms: 0).0,
@@ -345,7 +345,7 @@ fn drawn_script(trial: Trial, end: LineEnd, edit rng: random.Rng) -> Script {
       Script {
         odd: with_pause(line, head.size, ms: 2 * ms + rng.below(500)),
         plain,
-        truth: :drags(Stretch { from: head.size, to: head.size + 1 }),
+        truth: :drags(PhoneRun { from: head.size, to: head.size + 1 }),
       }
     }
     :softer_word | :lingering_louder => {
@@ -362,7 +362,7 @@ fn drawn_script(trial: Trial, end: LineEnd, edit rng: random.Rng) -> Script {
       Script {
         odd: before + drawn_out(word, edit rng) + after,
         plain: before + soft + after,
-        truth: :drags(Stretch { from: before.size, to: before.size + word.size }),
+        truth: :drags(PhoneRun { from: before.size, to: before.size + word.size }),
       }
     }
     :word_in_pause | :late_word_in_pause | :soft_word_in_pause | :late_soft_word_in_pause => {
@@ -383,7 +383,7 @@ fn drawn_script(trial: Trial, end: LineEnd, edit rng: random.Rng) -> Script {
           + with_pause(word, word.size, rest_ms - 400)
           + tail,
         plain,
-        truth: :shifts(Stretch { from: head.size, to: head.size + word.size + 2 }),
+        truth: :shifts(PhoneRun { from: head.size, to: head.size + word.size + 2 }),
       }
     }
     :sigh_for_word => {
@@ -391,7 +391,7 @@ fn drawn_script(trial: Trial, end: LineEnd, edit rng: random.Rng) -> Script {
       Script {
         odd: with_pause(head, head.size, ms) + with_pause(word, word.size, ms) + tail,
         plain: with_pause(line, head.size, ms: 2 * ms + word.sum(phone => phone.ms)),
-        truth: :extra(Stretch { from: head.size + 1, to: head.size + 1 + word.size }),
+        truth: :extra(PhoneRun { from: head.size + 1, to: head.size + 1 + word.size }),
       }
     }
     :vowel_trails_off | :word_trails_off | :lingers_trailing_off => {
@@ -416,9 +416,9 @@ fn drawn_script(trial: Trial, end: LineEnd, edit rng: random.Rng) -> Script {
 
       // Any one of the same syllables could be the extra one.
       fault = if is_repeated {
-        Stretch { from: 0, to: longer.size }
+        PhoneRun { from: 0, to: longer.size }
       } else {
-        Stretch { from: at, to: at + first.size }
+        PhoneRun { from: at, to: at + first.size }
       }
 
       Script { odd: longer, plain: said, truth: :extra(fault) }
@@ -439,7 +439,7 @@ fn shouted_script(trial: Trial, end: LineEnd, edit rng: random.Rng) -> Script {
     word = if i == lone { full_word(edit rng) } else { natural_word(edit rng, syllables) }
     said = softened(word, below_db: if i == shout { 0.0 } else { below_db })
       + [Phone { letter: ' ', ms: if i < count - 1 { [0, 0, 90, 400][rng.below(4)] } else { 0 } }]
-    place = Stretch { from: script.odd.size, to: script.odd.size + word.size }
+    place = PhoneRun { from: script.odd.size, to: script.odd.size + word.size }
     script.odd += said
     script.heard.push(place)
     if i == lone and trial is :shout_and_lone_word {
@@ -470,7 +470,7 @@ fn trailing_script(trial: Trial, before: [Phone], after: [Phone], edit rng: rand
   if trial is :lingers_trailing_off { odd[vowel].ms += word[vowel].ms / 2 + rng.between(350, 800) }
 
   // The other take may fade too, or only that one, if it has 300 ms for it.
-  phones = Stretch {
+  phones = PhoneRun {
     from: before.size + if is_whole { 0 } else { vowel },
     to: before.size + word.size,
   }

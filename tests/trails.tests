@@ -1,6 +1,6 @@
 // A word that trails off is still lined up and held to the limits.
 
-import /bench/judging { Stretch, Takes, roomy, usual }
+import /bench/judging { PhoneRun, Takes, roomy, usual }
 import /bench/pausing { PausedTakes }
 import /bench/staging { heard_at }
 import /bench/voice { Phone, as_samples, quiet_for, read_script }
@@ -25,7 +25,7 @@ test "a word that lingers and trails off before a pause gets the blame" {
     original: on_set(held_for(200) + rest, at_48k(seed: 3)),
     retake: in_studio(held_for(600) + rest, at_48k(seed: 3)).trailing_off(8, 9, db: 20.0),
     which: :retake,
-    truth: :drags(Stretch { from: 8, to: 9 }),
+    truth: :drags(PhoneRun { from: 8, to: 9 }),
   }
 
   expect PausedTakes { takes, limits: roomy, blame: :words }.finding().outcome == :right
