@@ -6,8 +6,9 @@ import math
 import ./durations { edge_frames, in_frames, least_quiet_ms }
 import ./pauses { Aside, Pause }
 import ./ranks { ranked }
-import ./sounds { Sound, runs_of }
+import ./sounds { Sound }
 import ./spectrum { SampleRate }
+import ./stretches { Stretch, stretches_of }
 
 // A breath has at most this share of the line's mean power. That's 23.3 dB below it, since a breath
 // of 24 dB seems louder without its edges, which have less than `faintest_share`.
@@ -45,17 +46,18 @@ pub data Margin { pauses: List<Pause> = [], has_word: Bool = false }
 // `frame_powers`.
 pub fn Breaths.new(powers: [F64], words: [Sound], is_audible: [Bool], rate: SampleRate) -> Breaths {
   var found = Breaths {}
-  spoken = words.flat_map(word => indexes(word.start, word.end))
+  spoken = words.flat_map(word => word.frames().indexes())
   meter = meter_for(powers, spoken, is_audible, rate) else return found
-  for (start, end) in runs_of(meter.shares.map(share => share < word_share)) {
-    asides = meter.spans_in(start, end).filter_map(span => meter.breath_at(span, (start, end)))
-    pauses: List<Pause> = if asides.is_empty() { [] } else { [Pause { start, end, asides }] }
-    soft = spoken[spoken.partition_point(at => at < start)..spoken.partition_point(at => at < end)]
-    steady = asides.filter(aside => meter.is_steady(aside)).sum(aside => aside.end - aside.start)
-    margin = Margin { pauses, has_word: soft.size - steady >= meter.reach() }
-    if start <= spoken[0] < end {
+  for pause in stretches_of(meter.shares.map(share => share < word_share)) {
+    asides = meter.spans_in(pause).filter_map(span => meter.breath_at(span, pause))
+    pauses: List<Pause> = if asides.is_empty() { [] } else { [Pause { frames: pause, asides }] }
+    soft =
+      spoken.partition_point(at => at < pause.end) - spoken.partition_point(at => at < pause.start)
+    steady = asides.filter(aside => meter.is_steady(aside.frames)).sum(aside => aside.frames.size())
+    margin = Margin { pauses, has_word: soft - steady >= meter.reach() }
+    if pause.has(spoken[0]) {
       found.before = margin
-    } else if start <= spoken[spoken.size - 1] < end {
+    } else if pause.has(spoken[spoken.size - 1]) {
       found.after = margin
     } else {
       found.inside += pauses
@@ -80,45 +82,42 @@ data Meter { shares: List<F64>, faintest: F64, rate: SampleRate }
 
 // Returns none if there's no line, or if the noise is as loud as a breath.
 fn meter_for(powers: [F64], spoken: [Size], is_audible: [Bool], rate: SampleRate) -> Meter? {
-  (start, end) = try line_in(powers, spoken)
+  line = try line_in(powers, spoken)
 
   // The noise is taken from the quietest frames, since a breath may not count as audible either.
   room = in_frames(room_ms, rate)
-  quiet = indexes(max(start - room, 0), min(end + room, powers.size))
-    .filter_map(at => if is_audible[at] { none } else { powers[at] })
+  around = Stretch { start: max(line.start - room, 0), end: min(line.end + room, powers.size) }
+  quiet = around.indexes().filter_map(at => if is_audible[at] { none } else { powers[at] })
   noise = if quiet.is_empty() { 0.0 } else { ranked(quiet, quiet.size / 4) }
 
   // The line's mean counts its pauses, but not the stray sounds in them.
-  line = spoken.sum(at => powers[at] - noise) / F64(end - start)
-  if noise >= loudest_breath * line { return none }
+  mean = spoken.sum(at => powers[at] - noise) / F64(line.size())
+  if noise >= loudest_breath * mean { return none }
 
   Meter {
-    shares: powers.map(power => (power - noise) / line),
-    faintest: max(faintest_share, flicker_share * noise / line),
+    shares: powers.map(power => (power - noise) / mean),
+    faintest: max(faintest_share, flicker_share * noise / mean),
     rate,
   }
 }
 
 // Returns where the line starts and ends. Some of the `spoken` frames may be a breath, which
 // would make the line seem longer, and so softer.
-fn line_in(powers: [F64], spoken: [Size]) -> (Size, Size)? {
+fn line_in(powers: [F64], spoken: [Size]) -> Stretch? {
   least = line_share * spoken.sum(at => powers[at]) / F64(spoken.size)
   loud = spoken.filter(at => powers[at..].first_items(least_frames).all(power => power >= least))
-  (try loud.first(), min((try loud.last()) + least_frames, powers.size))
+  Stretch { start: try loud.first(), end: min((try loud.last()) + least_frames, powers.size) }
 }
 
-fn indexes(start: Size, end: Size) -> List<Size> {
-  List.filled_by(end - start, i => Size(start + i))
-}
-
-// Returns the separate sounds in the frames `start..end`. A soft word is one, across its stops.
-fn Meter.spans_in(self, start: Size, end: Size) -> List<(Size, Size)> {
-  var spans = List<(Size, Size)>()
-  for (from, to) in runs_of(@shares[start..end].map(share => share >= @faintest)) {
-    if edit spans.last() is some(last) and start + from - last.1 < @reach() {
-      last.1 = start + to
+// Returns the separate sounds in a pause. A soft word is one, across its stops.
+fn Meter.spans_in(self, pause: Stretch) -> List<Stretch> {
+  is_sound = @shares[pause.start..pause.end].map(share => share >= @faintest)
+  var spans = List<Stretch>()
+  for sound in stretches_of(is_sound, offset: pause.start) {
+    if edit spans.last() is some(last) and sound.start - last.end < @reach() {
+      last.end = sound.end
     } else {
-      spans.push((start + from, start + to))
+      spans.push(sound)
     }
   }
 
@@ -129,14 +128,14 @@ fn Meter.reach(self) -> Int { in_frames(least_quiet_ms, @rate) }
 
 // Returns the breath that a `span` of a `pause` is, leaving out what belongs to the words beside
 // it.
-fn Meter.breath_at(self, span: (Size, Size), pause: (Size, Size)) -> Aside? {
-  var (from, to) = pause
-  if span.0 - from < @reach() { from += consonant_frames(@shares[from..span.1]) }
-  first = max(span.0, from)
-  if to - span.1 < @reach() { to -= consonant_frames(@shares[first..to].reversed()) }
+fn Meter.breath_at(self, span: Stretch, pause: Stretch) -> Aside? {
+  var from = pause.start, to = pause.end
+  if span.start - from < @reach() { from += consonant_frames(@shares[from..span.end]) }
+  first = max(span.start, from)
+  if to - span.end < @reach() { to -= consonant_frames(@shares[first..to].reversed()) }
   if to - from < in_frames(shortest_pause_ms, @rate) { return none }
 
-  rest = @shares[first..min(span.1, to)]
+  rest = @shares[first..min(span.end, to)]
   start = first + (try rest.find_where(share => share >= @faintest))
   end = first + (try rest.find_last_where(share => share >= @faintest)) + 1
 
@@ -145,11 +144,17 @@ fn Meter.breath_at(self, span: (Size, Size), pause: (Size, Size)) -> Aside? {
 
   level = math.sum(@shares[start..end]) / F64(end - start)
   if end - start < least_frames or level < @faintest or level > loudest_breath { return none }
-  Aside { start: max(start - edge_frames, from + 1), end: min(end + edge_frames, to - 1) }
+
+  frames = Stretch {
+    start: max(start - edge_frames, from + 1),
+    end: min(end + edge_frames, to - 1),
+  }
+
+  Aside { frames }
 }
 
 // Whether a breath holds one level, as no word does.
-fn Meter.is_steady(self, breath: Aside) -> Bool {
+fn Meter.is_steady(self, breath: Stretch) -> Bool {
   inner = @shares[breath.start + 1..breath.end - 1]
   level = math.sum(inner) / F64(inner.size)
   near = inner.count(share => level / steady_spread <= share <= steady_spread * level)

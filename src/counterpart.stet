@@ -3,10 +3,11 @@
 import ./breaths { word_share }
 import ./durations { in_frames, least_quiet_ms }
 import ./landmarks { Landmark, next_landmark, spot_between }
-import ./loudness { Stretch, line_shares }
+import ./loudness { line_shares }
 import ./powers { background_of, frame_powers }
 import ./ranks { median }
 import ./spectrum { SampleRate, hop_size }
+import ./stretches { Stretch }
 
 // A landmark has its speech within this many frames.
 const landmark_reach = 4

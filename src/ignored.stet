@@ -4,10 +4,11 @@ import math
 import ./breaths { consonant_share }
 import ./counterpart { Counterpart }
 import ./durations { in_frames, least_quiet_ms, longest_short_ms, shortest_word_ms }
-import ./knocks { Knock, knocks_in }
-import ./loudness { Stretch, line_shares, loudest_breath, stretches_of }
+import ./knocks { knocks_in }
+import ./loudness { line_shares, loudest_breath }
 import ./powers { echo_share, frame_powers }
 import ./spectrum { SampleRate, Spectrum, erase, spectra }
+import ./stretches { Stretch, stretches_of }
 import ./timbre { is_tone, is_voiced }
 
 // Another sound has begun if a frame has this many times the power that a knock has fallen to.
@@ -53,7 +54,7 @@ pub fn without_ignored(
 }
 
 // A knock ends with the quiet that follows it, and a soft word may count as that after a loud one.
-fn up_to_next_sound(knock: Knock, heard: [Spectrum], rate: SampleRate) -> Stretch {
+fn up_to_next_sound(knock: Stretch, heard: [Spectrum], rate: SampleRate) -> Stretch {
   var lowest = F64.infinity()
   for at in max(knock.end - in_frames(least_quiet_ms, rate), knock.start)..knock.end {
     power = math.sum(heard[at])
@@ -61,7 +62,7 @@ fn up_to_next_sound(knock: Knock, heard: [Spectrum], rate: SampleRate) -> Stretc
     lowest = min(lowest, power)
   }
 
-  Stretch { start: knock.start, end: knock.end }
+  knock
 }
 
 // A sound without its edges and its echo.

@@ -6,6 +6,7 @@ import ./durations { in_frames, least_quiet_ms }
 import ./pitch { voicing }
 import ./powers { background_of, echo_share, peaks_in }
 import ./spectrum { SampleRate, Spectrum, erase, hop_size }
+import ./stretches { Stretch }
 
 // A knock starts at this many times the power of the room's noise, which is 15 dB.
 const least_contrast = 30.0
@@ -53,10 +54,7 @@ pub fn without_knocks(
   spectra
 }
 
-// The frames `start..end`.
-pub data Knock { start: Size, end: Size }
-
-pub fn knocks_in(spectra: [Spectrum], samples: [F32], rate: SampleRate) -> List<Knock> {
+pub fn knocks_in(spectra: [Spectrum], samples: [F32], rate: SampleRate) -> List<Stretch> {
   powers = spectra.map(spectrum => math.sum(spectrum))
   background = background_of(powers)
   peaks_in(powers, least_contrast * background, rate)
@@ -64,7 +62,13 @@ pub fn knocks_in(spectra: [Spectrum], samples: [F32], rate: SampleRate) -> List<
 }
 
 // Returns the knock whose loudest frame is `at`, if it's one.
-fn knock_at(at: Size, powers: [F64], background: F64, samples: [F32], rate: SampleRate) -> Knock? {
+fn knock_at(
+  at: Size,
+  powers: [F64],
+  background: F64,
+  samples: [F32],
+  rate: SampleRate,
+) -> Stretch? {
   (peak, reach, hop) = (powers[at], in_frames(least_quiet_ms, rate), hop_size(rate))
   rise = powers[..=at].last_items(reach)
   from = at + 1 - rise.size + (try rise.find_where(power => power >= echo_share * peak))
@@ -94,7 +98,7 @@ fn knock_at(at: Size, powers: [F64], background: F64, samples: [F32], rate: Samp
   // Its edge belongs to it, and so does what's left of a loud one in the quiet that follows.
   var start = from
   while start > from - before.size and powers[start - 1] < powers[start] { start -= 1 }
-  Knock { start, end: min(to + reach, powers.size) }
+  Stretch { start, end: min(to + reach, powers.size) }
 }
 
 // The frames up to the last that reaches a level.

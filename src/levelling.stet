@@ -6,6 +6,7 @@ import math
 import ./features { Range }
 import ./ranks { median }
 import ./spectrum { Spectrum, band_count }
+import ./stretches { Stretch }
 import ./warping { Pair }
 
 // A word is taken to be as loud in both takes, or this many decibels softer in one.
@@ -91,8 +92,8 @@ pub fn level(
     in_retake = widened(first.retake, last.retake, before?.retake, after?.retake, retake.size)
     in_original =
       widened(first.original, last.original, before?.original, after?.original, original.size)
-    edit retake_word = retake[in_retake.0..in_retake.1]
-    edit original_word = original[in_original.0..in_original.1]
+    edit retake_word = retake[in_retake.start..in_retake.end]
+    edit original_word = original[in_original.start..in_original.end]
     if db < 0.0 {
       lift(edit retake_word, retake_range, edit original_word, original_range, -db, -usual_db)
     } else {
@@ -108,11 +109,11 @@ fn is_paired(first: Pair, last: Pair) -> Bool {
     and max(retake, original) <= most_stretch * min(retake, original)
 }
 
-// Returns where the frames from `first` to `last` start and end, along with their consonants. Those
-// stop short of the frames `before` and `after`, which are at another level.
-fn widened(first: Size, last: Size, before: Size?, after: Size?, size: Size) -> (Int, Int) {
+// Returns the frames from `first` to `last`, along with their consonants. Those stop short of the
+// frames `before` and `after`, which are at another level.
+fn widened(first: Size, last: Size, before: Size?, after: Size?, size: Size) -> Stretch {
   start = max(first - consonant_frames, (before else -1) + 1)
-  (start, max(start, min(last + 1 + consonant_frames, after else size)))
+  Stretch { start, end: max(start, min(last + 1 + consonant_frames, after else size)) }
 }
 
 // Brings up a `soft` word by `db`. What its take's noise hid stays lost, so that's hidden in the

@@ -1,20 +1,10 @@
 // Measures each frame of a take against the mean power of its line.
 
-import ./sounds { runs_of }
+import ./stretches { Stretch }
 
 // A breath has at most this share of the line's mean power, which is between 24 dB down and the
 // 20 dB of a word that mustn't be lost.
 pub const loudest_breath = 0.0056
-
-// The frames `start..end`.
-pub data Stretch { start: Size, end: Size }
-
-pub fn Stretch.size(self) -> Int { @end - @start }
-
-// Returns each run of true flags.
-pub fn stretches_of(flags: [Bool]) -> List<Stretch> {
-  runs_of(flags).map(((start, end)) => Stretch { start, end })
-}
 
 // Each frame's power, as a share of the line's mean without its stray sounds. The `powers` are
 // those of the samples, since the bands miss several decibels of a dark sound.

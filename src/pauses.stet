@@ -5,6 +5,7 @@
 
 import ./features { Frame, Range, frames }
 import ./spectrum { Spectrum, erase }
+import ./stretches { Stretch }
 import ./twins { Candidate, twins }
 import ./warping { best_path, narrow_radius }
 
@@ -21,14 +22,14 @@ const strong_power: F32 = 0.01
 const least_paired_frames = 3
 const least_paired_share = 0.33
 
-// A sound in a pause, which covers the frames `start..end`. It has no `word` if it can't be one.
-pub data Aside { start: Size, end: Size, word: Candidate? = none }
+// A sound in a pause. It has no `word` if it can't be one.
+pub data Aside { frames: Stretch, word: Candidate? = none }
 
-// The frames `start..end` between two words, or beyond the first or last, and the sounds there.
-pub data Pause { start: Size, end: Size, asides: List<Aside> }
+// The frames between two words, or beyond the first or last, and the sounds there.
+pub data Pause { frames: Stretch, asides: List<Aside> }
 
 pub fn hush(edit spectra: [Spectrum], asides: [Aside]) {
-  for aside in asides { erase(edit spectra[aside.start..aside.end]) }
+  for aside in asides { erase(edit spectra[aside.frames.start..aside.frames.end]) }
 }
 
 // Returns the take with no sound in its pauses.
@@ -81,12 +82,12 @@ pub fn strays_in_pauses(
 data Step { own: Size, other: Size }
 
 fn PausedTake.strays(self, other: PausedTake, path: [Step], are_clear: Bool) -> List<Aside> {
-  other_asides = other.pauses.flat_map(pause => pause.asides).sorted_by(aside => aside.start)
+  other_asides = other.pauses.flat_map(pause => pause.asides).sorted_by(aside => aside.frames.start)
   var strays = List<Aside>()
   for pause in @pauses {
-    (first, last) = ends_of(path, pause.start - word_reach, pause.end + word_reach)
-    from = other_asides.partition_point(aside => aside.end <= first.other)
-    to = other_asides.partition_point(aside => aside.start <= last.other)
+    (first, last) = ends_of(path, pause.frames.start - word_reach, pause.frames.end + word_reach)
+    from = other_asides.partition_point(aside => aside.frames.end <= first.other)
+    to = other_asides.partition_point(aside => aside.frames.start <= last.other)
     words = pause.asides.filter_map(aside => aside.word)
     twinned = twins(words, other_asides[from..to].filter_map(aside => aside.word))
       .map(pair => words[pair.retake].sound.start)
@@ -115,7 +116,7 @@ fn ends_of(path: [Step], start: Int, end: Int) -> (Step, Step) {
 
 // Whether this take speaks during the other's aside, and doesn't just wait for it to pass.
 fn PausedTake.speaks_through(self, aside: Aside, path: [Step]) -> Bool {
-  (first, last) = ends_of(path, aside.start, aside.end)
+  (first, last) = ends_of(path, aside.frames.start, aside.frames.end)
   paired = @is_spoken[first.other..last.other].count(is_spoken => is_spoken)
   paired >= least_paired_frames and F64(paired) >= least_paired_share * F64(last.own - first.own)
 }

@@ -8,9 +8,10 @@ import ./consonants { Groups, consonant_in, grouped }
 import ./durations { edge_frames, in_frames, least_quiet_ms }
 import ./features { speech_range }
 import ./ignored { Measured }
-import ./loudness { Stretch, loudest_breath, stretches_of }
+import ./loudness { loudest_breath }
 import ./room { RoomTone }
 import ./spectrum { SampleRate, hop_size }
+import ./stretches { Stretch, stretches_of }
 
 // Noise that has this share of the line's mean power, which is 24 dB down, could hide a soft word.
 const loudest_noise = 0.004

@@ -7,6 +7,7 @@ import ./line { line_power }
 import ./powers { echo_share }
 import ./ranks { median }
 import ./spectrum { SampleRate, Spectrum, hop_size }
+import ./stretches { Stretch, stretches_of }
 
 // The lowest band counts this many times over, since it only catches part of a low voice.
 const bass_weight = 2.5
@@ -90,6 +91,8 @@ pub data Sound {
   full: List<Size>,
 }
 
+pub fn Sound.frames(self) -> Stretch { Stretch { start: @start, end: @end } }
+
 // A take without its claps, the range that's measured on that, and the mean power of its `line`.
 pub data Calm { spectra: List<Spectrum>, range: Range, line: F64 }
 
@@ -164,75 +167,58 @@ fn is_dry(powers: [F64], least_loud: F64, rate: SampleRate) -> Bool {
 // Returns a take's sounds, in order. `is_audible` says which frames stand above its noise.
 pub fn sounds_in(envelope: Envelope, is_audible: [Bool], rate: SampleRate) -> List<Sound> {
   Envelope { powers, softest, .. } = envelope
-  var spans = List<(Size, Size)>()
-  for (run_start, run_end) in runs_of(is_audible) {
-    (start, end) = speech_in(powers, run_start, run_end, softest) else continue
+  var spans = List<Stretch>()
+  for audible in stretches_of(is_audible) {
+    speech = envelope.speech_in(audible) else continue
     if edit spans.last() is some(last)
-        and in_ms(start - envelope.held_end(last.0, last.1), rate) < least_quiet_ms {
-      last.1 = end
+        and in_ms(speech.start - envelope.held_end(last), rate) < least_quiet_ms {
+      last.end = speech.end
     } else {
-      spans.push((start, end))
+      spans.push(speech)
     }
   }
 
   // A take with no quiet has its own soft speech for a background, so it's all one sound.
   runs = is_audible.chunks_by(audible => audible)
   if not runs.any(run => not run[0] and in_ms(run.size, rate) >= least_quiet_ms) {
-    spans = [(0, powers.size)]
+    spans = [Stretch { start: 0, end: powers.size }]
   }
 
-  spans.map(((start, end)) => Sound {
-    start,
-    end,
-    ms: in_ms(end - start, rate),
-    held_ms: in_ms(envelope.held_end(start, end) - start, rate),
-    outlasts_stray: envelope.outlasts_stray(start, end, rate),
-    full: List
-      .filled_by(end - start, i => Size(start + i))
-      .filter(at => is_audible[at] and powers[at] >= softest),
+  spans.map(span => {
+    full = span.indexes().filter(at => is_audible[at] and powers[at] >= softest)
+    envelope.sound_of(span, full, rate)
   })
 }
 
-// Returns where each run of true flags starts and ends.
-pub fn runs_of(flags: [Bool]) -> List<(Size, Size)> {
-  var runs = List<(Size, Size)>(), end = 0
-  for run in flags.chunks_by(flag => flag) {
-    end += run.size
-    if run[0] { runs.push((end - run.size, end)) }
+fn Envelope.sound_of(self, span: Stretch, take full: List<Size>, rate: SampleRate) -> Sound {
+  Sound {
+    start: span.start,
+    end: span.end,
+    ms: in_ms(span.size(), rate),
+    held_ms: in_ms(@held_end(span) - span.start, rate),
+    outlasts_stray: @outlasts_stray(span, rate),
+    full,
   }
-
-  runs
 }
 
 // Returns the stretches of a sound that are as soft as a breath, and as long as a pause. A breath
 // that runs from one word to the next makes one sound of them.
-pub fn Envelope.lulls_in(self, sound: Sound, rate: SampleRate) -> List<(Size, Size)> {
-  powers = @powers[sound.start..sound.end]
-  runs_of(powers.map(power => power <= breath_swell * @softest)).filter_map(((from, to)) => {
-    (start, end) = try greatest_run(powers[from..to].map(power => @softest - power))
-    if in_ms(end - start, rate) < least_quiet_ms { return none }
-    (Size(sound.start + from + start), Size(sound.start + from + end))
+pub fn Envelope.lulls_in(self, sound: Sound, rate: SampleRate) -> List<Stretch> {
+  is_soft = @powers[sound.start..sound.end].map(power => power <= breath_swell * @softest)
+  stretches_of(is_soft, offset: sound.start).filter_map(soft => {
+    lull = try greatest_run(@powers[soft.start..soft.end].map(power => @softest - power))
+    if in_ms(lull.size(), rate) < least_quiet_ms { none } else { lull.shifted(soft.start) }
   })
 }
 
-pub fn Envelope.is_breath(self, start: Size, end: Size) -> Bool {
-  speech_in(@powers, start, end, @softest) is none
-}
+pub fn Envelope.is_breath(self, audible: Stretch) -> Bool { @speech_in(audible) is none }
 
-// The frames `start..end` as a sound, without the edges that are far softer than the rest.
-pub fn Envelope.sound_at(self, start: Size, end: Size, rate: SampleRate) -> Sound {
-  peak = @powers[start..end].max() else panic("a sound isn't empty")
-  full =
-    List.filled_by(end - start, i => Size(start + i)).filter(at => @powers[at] >= edge_share * peak)
-  (first, past) = (full[0], full[full.size - 1] + 1)
-  Sound {
-    start: first,
-    end: past,
-    ms: in_ms(past - first, rate),
-    held_ms: in_ms(@held_end(first, past) - first, rate),
-    outlasts_stray: @outlasts_stray(first, past, rate),
-    full,
-  }
+// An audible run as a sound, without the edges that are far softer than the rest.
+pub fn Envelope.sound_at(self, audible: Stretch, rate: SampleRate) -> Sound {
+  peak = @powers[audible.start..audible.end].max() else panic("a sound isn't empty")
+  full = audible.indexes().filter(at => @powers[at] >= edge_share * peak)
+  span = Stretch { start: full[0], end: full[full.size - 1] + 1 }
+  @sound_of(span, full, rate)
 }
 
 fn power_of(spectrum: Spectrum, range: Range) -> F64 {
@@ -272,31 +258,31 @@ fn is_held(powers: [F64]) -> Bool {
 
 // Returns the part of an audible run that exceeds `softest` by the most in all, or none if the run
 // is only a breath. So a breath is judged by its mean power, even if it runs into a word.
-fn speech_in(powers: [F64], start: Size, end: Size, softest: F64) -> (Size, Size)? {
-  run = powers[start..end]
-  if math.sum(run) <= softest * F64(run.size)
-      and run.all(power => power <= breath_swell * softest) {
+fn Envelope.speech_in(self, audible: Stretch) -> Stretch? {
+  run = @powers[audible.start..audible.end]
+  if math.sum(run) <= @softest * F64(run.size)
+      and run.all(power => power <= breath_swell * @softest) {
     return none
   }
 
-  (from, to) = try greatest_run(run.map(power => power - softest))
-  (start + from, start + to)
+  greatest_run(run.map(power => power - @softest))?.shifted(audible.start)
 }
 
 // Returns the run of values that has the greatest sum, or none if no value is positive.
-fn greatest_run(values: [F64]) -> (Size, Size)? {
-  var best: (Size, Size)? = none, most = 0.0, from = 0, total = 0.0
+fn greatest_run(values: [F64]) -> Stretch? {
+  var best: Stretch? = none, most = 0.0, from = 0, total = 0.0
   for at, value in values {
     if total <= 0.0 { (from, total) = (at, 0.0) }
     total += value
-    if total > most { (best, most) = ((from, at + 1), total) }
+    if total > most { (best, most) = (Stretch { start: from, end: at + 1 }, total) }
   }
 
   best
 }
 
-// Where the echo begins, for the sound in the frames `start..end`.
-fn Envelope.held_end(self, start: Size, end: Size) -> Size {
+// Where a sound's echo begins.
+fn Envelope.held_end(self, sound: Stretch) -> Size {
+  Stretch { start, end } = sound
   ending = @powers[start..end].last_items(if @are_clear { dry_frames } else { syllable_frames })
   peak = ending.max() else panic("a sound isn't empty")
   last = ending.find_last_where(power => power >= echo_share * peak) else panic("it has its peak")
@@ -305,7 +291,8 @@ fn Envelope.held_end(self, start: Size, end: Size) -> Size {
 
 // Whether a sound lasts over 100 ms, counting any soft consonant that runs into it. Only a clear
 // take shows that, since noise or echo adds to a sound.
-fn Envelope.outlasts_stray(self, start: Size, end: Size, rate: SampleRate) -> Bool {
+fn Envelope.outlasts_stray(self, sound: Stretch, rate: SampleRate) -> Bool {
+  Stretch { start, end } = sound
   peak = @powers[start..end].max() else panic("a sound isn't empty")
   if not @are_clear or peak <= breath_swell * @softest { return false }
 

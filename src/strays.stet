@@ -4,8 +4,9 @@ import ./breaths { Breaths }
 import ./durations { edge_frames, in_frames, least_quiet_ms, longest_short_ms, shortest_word_ms }
 import ./features { Range, frames }
 import ./pauses { Aside, Pause }
-import ./sounds { Calm, Envelope, Sound, runs_of, sounds_in }
+import ./sounds { Calm, Envelope, Sound, sounds_in }
 import ./spectrum { SampleRate, Spectrum, erase }
+import ./stretches { Stretch, stretches_of }
 import ./timbre { Timbre, is_voiced, mismatch }
 import ./twins { Candidate, twins }
 
@@ -26,12 +27,11 @@ const search_reach = 4
 const syllable_ms = 130
 const syllable_leeway = 1.2
 
-// A take's line, which runs from the `start` of its first long sound to the `end` of its last.
+// A take's `line` runs from the start of its first long sound to the end of its last.
 // `candidates` has the sounds near its ends and beyond them that could be words, and `is_audible`
 // says which frames stand above the take's noise.
 pub type Outline {
-  start: Size,
-  end: Size,
+  line: Stretch,
   long: List<Sound>,
   candidates: List<Candidate>,
   is_audible: List<Bool>,
@@ -52,8 +52,7 @@ pub fn Outline.new(spectra: [Spectrum], calm: Calm, are_clear: Bool, rate: Sampl
   line = sounds[from..to]
   compared = sounds[..from] + both_ends(line, compared_sounds) + sounds[to..]
   Outline {
-    start: line.first()?.start else 0,
-    end: line.last()?.end else 0,
+    line: Stretch { start: line.first()?.start else 0, end: line.last()?.end else 0 },
     long: line.filter(sound => is_long(sound, spectra, range)),
     candidates: compared.map(sound => candidate(sound, spectra, range)),
     is_audible,
@@ -114,9 +113,7 @@ pub fn short_words(original: Outline, retake: Outline) -> (ShortWords, ShortWord
   (original_spoken.short_words(retake_spoken), retake_spoken.short_words(original_spoken))
 }
 
-fn Outline.has_in_line(self, index: Size) -> Bool {
-  @start <= @candidates[index].sound.start < @end
-}
+fn Outline.has_in_line(self, index: Size) -> Bool { @line.has(@candidates[index].sound.start) }
 
 // A take's sounds from the first that's long or has a twin to the last, and what's on each side.
 data Spoken { inside: ShortWords, before: Side, after: Side }
@@ -200,17 +197,17 @@ fn count_in_line(own: Side, other_line: [Timbre]) -> Size {
 // The noise is left, since the take's background is found from it.
 pub fn Outline.erase_strays(self, edit spectra: [Spectrum], kept: [Sound]) {
   // With no line left, the noise would stand out from the erased frames, and pass for one.
-  if @start == @end and kept.is_empty() {
+  if @line.size() == 0 and kept.is_empty() {
     erase(edit spectra)
     return
   }
 
   var is_stray = with_edges(@is_audible)
-  for (start, end) in kept.map(sound => (sound.start, sound.end)) + [(@start, @end)] {
+  for Stretch { start, end } in kept.map(sound => sound.frames()) + [@line] {
     is_stray[max(start - edge_frames, 0)..min(end + edge_frames, spectra.size)].fill(false)
   }
 
-  for (start, end) in runs_of(is_stray) { erase(edit spectra[start..end]) }
+  for stray in stretches_of(is_stray) { erase(edit spectra[stray.start..stray.end]) }
 }
 
 // Finds the breaths in and around the line, which has these short `words`. In noise or echo, a soft
@@ -232,9 +229,12 @@ pub fn Outline.pauses(
   rate: SampleRate,
 ) -> List<Pause> {
   spoken = (@long + words).sorted_by(sound => sound.start)
-  var gaps = List<(Size, Size)>()
+  var gaps = List<Stretch>()
   for i, sound in spoken {
-    if i > 0 { gaps.push((spoken[i - 1].end, sound.start)) }
+    if i > 0 {
+      gaps.push(Stretch { start: spoken[i - 1].end, end: sound.start })
+    }
+
     gaps += @envelope.lulls_in(sound, rate)
   }
 
@@ -244,39 +244,38 @@ pub fn Outline.pauses(
   }
 
   for pause in breathing {
-    for breath in pause.asides { is_heard[breath.start..breath.end].fill(false) }
+    for breath in pause.asides { is_heard[breath.frames.start..breath.frames.end].fill(false) }
   }
 
-  breathing + gaps.filter_map(((start, end)) => {
-    (from, to) = (start + edge_frames, end - edge_frames)
+  breathing + gaps.filter_map(gap => {
+    (from, to) = (gap.start + edge_frames, gap.end - edge_frames)
     if from >= to { return none }
 
-    asides = runs_of(is_heard[from..to])
-      .filter_map(((first, past)) => @aside(from + first, from + past, (start, end), spectra, rate))
-    if asides.is_empty() { none } else { Pause { start, end, asides } }
+    asides = stretches_of(is_heard[from..to], offset: from)
+      .filter_map(heard => @aside(heard, gap, spectra, rate))
+    if asides.is_empty() { none } else { Pause { frames: gap, asides } }
   })
 }
 
-// Returns none if the frames `start..end` of a pause are surely part of the line.
+// Returns none if what's `heard` in a pause is surely part of the line.
 fn Outline.aside(
   self,
-  start: Size,
-  end: Size,
-  pause: (Size, Size),
+  heard: Stretch,
+  pause: Stretch,
   spectra: [Spectrum],
   rate: SampleRate,
 ) -> Aside? {
   // What stays this near a word may be its first or last consonant.
   reach = in_frames(least_quiet_ms, rate)
-  if end <= pause.0 + reach or start >= pause.1 - reach { return none }
+  if heard.end <= pause.start + reach or heard.start >= pause.end - reach { return none }
 
   // A hiss is a breath even in noise or echo, and even if it's a little louder.
-  sound = @envelope.sound_at(start, end, rate)
+  sound = @envelope.sound_at(heard, rate)
   has_voice = is_voiced(spectra[sound.start..sound.end])
-  if not has_voice and @envelope.is_breath(start, end) { return Aside { start, end } }
+  if not has_voice and @envelope.is_breath(heard) { return Aside { frames: heard } }
 
   held_end = sound.start + in_frames(sound.held_ms, rate)
-  is_apart = min(sound.start - pause.0, pause.1 - held_end) >= reach
+  is_apart = min(sound.start - pause.start, pause.end - held_end) >= reach
   if is_long(sound, spectra, @range) or not is_apart { return none }
 
   word = if could_be_word(sound, spectra, @range) {
@@ -285,7 +284,7 @@ fn Outline.aside(
     none
   }
 
-  Aside { start, end, word }
+  Aside { frames: heard, word }
 }
 
 // The frames beside a sound catch its edges.

@@ -3,8 +3,9 @@
 
 import math
 import ./durations { in_frames }
-import ./sounds { Calm, runs_of }
+import ./sounds { Calm }
 import ./spectrum { SampleRate, Spectrum, mean_spectrum }
+import ./stretches { Stretch, stretches_of }
 
 // A sound is held at a frame if the two beside it are at most this many decibels apart, and at
 // least this much alike.
@@ -54,25 +55,25 @@ pub fn trails_in(calm: Calm, rate: SampleRate) -> List<Trail> {
       and likeness(before, after) >= least_likeness
   })
 
-  trails = runs_of(is_held).filter_map(((from, to)) => trail_in(spectra, from, to, rate))
+  trails = stretches_of(is_held).filter_map(held => trail_in(spectra, held, rate))
   if trails.is_empty() { return trails }
 
   is_voice = calm.outweighs_breath()
   trails.filter(trail => is_voice[trail.start])
 }
 
-// Returns the part that fades, if any does, of a sound that's held in the frames `from..to`.
-fn trail_in(spectra: [Spectrum], from: Size, to: Size, rate: SampleRate) -> Trail? {
-  levels = spectra[from..to].map(spectrum => db_of(spectrum))
+// Returns the part that fades, if any does, of a sound that's `held`.
+fn trail_in(spectra: [Spectrum], held: Stretch, rate: SampleRate) -> Trail? {
+  levels = spectra[held.start..held.end].map(spectrum => db_of(spectrum))
   top = try levels.max()
-  start = from + (try levels.find_last_where(db => db >= top - held_db))
-  head = spectra[from..=start].last_items(measured_frames)
+  start = held.start + (try levels.find_last_where(db => db >= top - held_db))
+  head = spectra[held.start..=start].last_items(measured_frames)
   var full = mean_spectrum(head)
-  lost = spectra[start..to].find_where(spectrum => {
+  lost = spectra[start..held.end].find_where(spectrum => {
     db_of(spectrum) < top - most_fall_db or likeness(spectrum, full) < drifted_likeness
   })
 
-  fade = levels[start - from..].first_items(lost else levels.size)
+  fade = levels[start - held.start..].first_items(lost else levels.size)
   if fade.size < in_frames(least_fade_ms, rate) { return none }
 
   fall = fade[0] - fade[fade.size - 1]

@@ -3,9 +3,9 @@
 import ./counterpart { Counterpart }
 import ./ignored { without_ignored }
 import ./landmarks { Landmark, are_usable, lie_between, next_landmark }
-import ./loudness { Stretch }
 import ./quiet { quiet_in }
 import ./spectrum { SampleRate, hop_size }
+import ./stretches { Stretch }
 import ./timing { GridPosition, PauseSpan, grid_step }
 
 // Quiet seems about 20 ms shorter than it is. So these tell 150 ms from 200, and 50 ms from 100.

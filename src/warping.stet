@@ -1,6 +1,7 @@
 // Dynamic time warping: pairs the frames of two takes, in order, so that they differ the least.
 
 import ./features { Frame, Part, blend, distance }
+import ./stretches { Stretch }
 
 // A frame of each take, by its index.
 pub data Pair { retake: Size, original: Size }
@@ -62,7 +63,7 @@ pub fn best_path(
   claim never_goes_back(result)
 
   corridor = if retake.size <= most_pairs / original.size {
-    List.filled(retake.size, Reach { start: 0, end: original.size })
+    List.filled(retake.size, Stretch { start: 0, end: original.size })
   } else {
     // allow(may-not-terminate): both takes are halved each time, and one pair is never too many.
     rough_path =
@@ -72,9 +73,6 @@ pub fn best_path(
 
   best_path_within(corridor, retake, original)
 }
-
-// The frames of the original that one frame of the retake may be paired with.
-data Reach { start: Size, end: Size }
 
 // Each new frame overlaps its neighbors. Without that, the right path would cost as much as a wrong
 // one whenever the takes happen to be half a new frame apart.
@@ -90,18 +88,19 @@ fn corridor_around(
   retake_size: Size,
   original_size: Size,
   radius: Size,
-) -> List<Reach> {
+) -> List<Stretch> {
   List.filled_by(retake_size, at => {
     first = rough_path.partition_point(pair => 2 * pair.retake + 1 < at - radius)
     last = rough_path.partition_point(pair => 2 * pair.retake <= at + radius) - 1
-    Reach {
+    Stretch {
       start: max(2 * rough_path[first].original - radius, 0),
       end: min(2 * rough_path[last].original + 2 + radius, original_size),
     }
   })
 }
 
-fn best_path_within(corridor: [Reach], retake: [Frame], original: [Frame]) -> List<Pair> {
+// The corridor has a reach for each frame of the retake: the original's that it may be paired with.
+fn best_path_within(corridor: [Stretch], retake: [Frame], original: [Frame]) -> List<Pair> {
   claim never_goes_back(result)
 
   var moves = List<List<Move>>()
@@ -146,7 +145,7 @@ fn cheapest_move(
   (alone, if retake_alone <= original_alone { :retake_only } else { :original_only })
 }
 
-fn trace_back(moves: [List<Move>], corridor: [Reach], end: Pair) -> List<Pair> {
+fn trace_back(moves: [List<Move>], corridor: [Stretch], end: Pair) -> List<Pair> {
   claim never_goes_back(result)
 
   var path: List<Pair> = [end], at = end
