@@ -4,25 +4,19 @@
 
 import math
 import ./durations { edge_frames, in_frames, least_quiet_ms }
+import ./line { consonant_frames, loudest_erased_breath, spoken_line_power, sure_word_share }
 import ./pauses { Aside, Pause }
 import ./ranks { ranked }
 import ./sounds { Sound }
 import ./spectrum { SampleRate }
 import ./stretches { Stretch, stretches_of }
 
-// A breath has at most this share of the line's mean power. That's 23.3 dB below it, since a breath
-// of 24 dB seems louder without its edges, which have less than `faintest_share`.
-const loudest_breath = 0.0047
+// A breath is measured without its edges, which have less than this share of the line's mean power.
 const faintest_share = 0.0001
-
-// No frame of a breath has the first of these shares. What runs on from a word, and has more than
-// the second, belongs to the word.
-pub const word_share = 0.06
-pub const consonant_share = 0.007
 
 // The line runs from the first sound that has this share of its words' mean power to the last. Its
 // noise is measured that far, and this much further.
-const line_share = 0.02
+const line_end_share = 0.02
 const room_ms = 400
 
 // Noise seldom stands above its own power by this share, and never for this many frames.
@@ -48,7 +42,7 @@ pub fn Breaths.new(powers: [F64], words: [Sound], is_audible: [Bool], rate: Samp
   var found = Breaths {}
   spoken = words.flat_map(word => word.frames().indexes())
   meter = meter_for(powers, spoken, is_audible, rate) else return found
-  for pause in stretches_of(meter.shares.map(share => share < word_share)) {
+  for pause in stretches_of(meter.shares.map(share => share < sure_word_share)) {
     asides = meter.spans_in(pause).filter_map(span => meter.breath_at(span, pause))
     pauses: List<Pause> = if asides.is_empty() { [] } else { [Pause { frames: pause, asides }] }
     soft =
@@ -90,9 +84,8 @@ fn meter_for(powers: [F64], spoken: [Size], is_audible: [Bool], rate: SampleRate
   quiet = around.indexes().filter_map(at => if is_audible[at] { none } else { powers[at] })
   noise = if quiet.is_empty() { 0.0 } else { ranked(quiet, quiet.size / 4) }
 
-  // The line's mean counts its pauses, but not the stray sounds in them.
-  mean = spoken.sum(at => powers[at] - noise) / F64(line.size())
-  if noise >= loudest_breath * mean { return none }
+  mean = spoken_line_power(powers, line, spoken, noise)
+  if noise >= loudest_erased_breath * mean { return none }
 
   Meter {
     shares: powers.map(power => (power - noise) / mean),
@@ -104,7 +97,7 @@ fn meter_for(powers: [F64], spoken: [Size], is_audible: [Bool], rate: SampleRate
 // Returns where the line starts and ends. Some of the `spoken` frames may be a breath, which
 // would make the line seem longer, and so softer.
 fn line_in(powers: [F64], spoken: [Size]) -> Stretch? {
-  least = line_share * spoken.sum(at => powers[at]) / F64(spoken.size)
+  least = line_end_share * spoken.sum(at => powers[at]) / F64(spoken.size)
   loud = spoken.filter(at => powers[at..].first_items(least_frames).all(power => power >= least))
   Stretch { start: try loud.first(), end: min((try loud.last()) + least_frames, powers.size) }
 }
@@ -143,7 +136,9 @@ fn Meter.breath_at(self, span: Stretch, pause: Stretch) -> Aside? {
   if end <= from + @reach() or start >= to - @reach() { return none }
 
   level = math.sum(@shares[start..end]) / F64(end - start)
-  if end - start < least_frames or level < @faintest or level > loudest_breath { return none }
+  if end - start < least_frames or level < @faintest or level > loudest_erased_breath {
+    return none
+  }
 
   frames = Stretch {
     start: max(start - edge_frames, from + 1),
@@ -159,15 +154,4 @@ fn Meter.is_steady(self, breath: Stretch) -> Bool {
   level = math.sum(inner) / F64(inner.size)
   near = inner.count(share => level / steady_spread <= share <= steady_spread * level)
   F64(near) >= steady_share * F64(inner.size)
-}
-
-// How many of these frames belong to the word that they run on from.
-pub fn consonant_frames(shares: [F64]) -> Size {
-  var count = 0, most = 0.0, total = 0.0
-  for at, share in shares {
-    total += share - consonant_share
-    if total > most { (count, most) = (at + 1, total) }
-  }
-
-  count
 }

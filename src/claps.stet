@@ -20,8 +20,8 @@ const least_contrast = 100.0
 
 // A voiced swell is a shouted word if a consonant leads into it. That has this share of the line's
 // loudest moment, and this many times the power that a tenth of the frames stay under.
-const consonant_share = 0.003
-const consonant_contrast = 30.0
+const lead_share = 0.003
+const lead_contrast = 30.0
 
 // The echo of an earlier clap has fallen by this factor within this time.
 const echo_fall = 3.0
@@ -40,7 +40,7 @@ pub fn claps_in(spectra: [Spectrum], rate: SampleRate) -> List<Swell> {
     else voiced.map(swell => swell.power).min()
     else return []
   swells.filter(swell => {
-    if swell.is_voiced and swell.lead > consonant_share * level { return false }
+    if swell.is_voiced and swell.lead > lead_share * level { return false }
 
     margin = if swell.is_voiced { voiced_margin } else { unvoiced_margin }
     swell.is_short and swell.power > margin * level
@@ -92,7 +92,7 @@ fn swells_in(spectra: [Spectrum], rate: SampleRate) -> List<Swell> {
 fn lead_of(before: [F64], background: F64, rate: SampleRate) -> F64 {
   lead = before.last_items(edge_frames).max() else return 0.0
   is_echo = before.last_items(in_frames(echo_ms, rate)).any(power => power > echo_fall * lead)
-  if is_echo or lead <= consonant_contrast * background { 0.0 } else { lead }
+  if is_echo or lead <= lead_contrast * background { 0.0 } else { lead }
 }
 
 // Whether the frames beside a sound of this `power` hold no more than its edge or its echo.

@@ -1,9 +1,8 @@
 // Looks at what the original has in place of a part of the retake that has no landmark.
 
-import ./breaths { word_share }
 import ./durations { in_frames, least_quiet_ms }
 import ./landmarks { Landmark, next_landmark, spot_between }
-import ./loudness { line_shares }
+import ./line { matched_line_shares, sure_word_share }
 import ./powers { background_of, frame_powers }
 import ./ranks { median }
 import ./spectrum { SampleRate, hop_size }
@@ -49,7 +48,7 @@ pub fn Counterpart.new(original: [F32], landmarks: [Landmark], rate: SampleRate)
       })
       .max()
     else panic("there's a landmark")
-  shares = line_shares(powers, line, powers.map(power => power > loudest))
+  shares = matched_line_shares(powers, line, powers.map(power => power > loudest))
   Counterpart { shares, noise: noise_margin * background_of(shares), landmarks, rate }
 }
 
@@ -59,7 +58,8 @@ pub fn Counterpart.wait_for(self, quiet: Stretch, total: Size) -> Int {
   hop = hop_size(@rate)
   (before, after) = @landmarks_around(quiet) else return 0
   spot = spot_between(before, after, quiet.start * hop, quiet.end * hop)
-  if median(@shares[spot.start.original / hop..spot.end.original / hop]) > @noise + word_share {
+  if median(@shares[spot.start.original / hop..spot.end.original / hop])
+      > @noise + sure_word_share {
     return 0
   }
 

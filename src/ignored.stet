@@ -1,11 +1,10 @@
 // Says which of the retake's sounds count as quiet, though they're louder than a breath.
 
 import math
-import ./breaths { consonant_share }
 import ./counterpart { Counterpart }
 import ./durations { in_frames, least_quiet_ms, longest_short_ms, shortest_word_ms }
 import ./knocks { knocks_in }
-import ./loudness { line_shares, loudest_breath }
+import ./line { consonant_share, loudest_breath_in_span, matched_line_shares }
 import ./powers { echo_share, frame_powers }
 import ./spectrum { SampleRate, Spectrum, erase, spectra }
 import ./stretches { Stretch, stretches_of }
@@ -30,14 +29,14 @@ pub fn without_ignored(
   var ignored = knocks_in(heard, samples, rate).map(knock => up_to_next_sound(knock, heard, rate))
   for knock in ignored { is_stray[knock.start..knock.end].fill(true) }
 
-  var shares = line_shares(frame_powers(samples, rate), line, is_stray)
+  var shares = matched_line_shares(frame_powers(samples, rate), line, is_stray)
   is_spoken = List.filled_by(shares.size, at => shares[at] >= consonant_share and not is_stray[at])
   for sound in stretches_of(
     List.filled_by(heard.size, at => erased[at] and math.sum(heard[at]) > 0.0)
   ) {
     held = held_part(sound, shares)
     level = math.sum(shares[held.start..held.end]) / F64(held.size())
-    if level <= loudest_breath or not is_short(held, is_spoken, rate) { continue }
+    if level <= loudest_breath_in_span or not is_short(held, is_spoken, rate) { continue }
 
     // Matching also erases a word that it can't find in the original's noise.
     if not (could_be_word(heard[held.start..held.end], rate) and original.may_say(held, level)) {

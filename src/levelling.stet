@@ -19,7 +19,7 @@ const most_lift_db = 15.0
 
 // It's brought up for this many frames to each side, where its consonants may be too soft to
 // compare.
-const consonant_frames = 12
+const consonant_reach = 12
 
 // It lasts this many frames in both takes, and at most this many times as long in one.
 const least_word_frames = 6
@@ -112,8 +112,8 @@ fn is_paired(first: Pair, last: Pair) -> Bool {
 // Returns the frames from `first` to `last`, along with their consonants. Those stop short of the
 // frames `before` and `after`, which are at another level.
 fn widened(first: Size, last: Size, before: Size?, after: Size?, size: Size) -> Stretch {
-  start = max(first - consonant_frames, (before else -1) + 1)
-  Stretch { start, end: max(start, min(last + 1 + consonant_frames, after else size)) }
+  start = max(first - consonant_reach, (before else -1) + 1)
+  Stretch { start, end: max(start, min(last + 1 + consonant_reach, after else size)) }
 }
 
 // Brings up a `soft` word by `db`. What its take's noise hid stays lost, so that's hidden in the

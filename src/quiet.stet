@@ -3,12 +3,11 @@
 // here every sound is speech, however faint, unless it's a breath.
 
 import math
-import ./breaths { consonant_frames, word_share }
 import ./consonants { Groups, consonant_in, grouped }
 import ./durations { edge_frames, in_frames, least_quiet_ms }
 import ./features { speech_range }
 import ./ignored { Measured }
-import ./loudness { loudest_breath }
+import ./line { banded_line_power, consonant_frames, loudest_breath_in_span, sure_word_share }
 import ./room { RoomTone }
 import ./spectrum { SampleRate, hop_size }
 import ./stretches { Stretch, stretches_of }
@@ -54,12 +53,12 @@ data Moment {
 pub fn quiet_in(retake: Measured, is_landmark: [Bool], rate: SampleRate) -> List<Stretch> {
   Measured { spectra, shares, line } = retake
   range = speech_range(spectra) else return []
-  line_power = spectra[line.start..line.end].sum(spectrum => math.sum(spectrum)) / F64(line.size())
+  line_power = banded_line_power(spectra, line)
   var moments = List.filled_by(spectra.size, at => Moment {
     share: shares[at],
     groups: grouped(spectra[at], line_power),
     excess: math.sum(spectra[at]) / line_power,
-    is_word: shares[at] >= word_share,
+    is_word: shares[at] >= sure_word_share,
   })
 
   room = grouped(range.noise_spectrum(), line_power)
@@ -127,8 +126,8 @@ fn soft_part(edit moments: [Moment], sound: Stretch) -> Stretch? {
       0
     }
 
-  is_soft =
-    first < past and level_of(moments[sound.start + first..sound.start + past]) <= loudest_breath
+  is_soft = first < past
+    and level_of(moments[sound.start + first..sound.start + past]) <= loudest_breath_in_span
   for at, edit moment in moments[sound.start..sound.end] {
     moment.is_word = not (is_soft and first <= at < past)
   }

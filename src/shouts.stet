@@ -4,7 +4,7 @@
 import math
 import ./durations { edge_frames }
 import ./features { Range }
-import ./line { line_power }
+import ./line { estimated_line_power }
 import ./powers { held_powers, peaks_in }
 import ./ranks { ranked }
 import ./spectrum { SampleRate, Spectrum }
@@ -26,9 +26,9 @@ pub fn Stress.new(
   unfiltered: [F64],
   rate: SampleRate,
 ) -> Stress {
-  line = line_power(spectra, range, unfiltered, rate)
+  line_power = estimated_line_power(spectra, range, unfiltered, rate)
   shares = spectra.map(spectrum => {
-    (math.sum(range.above_noise(spectrum)) + range.unheard_hum(spectrum)) / line
+    (math.sum(range.above_noise(spectrum)) + range.unheard_hum(spectrum)) / line_power
   })
 
   held = held_powers(shares)

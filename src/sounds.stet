@@ -3,7 +3,7 @@
 import math
 import ./durations { in_frames, in_ms, least_quiet_ms }
 import ./features { Range }
-import ./line { line_power }
+import ./line { estimated_line_power }
 import ./powers { echo_share }
 import ./ranks { median }
 import ./spectrum { SampleRate, Spectrum, hop_size }
@@ -33,8 +33,8 @@ const most_usual = 2.0
 
 // A frame is a word's, however loud the others are, if it has this share of the line's mean power
 // and this many times the noise's.
-const word_share = 0.025
-const word_contrast = 10.0
+const soft_word_share = 0.025
+const soft_word_contrast = 10.0
 
 // Speech has this share of the loud frames' mean power. That's about 21 dB below the line, which is
 // between the softest consonant and the loudest breath.
@@ -93,8 +93,8 @@ pub data Sound {
 
 pub fn Sound.frames(self) -> Stretch { Stretch { start: @start, end: @end } }
 
-// A take without its claps, the range that's measured on that, and the mean power of its `line`.
-pub data Calm { spectra: List<Spectrum>, range: Range, line: F64 }
+// A take without its claps, the range that's measured on that, and the mean power of its line.
+pub data Calm { spectra: List<Spectrum>, range: Range, line_power: F64 }
 
 // The `unfiltered` powers are those of the samples around each frame.
 pub fn Calm.new(
@@ -103,16 +103,19 @@ pub fn Calm.new(
   unfiltered: [F64],
   rate: SampleRate,
 ) -> Calm {
-  line = line_power(spectra, range, unfiltered, rate)
-  Calm { spectra, range, line }
+  line_power = estimated_line_power(spectra, range, unfiltered, rate)
+  Calm { spectra, range, line_power }
 }
 
 fn Calm.levels(self) -> Levels {
-  levels_of(@powers(), least_word: max(word_share * @line, word_contrast * @range.noise()))
+  levels_of(
+    @powers(),
+    least_word: max(soft_word_share * @line_power, soft_word_contrast * @range.noise()),
+  )
 }
 
 // The loud frames' mean power, unless they're only a shout.
-fn Calm.unshouted(self, usual: F64) -> F64 { min(usual, most_usual * @line) }
+fn Calm.unshouted(self, usual: F64) -> F64 { min(usual, most_usual * @line_power) }
 
 fn Calm.powers(self) -> List<F64> { @spectra.map(spectrum => power_of(spectrum, @range)) }
 
@@ -126,8 +129,8 @@ pub fn Calm.outweighs_breath(self) -> List<Bool> {
 pub fn Calm.is_clear(self, rate: SampleRate) -> Bool {
   Levels { least_loud, usual, murmur } = @levels()
   powers = @powers()
-  middling = median(powers.filter(power => power >= word_share * @line))
-  murmur + @range.noise() <= clear_share * max(usual, @line)
+  middling = median(powers.filter(power => power >= soft_word_share * @line_power))
+  murmur + @range.noise() <= clear_share * max(usual, @line_power)
     and is_dry(powers, min(least_loud, middling_share * middling), rate)
 }
 
