@@ -456,9 +456,9 @@ fn match_lines(
 
   original_calm = calmed(:original, edit original, original_powers, rate)
   retake_calm = calmed(:retake, edit retake, retake_powers, rate)
-  are_clear = original_calm.is_clear(rate) and retake_calm.is_clear(rate)
-  original_outline = Outline(original, original_calm, are_clear, rate)
-  retake_outline = Outline(retake, retake_calm, are_clear, rate)
+  on_quiet_set = original_calm.is_on_quiet_set(rate) and retake_calm.is_on_quiet_set(rate)
+  original_outline = Outline(original, original_calm, on_quiet_set, rate)
+  retake_outline = Outline(retake, retake_calm, on_quiet_set, rate)
   (original_words, retake_words) = short_words(original_outline, retake_outline)
   (original_spoken, retake_spoken) = (original_words.spoken(), retake_words.spoken())
   original_outline.erase_strays(edit original, original_spoken + original_words.between)
@@ -474,8 +474,8 @@ fn match_lines(
   )
   retake_pauses =
     retake_outline.pauses(retake, retake_spoken, retake_breaths.pauses(original_breaths), rate)
-  clear_pauses(edit original, original_pauses, edit retake, retake_pauses, are_clear)
-  if are_clear {
+  clear_pauses(edit original, original_pauses, edit retake, retake_pauses, on_quiet_set)
+  if on_quiet_set {
     original_stress = Stress(original, original_calm.range, original_powers, rate)
     retake_stress = Stress(retake, retake_calm.range, retake_powers, rate)
     tame(edit original, original_stress, retake_stress)
@@ -483,7 +483,7 @@ fn match_lines(
     level_words(edit original, edit retake)
   }
 
-  matched = match_spectra(original, retake, are_clear, rate)
+  matched = match_spectra(original, retake, on_quiet_set, rate)
 
   likely = original_words.likely + retake_words.likely
   doubtful =
@@ -494,7 +494,7 @@ fn match_lines(
   // are doubtful, they also were if more is then missing than they could make up.
   original_outline.erase_strays(edit original, original_words.certain)
   retake_outline.erase_strays(edit retake, retake_words.certain)
-  bare = match_spectra(original, retake, are_clear, rate) catch _ { return matched }
+  bare = match_spectra(original, retake, on_quiet_set, rate) catch _ { return matched }
   word = bare.lone_word() else return if matched.lone_word() is none { matched } else { bare }
   is_more_missing = surplus(word).abs() * 1000 / rate > doubtful.sum(sound => sound.ms)
   if likely.is_empty() and is_more_missing { bare } else { matched }
@@ -515,7 +515,7 @@ fn calmed(which: Take, edit heard: [Spectrum], powers: [F64], rate: SampleRate) 
 fn without_claps(which: Take, edit heard: [Spectrum], powers: [F64], rate: SampleRate) -> Calm
     fails Refusal {
   claps = claps_in(heard, rate)
-  mute(edit heard, claps.filter(clap => not clap.is_voiced))
+  mute(edit heard, claps.filter(clap => not clap.is_dull))
   var calm = copy heard
   mute(edit calm, claps)
   range = range_in(which, calm)
@@ -528,7 +528,7 @@ fn clear_pauses(
   original_pauses: [Pause],
   edit retake: [Spectrum],
   retake_pauses: [Pause],
-  are_clear: Bool,
+  on_quiet_set: Bool,
 ) fails Refusal {
   if original_pauses.is_empty() and retake_pauses.is_empty() { return }
 
@@ -537,14 +537,14 @@ fn clear_pauses(
   (original_strays, retake_strays) = strays_in_pauses(
     PausedTake(original, original_pauses, original_range, retake_range),
     PausedTake(retake, retake_pauses, retake_range, original_range),
-    are_clear,
+    on_quiet_set,
   )
 
   hush(edit original, original_strays)
   hush(edit retake, retake_strays)
 }
 
-// Brings up the words that either take says more softly than the other. Both have to be clear,
+// Brings up the words that either take says more softly than the other. It needs a quiet set,
 // since an echo would pass for a word that's louder.
 fn level_words(edit original: [Spectrum], edit retake: [Spectrum]) fails Refusal {
   (original_range, retake_range) = (range_in(:original, original), range_in(:retake, retake))
@@ -555,7 +555,7 @@ fn level_words(edit original: [Spectrum], edit retake: [Spectrum]) fails Refusal
   (retake_frames, original_frames) = frames_of(
     flat_original,
     flat_retake,
-    are_clear: true,
+    on_quiet_set: true,
   ) catch _ {
     return
   }
@@ -568,12 +568,12 @@ fn level_words(edit original: [Spectrum], edit retake: [Spectrum]) fails Refusal
 fn match_spectra(
   original: [Spectrum],
   retake: [Spectrum],
-  are_clear: Bool,
+  on_quiet_set: Bool,
   rate: SampleRate,
 ) -> Matching fails Refusal {
   claim if succeeds { result.is_of(retake.size, original.size, hop_size(rate)) }
 
-  (retake_frames, original_frames) = frames_of(original, retake, are_clear)
+  (retake_frames, original_frames) = frames_of(original, retake, on_quiet_set)
   Matching(retake_frames, original_frames, hop_size(rate))
 }
 
@@ -581,7 +581,7 @@ fn match_spectra(
 fn frames_of(
   original: [Spectrum],
   retake: [Spectrum],
-  are_clear: Bool,
+  on_quiet_set: Bool,
 ) -> (List<Frame>, List<Frame>) fails Refusal {
   claim if succeeds {
     result.0.size == retake.size and result.1.size == original.size
@@ -589,8 +589,8 @@ fn frames_of(
 
   (original_range, retake_range) = (range_in(:original, original), range_in(:retake, retake))
   (
-    frames(retake, retake_range, original_range, are_clear),
-    frames(original, original_range, retake_range, are_clear),
+    frames(retake, retake_range, original_range, on_quiet_set),
+    frames(original, original_range, retake_range, on_quiet_set),
   )
 }
 

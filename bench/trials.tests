@@ -87,7 +87,7 @@ test "a long line in a hall isn't taken for one on a quiet set, whose levels can
   heard = spectra(original.samples, original.rate)
   expect speech_range(heard) is some(range)
     and not Calm(heard, range, frame_powers(original.samples, original.rate), original.rate)
-      .is_clear(original.rate)
+      .is_on_quiet_set(original.rate)
 }
 
 test "a clap in the echo of another isn't taken for a knock that dies away into the line" {

@@ -5,12 +5,12 @@ import math
 import ./durations { edge_frames, in_frames, least_quiet_ms, longest_short_ms }
 import ./powers { background_of, echo_share, peaks_in }
 import ./spectrum { SampleRate, Spectrum, erase }
-import ./timbre { is_voiced }
+import ./timbre { is_dull }
 
-// A clap has this many times the power of the line's loudest moment. A voiced one needs more, since
+// A clap has this many times the power of the line's loudest moment. A dull one needs more, since
 // one vowel may be much stronger than another.
-const unvoiced_margin = 2.0
-const voiced_margin = 20.0
+const bright_margin = 2.0
+const dull_margin = 20.0
 
 // A short sound stands alone if the take falls to this share of its power on both sides.
 const quiet_share = 0.01
@@ -18,7 +18,7 @@ const quiet_share = 0.01
 // A swell has this many times the power that a tenth of the frames stay under, which is 20 dB.
 const least_contrast = 100.0
 
-// A voiced swell is a shouted word if a consonant leads into it. That has this share of the line's
+// A dull swell is a shouted word if a consonant leads into it. That has this share of the line's
 // loudest moment, and this many times the power that a tenth of the frames stay under.
 const lead_share = 0.003
 const lead_contrast = 30.0
@@ -28,21 +28,21 @@ const echo_fall = 3.0
 const echo_ms = 70
 
 // The frames `start..end`, the power of the loudest, and that of any sound that `lead`s into it.
-pub data Swell { start: Size, end: Size, power: F64, lead: F64, is_short: Bool, is_voiced: Bool }
+pub data Swell { start: Size, end: Size, power: F64, lead: F64, is_short: Bool, is_dull: Bool }
 
-// Returns a take's claps, in order. One that `is_voiced` may yet be a word, if the rest is soft.
+// Returns a take's claps, in order. One that `is_dull` may yet be a word, if the rest is soft.
 pub fn claps_in(spectra: [Spectrum], rate: SampleRate) -> List<Swell> {
   swells = swells_in(spectra, rate)
-  voiced = swells.filter(swell => swell.is_voiced)
+  dull = swells.filter(swell => swell.is_dull)
 
   // If the line has only short words, any but the softest could be a clap.
-  level = voiced.filter(swell => not swell.is_short).map(swell => swell.power).max()
-    else voiced.map(swell => swell.power).min()
+  level = dull.filter(swell => not swell.is_short).map(swell => swell.power).max()
+    else dull.map(swell => swell.power).min()
     else return []
   swells.filter(swell => {
-    if swell.is_voiced and swell.lead > lead_share * level { return false }
+    if swell.is_dull and swell.lead > lead_share * level { return false }
 
-    margin = if swell.is_voiced { voiced_margin } else { unvoiced_margin }
+    margin = if swell.is_dull { dull_margin } else { bright_margin }
     swell.is_short and swell.power > margin * level
   })
 }
@@ -75,14 +75,7 @@ fn swells_in(spectra: [Spectrum], rate: SampleRate) -> List<Swell> {
     while end < min(to + reach, powers.size) and powers[end] < powers[end - 1] { end += 1 }
 
     lead = lead_of(powers[..max(from - edge_frames, 0)], background, rate)
-    swells.push(Swell {
-      start,
-      end,
-      power,
-      lead,
-      is_short,
-      is_voiced: is_voiced(spectra[from..to]),
-    })
+    swells.push(Swell { start, end, power, lead, is_short, is_dull: is_dull(spectra[from..to]) })
   }
 
   swells

@@ -55,7 +55,7 @@ pub fn is_drone(spectra: [Spectrum], powers: [F64], samples: [F32], rate: Sample
   voiced = List.filled_by(voiced_parts, i => {
     from = parts[(i + 1) * parts.size / (voiced_parts + 1)] * hop
     to = from + (size - 1) * hop
-    voicing(samples, from, to, rate) is not :noise and not is_hum(samples[from..to], rate)
+    voicing(samples, from, to, rate) is not :noise and not is_sine_wave(samples[from..to], rate)
   })
 
   2 * voiced.count(has_voice => has_voice) < voiced_parts
@@ -72,7 +72,7 @@ fn some_band_rises(spectra: [Spectrum], size: Size) -> Bool {
 
 // At one pitch, the samples a millisecond to either side add up to a fixed multiple of the one
 // between them.
-fn is_hum(samples: [F32], rate: SampleRate) -> Bool {
+fn is_sine_wave(samples: [F32], rate: SampleRate) -> Bool {
   step = rate / 1000
   var power = 0.0, shared = 0.0, around = 0.0
   for at in step..samples.size - step {

@@ -4,7 +4,7 @@ import math
 import ./noise { peak_frames, peak_rank, steady_noise }
 import ./ranks { ranked }
 import ./spectrum { Spectrum, band_count }
-import ./timbre { is_voiced }
+import ./timbre { is_dull }
 
 // A number of decibels for each band.
 pub type Decibels = [F32; band_count]
@@ -18,10 +18,10 @@ pub data Frame {
   part: Part = :sound,
   // Whether it's deep in a long silence, inside the line or outside it.
   is_idle: Bool = false,
-  // How surely it's speech, from 0 to 1, however few bands it reaches. Only clear takes show that.
+  // How surely it's speech, from 0 to 1, however few bands it reaches. Only a quiet set shows that.
   presence: F32 = 0.0,
-  // Whether it has a voice. That too is only said of clear takes.
-  is_voiced: Bool = false,
+  // Whether it's as dull as a vowel. That too is only said on a quiet set.
+  is_dull: Bool = false,
   // Whether it's digital silence, as it is where a stray sound was.
   is_erased: Bool = false,
 }
@@ -65,7 +65,7 @@ pub const faintest_loudness: F32 = 0.5
 // It also has less power than this. In a take that's all speech, the floor can hide a whole vowel.
 const strongest_silence: F32 = 0.02
 
-// The bands miss much of a hum's power, so in a clear take it counts this many more times.
+// The bands miss much of a hum's power, so on a quiet set it counts this many more times.
 const hum_weight = 4.0
 
 // A frame's presence grows over the 10 dB above this power. From `plain_presence` on, it's speech.
@@ -127,7 +127,7 @@ pub fn frames(
   spectra: [Spectrum],
   own: Range,
   other: Range,
-  are_clear: Bool = false,
+  on_quiet_set: Bool = false,
 ) -> List<Frame> {
   claim result.size == spectra.size
 
@@ -152,7 +152,7 @@ pub fn frames(
     for band in 0..band_count { change[band] = after[band] - before[band] }
     total = math.sum(spectra[at])
     excess = max(total - noise, 0.0)
-    presence = if are_clear {
+    presence = if on_quiet_set {
       presence_of((excess + own.unheard_hum(spectra[at])) / peak)
     } else {
       0.0
@@ -163,7 +163,7 @@ pub fn frames(
       change,
       power: F32(excess / peak),
       presence,
-      is_voiced: are_clear and is_voiced(spectra[at..at + 1]),
+      is_dull: on_quiet_set and is_dull(spectra[at..at + 1]),
       is_erased: total == 0.0,
     }
   })

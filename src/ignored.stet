@@ -8,7 +8,7 @@ import ./line { consonant_share, loudest_breath_in_span, matched_line_shares }
 import ./powers { echo_share, frame_powers }
 import ./spectrum { SampleRate, Spectrum, erase, spectra }
 import ./stretches { Stretch, stretches_of }
-import ./timbre { is_tone, is_voiced }
+import ./timbre { is_tone, is_dull }
 
 // Another sound has begun if a frame has this many times the power that a knock has fallen to.
 const least_rise = 10.0
@@ -82,5 +82,5 @@ fn is_short(sound: Stretch, is_spoken: [Bool], rate: SampleRate) -> Bool {
 }
 
 fn could_be_word(sound: [Spectrum], rate: SampleRate) -> Bool {
-  sound.size >= in_frames(shortest_word_ms, rate) and is_voiced(sound) and not is_tone(sound)
+  sound.size >= in_frames(shortest_word_ms, rate) and is_dull(sound) and not is_tone(sound)
 }

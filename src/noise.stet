@@ -75,7 +75,7 @@ pub fn steady_noise(spectra: [Spectrum]) -> Spectrum {
   })
 
   // The frames beside a hum or a vowel only glide into it.
-  hums = List.filled_by(spectra.size, at => is_hum(spectra[at]) or is_vowel[at])
+  hums = List.filled_by(spectra.size, at => is_mostly_bass(spectra[at]) or is_vowel[at])
   is_humming = List.filled_by(hums.size, at => hums[max(at - 2, 0)..].first_items(5).has(true))
 
   var noise = [0.0; band_count]
@@ -118,7 +118,7 @@ fn highest_steady_level(powers: [F64], is_voice: [Bool], ceiling: F64) -> F64 {
   highest
 }
 
-fn is_hum(spectrum: Spectrum) -> Bool {
+fn is_mostly_bass(spectrum: Spectrum) -> Bool {
   math.sum(spectrum[..hum_bands]) > hum_share * math.sum(spectrum)
 }
 

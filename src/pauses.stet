@@ -61,19 +61,19 @@ pub fn PausedTake.new(
 pub fn strays_in_pauses(
   original: PausedTake,
   retake: PausedTake,
-  are_clear: Bool,
+  on_quiet_set: Bool,
 ) -> (List<Aside>, List<Aside>) {
   path = best_path(retake.frames, original.frames, radius: narrow_radius)
   (
     original.strays(
       retake,
       path.map(pair => Step { own: pair.original, other: pair.retake }),
-      are_clear,
+      on_quiet_set,
     ),
     retake.strays(
       original,
       path.map(pair => Step { own: pair.retake, other: pair.original }),
-      are_clear,
+      on_quiet_set,
     ),
   )
 }
@@ -81,7 +81,7 @@ pub fn strays_in_pauses(
 // A pair of frames on the path, as one take sees it.
 data Step { own: Size, other: Size }
 
-fn PausedTake.strays(self, other: PausedTake, path: [Step], are_clear: Bool) -> List<Aside> {
+fn PausedTake.strays(self, other: PausedTake, path: [Step], on_quiet_set: Bool) -> List<Aside> {
   other_asides = other.pauses.flat_map(pause => pause.asides).sorted_by(aside => aside.frames.start)
   var strays = List<Aside>()
   for pause in @pauses {
@@ -95,7 +95,7 @@ fn PausedTake.strays(self, other: PausedTake, path: [Step], are_clear: Bool) -> 
     // A stray sound would be paired with a word that only the other take has, and then hide it.
     // But noise or echo may make one take seem to say more.
     surplus = other.strong_frames(first.other, last.other) - @strong_frames(first.own, last.own)
-    has_extra_word = are_clear and surplus >= least_surplus
+    has_extra_word = on_quiet_set and surplus >= least_surplus
     for aside in pause.asides {
       is_twin = aside.word is some(word) and twinned.has(word.sound.start)
       is_paired = not has_extra_word and other.speaks_through(aside, path)

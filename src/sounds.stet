@@ -27,7 +27,7 @@ const loud_share = 0.03
 // level.
 const loudest_share = 4.0
 
-// A shout may be all the loud frames, so in a clear take their mean power counts for at most this
+// A shout may be all the loud frames, so on a quiet set their mean power counts for at most this
 // many times the line's.
 const most_usual = 2.0
 
@@ -56,10 +56,10 @@ const breath_swell = 6.0
 // A frame only catches the edge of a sound if it has less than this share of the sound's peak.
 const edge_share = 0.01
 
-// A take is clear if its noise and murmur have less than this share of the loud frames' mean power
-// or the line's, and if for one in `loud_frames_per_stop` of those, a sound has fallen to
-// `dry_share` of its power after `dry_ms`.
-const clear_share = 0.002
+// A take is on a quiet set if its noise and murmur have less than this share of the loud frames'
+// mean power or the line's, and if for one in `loud_frames_per_stop` of those, a sound has fallen
+// to `dry_share` of its power after `dry_ms`.
+const quiet_set_share = 0.002
 const dry_share = 0.002
 const dry_ms = 55
 const loud_frames_per_stop = 150
@@ -73,7 +73,7 @@ const dry_frames = 5
 
 // There a sound of 100 ms stays within `echo_share` of its peak for less than the first of these
 // times, and within `faint_share` for less than the second.
-const longest_clear_ms = 123.0
+const longest_dry_ms = 123.0
 const longest_faint_ms = 172.0
 const faint_share = 0.0001
 
@@ -126,32 +126,32 @@ pub fn Calm.outweighs_breath(self) -> List<Bool> {
 }
 
 // Whether the take has neither noise nor echo to speak of.
-pub fn Calm.is_clear(self, rate: SampleRate) -> Bool {
+pub fn Calm.is_on_quiet_set(self, rate: SampleRate) -> Bool {
   Levels { least_loud, usual, murmur } = @levels()
   powers = @powers()
   middling = median(powers.filter(power => power >= soft_word_share * @line_power))
-  murmur + @range.noise() <= clear_share * max(usual, @line_power)
+  murmur + @range.noise() <= quiet_set_share * max(usual, @line_power)
     and is_dry(powers, min(least_loud, middling_share * middling), rate)
 }
 
 // How far each frame stands above a take's noise, the least power that its speech has, and the most
-// that its noise leaves. If both takes `are_clear`, their sounds are measured closely. One alone
-// isn't, since it would then be cut into other sounds than the other take is.
-pub data Envelope { powers: List<F64>, softest: F64, flicker: F64, are_clear: Bool }
+// that its noise leaves. If both takes are `on_quiet_set`, their sounds are measured closely. One
+// alone isn't, since it would then be cut into other sounds than the other take is.
+pub data Envelope { powers: List<F64>, softest: F64, flicker: F64, on_quiet_set: Bool }
 
-pub fn Envelope.new(spectra: [Spectrum], calm: Calm, are_clear: Bool) -> Envelope {
+pub fn Envelope.new(spectra: [Spectrum], calm: Calm, on_quiet_set: Bool) -> Envelope {
   range = calm.range
   Levels { least_loud, usual, murmur } = calm.levels()
   Envelope {
     powers: spectra.map(spectrum => {
-      power_of(spectrum, range) + if are_clear { range.unheard_hum(spectrum) } else { 0.0 }
+      power_of(spectrum, range) + if on_quiet_set { range.unheard_hum(spectrum) } else { 0.0 }
     }),
     softest: max(
-      softest_share * if are_clear { calm.unshouted(usual) } else { usual },
+      softest_share * if on_quiet_set { calm.unshouted(usual) } else { usual },
       min(murmur_margin * murmur, least_loud),
     ),
     flicker: flicker_share * range.noise(),
-    are_clear,
+    on_quiet_set,
   }
 }
 
@@ -286,24 +286,24 @@ fn greatest_run(values: [F64]) -> Stretch? {
 // Where a sound's echo begins.
 fn Envelope.held_end(self, sound: Stretch) -> Size {
   Stretch { start, end } = sound
-  ending = @powers[start..end].last_items(if @are_clear { dry_frames } else { syllable_frames })
+  ending = @powers[start..end].last_items(if @on_quiet_set { dry_frames } else { syllable_frames })
   peak = ending.max() else panic("a sound isn't empty")
   last = ending.find_last_where(power => power >= echo_share * peak) else panic("it has its peak")
   end - ending.size + last + 1
 }
 
-// Whether a sound lasts over 100 ms, counting any soft consonant that runs into it. Only a clear
-// take shows that, since noise or echo adds to a sound.
+// Whether a sound lasts over 100 ms, counting any soft consonant that runs into it. Only a quiet
+// set shows that, since noise or echo adds to a sound.
 fn Envelope.outlasts_stray(self, sound: Stretch, rate: SampleRate) -> Bool {
   Stretch { start, end } = sound
   peak = @powers[start..end].max() else panic("a sound isn't empty")
-  if not @are_clear or peak <= breath_swell * @softest { return false }
+  if not @on_quiet_set or peak <= breath_swell * @softest { return false }
 
   faint = max(faint_share * peak, @flicker)
   from = @powers[..start].find_last_where(power => power < faint) else 0
   to = end + 1 + (@powers[end..].find_where(power => power < faint) else @powers.size - end - 1)
   frame_ms = 1000.0 * F64(hop_size(rate)) / F64(rate)
-  frame_ms * width(@powers[from..to], echo_share * peak) > longest_clear_ms
+  frame_ms * width(@powers[from..to], echo_share * peak) > longest_dry_ms
     or frame_ms * width(@powers[from..to], faint) > longest_faint_ms
 }
 

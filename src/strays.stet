@@ -7,7 +7,7 @@ import ./pauses { Aside, Pause }
 import ./sounds { Calm, Envelope, Sound, sounds_in }
 import ./spectrum { SampleRate, Spectrum, erase }
 import ./stretches { Stretch, stretches_of }
-import ./timbre { Timbre, is_voiced, mismatch }
+import ./timbre { Timbre, is_dull, mismatch }
 import ./twins { Candidate, twins }
 
 // Even with its echo, a short sound is shorter than a full word.
@@ -39,10 +39,15 @@ pub type Outline {
   range: Range,
 }
 
-pub fn Outline.new(spectra: [Spectrum], calm: Calm, are_clear: Bool, rate: SampleRate) -> Outline {
+pub fn Outline.new(
+  spectra: [Spectrum],
+  calm: Calm,
+  on_quiet_set: Bool,
+  rate: SampleRate,
+) -> Outline {
   range = calm.range
-  envelope = Envelope(spectra, calm, are_clear)
-  is_audible = frames(spectra, range, range, are_clear)
+  envelope = Envelope(spectra, calm, on_quiet_set)
+  is_audible = frames(spectra, range, range, on_quiet_set)
     .map(frame => not frame.is_silent() or frame.presence > 0.0)
   sounds = sounds_in(envelope, is_audible, rate)
     .filter(sound => is_long(sound, spectra, range) or could_be_word(sound, spectra, range))
@@ -213,7 +218,7 @@ pub fn Outline.erase_strays(self, edit spectra: [Spectrum], kept: [Sound]) {
 // Finds the breaths in and around the line, which has these short `words`. In noise or echo, a soft
 // word can't be told from a breath by its level.
 pub fn Outline.breaths(self, powers: [F64], words: [Sound], rate: SampleRate) -> Breaths {
-  if not @envelope.are_clear { return Breaths {} }
+  if not @envelope.on_quiet_set { return Breaths {} }
 
   Breaths(powers, (@long + words).sorted_by(sound => sound.start), @is_audible, rate)
 }
@@ -271,8 +276,8 @@ fn Outline.aside(
 
   // A hiss is a breath even in noise or echo, and even if it's a little louder.
   sound = @envelope.sound_at(heard, rate)
-  has_voice = is_voiced(spectra[sound.start..sound.end])
-  if not has_voice and @envelope.is_breath(heard) { return Aside { frames: heard } }
+  is_hiss = not is_dull(spectra[sound.start..sound.end])
+  if is_hiss and @envelope.is_breath(heard) { return Aside { frames: heard } }
 
   held_end = sound.start + in_frames(sound.held_ms, rate)
   is_apart = min(sound.start - pause.start, pause.end - held_end) >= reach

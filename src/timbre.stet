@@ -13,10 +13,10 @@ pub type Timbre { shares: [F64; band_count] }
 const tone_share = 0.9
 const tone_bass = 0.005
 
-// A voice has this share of its power in these many of the lowest bands, which reach a little past
-// 1 kHz. A breath or a clapperboard has less.
-const voice_share = 0.6
-const voice_bands = 7
+// A dull sound has this share of its power in these many of the lowest bands, which reach a little
+// past 1 kHz. A breath or a clapperboard has less.
+const dull_share = 0.6
+const dull_bands = 7
 
 // What it costs for one run of frames to wait for the other.
 const waiting_cost = 1.0
@@ -62,9 +62,10 @@ fn has_one_pitch(powers: [F64]) -> Bool {
     and any band in 1..band_count { powers[band - 1] + powers[band] >= tone_share * total }
 }
 
-pub fn is_voiced(spectra: [Spectrum]) -> Bool {
-  spectra.sum(spectrum => math.sum(spectrum[..voice_bands]))
-    >= voice_share * spectra.sum(spectrum => math.sum(spectrum))
+// A vowel is dull, but so is a thud. Only `pitch.voicing` tells them apart, and it needs samples.
+pub fn is_dull(spectra: [Spectrum]) -> Bool {
+  spectra.sum(spectrum => math.sum(spectrum[..dull_bands]))
+    >= dull_share * spectra.sum(spectrum => math.sum(spectrum))
 }
 
 // The mean distance between two runs of frames that start together, when they're warped onto each

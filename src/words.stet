@@ -45,7 +45,7 @@ const least_loud_frames = 8
 const loud_share: F32 = 0.08
 const least_loudness: F32 = 1.5
 
-// Between clear takes, there's no noise or echo to mistake for a word. So a frame with this much
+// On a quiet set, there's no noise or echo to mistake for a word. So a frame with this much
 // presence counts, and a word needs no rise if this many such frames differ this much from all that
 // the other take says there.
 const word_presence: F32 = 1.0
@@ -280,9 +280,9 @@ fn LeftOut.word_frames(
 }
 
 // Whether a run is only a consonant, which may be just above the floor in one take and just below
-// it in the other. Only clear takes show that.
+// it in the other. Only a quiet set shows that.
 fn is_consonant(run: [Sound]) -> Bool {
-  vowel = run.count(sound => sound.frame.is_voiced and sound.frame.loudness() >= least_loudness)
+  vowel = run.count(sound => sound.frame.is_dull and sound.frame.loudness() >= least_loudness)
   run.size <= longest_consonant and vowel <= vowel_edge and run.any(sound => sound.frame.is_plain())
 }
 
@@ -301,11 +301,11 @@ fn LeftOut.rising_word(self, end: End) -> List<Sound>? {
 // Returns the run's frames that have a soft voice, if they have a rise and are enough for a word.
 fn LeftOut.soft_word(self) -> List<Sound>? {
   run = @sounds[@from..@to]
-  voiced = run.filter(sound => sound.frame.is_voiced and sound.frame.presence >= soft_presence)
+  dull = run.filter(sound => sound.frame.is_dull and sound.frame.presence >= soft_presence)
   is_after_pause = run[0].frame.part is not :sound
-  is_word = (is_after_pause or voiced.size >= least_soft_frames)
-    and voiced.any(sound => sound.frame.rise() >= least_rise)
-  if is_word { voiced } else { none }
+  is_word = (is_after_pause or dull.size >= least_soft_frames)
+    and dull.any(sound => sound.frame.rise() >= least_rise)
+  if is_word { dull } else { none }
 }
 
 // How many frames the last of these sounds lasts, not counting the few in which it dies away.
