@@ -4,6 +4,7 @@ pub module
 
 part laws
 
+import ./src/asides { Gap, GappedTake, hush, hushed, strays_in_gaps }
 import ./src/blame { blames_rightly, is_measured, overrun_at, pause_spots }
 import ./src/claps { claps_in, mute }
 import ./src/conflicts { Strain }
@@ -18,7 +19,6 @@ import ./src/levelling { flattened, level }
 import ./src/matching { Matching }
 import ./src/milliseconds { Bounds, in_ms, keeps_to, stays_near }
 import ./src/passing { passing_noise, spread_noise }
-import ./src/pauses { Pause, PausedTake, hush, hushed, strays_in_pauses }
 import ./src/powers { frame_powers }
 import ./src/shouts { Stress, tame }
 import ./src/sounds { Calm }
@@ -157,11 +157,13 @@ export fn align(original: [F32], retake: [F32], rate: SampleRate, limits: Limits
 
   // A refusal over the limits names the worst spot, or a pause in it that misses by nearly as much.
   claim if fails :too_long(spot) and hear(original, retake, rate) returns heard {
-    is_to_blame(spot, :too_long, heard.landmarks, heard.pauses, reach, original.size, leeway)
+    is_to_blame(spot, :too_long, heard.landmarks, heard.uneven_pauses, reach, original.size, leeway)
   }
 
   claim if fails :too_short(spot) and hear(original, retake, rate) returns heard {
-    is_to_blame(spot, :too_short, heard.landmarks, heard.pauses, reach, original.size, leeway)
+    is_to_blame(
+      spot, :too_short, heard.landmarks, heard.uneven_pauses, reach, original.size, leeway,
+    )
   }
 
   // Any other refusal comes from hearing, so no limits can cause it or lift it.
@@ -245,7 +247,7 @@ export fn align_with_pauses(
 
   claim if hear(original, retake, rate) returns heard
       and pauses_in(original, retake, heard.landmarks, heard.erased, rate) returns pauses
-      and pause_spots(pauses, heard.pauses, heard.landmarks, rate) returns spots {
+      and pause_spots(pauses, heard.uneven_pauses, heard.landmarks, rate) returns spots {
     own = Leeway { speech: limits, pause: pause_limits, pauses }
     (if fails :too_long(overrun) { blames_rightly(overrun, :too_long, spots, own) })
       and (if fails :too_short(overrun) { blames_rightly(overrun, :too_short, spots, own) })
@@ -271,7 +273,7 @@ export fn align_with_pauses(
   }
 
   fit_heard(heard, original.size, rate, leeway) catch misfit {
-    spots = pause_spots(leeway.pauses, heard.pauses, heard.landmarks, rate)
+    spots = pause_spots(leeway.pauses, heard.uneven_pauses, heard.landmarks, rate)
     match misfit {
       :too_long(spot) => fail :too_long(overrun_at(spot, :too_long, spots, leeway))
       :too_short(spot) => fail :too_short(overrun_at(spot, :too_short, spots, leeway))
@@ -358,8 +360,15 @@ spec fn Heard.explains(
   rate: SampleRate,
   leeway: Leeway,
 ) -> Bool {
-  is_to_blame(overrun.spot, strain, @landmarks, @pauses, rate * 40 / 1000, original_size, leeway)
-    and is_measured(overrun, strain, leeway)
+  is_to_blame(
+    overrun.spot,
+    strain,
+    @landmarks,
+    @uneven_pauses,
+    rate * 40 / 1000,
+    original_size,
+    leeway,
+  ) and is_measured(overrun, strain, leeway)
 }
 
 // Fits what was heard, or names the worst spot.
@@ -370,8 +379,10 @@ inline fn fit_heard(heard: Heard, original_size: Size, rate: SampleRate, leeway:
     // A span can be fitted if it misses by no more than the tolerance at each end.
     slack = 2 * tolerances.sync
     match misfit {
-      :too_long(spot) => fail :too_long(narrowed(spot, heard.pauses, :too_long, slack, leeway))
-      :too_short(spot) => fail :too_short(narrowed(spot, heard.pauses, :too_short, slack, leeway))
+      :too_long(spot) =>
+        fail :too_long(narrowed(spot, heard.uneven_pauses, :too_long, slack, leeway))
+      :too_short(spot) =>
+        fail :too_short(narrowed(spot, heard.uneven_pauses, :too_short, slack, leeway))
     }
   }
 }
@@ -385,7 +396,7 @@ fn tolerances_at(rate: SampleRate) -> fitting.Tolerances {
 
 // The moments where two takes of the same words agree, and the pauses that they don't agree on.
 // `erased` says which of the retake's frames were left out as stray sounds.
-data Heard { landmarks: List<Landmark>, pauses: List<Spot>, erased: List<Bool> }
+data Heard { landmarks: List<Landmark>, uneven_pauses: List<Spot>, erased: List<Bool> }
 
 // Compares the takes by their sound alone, with no regard for the limits.
 fn hear(original: [F32], retake: [F32], rate: SampleRate) -> Heard fails Refusal {
@@ -418,7 +429,7 @@ fn hear(original: [F32], retake: [F32], rate: SampleRate) -> Heard fails Refusal
   landmarks = matched.landmarks()
   if landmarks.size < 2 { fail :sounds_different(matched.worst_mismatch().spot) }
 
-  Heard { landmarks, pauses: matched.pause_spots(), erased: matched.erased() }
+  Heard { landmarks, uneven_pauses: matched.uneven_pauses(), erased: matched.erased() }
 }
 
 // Whether a spot runs backward in neither take, and lies inside both.
@@ -466,15 +477,11 @@ fn match_lines(
 
   original_breaths = original_outline.breaths(original_powers, original_spoken, rate)
   retake_breaths = retake_outline.breaths(retake_powers, retake_spoken, rate)
-  original_pauses = original_outline.pauses(
-    original,
-    original_spoken,
-    original_breaths.pauses(retake_breaths),
-    rate,
-  )
-  retake_pauses =
-    retake_outline.pauses(retake, retake_spoken, retake_breaths.pauses(original_breaths), rate)
-  clear_pauses(edit original, original_pauses, edit retake, retake_pauses, on_quiet_set)
+  original_gaps =
+    original_outline.gaps(original, original_spoken, original_breaths.gaps(retake_breaths), rate)
+  retake_gaps =
+    retake_outline.gaps(retake, retake_spoken, retake_breaths.gaps(original_breaths), rate)
+  clear_gaps(edit original, original_gaps, edit retake, retake_gaps, on_quiet_set)
   if on_quiet_set {
     original_stress = Stress(original, original_calm.range, original_powers, rate)
     retake_stress = Stress(retake, retake_calm.range, retake_powers, rate)
@@ -523,20 +530,20 @@ fn without_claps(which: Take, edit heard: [Spectrum], powers: [F64], rate: Sampl
 }
 
 // Erases the stray sounds from the pauses of both takes.
-fn clear_pauses(
+fn clear_gaps(
   edit original: [Spectrum],
-  original_pauses: [Pause],
+  original_gaps: [Gap],
   edit retake: [Spectrum],
-  retake_pauses: [Pause],
+  retake_gaps: [Gap],
   on_quiet_set: Bool,
 ) fails Refusal {
-  if original_pauses.is_empty() and retake_pauses.is_empty() { return }
+  if original_gaps.is_empty() and retake_gaps.is_empty() { return }
 
-  original_range = range_in(:original, hushed(copy original, original_pauses))
-  retake_range = range_in(:retake, hushed(copy retake, retake_pauses))
-  (original_strays, retake_strays) = strays_in_pauses(
-    PausedTake(original, original_pauses, original_range, retake_range),
-    PausedTake(retake, retake_pauses, retake_range, original_range),
+  original_range = range_in(:original, hushed(copy original, original_gaps))
+  retake_range = range_in(:retake, hushed(copy retake, retake_gaps))
+  (original_strays, retake_strays) = strays_in_gaps(
+    GappedTake(original, original_gaps, original_range, retake_range),
+    GappedTake(retake, retake_gaps, retake_range, original_range),
     on_quiet_set,
   )
 

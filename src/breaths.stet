@@ -3,9 +3,9 @@
 // little louder.
 
 import math
+import ./asides { Aside, Gap }
 import ./durations { edge_frames, in_frames, least_quiet_ms }
 import ./line { consonant_frames, loudest_erased_breath, spoken_line_power, sure_word_share }
-import ./pauses { Aside, Pause }
 import ./ranks { ranked }
 import ./sounds { Sound }
 import ./spectrum { SampleRate }
@@ -28,13 +28,13 @@ const steady_share = 0.8
 const steady_spread = 2.5
 
 // Soft consonants may fill a shorter gap than this.
-const shortest_pause_ms = 230
+const shortest_gap_ms = 230
 
-// A take's pauses that have breaths, and what lies `before` and `after` the loud part of its line.
-pub data Breaths { inside: List<Pause> = [], before: Margin = Margin {}, after: Margin = Margin {} }
+// A take's gaps that have breaths, and what lies `before` and `after` the loud part of its line.
+pub data Breaths { inside: List<Gap> = [], before: Margin = Margin {}, after: Margin = Margin {} }
 
 // The quiet at one end of a take, if it has breaths, and whether a soft word seems to lie there.
-pub data Margin { pauses: List<Pause> = [], has_word: Bool = false }
+pub data Margin { gaps: List<Gap> = [], has_word: Bool = false }
 
 // The `words` are the sounds that seem to make up the line, in order, and the `powers` come from
 // `frame_powers`.
@@ -42,32 +42,31 @@ pub fn Breaths.new(powers: [F64], words: [Sound], is_audible: [Bool], rate: Samp
   var found = Breaths {}
   spoken = words.flat_map(word => word.frames().indexes())
   meter = meter_for(powers, spoken, is_audible, rate) else return found
-  for pause in stretches_of(meter.shares.map(share => share < sure_word_share)) {
-    asides = meter.spans_in(pause).filter_map(span => meter.breath_at(span, pause))
-    pauses: List<Pause> = if asides.is_empty() { [] } else { [Pause { frames: pause, asides }] }
-    soft =
-      spoken.partition_point(at => at < pause.end) - spoken.partition_point(at => at < pause.start)
+  for gap in stretches_of(meter.shares.map(share => share < sure_word_share)) {
+    asides = meter.spans_in(gap).filter_map(span => meter.breath_at(span, gap))
+    gaps: List<Gap> = if asides.is_empty() { [] } else { [Gap { frames: gap, asides }] }
+    soft = spoken.partition_point(at => at < gap.end) - spoken.partition_point(at => at < gap.start)
     steady = asides.filter(aside => meter.is_steady(aside.frames)).sum(aside => aside.frames.size())
-    margin = Margin { pauses, has_word: soft - steady >= meter.reach() }
-    if pause.has(spoken[0]) {
+    margin = Margin { gaps, has_word: soft - steady >= meter.reach() }
+    if gap.has(spoken[0]) {
       found.before = margin
-    } else if pause.has(spoken[spoken.size - 1]) {
+    } else if gap.has(spoken[spoken.size - 1]) {
       found.after = margin
     } else {
-      found.inside += pauses
+      found.inside += gaps
     }
   }
 
   found
 }
 
-// Returns the pauses that have breaths. What's as soft as one may be the line's first or last word,
+// Returns the gaps that have breaths. What's as soft as one may be the line's first or last word,
 // or a syllable of it, if the `other` take has a soft word at that end.
-pub fn Breaths.pauses(self, other: Breaths) -> List<Pause> {
-  var pauses = copy @inside
-  if not other.before.has_word { pauses += @before.pauses }
-  if not other.after.has_word { pauses += @after.pauses }
-  pauses
+pub fn Breaths.gaps(self, other: Breaths) -> List<Gap> {
+  var gaps = copy @inside
+  if not other.before.has_word { gaps += @before.gaps }
+  if not other.after.has_word { gaps += @after.gaps }
+  gaps
 }
 
 // Each frame's power above the take's noise, as a share of the line's mean power, and the least
@@ -102,11 +101,11 @@ fn line_in(powers: [F64], spoken: [Size]) -> Stretch? {
   Stretch { start: try loud.first(), end: min((try loud.last()) + least_frames, powers.size) }
 }
 
-// Returns the separate sounds in a pause. A soft word is one, across its stops.
-fn Meter.spans_in(self, pause: Stretch) -> List<Stretch> {
-  is_sound = @shares[pause.start..pause.end].map(share => share >= @faintest)
+// Returns the separate sounds in a gap. A soft word is one, across its stops.
+fn Meter.spans_in(self, gap: Stretch) -> List<Stretch> {
+  is_sound = @shares[gap.start..gap.end].map(share => share >= @faintest)
   var spans = List<Stretch>()
-  for sound in stretches_of(is_sound, offset: pause.start) {
+  for sound in stretches_of(is_sound, offset: gap.start) {
     if edit spans.last() is some(last) and sound.start - last.end < @reach() {
       last.end = sound.end
     } else {
@@ -119,14 +118,14 @@ fn Meter.spans_in(self, pause: Stretch) -> List<Stretch> {
 
 fn Meter.reach(self) -> Int { in_frames(least_quiet_ms, @rate) }
 
-// Returns the breath that a `span` of a `pause` is, leaving out what belongs to the words beside
+// Returns the breath that a `span` of a `gap` is, leaving out what belongs to the words beside
 // it.
-fn Meter.breath_at(self, span: Stretch, pause: Stretch) -> Aside? {
-  var from = pause.start, to = pause.end
+fn Meter.breath_at(self, span: Stretch, gap: Stretch) -> Aside? {
+  var from = gap.start, to = gap.end
   if span.start - from < @reach() { from += consonant_frames(@shares[from..span.end]) }
   first = max(span.start, from)
   if to - span.end < @reach() { to -= consonant_frames(@shares[first..to].reversed()) }
-  if to - from < in_frames(shortest_pause_ms, @rate) { return none }
+  if to - from < in_frames(shortest_gap_ms, @rate) { return none }
 
   rest = @shares[first..min(span.end, to)]
   start = first + (try rest.find_where(share => share >= @faintest))

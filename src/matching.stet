@@ -166,7 +166,7 @@ fn Matching.partners(self) -> List<Partner> {
   }
 
   // The path is only a guess inside such a pause, so its two ends stand for all of it.
-  pauses = @uneven_pauses()
+  pauses = @uneven_pause_ends()
   for done, (before, after) in pauses {
     invariant are_in_order(partners)
     invariant every at in 0..partners.size { @is_not_late(partners[at], at) }
@@ -205,12 +205,13 @@ pub fn Matching.erased(self) -> List<Bool> {
 }
 
 // Returns each pause that only one take has, or that one holds for longer.
-pub fn Matching.pause_spots(self) -> List<Spot> {
-  @uneven_pauses().map(((before, after)) => Spot { start: @moments(before), end: @moments(after) })
+pub fn Matching.uneven_pauses(self) -> List<Spot> {
+  @uneven_pause_ends()
+    .map(((before, after)) => Spot { start: @moments(before), end: @moments(after) })
 }
 
 // Returns the two ends of each of those pauses.
-fn Matching.uneven_pauses(self) -> List<(Pair, Pair)> {
+fn Matching.uneven_pause_ends(self) -> List<(Pair, Pair)> {
   claim every pause in result { is_pause_on(@path, pause.0, pause.1) }
   claim every i in 1..result.size { result[i - 1].1.retake <= result[i].1.retake }
 

@@ -1,9 +1,9 @@
 // Erases the sounds around a line that are no part of it, such as cue beeps, footsteps and breaths.
 
+import ./asides { Aside, Gap }
 import ./breaths { Breaths }
 import ./durations { edge_frames, in_frames, least_quiet_ms, longest_short_ms, shortest_word_ms }
 import ./features { Range, frames }
-import ./pauses { Aside, Pause }
 import ./sounds { Calm, Envelope, Sound, sounds_in }
 import ./spectrum { SampleRate, Spectrum, erase }
 import ./stretches { Stretch, stretches_of }
@@ -107,7 +107,7 @@ pub data ShortWords {
   between: List<Sound> = [],
 }
 
-// The words that bound the line's pauses.
+// The words that bound the line's gaps.
 pub fn ShortWords.spoken(self) -> List<Sound> { @certain + @likely + @doubtful }
 
 // Returns the original's short words, and then the retake's.
@@ -183,7 +183,7 @@ fn ShortWords.add_side(edit self, own: Side, other: Side) {
 fn is_syllable(sound: Sound) -> Bool { sound.held_ms > syllable_ms }
 
 // How many of the nearest short sounds are part of the other take's line, where they may be longer,
-// or have no pause beside them. They are if the lines match better with them than without.
+// or have no gap beside them. They are if the lines match better with them than without.
 fn count_in_line(own: Side, other_line: [Timbre]) -> Size {
   nearest = own.candidates.first_items(search_reach)
   var line = copy own.line
@@ -223,24 +223,24 @@ pub fn Outline.breaths(self, powers: [F64], words: [Sound], rate: SampleRate) ->
   Breaths(powers, (@long + words).sorted_by(sound => sound.start), @is_audible, rate)
 }
 
-// Returns the pauses that have something in them, between the line's long sounds and its short
+// Returns the gaps that have something in them, between the line's long sounds and its short
 // `words`, along with those that have `breathing`. What lies outside the line has to have been
 // erased from `spectra`.
-pub fn Outline.pauses(
+pub fn Outline.gaps(
   self,
   spectra: [Spectrum],
   words: [Sound],
-  breathing: [Pause],
+  breathing: [Gap],
   rate: SampleRate,
-) -> List<Pause> {
+) -> List<Gap> {
   spoken = (@long + words).sorted_by(sound => sound.start)
-  var gaps = List<Stretch>()
+  var between = List<Stretch>()
   for i, sound in spoken {
     if i > 0 {
-      gaps.push(Stretch { start: spoken[i - 1].end, end: sound.start })
+      between.push(Stretch { start: spoken[i - 1].end, end: sound.start })
     }
 
-    gaps += @envelope.lulls_in(sound, rate)
+    between += @envelope.lulls_in(sound, rate)
   }
 
   var is_heard = with_edges(@is_audible)
@@ -248,31 +248,31 @@ pub fn Outline.pauses(
     if spectrum.all(power => power == 0.0) { is_heard[at] = false }
   }
 
-  for pause in breathing {
-    for breath in pause.asides { is_heard[breath.frames.start..breath.frames.end].fill(false) }
+  for gap in breathing {
+    for breath in gap.asides { is_heard[breath.frames.start..breath.frames.end].fill(false) }
   }
 
-  breathing + gaps.filter_map(gap => {
+  breathing + between.filter_map(gap => {
     (from, to) = (gap.start + edge_frames, gap.end - edge_frames)
     if from >= to { return none }
 
     asides = stretches_of(is_heard[from..to], offset: from)
       .filter_map(heard => @aside(heard, gap, spectra, rate))
-    if asides.is_empty() { none } else { Pause { frames: gap, asides } }
+    if asides.is_empty() { none } else { Gap { frames: gap, asides } }
   })
 }
 
-// Returns none if what's `heard` in a pause is surely part of the line.
+// Returns none if what's `heard` in a gap is surely part of the line.
 fn Outline.aside(
   self,
   heard: Stretch,
-  pause: Stretch,
+  gap: Stretch,
   spectra: [Spectrum],
   rate: SampleRate,
 ) -> Aside? {
   // What stays this near a word may be its first or last consonant.
   reach = in_frames(least_quiet_ms, rate)
-  if heard.end <= pause.start + reach or heard.start >= pause.end - reach { return none }
+  if heard.end <= gap.start + reach or heard.start >= gap.end - reach { return none }
 
   // A hiss is a breath even in noise or echo, and even if it's a little louder.
   sound = @envelope.sound_at(heard, rate)
@@ -280,7 +280,7 @@ fn Outline.aside(
   if is_hiss and @envelope.is_breath(heard) { return Aside { frames: heard } }
 
   held_end = sound.start + in_frames(sound.held_ms, rate)
-  is_apart = min(sound.start - pause.start, pause.end - held_end) >= reach
+  is_apart = min(sound.start - gap.start, gap.end - held_end) >= reach
   if is_long(sound, spectra, @range) or not is_apart { return none }
 
   word = if could_be_word(sound, spectra, @range) {

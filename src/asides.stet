@@ -1,7 +1,7 @@
-// Decides which sounds in a line's pauses are no part of it, such as breaths and footsteps.
+// Decides which sounds between a line's words are no part of it, such as breaths and footsteps.
 //
 // The takes are warped with leave to pass over those sounds for nothing. One is a word if it has a
-// twin in the other take's pause, or if it's paired with the other's speech even so.
+// twin in the other take's gap, or if it's paired with the other's speech even so.
 
 import ./features { Frame, Range, frames }
 import ./spectrum { Spectrum, erase }
@@ -9,7 +9,7 @@ import ./stretches { Stretch }
 import ./twins { Candidate, twins }
 import ./warping { best_path, narrow_radius }
 
-// A pause is looked for in the other take from this many frames into the words beside it.
+// A gap is looked for in the other take from this many frames into the words beside it.
 const word_reach = 12
 
 // The other take has an extra word there if it has this many more strong frames. Those have more
@@ -22,45 +22,40 @@ const strong_power: F32 = 0.01
 const least_paired_frames = 3
 const least_paired_share = 0.33
 
-// A sound in a pause. It has no `word` if it can't be one.
+// A sound in a gap. It has no `word` if it can't be one.
 pub data Aside { frames: Stretch, word: Candidate? = none }
 
 // The frames between two words, or beyond the first or last, and the sounds there.
-pub data Pause { frames: Stretch, asides: List<Aside> }
+pub data Gap { frames: Stretch, asides: List<Aside> }
 
 pub fn hush(edit spectra: [Spectrum], asides: [Aside]) {
   for aside in asides { erase(edit spectra[aside.frames.start..aside.frames.end]) }
 }
 
-// Returns the take with no sound in its pauses.
-pub fn hushed(take spectra: List<Spectrum>, pauses: [Pause]) -> List<Spectrum> {
-  for pause in pauses { hush(edit spectra, pause.asides) }
+// Returns the take with no sound in its gaps.
+pub fn hushed(take spectra: List<Spectrum>, gaps: [Gap]) -> List<Spectrum> {
+  for gap in gaps { hush(edit spectra, gap.asides) }
   spectra
 }
 
 // A take whose asides may be passed over. `is_spoken` says which frames are surely speech.
-pub type PausedTake { frames: List<Frame>, is_spoken: List<Bool>, pauses: List<Pause> }
+pub type GappedTake { frames: List<Frame>, is_spoken: List<Bool>, gaps: List<Gap> }
 
 // The ranges are those of the hushed takes, since a stray sound may set a band's peak.
-pub fn PausedTake.new(
-  spectra: [Spectrum],
-  pauses: [Pause],
-  own: Range,
-  other: Range,
-) -> PausedTake {
-  bare = frames(hushed(copy spectra, pauses), own, other)
+pub fn GappedTake.new(spectra: [Spectrum], gaps: [Gap], own: Range, other: Range) -> GappedTake {
+  bare = frames(hushed(copy spectra, gaps), own, other)
   var heard = frames(spectra, own, other)
   for at, edit frame in heard {
     (frame.part, frame.is_idle) = (bare[at].part, bare[at].is_idle)
   }
 
-  PausedTake { frames: heard, is_spoken: bare.map(frame => not frame.is_silent()), pauses }
+  GappedTake { frames: heard, is_spoken: bare.map(frame => not frame.is_silent()), gaps }
 }
 
-// Returns the stray sounds in the original's pauses, and then those in the retake's.
-pub fn strays_in_pauses(
-  original: PausedTake,
-  retake: PausedTake,
+// Returns the stray sounds in the original's gaps, and then those in the retake's.
+pub fn strays_in_gaps(
+  original: GappedTake,
+  retake: GappedTake,
   on_quiet_set: Bool,
 ) -> (List<Aside>, List<Aside>) {
   path = best_path(retake.frames, original.frames, radius: narrow_radius)
@@ -81,14 +76,14 @@ pub fn strays_in_pauses(
 // A pair of frames on the path, as one take sees it.
 data Step { own: Size, other: Size }
 
-fn PausedTake.strays(self, other: PausedTake, path: [Step], on_quiet_set: Bool) -> List<Aside> {
-  other_asides = other.pauses.flat_map(pause => pause.asides).sorted_by(aside => aside.frames.start)
+fn GappedTake.strays(self, other: GappedTake, path: [Step], on_quiet_set: Bool) -> List<Aside> {
+  other_asides = other.gaps.flat_map(gap => gap.asides).sorted_by(aside => aside.frames.start)
   var strays = List<Aside>()
-  for pause in @pauses {
-    (first, last) = ends_of(path, pause.frames.start - word_reach, pause.frames.end + word_reach)
+  for gap in @gaps {
+    (first, last) = ends_of(path, gap.frames.start - word_reach, gap.frames.end + word_reach)
     from = other_asides.partition_point(aside => aside.frames.end <= first.other)
     to = other_asides.partition_point(aside => aside.frames.start <= last.other)
-    words = pause.asides.filter_map(aside => aside.word)
+    words = gap.asides.filter_map(aside => aside.word)
     twinned = twins(words, other_asides[from..to].filter_map(aside => aside.word))
       .map(pair => words[pair.retake].sound.start)
 
@@ -96,7 +91,7 @@ fn PausedTake.strays(self, other: PausedTake, path: [Step], on_quiet_set: Bool) 
     // But noise or echo may make one take seem to say more.
     surplus = other.strong_frames(first.other, last.other) - @strong_frames(first.own, last.own)
     has_extra_word = on_quiet_set and surplus >= least_surplus
-    for aside in pause.asides {
+    for aside in gap.asides {
       is_twin = aside.word is some(word) and twinned.has(word.sound.start)
       is_paired = not has_extra_word and other.speaks_through(aside, path)
       if not is_twin and not is_paired { strays.push(aside) }
@@ -115,12 +110,12 @@ fn ends_of(path: [Step], start: Int, end: Int) -> (Step, Step) {
 }
 
 // Whether this take speaks during the other's aside, and doesn't just wait for it to pass.
-fn PausedTake.speaks_through(self, aside: Aside, path: [Step]) -> Bool {
+fn GappedTake.speaks_through(self, aside: Aside, path: [Step]) -> Bool {
   (first, last) = ends_of(path, aside.frames.start, aside.frames.end)
   paired = @is_spoken[first.other..last.other].count(is_spoken => is_spoken)
   paired >= least_paired_frames and F64(paired) >= least_paired_share * F64(last.own - first.own)
 }
 
-fn PausedTake.strong_frames(self, start: Size, end: Size) -> Int {
+fn GappedTake.strong_frames(self, start: Size, end: Size) -> Int {
   @frames[start..end].count(frame => frame.power >= strong_power and not frame.is_silent())
 }
