@@ -19,6 +19,7 @@ import ./src/levelling { flattened, level }
 import ./src/matching { Matching }
 import ./src/milliseconds { Bounds, in_ms, keeps_to, stays_near }
 import ./src/passing { passing_noise, spread_noise }
+import ./src/pauses { pauses_in }
 import ./src/powers { frame_powers }
 import ./src/shouts { Stress, tame }
 import ./src/sounds { Calm }
@@ -26,7 +27,6 @@ import ./src/spectrum { Spectrum, erase, hop_size, spectra }
 import ./src/strays { Outline, short_words }
 import ./src/timing { Leeway, PauseSpan, even_leeway, keeps_own_limits, marks_pauses }
 import ./src/trails { hold, trails_in }
-import ./src/waits { pauses_in }
 import ./src/warping { best_path, narrow_radius }
 
 pub type SampleRate = spectrum.SampleRate
