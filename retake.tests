@@ -3,7 +3,7 @@
 import ./bench/judging { usual }
 import ./bench/voice { as_samples, paced, usual_rate }
 import ./tests/answers { aligned }
-import ./tests/takes { Buzz, in_studio, line, lingering, on_set }
+import ./tests/recordings { Buzz, in_studio, line, lingering, on_set }
 
 test "any sound at all gets markers or a spot inside the takes" (
   a: [Buzz],

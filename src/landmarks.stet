@@ -14,6 +14,12 @@ pub spec fn lies_between(spot: Spot, from: Marker, to: Marker) -> Bool {
     and from.original <= spot.start.original <= spot.end.original <= to.original
 }
 
+// Whether a spot runs backward in neither take, and lies inside both.
+pub spec fn lies_inside(spot: Spot, original: [F32], retake: [F32]) -> Bool {
+  spot.start.retake <= spot.end.retake <= retake.size
+    and spot.start.original <= spot.end.original <= original.size
+}
+
 // How many samples longer the spot is in the retake than in the original.
 pub fn surplus(spot: Spot) -> Int {
   (spot.end.retake - spot.start.retake) - (spot.end.original - spot.start.original)

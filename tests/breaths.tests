@@ -7,7 +7,7 @@ import /bench/voice {
 }
 import /retake { sync_tolerance_ms }
 import ./answers { blames_pause, refusal, worst_miss_ms }
-import ./takes { before_the_hiss, dry_paused_line, in_studio, line, on_set, paused_for }
+import ./recordings { before_the_hiss, dry_paused_line, in_studio, line, on_set, paused_for }
 
 test "a breath or a click before the line isn't taken for a word" {
   var retake = in_studio(read_script("hhh  ") + line)

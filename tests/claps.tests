@@ -8,7 +8,7 @@ import /bench/voice {
 }
 import /retake { sync_tolerance_ms }
 import ./answers { overlaps, refusal, worst_miss_ms }
-import ./takes {
+import ./recordings {
   Session, before_the_hiss, in_studio, line, on_set, paused_for, roomy_takes, staccato,
 }
 

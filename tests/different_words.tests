@@ -7,7 +7,7 @@ import /bench/voice { drawn_line, drawn_word, read_script }
 import /retake { Take }
 import /src/spectrum { hop_size }
 import ./answers { aligned, overlaps, refusal }
-import ./takes { in_studio, line, on_set, takes_where }
+import ./recordings { in_studio, line, on_set, takes_where }
 
 test "an extra word is pointed to" {
   retake = in_studio(line + read_script(" mano"))

@@ -5,7 +5,7 @@ import /bench/pausing { PauseTrial, Studio, drawn_pauses }
 import /bench/staging { Location }
 import /bench/trials { Trial, drawn_takes }
 import ./answers { aligned, pairs_of, paused_fit, refusal, worst_miss_ms }
-import ./takes { line, lingering, on_set }
+import ./recordings { line, lingering, on_set }
 
 test "a quieter or louder take gets the same markers" {
   gain: F32 = each(1e-12, 0.001, 0.3, 32_768.0)

@@ -7,7 +7,7 @@ import /bench/voice {
 }
 import /retake { Limits, sync_tolerance_ms }
 import ./answers { aligned, worst_miss_ms }
-import ./takes { Session, before_the_hiss, in_studio, line, lingering, on_set }
+import ./recordings { Session, before_the_hiss, in_studio, line, lingering, on_set }
 
 test "a take that starts early and lingers on the last word is fitted with a few markers" {
   expect worst_miss_ms(on_set(line), lingering()) <= 20

@@ -4,7 +4,9 @@ import /bench/judging { misses_ms }
 import /bench/voice { Delivery, quiet_for, read_script, softened, speak }
 import /retake { sync_tolerance_ms }
 import ./answers { aligned, overlaps, refusal, worst_miss_ms }
-import ./takes { dry_paused_line, in_studio, line, on_set, paused_for, paused_line, with_knock }
+import ./recordings {
+  dry_paused_line, in_studio, line, on_set, paused_for, paused_line, with_knock,
+}
 
 test "a door before the line is no word, though it takes half a second to die away" {
   early = speak(line, Delivery { seed: 1, lead_ms: 1500 })

@@ -2,7 +2,7 @@
 
 import /bench/voice { quiet_for, read_script }
 import ./answers { is_fitted }
-import ./takes { at_48k, in_studio, on_set }
+import ./recordings { at_48k, in_studio, on_set }
 
 test "a line of lone syllables is fitted" {
   (syllable, count, seed) = each(("hi", 3, 6), ("du", 1, 12), ("du", 1, 14))

@@ -6,7 +6,7 @@ import /bench/voice { Delivery, speak, usual_rate }
 import /retake {
   Limits, Marker, MsMarker, Overrun, Spot, align, align_ms, align_with_pauses, align_with_pauses_ms,
 }
-import ./takes { Session, in_studio, on_set, paused_for }
+import ./recordings { Session, in_studio, on_set, paused_for }
 
 // Expects each marker to be within 2 ms of its pair of retake and original.
 fn expect_near(markers: [MsMarker], pairs: [(F64, F64)]) {

@@ -8,7 +8,9 @@ import /bench/voice {
 }
 import /retake { align, align_ms, align_with_pauses, align_with_pauses_ms }
 import ./answers { aligned, is_fitted }
-import ./takes { Session, at_48k, cued, in_studio, line, lingering, on_set, paused_for, with_knock }
+import ./recordings {
+  Session, at_48k, cued, in_studio, line, lingering, on_set, paused_for, with_knock,
+}
 
 test "a take without speech is named" {
   nothing = List.filled(each(0, 1, as_samples(1000)), F32(0))

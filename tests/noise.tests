@@ -5,7 +5,7 @@ import /bench/staging { LineEnd, Location, joined_at, on_location, with_pause }
 import /bench/voice { Delivery, drawn_line, drawn_word, read_script, speak, white_noise }
 import /retake { Take, sync_tolerance_ms }
 import ./answers { aligned, is_fitted, pairs_of, refusal, worst_miss_ms }
-import ./takes { before_the_hiss, in_studio, line, lingering, on_set, paused_for }
+import ./recordings { before_the_hiss, in_studio, line, lingering, on_set, paused_for }
 
 test "a dull, echoing and noisy original is still followed" {
   original = speak(line, Delivery { seed: 1 }).in_a_room().with_noise(below_db: 15.0)

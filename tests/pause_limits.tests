@@ -5,7 +5,7 @@ import /bench/pausing { PauseTrial, drawn_pauses }
 import /bench/voice { as_samples, paced, quiet_for, read_script, usual_rate }
 import /retake { Limits, Marker, Overrun, PausedRefusal, Spot, align, align_with_pauses }
 import ./answers { pairs_of, paused_refusal, pauses_ms, refusal }
-import ./takes { Buzz, in_studio, on_set, paused_for }
+import ./recordings { Buzz, in_studio, on_set, paused_for }
 
 test "a pause that's past its own limits is blamed, and wider ones fit it" {
   (original, retake) = (on_set(paused_for(300)), in_studio(paused_for(2000)))

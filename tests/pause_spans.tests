@@ -7,7 +7,7 @@ import /bench/voice {
 }
 import /retake { Fit, align_with_pauses }
 import ./answers { are_in_sync, pauses_ms, refusal }
-import ./takes { Session, at_48k, before_the_hiss, in_studio, on_set, paused_for, paused_line }
+import ./recordings { Session, at_48k, before_the_hiss, in_studio, on_set, paused_for, paused_line }
 
 test "a pause that's well off is fitted as one span" {
   (set_ms, studio_ms) = each((500, 1500), (1000, 300), (1000, 1000))

@@ -4,7 +4,7 @@ import /bench/staging { joined_at }
 import /bench/voice { Phone, paced, quiet_for, read_script }
 import /retake { sync_tolerance_ms }
 import ./answers { aligned, blames_pause, refusal, worst_miss_ms }
-import ./takes { cued, in_studio, on_set, paused_line, staccato }
+import ./recordings { cued, in_studio, on_set, paused_line, staccato }
 
 fn after_a_short_word(pause_ms: Int) -> List<Phone> {
   joined_at(:start, read_script("mesa lunis"), [Phone { letter: 'o', ms: 100 }], pause_ms).0

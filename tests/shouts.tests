@@ -3,7 +3,7 @@
 import /bench/voice { Phone, quiet_for, read_script, softened }
 import /retake { Fit }
 import ./answers { aligned, are_in_sync, is_fitted, paused_fit }
-import ./takes { at_48k, in_studio, on_set }
+import ./recordings { at_48k, in_studio, on_set }
 
 // Its last word is the phones 16..20.
 fn after_a_shout() -> List<Phone> {

@@ -5,7 +5,7 @@ import /bench/staging { LineEnd, joined_at }
 import /bench/voice { Phone, quiet_for, read_script, softened }
 import /retake { Take, sync_tolerance_ms }
 import ./answers { aligned, blames_pause, refusal, worst_miss_ms }
-import ./takes { before_the_hiss, in_studio, line, on_set, paused_line, takes_where }
+import ./recordings { before_the_hiss, in_studio, line, on_set, paused_line, takes_where }
 
 // The line, with the phones `from..to` said 12 dB softer.
 fn with_softer(from: Int, to: Int) -> List<Phone> {

@@ -10,7 +10,7 @@ import /bench/voice {
 }
 import /retake { Spot, Take, sync_tolerance_ms }
 import ./answers { blames_pause, ms_in, overlaps, refusal, worst_miss_ms }
-import ./takes {
+import ./recordings {
   before_the_hiss, cued, dry_paused_line, in_studio, line, lingering, on_set, paused_for,
   roomy_takes, takes_where,
 }

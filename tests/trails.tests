@@ -6,7 +6,7 @@ import /bench/staging { heard_at }
 import /bench/voice { Phone, as_samples, quiet_for, read_script }
 import /retake { Limits, align_with_pauses_ms }
 import ./answers { aligned, is_fitted }
-import ./takes { Session, at_48k, before_the_hiss, in_studio, on_set }
+import ./recordings { Session, at_48k, before_the_hiss, in_studio, on_set }
 
 // A line whose last vowel is phone 8.
 fn held_for(ms: Int) -> List<Phone> { read_script("Sori mes") + [Phone { letter: 'i', ms }] }

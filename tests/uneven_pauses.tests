@@ -6,7 +6,7 @@ import /bench/staging { heard_at, with_pause }
 import /bench/voice { Recording, as_ms, drawn_line, paced, read_script }
 import /retake { Limits, Take, sync_tolerance_ms }
 import ./answers { aligned, blames_pause, is_at, overlaps, refusal, worst_miss_ms }
-import ./takes { in_studio, line, on_set, takes_where }
+import ./recordings { in_studio, line, on_set, takes_where }
 
 test "the limits apply to a pause inside the line" {
   retake = in_studio(paced(line, 4, 5, percent: 500))

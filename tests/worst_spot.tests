@@ -6,7 +6,7 @@ import /bench/staging { LineEnd, joined_at }
 import /bench/voice { Delivery, Phone, drawn_line, drawn_word, paced, read_script, speak }
 import /retake { Limits, Take, sync_tolerance_ms }
 import ./answers { aligned, is_at, overlaps, pairs_of, refusal, worst_miss_ms }
-import ./takes { in_studio, line, on_set, takes_where }
+import ./recordings { in_studio, line, on_set, takes_where }
 
 test "the worse of two dragged words is pointed to, and wider limits fit both" {
   retake = in_studio(paced(paced(line, 0, 2, percent: 200), 10, 15, percent: 200))

@@ -1,0 +1,3 @@
+// The two takes.
+
+pub type Take = original | retake
