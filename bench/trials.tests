@@ -1,7 +1,6 @@
 import /src/features { speech_range }
-import /src/powers { frame_powers }
+import /src/measured { Measured }
 import /src/sounds { Calm }
-import /src/spectrum { spectra }
 
 test "on a quiet set, a good retake is in sync, and a long word or pause is pointed to" {
   set_time_limit(120s)
@@ -84,10 +83,9 @@ test "on a quiet set, a full word that's dropped or added anywhere in a long lin
 test "a long line in a hall isn't taken for one on a quiet set, whose levels can be compared" {
   set_time_limit(120s)
   original = drawn_takes(:slow_long_line, :hall, seed: each(0..16)).original
-  heard = spectra(original.samples, original.rate)
-  expect speech_range(heard) is some(range)
-    and not Calm(heard, range, frame_powers(original.samples, original.rate), original.rate)
-      .is_on_quiet_set(original.rate)
+  measured = Measured(original.samples, original.rate)
+  expect speech_range(measured.spectra) is some(range)
+    and not Calm(measured, range, original.rate).is_on_quiet_set(original.rate)
 }
 
 test "a clap in the echo of another isn't taken for a knock that dies away into the line" {

@@ -3,6 +3,7 @@
 
 import math
 import ./durations { edge_frames, in_frames }
+import ./measured { Measured }
 import ./pitch { voicing }
 import ./powers { held_powers, hold_frames }
 import ./ranks { median }
@@ -25,9 +26,10 @@ const voiced_parts = 3
 // A hum has one pitch and no voice. All but this share of its power follows from that pitch.
 const hum_residue = 0.002
 
-// Whether a take's only sound has no voice, and holds one level for too long to be a word. `powers`
-// are those of the samples, since the bands leave out a hum.
-pub fn is_drone(spectra: [Spectrum], powers: [F64], samples: [F32], rate: SampleRate) -> Bool {
+// Whether a take's only sound has no voice, and holds one level for too long to be a word. Its
+// level is that of the samples, since the bands leave out a hum.
+pub fn is_drone(measured: Measured, samples: [F32], rate: SampleRate) -> Bool {
+  Measured { spectra, powers } = measured
   held = held_powers(powers)
   least = sound_share * (held.max() else return false)
   first = held.find_where(power => power > least) else return false

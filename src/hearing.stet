@@ -8,12 +8,12 @@ import ./knocks { without_knocks }
 import ./landmarks { Landmark, Spot, are_usable, lies_inside, surplus }
 import ./levelling { flattened, level }
 import ./matching { Matching }
+import ./measured { Measured }
 import ./passing { passing_noise, spread_noise }
-import ./powers { frame_powers }
 import ./refusals { Refusal }
 import ./shouts { Stress, tame }
 import ./sounds { Calm }
-import ./spectrum { SampleRate, Spectrum, erase, hop_size, spectra }
+import ./spectrum { SampleRate, Spectrum, erase, hop_size }
 import ./strays { Outline, short_words }
 import ./takes { Take }
 import ./trails { hold, trails_in }
@@ -49,9 +49,7 @@ pub fn hear(original: [F32], retake: [F32], rate: SampleRate) -> Heard fails Ref
     fail :bad_sample(:retake, index)
   }
 
-  (original_spectra, original_powers) = measure(original, rate)
-  (retake_spectra, retake_powers) = measure(retake, rate)
-  matched = match_lines(original_spectra, retake_spectra, original_powers, retake_powers, rate)
+  matched = match_lines(measure(original, rate), measure(retake, rate), rate)
   if different_words(matched) is some(spot) { fail :sounds_different(spot) }
 
   landmarks = matched.landmarks()
@@ -60,59 +58,63 @@ pub fn hear(original: [F32], retake: [F32], rate: SampleRate) -> Heard fails Ref
   Heard { landmarks, uneven_pauses: matched.uneven_pauses(), erased: matched.erased() }
 }
 
-// Returns a take's spectra, without its knocks and with any faint noise throughout, and the power
-// of the samples around each frame. A take of nothing but noise is left silent.
-fn measure(samples: [F32], rate: SampleRate) -> (List<Spectrum>, List<F64>) {
-  claim result.0.size == samples.size / hop_size(rate) + 1
+// Returns a take without its knocks, and with any faint noise throughout. A take of nothing but
+// noise is left silent.
+fn measure(samples: [F32], rate: SampleRate) -> Measured {
+  claim result.spectra.size == samples.size / hop_size(rate) + 1
 
-  var heard = spectra(samples, rate), powers = frame_powers(samples, rate)
-  if is_drone(heard, powers, samples, rate) { erase(edit heard) }
+  var measured = Measured(samples, rate)
+  if is_drone(measured, samples, rate) { erase(edit measured.spectra) }
 
-  bare = without_knocks(heard, samples, rate)
-  start = passing_noise(bare, rate) else return (bare, powers)
+  var bare = without_knocks(measured.spectra, samples, rate)
+  if passing_noise(bare, rate) is some(start) {
+    // A knock can't be heard to die away in that noise until it's the take's background.
+    spread_noise(edit measured, start)
+    bare = without_knocks(measured.spectra, samples, rate)
+  }
 
-  // A knock can't be heard to die away in that noise until it's the take's background.
-  spread_noise(edit heard, edit powers, start)
-  (without_knocks(heard, samples, rate), powers)
+  Measured { spectra: bare, powers: measured.powers }
 }
 
 // Matches the takes, without the stray sounds around their lines or in their pauses.
-fn match_lines(
-  take original: List<Spectrum>,
-  take retake: List<Spectrum>,
-  original_powers: [F64],
-  retake_powers: [F64],
-  rate: SampleRate,
-) -> Matching fails Refusal {
-  claim if succeeds { result.is_of(retake.size, original.size, hop_size(rate)) }
-  claim succeeds or fails :no_speech(_)
-
-  original_calm = calmed(:original, edit original, original_powers, rate)
-  retake_calm = calmed(:retake, edit retake, retake_powers, rate)
-  on_quiet_set = original_calm.is_on_quiet_set(rate) and retake_calm.is_on_quiet_set(rate)
-  original_outline = Outline(original, original_calm, on_quiet_set, rate)
-  retake_outline = Outline(retake, retake_calm, on_quiet_set, rate)
-  (original_words, retake_words) = short_words(original_outline, retake_outline)
-  (original_spoken, retake_spoken) = (original_words.spoken(), retake_words.spoken())
-  original_outline.erase_strays(edit original, original_spoken + original_words.between)
-  retake_outline.erase_strays(edit retake, retake_spoken + retake_words.between)
-
-  original_breaths = original_outline.breaths(original_powers, original_spoken, rate)
-  retake_breaths = retake_outline.breaths(retake_powers, retake_spoken, rate)
-  original_gaps =
-    original_outline.gaps(original, original_spoken, original_breaths.gaps(retake_breaths), rate)
-  retake_gaps =
-    retake_outline.gaps(retake, retake_spoken, retake_breaths.gaps(original_breaths), rate)
-  clear_gaps(edit original, original_gaps, edit retake, retake_gaps, on_quiet_set)
-  if on_quiet_set {
-    original_stress = Stress(original, original_calm.range, original_powers, rate)
-    retake_stress = Stress(retake, retake_calm.range, retake_powers, rate)
-    tame(edit original, original_stress, retake_stress)
-    tame(edit retake, retake_stress, original_stress)
-    level_words(edit original, edit retake)
+fn match_lines(take original: Measured, take retake: Measured, rate: SampleRate) -> Matching
+    fails Refusal {
+  claim if succeeds {
+    result.is_of(retake.spectra.size, original.spectra.size, hop_size(rate))
   }
 
-  matched = match_spectra(original, retake, on_quiet_set, rate)
+  claim succeeds or fails :no_speech(_)
+
+  original_calm = calmed(:original, edit original, rate)
+  retake_calm = calmed(:retake, edit retake, rate)
+  on_quiet_set = original_calm.is_on_quiet_set(rate) and retake_calm.is_on_quiet_set(rate)
+  original_outline = Outline(original.spectra, original_calm, on_quiet_set, rate)
+  retake_outline = Outline(retake.spectra, retake_calm, on_quiet_set, rate)
+  (original_words, retake_words) = short_words(original_outline, retake_outline)
+  (original_spoken, retake_spoken) = (original_words.spoken(), retake_words.spoken())
+  original_outline.erase_strays(edit original.spectra, original_spoken + original_words.between)
+  retake_outline.erase_strays(edit retake.spectra, retake_spoken + retake_words.between)
+
+  original_breaths = original_outline.breaths(original.powers, original_spoken, rate)
+  retake_breaths = retake_outline.breaths(retake.powers, retake_spoken, rate)
+  original_gaps = original_outline.gaps(
+    original.spectra,
+    original_spoken,
+    original_breaths.gaps(retake_breaths),
+    rate,
+  )
+  retake_gaps =
+    retake_outline.gaps(retake.spectra, retake_spoken, retake_breaths.gaps(original_breaths), rate)
+  clear_gaps(edit original.spectra, original_gaps, edit retake.spectra, retake_gaps, on_quiet_set)
+  if on_quiet_set {
+    original_stress = Stress(original, original_calm.range, rate)
+    retake_stress = Stress(retake, retake_calm.range, rate)
+    tame(edit original.spectra, original_stress, retake_stress)
+    tame(edit retake.spectra, retake_stress, original_stress)
+    level_words(edit original.spectra, edit retake.spectra)
+  }
+
+  matched = match_spectra(original.spectra, retake.spectra, on_quiet_set, rate)
 
   likely = original_words.likely + retake_words.likely
   doubtful =
@@ -121,34 +123,35 @@ fn match_lines(
 
   // The uncertain words were strays too if the takes only have the same words without them. If all
   // are doubtful, they also were if more is then missing than they could make up.
-  original_outline.erase_strays(edit original, original_words.certain)
-  retake_outline.erase_strays(edit retake, retake_words.certain)
-  bare = match_spectra(original, retake, on_quiet_set, rate) catch _ { return matched }
+  original_outline.erase_strays(edit original.spectra, original_words.certain)
+  retake_outline.erase_strays(edit retake.spectra, retake_words.certain)
+  bare = match_spectra(original.spectra, retake.spectra, on_quiet_set, rate) catch _ {
+    return matched
+  }
+
   word = bare.lone_word() else return if matched.lone_word() is none { matched } else { bare }
   is_more_missing = surplus(word).abs() * 1000 / rate > doubtful.sum(sound => sound.ms)
   if likely.is_empty() and is_more_missing { bare } else { matched }
 }
 
 // Holds the take's trailing words at full voice, and returns it without its claps.
-fn calmed(which: Take, edit heard: [Spectrum], powers: [F64], rate: SampleRate) -> Calm
-    fails Refusal {
-  calm = without_claps(which, edit heard, powers, rate)
+fn calmed(which: Take, edit measured: Measured, rate: SampleRate) -> Calm fails Refusal {
+  calm = without_claps(which, edit measured, rate)
   trails = trails_in(calm, rate)
   if trails.is_empty() { return calm }
 
-  for trail in trails { hold(edit heard, trail, rate) }
-  without_claps(which, edit heard, powers, rate)
+  for trail in trails { hold(edit measured.spectra, trail, rate) }
+  without_claps(which, edit measured, rate)
 }
 
 // Returns the take without its claps, and erases from it those that can't be words.
-fn without_claps(which: Take, edit heard: [Spectrum], powers: [F64], rate: SampleRate) -> Calm
-    fails Refusal {
-  claps = claps_in(heard, rate)
-  mute(edit heard, claps.filter(clap => not clap.is_dull))
-  var calm = copy heard
-  mute(edit calm, claps)
-  range = range_in(which, calm)
-  Calm(calm, range, powers, rate)
+fn without_claps(which: Take, edit measured: Measured, rate: SampleRate) -> Calm fails Refusal {
+  claps = claps_in(measured.spectra, rate)
+  mute(edit measured.spectra, claps.filter(clap => not clap.is_dull))
+  var calm = copy measured
+  mute(edit calm.spectra, claps)
+  range = range_in(which, calm.spectra)
+  Calm(calm, range, rate)
 }
 
 // Erases the stray sounds from the pauses of both takes.

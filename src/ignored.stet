@@ -13,8 +13,8 @@ import ./timbre { is_tone, is_dull }
 // Another sound has begun if a frame has this many times the power that a knock has fallen to.
 const least_rise = 10.0
 
-// A take's frames, and each one's share of the mean power of its `line`.
-pub data Measured { spectra: List<Spectrum>, shares: List<F64>, line: Stretch }
+// The retake's frames without those sounds, and each one's share of the mean power of its `line`.
+pub data BareRetake { spectra: List<Spectrum>, shares: List<F64>, line: Stretch }
 
 // Measures the retake, with silence in place of its knocks and of the short sounds that matching
 // has `erased`. The breaths that it erased are left, since it may have taken a consonant with one.
@@ -24,7 +24,7 @@ pub fn without_ignored(
   erased: [Bool],
   original: Counterpart,
   rate: SampleRate,
-) -> Measured {
+) -> BareRetake {
   var heard = spectra(samples, rate), is_stray = copy erased
   var ignored = knocks_in(heard, samples, rate).map(knock => up_to_next_sound(knock, heard, rate))
   for knock in ignored { is_stray[knock.start..knock.end].fill(true) }
@@ -49,7 +49,7 @@ pub fn without_ignored(
     shares[sound.start..sound.end].fill(0.0)
   }
 
-  Measured { spectra: heard, shares, line }
+  BareRetake { spectra: heard, shares, line }
 }
 
 // A knock ends with the quiet that follows it, and a soft word may count as that after a loud one.

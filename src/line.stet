@@ -13,6 +13,7 @@
 
 import math
 import ./features { Range }
+import ./measured { Measured }
 import ./powers { held_powers, hold_frames }
 import ./spectrum { SampleRate, Spectrum, band_gain }
 import ./stretches { Stretch }
@@ -41,18 +42,12 @@ const least_contrast = 2.0
 // So where the samples do, that's a knock or a stray sound that has been taken out.
 const most_missed = 20.0
 
-// Returns the power as the bands would measure it, if they missed none. The `unfiltered` powers
-// are those of the samples around each frame.
-pub fn estimated_line_power(
-  spectra: [Spectrum],
-  range: Range,
-  unfiltered: [F64],
-  rate: SampleRate,
-) -> F64 {
+// Returns the power as the bands would measure it, if they missed none.
+pub fn estimated_line_power(measured: Measured, range: Range, rate: SampleRate) -> F64 {
   (gain, noise) = (band_gain(rate), range.noise())
-  powers = List.filled_by(spectra.size, at => {
-    heard = math.sum(range.above_noise(spectra[at]))
-    near = unfiltered[max(at - 1, 0)..].first_items(3)
+  powers = List.filled_by(measured.spectra.size, at => {
+    heard = math.sum(range.above_noise(measured.spectra[at]))
+    near = measured.powers[max(at - 1, 0)..].first_items(3)
     if heard < least_contrast * noise {
       0.0
     } else {

@@ -4,6 +4,7 @@
 import math
 import ./claps { claps_in, mute }
 import ./durations { in_frames }
+import ./measured { Measured }
 import ./noise { is_unwavering }
 import ./powers { background_of }
 import ./spectrum { SampleRate, Spectrum, band_count, mean_spectrum }
@@ -88,16 +89,16 @@ fn covers(part: Spectrum, noise: Spectrum) -> Bool {
 }
 
 // Adds the noise that's heard from the frame `start` on wherever it's lacking, except in digital
-// silence. The `powers` are those of the samples around each frame.
-pub fn spread_noise(edit spectra: [Spectrum], edit powers: [F64], start: Size) {
-  parts = parts_of(spectra)
-  noise = copy spectra[start..].first_items(lone_parts * part_frames)
-  (mean, noise_powers) = (mean_spectrum(noise), copy powers[start..start + noise.size])
-  for at, edit spectrum in spectra {
+// silence.
+pub fn spread_noise(edit measured: Measured, start: Size) {
+  parts = parts_of(measured.spectra)
+  noise = copy measured.spectra[start..].first_items(lone_parts * part_frames)
+  (mean, noise_powers) = (mean_spectrum(noise), copy measured.powers[start..start + noise.size])
+  for at, edit spectrum in measured.spectra {
     if math.sum(spectrum) == 0.0 { continue }
 
     (part, from) = (parts[at / part_frames], at % noise.size)
-    if math.sum(part) < lacking_share * math.sum(mean) { powers[at] += noise_powers[from] }
+    if math.sum(part) < lacking_share * math.sum(mean) { measured.powers[at] += noise_powers[from] }
     for band, edit power in spectrum {
       if part[band] < lacking_share * mean[band] { power += noise[from][band] }
     }

@@ -31,11 +31,11 @@ pub fn pauses_in(
   }
 
   counterpart = Counterpart(original, landmarks, rate)
-  measured = without_ignored(retake, line, erased, counterpart, rate)
+  bare = without_ignored(retake, line, erased, counterpart, rate)
   var is_landmark = List.filled(erased.size, false)
   for landmark in landmarks { is_landmark[landmark.retake / hop] = true }
 
-  quiet = quiet_in(measured, is_landmark, rate)
+  quiet = quiet_in(bare, is_landmark, rate)
     .filter(stretch => lasts(stretch.size() * hop, shortest_shared_ms, rate))
 
   var found = List<Stretch>()
@@ -47,7 +47,7 @@ pub fn pauses_in(
     })
 
     // With limits of its own, a pause would make up for that sound, and leave it far out of sync.
-    if not pauses.is_empty() and not counterpart.differs_beside(pauses, measured.shares) {
+    if not pauses.is_empty() and not counterpart.differs_beside(pauses, bare.shares) {
       found += pauses
     }
   }

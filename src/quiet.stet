@@ -6,7 +6,7 @@ import math
 import ./consonants { Groups, consonant_in, grouped }
 import ./durations { edge_frames, in_frames, least_quiet_ms }
 import ./features { speech_range }
-import ./ignored { Measured }
+import ./ignored { BareRetake }
 import ./line { banded_line_power, consonant_frames, loudest_breath_in_span, sure_word_share }
 import ./room { RoomTone }
 import ./spectrum { SampleRate, hop_size }
@@ -50,8 +50,8 @@ data Moment {
 
 // Returns the stretches of the retake's frames that hold no speech. `is_landmark` says which frames
 // matching has lined up.
-pub fn quiet_in(retake: Measured, is_landmark: [Bool], rate: SampleRate) -> List<Stretch> {
-  Measured { spectra, shares, line } = retake
+pub fn quiet_in(retake: BareRetake, is_landmark: [Bool], rate: SampleRate) -> List<Stretch> {
+  BareRetake { spectra, shares, line } = retake
   range = speech_range(spectra) else return []
   line_power = banded_line_power(spectra, line)
   var moments = List.filled_by(spectra.size, at => Moment {

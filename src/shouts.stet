@@ -5,6 +5,7 @@ import math
 import ./durations { edge_frames }
 import ./features { Range }
 import ./line { estimated_line_power }
+import ./measured { Measured }
 import ./powers { held_powers, peaks_in }
 import ./ranks { ranked }
 import ./spectrum { SampleRate, Spectrum }
@@ -19,15 +20,9 @@ const most_contrast = 8.0
 // Each frame's power as a share of its line's mean, and the share that a `soft` syllable has.
 pub type Stress { shares: List<F64>, soft: F64 }
 
-// The `unfiltered` powers are those of the samples around each frame.
-pub fn Stress.new(
-  spectra: [Spectrum],
-  range: Range,
-  unfiltered: [F64],
-  rate: SampleRate,
-) -> Stress {
-  line_power = estimated_line_power(spectra, range, unfiltered, rate)
-  shares = spectra.map(spectrum => {
+pub fn Stress.new(measured: Measured, range: Range, rate: SampleRate) -> Stress {
+  line_power = estimated_line_power(measured, range, rate)
+  shares = measured.spectra.map(spectrum => {
     (math.sum(range.above_noise(spectrum)) + range.unheard_hum(spectrum)) / line_power
   })
 

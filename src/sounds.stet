@@ -4,6 +4,7 @@ import math
 import ./durations { in_frames, in_ms, least_quiet_ms }
 import ./features { Range }
 import ./line { estimated_line_power }
+import ./measured { Measured }
 import ./powers { echo_share }
 import ./ranks { median }
 import ./spectrum { SampleRate, Spectrum, hop_size }
@@ -96,15 +97,9 @@ pub fn Sound.frames(self) -> Stretch { Stretch { start: @start, end: @end } }
 // A take without its claps, the range that's measured on that, and the mean power of its line.
 pub data Calm { spectra: List<Spectrum>, range: Range, line_power: F64 }
 
-// The `unfiltered` powers are those of the samples around each frame.
-pub fn Calm.new(
-  take spectra: List<Spectrum>,
-  range: Range,
-  unfiltered: [F64],
-  rate: SampleRate,
-) -> Calm {
-  line_power = estimated_line_power(spectra, range, unfiltered, rate)
-  Calm { spectra, range, line_power }
+pub fn Calm.new(take measured: Measured, range: Range, rate: SampleRate) -> Calm {
+  line_power = estimated_line_power(measured, range, rate)
+  Calm { spectra: take measured.spectra, range, line_power }
 }
 
 fn Calm.levels(self) -> Levels {
