@@ -6,6 +6,7 @@
 import ./features { Frame, Range, frames }
 import ./spectrum { Spectrum, erase }
 import ./stretches { Stretch }
+import ./takes { Both, both }
 import ./twins { Candidate, twins }
 import ./warping { best_path, narrow_radius }
 
@@ -52,25 +53,13 @@ pub fn GappedTake.new(spectra: [Spectrum], gaps: [Gap], own: Range, other: Range
   GappedTake { frames: heard, is_spoken: bare.map(frame => not frame.is_silent()), gaps }
 }
 
-// Returns the stray sounds in the original's gaps, and then those in the retake's.
-pub fn strays_in_gaps(
-  original: GappedTake,
-  retake: GappedTake,
-  on_quiet_set: Bool,
-) -> (List<Aside>, List<Aside>) {
-  path = best_path(retake.frames, original.frames, radius: narrow_radius)
-  (
-    original.strays(
-      retake,
-      path.map(pair => Step { own: pair.original, other: pair.retake }),
-      on_quiet_set,
-    ),
-    retake.strays(
-      original,
-      path.map(pair => Step { own: pair.retake, other: pair.original }),
-      on_quiet_set,
-    ),
-  )
+// Returns the stray sounds in each take's gaps.
+pub fn strays_in_gaps(takes: Both<GappedTake>, on_quiet_set: Bool) -> Both<List<Aside>> {
+  path = best_path(takes.retake.frames, takes.original.frames, radius: narrow_radius)
+  both(which => {
+    steps = path.map(pair => Step { own: pair.of(which), other: pair.of(which.other()) })
+    takes.of(which).strays(takes.of(which.other()), steps, on_quiet_set)
+  })
 }
 
 // A pair of frames on the path, as one take sees it.

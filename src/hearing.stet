@@ -14,8 +14,8 @@ import ./refusals { Refusal }
 import ./shouts { Stress, tame }
 import ./sounds { Calm }
 import ./spectrum { SampleRate, Spectrum, erase, hop_size }
-import ./strays { Outline, short_words }
-import ./takes { Take }
+import ./strays { Outline, ShortWords, short_words }
+import ./takes { Both, Take, both }
 import ./trails { hold, trails_in }
 import ./warping { best_path, narrow_radius }
 
@@ -26,7 +26,7 @@ const greatest_mismatch: F32 = 0.6
 // `erased` says which of the retake's frames were left out as stray sounds.
 pub data Heard { landmarks: List<Landmark>, uneven_pauses: List<Spot>, erased: List<Bool> }
 
-// Compares the takes by their sound alone, with no regard for the limits.
+// The steps have the numbers that they have in README.md.
 pub fn hear(original: [F32], retake: [F32], rate: SampleRate) -> Heard fails Refusal {
   claim if succeeds {
     result.landmarks.size >= 2 and are_usable(result.landmarks, original.size)
@@ -49,7 +49,24 @@ pub fn hear(original: [F32], retake: [F32], rate: SampleRate) -> Heard fails Ref
     fail :bad_sample(:retake, index)
   }
 
-  matched = match_lines(measure(original, rate), measure(retake, rate), rate)
+  // 1. Measure each take.
+  var takes = Both { original: measure(original, rate), retake: measure(retake, rate) }
+
+  // 2. Find each line, and erase what's no part of it.
+  lines = find_lines(edit takes, rate)
+  erase_around_lines(edit takes, lines)
+  erase_between_words(edit takes, lines, rate)
+
+  // 3. Even out the words' levels. An echo would pass for a word that's louder.
+  if lines.on_quiet_set {
+    tame_shouts(edit takes, lines, rate)
+    level_words(edit takes)
+  }
+
+  // 4. Pair the frames.
+  matched = likeliest_match(edit takes, lines, rate)
+
+  // 5. Look for a word that only one take has.
   if different_words(matched) is some(spot) { fail :sounds_different(spot) }
 
   landmarks = matched.landmarks()
@@ -76,62 +93,18 @@ fn measure(samples: [F32], rate: SampleRate) -> Measured {
   Measured { spectra: bare, powers: measured.powers }
 }
 
-// Matches the takes, without the stray sounds around their lines or in their pauses.
-fn match_lines(take original: Measured, take retake: Measured, rate: SampleRate) -> Matching
-    fails Refusal {
-  claim if succeeds {
-    result.is_of(retake.spectra.size, original.spectra.size, hop_size(rate))
-  }
+// Where each take's line lies, which of its short sounds may be `words`, and whether both takes are
+// free of noise and echo.
+data Lines { outlines: Both<Outline>, words: Both<ShortWords>, on_quiet_set: Bool }
 
+fn find_lines(edit takes: Both<Measured>, rate: SampleRate) -> Lines fails Refusal {
   claim succeeds or fails :no_speech(_)
 
-  original_calm = calmed(:original, edit original, rate)
-  retake_calm = calmed(:retake, edit retake, rate)
-  on_quiet_set = original_calm.is_on_quiet_set(rate) and retake_calm.is_on_quiet_set(rate)
-  original_outline = Outline(original.spectra, original_calm, on_quiet_set, rate)
-  retake_outline = Outline(retake.spectra, retake_calm, on_quiet_set, rate)
-  (original_words, retake_words) = short_words(original_outline, retake_outline)
-  (original_spoken, retake_spoken) = (original_words.spoken(), retake_words.spoken())
-  original_outline.erase_strays(edit original.spectra, original_spoken + original_words.between)
-  retake_outline.erase_strays(edit retake.spectra, retake_spoken + retake_words.between)
-
-  original_breaths = original_outline.breaths(original.powers, original_spoken, rate)
-  retake_breaths = retake_outline.breaths(retake.powers, retake_spoken, rate)
-  original_gaps = original_outline.gaps(
-    original.spectra,
-    original_spoken,
-    original_breaths.gaps(retake_breaths),
-    rate,
-  )
-  retake_gaps =
-    retake_outline.gaps(retake.spectra, retake_spoken, retake_breaths.gaps(original_breaths), rate)
-  clear_gaps(edit original.spectra, original_gaps, edit retake.spectra, retake_gaps, on_quiet_set)
-  if on_quiet_set {
-    original_stress = Stress(original, original_calm.range, rate)
-    retake_stress = Stress(retake, retake_calm.range, rate)
-    tame(edit original.spectra, original_stress, retake_stress)
-    tame(edit retake.spectra, retake_stress, original_stress)
-    level_words(edit original.spectra, edit retake.spectra)
-  }
-
-  matched = match_spectra(original.spectra, retake.spectra, on_quiet_set, rate)
-
-  likely = original_words.likely + retake_words.likely
-  doubtful =
-    original_words.doubtful + original_words.between + retake_words.doubtful + retake_words.between
-  if likely.is_empty() and doubtful.is_empty() { return matched }
-
-  // The uncertain words were strays too if the takes only have the same words without them. If all
-  // are doubtful, they also were if more is then missing than they could make up.
-  original_outline.erase_strays(edit original.spectra, original_words.certain)
-  retake_outline.erase_strays(edit retake.spectra, retake_words.certain)
-  bare = match_spectra(original.spectra, retake.spectra, on_quiet_set, rate) catch _ {
-    return matched
-  }
-
-  word = bare.lone_word() else return if matched.lone_word() is none { matched } else { bare }
-  is_more_missing = surplus(word).abs() * 1000 / rate > doubtful.sum(sound => sound.ms)
-  if likely.is_empty() and is_more_missing { bare } else { matched }
+  calm = both(which => calmed(which, edit takes.of(which), rate))
+  on_quiet_set = Take.all.all(which => calm.of(which).is_on_quiet_set(rate))
+  outlines = both(which => Outline(takes.of(which).spectra, calm.of(which), on_quiet_set, rate))
+  words = short_words(outlines)
+  Lines { outlines, words, on_quiet_set }
 }
 
 // Holds the take's trailing words at full voice, and returns it without its claps.
@@ -154,76 +127,112 @@ fn without_claps(which: Take, edit measured: Measured, rate: SampleRate) -> Calm
   Calm(calm, range, rate)
 }
 
-// Erases the stray sounds from the pauses of both takes.
-fn clear_gaps(
-  edit original: [Spectrum],
-  original_gaps: [Gap],
-  edit retake: [Spectrum],
-  retake_gaps: [Gap],
-  on_quiet_set: Bool,
-) fails Refusal {
-  if original_gaps.is_empty() and retake_gaps.is_empty() { return }
-
-  original_range = range_in(:original, hushed(copy original, original_gaps))
-  retake_range = range_in(:retake, hushed(copy retake, retake_gaps))
-  (original_strays, retake_strays) = strays_in_gaps(
-    GappedTake(original, original_gaps, original_range, retake_range),
-    GappedTake(retake, retake_gaps, retake_range, original_range),
-    on_quiet_set,
-  )
-
-  hush(edit original, original_strays)
-  hush(edit retake, retake_strays)
+fn erase_around_lines(edit takes: Both<Measured>, lines: Lines) {
+  for which in Take.all {
+    (outline, words) = (lines.outlines.of(which), lines.words.of(which))
+    outline.erase_strays(edit takes.of(which).spectra, kept: words.spoken() + words.between)
+  }
 }
 
-// Brings up the words that either take says more softly than the other. It needs a quiet set,
-// since an echo would pass for a word that's louder.
-fn level_words(edit original: [Spectrum], edit retake: [Spectrum]) fails Refusal {
-  (original_range, retake_range) = (range_in(:original, original), range_in(:retake, retake))
-  (flat_original, flat_retake) =
-    (flattened(original, original_range), flattened(retake, retake_range))
+fn erase_between_words(edit takes: Both<Measured>, lines: Lines, rate: SampleRate) fails Refusal {
+  claim succeeds or fails :no_speech(_)
+
+  gaps = gaps_in(takes, lines, rate)
+  if gaps.original.is_empty() and gaps.retake.is_empty() { return }
+
+  ranges = both(which => range_in(which, hushed(copy takes.of(which).spectra, gaps.of(which))))
+  gapped = both(which => {
+    GappedTake(takes.of(which).spectra, gaps.of(which), ranges.of(which), ranges.of(which.other()))
+  })
+
+  strays = strays_in_gaps(gapped, lines.on_quiet_set)
+  for which in Take.all { hush(edit takes.of(which).spectra, strays.of(which)) }
+}
+
+// Returns the gaps between each take's words that have a breath or another sound in them.
+fn gaps_in(takes: Both<Measured>, lines: Lines, rate: SampleRate) -> Both<List<Gap>> {
+  Lines { outlines, words, .. } = lines
+  spoken = both(which => words.of(which).spoken())
+  breaths = both(which => {
+    outlines.of(which).breaths(takes.of(which).powers, spoken.of(which), rate)
+  })
+
+  both(which => {
+    breathing = breaths.of(which).gaps(breaths.of(which.other()))
+    outlines.of(which).gaps(takes.of(which).spectra, spoken.of(which), breathing, rate)
+  })
+}
+
+fn tame_shouts(edit takes: Both<Measured>, lines: Lines, rate: SampleRate) {
+  stress = both(which => Stress(takes.of(which), lines.outlines.of(which).range, rate))
+  for which in Take.all {
+    tame(edit takes.of(which).spectra, stress.of(which), stress.of(which.other()))
+  }
+}
+
+// Brings up the words that either take says more softly than the other.
+fn level_words(edit takes: Both<Measured>) fails Refusal {
+  claim succeeds or fails :no_speech(_)
+
+  ranges = both(which => range_in(which, takes.of(which).spectra))
+  flat = both(which => flattened(takes.of(which).spectra, ranges.of(which)))
 
   // If a take has hardly any quiet, nothing may stand out from it once it's flat.
-  (retake_frames, original_frames) = frames_of(
-    flat_original,
-    flat_retake,
-    on_quiet_set: true,
-  ) catch _ {
-    return
-  }
-
-  path = best_path(retake_frames, original_frames, radius: narrow_radius)
-  level(edit retake, retake_range, edit original, original_range, path)
+  heard = frames_of(both(which => flat.of(which)[..]), on_quiet_set: true) catch _ { return }
+  level(edit takes, ranges, best_path(heard.retake, heard.original, radius: narrow_radius))
 }
 
-// The takes are measured anew, since what was erased from them may have set a band's peak.
-fn match_spectra(
-  original: [Spectrum],
-  retake: [Spectrum],
-  on_quiet_set: Bool,
-  rate: SampleRate,
-) -> Matching fails Refusal {
-  claim if succeeds { result.is_of(retake.size, original.size, hop_size(rate)) }
-
-  (retake_frames, original_frames) = frames_of(original, retake, on_quiet_set)
-  Matching(retake_frames, original_frames, hop_size(rate))
-}
-
-// Returns the retake's frames, and then the original's.
-fn frames_of(
-  original: [Spectrum],
-  retake: [Spectrum],
-  on_quiet_set: Bool,
-) -> (List<Frame>, List<Frame>) fails Refusal {
+// Only matching shows whether an uncertain short sound is a word. So if there are any, the takes
+// are matched both with them and without.
+fn likeliest_match(edit takes: Both<Measured>, lines: Lines, rate: SampleRate) -> Matching
+    fails Refusal {
+  claim succeeds or fails :no_speech(_)
   claim if succeeds {
-    result.0.size == retake.size and result.1.size == original.size
+    result.is_of(old takes.retake.spectra.size, old takes.original.spectra.size, hop_size(rate))
   }
 
-  (original_range, retake_range) = (range_in(:original, original), range_in(:retake, retake))
-  (
-    frames(retake, retake_range, original_range, on_quiet_set),
-    frames(original, original_range, retake_range, on_quiet_set),
-  )
+  whole = matching_of(takes, lines.on_quiet_set, rate)
+  if Take.all.all(which => lines.words.of(which).are_certain()) { return whole }
+
+  for which in Take.all {
+    (outline, words) = (lines.outlines.of(which), lines.words.of(which))
+    outline.erase_strays(edit takes.of(which).spectra, kept: words.certain)
+  }
+
+  bare = matching_of(takes, lines.on_quiet_set, rate) catch _ { return whole }
+  if were_strays(lines.words, whole, bare, rate) { bare } else { whole }
+}
+
+// Whether the uncertain words, which the `whole` match has and the `bare` one lacks, were strays.
+fn were_strays(words: Both<ShortWords>, whole: Matching, bare: Matching, rate: SampleRate) -> Bool {
+  match bare.lone_word() {
+    // They were if the takes only have the same words without them.
+    none => whole.lone_word() is not none
+    // If none is likely, they also were if more is then missing than they could make up.
+    some(missing) => Take.all.all(which => words.of(which).likely.is_empty())
+      and surplus(missing).abs() * 1000 / rate
+        > Take.all.sum(which => words.of(which).unlikely_ms())
+  }
+}
+
+fn matching_of(takes: Both<Measured>, on_quiet_set: Bool, rate: SampleRate) -> Matching
+    fails Refusal {
+  claim if succeeds {
+    result.is_of(takes.retake.spectra.size, takes.original.spectra.size, hop_size(rate))
+  }
+
+  heard = frames_of(both(which => takes.of(which).spectra[..]), on_quiet_set)
+  Matching(heard.retake, heard.original, hop_size(rate))
+}
+
+// The ranges are measured anew, since what was erased from a take may have set a band's peak.
+fn frames_of(spectra: Both<[Spectrum]>, on_quiet_set: Bool) -> Both<List<Frame>> fails Refusal {
+  claim if succeeds {
+    result.retake.size == spectra.retake.size and result.original.size == spectra.original.size
+  }
+
+  ranges = both(which => range_in(which, spectra.of(which)))
+  both(which => frames(spectra.of(which), ranges.of(which), ranges.of(which.other()), on_quiet_set))
 }
 
 fn range_in(which: Take, heard: [Spectrum]) -> Range fails Refusal {

@@ -4,9 +4,11 @@
 
 import math
 import ./features { Range }
+import ./measured { Measured }
 import ./ranks { median }
 import ./spectrum { Spectrum, band_count }
 import ./stretches { Stretch }
+import ./takes { Both, both }
 import ./warping { Pair }
 
 // A word is taken to be as loud in both takes, or this many decibels softer in one.
@@ -61,43 +63,29 @@ fn amplified(spectrum: Spectrum, gain: F64, range: Range) -> Spectrum {
 }
 
 // Brings up each word that's softer in one take than in the other.
-pub fn level(
-  edit retake: [Spectrum],
-  retake_range: Range,
-  edit original: [Spectrum],
-  original_range: Range,
-  path: [Pair],
-) {
-  balances = without_tone(path.filter_map(pair => {
-    (own, other) = (retake[pair.retake], original[pair.original])
-    (in_own, in_other) =
-      (try telling_bands(own, retake_range), try telling_bands(other, original_range))
-    bands = List
-      .filled_by(band_count, band => Size(band))
-      .filter(band => in_own[band] and in_other[band])
-      .map(band => Band { band, db: 10.0 * (own[band] / other[band]).log10() })
-    if bands.is_empty() { none } else { Balance { pair, bands } }
-  }))
-
-  var from = 0
+pub fn level(edit takes: Both<Measured>, ranges: Both<Range>, path: [Pair]) {
+  balances = without_tone(path.filter_map(pair => balance_at(pair, takes, ranges)))
   usual_db = median(balances.map(balance => balance.db()))
+  var from = 0
   for run in likeliest_levels(balances, usual_db).chunks_by(index => index) {
     word = balances[from..from + run.size]
     (before, after) = (balances.get(from - 1)?.pair, balances.get(from + run.size)?.pair)
+    (first, last) = (word[0].pair, word[word.size - 1].pair)
     from += run.size
-    if run[0] == 0 or not is_paired(word[0].pair, word[word.size - 1].pair) { continue }
+    if run[0] == 0 or not is_paired(first, last) { continue }
 
     db = median(word.map(balance => balance.db())) - usual_db
-    (first, last) = (word[0].pair, word[word.size - 1].pair)
-    in_retake = widened(first.retake, last.retake, before?.retake, after?.retake, retake.size)
-    in_original =
-      widened(first.original, last.original, before?.original, after?.original, original.size)
-    edit retake_word = retake[in_retake.start..in_retake.end]
-    edit original_word = original[in_original.start..in_original.end]
+    lifted = both(which => {
+      size = takes.of(which).spectra.size
+      widened(first.of(which), last.of(which), before?.of(which), after?.of(which), size)
+    })
+
+    edit retake = takes.retake.spectra[lifted.retake.start..lifted.retake.end]
+    edit original = takes.original.spectra[lifted.original.start..lifted.original.end]
     if db < 0.0 {
-      lift(edit retake_word, retake_range, edit original_word, original_range, -db, -usual_db)
+      lift(edit retake, ranges.retake, edit original, ranges.original, -db, -usual_db)
     } else {
-      lift(edit original_word, original_range, edit retake_word, retake_range, db, usual_db)
+      lift(edit original, ranges.original, edit retake, ranges.retake, db, usual_db)
     }
   }
 }
@@ -144,6 +132,18 @@ fn gain_of(db: F64) -> F64 { F64(10).pow(db / 10.0) }
 // that tells.
 data Balance { pair: Pair, bands: List<Band> }
 data Band { band: Size, db: F64 }
+
+// Returns none if no band tells in both takes.
+fn balance_at(pair: Pair, takes: Both<Measured>, ranges: Both<Range>) -> Balance? {
+  (retake, original) = (takes.retake.spectra[pair.retake], takes.original.spectra[pair.original])
+  in_retake = try telling_bands(retake, ranges.retake)
+  in_original = try telling_bands(original, ranges.original)
+  bands = List
+    .filled_by(band_count, band => Size(band))
+    .filter(band => in_retake[band] and in_original[band])
+    .map(band => Band { band, db: 10.0 * (retake[band] / original[band]).log10() })
+  if bands.is_empty() { none } else { Balance { pair, bands } }
+}
 
 fn Balance.db(self) -> F64 { median(@bands.map(band => band.db)) }
 

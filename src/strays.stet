@@ -7,6 +7,7 @@ import ./features { Range, frames }
 import ./sounds { Calm, Envelope, Sound, sounds_in }
 import ./spectrum { SampleRate, Spectrum, erase }
 import ./stretches { Stretch, stretches_of }
+import ./takes { Both, both }
 import ./timbre { Timbre, is_dull, mismatch }
 import ./twins { Candidate, twins }
 
@@ -36,7 +37,7 @@ pub type Outline {
   candidates: List<Candidate>,
   is_audible: List<Bool>,
   envelope: Envelope,
-  range: Range,
+  pub readonly range: Range,
 }
 
 pub fn Outline.new(
@@ -110,12 +111,21 @@ pub data ShortWords {
 // The words that bound the line's gaps.
 pub fn ShortWords.spoken(self) -> List<Sound> { @certain + @likely + @doubtful }
 
-// Returns the original's short words, and then the retake's.
-pub fn short_words(original: Outline, retake: Outline) -> (ShortWords, ShortWords) {
-  pairs = twins(retake.candidates, original.candidates)
-  original_spoken = Spoken(original, retake, Map.of(pairs, pair => (pair.original, pair.retake)))
-  retake_spoken = Spoken(retake, original, Map.of(pairs, pair => (pair.retake, pair.original)))
-  (original_spoken.short_words(retake_spoken), retake_spoken.short_words(original_spoken))
+pub fn ShortWords.are_certain(self) -> Bool {
+  @likely.is_empty() and @doubtful.is_empty() and @between.is_empty()
+}
+
+// How long those last that are neither certain nor likely.
+pub fn ShortWords.unlikely_ms(self) -> Int { (@doubtful + @between).sum(sound => sound.ms) }
+
+pub fn short_words(outlines: Both<Outline>) -> Both<ShortWords> {
+  pairs = twins(outlines.retake.candidates, outlines.original.candidates)
+  spoken = both(which => {
+    twin_of = Map.of(pairs, pair => (pair.of(which), pair.of(which.other())))
+    Spoken(outlines.of(which), outlines.of(which.other()), twin_of)
+  })
+
+  both(which => spoken.of(which).short_words(spoken.of(which.other())))
 }
 
 fn Outline.has_in_line(self, index: Size) -> Bool { @line.has(@candidates[index].sound.start) }

@@ -2,9 +2,10 @@
 
 import ./features { Frame, Part, blend, distance }
 import ./stretches { Stretch }
+import ./takes { Both }
 
 // A frame of each take, by its index.
-pub data Pair { retake: Size, original: Size }
+pub type Pair = Both<Size>
 
 // Whether a path never goes back in either take.
 pub spec fn never_goes_back(path: [Pair]) -> Bool {
