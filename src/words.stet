@@ -4,6 +4,7 @@
 // the takes are warped again, and a run of frames is left out if that's cheaper than pairing it.
 
 import ./features { Frame, difference }
+import ./skipping { Compared, Skip, origin, skips }
 import ./warping { Pair }
 
 // How many frames of sound are compared at each end, which is about three seconds of speech.
@@ -19,17 +20,6 @@ const surplus_steps = 60
 // compared, so that lingering doesn't look like saying more.
 const held_frames = 8
 const held_difference: F32 = 0.07
-
-// What it costs for one take to wait for the other. It's about as much as pairing two different
-// sounds, so that a word isn't spread over a shorter one.
-const waiting_cost: F32 = 0.3
-
-// Leaving a frame out costs this much more than the usual difference between frames that match.
-const leaving_cost: F32 = 0.21
-
-// What it costs to start a gap inside the line. Without such gaps, a word that's missing from the
-// middle would be blamed on the last word.
-const inner_gap_cost: F32 = 5.0
 
 // A consonant has up to this many frames, of which this many may catch the edge of a vowel.
 const longest_consonant = 13
@@ -87,23 +77,24 @@ pub fn lone_word(retake: [Frame], original: [Frame], path: [Pair], likeness: Lik
     (retake_sounds, original_sounds) = (sounds_toward(end, retake), sounds_toward(end, original))
     whole = Pair { retake: retake_sounds.size, original: original_sounds.size }
     is_cut_off = max(whole.retake, whole.original) == end_frames
-    left_out = gaps(retake_sounds, original_sounds, likeness)
+    left_out = skips(retake_sounds, original_sounds, likeness.usual_difference)
 
     // Like syllables may be paired with their neighbors, if those are stressed a little more alike.
     // That leaves one over in each take.
     if likeness.are_alike and not is_cut_off and are_in_both(left_out) { continue }
 
-    for (gap, word) in words_in(left_out, end, retake_sounds, original_sounds, likeness) {
+    for (skip, word) in words_in(left_out, end, retake_sounds, original_sounds, likeness) {
       // The far side may be where the comparison was cut off. If it's the line's other end, then
       // it's looked at from there.
-      is_far = gap.from == start
+      is_far = skip.from == origin
 
       // Heard backward, an echo between two words rises like a word.
-      may_be_echo = end is :first and gap.to != whole
+      may_be_echo = end is :first and skip.to != whole
       if is_far or may_be_echo { continue }
 
-      // Where it was cut off in a word that only one take has, the gap may fall on the word before.
-      if gap.to == whole or not is_cut_off { return word }
+      // Where it was cut off in a word that only one take has, the skip may fall on the word
+      // before.
+      if skip.to == whole or not is_cut_off { return word }
 
       guess = guess else word
     }
@@ -121,10 +112,10 @@ fn inner_word(retake: [Frame], original: [Frame], path: [Pair], likeness: Likene
     retake_sounds = sounds_between(from.retake, to.retake, retake)
     original_sounds = sounds_between(from.original, to.original, original)
     whole = Pair { retake: retake_sounds.size, original: original_sounds.size }
-    left_out = gaps(retake_sounds, original_sounds, likeness)
-    for (gap, word) in words_in(left_out, :last, retake_sounds, original_sounds, likeness) {
+    left_out = skips(retake_sounds, original_sounds, likeness.usual_difference)
+    for (skip, word) in words_in(left_out, :last, retake_sounds, original_sounds, likeness) {
       // The comparison is cut off on both sides.
-      if gap.from != start and gap.to != whole { return word }
+      if skip.from != origin and skip.to != whole { return word }
     }
   }
 
@@ -151,44 +142,46 @@ fn uneven_steps(retake: [Frame], original: [Frame], path: [Pair]) -> List<Int> {
 
 fn sound_count(frames: [Frame]) -> Int { frames.count(frame => not frame.is_silent()) }
 
-// Whether each take has a gap that's long enough for a word.
-fn are_in_both(left_out: [Gap]) -> Bool {
-  left_out.any(gap => gap.to.retake - gap.from.retake >= least_loud_frames)
-    and left_out.any(gap => gap.to.original - gap.from.original >= least_loud_frames)
+// Whether each take has a skip that's long enough for a word.
+fn are_in_both(left_out: [Skip]) -> Bool {
+  left_out.any(skip => skip.to.retake - skip.from.retake >= least_loud_frames)
+    and left_out.any(skip => skip.to.original - skip.from.original >= least_loud_frames)
 }
 
-// Returns each word that's in one of the gaps, in their order.
+// Returns each word that's in one of the skips, in their order.
 fn words_in(
-  left_out: [Gap],
+  left_out: [Skip],
   end: End,
-  retake: [Sound],
-  original: [Sound],
+  retake: [Compared],
+  original: [Compared],
   likeness: Likeness,
-) -> List<(Gap, Word)> {
+) -> List<(Skip, Word)> {
   claim every found in result { found.1.runs_forward() }
 
-  found = left_out.filter_map(gap => { (gap, try word_in(gap, end, retake, original, likeness)) })
+  found =
+    left_out.filter_map(skip => { (skip, try word_in(skip, end, retake, original, likeness)) })
 
   // If each take has a word there, they only match poorly, as they may in a hall.
-  found.filter(((gap, _)) => {
-    not found.any(((other, _)) => other.to == gap.from or other.from == gap.to)
+  found.filter(((skip, _)) => {
+    not found.any(((other, _)) => other.to == skip.from or other.from == skip.to)
   })
 }
 
 type End = first | last
 
-// A frame, and its index in the take.
-data Sound { at: Size, frame: Frame }
-
 // Returns the frames near one end of the line that aren't silent or held. They run toward that end,
 // so the start of the line is heard backward.
-fn sounds_toward(end: End, frames: [Frame]) -> List<Sound> {
-  var sounds = List<Sound>()
+fn sounds_toward(end: End, frames: [Frame]) -> List<Compared> {
+  var sounds = List<Compared>()
   for step in 0..frames.size {
     at = if end is :first { step } else { frames.size - 1 - step }
     if not is_compared(frames, at) { continue }
 
-    sounds.push(Sound { at, frame: if end is :first { frames[at].backward() } else { frames[at] } })
+    sounds.push(Compared {
+      at,
+      frame: if end is :first { frames[at].backward() } else { frames[at] },
+    })
+
     if sounds.size == end_frames { break }
   }
 
@@ -196,10 +189,10 @@ fn sounds_toward(end: End, frames: [Frame]) -> List<Sound> {
   sounds
 }
 
-fn sounds_between(from: Size, to: Size, frames: [Frame]) -> List<Sound> {
-  var sounds = List<Sound>()
+fn sounds_between(from: Size, to: Size, frames: [Frame]) -> List<Compared> {
+  var sounds = List<Compared>()
   for at in from..to {
-    if is_compared(frames, at) { sounds.push(Sound { at, frame: frames[at] }) }
+    if is_compared(frames, at) { sounds.push(Compared { at, frame: frames[at] }) }
   }
 
   sounds
@@ -216,11 +209,17 @@ fn is_held(frames: [Frame], at: Size) -> Bool {
     and frames[at - held_frames..at].all(frame => difference(frame, frames[at]) < held_difference)
 }
 
-// Returns the word that a gap leaves out, if it's enough of one.
-fn word_in(gap: Gap, end: End, retake: [Sound], original: [Sound], likeness: Likeness) -> Word? {
+// Returns the word that a skip leaves out, if it's enough of one.
+fn word_in(
+  skip: Skip,
+  end: End,
+  retake: [Compared],
+  original: [Compared],
+  likeness: Likeness,
+) -> Word? {
   claim if result is some(word) { word.runs_forward() }
 
-  (from, to) = (gap.from, gap.to)
+  (from, to) = (skip.from, skip.to)
   if from.original == to.original {
     left_out = LeftOut { sounds: retake, from: from.retake, to: to.retake }
     (first, last) = try left_out.word_frames(end, original, from.original, likeness)
@@ -241,14 +240,14 @@ fn word_in(gap: Gap, end: End, retake: [Sound], original: [Sound], likeness: Lik
 }
 
 // The run `from..to` of one take's sounds.
-data LeftOut { sounds: [Sound], from: Size, to: Size }
+data LeftOut { sounds: [Compared], from: Size, to: Size }
 
 // Returns the earliest and latest frames of the word in the run, if there is one. The `other` take
 // lacks it after `at` of its own sounds.
 fn LeftOut.word_frames(
   self,
   end: End,
-  other: [Sound],
+  other: [Compared],
   at: Size,
   likeness: Likeness,
 ) -> (Size, Size)? {
@@ -281,13 +280,13 @@ fn LeftOut.word_frames(
 
 // Whether a run is only a consonant, which may be just above the floor in one take and just below
 // it in the other. Only a quiet set shows that.
-fn is_consonant(run: [Sound]) -> Bool {
+fn is_consonant(run: [Compared]) -> Bool {
   vowel = run.count(sound => sound.frame.is_dull and sound.frame.loudness() >= least_loudness)
   run.size <= longest_consonant and vowel <= vowel_edge and run.any(sound => sound.frame.is_plain())
 }
 
 // Returns the run's loud frames, if they have a rise.
-fn LeftOut.rising_word(self, end: End) -> List<Sound>? {
+fn LeftOut.rising_word(self, end: End) -> List<Compared>? {
   usual_power = @sounds.sum(sound => sound.frame.power) / F32(@sounds.size)
   loud = @sounds[@from..@to].filter(sound => {
     sound.frame.power >= loud_share * usual_power and sound.frame.loudness() >= least_loudness
@@ -299,7 +298,7 @@ fn LeftOut.rising_word(self, end: End) -> List<Sound>? {
 }
 
 // Returns the run's frames that have a soft voice, if they have a rise and are enough for a word.
-fn LeftOut.soft_word(self) -> List<Sound>? {
+fn LeftOut.soft_word(self) -> List<Compared>? {
   run = @sounds[@from..@to]
   dull = run.filter(sound => sound.frame.is_dull and sound.frame.presence >= soft_presence)
   is_after_pause = run[0].frame.part is not :sound
@@ -309,78 +308,13 @@ fn LeftOut.soft_word(self) -> List<Sound>? {
 }
 
 // How many frames the last of these sounds lasts, not counting the few in which it dies away.
-fn last_sound_frames(sounds: [Sound]) -> Int {
+fn last_sound_frames(sounds: [Compared]) -> Int {
   last = sounds.get(sounds.size - 4) else return 0
   before = sounds[..sounds.size - 4].find_last_where(sound => is_apart(sound, last, same_vowel))
   (last.at - sounds[(before else -1) + 1].at).abs()
 }
 
 // Whether two frames would differ by more than `most`, if both were held.
-fn is_apart(a: Sound, b: Sound, most: F32) -> Bool {
+fn is_apart(a: Compared, b: Compared, most: F32) -> Bool {
   difference(a.frame.held(), b.frame.held()) > most
-}
-
-const start = Pair { retake: 0, original: 0 }
-
-// A run of one take's sounds that's left out. Each pair counts the sounds that lie before it.
-data Gap { from: Pair, to: Pair }
-
-// The cheapest way to account for the sounds before some pair, and the pair that it last came from.
-data Route { cost: F32, from: Pair, is_gap: Bool = false }
-
-// Returns the gaps in the cheapest way to pair the sounds or leave them out, from the last on.
-fn gaps(retake: [Sound], original: [Sound], likeness: Likeness) -> List<Gap> {
-  if retake.is_empty() or original.is_empty() { return [] }
-
-  frame_cost = leaving_cost + likeness.usual_difference
-  unreached = Route { cost: F32.infinity(), from: start }
-  var routes = List.filled(retake.size + 1, List.filled(original.size + 1, unreached))
-  routes[0][0].cost = 0.0
-
-  // The cheapest routes that end in a gap, which may go on. A gap in the retake runs down a column,
-  // and one in the original runs along a row.
-  var retake_gaps = List.filled(original.size + 1, unreached)
-  for r in 0..=retake.size {
-    var original_gap = unreached
-    for o in 0..=original.size {
-      var best = cheaper(routes[r][o], cheaper(retake_gaps[o], original_gap))
-      if r > 0 and o > 0 {
-        apart = difference(retake[r - 1].frame, original[o - 1].frame)
-        best = cheaper(best, step_from(routes, r - 1, o - 1, 2.0 * apart))
-        best = cheaper(best, step_from(routes, r - 1, o, apart + waiting_cost))
-        best = cheaper(best, step_from(routes, r, o - 1, apart + waiting_cost))
-      }
-
-      routes[r][o] = best
-      opened = Route { cost: best.cost, from: Pair { retake: r, original: o }, is_gap: true }
-      retake_gaps[o] =
-        cheaper(retake_gaps[o], opened.plus(opening_cost(o, original.size))).plus(frame_cost)
-      original_gap =
-        cheaper(original_gap, opened.plus(opening_cost(r, retake.size))).plus(frame_cost)
-    }
-  }
-
-  var found = List<Gap>(), to = Pair { retake: retake.size, original: original.size }
-  while to != start {
-    route = routes[to.retake][to.original]
-    if route.is_gap { found.push(Gap { from: route.from, to }) }
-    to = route.from
-  }
-
-  found
-}
-
-fn step_from(routes: [List<Route>], retake: Size, original: Size, cost: F32) -> Route {
-  Route { cost: routes[retake][original].cost + cost, from: Pair { retake, original } }
-}
-
-// What it costs to start a gap when the other take is `at` this many of its sounds.
-fn opening_cost(at: Size, size: Size) -> F32 {
-  if 0 < at < size { inner_gap_cost } else { 0.0 }
-}
-
-fn Route.plus(self, cost: F32) -> Route { Route { ..self, cost: @cost + cost } }
-
-fn cheaper(a: Route, b: Route) -> Route {
-  if b.cost < a.cost { b } else { a }
 }
