@@ -3,6 +3,7 @@
 import math
 import ./features { Echo, Frame, difference, faintest_loudness, shared_change, silent_frame }
 import ./landmarks { Landmark, Spot, are_usable }
+import ./left_out { Likeness }
 import ./timing { Marker }
 import ./warping { Pair, best_path, never_goes_back }
 import ./words
@@ -289,7 +290,7 @@ fn is_clear_change(partners: [Partner], at: Size) -> Bool {
 pub fn Matching.lone_word(self) -> Spot? {
   claim if result is some(spot) { @holds(spot) }
 
-  likeness = words.Likeness {
+  likeness = Likeness {
     usual_difference: @usual_difference(),
     are_alike: @worst_mismatch().share < alike_mismatch,
   }

@@ -2,6 +2,7 @@
 // cheaper than pairing it.
 
 import ./features { Frame, difference }
+import ./takes { Take }
 import ./warping { Pair }
 
 // What it costs for one take to wait for the other. It's about as much as pairing two different
@@ -20,6 +21,11 @@ pub data Compared { at: Size, frame: Frame }
 
 // A run of one take's sounds that's left out. Each pair counts the sounds that lie before it.
 pub data Skip { from: Pair, to: Pair }
+
+// The take whose sounds are left out.
+pub fn Skip.which(self) -> Take {
+  if @from.original == @to.original { :retake } else { :original }
+}
 
 // The pair that has no sounds before it.
 pub const origin = Pair { retake: 0, original: 0 }
