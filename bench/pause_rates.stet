@@ -5,8 +5,8 @@
 
 import parallel
 import ./judging { Outcome }
-import ./pausing { PauseTrial, Studio, drawn_pauses }
-import ./staging { Location }
+import ./pausing { PauseTrial, drawn_pauses }
+import ./staging { Location, Studio }
 
 fn main() -> u8 {
   args = Env.args()

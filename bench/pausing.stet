@@ -3,11 +3,9 @@
 import random
 import /retake { Blame, Limits, Take, align_with_pauses }
 import ./judging { Outcome, PhoneRun, Takes, loosest, roomy, usual }
-import ./staging { LineEnd, Location, Stray, recorded_at, room_tone, with_strays_in_pause }
-import ./trials { drawn_fade_db, drawn_out, full_word, lone_word, wandering }
-import ./voice {
-  Delivery, Phone, Quiet, Recording, natural_line, natural_word, quiet_for, softened, speak,
-}
+import ./staging { LineEnd, Location, Stray, Studio, recorded_at, with_strays_in_pause }
+import ./voice { Delivery, Phone, Quiet, natural_line, natural_word, quiet_for, softened, speak }
+import ./wording { drawn_fade_db, drawn_out, full_word, standalone_word, wandering }
 
 pub table PauseTrial | limits: Limits {
   // Good words, and a pause that's up to three times as long in either take.
@@ -36,36 +34,6 @@ pub table PauseTrial | limits: Limits {
   trailing_off       | roomy
   // The same, and that take lingers on the vowel.
   lingers_trailing   | loosest
-}
-
-// Where a retake is recorded. The number is how many decibels its noise is below the line. A
-// `tone` is a steady noise of any color.
-pub type Studio =
-  | silent
-  | hiss_60
-  | hiss_40
-  | hiss_30
-  | hiss_20
-  | live_room
-  | live_hall
-  | tone_60
-  | tone_45
-
-fn Studio.record(self, take dry: Recording) -> Recording {
-  match self {
-    :silent => dry
-    :hiss_60 => dry.with_noise(below_db: 60.0)
-    :hiss_40 => dry.with_noise(below_db: 40.0)
-    :hiss_30 => dry.with_noise(below_db: 30.0)
-    :hiss_20 => dry.with_noise(below_db: 20.0)
-    :live_room => dry.in_a_room().with_noise(below_db: 60.0)
-    :live_hall => dry.in_a_hall().with_noise(below_db: 60.0)
-    :tone_60 | :tone_45 => {
-      var rng = random.new(dry.samples.size)
-      noise = room_tone(dry.samples.size, dry.rate, edit rng)
-      dry.with_sound(noise, at: 0, below_db: if self is :tone_60 { 60.0 } else { 45.0 })
-    }
-  }
 }
 
 // A refusal of these takes has to give the `blame`, unless they fit.
@@ -170,7 +138,7 @@ fn drawn_word(
 ) -> (List<Phone>, List<Phone>) {
   word = match trial {
     :soft_beside => softened(full_word(edit rng), below_db: F64(rng.between(14, 22)))
-    :soft_inside => softened(lone_word(edit rng), below_db: 16.0)
+    :soft_inside => softened(standalone_word(edit rng), below_db: 16.0)
     else => natural_word(edit rng, syllables: 2)
   }
 

@@ -6,8 +6,8 @@ import random
 import /retake { Marker, align, align_with_pauses, align_with_pauses_ms }
 import ./judging { misses_ms, roomy, usual }
 import ./staging { recorded_at }
-import ./trials { wandering }
 import ./voice { Delivery, Phone, drawn_line, natural_line, speak }
+import ./wording { wandering }
 
 // Plain speech has few sounds and never pauses, so one part of it is much like another. Paused
 // speech is natural, but the retake's pauses are up to twice as long or short, and have their own

@@ -223,3 +223,33 @@ fn with_passing_noise(take recording: Recording) -> Recording {
 
   recording.with_sound(noise[start..end], at: start, below_db: 30.0)
 }
+
+// Where a retake is recorded. The number is how many decibels its noise is below the line. A
+// `tone` is a steady noise of any color.
+pub type Studio =
+  | silent
+  | hiss_60
+  | hiss_40
+  | hiss_30
+  | hiss_20
+  | live_room
+  | live_hall
+  | tone_60
+  | tone_45
+
+pub fn Studio.record(self, take dry: Recording) -> Recording {
+  match self {
+    :silent => dry
+    :hiss_60 => dry.with_noise(below_db: 60.0)
+    :hiss_40 => dry.with_noise(below_db: 40.0)
+    :hiss_30 => dry.with_noise(below_db: 30.0)
+    :hiss_20 => dry.with_noise(below_db: 20.0)
+    :live_room => dry.in_a_room().with_noise(below_db: 60.0)
+    :live_hall => dry.in_a_hall().with_noise(below_db: 60.0)
+    :tone_60 | :tone_45 => {
+      var rng = random.new(dry.samples.size)
+      noise = room_tone(dry.samples.size, dry.rate, edit rng)
+      dry.with_sound(noise, at: 0, below_db: if self is :tone_60 { 60.0 } else { 45.0 })
+    }
+  }
+}

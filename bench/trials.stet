@@ -9,6 +9,10 @@ import ./staging {
   with_strays_in_pause,
 }
 import ./voice { Delivery, Phone, natural_line, natural_word, paced, softened, speak }
+import ./wording {
+  clipped_word, drawn_fade_db, drawn_out, full_word, reworded, short_word, standalone_word,
+  syllable, wandering,
+}
 
 pub type Trial =
   // The same words, at a pace that wanders within the limits.
@@ -213,11 +217,6 @@ fn pause_in(phones: [Phone]) -> Size {
   phones.find_max_by(phone => phone.ms) else panic("the line has a pause")
 }
 
-// Gives each phone from 85% to 118% of its length, which the usual limits can make up for.
-pub fn wandering(phones: [Phone], edit rng: random.Rng) -> List<Phone> {
-  phones.map(phone => Phone { ..phone, ms: phone.ms * rng.between(85, 118) / 100 })
-}
-
 // What the two takes say. The truth is about the `odd` one, and so are the words that have to be
 // `heard`, within 15 dB of its line.
 data Script {
@@ -369,7 +368,7 @@ fn drawn_script(trial: Trial, end: LineEnd, edit rng: random.Rng) -> Script {
       word = if trial is :word_in_pause | :late_word_in_pause {
         clipped_word(edit rng)
       } else {
-        softened(lone_word(edit rng), below_db: 18.0)
+        softened(standalone_word(edit rng), below_db: 18.0)
       }
 
       (soon_ms, rest_ms) = (rng.between(200, 400), rng.between(650, 900))
@@ -488,61 +487,4 @@ fn trailing_script(trial: Trial, before: [Phone], after: [Phone], edit rng: rand
     truth: if trial is :lingers_trailing_off { :drags(phones) } else { :fits },
     fade: Fade { phones, odd_db, plain_db },
   }
-}
-
-pub fn drawn_fade_db(edit rng: random.Rng) -> F64 { F64(min(rng.between(6, 30), 20)) }
-
-// A word that lasts 300 ms or more, however the pace wanders.
-pub fn full_word(edit rng: random.Rng) -> List<Phone> {
-  loop {
-    syllables = rng.between(1, 3)
-    word = natural_word(edit rng, syllables)
-    if word.sum(phone => phone.ms) >= 360 { return word }
-  }
-}
-
-fn short_word(edit rng: random.Rng) -> List<Phone> {
-  loop {
-    word = natural_word(edit rng, syllables: 1)
-    if word.sum(phone => phone.ms) < 300 { return word }
-  }
-}
-
-fn syllable(edit rng: random.Rng) -> List<Phone> {
-  [
-    Phone { letter: "lrmnsSptkbdfh"[rng.below(13)], ms: 90 },
-    Phone { letter: "aeoiui"[rng.below(6)], ms: 140 },
-  ]
-}
-
-// A word that lasts about as long as a stray sound may, or a little longer.
-fn clipped_word(edit rng: random.Rng) -> List<Phone> {
-  vowel = Phone { letter: "aeiou"[rng.below(5)], ms: rng.between(75, 150) }
-  if rng.chance(0.5) { return [vowel] }
-
-  [Phone { letter: "ptkbdh"[rng.below(6)], ms: 70 }, vowel]
-}
-
-// A clipped word, or one of one or two syllables.
-pub fn lone_word(edit rng: random.Rng) -> List<Phone> {
-  syllables = rng.below(3)
-  if syllables == 0 { clipped_word(edit rng) } else { natural_word(edit rng, syllables) }
-}
-
-pub fn drawn_out(word: [Phone], edit rng: random.Rng) -> List<Phone> {
-  if rng.chance(0.5) { return paced(word, 0, word.size, percent: 250) }
-
-  vowel = word.find_last_where(phone => phone.is_vowel()) else panic("a word has a vowel")
-  paced(word, vowel, vowel + 1, percent: 600)
-}
-
-// Keeps the rhythm, and puts another vowel for each vowel and another consonant for each consonant.
-fn reworded(phones: [Phone], edit rng: random.Rng) -> List<Phone> {
-  phones.map(phone => {
-    if phone.letter == ' ' { return phone }
-
-    kind = if phone.is_vowel() { "aeiou" } else { "lrmnsSptkbdfh" }
-    others = kind.bytes.filter(letter => letter != phone.letter)
-    Phone { ..phone, letter: others[rng.below(others.size)] }
-  })
 }

@@ -1,8 +1,8 @@
 // A quieter take aligns just as well as a loud one.
 
 import /bench/judging { Takes, loosest }
-import /bench/pausing { PauseTrial, Studio, drawn_pauses }
-import /bench/staging { Location }
+import /bench/pausing { PauseTrial, drawn_pauses }
+import /bench/staging { Location, Studio }
 import /bench/trials { Trial, drawn_takes }
 import ./answers { aligned, pairs_of, paused_fit, refusal, worst_miss_ms }
 import ./recordings { line, lingering, on_set }
