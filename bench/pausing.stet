@@ -1,39 +1,28 @@
 // Draws pairs of takes whose pauses differ, and judges the call that has pause limits on them.
 
-import random
-import /retake { Blame, Limits, Take, align_with_pauses }
+import /retake { Blame, Limits, align_with_pauses }
+import /src/takes { Both, both }
 import ./judging { Outcome, PhoneRun, Takes, loosest, roomy, usual }
-import ./staging { LineEnd, Location, Stray, Studio, recorded_at, with_strays_in_pause }
-import ./voice { Delivery, Phone, Quiet, natural_line, natural_word, quiet_for, softened, speak }
-import ./wording { drawn_fade_db, drawn_out, full_word, standalone_word, wandering }
+import ./scenes { Draw, Scene, redraw_step }
+import ./staging { LineEnd, Location, Stray, Studio }
+import ./voice { Phone, Quiet, natural_word, quiet_for, softened, speak }
+import ./wording { drawn_fade_db, drawn_out, full_word, last_vowel, standalone_word, wandering }
 
-pub table PauseTrial | limits: Limits {
-  // Good words, and a pause that's up to three times as long in either take.
-  well_off           | roomy
-  // The same, with a breath, a knock or short sounds in the retake's pause.
-  strays             | roomy
-  // The same, with a breath of any color there. Many run on from a word, or into one.
-  sigh               | roomy
-  // The same, and the word on one side of the pause is up to about 19 dB below the line.
-  soft_beside        | roomy
-  // The same, and a word that's up to 19 dB below the line splits the pause in two.
-  soft_inside        | roomy
-  // One take lingers on a word beside such a pause, or holds a consonant there.
-  lingering          | loosest
-  // The retake's pause is at least eight times as long as the original's, or at most an eighth.
-  too_far_off        | roomy
-  // The original has no pause.
-  retake_only        | loosest
-  // The retake has none.
-  original_only      | loosest
-  // The retake is quiet for 100 to 200 ms, and the original for 200 ms or more.
-  brief              | loosest
-  // Both are quiet for just under 150 ms, or just over 200 ms.
-  borderline         | roomy
-  // A pause is well off, and the vowel before it is held, and fades by up to 20 dB in one take.
-  trailing_off       | roomy
-  // The same, and that take lingers on the vowel.
-  lingers_trailing   | loosest
+// Each trial's pause limits, and what a refusal has to blame. `staged` says what each one is.
+pub table PauseTrial | limits: Limits | blame: Blame {
+  well_off           | roomy          | :pause
+  strays             | roomy          | :pause
+  sigh               | roomy          | :pause
+  soft_beside        | roomy          | :pause
+  soft_inside        | roomy          | :pause
+  lingering          | loosest        | :words
+  too_far_off        | roomy          | :pause
+  retake_only        | loosest        | :pause
+  original_only      | loosest        | :pause
+  brief              | loosest        | :pause
+  borderline         | roomy          | :pause
+  trailing_off       | roomy          | :pause
+  lingers_trailing   | loosest        | :words
 }
 
 // A refusal of these takes has to give the `blame`, unless they fit.
@@ -46,130 +35,185 @@ pub fn drawn_pauses(
   studio: Studio,
   seed: Int,
 ) -> PausedTakes {
-  var rng = random.new(seed)
-  trails_off = trial is :trailing_off | :lingers_trailing
-  (which, side) = (Take.all[seed % 2], if trails_off { :end } else { LineEnd.all[seed / 2 % 2] })
-  (head_words, tail_words) = (rng.between(1, 3), rng.between(1, 3))
-  (head, tail) = (natural_line(edit rng, head_words), natural_line(edit rng, tail_words))
-  (word, held) = drawn_word(trial, side, edit rng)
-  set_word = if which is :original { held[..] } else { word[..] }
-  studio_word = if which is :original { word[..] } else { held[..] }
+  scene = staged(trial, Draw(location, studio, seed))
+  if scene.is_too_soft {
+    // allow(may-not-terminate): most draws are loud enough.
+    return drawn_pauses(trial, location, studio, seed + redraw_step)
+  }
 
-  // The word comes just before the pause or just after it, or else has a pause on both sides.
-  (head_ms, tail_ms) =
-    (drawn_lengths(trial, which, edit rng), drawn_lengths(trial, which, edit rng))
-  before = if trial is :soft_inside or side is :start { head_ms } else { (0, 0) }
-  after = if trial is :soft_inside or side is :end { tail_ms } else { (0, 0) }
-  first = head + quiet_for(before.0) + set_word + quiet_for(after.0) + tail
-  second = wandering(head, edit rng)
-    + quiet_for(before.1)
-    + wandering(studio_word, edit rng)
-    + quiet_for(after.1)
-    + wandering(tail, edit rng)
+  PausedTakes { takes: scene.finished(), limits: trial.limits, blame: trial.blame }
+}
 
-  (from, to) = (head.size + 1, head.size + 1 + word.size)
-  pause = if side is :start { from - 1 } else { to }
-  (rate, pitch_hz) = (location.rate, F64(rng.between(110, 230)))
-  set_ms = if location is :noisy_room_cut_close { 0 } else { 600 }
-  var original = speak(first, Delivery {
-    seed: rng.below(1000),
-    rate,
-    pitch_hz,
-    lead_ms: set_ms,
-    tail_ms: set_ms,
-  })
-
-  var retake = speak(second, Delivery {
-    seed: 1000 + rng.below(1000),
-    rate,
-    pitch_hz: pitch_hz * F64(rng.between(88, 113)) / 100.0,
-    lead_ms: rng.between(100, 600),
-    tail_ms: 600,
-  })
-
+fn staged(trial: PauseTrial, take draw: Draw) -> Scene {
   match trial {
-    // Its first phone may have the tail of a louder word, so its level is drawn and not set.
-    :soft_beside => if max(original.below_line_db(from + 1, to), retake.below_line_db(from + 1, to))
-        > 18.0 {
-      // allow(may-not-terminate): most draws are loud enough.
-      return drawn_pauses(trial, location, studio, seed + 1_000_000)
+    // Good words, and a pause that's up to three times as long in either take.
+    :well_off => paused(draw, plain_word, well_off)
+    // The same, with a breath, a knock or short sounds in the retake's pause. They come last, since
+    // a loud one mustn't set the level of the studio's hiss.
+    :strays => {
+      var scene = paused(draw, plain_word, well_off, least_ms: 500).recorded()
+      kind = [Stray.beep, :footstep, :grunt, :breath, :knock][scene.draw.rng.below(5)]
+      scene.with_in_pause(:retake, kind, pause_of(scene))
     }
+    // The same, with a breath of any color there. Many run on from a word, or into one.
+    :sigh => {
+      scene = paused(draw, plain_word, well_off, least_ms: 500)
+      scene.with_in_pause(:retake, :sigh, pause_of(scene))
+    }
+    // The word on one side of such a pause is up to about 19 dB below the line. Its first phone may
+    // have the tail of a louder word, so its level is drawn and not set.
+    :soft_beside => {
+      scene = paused(draw, soft_full_word, well_off)
+      rest = PhoneRun { from: word_of(scene).from + 1, to: word_of(scene).to }
+      scene.needing(:original, rest, db: 18.0).needing(:retake, rest, db: 18.0)
+    }
+    // A word that's up to 19 dB below the line splits such a pause in two.
     :soft_inside => {
-      below_db = F64(min(rng.between(0, 30), 19))
-      original = original.with_level(from, to, below_db)
-      retake = retake.with_level(from, to, below_db)
+      var scene = paused(draw, soft_standalone_word, well_off, on_both_sides: true)
+      below_db = F64(min(scene.draw.rng.between(0, 30), 19))
+      scene.with_level(word_of(scene), below_db)
     }
-    :trailing_off | :lingers_trailing => {
-      db = drawn_fade_db(edit rng)
-      match which {
-        :original => original = original.trailing_off(to - 1, to, db)
-        :retake => retake = retake.trailing_off(to - 1, to, db)
-      }
-    }
-    :sigh => retake = with_strays_in_pause(retake, :sigh, pause, edit rng)
-    else => {}
+    // One take lingers on a word beside such a pause, or holds a consonant there.
+    :lingering => word_drags(paused(draw, lingering_word, well_off))
+    // The retake's pause is at least eight times as long as the original's, or at most an eighth.
+    :too_far_off => pause_drags(paused(draw, plain_word, too_far_off))
+    // The original has no pause.
+    :retake_only => paused(draw, plain_word, only_in_retake)
+    // The retake has none.
+    :original_only =>
+      pause_drags(paused(Draw { ..draw, odd: :original }, plain_word, only_in_original))
+    // The retake is quiet for 100 to 200 ms, and the original for 200 ms or more.
+    :brief => paused(draw, plain_word, brief)
+    // Both are quiet for just under 150 ms, or just over 200 ms.
+    :borderline => paused(draw, plain_word, borderline)
+    // A pause is well off, and the vowel before it is held, and fades by up to 20 dB in one take.
+    :trailing_off => vowel_fades(paused(Draw { ..draw, end: :end }, held_in_both, well_off))
+    // The same, and only that take holds the vowel.
+    :lingers_trailing =>
+      word_drags(vowel_fades(paused(Draw { ..draw, end: :end }, held_in_one, well_off)))
   }
-
-  // These come last, since a loud one mustn't set the level of the studio's hiss.
-  retake = studio.record(retake)
-  if trial is :strays {
-    kind = [Stray.beep, :footstep, :grunt, :breath, :knock][rng.below(5)]
-    retake = with_strays_in_pause(retake, kind, pause, edit rng)
-  }
-
-  lingers = trial is :lingering | :lingers_trailing
-  fault = if lingers { PhoneRun { from, to } } else { PhoneRun { from: pause, to: pause + 1 } }
-
-  takes = Takes {
-    original: recorded_at(location, original),
-    retake,
-    which: if trial is :original_only { :original } else { which },
-    truth: if lingers or trial is :too_far_off | :original_only { :drags(fault) } else { :fits },
-  }
-
-  PausedTakes { takes, limits: trial.limits, blame: if lingers { :words } else { :pause } }
 }
 
-// Returns the word at one `side` of the pause, and how one of the takes says it.
-fn drawn_word(
-  trial: PauseTrial,
-  side: LineEnd,
-  edit rng: random.Rng,
-) -> (List<Phone>, List<Phone>) {
-  word = match trial {
-    :soft_beside => softened(full_word(edit rng), below_db: F64(rng.between(14, 22)))
-    :soft_inside => softened(standalone_word(edit rng), below_db: 16.0)
-    else => natural_word(edit rng, syllables: 2)
-  }
+// How each take says the word beside the pause.
+data Readings { odd: List<Phone>, plain: List<Phone> }
 
-  if trial is :trailing_off | :lingers_trailing {
-    vowel = word.find_last_where(phone => phone.is_vowel()) else panic("a word has a vowel")
-    long = word[..vowel] + [Phone { ..word[vowel], ms: rng.between(600, 1200) }]
-    return (if trial is :trailing_off { long } else { word[..=vowel] }, long)
-  }
+// Speaks the head, a word and the tail, with a pause at one end of the word. It's given a length of
+// `least_ms` or more, from which `draw_lengths` makes its milliseconds in each take.
+fn paused(
+  take draw: Draw,
+  draw_word: fn(edit Draw) -> Readings,
+  draw_lengths: fn(edit Draw, Int) -> Both<Int>,
+  least_ms: Int = 200,
+  on_both_sides: Bool = false,
+) -> Scene {
+  readings = draw_word(edit draw)
+  word = both(which => if which == draw.odd { readings.odd } else { readings.plain })
+  sides = LineEnd.all.map(side => {
+    ms = draw.rng.between(least_ms, 1000)
+    lengths = draw_lengths(edit draw, ms)
+    both(which => quiet_for(if on_both_sides or side == draw.end { lengths.of(which) } else { 0 }))
+  })
 
-  if trial is not :lingering { return (word, word) }
-  if rng.chance(0.7) { return (word, drawn_out(word, edit rng)) }
+  (before, after) = (sides[0], sides[1])
+  said = draw.head + before.original + word.original + after.original + draw.tail
+  retaken = wandering(draw.head, edit draw.rng)
+    + before.retake
+    + wandering(word.retake, edit draw.rng)
+    + after.retake
+    + wandering(draw.tail, edit draw.rng)
 
-  brief = Phone { letter: "lmnsS"[rng.below(5)], ms: 100 }
-  held = Phone { ..brief, ms: 600 }
-  if side is :start { ([brief] + word, [held] + word) } else { (word + [brief], word + [held]) }
+  on_set = draw.on_set()
+  var in_studio = draw.in_studio(on_set)
+  in_studio.lead_ms = draw.rng.between(100, 600)
+  takes = Both { original: speak(said, on_set), retake: speak(retaken, in_studio) }
+  Scene { draw, takes, truth: :fits }
 }
 
-// How many milliseconds a pause lasts in the original, and in the retake.
-fn drawn_lengths(trial: PauseTrial, longer: Take, edit rng: random.Rng) -> (Int, Int) {
-  short = rng.between(if trial is :strays | :sigh { 500 } else { 200 }, 1000)
-  long = match trial {
-    :too_far_off => short * rng.between(8, 10)
-    // With none at all, the end of the word before would be judged by the start of the next.
-    :retake_only => return (1, short)
-    :original_only => return (short + 100, 0)
-    :brief => return (max(rng.between(0, 800), 200), max(rng.between(50, 200), 100))
-    :borderline => return if longer is :original { (149, 149) } else { (200, 200) }
-    else => short * rng.between(100, 300) / 100
+fn word_of(scene: Scene) -> PhoneRun {
+  to = scene.takes.original.phones.size - scene.draw.tail.size - 1
+  PhoneRun { from: scene.draw.head.size + 1, to }
+}
+
+fn pause_of(scene: Scene) -> Size {
+  if scene.draw.end is :start { word_of(scene).from - 1 } else { word_of(scene).to }
+}
+
+fn word_drags(take scene: Scene) -> Scene {
+  scene.truth = :drags(word_of(scene))
+  scene
+}
+
+fn pause_drags(take scene: Scene) -> Scene {
+  scene.truth = :drags(PhoneRun { from: pause_of(scene), to: pause_of(scene) + 1 })
+  scene
+}
+
+fn vowel_fades(take scene: Scene) -> Scene {
+  (odd, to, db) = (scene.draw.odd, word_of(scene).to, drawn_fade_db(edit scene.draw.rng))
+  scene.trailing_off(odd, PhoneRun { from: to - 1, to }, db)
+}
+
+fn alike(word: [Phone]) -> Readings { Readings { odd: word, plain: word } }
+
+fn plain_word(edit draw: Draw) -> Readings { alike(natural_word(edit draw.rng, syllables: 2)) }
+
+fn soft_full_word(edit draw: Draw) -> Readings {
+  word = full_word(edit draw.rng)
+  alike(softened(word, below_db: F64(draw.rng.between(14, 22))))
+}
+
+fn soft_standalone_word(edit draw: Draw) -> Readings {
+  alike(softened(standalone_word(edit draw.rng), below_db: 16.0))
+}
+
+fn lingering_word(edit draw: Draw) -> Readings {
+  word = natural_word(edit draw.rng, syllables: 2)
+  if draw.rng.chance(0.7) {
+    return Readings { odd: drawn_out(word, edit draw.rng), plain: word }
   }
 
-  if longer is :original { (long, short) } else { (short, long) }
+  consonant = Phone { letter: "lmnsS"[draw.rng.below(5)], ms: 100 }
+  held = Phone { ..consonant, ms: 600 }
+  match draw.end {
+    :start => Readings { odd: [held] + word, plain: [consonant] + word }
+    :end => Readings { odd: word + [held], plain: word + [consonant] }
+  }
+}
+
+// A word that ends with a vowel, which the odd take holds.
+fn held_in_one(edit draw: Draw) -> Readings {
+  word = natural_word(edit draw.rng, syllables: 2)
+  vowel = last_vowel(word)
+  held = Phone { ..word[vowel], ms: draw.rng.between(600, 1200) }
+  Readings { odd: word[..vowel] + [held], plain: word[..=vowel] }
+}
+
+fn held_in_both(edit draw: Draw) -> Readings { alike(held_in_one(edit draw).odd) }
+
+fn well_off(edit draw: Draw, ms: Int) -> Both<Int> {
+  longer = ms * draw.rng.between(100, 300) / 100
+  both(which => if which == draw.odd { longer } else { ms })
+}
+
+fn too_far_off(edit draw: Draw, ms: Int) -> Both<Int> {
+  longer = ms * draw.rng.between(8, 10)
+  both(which => if which == draw.odd { longer } else { ms })
+}
+
+// With no pause at all, the end of the word before would be judged by the start of the next.
+fn only_in_retake(edit _draw: Draw, ms: Int) -> Both<Int> { Both { original: 1, retake: ms } }
+
+fn only_in_original(edit _draw: Draw, ms: Int) -> Both<Int> {
+  Both { original: ms + 100, retake: 0 }
+}
+
+fn brief(edit draw: Draw, _ms: Int) -> Both<Int> {
+  original = max(draw.rng.between(0, 800), 200)
+  Both { original, retake: max(draw.rng.between(50, 200), 100) }
+}
+
+fn borderline(edit draw: Draw, _ms: Int) -> Both<Int> {
+  both(_ => if draw.odd is :original { 149 } else { 200 })
 }
 
 // How the call did. It `takes_word` if a pause span holds over 20 ms of a word. It `is_loose`

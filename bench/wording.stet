@@ -48,8 +48,12 @@ pub fn wandering(phones: [Phone], edit rng: random.Rng) -> List<Phone> {
 pub fn drawn_out(word: [Phone], edit rng: random.Rng) -> List<Phone> {
   if rng.chance(0.5) { return paced(word, 0, word.size, percent: 250) }
 
-  vowel = word.find_last_where(phone => phone.is_vowel()) else panic("a word has a vowel")
+  vowel = last_vowel(word)
   paced(word, vowel, vowel + 1, percent: 600)
+}
+
+pub fn last_vowel(word: [Phone]) -> Size {
+  word.find_last_where(phone => phone.is_vowel()) else panic("a word has a vowel")
 }
 
 // Keeps the rhythm, and puts another vowel for each vowel and another consonant for each consonant.
