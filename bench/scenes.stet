@@ -8,7 +8,9 @@ import random
 import /retake { Take }
 import /src/takes { Both, both }
 import ./judging { PhoneRun, Takes, Truth }
-import ./staging { LineEnd, Location, Stray, Studio, recorded_at, with_strays_in_pause }
+import ./staging {
+  LineEnd, Location, Stray, Studio, recorded_at, with_claps, with_strays, with_strays_in_pause,
+}
 import ./voice { Delivery, Phone, Recording, natural_line }
 
 // What's drawn before a trial begins. The `odd` take is the one that a trial does something to, at
@@ -34,6 +36,8 @@ pub fn Draw.new(location: Location, studio: Studio, seed: Int) -> Draw {
   (odd, end) = (Take.all[seed % 2], LineEnd.all[seed / 2 % 2])
   Draw { rng, odd, end, head, tail, location, studio }
 }
+
+pub fn Draw.line(self) -> List<Phone> { @head + @tail }
 
 // How the original is spoken.
 pub fn Draw.on_set(edit self) -> Delivery {
@@ -94,9 +98,42 @@ pub fn Scene.trailing_off(take self, which: Take, phones: PhoneRun, db: F64) -> 
   self
 }
 
+pub fn Scene.with_outside(take self, which: Take, kind: Stray) -> Scene {
+  edit recording = @takes.of(which)
+  recording = with_strays(copy recording, kind, @draw.end, edit @draw.rng)
+  self
+}
+
+pub fn Scene.with_claps_outside(take self, which: Take) -> Scene {
+  edit recording = @takes.of(which)
+  recording = with_claps(copy recording, @draw.end, edit @draw.rng)
+  self
+}
+
 // The pause is the phone whose index is `pause`.
 pub fn Scene.with_in_pause(take self, which: Take, kind: Stray, pause: Size) -> Scene {
   edit recording = @takes.of(which)
   recording = with_strays_in_pause(copy recording, kind, pause, edit @draw.rng)
   self
+}
+
+// The odd take's pause gets one `kind` of sound, and with this `chance` the other's gets `other`.
+pub fn Scene.with_in_both_pauses(
+  take self,
+  kind: Stray,
+  other: Stray,
+  chance: F64,
+  pause: Size,
+) -> Scene {
+  (odd, has_both) = (@draw.odd, @draw.rng.chance(chance))
+  var scene = self
+  for which in Take.all {
+    if which == odd {
+      scene = scene.with_in_pause(which, kind, pause)
+    } else if has_both {
+      scene = scene.with_in_pause(which, other, pause)
+    }
+  }
+
+  scene
 }
