@@ -1,0 +1,2 @@
+#!/bin/sh
+exec sh bench/check_rates.sh odd
