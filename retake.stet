@@ -13,10 +13,10 @@ import ./src/hearing { Heard, hear }
 import ./src/landmarks { are_usable, lie_between, lies_inside }
 import ./src/milliseconds { Bounds, in_ms, keeps_to, stays_near }
 import ./src/pauses { pauses_in }
-import ./src/spectrum
-import ./src/timing { Leeway, PauseSpan, even_leeway, keeps_own_limits, marks_pauses }
-import ./src/takes
 import ./src/refusals
+import ./src/spectrum
+import ./src/takes
+import ./src/timing { Leeway, PauseSpan, even_leeway, keeps_own_limits, marks_pauses }
 
 pub type SampleRate = spectrum.SampleRate
 pub type Limits = timing.Limits
@@ -297,7 +297,7 @@ spec fn explains(
   ) and is_measured(overrun, strain, leeway)
 }
 
-// Fits what was heard, or names the worst spot.
+// Fits what was heard, or names the worst spot. This is step 6 in README.md.
 inline fn fit_heard(heard: Heard, original_size: Size, rate: SampleRate, leeway: Leeway) -> Fit
     fails Misfit {
   tolerances = tolerances_at(rate)

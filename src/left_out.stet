@@ -5,7 +5,7 @@ import ./skipping { Compared }
 import ./stretches { Stretch }
 
 // A word has this many frames, which is about one vowel. A click is too short for that.
-pub const least_word_frames = 8
+pub const least_left_out_frames = 8
 
 // If frames that match usually differ by more than this, as in a hall, one vowel may only be
 // masked. Then a word needs more frames than that has.
@@ -65,7 +65,7 @@ pub fn LeftOut.word(self, likeness: Likeness) -> Stretch? {
   if @is_only_consonant(likeness) or @is_run_on() { return none }
 
   is_in_doubt = likeness.usual_difference > doubtful_difference
-  least_frames = if is_in_doubt { least_frames_in_doubt } else { least_word_frames }
+  least_frames = if is_in_doubt { least_frames_in_doubt } else { least_left_out_frames }
   full = if @new_frames() >= least_new_frames { @present() } else { @loud_and_rising() }
   word = if full.size >= least_frames { full } else { @soft_and_rising() }
   if word.size < least_frames { return none }

@@ -193,7 +193,7 @@ fn ShortWords.add_side(edit self, own: Side, other: Side) {
 fn is_syllable(sound: Sound) -> Bool { sound.held_ms > syllable_ms }
 
 // How many of the nearest short sounds are part of the other take's line, where they may be longer,
-// or have no gap beside them. They are if the lines match better with them than without.
+// or have no pause beside them. They are if the lines match better with them than without.
 fn count_in_line(own: Side, other_line: [Timbre]) -> Size {
   nearest = own.candidates.first_items(search_reach)
   var line = copy own.line

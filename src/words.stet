@@ -1,11 +1,11 @@
 // Looks for a word that only one take has, at both ends of a line and wherever one take says more.
 //
-// The main path has to pair every frame, so it smears such a word over the sounds beside it. So
-// each such region is warped again, with leave to skip some sound (skipping.stet). What's skipped
+// The main path has to pair every frame, so it smears such a word over the sounds beside it. Here
+// each region is warped again, with leave to skip some sound (skipping.stet). What's skipped
 // counts if it's a word (left_out.stet), and if `trust_in` believes a word in that position.
 
 import ./features { Frame, difference }
-import ./left_out { LeftOut, Likeness, least_word_frames }
+import ./left_out { LeftOut, Likeness, least_left_out_frames }
 import ./skipping { Compared, Skip, origin, skips }
 import ./stretches { Stretch }
 import ./takes { Both, Take, both }
@@ -141,7 +141,7 @@ fn Comparison.words(self, likeness: Likeness) -> List<(Skip, Word)> {
 // Whether each take has a skip that's long enough for a word.
 fn are_in_both(skipped: [Skip]) -> Bool {
   Take.all.all(which => {
-    skipped.any(skip => skip.to.of(which) - skip.from.of(which) >= least_word_frames)
+    skipped.any(skip => skip.to.of(which) - skip.from.of(which) >= least_left_out_frames)
   })
 }
 
