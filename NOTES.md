@@ -9,7 +9,7 @@ These have no exceptions:
 
 The rest are as sure as the measured rates. I accept the limits that README.md gives, and they win over these rules.
 
-4. If I get markers, the retake follows the lips, to within 40 ms wherever the sound clearly changes in both takes. A word or a pause that both takes have is lined up and held to my limits, even if the word is short, or the line is only lone syllables, at every rate.
+4. If I get markers, the retake follows the lips, to within 40 ms wherever the sound clearly changes in both takes. A word or a pause that both takes have is lined up and held to my limits, even if the word is short, or softer in one. On a quiet set, that goes for a line of one or several lone syllables too, at every rate.
 5. A retake that can be fitted within my limits isn't refused. This wins over one word said for another in the same rhythm.
 6. A refusal points to the worst spot.
 7. A quieter take aligns just as well as a loud one. Fades or near silence around the line, in either take, don't cost me a good retake.
@@ -59,6 +59,7 @@ And in milliseconds, where a rule that gives a distance may be out by as much as
 - The speech between a pause and the nearest landmark keeps its own pace as far as the limits allow. Pauses with no landmark between them share the difference by their lengths.
 - For the blame, a pause includes up to 40 ms at each end that it left to the speech. One that only the original has counts from about 175 ms on. Quiet that's in doubt counts as words.
 - A sound that's as soft as a breath is no part of a pause if it's lined up with a word of the original, or if it's within 150 ms and about 17 dB of a soft word.
+- With pause limits, a short sound with a voice is a word if the original's noise could hide one like it, or if it's soft and the original has a sound there too.
 - Where the nearest milliseconds would break a rule, the furthest that any time moves is as few milliseconds as will do.
 - For rule 14, a hum of one pitch has no voice.
 - The caller in hosts/rust reads a WAV file's first channel, and refuses two files whose rates differ. It rounds the percentage that a spot would need away from the limit.
